@@ -1,0 +1,9 @@
+// Shorthand that the nodes' tests share.
+import ./messages { Message }
+import ./rounds { Round }
+import ./wire { Wire }
+
+// A round of leader 9.
+pub fn round(attempt: Size) -> Round { Round { version: 0, attempt, leader: 9 } }
+
+pub fn last_sent(wire: Wire) -> Message { wire.in_flight[wire.next_ticket - 1].message }

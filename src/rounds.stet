@@ -1,0 +1,38 @@
+// Rounds, the groups that vote in them, and what they vote on.
+
+pub type NodeId = Size
+
+// One list of voters that the operator asked for. Each new list has the next version.
+pub data Roster { version: Size, voters: List<NodeId> }
+
+// Rounds are ordered by these fields in turn. The roster's version comes first, so that a delayed
+// request to register old voters can never outrank the round that retired them.
+pub data Round { version: Size, attempt: Size, leader: NodeId }
+
+pub Round is Ordered
+
+// Comes before every round that a leader opens, since attempts count from 1.
+pub const no_round = Round { version: 0, attempt: 0, leader: 0 }
+
+pub data Group { round: Round, voters: List<NodeId> }
+
+// A write is known by its number. A leader fills a gap in the log with a no-op.
+pub type Command = no_op | write(Size)
+
+pub data Proposal { round: Round, slot: Size, command: Command }
+
+pub fn is_majority(heard: [NodeId], members: [NodeId]) -> Bool {
+  members.count(member => heard.has(member)) * 2 > members.size
+}
+
+test is_majority {
+  [1, 2], [1, 2, 3]    => true
+  [1], [1, 2, 3]       => false
+  [1, 2], [1, 2, 3, 4] => false
+  [1, 1], [1, 2, 3]    => false
+  [1, 8, 9], [1, 2, 3] => false
+  [], []               => false
+}
+
+expect Round { version: 0, attempt: 9, leader: 9 } < Round { version: 1, attempt: 1, leader: 0 }
+expect Round { version: 1, attempt: 1, leader: 9 } < Round { version: 1, attempt: 2, leader: 0 }

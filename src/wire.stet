@@ -1,0 +1,22 @@
+// The messages that are on their way. Whoever drives the nodes decides when each one arrives, and
+// how often.
+import ./messages { Message }
+import ./rounds { NodeId }
+
+// Packets are numbered in the order that they were sent.
+pub type Ticket = Size
+
+pub data Packet { to: NodeId, message: Message }
+
+pub type Wire { pub readonly in_flight: Map<Ticket, Packet>, pub readonly next_ticket: Ticket }
+
+pub fn Wire.new() -> Wire { Wire { in_flight: Map(), next_ticket: 0 } }
+
+pub fn Wire.send(edit self, recipients: [NodeId], message: Message) {
+  for to in recipients {
+    @in_flight[@next_ticket] = Packet { to, message }
+    @next_ticket += 1
+  }
+}
+
+pub fn Wire.discard(edit self, ticket: Ticket) { _ = @in_flight.swap_remove(ticket) }
