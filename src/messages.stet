@@ -1,5 +1,5 @@
 // What nodes say to each other.
-import ./rounds { Group, NodeId, Round }
+import ./rounds { Group, NodeId, Proposal, Round }
 
 pub type Message =
   // From a leader to the registry.
@@ -8,9 +8,23 @@ pub type Message =
   // From the registry to a leader.
   | registered(History)
   | retired(from: NodeId, round: Round)
+  // From a leader to voters.
+  | consult(Consultation)
+  | propose(Proposal)
+  // From a voter to a leader.
+  | promised(Promise)
+  | voted(from: NodeId, proposal: Proposal)
   // From any node that has moved on to a higher round.
   | refused(from: NodeId, higher: Round)
 
 // A registry node's answer to a round: the earlier groups that it knows, from `floor` up. Those
 // before `floor` have been retired.
 pub data History { from: NodeId, round: Round, floor: Round, groups: List<Group> }
+
+// Asks a voter for its votes, and to cast no more in rounds before `round`. It may still vote in
+// `continuing`, where the same leader is writing meanwhile, since that leader knows what it has
+// proposed there.
+pub data Consultation { round: Round, continuing: Round? = none }
+
+// A voter's answer, with its highest vote for each slot.
+pub data Promise { from: NodeId, asked: Consultation, votes: List<Proposal> }

@@ -1,0 +1,44 @@
+// A voting machine, which the paper calls an acceptor. It doesn't know which groups it's in. All of
+// its state survives a crash.
+import ./messages { Consultation, Promise }
+import ./rounds { NodeId, Proposal, Round, no_round }
+import ./wire { Wire }
+
+pub type Voter {
+  pub readonly id: NodeId,
+  // It votes in no round before this one, apart from `excepted`.
+  promised: Round = no_round,
+  excepted: Round? = none,
+  // Its highest vote for each slot.
+  votes: Map<Size, Proposal>,
+}
+
+pub fn Voter.new(id: NodeId) -> Voter { Voter { id, votes: Map() } }
+
+fn Voter.may_vote_in(self, round: Round) -> Bool { round >= @promised or @excepted == round }
+
+pub fn Voter.consult(edit self, asked: Consultation, edit wire: Wire) {
+  if asked.round < @promised {
+    wire.send([asked.round.leader], :refused(@id, @promised))
+    return
+  }
+
+  // An exception can't reopen a round that an earlier promise has closed.
+  is_open = asked.continuing is some(round) and @may_vote_in(round)
+  @excepted = if is_open { asked.continuing } else { none }
+  @promised = asked.round
+  wire.send([asked.round.leader], :promised(Promise { from: @id, asked, votes: @votes.values() }))
+}
+
+pub fn Voter.vote(edit self, proposal: Proposal, edit wire: Wire) {
+  round = proposal.round
+  if not @may_vote_in(round) {
+    wire.send([round.leader], :refused(@id, @promised))
+    return
+  }
+
+  if round > @promised { @promised = round }
+  has_higher_vote = @votes.get(proposal.slot) is some(vote) and vote.round > round
+  if not has_higher_vote { @votes[proposal.slot] = proposal }
+  wire.send([round.leader], :voted(@id, proposal))
+}
