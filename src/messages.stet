@@ -1,5 +1,5 @@
 // What nodes say to each other.
-import ./rounds { Group, NodeId, Proposal, Round }
+import ./rounds { Command, Group, NodeId, Proposal, Round }
 
 pub type Message =
   // From a leader to the registry.
@@ -16,6 +16,8 @@ pub type Message =
   | voted(from: NodeId, proposal: Proposal)
   // From any node that has moved on to a higher round.
   | refused(from: NodeId, higher: Round)
+  // From a leader to the operator, and not over the network.
+  | notice(Notice)
 
 // A registry node's answer to a round: the earlier groups that it knows, from `floor` up. Those
 // before `floor` have been retired.
@@ -28,3 +30,20 @@ pub data Consultation { round: Round, continuing: Round? = none }
 
 // A voter's answer, with its highest vote for each slot.
 pub data Promise { from: NodeId, asked: Consultation, votes: List<Proposal> }
+
+// A leader's account of its progress.
+pub type Notice = opened(Group) | registered(Survey) | consulted(Mandate)
+
+// What a round learned from the registry: its answers, their highest floor, and all of their groups
+// from that floor up.
+pub data Survey { round: Round, histories: List<History>, floor: Round, groups: List<Group> }
+
+// What entitles a round to propose, and the log that it has to start from.
+pub data Mandate {
+  survey: Survey,
+  continuing: Round?,
+  promises: List<Promise>,
+  // All that its leader proposed in `continuing`.
+  own_proposals: List<Proposal>,
+  log: List<Command>,
+}

@@ -1,6 +1,6 @@
 // The messages that are on their way. Whoever drives the nodes decides when each one arrives, and
 // how often.
-import ./messages { Message }
+import ./messages { Message, Notice }
 import ./rounds { NodeId }
 
 // Packets are numbered in the order that they were sent.
@@ -8,9 +8,14 @@ pub type Ticket = Size
 
 pub data Packet { to: NodeId, message: Message }
 
-pub type Wire { pub readonly in_flight: Map<Ticket, Packet>, pub readonly next_ticket: Ticket }
+pub type Wire {
+  pub readonly in_flight: Map<Ticket, Packet>,
+  pub readonly next_ticket: Ticket,
+  // Those that the operator hasn't read yet.
+  notices: List<Notice>,
+}
 
-pub fn Wire.new() -> Wire { Wire { in_flight: Map(), next_ticket: 0 } }
+pub fn Wire.new() -> Wire { Wire { in_flight: Map(), next_ticket: 0, notices: [] } }
 
 pub fn Wire.send(edit self, recipients: [NodeId], message: Message) {
   for to in recipients {
@@ -20,3 +25,7 @@ pub fn Wire.send(edit self, recipients: [NodeId], message: Message) {
 }
 
 pub fn Wire.discard(edit self, ticket: Ticket) { _ = @in_flight.swap_remove(ticket) }
+
+pub fn Wire.announce(edit self, take notice: Notice) { @notices.push(notice) }
+
+pub fn Wire.take_notices(edit self) -> List<Notice> { replace(edit @notices, []) }
