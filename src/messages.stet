@@ -32,7 +32,14 @@ pub data Consultation { round: Round, continuing: Round? = none }
 pub data Promise { from: NodeId, asked: Consultation, votes: List<Proposal> }
 
 // A leader's account of its progress.
-pub type Notice = opened(Group) | registered(Survey) | consulted(Mandate)
+pub type Notice =
+  | opened(Group)
+  | registered(Survey)
+  | consulted(Mandate)
+  | chosen(Proposal)
+  | copied(Round)   // This round has chosen all of the log that it started from.
+  | retired(Round)  // A majority of the registry has dropped every group before this round.
+  | stood_down(leader: NodeId, higher: Round)
 
 // What a round learned from the registry: its answers, their highest floor, and all of their groups
 // from that floor up.

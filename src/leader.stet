@@ -1,0 +1,94 @@
+// A node that can lead. To change voters, it opens a new round while it goes on writing in the old
+// one, and moves over when the new one has consulted the earlier groups.
+import ./campaign { Campaign }
+import ./messages { Message }
+import ./rounds { Command, Group, NodeId, Roster, Round, no_round }
+import ./term { Term }
+import ./wire { Wire }
+
+// How far a round has got.
+pub type Stage = opened | registered | consulted | copied | retired
+
+pub type Leader {
+  pub readonly id: NodeId,
+  registry: List<NodeId>,
+  // The attempt of its latest round. This alone survives a crash, so that no round is used twice.
+  attempt: Size = 0,
+  // The highest round that it has opened or heard of.
+  pub readonly highest: Round = no_round,
+  campaign: Campaign? = none,
+  term: Term? = none,
+  // The term that it last moved on from, whose votes may still be arriving.
+  previous: Term? = none,
+}
+
+pub fn Leader.new(id: NodeId, registry: [NodeId]) -> Leader { Leader { id, registry } }
+
+// The stage of its latest round, or none if it's standing by.
+pub fn Leader.stage(self) -> Stage? {
+  if @campaign is some(campaign) {
+    return if campaign.survey is none { :opened } else { :registered }
+  }
+
+  term = try @term
+  if term.is_retired { :retired } else if term.is_copied { :copied } else { :consulted }
+}
+
+// The roster has to be the operator's latest.
+pub fn Leader.open_round(edit self, roster: Roster, edit wire: Wire) {
+  @attempt = max(@attempt, @highest.attempt) + 1
+  round = Round { version: roster.version, attempt: @attempt, leader: @id }
+  @highest = round
+  group = Group { round, voters: roster.voters }
+  @campaign = Campaign.open(group, @term?.group.round, @registry, edit wire)
+}
+
+// Without a term it drops the command, so the client has to submit it again when a term begins.
+pub fn Leader.submit(edit self, command: Command, edit wire: Wire) {
+  if edit @term is some(term) { term.submit(command, edit wire) }
+}
+
+pub fn Leader.receive(edit self, message: Message, edit wire: Wire) {
+  match message {
+    :registered(history) => {
+      if edit @campaign is some(campaign) { campaign.hear_history(history, @registry, edit wire) }
+      @begin_term_if_won(edit wire)
+    }
+    :promised(promise) => {
+      if edit @campaign is some(campaign) { campaign.hear_promise(promise) }
+      @begin_term_if_won(edit wire)
+    }
+    :voted(from, proposal) => {
+      if edit @term is some(term) { term.hear_vote(from, proposal, @registry, edit wire) }
+      if edit @previous is some(term) { term.hear_vote(from, proposal, @registry, edit wire) }
+    }
+    :retired(from, round) => if edit @term is some(term) and term.group.round == round {
+      term.hear_retired(from, @registry, edit wire)
+    }
+    :refused(_, higher) => @hear_of(higher, edit wire)
+    :register(_) | :retire(_) | :consult(_) | :propose(_) | :notice(_) => {
+      panic("a leader was sent a message for another role")
+    }
+  }
+}
+
+fn Leader.begin_term_if_won(edit self, edit wire: Wire) {
+  campaign = @campaign else return
+  if not campaign.is_won() { return }
+
+  mandate = campaign.mandate(if @term is some(term) { term.proposals() } else { [] })
+  next = Term.begin(campaign.group, mandate, @registry, edit wire)
+  @previous = replace(edit @term, next)
+  @campaign = none
+}
+
+fn Leader.hear_of(edit self, round: Round, edit wire: Wire) {
+  if round <= @highest { return }
+  if @stage() is not none { wire.announce(:stood_down(@id, round)) }
+  @highest = round
+  (@campaign, @term, @previous) = (none, none, none)
+}
+
+pub fn Leader.crash(edit self) {
+  self = Leader { id: @id, registry: @registry, attempt: @attempt }
+}

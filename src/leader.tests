@@ -1,0 +1,52 @@
+import ./helpers { last_sent }
+import ./messages { Consultation, History, Promise }
+import ./rounds { Proposal }
+
+// Leader 9, with node 0 as its whole registry, and the wire that it uses.
+type Trial { leader: Leader = Leader(9, [0]), wire: Wire = Wire() }
+
+fn Trial.register(edit self, version: Size, voter: NodeId, earlier: [Group]) -> Group {
+  @leader.open_round(Roster { version, voters: [voter] }, edit @wire)
+  round = @leader.highest
+  history = History { from: 0, round, floor: no_round, groups: earlier }
+  @leader.receive(:registered(history), edit @wire)
+  Group { round, voters: [voter] }
+}
+
+test "a write made during a change goes to the old voters, and is carried into the new round" {
+  var trial = Trial {}
+  first = trial.register(0, 10, [])
+  second = trial.register(1, 20, [first])
+  expect trial.leader.stage() == :registered
+  trial.leader.submit(:write(7), edit trial.wire)
+  early = Proposal { round: first.round, slot: 0, command: :write(7) }
+  expect last_sent(trial.wire) == :propose(early)
+
+  // The voter promised before that proposal reached it.
+  asked = Consultation { round: second.round, continuing: first.round }
+  trial.leader.receive(:promised(Promise { from: 10, asked, votes: [] }), edit trial.wire)
+  expect trial.leader.stage() == :consulted
+  expect last_sent(trial.wire) == :propose(Proposal { ..early, round: second.round })
+
+  trial.leader.receive(:voted(10, early), edit trial.wire)
+  expect trial.wire.take_notices().last() == :chosen(early)
+}
+
+test "it stands down for a higher round, and outbids it next time" {
+  var trial = Trial {}
+  first = trial.register(0, 10, [])
+  trial.leader.receive(:refused(0, first.round), edit trial.wire)
+  expect trial.leader.stage() is not none
+  higher = Round { version: 0, attempt: 5, leader: 99 }
+  trial.leader.receive(:refused(0, higher), edit trial.wire)
+  expect trial.leader.stage() is none
+  expect trial.register(0, 10, []).round > higher
+}
+
+test "it uses no round again after a crash" {
+  var trial = Trial {}
+  first = trial.register(0, 10, [])
+  trial.leader.crash()
+  expect trial.leader.stage() is none
+  expect trial.register(0, 10, []).round > first.round
+}

@@ -1,0 +1,62 @@
+import ./helpers { last_sent, proposal, round }
+import ./messages { Survey }
+import ./rounds { no_round }
+import ./wire { Packet }
+
+const registry: List<NodeId> = [0, 1, 2]
+
+// A term in round 5 that inherits writes 0 and 1, with the wire that it uses.
+type Trial { term: Term, wire: Wire }
+
+fn Trial.new() -> Trial {
+  survey = Survey { round: round(5), histories: [], floor: no_round, groups: [] }
+  log: List<Command> = [:write(0), :write(1)]
+  mandate = Mandate { survey, continuing: none, promises: [], own_proposals: [], log }
+  var wire = Wire()
+  term = Term.begin(Group { round: round(5), voters: [10, 11, 12] }, mandate, registry, edit wire)
+  _ = wire.take_notices()
+  Trial { term, wire }
+}
+
+fn Trial.hear_votes(edit self, voters: [NodeId], slot: Size, attempt: Size = 5) {
+  for voter in voters {
+    @term.hear_vote(voter, proposal(attempt, slot, slot), registry, edit @wire)
+  }
+}
+
+test "new writes follow the inherited log, and none is proposed twice" {
+  var trial = Trial()
+  for write in [2, 1, 2] { trial.term.submit(:write(write), edit trial.wire) }
+  expect trial.term.proposals() == [proposal(5, 0, 0), proposal(5, 1, 1), proposal(5, 2, 2)]
+}
+
+test "a command is chosen by a majority of this round's own voters" {
+  var trial = Trial()
+  trial.hear_votes([10, 10, 99], 0)
+  trial.hear_votes([11], 0, attempt: 4)
+  expect trial.wire.take_notices().is_empty()
+  trial.hear_votes([11, 12], 0)
+  expect trial.wire.take_notices() == [:chosen(proposal(5, 0, 0))]
+}
+
+test "earlier groups are retired after every inherited slot is chosen, by a registry majority" {
+  var trial = Trial()
+  trial.term.submit(:write(2), edit trial.wire)
+  trial.hear_votes([10, 11], 1)
+  expect not trial.term.is_copied
+  trial.hear_votes([11, 12], 0)
+  expect last_sent(trial.wire) == :retire(round(5))
+  for _ in 0..2 { trial.term.hear_retired(0, registry, edit trial.wire) }
+  expect not trial.term.is_retired
+  trial.term.hear_retired(1, registry, edit trial.wire)
+  expect trial.wire.take_notices().last() == :retired(round(5))
+}
+
+test "only unanswered proposals are sent again" {
+  var trial = Trial(), wire = Wire()
+  trial.hear_votes([10], 0)
+  trial.hear_votes([10, 11], 1)
+  trial.term.resend(registry, edit wire)
+  expect wire.in_flight.values()
+    == [11, 12].map(to => Packet { to, message: :propose(proposal(5, 0, 0)) })
+}
