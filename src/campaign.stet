@@ -37,7 +37,7 @@ pub fn Campaign.hear_history(edit self, history: History, registry: [NodeId], ed
   survey = merge(@group.round, @histories)
   wire.announce(:registered(survey))
   @survey = survey
-  @consult(edit wire)
+  @ask(registry, edit wire)
 }
 
 fn merge(round: Round, histories: [History]) -> Survey {
@@ -56,9 +56,13 @@ fn merge(round: Round, histories: [History]) -> Survey {
   Survey { round, histories, floor, groups }
 }
 
-// Asks each voter of the earlier groups that hasn't answered yet.
-pub fn Campaign.consult(self, edit wire: Wire) {
-  survey = @survey else return
+// Asks the registry, or else each voter of the earlier groups that hasn't answered yet.
+pub fn Campaign.ask(self, registry: [NodeId], edit wire: Wire) {
+  survey = @survey else {
+    wire.send(registry, :register(@group))
+    return
+  }
+
   var silent = Set.of(survey.groups.flat_map(group => group.voters))
   silent.remove_all(Set.of(@promises.map(promise => promise.from)))
   wire.send(silent.keys(), :consult(@consultation()))

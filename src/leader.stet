@@ -12,6 +12,8 @@ pub type Stage = opened | registered | consulted | copied | retired
 pub type Leader {
   pub readonly id: NodeId,
   registry: List<NodeId>,
+  // The other leaders.
+  peers: List<NodeId>,
   // The attempt of its latest round. This alone survives a crash, so that no round is used twice.
   attempt: Size = 0,
   // The highest round that it has opened or heard of.
@@ -20,9 +22,17 @@ pub type Leader {
   term: Term? = none,
   // The term that it last moved on from, whose votes may still be arriving.
   previous: Term? = none,
+  // While it stands by, the beats since it heard from the leader of `highest`.
+  quiet_beats: Size = 0,
 }
 
-pub fn Leader.new(id: NodeId, registry: [NodeId]) -> Leader { Leader { id, registry } }
+pub fn Leader.new(id: NodeId, registry: [NodeId], leaders: [NodeId]) -> Leader {
+  Leader { id, registry, peers: leaders.filter(leader => leader != id) }
+}
+
+// The quiet beats after which a leader takes over. Each waits longer than the one that's ranked
+// before it, so that they seldom compete.
+pub fn patience(rank: Int) -> Int { 4 + 2 * rank }
 
 // The stage of its latest round, or none if it's standing by.
 pub fn Leader.stage(self) -> Stage? {
@@ -41,6 +51,19 @@ pub fn Leader.open_round(edit self, roster: Roster, edit wire: Wire) {
   @highest = round
   group = Group { round, voters: roster.voters }
   @campaign = Campaign.open(group, @term?.group.round, @registry, edit wire)
+}
+
+// Its timer, which should run a little slower than a round trip.
+pub fn Leader.beat(edit self, roster: Roster, edit wire: Wire) {
+  if @stage() is none {
+    @quiet_beats += 1
+    if @quiet_beats >= patience(@peers.count(peer => peer < @id)) { @open_round(roster, edit wire) }
+    return
+  }
+
+  wire.send(@peers + @registry, :heartbeat(@highest))
+  if @campaign is some(campaign) { campaign.ask(@registry, edit wire) }
+  if @term is some(term) { term.resend(@registry, edit wire) }
 }
 
 // Without a term it drops the command, so the client has to submit it again when a term begins.
@@ -65,6 +88,10 @@ pub fn Leader.receive(edit self, message: Message, edit wire: Wire) {
     :retired(from, round) => if edit @term is some(term) and term.group.round == round {
       term.hear_retired(from, @registry, edit wire)
     }
+    :heartbeat(round) => {
+      @hear_of(round, edit wire)
+      if round == @highest { @quiet_beats = 0 }
+    }
     :refused(_, higher) => @hear_of(higher, edit wire)
     :register(_) | :retire(_) | :consult(_) | :propose(_) | :notice(_) => {
       panic("a leader was sent a message for another role")
@@ -86,9 +113,10 @@ fn Leader.hear_of(edit self, round: Round, edit wire: Wire) {
   if round <= @highest { return }
   if @stage() is not none { wire.announce(:stood_down(@id, round)) }
   @highest = round
+  @quiet_beats = 0
   (@campaign, @term, @previous) = (none, none, none)
 }
 
 pub fn Leader.crash(edit self) {
-  self = Leader { id: @id, registry: @registry, attempt: @attempt }
+  self = Leader { id: @id, registry: @registry, peers: @peers, attempt: @attempt }
 }

@@ -3,7 +3,7 @@ import ./messages { Consultation, History, Promise }
 import ./rounds { Proposal }
 
 // Leader 9, with node 0 as its whole registry, and the wire that it uses.
-type Trial { leader: Leader = Leader(9, [0]), wire: Wire = Wire() }
+type Trial { leader: Leader = Leader(9, [0], [8, 9]), wire: Wire = Wire() }
 
 fn Trial.register(edit self, version: Size, voter: NodeId, earlier: [Group]) -> Group {
   @leader.open_round(Roster { version, voters: [voter] }, edit @wire)
@@ -49,4 +49,35 @@ test "it uses no round again after a crash" {
   trial.leader.crash()
   expect trial.leader.stage() is none
   expect trial.register(0, 10, []).round > first.round
+}
+
+fn Trial.beat(edit self, count: Int) {
+  for _ in 0..count {
+    @leader.beat(Roster { version: 0, voters: [10] }, edit @wire)
+  }
+}
+
+test "it takes over when the highest round's heartbeats stop" {
+  var trial = Trial {}
+  current = Round { version: 0, attempt: 2, leader: 8 }
+  for _ in 0..3 {
+    trial.leader.receive(:heartbeat(current), edit trial.wire)
+    trial.beat(5)
+  }
+
+  expect trial.leader.stage() is none
+  trial.leader.receive(:heartbeat(Round { ..current, attempt: 1 }), edit trial.wire)
+  trial.beat(1)
+  expect trial.leader.stage() == :opened and trial.leader.highest > current
+}
+
+test "each beat repeats a request that's unanswered" {
+  var trial = Trial {}
+  trial.beat(6)
+  request = last_sent(trial.wire)
+  trial.wire = Wire()
+  trial.beat(1)
+  heartbeat = Message.heartbeat(trial.leader.highest)
+  expect trial.wire.in_flight.values().map(packet => (packet.to, packet.message))
+    == [(8, heartbeat), (0, heartbeat), (0, request)]
 }

@@ -14,6 +14,8 @@ pub type Message =
   // From a voter to a leader.
   | promised(Promise)
   | voted(from: NodeId, proposal: Proposal)
+  // From a leader to the other leaders and the registry.
+  | heartbeat(Round)
   // From any node that has moved on to a higher round.
   | refused(from: NodeId, higher: Round)
   // From a leader to the operator, and not over the network.

@@ -28,6 +28,11 @@ pub fn Registrar.register(edit self, group: Group, edit wire: Wire) {
   wire.send([round.leader], :registered(history))
 }
 
+// A leader that's been overtaken may have nobody else left to tell it so.
+pub fn Registrar.hear_heartbeat(self, round: Round, edit wire: Wire) {
+  if round < @latest { wire.send([round.leader], :refused(@id, @latest)) }
+}
+
 pub fn Registrar.retire(edit self, round: Round, edit wire: Wire) {
   // A higher round may have been told of the old groups, and be waiting for their answers.
   if round < @latest {

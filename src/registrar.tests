@@ -47,3 +47,12 @@ test "nothing is retired once a higher round has been told of it" {
   expect registrar.answer_retire(2) == :refused(0, round(3))
   expect registrar.answer_register(4) == history(4, no_round, [1, 2, 3])
 }
+
+test "only an overtaken leader's heartbeat is answered" {
+  var registrar = Registrar(0), wire = Wire()
+  _ = registrar.answer_register(2)
+  registrar.hear_heartbeat(round(2), edit wire)
+  expect wire.in_flight.is_empty()
+  registrar.hear_heartbeat(round(1), edit wire)
+  expect last_sent(wire) == :refused(0, round(2))
+}
