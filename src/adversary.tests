@@ -1,0 +1,138 @@
+// An adversary drives a cluster: it reorders, loses and repeats packets, changes voters, crashes
+// leaders and sets them against each other. A referee watches. Then the faults stop, and everything
+// has to finish without the machines that were declared disposable.
+import random
+import ./cluster { Cluster, Order }
+import ./referee { Referee }
+import ./rounds { NodeId }
+import ./wire { Ticket }
+
+type Game {
+  rng: random.Rng,
+  cluster: Cluster,
+  referee: Referee,
+  leaders: List<NodeId>,
+  machines: List<NodeId> = [],
+  // The nodes whose packets are being held back.
+  slow: Set<NodeId> = Set(),
+  writes: Size = 0,
+  next_unseen: Ticket = 0,
+}
+
+fn Game.new(seed: Int) -> Game {
+  var rng = random.new(seed)
+  registrars = 1 + rng.below(4)
+  leaders = List.filled_by(1 + rng.below(3), rank => NodeId(registrars + rank))
+  cluster = Cluster(registrars, leaders.size)
+  var game = Game { rng, cluster, referee: Referee(registrars), leaders }
+  game.change_voters()
+  game
+}
+
+fn Game.watch(edit self) {
+  for ticket in @next_unseen..@cluster.wire.next_ticket {
+    @referee.see_sent(@cluster.wire.in_flight[ticket])
+  }
+
+  @next_unseen = @cluster.wire.next_ticket
+}
+
+fn Game.order(edit self, leader: NodeId, order: Order) {
+  _ = @cluster.order(leader, order)
+  @watch()
+}
+
+fn Game.deliver(edit self, ticket: Ticket) {
+  packet = @cluster.wire.in_flight[ticket]
+  if @cluster.disposable.has(packet.to) { return }
+  @referee.see_delivered(packet.message)
+  _ = @cluster.deliver(ticket)
+  @watch()
+}
+
+fn Game.any_leader(edit self) -> NodeId { @leaders[@rng.below(@leaders.size)] }
+
+fn Game.change_voters(edit self) {
+  @machines.retain(machine => not @cluster.disposable.has(machine))
+  while @machines.size < 6 { @machines.push(@cluster.add_voter()) }
+  size = 1 + @rng.below(4)
+  @cluster.set_voters(@rng.sample(@machines, size))
+  @order(@any_leader(), :open_round)
+}
+
+fn Game.move_packet(edit self) {
+  // Mostly a recent packet, so that rounds get far while old packets linger.
+  tickets = @cluster.wire.in_flight
+    .filter_map((ticket, packet) => {
+      if @slow.has(packet.to) { none } else { ticket }
+    })
+    .sorted()
+  reach = if @rng.below(4) == 0 { tickets.size } else { 8 }
+  ticket = @rng.choice(tickets.last_items(reach)) else {
+    @order(@any_leader(), :beat)
+    return
+  }
+
+  if @rng.below(12) != 0 { @deliver(ticket) }
+  if @rng.below(12) != 0 { @cluster.discard(ticket) }
+}
+
+fn Game.move(edit self) {
+  match @rng.below(200) {
+    0..=1 => @change_voters()
+    2 => @order(@any_leader(), :crash)
+    3..=5 => @order(@any_leader(), :open_round)
+    6..=9 => @order(@any_leader(), :beat)
+    10..=12 => @slow = Set.of(@rng.sample(@machines + @leaders + [0], 2))
+    13..=28 => {
+      @order(@any_leader(), :submit(:write(@writes)))
+      @writes += 1
+    }
+    else => @move_packet()
+  }
+}
+
+// One leader is left, and every packet arrives.
+fn Game.calm_down(edit self) {
+  for leader in copy @leaders { @order(leader, :crash) }
+  for _ in 0..20 {
+    @order(@leaders[0], :beat)
+    while @cluster.wire.in_flight.keys().min() is some(ticket) {
+      @deliver(ticket)
+      @cluster.discard(ticket)
+    }
+
+    for write in 0..@writes { @order(@leaders[0], :submit(:write(write))) }
+  }
+}
+
+fn Game.check_rules(self) {
+  @referee.check_consultations()
+  @referee.check_disposal(@cluster.floor, @cluster.disposable)
+  for slot, command in @cluster.log { expect @referee.log.get(slot) == command }
+  for _, command in @referee.log { expect not (command is :write(write) and write >= @writes) }
+}
+
+fn play(seed: Int) {
+  var game = Game(seed)
+  for _ in 0..20 {
+    for _ in 0..40 { game.move() }
+    game.check_rules()
+  }
+
+  game.calm_down()
+  game.check_rules()
+  log = game.cluster.log
+  for slot in 0..log.size { expect log.has(slot) }
+  expect Set.of(log.values().filter(command => command != :no_op)).size == game.writes
+  rosters = game.cluster.rosters
+  expect game.cluster.disposable
+    == Set.of(rosters.flat_map(voters => voters)).difference(Set.of(rosters[rosters.size - 1]))
+}
+
+test "the rules hold against an adversary" (seed: Int) { play(seed) }
+
+test "the rules hold in a fixed run of games" {
+  set_time_limit(120s)
+  for seed in 0..300 { play(seed) }
+}
