@@ -1,0 +1,62 @@
+// The client's writes: those that streams have yet to make, those that wait, and those chosen.
+import ./script { Count }
+
+pub data Write { text: Text, made_at: Int, chosen_at: Int? = none }
+
+data Stream { next_tick: Int, gap: Count, left: Count }
+
+Stream is Ordered
+
+pub type Client {
+  // By number.
+  pub readonly writes: List<Write> = [],
+  waiting: Set<Size>,
+  streams: Heap<Stream>,
+}
+
+pub fn Client.new() -> Client { Client { waiting: Set(), streams: Heap() } }
+
+// Returns the write's number.
+pub fn Client.write(edit self, text: Str, now: Int) -> Size {
+  number = @writes.size
+  @writes.push(Write { text, made_at: now })
+  @waiting.add(number)
+  number
+}
+
+pub fn Client.start_stream(edit self, count: Count, gap: Count, first_tick: Int) {
+  if count == 0 { return }
+  @streams.push(Stream { next_tick: first_tick, gap, left: count }, (a, b) => a < b)
+}
+
+pub fn Client.next_tick(self) -> Int? { @streams.peek()?.next_tick }
+
+// Makes the write that's due at `next_tick`, and returns its number.
+pub fn Client.write_from_stream(edit self) -> Size {
+  stream = @streams.pop((a, b) => a < b) else panic("no stream is running")
+  @start_stream(stream.left - 1, stream.gap, stream.next_tick + stream.gap)
+  @write("w{@writes.size + 1}", stream.next_tick)
+}
+
+// Returns false if the write had been chosen already.
+pub fn Client.hear_chosen(edit self, number: Size, now: Int) -> Bool {
+  if not @waiting.swap_remove(number) { return false }
+  @writes[number].chosen_at = now
+  true
+}
+
+// Oldest first.
+pub fn Client.waiting_writes(self) -> List<Size> { @waiting.keys().sorted() }
+
+pub fn Client.is_waiting(self) -> Bool { not @waiting.is_empty() }
+
+test "streams interleave, and a write waits until it's first chosen" {
+  var client = Client()
+  client.start_stream(2, 5, 0)
+  client.start_stream(1, 1, 3)
+  client.start_stream(0, 1, 1)
+  while client.next_tick() is not none { _ = client.write_from_stream() }
+  expect client.writes.map(write => "{write.text}@{write.made_at}") == ["w1@0", "w2@3", "w3@5"]
+  expect client.hear_chosen(0, 7) and not client.hear_chosen(0, 8)
+  expect client.writes[0].chosen_at == 7 and client.waiting_writes() == [1, 2]
+}
