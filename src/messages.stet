@@ -56,3 +56,27 @@ pub data Mandate {
   own_proposals: List<Proposal>,
   log: List<Command>,
 }
+
+pub fn Message.sender(self) -> NodeId {
+  match self {
+    :register(group) => group.round.leader
+    :retire(round) | :heartbeat(round) => round.leader
+    :consult(asked) => asked.round.leader
+    :propose(proposal) => proposal.round.leader
+    :registered(history) => history.from
+    :promised(promise) => promise.from
+    :retired(from, _) | :voted(from, _) | :refused(from, _) => from
+    :notice(notice) => notice.sender()
+  }
+}
+
+pub fn Notice.sender(self) -> NodeId {
+  match self {
+    :opened(group) => group.round.leader
+    :registered(survey) => survey.round.leader
+    :consulted(mandate) => mandate.survey.round.leader
+    :chosen(proposal) => proposal.round.leader
+    :copied(round) | :retired(round) => round.leader
+    :stood_down(leader, _) => leader
+  }
+}

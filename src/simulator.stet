@@ -1,0 +1,246 @@
+// Runs a script on a cluster, with a clock, a network and a client.
+import ./client { Client }
+import ./cluster { Cluster, Order }
+import ./leader { patience }
+import ./messages { Notice }
+import ./network { Network }
+import ./rounds { NodeId, Proposal, Round, no_round }
+import ./script { Goal, Line, Script, Step, Target }
+import ./wire { Ticket }
+
+// A wait is given up after this many beats with no progress, beyond those that an election takes.
+const stall_beats = 1000
+
+pub data Machine { name: Text, is_up: Bool = true, disposable_at: Int? = none }
+
+// When a slot was first reported chosen, and in which round.
+pub data Choice { tick: Int, round: Round }
+
+pub type Ending =
+  | settled
+  | stalled(Line?)  // at an `until`, or else after the last line
+
+pub type Simulator {
+  pub readonly cluster: Cluster,
+  pub readonly client: Client,
+  network: Network,
+  // Every node, by id.
+  pub readonly machines: List<Machine>,
+  // The newest node of each name.
+  ids: Map<Text, NodeId>,
+  leaders: List<NodeId>,
+  pub readonly now: Int = 0,
+  // When each roster was asked for, by version.
+  pub readonly roster_ticks: List<Int> = [],
+  // By slot, up to the highest that's been chosen.
+  pub readonly choices: List<Choice?> = [],
+  // The first packet that the network hasn't been given.
+  next_ticket: Ticket = 0,
+  switched_off_count: Size = 0,
+  last_beat: Int = 0,
+  beats_without_progress: Int = 0,
+}
+
+pub fn Simulator.new(script: Script, seed: Int) -> Simulator {
+  names = script.registry + script.leaders
+  Simulator {
+    cluster: Cluster(script.registry.size, script.leaders.size),
+    client: Client(),
+    network: Network(seed),
+    machines: names.map(name => Machine { name }),
+    ids: Map.of_pairs(List.filled_by(names.size, id => (copy names[id], NodeId(id)))),
+    leaders: List.filled_by(script.leaders.size, rank => NodeId(script.registry.size + rank)),
+  }
+}
+
+pub fn Simulator.run(edit self, lines: [Line]) -> Ending {
+  for line in lines {
+    if not @perform(line.step) { return :stalled(line) }
+  }
+
+  if @run_until(:settled) { :settled } else { :stalled(none) }
+}
+
+// Returns false if it gave up waiting.
+fn Simulator.perform(edit self, step: Step) -> Bool {
+  match step {
+    :voters(names) => @change_voters(names)
+    :write(text) => @submit(@client.write(text, @now))
+    :stream(count, gap) => @client.start_stream(count, gap, @now)
+    :wait(ticks) => @run_for(ticks)
+    :until(goal) => return @run_until(goal)
+    :crash(targets) => for id in @resolve(targets) { @crash(id) }
+    :restart(targets) => for id in @resolve(targets) { @restart(id) }
+    :isolate(targets) => @network.isolate(@resolve(targets))
+    :heal => @network.heal()
+    :campaign(name) => @order(@ids[name], :open_round)
+    :delay(delay) => @network.delay = delay
+    :loss(share) => @network.loss = share
+    :duplicate(share) => @network.duplicate = share
+  }
+
+  true
+}
+
+fn Simulator.change_voters(edit self, names: [Text]) {
+  var voters = List<NodeId>()
+  for name in names { voters.push(@voter_named(name)) }
+  @cluster.set_voters(voters)
+  @roster_ticks.push(@now)
+  openers = if @roster_ticks.size == 1 { [@leaders[0]] } else { @active_leaders() }
+  for leader in openers { @order(leader, :open_round) }
+}
+
+// A machine that's been disposed of is gone for good, so its name goes to a new one.
+fn Simulator.voter_named(edit self, name: Str) -> NodeId {
+  if @ids.get(name) is some(id) and not @cluster.disposable.has(id) { return id }
+  id = @cluster.add_voter()
+  @machines.push(Machine { name })
+  @ids[name] = id
+  id
+}
+
+fn Simulator.active_leaders(self) -> List<NodeId> {
+  @leaders.filter(id => @cluster.leader(id).stage() is not none)
+}
+
+// Of those that think they lead, the one with the highest round.
+fn Simulator.current_leader(self) -> NodeId? {
+  active = @active_leaders()
+  active.max_by(id => @cluster.leader(id).highest)
+}
+
+fn Simulator.resolve(self, targets: [Target]) -> List<NodeId> {
+  var nodes = List<NodeId>()
+  for target in targets {
+    match target {
+      :node(name) => nodes.push(@ids[name])
+      :leader => if @current_leader() is some(id) { nodes.push(id) }
+      :all => for id in 0..@machines.size { nodes.push(id) }
+    }
+  }
+
+  nodes
+}
+
+fn Simulator.crash(edit self, id: NodeId) {
+  if @leaders.has(id) { @order(id, :crash) }
+  @machines[id].is_up = false
+}
+
+fn Simulator.restart(edit self, id: NodeId) {
+  if not @cluster.disposable.has(id) { @machines[id].is_up = true }
+}
+
+fn Simulator.submit(edit self, write: Size) {
+  for leader in copy @leaders { @order(leader, :submit(:write(write))) }
+}
+
+fn Simulator.order(edit self, leader: NodeId, order: Order) {
+  if @machines[leader].is_up { @follow_up(@cluster.order(leader, order)) }
+}
+
+fn Simulator.run_for(edit self, ticks: Int) {
+  end = @now + ticks
+  while @next_tick() <= end { @advance() }
+  @now = end
+}
+
+// Stops at the very event that reaches the goal, so that the next line acts before anything else.
+fn Simulator.run_until(edit self, goal: Goal) -> Bool {
+  @beats_without_progress = 0
+  while not @has_reached(goal) {
+    if @beats_without_progress >= stall_beats + patience(@leaders.size) { return false }
+    @advance()
+  }
+
+  true
+}
+
+fn Simulator.has_reached(self, goal: Goal) -> Bool {
+  match goal {
+    :stage(wanted) => @current_leader() is some(id)
+      and @cluster.leader(id).stage() is some(stage)
+      and Int(stage) >= Int(wanted)
+    :settled => @is_idle() and @client.next_tick() is none
+  }
+}
+
+// Whether every write so far is chosen, with no gap, and the latest voters are all that's needed.
+fn Simulator.is_idle(self) -> Bool {
+  not @client.is_waiting()
+    and @cluster.log.size == @choices.size
+    and @cluster.floor != no_round
+    and @cluster.floor.version == @cluster.rosters.size - 1
+}
+
+fn Simulator.next_beat(self) -> Int { max(@last_beat + 2 * @network.delay.high + 1, @now) }
+
+fn Simulator.next_tick(self) -> Int {
+  var tick = @next_beat()
+  if @network.next_tick() is some(arrival) { tick = min(tick, arrival) }
+  if @client.next_tick() is some(write) { tick = min(tick, write) }
+  tick
+}
+
+// Runs the next event. Within a tick, packets come first, then streams' writes, then the beat.
+fn Simulator.advance(edit self) {
+  @now = @next_tick()
+  if @network.next_tick() == @now {
+    @deliver_next()
+  } else if @client.next_tick() == @now {
+    @submit(@client.write_from_stream())
+  } else {
+    @last_beat = @now
+    is_between_writes = @is_idle() and @client.next_tick() is not none
+    @beats_without_progress = if is_between_writes { 0 } else { @beats_without_progress + 1 }
+    for leader in copy @leaders { @order(leader, :beat) }
+  }
+}
+
+fn Simulator.deliver_next(edit self) {
+  arrival = @network.pop_arrival() else panic("no packet is due")
+  packet = @cluster.wire.in_flight[arrival.ticket]
+  if @machines[packet.to].is_up and @network.connects(packet.message.sender(), packet.to) {
+    @follow_up(@cluster.deliver(arrival.ticket))
+  }
+
+  if arrival.is_last { @cluster.discard(arrival.ticket) }
+}
+
+// Deals with all that one node's step has sent and announced.
+fn Simulator.follow_up(edit self, notices: [Notice]) {
+  for ticket in @next_ticket..@cluster.wire.next_ticket {
+    if not @network.carry(ticket, @now) { @cluster.discard(ticket) }
+  }
+
+  @next_ticket = @cluster.wire.next_ticket
+  for notice in notices {
+    if notice is :chosen(proposal) { @record_choice(proposal) }
+  }
+
+  @switch_off_disposable()
+  if notices.first_where(notice => notice is :consulted(_)) is some(notice) {
+    for write in @client.waiting_writes() { @order(notice.sender(), :submit(:write(write))) }
+  }
+}
+
+fn Simulator.record_choice(edit self, proposal: Proposal) {
+  @choices.grow_to(proposal.slot + 1, none)
+  if @choices[proposal.slot] is not none { return }
+  @choices[proposal.slot] = Choice { tick: @now, round: proposal.round }
+  if proposal.command is :write(number) and @client.hear_chosen(number, @now) {
+    @beats_without_progress = 0
+  }
+}
+
+// The simulator takes the operator's word, so a run would stall if such a machine were needed.
+fn Simulator.switch_off_disposable(edit self) {
+  for index in @switched_off_count..@cluster.disposable.size {
+    edit machine = @machines[@cluster.disposable.key_at(index)]
+    machine.is_up = false
+    machine.disposable_at = @now
+  }
+
+  @switched_off_count = @cluster.disposable.size
+}

@@ -1,0 +1,79 @@
+import ./leader { Stage }
+
+type Run { simulator: Simulator, ending: Ending }
+
+fn run(source: Str, seed: Int = 1) -> Run {
+  parsed = script.parse(source)
+  var simulator = Simulator(parsed, seed)
+  ending = simulator.run(parsed.lines)
+  Run { simulator, ending }
+}
+
+fn Run.disposed(self) -> Text {
+  gone = @simulator.machines.filter(machine => machine.disposable_at is not none)
+  gone.map(machine => copy machine.name).join(" ")
+}
+
+fn Run.chosen_count(self) -> Int {
+  @simulator.client.writes.count(write => write.chosen_at is not none)
+}
+
+test "with a steady network, every write takes one round trip, whenever the voters change" {
+  delay = each(1..=3)
+  pause = each(0..=14)
+  next = each("d e f", "b c d", "a")
+  outcome = run(
+    "delay {delay}\nvoters a b c\nuntil retired\nstream 60 every 1\nwait 5\n"
+      + "voters {next}\nwait {pause}\nvoters g h i"
+  )
+  expect outcome.ending == :settled and outcome.chosen_count() == 60
+  for write in outcome.simulator.client.writes {
+    expect write.chosen_at == write.made_at + 2 * delay
+  }
+}
+
+test "another leader finishes a change, at whatever stage the first one crashes" (seed: Int) {
+  stage = each(Stage.all)
+  outcome =
+    run("voters a b c\nstream 30 every 2\nwait 30\nvoters d e f\nuntil {stage}\ncrash leader", seed)
+  expect outcome.ending == :settled and outcome.chosen_count() == 30
+  expect outcome.disposed() == "a b c"
+}
+
+test "without a majority of the old voters, nothing is written and nothing is disposable" {
+  outcome = run("voters a b c\nuntil retired\ncrash a b\nvoters d e f\nwrite x")
+  expect outcome.ending == :stalled(none) and outcome.chosen_count() == 0
+  expect outcome.disposed() == ""
+}
+
+test "writes go on while the registry is down, and the change waits for it" {
+  source = "voters a b c\nuntil retired\ncrash r1 r2\nvoters d e f\nwrite x\n"
+  stuck = run(source + "until registered")
+  expect stuck.ending is :stalled(some(line)) and line.number == 6
+  expect stuck.chosen_count() == 1 and stuck.disposed() == ""
+  expect run(source + "wait 50\nrestart r2").disposed() == "a b c"
+}
+
+test "a leader that's cut off is replaced, and only one leads when it's back" (seed: Int) {
+  outcome = run(
+    "voters a b c\nuntil retired\nisolate leader\nwrite x\nvoters d e f\nwait 200\nheal\nwait 30",
+    seed,
+  )
+  expect outcome.ending == :settled and outcome.disposed() == "a b c"
+  expect outcome.simulator.choices[0]?.round.leader == 4
+  expect outcome.simulator.active_leaders().size == 1
+}
+
+test "a disposed machine stays off, and its name can go to a new one" {
+  outcome = run("voters a\nwrite x\nuntil settled\nvoters b\nuntil settled\nrestart a\nvoters a")
+  expect outcome.ending == :settled and outcome.disposed() == "a b"
+  expect outcome.simulator.machines[5..].map(machine => machine.is_up) == [false, false, true]
+}
+
+test "a wait for a leader is given up when they've all crashed" {
+  expect run("voters a\nuntil settled\ncrash all\nuntil opened").ending is :stalled(some(_))
+}
+
+test "a slow stream isn't taken for a stall" {
+  expect run("voters a\nstream 2 every 20000").ending == :settled
+}
