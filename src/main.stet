@@ -1,19 +1,21 @@
-// matchmakers [SCRIPT] [--seed N]
+// matchmakers [SCRIPT] [--seed N] [--show nothing|events|messages]
 import cli
 import io
 import system
 import ./script
 import ./simulator { Simulator }
 import ./summary
+import ./timeline { Detail }
 
 // Simulates Matchmaker Paxos under a script, and reports what was chosen and when each old voting
 // machine became disposable. Without SCRIPT, it reads standard input.
 data Options {
   script: cli.File?,
-  seed: Int = 1,  // decides the network's delays and losses
+  seed: Int = 1,           // decides the network's delays and losses
+  show: Detail = :events,  // what the timeline before the summary lists
 }
 
-Options is cli.Cli { script as "SCRIPT" }
+Options is cli.Cli { script as "SCRIPT", show as "--show" }
 
 fn read_source(file: cli.File?) -> List<u8> { io.reader_or_stdin(file?.path()).read_all() }
 
@@ -29,9 +31,12 @@ fn main() -> u8 {
     return report_error(2, "line {mistake.line_number}: {mistake.message}")
   }
 
-  var simulation = Simulator(parsed, options.seed)
+  var simulation = Simulator(parsed, options.seed, options.show)
   ending = simulation.run(parsed.lines)
-  io.with_stdout(print => print(summary.summarize(simulation, ending))) catch e {
+  io.with_stdout(print => {
+    if options.show != :nothing { print(simulation.timeline.text + "\n") }
+    print(summary.summarize(simulation, ending))
+  }) catch e {
     return report_error(3, "the output is incomplete: {e}")
   }
 

@@ -24,8 +24,34 @@ test "it reports the log and the machines" with scenarios {
 
     """
   with_tool(() => {
-    expect run_command("change") == CommandResult { stdout: expected }
-    expect run_command("", input: change) == CommandResult { stdout: expected }
+    expect run_command("change --show nothing") == CommandResult { stdout: expected }
+    expect run_command("--show nothing", input: change) == CommandResult { stdout: expected }
+  })
+}
+
+const crash_script: [u8] = embed "../examples/crash-mid-change.txt"
+const crash_report: [u8] = embed "../test/crash-mid-change.out"
+
+test "the timeline follows a change through a leader's crash" with scenarios {
+  with_tool(() => {
+    write_file("crash", crash_script)
+    expect run_command("crash") == CommandResult { stdout: crash_report.utf8_lossy() }
+  })
+}
+
+test "the timeline can show each message, and those that are lost" with scenarios {
+  script = "delay 1\nvoters a\ncrash r3\nwrite x\nuntil settled\nvoters b"
+  expected = [
+    "1    ann -> r1: register 1.1/ann (a)",
+    "1    ann -> r3: register 1.1/ann (a) (lost)",
+    "4    a -> ann: voted for slot 0 in 1.1/ann",
+    "6    r1 -> ann: registered 2.2/ann, after 1 group",
+    "8    a -> ann: promised 2.2/ann, with 1 vote",
+  ]
+  with_tool(() => {
+    lines =
+      run_command("--show messages", input: script).stdout.lines().map(line => "{line.trim()}")
+    for line in expected { expect lines.has("{line}") }
   })
 }
 
@@ -42,7 +68,8 @@ test "a run that can't finish says so, and exits with 1" with scenarios {
 
     """
   with_tool(() => {
-    expect run_command("", input: script) == CommandResult { exit_code: 1, stdout: expected }
+    expect run_command("--show nothing", input: script)
+      == CommandResult { exit_code: 1, stdout: expected }
   })
 }
 

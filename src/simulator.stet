@@ -6,6 +6,7 @@ import ./messages { Notice }
 import ./network { Network }
 import ./rounds { NodeId, Proposal, Round, no_round }
 import ./script { Goal, Line, Script, Step, Target }
+import ./timeline { Detail, Timeline }
 import ./wire { Ticket }
 
 // A wait is given up after this many beats with no progress, beyond those that an election takes.
@@ -23,6 +24,7 @@ pub type Ending =
 pub type Simulator {
   pub readonly cluster: Cluster,
   pub readonly client: Client,
+  pub readonly timeline: Timeline,
   network: Network,
   // Every node, by id.
   pub readonly machines: List<Machine>,
@@ -41,11 +43,12 @@ pub type Simulator {
   beats_without_progress: Int = 0,
 }
 
-pub fn Simulator.new(script: Script, seed: Int) -> Simulator {
+pub fn Simulator.new(script: Script, seed: Int, detail: Detail) -> Simulator {
   names = script.registry + script.leaders
   Simulator {
     cluster: Cluster(script.registry.size, script.leaders.size),
     client: Client(),
+    timeline: Timeline(detail, names),
     network: Network(seed),
     machines: names.map(name => Machine { name }),
     ids: Map.of_pairs(List.filled_by(names.size, id => (copy names[id], NodeId(id)))),
@@ -55,6 +58,7 @@ pub fn Simulator.new(script: Script, seed: Int) -> Simulator {
 
 pub fn Simulator.run(edit self, lines: [Line]) -> Ending {
   for line in lines {
+    @timeline.add(@now, "> {line.text}")
     if not @perform(line.step) { return :stalled(line) }
   }
 
@@ -96,6 +100,7 @@ fn Simulator.voter_named(edit self, name: Str) -> NodeId {
   if @ids.get(name) is some(id) and not @cluster.disposable.has(id) { return id }
   id = @cluster.add_voter()
   @machines.push(Machine { name })
+  @timeline.add_node(name)
   @ids[name] = id
   id
 }
@@ -110,12 +115,15 @@ fn Simulator.current_leader(self) -> NodeId? {
   active.max_by(id => @cluster.leader(id).highest)
 }
 
-fn Simulator.resolve(self, targets: [Target]) -> List<NodeId> {
+fn Simulator.resolve(edit self, targets: [Target]) -> List<NodeId> {
   var nodes = List<NodeId>()
   for target in targets {
     match target {
       :node(name) => nodes.push(@ids[name])
-      :leader => if @current_leader() is some(id) { nodes.push(id) }
+      :leader => match @current_leader() {
+        some(id) => nodes.push(id)
+        none => @timeline.add(@now, "nobody is leading")
+      }
       :all => for id in 0..@machines.size { nodes.push(id) }
     }
   }
@@ -124,12 +132,16 @@ fn Simulator.resolve(self, targets: [Target]) -> List<NodeId> {
 }
 
 fn Simulator.crash(edit self, id: NodeId) {
+  if not @machines[id].is_up { return }
   if @leaders.has(id) { @order(id, :crash) }
   @machines[id].is_up = false
+  @timeline.add(@now, "{@machines[id].name} crashes")
 }
 
 fn Simulator.restart(edit self, id: NodeId) {
-  if not @cluster.disposable.has(id) { @machines[id].is_up = true }
+  if @machines[id].is_up or @cluster.disposable.has(id) { return }
+  @machines[id].is_up = true
+  @timeline.add(@now, "{@machines[id].name} restarts")
 }
 
 fn Simulator.submit(edit self, write: Size) {
@@ -201,21 +213,24 @@ fn Simulator.advance(edit self) {
 fn Simulator.deliver_next(edit self) {
   arrival = @network.pop_arrival() else panic("no packet is due")
   packet = @cluster.wire.in_flight[arrival.ticket]
-  if @machines[packet.to].is_up and @network.connects(packet.message.sender(), packet.to) {
-    @follow_up(@cluster.deliver(arrival.ticket))
-  }
-
+  is_heard = @machines[packet.to].is_up and @network.connects(packet.message.sender(), packet.to)
+  @timeline.add_message(@now, packet.to, packet.message, is_lost: not is_heard)
+  if is_heard { @follow_up(@cluster.deliver(arrival.ticket)) }
   if arrival.is_last { @cluster.discard(arrival.ticket) }
 }
 
 // Deals with all that one node's step has sent and announced.
 fn Simulator.follow_up(edit self, notices: [Notice]) {
   for ticket in @next_ticket..@cluster.wire.next_ticket {
-    if not @network.carry(ticket, @now) { @cluster.discard(ticket) }
+    if @network.carry(ticket, @now) { continue }
+    packet = @cluster.wire.in_flight[ticket]
+    @timeline.add_message(@now, packet.to, packet.message, is_lost: true)
+    @cluster.discard(ticket)
   }
 
   @next_ticket = @cluster.wire.next_ticket
   for notice in notices {
+    @timeline.add_notice(@now, notice)
     if notice is :chosen(proposal) { @record_choice(proposal) }
   }
 
@@ -229,6 +244,8 @@ fn Simulator.record_choice(edit self, proposal: Proposal) {
   @choices.grow_to(proposal.slot + 1, none)
   if @choices[proposal.slot] is not none { return }
   @choices[proposal.slot] = Choice { tick: @now, round: proposal.round }
+  text = if proposal.command is :write(number) { @client.writes[number].text } else { "(no-op)" }
+  @timeline.add(@now, "slot {proposal.slot} is chosen: {text}")
   if proposal.command is :write(number) and @client.hear_chosen(number, @now) {
     @beats_without_progress = 0
   }
@@ -240,6 +257,7 @@ fn Simulator.switch_off_disposable(edit self) {
     edit machine = @machines[@cluster.disposable.key_at(index)]
     machine.is_up = false
     machine.disposable_at = @now
+    @timeline.add(@now, "{machine.name} is disposable, and is switched off")
   }
 
   @switched_off_count = @cluster.disposable.size

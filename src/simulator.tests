@@ -4,7 +4,7 @@ type Run { simulator: Simulator, ending: Ending }
 
 fn run(source: Str, seed: Int = 1) -> Run {
   parsed = script.parse(source)
-  var simulator = Simulator(parsed, seed)
+  var simulator = Simulator(parsed, seed, :nothing)
   ending = simulator.run(parsed.lines)
   Run { simulator, ending }
 }
