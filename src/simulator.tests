@@ -77,3 +77,58 @@ test "a wait for a leader is given up when they've all crashed" {
 test "a slow stream isn't taken for a stall" {
   expect run("voters a\nstream 2 every 20000").ending == :settled
 }
+
+type Fault =
+  | voters(u8)
+  | write
+  | stream
+  | wait(u8)
+  | crash(Victim)
+  | isolate(Victim)
+  | campaign
+  | repair
+  | bad_network
+
+table Victim | names: Str {
+  leader     | "leader"
+  standby    | "bob"
+  registrar  | "r1"
+  registry   | "r2 r3"
+  voter      | "a"
+  mixed      | "ann r1 r2 a b"
+}
+
+type Faults = List<Fault> where it.size <= 30
+
+fn Fault.lines(self) -> Text {
+  match self {
+    :voters(bits) => {
+      names = ["a", "b", "c", "d", "e"]
+      mask = Int(bits) % 31 + 1
+      "voters " + [0, 1, 2, 3, 4].filter(at => (mask >> at) % 2 == 1).map(at => names[at]).join(" ")
+    }
+    :write => "write x"
+    :stream => "stream 5 every 4"
+    :wait(ticks) => "wait {ticks % 64}"
+    :crash(victim) => "crash {victim.names}"
+    :isolate(victim) => "isolate {victim.names}"
+    :campaign => "campaign bob"
+    :repair => "heal\nrestart all"
+    :bad_network => "loss 25%\nduplicate 25%\ndelay 1 to 9"
+  }
+}
+
+test "once the faults stop, every write is chosen and every old machine can go" (
+  faults: Faults,
+  seed: Int,
+) {
+  middle = faults.map(fault => fault.lines()).join("\nwait 3\n")
+  outcome = run("voters a b c\n{middle}\nheal\nrestart all\nloss 0%\nvoters y z", seed)
+  simulator = outcome.simulator
+  expect outcome.ending == :settled
+  writes = faults.count(fault => fault is :write) + 5 * faults.count(fault => fault is :stream)
+  for number in 0..writes { expect simulator.cluster.log.values().has(:write(number)) }
+  for machine in simulator.machines[5..] {
+    expect (machine.disposable_at is none) == (machine.name[..] is "y" | "z")
+  }
+}

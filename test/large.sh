@@ -1,0 +1,28 @@
+#!/bin/sh
+# Runs a long log through voter changes and crashes on a lossy network, and then many changes.
+set -eu
+
+cat > long <<'END'
+loss 5%
+voters a b c
+stream 100000 every 1
+wait 40000
+voters d e f
+until consulted
+crash leader
+wait 40000
+restart all
+voters g h i j k
+until copied
+crash leader
+END
+"$PROGRAM" long > out
+grep -qF 'Writes chosen: 100000 of 100000' out
+[ "$(grep -c 'is disposable' out)" = 6 ]
+
+for n in $(seq 500); do
+  printf 'voters a%s b%s c%s\nwrite x\nuntil retired\n' "$n" "$n" "$n"
+done > many
+"$PROGRAM" many > out
+grep -qF 'Writes chosen: 500 of 500' out
+[ "$(grep -c 'is disposable' out)" = 1497 ]
