@@ -14,14 +14,9 @@ pub type Campaign {
   promises: List<Promise> = [],
 }
 
-pub fn Campaign.open(
-  group: Group,
-  continuing: Round?,
-  registry: [NodeId],
-  edit wire: Wire,
-) -> Campaign {
+pub fn Campaign.open(group: Group, continuing: Round?, edit wire: Wire) -> Campaign {
   wire.announce(:opened(group))
-  wire.send(registry, :register(group))
+  wire.send(wire.registry, :register(group))
   Campaign { group, continuing }
 }
 
@@ -29,15 +24,15 @@ fn Campaign.consultation(self) -> Consultation {
   Consultation { round: @group.round, continuing: @continuing }
 }
 
-pub fn Campaign.hear_history(edit self, history: History, registry: [NodeId], edit wire: Wire) {
+pub fn Campaign.hear_history(edit self, history: History, edit wire: Wire) {
   if history.round != @group.round or @survey is not none { return }
   @histories.push_unique(history)
-  if not is_majority(@histories.map(heard => heard.from), registry) { return }
+  if not is_majority(@histories.map(heard => heard.from), wire.registry) { return }
 
   survey = merge(@group.round, @histories)
   wire.announce(:registered(survey))
   @survey = survey
-  @ask(registry, edit wire)
+  @ask(edit wire)
 }
 
 fn merge(round: Round, histories: [History]) -> Survey {
@@ -57,9 +52,9 @@ fn merge(round: Round, histories: [History]) -> Survey {
 }
 
 // Asks the registry, or else each voter of the earlier groups that hasn't answered yet.
-pub fn Campaign.ask(self, registry: [NodeId], edit wire: Wire) {
+pub fn Campaign.ask(self, edit wire: Wire) {
   survey = @survey else {
-    wire.send(registry, :register(@group))
+    wire.send(wire.registry, :register(@group))
     return
   }
 

@@ -1,6 +1,5 @@
 import ./helpers { proposal, round }
 
-const registry: List<NodeId> = [0, 1, 2]
 const first = Group { round: round(1), voters: [10, 11, 12] }
 const second = Group { round: round(2), voters: [12, 13, 14] }
 
@@ -8,13 +7,13 @@ const second = Group { round: round(2), voters: [12, 13, 14] }
 type Trial { campaign: Campaign, wire: Wire }
 
 fn Trial.new() -> Trial {
-  var wire = Wire()
-  campaign = Campaign.open(Group { round: round(5), voters: [20] }, none, registry, edit wire)
+  var wire = Wire([0, 1, 2])
+  campaign = Campaign.open(Group { round: round(5), voters: [20] }, none, edit wire)
   Trial { campaign, wire }
 }
 
 fn Trial.hear_history(edit self, from: NodeId, floor: Round, groups: [Group]) {
-  @campaign.hear_history(History { from, round: round(5), floor, groups }, registry, edit @wire)
+  @campaign.hear_history(History { from, round: round(5), floor, groups }, edit @wire)
 }
 
 fn Trial.hear_promise(edit self, from: NodeId, attempt: Size = 5) {

@@ -31,8 +31,8 @@ pub fn Cluster.new(registrars: Size, leaders: Size) -> Cluster {
   leader_ids = List.filled_by(leaders, rank => NodeId(registrars + rank))
   var nodes = List<Node>()
   for id in registry { nodes.push(:registrar(Registrar(id))) }
-  for id in leader_ids { nodes.push(:leader(Leader(id, registry, leader_ids))) }
-  Cluster { nodes, wire: Wire(), log: Map(), disposable: Set() }
+  for id in leader_ids { nodes.push(:leader(Leader(id, leader_ids))) }
+  Cluster { nodes, wire: Wire(registry), log: Map(), disposable: Set() }
 }
 
 pub fn Cluster.leader(self, id: NodeId) -> read Leader {

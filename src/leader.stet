@@ -11,7 +11,6 @@ pub type Stage = opened | registered | consulted | copied | retired
 
 pub type Leader {
   pub readonly id: NodeId,
-  registry: List<NodeId>,
   // The other leaders.
   peers: List<NodeId>,
   // The attempt of its latest round. This alone survives a crash, so that no round is used twice.
@@ -26,8 +25,8 @@ pub type Leader {
   quiet_beats: Size = 0,
 }
 
-pub fn Leader.new(id: NodeId, registry: [NodeId], leaders: [NodeId]) -> Leader {
-  Leader { id, registry, peers: leaders.filter(leader => leader != id) }
+pub fn Leader.new(id: NodeId, leaders: [NodeId]) -> Leader {
+  Leader { id, peers: leaders.filter(leader => leader != id) }
 }
 
 // The quiet beats after which a leader takes over. Each waits longer than the one that's ranked
@@ -50,7 +49,7 @@ pub fn Leader.open_round(edit self, roster: Roster, edit wire: Wire) {
   round = Round { version: roster.version, attempt: @attempt, leader: @id }
   @highest = round
   group = Group { round, voters: roster.voters }
-  @campaign = Campaign.open(group, @term?.group.round, @registry, edit wire)
+  @campaign = Campaign.open(group, @term?.group.round, edit wire)
 }
 
 // Its timer, which should run a little slower than a round trip.
@@ -61,9 +60,9 @@ pub fn Leader.beat(edit self, roster: Roster, edit wire: Wire) {
     return
   }
 
-  wire.send(@peers + @registry, :heartbeat(@highest))
-  if @campaign is some(campaign) { campaign.ask(@registry, edit wire) }
-  if @term is some(term) { term.resend(@registry, edit wire) }
+  wire.send(@peers + wire.registry, :heartbeat(@highest))
+  if @campaign is some(campaign) { campaign.ask(edit wire) }
+  if @term is some(term) { term.resend(edit wire) }
 }
 
 // Without a term it drops the command, so the client has to submit it again when a term begins.
@@ -74,7 +73,7 @@ pub fn Leader.submit(edit self, command: Command, edit wire: Wire) {
 pub fn Leader.receive(edit self, message: Message, edit wire: Wire) {
   match message {
     :registered(history) => {
-      if edit @campaign is some(campaign) { campaign.hear_history(history, @registry, edit wire) }
+      if edit @campaign is some(campaign) { campaign.hear_history(history, edit wire) }
       @begin_term_if_won(edit wire)
     }
     :promised(promise) => {
@@ -82,18 +81,18 @@ pub fn Leader.receive(edit self, message: Message, edit wire: Wire) {
       @begin_term_if_won(edit wire)
     }
     :voted(from, proposal) => {
-      if edit @term is some(term) { term.hear_vote(from, proposal, @registry, edit wire) }
-      if edit @previous is some(term) { term.hear_vote(from, proposal, @registry, edit wire) }
+      if edit @term is some(term) { term.hear_vote(from, proposal, edit wire) }
+      if edit @previous is some(term) { term.hear_vote(from, proposal, edit wire) }
     }
     :retired(from, round) => if edit @term is some(term) and term.group.round == round {
-      term.hear_retired(from, @registry, edit wire)
+      term.hear_retired(from, edit wire)
     }
     :heartbeat(round) => {
       @hear_of(round, edit wire)
       if round == @highest { @quiet_beats = 0 }
     }
     :refused(_, higher) => @hear_of(higher, edit wire)
-    :register(_) | :retire(_) | :consult(_) | :propose(_) | :notice(_) => {
+    :register(_) | :retire(_) | :consult(_) | :propose(_) => {
       panic("a leader was sent a message for another role")
     }
   }
@@ -104,7 +103,7 @@ fn Leader.begin_term_if_won(edit self, edit wire: Wire) {
   if not campaign.is_won() { return }
 
   mandate = campaign.mandate(if @term is some(term) { term.proposals() } else { [] })
-  next = Term.begin(campaign.group, mandate, @registry, edit wire)
+  next = Term.begin(campaign.group, mandate, edit wire)
   @previous = replace(edit @term, next)
   @campaign = none
 }
@@ -117,6 +116,4 @@ fn Leader.hear_of(edit self, round: Round, edit wire: Wire) {
   (@campaign, @term, @previous) = (none, none, none)
 }
 
-pub fn Leader.crash(edit self) {
-  self = Leader { id: @id, registry: @registry, peers: @peers, attempt: @attempt }
-}
+pub fn Leader.crash(edit self) { self = Leader { id: @id, peers: @peers, attempt: @attempt } }

@@ -3,7 +3,7 @@ import ./messages { Consultation, History, Promise }
 import ./rounds { Proposal }
 
 // Leader 9, with node 0 as its whole registry, and the wire that it uses.
-type Trial { leader: Leader = Leader(9, [0], [8, 9]), wire: Wire = Wire() }
+type Trial { leader: Leader = Leader(9, [8, 9]), wire: Wire = Wire([0]) }
 
 fn Trial.register(edit self, version: Size, voter: NodeId, earlier: [Group]) -> Group {
   @leader.open_round(Roster { version, voters: [voter] }, edit @wire)
@@ -75,7 +75,7 @@ test "each beat repeats a request that's unanswered" {
   var trial = Trial {}
   trial.beat(6)
   request = last_sent(trial.wire)
-  trial.wire = Wire()
+  trial.wire = Wire([0])
   trial.beat(1)
   heartbeat = Message.heartbeat(trial.leader.highest)
   expect trial.wire.in_flight.values().map(packet => (packet.to, packet.message))

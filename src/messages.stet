@@ -18,8 +18,6 @@ pub type Message =
   | heartbeat(Round)
   // From any node that has moved on to a higher round.
   | refused(from: NodeId, higher: Round)
-  // From a leader to the operator, and not over the network.
-  | notice(Notice)
 
 // A registry node's answer to a round: the earlier groups that it knows, from `floor` up. Those
 // before `floor` have been retired.
@@ -33,7 +31,7 @@ pub data Consultation { round: Round, continuing: Round? = none }
 // A voter's answer, with its highest vote for each slot.
 pub data Promise { from: NodeId, asked: Consultation, votes: List<Proposal> }
 
-// A leader's account of its progress.
+// A leader's account of its progress, which goes to the operator and not over the network.
 pub type Notice =
   | opened(Group)
   | registered(Survey)
@@ -66,7 +64,6 @@ pub fn Message.sender(self) -> NodeId {
     :registered(history) => history.from
     :promised(promise) => promise.from
     :retired(from, _) | :voted(from, _) | :refused(from, _) => from
-    :notice(notice) => notice.sender()
   }
 }
 

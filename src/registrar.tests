@@ -4,13 +4,13 @@ import ./messages { Message }
 fn group(attempt: Size) -> Group { Group { round: round(attempt), voters: [attempt] } }
 
 fn Registrar.answer_register(edit self, attempt: Size) -> Message {
-  var wire = Wire()
+  var wire = Wire([0])
   @register(group(attempt), edit wire)
   last_sent(wire)
 }
 
 fn Registrar.answer_retire(edit self, attempt: Size) -> Message {
-  var wire = Wire()
+  var wire = Wire([0])
   @retire(round(attempt), edit wire)
   last_sent(wire)
 }
@@ -49,7 +49,7 @@ test "nothing is retired once a higher round has been told of it" {
 }
 
 test "only an overtaken leader's heartbeat is answered" {
-  var registrar = Registrar(0), wire = Wire()
+  var registrar = Registrar(0), wire = Wire([0])
   _ = registrar.answer_register(2)
   registrar.hear_heartbeat(round(2), edit wire)
   expect wire.in_flight.is_empty()

@@ -21,11 +21,11 @@ pub type Term {
   pub readonly is_retired: Bool = false,
 }
 
-pub fn Term.begin(group: Group, mandate: Mandate, registry: [NodeId], edit wire: Wire) -> Term {
+pub fn Term.begin(group: Group, mandate: Mandate, edit wire: Wire) -> Term {
   wire.announce(:consulted(mandate))
   var term = Term { group, commands: Set(), inherited: mandate.log.size }
   for command in mandate.log { term.append(command, edit wire) }
-  term.retire_if_copied(registry, edit wire)
+  term.retire_if_copied(edit wire)
   term
 }
 
@@ -50,13 +50,7 @@ pub fn Term.submit(edit self, command: Command, edit wire: Wire) {
 
 fn Term.is_chosen(self, slot: Size) -> Bool { is_majority(@entries[slot].votes, @group.voters) }
 
-pub fn Term.hear_vote(
-  edit self,
-  from: NodeId,
-  proposal: Proposal,
-  registry: [NodeId],
-  edit wire: Wire,
-) {
+pub fn Term.hear_vote(edit self, from: NodeId, proposal: Proposal, edit wire: Wire) {
   slot = proposal.slot
   if proposal.round != @group.round or @is_chosen(slot) { return }
   @entries[slot].votes.push_unique(from)
@@ -64,30 +58,30 @@ pub fn Term.hear_vote(
 
   wire.announce(:chosen(proposal))
   while @first_open < @entries.size and @is_chosen(@first_open) { @first_open += 1 }
-  @retire_if_copied(registry, edit wire)
+  @retire_if_copied(edit wire)
 }
 
-fn Term.retire_if_copied(edit self, registry: [NodeId], edit wire: Wire) {
+fn Term.retire_if_copied(edit self, edit wire: Wire) {
   if @is_copied or @first_open < @inherited { return }
   @is_copied = true
   wire.announce(:copied(@group.round))
-  wire.send(registry, :retire(@group.round))
+  wire.send(wire.registry, :retire(@group.round))
 }
 
-pub fn Term.hear_retired(edit self, from: NodeId, registry: [NodeId], edit wire: Wire) {
+pub fn Term.hear_retired(edit self, from: NodeId, edit wire: Wire) {
   @retired_by.push_unique(from)
-  if @is_retired or not is_majority(@retired_by, registry) { return }
+  if @is_retired or not is_majority(@retired_by, wire.registry) { return }
   @is_retired = true
   wire.announce(:retired(@group.round))
 }
 
 // Asks again for whatever hasn't been answered.
-pub fn Term.resend(self, registry: [NodeId], edit wire: Wire) {
+pub fn Term.resend(self, edit wire: Wire) {
   for slot in @first_open..@entries.size {
     if @is_chosen(slot) { continue }
     silent = @group.voters.filter(voter => not @entries[slot].votes.has(voter))
     wire.send(silent, :propose(@proposal(slot)))
   }
 
-  if @is_copied and not @is_retired { wire.send(registry, :retire(@group.round)) }
+  if @is_copied and not @is_retired { wire.send(wire.registry, :retire(@group.round)) }
 }

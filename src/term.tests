@@ -3,8 +3,6 @@ import ./messages { Survey }
 import ./rounds { no_round }
 import ./wire { Packet }
 
-const registry: List<NodeId> = [0, 1, 2]
-
 // A term in round 5 that inherits writes 0 and 1, with the wire that it uses.
 type Trial { term: Term, wire: Wire }
 
@@ -12,15 +10,15 @@ fn Trial.new() -> Trial {
   survey = Survey { round: round(5), histories: [], floor: no_round, groups: [] }
   log: List<Command> = [:write(0), :write(1)]
   mandate = Mandate { survey, continuing: none, promises: [], own_proposals: [], log }
-  var wire = Wire()
-  term = Term.begin(Group { round: round(5), voters: [10, 11, 12] }, mandate, registry, edit wire)
+  var wire = Wire([0, 1, 2])
+  term = Term.begin(Group { round: round(5), voters: [10, 11, 12] }, mandate, edit wire)
   _ = wire.take_notices()
   Trial { term, wire }
 }
 
 fn Trial.hear_votes(edit self, voters: [NodeId], slot: Size, attempt: Size = 5) {
   for voter in voters {
-    @term.hear_vote(voter, proposal(attempt, slot, slot), registry, edit @wire)
+    @term.hear_vote(voter, proposal(attempt, slot, slot), edit @wire)
   }
 }
 
@@ -46,17 +44,17 @@ test "earlier groups are retired after every inherited slot is chosen, by a regi
   expect not trial.term.is_copied
   trial.hear_votes([11, 12], 0)
   expect last_sent(trial.wire) == :retire(round(5))
-  for _ in 0..2 { trial.term.hear_retired(0, registry, edit trial.wire) }
+  for _ in 0..2 { trial.term.hear_retired(0, edit trial.wire) }
   expect not trial.term.is_retired
-  trial.term.hear_retired(1, registry, edit trial.wire)
+  trial.term.hear_retired(1, edit trial.wire)
   expect trial.wire.take_notices().last() == :retired(round(5))
 }
 
 test "only unanswered proposals are sent again" {
-  var trial = Trial(), wire = Wire()
+  var trial = Trial(), wire = Wire([0, 1, 2])
   trial.hear_votes([10], 0)
   trial.hear_votes([10, 11], 1)
-  trial.term.resend(registry, edit wire)
+  trial.term.resend(edit wire)
   expect wire.in_flight.values()
     == [11, 12].map(to => Packet { to, message: :propose(proposal(5, 0, 0)) })
 }

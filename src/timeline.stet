@@ -61,7 +61,6 @@ pub fn Timeline.add_message(edit self, tick: Int, to: NodeId, message: Message, 
     :voted(_, proposal) => "voted for slot {proposal.slot} in {@round(proposal.round)}"
     :heartbeat(round) => "heartbeat {@round(round)}"
     :refused(_, higher) => "refused, having seen {@round(higher)}"
-    :notice(_) => panic("a notice isn't sent over the network")
   }
 
   fate = if is_lost { " (lost)" } else { "" }

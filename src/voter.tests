@@ -2,13 +2,13 @@ import ./helpers { last_sent, proposal, round }
 
 // The votes that it reports, or none if it refuses.
 fn Voter.reports(edit self, attempt: Size, continuing: Size? = none) -> List<Proposal>? {
-  var wire = Wire()
+  var wire = Wire([])
   @consult(Consultation { round: round(attempt), continuing: continuing.map(round) }, edit wire)
   if last_sent(wire) is :promised(promise) { promise.votes } else { none }
 }
 
 fn Voter.accepts(edit self, attempt: Size, slot: Size, write: Size) -> Bool {
-  var wire = Wire()
+  var wire = Wire([])
   @vote(proposal(attempt, slot, write), edit wire)
   last_sent(wire) == :voted(@id, proposal(attempt, slot, write))
 }

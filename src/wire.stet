@@ -9,13 +9,17 @@ pub type Ticket = Size
 pub data Packet { to: NodeId, message: Message }
 
 pub type Wire {
+  // The registry's addresses, which every node knows and which never change.
+  pub readonly registry: List<NodeId>,
   pub readonly in_flight: Map<Ticket, Packet>,
   pub readonly next_ticket: Ticket,
   // Those that the operator hasn't read yet.
   notices: List<Notice>,
 }
 
-pub fn Wire.new() -> Wire { Wire { in_flight: Map(), next_ticket: 0, notices: [] } }
+pub fn Wire.new(registry: [NodeId]) -> Wire {
+  Wire { registry, in_flight: Map(), next_ticket: 0, notices: [] }
+}
 
 pub fn Wire.send(edit self, recipients: [NodeId], message: Message) {
   for to in recipients {
