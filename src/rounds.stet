@@ -21,7 +21,22 @@ pub type Command = no_op | write(Size)
 
 pub data Proposal { round: Round, slot: Size, command: Command }
 
+pub spec fn is_quorum(heard: [NodeId], members: [NodeId]) -> Bool {
+  opaque
+
+  members.count(member => heard.has(member)) > members.size / 2
+}
+
+pub proof fn quorums_meet(first: [NodeId], second: [NodeId], members: [NodeId]) {
+  require is_quorum(first, members), is_quorum(second, members)
+  claim any node in first { second.has(node) }
+
+  counts_overlap(members, member => first.has(member), member => second.has(member))
+}
+
 pub fn is_majority(heard: [NodeId], members: [NodeId]) -> Bool {
+  claim result == is_quorum(heard, members)
+
   members.count(member => heard.has(member)) * 2 > members.size
 }
 

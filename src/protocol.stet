@@ -1,0 +1,172 @@
+// The protocol as laws about all that's ever been said. None of this runs. The wire holds the nodes
+// to these laws, and safety.stet derives the spec's rules from them.
+import ./messages { Consultation, History, Mandate, Message, Notice, Promise, Survey }
+import ./rounds { Group, NodeId, Proposal, Round, is_quorum, no_round }
+
+pub spec data Past {
+  registry: List<NodeId>,
+  // The voters of each roster, by version.
+  rosters: List<List<NodeId>>,
+  messages: SpecSet<Message>,
+  notices: SpecSet<Notice>,
+}
+
+pub spec fn Past.sent(self, message: Message) -> Bool { @messages.has(message) }
+
+pub spec fn Past.announced(self, notice: Notice) -> Bool { @notices.has(notice) }
+
+// The group is its round's roster.
+pub spec fn Past.is_issued(self, group: Group) -> Bool {
+  group.round.version < @rosters.size and group.voters == @rosters[group.round.version]
+}
+
+// A majority of the proposal's group has voted for it, whether or not any leader knows.
+pub spec fn Past.is_chosen(self, proposal: Proposal) -> Bool {
+  proposal.round.version < @rosters.size and any voters: List<NodeId> {
+    is_quorum(voters, @rosters[proposal.round.version])
+      and every voter in voters { @sent(:voted(voter, proposal)) }
+  }
+}
+
+// Only a round that has copied the log may be the floor of a later one.
+pub spec fn Past.is_floor(self, floor: Round, round: Round) -> Bool {
+  floor == no_round or (floor < round and @announced(:copied(floor)))
+}
+
+// What has to have happened before a message is sent.
+pub spec fn Past.allows(self, message: Message) -> Bool {
+  match message {
+    :register(group) => @is_issued(group)
+    :registered(history) => @is_floor(history.floor, history.round)
+      and every group in history.groups { @is_issued(group) }
+    :retire(round) | :retired(_, round) => @announced(:copied(round))
+    :promised(promise) => every vote in promise.votes {
+      @sent(:propose(vote)) and vote.round <= promise.asked.round
+    }
+    :propose(proposal) => any mandate: Mandate {
+      @announced(:consulted(mandate)) and follows(proposal, mandate)
+    }
+    :voted(_, proposal) => @sent(:propose(proposal))
+    :consult(_) | :heartbeat(_) | :refused(_, _) => true
+  }
+}
+
+pub spec fn follows(proposal: Proposal, mandate: Mandate) -> Bool {
+  proposal.round == mandate.survey.round
+    and (proposal.slot >= mandate.log.size or mandate.log[proposal.slot] == proposal.command)
+}
+
+// What has to have happened before a notice is announced.
+pub spec fn Past.warrants(self, notice: Notice) -> Bool {
+  match notice {
+    :registered(survey) => @supports_survey(survey)
+    :consulted(mandate) => @supports_mandate(mandate)
+    :chosen(proposal) => @is_chosen(proposal)
+    :copied(round) => any mandate: Mandate {
+      mandate.survey.round == round and @has_copied(mandate)
+    }
+    :retired(round) => @announced(:copied(round)) and any registrars: List<NodeId> {
+      is_quorum(registrars, @registry)
+        and every registrar in registrars { @sent(:retired(registrar, round)) }
+    }
+    :opened(_) | :stood_down(_, _) => true
+  }
+}
+
+pub spec fn Past.supports_survey(self, survey: Survey) -> Bool {
+  is_quorum(survey.histories.map(history => history.from), @registry)
+    and @is_floor(survey.floor, survey.round)
+    and (every group in survey.groups { @is_issued(group) and group.round >= survey.floor })
+    and every history in survey.histories {
+      @sent(:registered(history))
+        and history.round == survey.round
+        and history.floor <= survey.floor
+        and every group in history.groups { group.round < survey.floor or survey.groups.has(group) }
+    }
+}
+
+pub spec fn Past.supports_mandate(self, mandate: Mandate) -> Bool {
+  round = mandate.survey.round
+  @announced(:registered(mandate.survey))
+    and not (mandate.continuing is some(own) and own.leader != round.leader)
+    and (every group in mandate.survey.groups { is_quorum(heard_from(mandate), group.voters) })
+    and (every own in mandate.own_proposals { @accounts_for(mandate, own) })
+    and every promise in mandate.promises {
+      @sent(:promised(promise))
+        and promise.asked == Consultation { round, continuing: mandate.continuing }
+        and every vote in promise.votes { @accounts_for(mandate, vote) }
+    }
+}
+
+pub spec fn heard_from(mandate: Mandate) -> [NodeId] {
+  mandate.promises.map(promise => promise.from)
+}
+
+// The mandate's log has this vote's command, or that of a proposal that outranks it.
+pub spec fn Past.accounts_for(self, mandate: Mandate, vote: Proposal) -> Bool {
+  vote.slot < mandate.log.size and any source: Proposal {
+    @sent(:propose(source))
+      and vote.round <= source.round < mandate.survey.round
+      and source.slot == vote.slot
+      and source.command == mandate.log[vote.slot]
+  }
+}
+
+pub spec fn Past.has_copied(self, mandate: Mandate) -> Bool {
+  @announced(:consulted(mandate))
+    and every slot in 0..mandate.log.size { @announced(:chosen(inherited(mandate, slot))) }
+}
+
+pub spec fn inherited(mandate: Mandate, slot: Size) -> Proposal {
+  require slot < mandate.log.size
+
+  Proposal { round: mandate.survey.round, slot, command: mandate.log[slot] }
+}
+
+// What two messages of one node owe each other, whichever it sends first.
+pub spec fn Past.is_consistent(self) -> Bool {
+  // A registry node tells each round of the earlier ones that it has recorded, or of a floor above.
+  (every first: History, second: History {
+    if @sent(:registered(first)) and @sent(:registered(second)) and first.from == second.from {
+      first.round >= second.round
+        or first.round < second.floor
+        or any group in second.groups { group.round == first.round }
+    }
+  })
+    // If it retires groups for a round, it hides them from every higher round.
+    and (every round: Round, history: History {
+      if @sent(:retired(history.from, round)) and @sent(:registered(history)) {
+        round >= history.round or round <= history.floor
+      }
+    })
+    // A promise reports every vote in an earlier round, or a higher one for the same slot.
+    and (every promise: Promise, vote: Proposal {
+      if @sent(:promised(promise)) and @sent(:voted(promise.from, vote)) {
+        vote.round >= promise.asked.round
+          or promise.asked.continuing == vote.round
+          or any told in promise.votes { told.slot == vote.slot and told.round >= vote.round }
+      }
+    })
+    // A round proposes one command for each slot.
+    and (every first: Proposal, second: Proposal {
+      if @sent(:propose(first)) and @sent(:propose(second)) and first.round == second.round {
+        first.slot != second.slot or first.command == second.command
+      }
+    })
+    // A mandate lists every proposal of the round that it continues from.
+    and (every mandate: Mandate, proposal: Proposal {
+      if @announced(:consulted(mandate)) and @sent(:propose(proposal)) {
+        mandate.continuing != proposal.round or mandate.own_proposals.has(proposal)
+      }
+    })
+}
+
+pub spec fn Past.is_lawful(self) -> Bool {
+  (every message: Message {
+    if @sent(message) { @allows(message) }
+  })
+    and (every notice: Notice {
+      if @announced(notice) { @warrants(notice) }
+    })
+    and @is_consistent()
+}

@@ -1,0 +1,157 @@
+// The spec's rules, proved of any past that keeps the protocol's laws.
+import ./messages { History, Mandate, Promise, Survey }
+import ./protocol { Past, follows, heard_from, inherited }
+import ./rounds { NodeId, Proposal, Round, is_quorum, quorums_meet }
+
+// A majority of the registry has recorded the round's group.
+pub spec fn is_registered(past: Past, round: Round) -> Bool {
+  any histories: List<History> {
+    is_quorum(histories.map(history => history.from), past.registry)
+      and every history in histories { past.sent(:registered(history)) and history.round == round }
+  }
+}
+
+proof fn survey_finds(past: Past, survey: Survey, earlier: Round) {
+  require past.is_lawful(), past.announced(:registered(survey)), is_registered(past, earlier)
+  require survey.floor <= earlier < survey.round
+  claim any group in survey.groups { group.round == earlier }
+
+  prove past.supports_survey(survey)
+  prove every histories: List<History> {
+    if is_quorum(histories.map(history => history.from), past.registry)
+        and every history in histories {
+          past.sent(:registered(history)) and history.round == earlier
+        } {
+      any group in survey.groups { group.round == earlier }
+    }
+  } by {
+    quorums_meet(
+      histories.map(history => history.from),
+      survey.histories.map(history => history.from),
+      past.registry,
+    )
+  }
+}
+
+proof fn chosen_was_proposed(past: Past, chosen: Proposal) {
+  require past.is_lawful(), past.is_chosen(chosen)
+  claim past.sent(:propose(chosen))
+  claim is_registered(past, chosen.round)
+
+  prove every voters: List<NodeId> {
+    if is_quorum(voters, past.rosters[chosen.round.version]) { voters.size > 0 }
+  } by {
+    quorums_meet(voters, voters, past.rosters[chosen.round.version])
+  }
+
+  prove past.sent(:propose(chosen))
+  prove past.allows(:propose(chosen))
+  prove every mandate: Mandate {
+    if past.announced(:consulted(mandate)) { is_registered(past, mandate.survey.round) }
+  } by {
+    prove past.supports_mandate(mandate)
+    prove past.supports_survey(mandate.survey)
+  }
+}
+
+// One of the voters that chose it has been consulted.
+proof fn mandate_sees(past: Past, mandate: Mandate, chosen: Proposal) {
+  require past.is_lawful(), past.announced(:consulted(mandate)), past.is_chosen(chosen)
+  require mandate.survey.floor <= chosen.round < mandate.survey.round
+  claim past.accounts_for(mandate, chosen)
+
+  members = past.rosters[chosen.round.version]
+  prove past.supports_mandate(mandate)
+  prove past.supports_survey(mandate.survey)
+  chosen_was_proposed(past, chosen)
+  survey_finds(past, mandate.survey, chosen.round)
+  prove is_quorum(heard_from(mandate), members)
+  prove every voters: List<NodeId> {
+    if is_quorum(voters, members) and every voter in voters { past.sent(:voted(voter, chosen)) } {
+      any promise in mandate.promises { past.sent(:voted(promise.from, chosen)) }
+    }
+  } by {
+    quorums_meet(heard_from(mandate), voters, members)
+  }
+}
+
+// By induction on the mandate's round.
+proof fn mandate_inherits(past: Past, mandate: Mandate, chosen: Proposal) {
+  require past.is_lawful(), past.announced(:consulted(mandate)), past.is_chosen(chosen)
+  require chosen.round < mandate.survey.round
+  claim chosen.slot < mandate.log.size and mandate.log[chosen.slot] == chosen.command
+  decreases (
+    mandate.survey.round.version,
+    mandate.survey.round.attempt,
+    mandate.survey.round.leader,
+  )
+
+  prove past.supports_mandate(mandate)
+  prove past.supports_survey(mandate.survey)
+
+  floor = mandate.survey.floor
+
+  // If its group has been retired, the floor's round has chosen it again.
+  visible = if chosen.round < floor { Proposal { ..chosen, round: floor } } else { chosen }
+  if chosen.round < floor {
+    prove past.warrants(:copied(floor))
+    prove every copier: Mandate {
+      if copier.survey.round == floor and past.has_copied(copier) { past.is_chosen(visible) }
+    } by {
+      mandate_inherits(past, copier, chosen)
+      prove past.warrants(:chosen(inherited(copier, chosen.slot)))
+    }
+  }
+
+  mandate_sees(past, mandate, visible)
+  chosen_was_proposed(past, visible)
+
+  // Any proposal that outranks it has the same command.
+  prove every source: Proposal {
+    if past.sent(:propose(source))
+        and source.slot == chosen.slot
+        and visible.round < source.round < mandate.survey.round {
+      source.command == chosen.command
+    }
+  } by {
+    prove past.allows(:propose(source))
+    prove every earlier: Mandate {
+      if past.announced(:consulted(earlier)) and follows(source, earlier) {
+        source.command == chosen.command
+      }
+    } by {
+      mandate_inherits(past, earlier, visible)
+    }
+  }
+}
+
+proof fn later_choice_agrees(past: Past, first: Proposal, second: Proposal) {
+  require past.is_lawful(), past.is_chosen(first), past.is_chosen(second)
+  require first.slot == second.slot, first.round <= second.round
+  claim first.command == second.command
+
+  chosen_was_proposed(past, first)
+  chosen_was_proposed(past, second)
+  prove past.allows(:propose(second))
+  prove every mandate: Mandate {
+    if past.announced(:consulted(mandate))
+        and follows(second, mandate)
+        and first.round < second.round {
+      first.command == second.command
+    }
+  } by {
+    mandate_inherits(past, mandate, first)
+  }
+}
+
+// Each log position keeps one chosen command.
+pub proof fn one_command_per_slot(past: Past, first: Proposal, second: Proposal) {
+  require past.is_lawful(), past.is_chosen(first), past.is_chosen(second), first.slot == second.slot
+  claim first.command == second.command
+
+  if first.round <= second.round {
+    later_choice_agrees(past, first, second)
+  } else {
+    later_choice_agrees(past, second, first)
+  }
+}
