@@ -155,3 +155,86 @@ pub proof fn one_command_per_slot(past: Past, first: Proposal, second: Proposal)
     later_choice_agrees(past, second, first)
   }
 }
+
+// A later round has copied the log, and so may ask the registry to drop this round's group.
+pub spec fn is_retired(past: Past, round: Round) -> Bool {
+  any later: Round { round < later and past.announced(:copied(later)) }
+}
+
+// The mandate has promises for its round from a quorum of every unretired earlier group.
+pub spec fn has_consulted_all(past: Past, mandate: Mandate) -> Bool {
+  round = mandate.survey.round
+  (every promise in mandate.promises {
+    past.sent(:promised(promise)) and promise.asked.round == round
+  })
+    and every earlier: Round {
+      if earlier < round and is_registered(past, earlier) and not is_retired(past, earlier) {
+        earlier.version < past.rosters.size
+          and is_quorum(heard_from(mandate), past.rosters[earlier.version])
+      }
+    }
+}
+
+// A round that proposes has registered, and has heard from every unretired earlier group.
+pub proof fn consults_before_proposing(past: Past, proposal: Proposal) {
+  require past.is_lawful(), past.sent(:propose(proposal))
+  claim is_registered(past, proposal.round)
+  claim any mandate: Mandate {
+    past.announced(:consulted(mandate))
+      and mandate.survey.round == proposal.round
+      and has_consulted_all(past, mandate)
+  }
+
+  prove past.allows(:propose(proposal))
+  prove every mandate: Mandate {
+    if past.announced(:consulted(mandate)) {
+      is_registered(past, mandate.survey.round) and has_consulted_all(past, mandate)
+    }
+  } by {
+    survey = mandate.survey
+    prove past.supports_mandate(mandate)
+    prove past.supports_survey(survey)
+    prove every earlier: Round {
+      if survey.floor <= earlier < survey.round and is_registered(past, earlier) {
+        any group in survey.groups { group.round == earlier }
+      }
+    } by {
+      survey_finds(past, survey, earlier)
+    }
+  }
+}
+
+// A round that has copied the log has chosen all that any earlier round has, or ever will.
+pub proof fn copy_is_complete(past: Past, round: Round, chosen: Proposal) {
+  require past.is_lawful(), past.announced(:copied(round)), past.is_chosen(chosen)
+  require chosen.round < round
+  claim past.is_chosen(Proposal { ..chosen, round })
+
+  prove past.warrants(:copied(round))
+  prove every copier: Mandate {
+    if copier.survey.round == round and past.has_copied(copier) {
+      past.is_chosen(Proposal { ..chosen, round })
+    }
+  } by {
+    mandate_inherits(past, copier, chosen)
+    prove past.warrants(:chosen(inherited(copier, chosen.slot)))
+  }
+}
+
+// Once a round has retired the groups before it, no higher round has or will have one to consult.
+pub proof fn retired_groups_stay_hidden(past: Past, round: Round, survey: Survey) {
+  require past.is_lawful(), past.announced(:retired(round)), past.announced(:registered(survey))
+  require round < survey.round
+  claim every group in survey.groups { group.round >= round and past.is_issued(group) }
+
+  prove past.warrants(:retired(round))
+  prove past.supports_survey(survey)
+  prove every registrars: List<NodeId> {
+    if is_quorum(registrars, past.registry)
+        and every registrar in registrars { past.sent(:retired(registrar, round)) } {
+      round <= survey.floor
+    }
+  } by {
+    quorums_meet(survey.histories.map(history => history.from), registrars, past.registry)
+  }
+}
