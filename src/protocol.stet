@@ -170,3 +170,65 @@ pub spec fn Past.is_lawful(self) -> Bool {
     })
     and @is_consistent()
 }
+
+// A round writes only to its own voters, and consults only the groups that the registry named.
+pub spec fn Past.may_address(self, to: NodeId, message: Message) -> Bool {
+  match message {
+    :propose(proposal) =>
+      proposal.round.version < @rosters.size and @rosters[proposal.round.version].has(to)
+    :consult(asked) => any survey: Survey {
+      @announced(:registered(survey))
+        and survey.round == asked.round
+        and any group in survey.groups { group.voters.has(to) }
+    }
+    else => true
+  }
+}
+
+pub spec fn Past.with_message(self, message: Message) -> Past {
+  Past { ..self, messages: @messages.with_key(message) }
+}
+
+pub spec fn Past.with_notice(self, notice: Notice) -> Past {
+  Past { ..self, notices: @notices.with_key(notice) }
+}
+
+pub spec fn Past.extends(self, before: Past) -> Bool {
+  @registry == before.registry
+    and before.rosters.size <= @rosters.size
+    and (every version in 0..before.rosters.size { @rosters[version] == before.rosters[version] })
+    and (every message: Message {
+      if before.sent(message) { @sent(message) }
+    })
+    and (every notice: Notice {
+      if before.announced(notice) { @announced(notice) }
+    })
+}
+
+// Only this node has said anything since `before`.
+pub spec fn Past.is_step_of(self, node: NodeId, before: Past) -> Bool {
+  @extends(before)
+    and @rosters == before.rosters
+    and (every message: Message {
+      if @sent(message) { before.sent(message) or message.sender() == node }
+    })
+    and (every notice: Notice {
+      if @announced(notice) { before.announced(notice) or notice.sender() == node }
+    })
+}
+
+// What was allowed once stays allowed.
+pub proof fn permissions_last(before: Past, after: Past) {
+  require after.extends(before)
+  claim every message: Message {
+    if before.allows(message) { after.allows(message) }
+  }
+
+  claim every notice: Notice {
+    if before.warrants(notice) { after.warrants(notice) }
+  }
+
+  claim every to: NodeId, message: Message {
+    if before.may_address(to, message) { after.may_address(to, message) }
+  }
+}

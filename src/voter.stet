@@ -1,6 +1,7 @@
 // A voting machine, which the paper calls an acceptor. It doesn't know which groups it's in. All of
 // its state survives a crash.
 import ./messages { Consultation, Promise }
+import ./protocol { Past }
 import ./rounds { NodeId, Proposal, Round, no_round }
 import ./wire { Wire }
 
@@ -13,11 +14,34 @@ pub type Voter {
   votes: Map<Size, Proposal>,
 }
 
+// Its state accounts for all that it has said.
+pub spec fn Voter.fits(self, past: Past) -> Bool {
+  (every slot, vote in @votes {
+    vote.slot == slot and vote.round <= @promised and past.sent(:propose(vote))
+  })
+    and (every vote: Proposal {
+      if past.sent(:voted(@id, vote)) {
+        @votes.get(vote.slot) is some(kept) and kept.round >= vote.round
+      }
+    })
+    and every promise: Promise {
+      if past.sent(:promised(promise)) and promise.from == @id {
+        promise.asked.round <= @promised
+          and if @excepted is some(round) {
+            round >= promise.asked.round or promise.asked.continuing == round
+          }
+      }
+    }
+}
+
 pub fn Voter.new(id: NodeId) -> Voter { Voter { id, votes: Map() } }
 
 fn Voter.may_vote_in(self, round: Round) -> Bool { round >= @promised or @excepted == round }
 
 pub fn Voter.consult(edit self, asked: Consultation, edit wire: Wire) {
+  proved require @fits(wire.past)
+  claim @fits(wire.past) and wire.past.is_step_of(@id, old wire.past)
+
   if asked.round < @promised {
     wire.send([asked.round.leader], :refused(@id, @promised))
     return
@@ -31,6 +55,9 @@ pub fn Voter.consult(edit self, asked: Consultation, edit wire: Wire) {
 }
 
 pub fn Voter.vote(edit self, proposal: Proposal, edit wire: Wire) {
+  proved require @fits(wire.past), wire.past.sent(:propose(proposal))
+  claim @fits(wire.past) and wire.past.is_step_of(@id, old wire.past)
+
   round = proposal.round
   if not @may_vote_in(round) {
     wire.send([round.leader], :refused(@id, @promised))

@@ -1,6 +1,7 @@
 // The messages that are on their way. Whoever drives the nodes decides when each one arrives, and
-// how often.
+// how often. A node has to prove that the protocol allows whatever it sends or announces.
 import ./messages { Message, Notice }
+import ./protocol { Past, permissions_last }
 import ./rounds { NodeId }
 
 // Packets are numbered in the order that they were sent.
@@ -14,14 +15,37 @@ pub type Wire {
   pub readonly in_flight: Map<Ticket, Packet>,
   pub readonly next_ticket: Ticket,
   // Those that the operator hasn't read yet.
-  notices: List<Notice>,
+  pub readonly notices: List<Notice>,
+  pub readonly past: ProofOnly<Past>,
 }
+  claim @past.is_lawful() and @past.registry == @registry
+  claim every _, packet in @in_flight {
+    @past.sent(packet.message) and @past.may_address(packet.to, packet.message)
+  }
+  claim every notice in @notices { @past.announced(notice) }
 
 pub fn Wire.new(registry: [NodeId]) -> Wire {
-  Wire { registry, in_flight: Map(), next_ticket: 0, notices: [] }
+  claim result.past.rosters.is_empty()
+  claim every message: Message { not result.past.sent(message) }
+  claim every notice: Notice { not result.past.announced(notice) }
+
+  spec start = Past {
+    registry,
+    rosters: [],
+    messages: SpecSet<Message>(),
+    notices: SpecSet<Notice>(),
+  }
+
+  Wire { registry, in_flight: Map(), next_ticket: 0, notices: [], past: proof_only(start) }
 }
 
 pub fn Wire.send(edit self, recipients: [NodeId], message: Message) {
+  proved require @past.allows(message), @past.with_message(message).is_consistent()
+  proved require every to in recipients { @past.may_address(to, message) }
+  claim identical(@past, (old @past).with_message(message))
+
+  proof permissions_last(@past, @past.with_message(message))
+  @past = proof_only(@past.with_message(message))
   for to in recipients {
     @in_flight[@next_ticket] = Packet { to, message }
     @next_ticket += 1
@@ -30,6 +54,27 @@ pub fn Wire.send(edit self, recipients: [NodeId], message: Message) {
 
 pub fn Wire.discard(edit self, ticket: Ticket) { _ = @in_flight.swap_remove(ticket) }
 
-pub fn Wire.announce(edit self, take notice: Notice) { @notices.push(notice) }
+pub fn Wire.announce(edit self, take notice: Notice) {
+  proved require @past.warrants(notice), @past.with_notice(notice).is_consistent()
+  claim identical(@past, (old @past).with_notice(old notice))
 
-pub fn Wire.take_notices(edit self) -> List<Notice> { replace(edit @notices, []) }
+  proof permissions_last(@past, @past.with_notice(notice))
+  @past = proof_only(@past.with_notice(notice))
+  @notices.push(notice)
+}
+
+pub fn Wire.take_notices(edit self) -> List<Notice> {
+  claim identical(@past, old @past)
+  claim every notice in result { @past.announced(notice) }
+
+  replace(edit @notices, [])
+}
+
+// Only proofs see this.
+pub fn Wire.note_roster(edit self, _voters: [NodeId]) {
+  claim identical(@past, Past { ..old @past, rosters: old @past.rosters + [_voters] })
+
+  spec next = Past { ..@past, rosters: @past.rosters + [_voters] }
+  proof permissions_last(@past, next)
+  @past = proof_only(next)
+}
