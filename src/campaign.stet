@@ -1,7 +1,8 @@
 // A round that its leader is opening. It registers its voters, and then consults the earlier groups
 // that the registry names. It proposes nothing.
 import ./messages { Consultation, History, Mandate, Promise, Survey }
-import ./rounds { Command, Group, NodeId, Proposal, Round, is_majority, no_round }
+import ./protocol { Past }
+import ./rounds { Command, Group, Proposal, Round, is_majority, is_quorum, no_round }
 import ./wire { Wire }
 
 pub type Campaign {
@@ -14,7 +15,25 @@ pub type Campaign {
   promises: List<Promise> = [],
 }
 
+// All that it remembers has happened.
+pub spec fn Campaign.fits(self, past: Past) -> Bool {
+  round = @group.round
+  past.is_issued(@group)
+    and (every history in @histories { past.sent(:registered(history)) and history.round == round })
+    and (if @survey is some(survey) {
+      past.announced(:registered(survey)) and survey.round == round
+    })
+    and every promise in @promises {
+      past.sent(:promised(promise))
+        and promise.asked == Consultation { round, continuing: @continuing }
+    }
+}
+
 pub fn Campaign.open(group: Group, continuing: Round?, edit wire: Wire) -> Campaign {
+  proved require wire.past.is_issued(group)
+  claim result.fits(wire.past) and result.group == group and result.continuing == continuing
+  claim wire.past.is_quiet_step_of(group.round.leader, old wire.past)
+
   wire.announce(:opened(group))
   wire.send(wire.registry, :register(group))
   Campaign { group, continuing }
@@ -25,6 +44,10 @@ fn Campaign.consultation(self) -> Consultation {
 }
 
 pub fn Campaign.hear_history(edit self, history: History, edit wire: Wire) {
+  proved require @fits(wire.past), wire.past.sent(:registered(history))
+  claim @fits(wire.past) and @group == old @group and @continuing == old @continuing
+  claim wire.past.is_quiet_step_of(@group.round.leader, old wire.past)
+
   if history.round != @group.round or @survey is not none { return }
   @histories.push_unique(history)
   if not is_majority(@histories.map(heard => heard.from), wire.registry) { return }
@@ -36,6 +59,17 @@ pub fn Campaign.hear_history(edit self, history: History, edit wire: Wire) {
 }
 
 fn merge(round: Round, histories: [History]) -> Survey {
+  claim result.round == round and result.histories == histories
+  claim result.floor == no_round or any history in histories { history.floor == result.floor }
+  claim every history in histories {
+    history.floor <= result.floor
+      and every group in history.groups { group.round < result.floor or result.groups.has(group) }
+  }
+
+  claim every group in result.groups {
+    group.round >= result.floor and any history in histories { history.groups.has(group) }
+  }
+
   var floor = no_round
   for history in histories {
     if history.floor > floor { floor = history.floor }
@@ -53,6 +87,9 @@ fn merge(round: Round, histories: [History]) -> Survey {
 
 // Asks the registry, or else each voter of the earlier groups that hasn't answered yet.
 pub fn Campaign.ask(self, edit wire: Wire) {
+  proved require @fits(wire.past)
+  claim wire.past.is_quiet_step_of(@group.round.leader, old wire.past)
+
   survey = @survey else {
     wire.send(wire.registry, :register(@group))
     return
@@ -64,12 +101,22 @@ pub fn Campaign.ask(self, edit wire: Wire) {
 }
 
 pub fn Campaign.hear_promise(edit self, promise: Promise) {
+  claim @group == old @group and @continuing == old @continuing
+  claim every past: Past {
+    if (old self).fits(past) and past.sent(:promised(promise)) { @fits(past) }
+  }
+
   is_repeat = @promises.any(heard => heard.from == promise.from)
   if promise.asked == @consultation() and not is_repeat { @promises.push(promise) }
 }
 
 // Whether it has heard from a majority of every unretired earlier group.
 pub fn Campaign.is_won(self) -> Bool {
+  claim result
+    == (@survey is some(survey) and every group in survey.groups {
+      is_quorum(@promises.map(promise => promise.from), group.voters)
+    })
+
   survey = @survey else return false
   heard = @promises.map(promise => promise.from)
   survey.groups.all(group => is_majority(heard, group.voters))
@@ -77,17 +124,59 @@ pub fn Campaign.is_won(self) -> Bool {
 
 // The leader's own proposals count as votes, since voters may accept them after they've promised.
 pub fn Campaign.mandate(self, own_proposals: [Proposal]) -> Mandate {
-  require @is_won()
+  proved require @is_won()
+  claim result.continuing == @continuing and result.own_proposals == own_proposals
+  claim every past: Past {
+    if past.is_lawful()
+        and @fits(past)
+        and past.is_unused(@group.round)
+        and not (@continuing is some(own) and own.leader != @group.round.leader)
+        and every own in own_proposals { past.sent(:propose(own)) and own.round < @group.round } {
+      result.survey.round == @group.round and past.supports_mandate(result)
+    }
+  }
 
   survey = @survey else panic("a campaign that's won has a survey")
-  log = recover(@promises.flat_map(promise => promise.votes) + own_proposals)
-  Mandate { survey, continuing: @continuing, promises: @promises, own_proposals, log }
+  votes = @promises.flat_map(promise => promise.votes) + own_proposals
+  log = recover(votes)
+  mandate = Mandate { survey, continuing: @continuing, promises: @promises, own_proposals, log }
+  prove every promise in @promises {
+    every vote in promise.votes { votes.has(vote) }
+  }
+
+  prove every past: Past {
+    if past.is_lawful()
+        and @fits(past)
+        and past.is_unused(@group.round)
+        and every own in own_proposals { past.sent(:propose(own)) and own.round < @group.round } {
+      every vote in votes { past.accounts_for(mandate, vote) }
+    }
+  } by {
+    prove every promise in @promises { past.allows(:promised(promise)) }
+    prove every vote in votes { past.sent(:propose(vote)) and vote.round < @group.round }
+  }
+
+  mandate
 }
 
 // Gives each slot the command of its highest vote. A gap gets a no-op.
 fn recover(votes: [Proposal]) -> List<Command> {
+  claim every vote in votes {
+    vote.slot < result.size and any best in votes {
+      best.slot == vote.slot and best.round >= vote.round and best.command == result[vote.slot]
+    }
+  }
+
   var highest = List<Proposal?>()
-  for vote in votes {
+  for done, vote in votes {
+    invariant every slot, entry in highest {
+      if entry is some(best) { best.slot == slot and votes.has(best) }
+    }
+
+    invariant every seen in votes[..done] {
+      seen.slot < highest.size and highest[seen.slot] is some(best) and best.round >= seen.round
+    }
+
     highest.grow_to(vote.slot + 1, none)
     is_outranked = highest[vote.slot] is some(other) and other.round > vote.round
     if not is_outranked { highest[vote.slot] = vote }

@@ -1,4 +1,5 @@
 import ./helpers { proposal, round }
+import ./rounds { NodeId }
 
 const first = Group { round: round(1), voters: [10, 11, 12] }
 const second = Group { round: round(2), voters: [12, 13, 14] }

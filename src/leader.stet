@@ -2,6 +2,7 @@
 // one, and moves over when the new one has consulted the earlier groups.
 import ./campaign { Campaign }
 import ./messages { Message }
+import ./protocol { Past }
 import ./rounds { Command, Group, NodeId, Roster, Round, no_round }
 import ./term { Term }
 import ./wire { Wire }
@@ -25,7 +26,38 @@ pub type Leader {
   quiet_beats: Size = 0,
 }
 
+// Its state accounts for all that it has said, or else it has left those rounds for good.
+pub spec fn Leader.fits(self, past: Past) -> Bool {
+  (every round: Round {
+    if round.leader == @id and not @has_opened(round) { past.is_unused(round) }
+  })
+    and (if @term is some(term) { @has_opened(term.group.round) and term.is_live(past) })
+    and (if @previous is some(term) { @has_opened(term.group.round) and term.fits(past) })
+    and (@stage() is none or @highest.leader == @id)
+    and if @campaign is some(campaign) {
+      round = campaign.group.round
+      @has_opened(round)
+        and campaign.fits(past)
+        and past.is_unused(round)
+        and campaign.continuing == @term?.group.round
+        and not (campaign.continuing is some(earlier) and earlier >= round)
+    }
+}
+
+spec fn Leader.has_opened(self, round: Round) -> Bool {
+  round.leader == @id and round.attempt <= @attempt
+}
+
 pub fn Leader.new(id: NodeId, leaders: [NodeId]) -> Leader {
+  claim result.id == id
+  claim every past: Past {
+    if every round: Round {
+      if round.leader == id { past.is_unused(round) }
+    } {
+      result.fits(past)
+    }
+  }
+
   Leader { id, peers: leaders.filter(leader => leader != id) }
 }
 
@@ -45,6 +77,9 @@ pub fn Leader.stage(self) -> Stage? {
 
 // The roster has to be the operator's latest.
 pub fn Leader.open_round(edit self, roster: Roster, edit wire: Wire) {
+  proved require @fits(wire.past), wire.past.is_latest(roster)
+  claim @fits(wire.past) and wire.past.is_step_of(@id, old wire.past)
+
   @attempt = max(@attempt, @highest.attempt) + 1
   round = Round { version: roster.version, attempt: @attempt, leader: @id }
   @highest = round
@@ -54,6 +89,9 @@ pub fn Leader.open_round(edit self, roster: Roster, edit wire: Wire) {
 
 // Its timer, which should run a little slower than a round trip.
 pub fn Leader.beat(edit self, roster: Roster, edit wire: Wire) {
+  proved require @fits(wire.past), wire.past.is_latest(roster)
+  claim @fits(wire.past) and wire.past.is_step_of(@id, old wire.past)
+
   if @stage() is none {
     @quiet_beats += 1
     if @quiet_beats >= patience(@peers.count(peer => peer < @id)) { @open_round(roster, edit wire) }
@@ -67,10 +105,16 @@ pub fn Leader.beat(edit self, roster: Roster, edit wire: Wire) {
 
 // Without a term it drops the command, so the client has to submit it again when a term begins.
 pub fn Leader.submit(edit self, command: Command, edit wire: Wire) {
+  proved require @fits(wire.past)
+  claim @fits(wire.past) and wire.past.is_step_of(@id, old wire.past)
+
   if edit @term is some(term) { term.submit(command, edit wire) }
 }
 
 pub fn Leader.receive(edit self, message: Message, edit wire: Wire) {
+  proved require @fits(wire.past), wire.past.sent(message)
+  claim @fits(wire.past) and wire.past.is_step_of(@id, old wire.past)
+
   match message {
     :registered(history) => {
       if edit @campaign is some(campaign) { campaign.hear_history(history, edit wire) }
@@ -99,6 +143,9 @@ pub fn Leader.receive(edit self, message: Message, edit wire: Wire) {
 }
 
 fn Leader.begin_term_if_won(edit self, edit wire: Wire) {
+  proved require @fits(wire.past)
+  claim @fits(wire.past) and wire.past.is_step_of(@id, old wire.past)
+
   campaign = @campaign else return
   if not campaign.is_won() { return }
 
@@ -109,6 +156,9 @@ fn Leader.begin_term_if_won(edit self, edit wire: Wire) {
 }
 
 fn Leader.hear_of(edit self, round: Round, edit wire: Wire) {
+  proved require @fits(wire.past)
+  claim @fits(wire.past) and wire.past.is_step_of(@id, old wire.past)
+
   if round <= @highest { return }
   if @stage() is not none { wire.announce(:stood_down(@id, round)) }
   @highest = round
@@ -116,4 +166,11 @@ fn Leader.hear_of(edit self, round: Round, edit wire: Wire) {
   (@campaign, @term, @previous) = (none, none, none)
 }
 
-pub fn Leader.crash(edit self) { self = Leader { id: @id, peers: @peers, attempt: @attempt } }
+pub fn Leader.crash(edit self) {
+  claim @id == old @id
+  claim every past: Past {
+    if (old self).fits(past) { @fits(past) }
+  }
+
+  self = Leader { id: @id, peers: @peers, attempt: @attempt }
+}

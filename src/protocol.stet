@@ -1,7 +1,7 @@
 // The protocol as laws about all that's ever been said. None of this runs. The wire holds the nodes
 // to these laws, and safety.stet derives the spec's rules from them.
 import ./messages { Consultation, History, Mandate, Message, Notice, Promise, Survey }
-import ./rounds { Group, NodeId, Proposal, Round, is_quorum, no_round }
+import ./rounds { Group, NodeId, Proposal, Roster, Round, is_quorum, no_round }
 
 pub spec data Past {
   registry: List<NodeId>,
@@ -18,6 +18,10 @@ pub spec fn Past.announced(self, notice: Notice) -> Bool { @notices.has(notice) 
 // The group is its round's roster.
 pub spec fn Past.is_issued(self, group: Group) -> Bool {
   group.round.version < @rosters.size and group.voters == @rosters[group.round.version]
+}
+
+pub spec fn Past.is_latest(self, roster: Roster) -> Bool {
+  roster.version == @rosters.size - 1 and roster.voters == @rosters[roster.version]
 }
 
 // A majority of the proposal's group has voted for it, whether or not any leader knows.
@@ -215,6 +219,39 @@ pub spec fn Past.is_step_of(self, node: NodeId, before: Past) -> Bool {
     and (every notice: Notice {
       if @announced(notice) { before.announced(notice) or notice.sender() == node }
     })
+}
+
+// No mandate has continued from this round, so it may still propose.
+pub spec fn Past.is_open(self, round: Round) -> Bool {
+  every mandate: Mandate {
+    if @announced(:consulted(mandate)) { mandate.continuing != round }
+  }
+}
+
+pub spec fn Past.is_unused(self, round: Round) -> Bool {
+  @is_open(round) and every proposal: Proposal {
+    if @sent(:propose(proposal)) { proposal.round != round }
+  }
+}
+
+// A step of this node with no new proposal and no new mandate.
+pub spec fn Past.is_quiet_step_of(self, node: NodeId, before: Past) -> Bool {
+  @is_step_of(node, before) and @adds_no_mandate(before) and every proposal: Proposal {
+    if @sent(:propose(proposal)) { before.sent(:propose(proposal)) }
+  }
+}
+
+// A step of this round's leader, whose new proposals are all in this round.
+pub spec fn Past.is_step_in(self, round: Round, before: Past) -> Bool {
+  @is_step_of(round.leader, before) and every proposal: Proposal {
+    if @sent(:propose(proposal)) { before.sent(:propose(proposal)) or proposal.round == round }
+  }
+}
+
+pub spec fn Past.adds_no_mandate(self, before: Past) -> Bool {
+  every mandate: Mandate {
+    if @announced(:consulted(mandate)) { before.announced(:consulted(mandate)) }
+  }
 }
 
 // What was allowed once stays allowed.

@@ -24,6 +24,8 @@ pub data Proposal { round: Round, slot: Size, command: Command }
 pub spec fn is_quorum(heard: [NodeId], members: [NodeId]) -> Bool {
   opaque
 
+  claim if result { not heard.is_empty() }
+
   members.count(member => heard.has(member)) > members.size / 2
 }
 

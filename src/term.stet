@@ -1,7 +1,8 @@
 // A round in which its leader may propose. It has its own voters choose the log that it inherited,
 // alongside any new writes, and then retires the earlier groups.
 import ./messages { Mandate }
-import ./rounds { Command, Group, NodeId, Proposal, is_majority }
+import ./protocol { Past }
+import ./rounds { Command, Group, NodeId, Proposal, is_majority, is_quorum }
 import ./wire { Wire }
 
 data Entry { command: Command, votes: List<NodeId> = [] }
@@ -19,12 +20,83 @@ pub type Term {
   // The registry nodes that have dropped the earlier groups.
   retired_by: List<NodeId> = [],
   pub readonly is_retired: Bool = false,
+  mandate: ProofOnly<Mandate>,
+}
+
+// All that it remembers has happened.
+pub spec fn Term.fits(self, past: Past) -> Bool {
+  round = @group.round
+  past.is_issued(@group)
+    and past.announced(:consulted(@mandate))
+    and @mandate.survey.round == round
+    and @mandate.log.size == @inherited
+    and @first_open <= @entries.size
+    and (not @is_copied or past.announced(:copied(round)))
+    and (every registrar in @retired_by { past.sent(:retired(registrar, round)) })
+    and every slot, entry in @entries {
+      proposal = Proposal { round, slot, command: entry.command }
+      past.sent(:propose(proposal))
+        and (slot >= @inherited or entry.command == @mandate.log[slot])
+        and (every voter in entry.votes { past.sent(:voted(voter, proposal)) })
+        and if slot < @first_open or is_quorum(entry.votes, @group.voters) {
+          past.announced(:chosen(proposal))
+        }
+    }
+}
+
+// It remembers all that its round has proposed, and may add to that.
+spec fn Term.may_append(self, past: Past) -> Bool {
+  past.is_open(@group.round) and every proposal: Proposal {
+    if past.sent(:propose(proposal)) and proposal.round == @group.round {
+      proposal.slot < @entries.size
+    }
+  }
+}
+
+pub spec fn Term.is_live(self, past: Past) -> Bool {
+  @fits(past) and @may_append(past) and @inherited <= @entries.size
+}
+
+// It's the same term as `was`, after a step that proposed nothing new.
+pub spec fn Term.follows_quietly(self, was: Term, past: Past, before: Past) -> Bool {
+  @fits(past)
+    and past.is_quiet_step_of(@group.round.leader, before)
+    and @group == was.group
+    and @inherited == was.inherited
+    and @entries.size == was.entries.size
 }
 
 pub fn Term.begin(group: Group, mandate: Mandate, edit wire: Wire) -> Term {
+  proved require wire.past.is_issued(group), wire.past.is_unused(group.round)
+  proved require mandate.survey.round == group.round, mandate.continuing != group.round
+  proved require wire.past.supports_mandate(mandate)
+  proved require every proposal: Proposal {
+    if wire.past.sent(:propose(proposal)) and mandate.continuing == proposal.round {
+      mandate.own_proposals.has(proposal)
+    }
+  }
+
+  claim result.group == group and result.is_live(wire.past)
+  claim wire.past.is_step_in(group.round, old wire.past)
+  claim wire.past.adds_no_mandate((old wire.past).with_notice(:consulted(mandate)))
+
   wire.announce(:consulted(mandate))
-  var term = Term { group, commands: Set(), inherited: mandate.log.size }
-  for command in mandate.log { term.append(command, edit wire) }
+  spec start = wire.past
+  var term = Term {
+    group,
+    commands: Set(),
+    inherited: mandate.log.size,
+    mandate: proof_only(mandate),
+  }
+
+  for slot, command in mandate.log {
+    invariant term.group == group and term.mandate == mandate and term.entries.size == slot
+    invariant term.fits(wire.past) and term.may_append(wire.past)
+    invariant wire.past.is_step_in(group.round, start) and wire.past.adds_no_mandate(start)
+
+    term.append(command, edit wire)
+  }
+
   term.retire_if_copied(edit wire)
   term
 }
@@ -34,10 +106,38 @@ fn Term.proposal(self, slot: Size) -> Proposal {
 }
 
 pub fn Term.proposals(self) -> List<Proposal> {
-  List.filled_by(@entries.size, slot => @proposal(slot))
+  claim every past: Past {
+    if @is_live(past) and past.is_lawful() {
+      every proposal: Proposal {
+        result.has(proposal) == (proposal.round == @group.round and past.sent(:propose(proposal)))
+      }
+    }
+  }
+
+  proposals = List.filled_by(@entries.size, slot => @proposal(slot))
+  prove every past: Past, proposal: Proposal {
+    if @is_live(past)
+        and past.is_lawful()
+        and proposal.round == @group.round
+        and past.sent(:propose(proposal)) {
+      proposals.has(proposal)
+    }
+  } by {
+    prove past.sent(:propose(proposals[proposal.slot]))
+    prove proposals[proposal.slot] == proposal
+  }
+
+  proposals
 }
 
 fn Term.append(edit self, command: Command, edit wire: Wire) {
+  proved require @fits(wire.past), @may_append(wire.past)
+  proved require @entries.size >= @inherited or command == @mandate.log[@entries.size]
+  claim @fits(wire.past) and @may_append(wire.past)
+  claim @group == old @group and @mandate == old @mandate and @entries.size == old @entries.size + 1
+  claim wire.past.is_step_in(@group.round, old wire.past)
+    and wire.past.adds_no_mandate(old wire.past)
+
   @entries.push(Entry { command })
   @commands.add(command)
   wire.send(@group.voters, :propose(@proposal(@entries.size - 1)))
@@ -45,12 +145,20 @@ fn Term.append(edit self, command: Command, edit wire: Wire) {
 
 // Proposes a command, unless it's in the log already.
 pub fn Term.submit(edit self, command: Command, edit wire: Wire) {
+  proved require @is_live(wire.past)
+  claim @is_live(wire.past) and @group == old @group
+  claim wire.past.is_step_in(@group.round, old wire.past)
+    and wire.past.adds_no_mandate(old wire.past)
+
   if not @commands.has(command) { @append(command, edit wire) }
 }
 
 fn Term.is_chosen(self, slot: Size) -> Bool { is_majority(@entries[slot].votes, @group.voters) }
 
 pub fn Term.hear_vote(edit self, from: NodeId, proposal: Proposal, edit wire: Wire) {
+  proved require @fits(wire.past), wire.past.sent(:voted(from, proposal))
+  claim @follows_quietly(old self, wire.past, old wire.past)
+
   slot = proposal.slot
   if proposal.round != @group.round or @is_chosen(slot) { return }
   @entries[slot].votes.push_unique(from)
@@ -62,6 +170,9 @@ pub fn Term.hear_vote(edit self, from: NodeId, proposal: Proposal, edit wire: Wi
 }
 
 fn Term.retire_if_copied(edit self, edit wire: Wire) {
+  proved require @fits(wire.past)
+  claim @follows_quietly(old self, wire.past, old wire.past)
+
   if @is_copied or @first_open < @inherited { return }
   @is_copied = true
   wire.announce(:copied(@group.round))
@@ -69,6 +180,9 @@ fn Term.retire_if_copied(edit self, edit wire: Wire) {
 }
 
 pub fn Term.hear_retired(edit self, from: NodeId, edit wire: Wire) {
+  proved require @fits(wire.past), wire.past.sent(:retired(from, @group.round))
+  claim @follows_quietly(old self, wire.past, old wire.past)
+
   @retired_by.push_unique(from)
   if @is_retired or not is_majority(@retired_by, wire.registry) { return }
   @is_retired = true
@@ -77,7 +191,12 @@ pub fn Term.hear_retired(edit self, from: NodeId, edit wire: Wire) {
 
 // Asks again for whatever hasn't been answered.
 pub fn Term.resend(self, edit wire: Wire) {
+  proved require @fits(wire.past)
+  claim @follows_quietly(self, wire.past, old wire.past)
+
   for slot in @first_open..@entries.size {
+    invariant @follows_quietly(self, wire.past, old wire.past)
+
     if @is_chosen(slot) { continue }
     silent = @group.voters.filter(voter => not @entries[slot].votes.has(voter))
     wire.send(silent, :propose(@proposal(slot)))
