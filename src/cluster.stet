@@ -2,13 +2,25 @@
 // and which machines can go. Its driver decides what happens next, so there's no time or chance
 // here.
 import ./leader { Leader }
-import ./messages { Message, Notice }
+import ./messages { Message, Notice, Survey }
+import ./protocol { Past }
 import ./registrar { Registrar }
-import ./rounds { Command, NodeId, Roster, Round, no_round }
+import ./rounds { Command, NodeId, Proposal, Roster, Round, no_round }
+import ./safety
 import ./voter { Voter }
 import ./wire { Ticket, Wire }
 
 type Node = registrar(Registrar) | leader(Leader) | voter(Voter)
+
+spec fn Node.fits(self, id: NodeId, past: Past) -> Bool {
+  opaque
+
+  match self {
+    :registrar(registrar) => registrar.id == id and registrar.fits(past)
+    :leader(leader) => leader.id == id and leader.fits(past)
+    :voter(voter) => voter.id == id and voter.fits(past)
+  }
+}
 
 // What a leader can be made to do, apart from receiving a message.
 pub type Order = beat | open_round | submit(Command) | crash
@@ -24,6 +36,37 @@ pub type Cluster {
   pub readonly floor: Round = no_round,
   // In the order that they became so.
   pub readonly disposable: Set<NodeId>,
+}
+  // A slot of the log never changes, and a majority of some group has voted for what it holds.
+  claim every method {
+    every slot, command in old @log { @log.get(slot) == command }
+  }
+  claim every slot, command in @log {
+    any round: Round {
+      @wire.past.announced(:chosen(Proposal { round, slot, command }))
+    }
+  }
+  // A disposable machine is in no roster but those whose groups have been retired.
+  claim every method {
+    @floor >= old @floor and every machine in old @disposable { @disposable.has(machine) }
+  }
+  claim @floor == no_round or @wire.past.announced(:retired(@floor))
+  claim every machine in @disposable {
+    every version in @floor.version..@rosters.size { not @rosters[version].has(machine) }
+  }
+  claim @wire.past.rosters == @rosters and are_in_step(@nodes, @wire.past)
+
+// Each node's state accounts for what it has said, and nobody else has said anything.
+spec fn are_in_step(nodes: [Node], past: Past) -> Bool {
+  opaque
+
+  (every id, node in nodes { node.fits(id, past) })
+    and (every message: Message {
+      if past.sent(message) { message.sender() < nodes.size }
+    })
+    and (every notice: Notice {
+      if past.announced(notice) { notice.sender() < nodes.size }
+    })
 }
 
 pub fn Cluster.new(registrars: Size, leaders: Size) -> Cluster {
@@ -51,34 +94,51 @@ pub fn Cluster.add_voter(edit self) -> NodeId {
 pub fn Cluster.set_voters(edit self, voters: [NodeId]) {
   require every voter in voters { not @disposable.has(voter) }
 
+  spec before = @wire.past
   @rosters.push(voters)
+  @wire.note_roster(voters)
+  prove every id, node in @nodes { node.fits(id, @wire.past) } by {
+    bystander_fits(node, id, before, @wire.past)
+  }
 }
 
 pub fn Cluster.order(edit self, id: NodeId, order: Order) -> List<Notice> {
   require @rosters.size > 0
 
   roster = Roster { version: @rosters.size - 1, voters: @rosters[@rosters.size - 1] }
-  :leader(leader) = edit @nodes[id] else panic("the node isn't a leader")
-  match order {
-    :beat => leader.beat(roster, edit @wire)
-    :open_round => leader.open_round(roster, edit @wire)
-    :submit(command) => leader.submit(command, edit @wire)
-    :crash => leader.crash()
-  }
-
+  @nodes[id].obey(order, roster, edit @wire, proof_only(id))
+  proof step_keeps_all(old @nodes, id, @nodes[id], old @wire.past, @wire.past)
   @read_notices()
 }
 
 // The packet stays in flight until it's discarded, so it can be delivered again.
 pub fn Cluster.deliver(edit self, ticket: Ticket) -> List<Notice> {
   packet = @wire.in_flight[ticket]
-  @nodes[packet.to].receive(packet.message, edit @wire)
+  id = packet.to
+  @nodes[id].receive(packet.message, edit @wire, proof_only(id))
+  proof step_keeps_all(old @nodes, id, @nodes[id], old @wire.past, @wire.past)
   @read_notices()
 }
 
 pub fn Cluster.discard(edit self, ticket: Ticket) { @wire.discard(ticket) }
 
-fn Node.receive(edit self, message: Message, edit wire: Wire) {
+fn Node.obey(edit self, order: Order, roster: Roster, edit wire: Wire, id: ProofOnly<NodeId>) {
+  proved require @fits(id, wire.past), wire.past.is_latest(roster)
+  claim @fits(id, wire.past) and wire.past.is_step_of(id, old wire.past)
+
+  :leader(leader) = edit self else panic("the node isn't a leader")
+  match order {
+    :beat => leader.beat(roster, edit wire)
+    :open_round => leader.open_round(roster, edit wire)
+    :submit(command) => leader.submit(command, edit wire)
+    :crash => leader.crash()
+  }
+}
+
+fn Node.receive(edit self, message: Message, edit wire: Wire, id: ProofOnly<NodeId>) {
+  proved require @fits(id, wire.past), wire.past.sent(message)
+  claim @fits(id, wire.past) and wire.past.is_step_of(id, old wire.past)
+
   match edit self {
     :leader(leader) => leader.receive(message, edit wire)
     :registrar(registrar) => match message {
@@ -98,15 +158,35 @@ fn Node.receive(edit self, message: Message, edit wire: Wire) {
 fn Cluster.read_notices(edit self) -> List<Notice> {
   notices = @wire.take_notices()
   for notice in notices {
-    if notice is :chosen(proposal) { @log[proposal.slot] = proposal.command }
+    invariant every slot, command in old @log { @log.get(slot) == command }
+
+    if notice is :chosen(proposal) { @record(proposal) }
     if notice is :retired(round) and round > @floor { @raise_floor(round) }
   }
 
   notices
 }
 
+fn Cluster.record(edit self, chosen: Proposal) {
+  proved require @wire.past.announced(:chosen(chosen))
+  claim identical(@wire, old @wire)
+
+  prove every earlier: Proposal {
+    if @wire.past.announced(:chosen(earlier)) and earlier.slot == chosen.slot {
+      earlier.command == chosen.command
+    }
+  } by {
+    safety.one_command_per_slot(@wire.past, earlier, chosen)
+  }
+
+  @log[chosen.slot] = chosen.command
+}
+
 // A machine can go once no roster from the floor's onward has it.
 fn Cluster.raise_floor(edit self, round: Round) {
+  proved require @wire.past.announced(:retired(round)), round > @floor
+  claim identical(@wire, old @wire)
+
   for version in @floor.version..round.version {
     for voter in @rosters[version] {
       is_needed = @rosters[round.version..].any(voters => voters.has(voter))
@@ -115,4 +195,91 @@ fn Cluster.raise_floor(edit self, round: Round) {
   }
 
   @floor = round
+}
+
+// What other nodes say doesn't disturb a node.
+proof fn bystander_fits(node: Node, id: NodeId, before: Past, after: Past) {
+  require node.fits(id, before), after.extends(before), after.is_lawful()
+  require every message: Message {
+    if after.sent(message) and message.sender() == id { before.sent(message) }
+  }
+
+  require every notice: Notice {
+    if after.announced(notice) and notice.sender() == id { before.announced(notice) }
+  }
+
+  claim node.fits(id, after)
+
+  prove every round: Round {
+    if round.leader == id and before.is_open(round) { after.is_open(round) }
+  }
+}
+
+proof fn step_keeps_all(nodes: [Node], actor: NodeId, changed: Node, before: Past, after: Past) {
+  require actor < nodes.size, are_in_step(nodes, before), changed.fits(actor, after)
+  require after.is_step_of(actor, before), after.is_lawful()
+  claim are_in_step(nodes.with_item_at(actor, changed), after)
+
+  prove every id, node in nodes {
+    if id != actor { node.fits(id, after) }
+  } by {
+    bystander_fits(node, id, before, after)
+  }
+}
+
+// No majority of any group votes for a command other than the one that the log has.
+pub proof fn log_is_the_only_choice(cluster: Cluster, chosen: Proposal) {
+  require cluster.wire.past.is_chosen(chosen), cluster.log.has(chosen.slot)
+  claim cluster.log[chosen.slot] == chosen.command
+
+  prove every logged: Proposal {
+    if cluster.wire.past.announced(:chosen(logged)) and logged.slot == chosen.slot {
+      logged.command == chosen.command
+    }
+  } by {
+    safety.one_command_per_slot(cluster.wire.past, logged, chosen)
+  }
+}
+
+// Whatever a round before the floor has chosen, the floor's own voters have chosen too.
+pub proof fn disposal_loses_nothing(cluster: Cluster, chosen: Proposal) {
+  require cluster.wire.past.is_chosen(chosen), chosen.round < cluster.floor
+  claim cluster.wire.past.is_chosen(Proposal { ..chosen, round: cluster.floor })
+
+  prove cluster.wire.past.warrants(:retired(cluster.floor))
+
+  safety.copy_is_complete(cluster.wire.past, cluster.floor, chosen)
+}
+
+// No round after the floor has to consult a group that a disposable machine is in.
+pub proof fn disposable_is_in_no_later_survey(cluster: Cluster, machine: NodeId, survey: Survey) {
+  require cluster.disposable.has(machine)
+  require cluster.wire.past.announced(:registered(survey)), survey.round > cluster.floor
+  claim every group in survey.groups { not group.voters.has(machine) }
+
+  prove cluster.wire.past.supports_survey(survey)
+
+  if cluster.floor != no_round {
+    safety.retired_groups_stay_hidden(cluster.wire.past, cluster.floor, survey)
+  }
+}
+
+// Only a round that's been overtaken asks a disposable machine for a vote, and no round after the
+// floor consults one.
+pub proof fn disposable_is_left_alone(cluster: Cluster, ticket: Ticket) {
+  require cluster.wire.in_flight.get(ticket) is some(packet) and cluster.disposable.has(packet.to)
+  claim match cluster.wire.in_flight[ticket].message {
+    :propose(proposal) => proposal.round < cluster.floor
+    :consult(asked) => asked.round <= cluster.floor
+    else => true
+  }
+
+  machine = cluster.wire.in_flight[ticket].to
+  prove every survey: Survey {
+    if cluster.wire.past.announced(:registered(survey)) and survey.round > cluster.floor {
+      every group in survey.groups { not group.voters.has(machine) }
+    }
+  } by {
+    disposable_is_in_no_later_survey(cluster, machine, survey)
+  }
 }

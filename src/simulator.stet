@@ -89,6 +89,8 @@ fn Simulator.perform(edit self, step: Step) -> Bool {
 fn Simulator.change_voters(edit self, names: [Text]) {
   var voters = List<NodeId>()
   for name in names { voters.push(@voter_named(name)) }
+
+  // allow(slow-guard): the check is no slower than naming the voters.
   @cluster.set_voters(voters)
   @roster_ticks.push(@now)
   openers = if @roster_ticks.size == 1 { [@leaders[0]] } else { @active_leaders() }

@@ -52,7 +52,11 @@ pub fn Wire.send(edit self, recipients: [NodeId], message: Message) {
   }
 }
 
-pub fn Wire.discard(edit self, ticket: Ticket) { _ = @in_flight.swap_remove(ticket) }
+pub fn Wire.discard(edit self, ticket: Ticket) {
+  claim identical(@past, old @past)
+
+  _ = @in_flight.swap_remove(ticket)
+}
 
 pub fn Wire.announce(edit self, take notice: Notice) {
   proved require @past.warrants(notice), @past.with_notice(notice).is_consistent()
