@@ -140,9 +140,6 @@ pub fn Campaign.mandate(self, own_proposals: [Proposal]) -> Mandate {
   votes = @promises.flat_map(promise => promise.votes) + own_proposals
   log = recover(votes)
   mandate = Mandate { survey, continuing: @continuing, promises: @promises, own_proposals, log }
-  prove every promise in @promises {
-    every vote in promise.votes { votes.has(vote) }
-  }
 
   prove every past: Past {
     if past.is_lawful()
@@ -152,7 +149,7 @@ pub fn Campaign.mandate(self, own_proposals: [Proposal]) -> Mandate {
       every vote in votes { past.accounts_for(mandate, vote) }
     }
   } by {
-    prove every promise in @promises { past.allows(:promised(promise)) }
+    // This round hasn't proposed yet, so each vote is from an earlier one.
     prove every vote in votes { past.sent(:propose(vote)) and vote.round < @group.round }
   }
 

@@ -94,12 +94,9 @@ pub fn Cluster.add_voter(edit self) -> NodeId {
 pub fn Cluster.set_voters(edit self, voters: [NodeId]) {
   require every voter in voters { not @disposable.has(voter) }
 
-  spec before = @wire.past
   @rosters.push(voters)
   @wire.note_roster(voters)
-  prove every id, node in @nodes { node.fits(id, @wire.past) } by {
-    bystander_fits(node, id, before, @wire.past)
-  }
+  prove every id, node in @nodes { node.fits(id, @wire.past) }
 }
 
 pub fn Cluster.order(edit self, id: NodeId, order: Order) -> List<Notice> {
@@ -158,8 +155,6 @@ fn Node.receive(edit self, message: Message, edit wire: Wire, id: ProofOnly<Node
 fn Cluster.read_notices(edit self) -> List<Notice> {
   notices = @wire.take_notices()
   for notice in notices {
-    invariant every slot, command in old @log { @log.get(slot) == command }
-
     if notice is :chosen(proposal) { @record(proposal) }
     if notice is :retired(round) and round > @floor { @raise_floor(round) }
   }
@@ -197,24 +192,7 @@ fn Cluster.raise_floor(edit self, round: Round) {
   @floor = round
 }
 
-// What other nodes say doesn't disturb a node.
-proof fn bystander_fits(node: Node, id: NodeId, before: Past, after: Past) {
-  require node.fits(id, before), after.extends(before), after.is_lawful()
-  require every message: Message {
-    if after.sent(message) and message.sender() == id { before.sent(message) }
-  }
-
-  require every notice: Notice {
-    if after.announced(notice) and notice.sender() == id { before.announced(notice) }
-  }
-
-  claim node.fits(id, after)
-
-  prove every round: Round {
-    if round.leader == id and before.is_open(round) { after.is_open(round) }
-  }
-}
-
+// What one node says doesn't disturb the others.
 proof fn step_keeps_all(nodes: [Node], actor: NodeId, changed: Node, before: Past, after: Past) {
   require actor < nodes.size, are_in_step(nodes, before), changed.fits(actor, after)
   require after.is_step_of(actor, before), after.is_lawful()
@@ -222,8 +200,6 @@ proof fn step_keeps_all(nodes: [Node], actor: NodeId, changed: Node, before: Pas
 
   prove every id, node in nodes {
     if id != actor { node.fits(id, after) }
-  } by {
-    bystander_fits(node, id, before, after)
   }
 }
 
@@ -246,8 +222,6 @@ pub proof fn disposal_loses_nothing(cluster: Cluster, chosen: Proposal) {
   require cluster.wire.past.is_chosen(chosen), chosen.round < cluster.floor
   claim cluster.wire.past.is_chosen(Proposal { ..chosen, round: cluster.floor })
 
-  prove cluster.wire.past.warrants(:retired(cluster.floor))
-
   safety.copy_is_complete(cluster.wire.past, cluster.floor, chosen)
 }
 
@@ -256,8 +230,6 @@ pub proof fn disposable_is_in_no_later_survey(cluster: Cluster, machine: NodeId,
   require cluster.disposable.has(machine)
   require cluster.wire.past.announced(:registered(survey)), survey.round > cluster.floor
   claim every group in survey.groups { not group.voters.has(machine) }
-
-  prove cluster.wire.past.supports_survey(survey)
 
   if cluster.floor != no_round {
     safety.retired_groups_stay_hidden(cluster.wire.past, cluster.floor, survey)

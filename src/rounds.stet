@@ -33,6 +33,7 @@ pub proof fn quorums_meet(first: [NodeId], second: [NodeId], members: [NodeId]) 
   require is_quorum(first, members), is_quorum(second, members)
   claim any node in first { second.has(node) }
 
+  // Together they count more than all the members.
   counts_overlap(members, member => first.has(member), member => second.has(member))
 }
 

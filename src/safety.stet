@@ -16,7 +16,6 @@ proof fn survey_finds(past: Past, survey: Survey, earlier: Round) {
   require survey.floor <= earlier < survey.round
   claim any group in survey.groups { group.round == earlier }
 
-  prove past.supports_survey(survey)
   prove every histories: List<History> {
     if is_quorum(histories.map(history => history.from), past.registry)
         and every history in histories {
@@ -37,21 +36,6 @@ proof fn chosen_was_proposed(past: Past, chosen: Proposal) {
   require past.is_lawful(), past.is_chosen(chosen)
   claim past.sent(:propose(chosen))
   claim is_registered(past, chosen.round)
-
-  prove every voters: List<NodeId> {
-    if is_quorum(voters, past.rosters[chosen.round.version]) { voters.size > 0 }
-  } by {
-    quorums_meet(voters, voters, past.rosters[chosen.round.version])
-  }
-
-  prove past.sent(:propose(chosen))
-  prove past.allows(:propose(chosen))
-  prove every mandate: Mandate {
-    if past.announced(:consulted(mandate)) { is_registered(past, mandate.survey.round) }
-  } by {
-    prove past.supports_mandate(mandate)
-    prove past.supports_survey(mandate.survey)
-  }
 }
 
 // One of the voters that chose it has been consulted.
@@ -61,11 +45,8 @@ proof fn mandate_sees(past: Past, mandate: Mandate, chosen: Proposal) {
   claim past.accounts_for(mandate, chosen)
 
   members = past.rosters[chosen.round.version]
-  prove past.supports_mandate(mandate)
-  prove past.supports_survey(mandate.survey)
   chosen_was_proposed(past, chosen)
   survey_finds(past, mandate.survey, chosen.round)
-  prove is_quorum(heard_from(mandate), members)
   prove every voters: List<NodeId> {
     if is_quorum(voters, members) and every voter in voters { past.sent(:voted(voter, chosen)) } {
       any promise in mandate.promises { past.sent(:voted(promise.from, chosen)) }
@@ -86,25 +67,19 @@ proof fn mandate_inherits(past: Past, mandate: Mandate, chosen: Proposal) {
     mandate.survey.round.leader,
   )
 
-  prove past.supports_mandate(mandate)
-  prove past.supports_survey(mandate.survey)
-
   floor = mandate.survey.floor
 
   // If its group has been retired, the floor's round has chosen it again.
   visible = if chosen.round < floor { Proposal { ..chosen, round: floor } } else { chosen }
   if chosen.round < floor {
-    prove past.warrants(:copied(floor))
     prove every copier: Mandate {
       if copier.survey.round == floor and past.has_copied(copier) { past.is_chosen(visible) }
     } by {
       mandate_inherits(past, copier, chosen)
-      prove past.warrants(:chosen(inherited(copier, chosen.slot)))
     }
   }
 
   mandate_sees(past, mandate, visible)
-  chosen_was_proposed(past, visible)
 
   // Any proposal that outranks it has the same command.
   prove every source: Proposal {
@@ -114,7 +89,6 @@ proof fn mandate_inherits(past: Past, mandate: Mandate, chosen: Proposal) {
       source.command == chosen.command
     }
   } by {
-    prove past.allows(:propose(source))
     prove every earlier: Mandate {
       if past.announced(:consulted(earlier)) and follows(source, earlier) {
         source.command == chosen.command
@@ -130,9 +104,7 @@ proof fn later_choice_agrees(past: Past, first: Proposal, second: Proposal) {
   require first.slot == second.slot, first.round <= second.round
   claim first.command == second.command
 
-  chosen_was_proposed(past, first)
   chosen_was_proposed(past, second)
-  prove past.allows(:propose(second))
   prove every mandate: Mandate {
     if past.announced(:consulted(mandate))
         and follows(second, mandate)
@@ -185,15 +157,12 @@ pub proof fn consults_before_proposing(past: Past, proposal: Proposal) {
       and has_consulted_all(past, mandate)
   }
 
-  prove past.allows(:propose(proposal))
   prove every mandate: Mandate {
     if past.announced(:consulted(mandate)) {
       is_registered(past, mandate.survey.round) and has_consulted_all(past, mandate)
     }
   } by {
     survey = mandate.survey
-    prove past.supports_mandate(mandate)
-    prove past.supports_survey(survey)
     prove every earlier: Round {
       if survey.floor <= earlier < survey.round and is_registered(past, earlier) {
         any group in survey.groups { group.round == earlier }
@@ -210,14 +179,12 @@ pub proof fn copy_is_complete(past: Past, round: Round, chosen: Proposal) {
   require chosen.round < round
   claim past.is_chosen(Proposal { ..chosen, round })
 
-  prove past.warrants(:copied(round))
   prove every copier: Mandate {
     if copier.survey.round == round and past.has_copied(copier) {
       past.is_chosen(Proposal { ..chosen, round })
     }
   } by {
     mandate_inherits(past, copier, chosen)
-    prove past.warrants(:chosen(inherited(copier, chosen.slot)))
   }
 }
 
@@ -227,8 +194,6 @@ pub proof fn retired_groups_stay_hidden(past: Past, round: Round, survey: Survey
   require round < survey.round
   claim every group in survey.groups { group.round >= round and past.is_issued(group) }
 
-  prove past.warrants(:retired(round))
-  prove past.supports_survey(survey)
   prove every registrars: List<NodeId> {
     if is_quorum(registrars, past.registry)
         and every registrar in registrars { past.sent(:retired(registrar, round)) } {

@@ -91,7 +91,6 @@ pub fn Term.begin(group: Group, mandate: Mandate, edit wire: Wire) -> Term {
 
   for slot, command in mandate.log {
     invariant term.group == group and term.mandate == mandate and term.entries.size == slot
-    invariant term.fits(wire.past) and term.may_append(wire.past)
     invariant wire.past.is_step_in(group.round, start) and wire.past.adds_no_mandate(start)
 
     term.append(command, edit wire)
@@ -124,7 +123,6 @@ pub fn Term.proposals(self) -> List<Proposal> {
     }
   } by {
     prove past.sent(:propose(proposals[proposal.slot]))
-    prove proposals[proposal.slot] == proposal
   }
 
   proposals

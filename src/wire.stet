@@ -78,7 +78,5 @@ pub fn Wire.take_notices(edit self) -> List<Notice> {
 pub fn Wire.note_roster(edit self, _voters: [NodeId]) {
   claim identical(@past, Past { ..old @past, rosters: old @past.rosters + [_voters] })
 
-  spec next = Past { ..@past, rosters: @past.rosters + [_voters] }
-  proof permissions_last(@past, next)
-  @past = proof_only(next)
+  @past = proof_only(Past { ..@past, rosters: @past.rosters + [_voters] })
 }
