@@ -73,6 +73,45 @@ test "a run that can't finish says so, and exits with 1" with scenarios {
   })
 }
 
+test "the log marks no-ops, and a write that was chosen in two slots" with scenarios {
+  script = """
+    loss 40%
+    voters a b c
+    stream 4 every 0
+    until consulted
+    wait 1
+    crash leader
+    until consulted
+    voters b c d
+    wait 2
+    restart all
+    crash leader
+    """
+  expected = """
+    slot  chosen at  by   command
+       0        185  ann  w1
+       1        187  ann  (no-op)
+       2        183  ann  w3
+       3        184  ann  w4
+       4        192  ann  (no-op)
+       5        184  ann  w3 (repeats slot 2)
+       6        195  ann  w2
+
+    """
+  with_tool(() => {
+    expect run_command("--seed 85 --show nothing", input: script).stdout.starts_with(expected)
+  })
+}
+
+test "a stalled run's log shows its gaps" with scenarios {
+  script = "loss 50%\nvoters a\nstream 3 every 0\nuntil consulted\nwait 7\ncrash all\ncrash leader"
+  with_tool(() => {
+    report = run_command("--seed 2", input: script).stdout
+    expect report.contains("nobody is leading\n")
+    expect report.contains("   0          -  -    (not known)\n   1         34  ann  w2\n")
+  })
+}
+
 test "the seed alone decides what the network does" with scenarios {
   script = "loss 20%\nduplicate 20%\nvoters a b c\nstream 9 every 3\nwait 20\nvoters d e f"
   with_tool(() => {
