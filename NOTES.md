@@ -13,3 +13,16 @@
 5. Changing voters doesn't pause writes, as long as the leader stays up and messages arrive.
 6. Once the faults stop, every write is chosen and every old machine becomes disposable.
 7. The same script and seed always give the same report.
+
+## Other rules
+- A quorum is a majority, in the registry and in each group. The registry's members never change.
+- A round that's been registered may have to be consulted even if it never proposed. So if a majority of the voters that a script asks for are down, a further `voters` line can't get around them until they restart.
+- A registry node refuses to retire groups once it has seen a higher round. That round retires them instead, so changes in quick succession put off disposal.
+- A machine that the script names again before it's disposable keeps its votes. After that, the name goes to a new, empty machine, with a row of its own in the report, and `restart` does nothing to the old one.
+- A write that's retried across leaders may be chosen in two slots. The log marks the later one as a repeat, which a database would skip.
+- A slot's "chosen at" is when a leader first learned of the choice.
+- A stream's writes are called w1, w2 and so on, by their place among all writes.
+- The client and the operator reach every running leader at once, even in a partition. Only the nodes' own messages cross the network.
+- Leaders send heartbeats and repeat unanswered requests once a beat, which is twice the longest delay plus one tick. The first leader takes over after 4 quiet beats, and each later one waits 2 more.
+- `leader` in a script is the running leader with the highest round. If there's none, the timeline says so and the script goes on.
+- An `until`, or the end of the script, gives up when about 1,000 beats pass with no write chosen, unless it's only waiting for a stream's next write. The rest of the script is skipped. Very heavy loss can end a run that way, though it might have finished in time.
