@@ -100,6 +100,7 @@ The protocol's laws are in src/protocol.stet, and each node is proved to keep th
 - That anything is ever chosen or becomes disposable: once faults stop, every write is chosen and every old machine can go.
 - That a change of voters doesn't pause writes. With a fixed delay and no faults, every write takes exactly one round trip.
 - That only the script's writes and no-ops are chosen.
+- That the program doesn't panic.
 - Reading scripts, the simulated clock and network, and the report, including its names and ticks.
 
 The tests also set a random adversary on the cluster, while a separate referee checks the proved rules from the traffic. That new voters include no disposable machine is checked on every change.
