@@ -42,6 +42,7 @@ pub spec fn Past.allows(self, message: Message) -> Bool {
   match message {
     :register(group) => @is_issued(group)
     :registered(history) => @is_floor(history.floor, history.round)
+      and (history.floor == no_round or @sent(:retired(history.from, history.floor)))
       and every group in history.groups { @is_issued(group) }
     :retire(round) | :retired(_, round) => @announced(:copied(round))
     :promised(promise) => every vote in promise.votes {
@@ -79,7 +80,8 @@ pub spec fn Past.warrants(self, notice: Notice) -> Bool {
 
 pub spec fn Past.supports_survey(self, survey: Survey) -> Bool {
   is_quorum(survey.histories.map(history => history.from), @registry)
-    and @is_floor(survey.floor, survey.round)
+    and (survey.floor == no_round
+      or any history in survey.histories { history.floor == survey.floor })
     and (every group in survey.groups { @is_issued(group) and group.round >= survey.floor })
     and every history in survey.histories {
       @sent(:registered(history))

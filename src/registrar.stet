@@ -16,7 +16,7 @@ pub type Registrar {
 // Its state accounts for all that it has said.
 pub spec fn Registrar.fits(self, past: Past) -> Bool {
   @floor <= @latest
-    and (@floor == no_round or past.announced(:copied(@floor)))
+    and (@floor == no_round or past.sent(:retired(@id, @floor)))
     and (every group in @groups { past.is_issued(group) })
     and (every round: Round {
       if past.sent(:retired(@id, round)) { round <= @floor }

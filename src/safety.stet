@@ -99,20 +99,21 @@ proof fn mandate_inherits(past: Past, mandate: Mandate, chosen: Proposal) {
   }
 }
 
-proof fn later_choice_agrees(past: Past, first: Proposal, second: Proposal) {
-  require past.is_lawful(), past.is_chosen(first), past.is_chosen(second)
-  require first.slot == second.slot, first.round <= second.round
-  claim first.command == second.command
+// The harm that consulting prevents: no fresh value is even proposed for a slot that an earlier
+// round has chosen, or ever will.
+pub proof fn later_proposal_agrees(past: Past, chosen: Proposal, later: Proposal) {
+  require past.is_lawful(), past.is_chosen(chosen), past.sent(:propose(later))
+  require chosen.slot == later.slot, chosen.round <= later.round
+  claim chosen.command == later.command
 
-  chosen_was_proposed(past, second)
   prove every mandate: Mandate {
     if past.announced(:consulted(mandate))
-        and follows(second, mandate)
-        and first.round < second.round {
-      first.command == second.command
+        and follows(later, mandate)
+        and chosen.round < later.round {
+      chosen.command == later.command
     }
   } by {
-    mandate_inherits(past, mandate, first)
+    mandate_inherits(past, mandate, chosen)
   }
 }
 
@@ -122,15 +123,23 @@ pub proof fn one_command_per_slot(past: Past, first: Proposal, second: Proposal)
   claim first.command == second.command
 
   if first.round <= second.round {
-    later_choice_agrees(past, first, second)
+    later_proposal_agrees(past, first, second)
   } else {
-    later_choice_agrees(past, second, first)
+    later_proposal_agrees(past, second, first)
   }
 }
 
-// A later round has copied the log, and so may ask the registry to drop this round's group.
-pub spec fn is_retired(past: Past, round: Round) -> Bool {
-  any later: Round { round < later and past.announced(:copied(later)) }
+// A registry node has told the survey's round that it dropped the earlier group, for a round
+// between the two that had copied the log. So no round can excuse itself, or be excused by a higher
+// one.
+pub spec fn is_retired(past: Past, earlier: Round, survey: Survey) -> Bool {
+  any history in survey.histories {
+    past.sent(:registered(history))
+      and history.round == survey.round
+      and earlier < history.floor < survey.round
+      and past.sent(:retired(history.from, history.floor))
+      and past.announced(:copied(history.floor))
+  }
 }
 
 // The mandate has promises for its round from a quorum of every unretired earlier group.
@@ -140,36 +149,61 @@ pub spec fn has_consulted_all(past: Past, mandate: Mandate) -> Bool {
     past.sent(:promised(promise)) and promise.asked.round == round
   })
     and every earlier: Round {
-      if earlier < round and is_registered(past, earlier) and not is_retired(past, earlier) {
+      if earlier < round
+          and is_registered(past, earlier)
+          and not is_retired(past, earlier, mandate.survey) {
         earlier.version < past.rosters.size
           and is_quorum(heard_from(mandate), past.rosters[earlier.version])
       }
     }
 }
 
-// A round that proposes has registered, and has heard from every unretired earlier group.
-pub proof fn consults_before_proposing(past: Past, proposal: Proposal) {
-  require past.is_lawful(), past.sent(:propose(proposal))
-  claim is_registered(past, proposal.round)
-  claim any mandate: Mandate {
+// The round has registered, and has heard from every unretired earlier group.
+pub spec fn has_prepared(past: Past, round: Round) -> Bool {
+  is_registered(past, round) and any mandate: Mandate {
     past.announced(:consulted(mandate))
-      and mandate.survey.round == proposal.round
+      and mandate.survey.round == round
       and has_consulted_all(past, mandate)
   }
+}
 
-  prove every mandate: Mandate {
-    if past.announced(:consulted(mandate)) {
-      is_registered(past, mandate.survey.round) and has_consulted_all(past, mandate)
+proof fn mandate_is_earned(past: Past, mandate: Mandate) {
+  require past.is_lawful(), past.announced(:consulted(mandate))
+  claim has_prepared(past, mandate.survey.round)
+
+  survey = mandate.survey
+  prove every earlier: Round {
+    if survey.floor <= earlier < survey.round and is_registered(past, earlier) {
+      any group in survey.groups { group.round == earlier }
     }
   } by {
-    survey = mandate.survey
-    prove every earlier: Round {
-      if survey.floor <= earlier < survey.round and is_registered(past, earlier) {
-        any group in survey.groups { group.round == earlier }
-      }
-    } by {
-      survey_finds(past, survey, earlier)
-    }
+    survey_finds(past, survey, earlier)
+  }
+
+  prove has_consulted_all(past, mandate)
+}
+
+// The wire's past is lawful after each message, so this holds by the time that the first is sent.
+pub proof fn consults_before_proposing(past: Past, proposal: Proposal) {
+  require past.is_lawful(), past.sent(:propose(proposal))
+  claim has_prepared(past, proposal.round)
+
+  prove every mandate: Mandate {
+    if past.announced(:consulted(mandate)) { has_prepared(past, mandate.survey.round) }
+  } by {
+    mandate_is_earned(past, mandate)
+  }
+}
+
+// A round with an empty log has copied it without proposing, and mustn't get around the rule so.
+pub proof fn consults_before_copying(past: Past, round: Round) {
+  require past.is_lawful(), past.announced(:copied(round))
+  claim has_prepared(past, round)
+
+  prove every mandate: Mandate {
+    if past.announced(:consulted(mandate)) { has_prepared(past, mandate.survey.round) }
+  } by {
+    mandate_is_earned(past, mandate)
   }
 }
 
