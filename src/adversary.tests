@@ -107,7 +107,7 @@ fn Game.calm_down(edit self) {
 }
 
 fn Game.check_rules(self) {
-  @referee.check_consultations()
+  expect @referee.hasty_rounds() == []
   @referee.check_disposal(@cluster.floor, @cluster.disposable)
   for slot, command in @cluster.log { expect @referee.log.get(slot) == command }
   for _, command in @referee.log { expect not (command is :write(write) and write >= @writes) }

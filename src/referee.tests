@@ -1,17 +1,26 @@
 // Judges a run by the spec's rules, from the traffic alone. It calls nothing of the nodes' own.
-import ./messages { Message }
-import ./rounds { Command, NodeId, Proposal, Round, no_round }
+import ./helpers
+import ./messages { Consultation, History, Message, Promise }
+import ./rounds { Command, Group, NodeId, Proposal, Round, no_round }
 import ./wire { Packet }
+
+// What had reached a round's leader before the round acted.
+data Hearing {
+  registrars: Set<NodeId> = Set(),
+  // The highest earlier round that one of them had dropped groups for, and said so.
+  floor: Round = no_round,
+  voters: Set<NodeId> = Set(),
+}
 
 pub type Referee {
   registry_size: Int,
   voters: Map<Round, List<NodeId>> = Map(),
   registered_by: Map<Round, Set<NodeId>> = Map(),
-  // The voters whose promises have reached each round's leader.
-  heard_from: Map<Round, Set<NodeId>> = Map(),
-  // For each round that has proposed, the highest round that had asked to retire groups by then.
-  retired_before: Map<Round, Round> = Map(),
-  highest_retiring: Round = no_round,
+  // The registry nodes that have dropped the groups before each round.
+  retired_by: Map<Round, Set<NodeId>> = Map(),
+  hearings: Map<Round, Hearing> = Map(),
+  // The rounds that have proposed, or asked to retire groups.
+  acted: Set<Round> = Set(),
   votes: Map<Proposal, Set<NodeId>> = Map(),
   chosen: Set<Proposal> = Set(),
   pub readonly log: Map<Size, Command> = Map(),
@@ -30,11 +39,12 @@ pub fn Referee.see_sent(edit self, packet: Packet) {
   match packet.message {
     :register(group) => expect @voters.get_or_insert(group.round, group.voters) == group.voters
     :registered(history) => @registered_by.get_or_insert(history.round, Set()).add(history.from)
-    :retire(round) => if round > @highest_retiring { @highest_retiring = round }
+    :retire(round) => @acted.add(round)
+    :retired(from, round) => @retired_by.get_or_insert(round, Set()).add(from)
     :consult(asked) => @note_need(packet.to, asked.round)
     :propose(proposal) => {
       @note_need(packet.to, proposal.round)
-      _ = @retired_before.get_or_insert(proposal.round, @highest_retiring)
+      @acted.add(proposal.round)
     }
     :voted(from, proposal) => @count_vote(from, proposal)
     else => {}
@@ -42,8 +52,17 @@ pub fn Referee.see_sent(edit self, packet: Packet) {
 }
 
 pub fn Referee.see_delivered(edit self, message: Message) {
-  if message is :promised(promise) and not @retired_before.has(promise.asked.round) {
-    @heard_from.get_or_insert(promise.asked.round, Set()).add(promise.from)
+  if message is :promised(promise) and not @acted.has(promise.asked.round) {
+    @hearings.get_or_insert(promise.asked.round, Hearing {}).voters.add(promise.from)
+  }
+
+  if message is :registered(history) and not @acted.has(history.round) {
+    has_dropped = @retired_by.get(history.floor) is some(nodes) and nodes.has(history.from)
+    edit hearing = @hearings.get_or_insert(history.round, Hearing {})
+    hearing.registrars.add(history.from)
+    if has_dropped and hearing.floor < history.floor < history.round {
+      hearing.floor = history.floor
+    }
   }
 }
 
@@ -60,16 +79,18 @@ fn Referee.count_vote(edit self, from: NodeId, proposal: Proposal) {
   expect @log.get_or_insert(proposal.slot, proposal.command) == proposal.command
 }
 
-// Before a round proposed, it had heard from a quorum of every unretired earlier group.
-pub fn Referee.check_consultations(self) {
-  for round, floor in @retired_before {
-    expect @registered_by[round].size > @registry_size / 2
-    for earlier, registrars in @registered_by {
-      if floor <= earlier < round and registrars.size > @registry_size / 2 {
-        expect @heard_from.get(round) is some(heard) and @is_quorum(earlier, heard)
-      }
-    }
-  }
+// The rounds that acted before they'd heard from a majority of the registry, and from a quorum of
+// every unretired earlier group.
+pub fn Referee.hasty_rounds(self) -> List<Round> {
+  @acted.keys().filter(round => not @has_consulted(round))
+}
+
+fn Referee.has_consulted(self, round: Round) -> Bool {
+  hearing = @hearings.get(round) else return false
+  hearing.registrars.size > @registry_size / 2 and @registered_by.all((earlier, registrars) => {
+    is_owed = hearing.floor <= earlier < round and registrars.size > @registry_size / 2
+    not is_owed or @is_quorum(earlier, hearing.voters)
+  })
 }
 
 // The round `floor` has chosen all that earlier ones did, and no later one has needed the machines.
@@ -81,4 +102,76 @@ pub fn Referee.check_disposal(self, floor: Round, machines: Set<NodeId>) {
   for machine in machines {
     expect not (@last_needed.get(machine) is some(round) and round > floor)
   }
+}
+
+// The rest tries the referee on forged traffic. Node 0 is the whole registry, and the round of
+// attempt n has voter 10 + n.
+
+fn Referee.pass(edit self, message: Message) {
+  @see_sent(Packet { to: 0, message })
+  @see_delivered(message)
+}
+
+fn Referee.register(edit self, attempt: Size, floor: Round = no_round) {
+  round = helpers.round(attempt)
+  @pass(:register(Group { round, voters: [10 + attempt] }))
+  @pass(:registered(History { from: 0, round, floor, groups: [] }))
+}
+
+fn Referee.consult(edit self, attempt: Size, earlier: Size) {
+  asked = Consultation { round: helpers.round(attempt) }
+  @pass(:promised(Promise { from: 10 + earlier, asked, votes: [] }))
+}
+
+fn Referee.propose(edit self, attempt: Size) { @pass(:propose(helpers.proposal(attempt, 0, 0))) }
+
+fn Referee.retire(edit self, attempt: Size) {
+  @pass(:retire(helpers.round(attempt)))
+  @pass(:retired(0, helpers.round(attempt)))
+}
+
+fn Referee.hasty_attempts(self) -> List<Size> { @hasty_rounds().map(round => round.attempt) }
+
+test "a round can't excuse itself by retiring the groups that it skipped" {
+  var referee = Referee(1)
+  referee.register(1)
+  referee.register(2)
+  referee.retire(2)
+  expect referee.hasty_attempts() == [2]
+  referee.propose(2)
+  expect referee.hasty_attempts() == [2]
+}
+
+test "a round isn't excused by a higher one" {
+  var referee = Referee(1)
+  referee.register(1)
+  referee.register(3)
+  referee.consult(3, earlier: 1)
+  referee.retire(3)
+  referee.register(2, floor: helpers.round(3))
+  referee.propose(2)
+  expect referee.hasty_attempts().has(2)
+}
+
+test "answers count only if they arrive before the first proposal" {
+  var referee = Referee(1)
+  referee.propose(1)
+  referee.register(1)
+  referee.register(2)
+  referee.propose(2)
+  referee.consult(2, earlier: 1)
+  expect referee.hasty_attempts() == [1, 2]
+}
+
+test "a group may be skipped only once a round in between has retired it" {
+  is_retired = each(false, true)
+  var referee = Referee(1)
+  referee.register(1)
+  referee.register(2)
+  referee.consult(2, earlier: 1)
+  if is_retired { referee.retire(2) }
+  referee.register(3, floor: helpers.round(2))
+  referee.consult(3, earlier: 2)
+  referee.propose(3)
+  expect referee.hasty_attempts() == if is_retired { [] } else { [3] }
 }
