@@ -164,6 +164,10 @@ fn recover(votes: [Proposal]) -> List<Command> {
     }
   }
 
+  claim every command in result {
+    command == :no_op or any vote in votes { vote.command == command }
+  }
+
   var highest = List<Proposal?>()
   for done, vote in votes {
     invariant every slot, entry in highest {

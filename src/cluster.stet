@@ -101,15 +101,31 @@ pub fn Cluster.set_voters(edit self, voters: [NodeId]) {
 
 pub fn Cluster.order(edit self, id: NodeId, order: Order) -> List<Notice> {
   require @rosters.size > 0
+  claim every command: Command {
+    @wire.past.requests.has(command)
+      == ((old @wire.past.requests).has(command) or order == :submit(command))
+  }
 
+  if order is :submit(command) { @note_request(command) }
+  spec before = @wire.past
   roster = Roster { version: @rosters.size - 1, voters: @rosters[@rosters.size - 1] }
   @nodes[id].obey(order, roster, edit @wire, proof_only(id))
-  proof step_keeps_all(old @nodes, id, @nodes[id], old @wire.past, @wire.past)
+  proof step_keeps_all(old @nodes, id, @nodes[id], before, @wire.past)
   @read_notices()
+}
+
+fn Cluster.note_request(edit self, command: Command) {
+  claim identical(self, Cluster { ..old self, wire: @wire })
+  claim identical(@wire.past.requests, (old @wire.past.requests).with_key(command))
+
+  @wire.note_request(command)
+  prove every id, node in @nodes { node.fits(id, @wire.past) }
 }
 
 // The packet stays in flight until it's discarded, so it can be delivered again.
 pub fn Cluster.deliver(edit self, ticket: Ticket) -> List<Notice> {
+  claim identical(@wire.past.requests, old @wire.past.requests)
+
   packet = @wire.in_flight[ticket]
   id = packet.to
   @nodes[id].receive(packet.message, edit @wire, proof_only(id))
@@ -121,6 +137,7 @@ pub fn Cluster.discard(edit self, ticket: Ticket) { @wire.discard(ticket) }
 
 fn Node.obey(edit self, order: Order, roster: Roster, edit wire: Wire, id: ProofOnly<NodeId>) {
   proved require @fits(id, wire.past), wire.past.is_latest(roster)
+  proved require if order is :submit(command) { wire.past.is_genuine(command) }
   claim @fits(id, wire.past) and wire.past.is_step_of(id, old wire.past)
 
   :leader(leader) = edit self else panic("the node isn't a leader")
@@ -153,6 +170,8 @@ fn Node.receive(edit self, message: Message, edit wire: Wire, id: ProofOnly<Node
 }
 
 fn Cluster.read_notices(edit self) -> List<Notice> {
+  claim identical(@wire.past, old @wire.past)
+
   notices = @wire.take_notices()
   for notice in notices {
     if notice is :chosen(proposal) { @record(proposal) }

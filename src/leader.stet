@@ -105,7 +105,7 @@ pub fn Leader.beat(edit self, roster: Roster, edit wire: Wire) {
 
 // Without a term it drops the command, so the client has to submit it again when a term begins.
 pub fn Leader.submit(edit self, command: Command, edit wire: Wire) {
-  proved require @fits(wire.past)
+  proved require @fits(wire.past), wire.past.is_genuine(command)
   claim @fits(wire.past) and wire.past.is_step_of(@id, old wire.past)
 
   if edit @term is some(term) { term.submit(command, edit wire) }

@@ -1,12 +1,14 @@
 // The protocol as laws about all that's ever been said. None of this runs. The wire holds the nodes
 // to these laws, and safety.stet derives the spec's rules from them.
 import ./messages { Consultation, History, Mandate, Message, Notice, Promise, Survey }
-import ./rounds { Group, NodeId, Proposal, Roster, Round, is_quorum, no_round }
+import ./rounds { Command, Group, NodeId, Proposal, Roster, Round, is_quorum, no_round }
 
 pub spec data Past {
   registry: List<NodeId>,
   // The voters of each roster, by version.
   rosters: List<List<NodeId>>,
+  // The commands that the client has submitted to some leader.
+  requests: SpecSet<Command>,
   messages: SpecSet<Message>,
   notices: SpecSet<Notice>,
 }
@@ -14,6 +16,11 @@ pub spec data Past {
 pub spec fn Past.sent(self, message: Message) -> Bool { @messages.has(message) }
 
 pub spec fn Past.announced(self, notice: Notice) -> Bool { @notices.has(notice) }
+
+// A leader makes up no command but the no-op.
+pub spec fn Past.is_genuine(self, command: Command) -> Bool {
+  command == :no_op or @requests.has(command)
+}
 
 // The group is its round's roster.
 pub spec fn Past.is_issued(self, group: Group) -> Bool {
@@ -48,7 +55,7 @@ pub spec fn Past.allows(self, message: Message) -> Bool {
     :promised(promise) => every vote in promise.votes {
       @sent(:propose(vote)) and vote.round <= promise.asked.round
     }
-    :propose(proposal) => any mandate: Mandate {
+    :propose(proposal) => @is_genuine(proposal.command) and any mandate: Mandate {
       @announced(:consulted(mandate)) and follows(proposal, mandate)
     }
     :voted(_, proposal) => @sent(:propose(proposal))
@@ -96,6 +103,7 @@ pub spec fn Past.supports_mandate(self, mandate: Mandate) -> Bool {
   @announced(:registered(mandate.survey))
     and not (mandate.continuing is some(own) and own.leader != round.leader)
     and (every group in mandate.survey.groups { is_quorum(heard_from(mandate), group.voters) })
+    and (every command in mandate.log { @is_genuine(command) })
     and (every own in mandate.own_proposals { @accounts_for(mandate, own) })
     and every promise in mandate.promises {
       @sent(:promised(promise))
@@ -203,6 +211,9 @@ pub spec fn Past.extends(self, before: Past) -> Bool {
   @registry == before.registry
     and before.rosters.size <= @rosters.size
     and (every version in 0..before.rosters.size { @rosters[version] == before.rosters[version] })
+    and (every command: Command {
+      if before.requests.has(command) { @requests.has(command) }
+    })
     and (every message: Message {
       if before.sent(message) { @sent(message) }
     })
@@ -215,6 +226,7 @@ pub spec fn Past.extends(self, before: Past) -> Bool {
 pub spec fn Past.is_step_of(self, node: NodeId, before: Past) -> Bool {
   @extends(before)
     and @rosters == before.rosters
+    and identical(@requests, before.requests)
     and (every message: Message {
       if @sent(message) { before.sent(message) or message.sender() == node }
     })

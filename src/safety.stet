@@ -129,6 +129,14 @@ pub proof fn one_command_per_slot(past: Past, first: Proposal, second: Proposal)
   }
 }
 
+// Whatever a majority votes for is a no-op, or a command that the client submitted.
+pub proof fn only_requests_are_chosen(past: Past, chosen: Proposal) {
+  require past.is_lawful(), past.is_chosen(chosen)
+  claim chosen.command == :no_op or past.requests.has(chosen.command)
+
+  chosen_was_proposed(past, chosen)
+}
+
 // A registry node has told the survey's round that it dropped the earlier group, for a round
 // between the two that had copied the log. So no round can excuse itself, or be excused by a higher
 // one.

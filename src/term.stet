@@ -129,7 +129,7 @@ pub fn Term.proposals(self) -> List<Proposal> {
 }
 
 fn Term.append(edit self, command: Command, edit wire: Wire) {
-  proved require @fits(wire.past), @may_append(wire.past)
+  proved require @fits(wire.past), @may_append(wire.past), wire.past.is_genuine(command)
   proved require @entries.size >= @inherited or command == @mandate.log[@entries.size]
   claim @fits(wire.past) and @may_append(wire.past)
   claim @group == old @group and @mandate == old @mandate and @entries.size == old @entries.size + 1
@@ -143,7 +143,7 @@ fn Term.append(edit self, command: Command, edit wire: Wire) {
 
 // Proposes a command, unless it's in the log already.
 pub fn Term.submit(edit self, command: Command, edit wire: Wire) {
-  proved require @is_live(wire.past)
+  proved require @is_live(wire.past), wire.past.is_genuine(command)
   claim @is_live(wire.past) and @group == old @group
   claim wire.past.is_step_in(@group.round, old wire.past)
     and wire.past.adds_no_mandate(old wire.past)

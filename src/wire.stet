@@ -2,7 +2,7 @@
 // how often. A node has to prove that the protocol allows whatever it sends or announces.
 import ./messages { Message, Notice }
 import ./protocol { Past, permissions_last }
-import ./rounds { NodeId }
+import ./rounds { Command, NodeId }
 
 // Packets are numbered in the order that they were sent.
 pub type Ticket = Size
@@ -26,12 +26,14 @@ pub type Wire {
 
 pub fn Wire.new(registry: [NodeId]) -> Wire {
   claim result.past.rosters.is_empty()
+  claim every command: Command { not result.past.requests.has(command) }
   claim every message: Message { not result.past.sent(message) }
   claim every notice: Notice { not result.past.announced(notice) }
 
   spec start = Past {
     registry,
     rosters: [],
+    requests: SpecSet<Command>(),
     messages: SpecSet<Message>(),
     notices: SpecSet<Notice>(),
   }
@@ -79,4 +81,12 @@ pub fn Wire.note_roster(edit self, _voters: [NodeId]) {
   claim identical(@past, Past { ..old @past, rosters: old @past.rosters + [_voters] })
 
   @past = proof_only(Past { ..@past, rosters: @past.rosters + [_voters] })
+}
+
+// Only proofs see this.
+pub fn Wire.note_request(edit self, _command: Command) {
+  claim identical(@past, Past { ..old @past, requests: (old @past.requests).with_key(_command) })
+
+  proof permissions_last(@past, Past { ..@past, requests: @past.requests.with_key(_command) })
+  @past = proof_only(Past { ..@past, requests: @past.requests.with_key(_command) })
 }
