@@ -54,6 +54,14 @@ pub type Cluster {
   claim every machine in @disposable {
     every version in @floor.version..@rosters.size { not @rosters[version].has(machine) }
   }
+  // Every other machine of those rosters is disposable, so none is overlooked.
+  claim @floor == no_round or @floor.version < @rosters.size
+  claim every version in 0..@floor.version {
+    every machine in @rosters[version] {
+      @disposable.has(machine)
+        or any later in @floor.version..@rosters.size { @rosters[later].has(machine) }
+    }
+  }
   claim @wire.past.rosters == @rosters and are_in_step(@nodes, @wire.past)
 
 // Each node's state accounts for what it has said, and nobody else has said anything.
@@ -69,7 +77,34 @@ spec fn are_in_step(nodes: [Node], past: Past) -> Bool {
     })
 }
 
+pub spec fn Cluster.node_count(self) -> Int { @nodes.size }
+
+// These notices account for all that the log has gained since `before`.
+pub spec fn Cluster.reports(self, notices: [Notice], before: Cluster) -> Bool {
+  (every notice in notices {
+    if notice is :chosen(chosen) {
+      @wire.past.announced(notice) and @log.get(chosen.slot) == chosen.command
+    }
+  })
+    and every slot, _ in @log {
+      before.log.has(slot)
+        or any notice in notices { notice is :chosen(chosen) and chosen.slot == slot }
+    }
+}
+
+// Nodes have acted since `before`, and the operator has changed nothing.
+pub spec fn Cluster.has_run_on_from(self, before: Cluster) -> Bool {
+  @wire.past.extends(before.wire.past)
+    and @rosters == before.rosters
+    and @nodes.size == before.nodes.size
+    and before.disposable.keys().is_prefix_of(@disposable.keys())
+}
+
 pub fn Cluster.new(registrars: Size, leaders: Size) -> Cluster {
+  claim result.node_count() == registrars + leaders
+  claim result.rosters.is_empty() and result.log.is_empty() and result.disposable.is_empty()
+  claim every command: Command { not result.wire.past.requests.has(command) }
+
   registry = List.filled_by(registrars, id => NodeId(id))
   leader_ids = List.filled_by(leaders, rank => NodeId(registrars + rank))
   var nodes = List<Node>()
@@ -101,6 +136,7 @@ pub fn Cluster.set_voters(edit self, voters: [NodeId]) {
 
 pub fn Cluster.order(edit self, id: NodeId, order: Order) -> List<Notice> {
   require @rosters.size > 0
+  claim @has_run_on_from(old self) and @reports(result, old self)
   claim every command: Command {
     @wire.past.requests.has(command)
       == ((old @wire.past.requests).has(command) or order == :submit(command))
@@ -116,7 +152,7 @@ pub fn Cluster.order(edit self, id: NodeId, order: Order) -> List<Notice> {
 
 fn Cluster.note_request(edit self, command: Command) {
   claim identical(self, Cluster { ..old self, wire: @wire })
-  claim identical(@wire.past.requests, (old @wire.past.requests).with_key(command))
+  claim identical(@wire.past, (old @wire.past).with_request(command))
 
   @wire.note_request(command)
   prove every id, node in @nodes { node.fits(id, @wire.past) }
@@ -124,6 +160,7 @@ fn Cluster.note_request(edit self, command: Command) {
 
 // The packet stays in flight until it's discarded, so it can be delivered again.
 pub fn Cluster.deliver(edit self, ticket: Ticket) -> List<Notice> {
+  claim @has_run_on_from(old self) and @reports(result, old self)
   claim identical(@wire.past.requests, old @wire.past.requests)
 
   packet = @wire.in_flight[ticket]
@@ -171,9 +208,12 @@ fn Node.receive(edit self, message: Message, edit wire: Wire, id: ProofOnly<Node
 
 fn Cluster.read_notices(edit self) -> List<Notice> {
   claim identical(@wire.past, old @wire.past)
+  claim @has_run_on_from(old self) and @reports(result, old self)
 
   notices = @wire.take_notices()
-  for notice in notices {
+  for done, notice in notices {
+    invariant @has_run_on_from(old self) and @reports(notices[..done], old self)
+
     if notice is :chosen(proposal) { @record(proposal) }
     if notice is :retired(round) and round > @floor { @raise_floor(round) }
   }
@@ -183,7 +223,9 @@ fn Cluster.read_notices(edit self) -> List<Notice> {
 
 fn Cluster.record(edit self, chosen: Proposal) {
   proved require @wire.past.announced(:chosen(chosen))
-  claim identical(@wire, old @wire)
+  claim identical(self, Cluster { ..old self, log: @log })
+  claim @log.get(chosen.slot) == chosen.command
+  claim every slot, _ in @log { slot == chosen.slot or (old @log).has(slot) }
 
   prove every earlier: Proposal {
     if @wire.past.announced(:chosen(earlier)) and earlier.slot == chosen.slot {
@@ -199,16 +241,27 @@ fn Cluster.record(edit self, chosen: Proposal) {
 // A machine can go once no roster from the floor's onward has it.
 fn Cluster.raise_floor(edit self, round: Round) {
   proved require @wire.past.announced(:retired(round)), round > @floor
-  claim identical(@wire, old @wire)
+  claim identical(self, Cluster { ..old self, floor: round, disposable: @disposable })
+  claim (old @disposable).keys().is_prefix_of(@disposable.keys())
 
-  for version in @floor.version..round.version {
-    for voter in @rosters[version] {
-      is_needed = @rosters[round.version..].any(voters => voters.has(voter))
-      if not is_needed { @disposable.add(voter) }
-    }
+  release(@rosters[@floor.version..round.version], @rosters[round.version..], edit @disposable)
+  @floor = round
+}
+
+fn release(retired: [List<NodeId>], live: [List<NodeId>], edit disposable: Set<NodeId>) {
+  claim (old disposable).keys().is_prefix_of(disposable.keys())
+  claim every machine: NodeId {
+    disposable.has(machine)
+      == ((old disposable).has(machine)
+        or (retired.any(voters => voters.has(machine))
+          and not live.any(voters => voters.has(machine))))
   }
 
-  @floor = round
+  for voters in retired {
+    for voter in voters {
+      if not live.any(needed => needed.has(voter)) { disposable.add(voter) }
+    }
+  }
 }
 
 // What one node says doesn't disturb the others.

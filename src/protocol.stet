@@ -74,9 +74,8 @@ pub spec fn Past.warrants(self, notice: Notice) -> Bool {
     :registered(survey) => @supports_survey(survey)
     :consulted(mandate) => @supports_mandate(mandate)
     :chosen(proposal) => @is_chosen(proposal)
-    :copied(round) => any mandate: Mandate {
-      mandate.survey.round == round and @has_copied(mandate)
-    }
+    :copied(round) => round.version < @rosters.size
+      and any mandate: Mandate { mandate.survey.round == round and @has_copied(mandate) }
     :retired(round) => @announced(:copied(round)) and any registrars: List<NodeId> {
       is_quorum(registrars, @registry)
         and every registrar in registrars { @sent(:retired(registrar, round)) }
@@ -197,6 +196,10 @@ pub spec fn Past.may_address(self, to: NodeId, message: Message) -> Bool {
     }
     else => true
   }
+}
+
+pub spec fn Past.with_request(self, command: Command) -> Past {
+  Past { ..self, requests: @requests.with_key(command) }
 }
 
 pub spec fn Past.with_message(self, message: Message) -> Past {

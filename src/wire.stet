@@ -85,8 +85,8 @@ pub fn Wire.note_roster(edit self, _voters: [NodeId]) {
 
 // Only proofs see this.
 pub fn Wire.note_request(edit self, _command: Command) {
-  claim identical(@past, Past { ..old @past, requests: (old @past.requests).with_key(_command) })
+  claim identical(@past, (old @past).with_request(_command))
 
-  proof permissions_last(@past, Past { ..@past, requests: @past.requests.with_key(_command) })
-  @past = proof_only(Past { ..@past, requests: @past.requests.with_key(_command) })
+  proof permissions_last(@past, @past.with_request(_command))
+  @past = proof_only(@past.with_request(_command))
 }
