@@ -13,6 +13,13 @@ pub type Client {
   waiting: Set<Size>,
   streams: Heap<Stream>,
 }
+  claim every number in @waiting { number < @writes.size }
+  claim every number, write in @writes { @waiting.has(number) == (write.chosen_at is none) }
+
+// It has made no write since `before`, though some may have been chosen.
+pub spec fn Client.has_same_writes(self, before: Client) -> Bool {
+  @writes.size == before.writes.size
+}
 
 pub fn Client.new() -> Client { Client { waiting: Set(), streams: Heap() } }
 
@@ -38,17 +45,19 @@ pub fn Client.write_from_stream(edit self) -> Size {
   @write("w{@writes.size + 1}", stream.next_tick)
 }
 
-// Returns false if the write had been chosen already.
-pub fn Client.hear_chosen(edit self, number: Size, now: Int) -> Bool {
-  if not @waiting.swap_remove(number) { return false }
-  @writes[number].chosen_at = now
-  true
+// A write keeps the tick at which it was first chosen.
+pub fn Client.hear_chosen(edit self, number: Size, now: Int) {
+  if @waiting.swap_remove(number) { @writes[number].chosen_at = now }
 }
 
 // Oldest first.
-pub fn Client.waiting_writes(self) -> List<Size> { @waiting.keys().sorted() }
+pub fn Client.waiting_writes(self) -> List<Size> {
+  claim every number in result { number < @writes.size }
 
-pub fn Client.is_waiting(self) -> Bool { not @waiting.is_empty() }
+  @waiting.keys().sorted()
+}
+
+pub fn Client.waiting_count(self) -> Size { @waiting.size }
 
 test "streams interleave, and a write waits until it's first chosen" {
   var client = Client()
@@ -57,6 +66,8 @@ test "streams interleave, and a write waits until it's first chosen" {
   client.start_stream(0, 1, 1)
   while client.next_tick() is not none { _ = client.write_from_stream() }
   expect client.writes.map(write => "{write.text}@{write.made_at}") == ["w1@0", "w2@3", "w3@5"]
-  expect client.hear_chosen(0, 7) and not client.hear_chosen(0, 8)
+  client.hear_chosen(0, 7)
+  expect client.waiting_count() == 2
+  client.hear_chosen(0, 8)
   expect client.writes[0].chosen_at == 7 and client.waiting_writes() == [1, 2]
 }

@@ -79,17 +79,21 @@ spec fn are_in_step(nodes: [Node], past: Past) -> Bool {
 
 pub spec fn Cluster.node_count(self) -> Int { @nodes.size }
 
-// These notices account for all that the log has gained since `before`.
-pub spec fn Cluster.reports(self, notices: [Notice], before: Cluster) -> Bool {
-  (every notice in notices {
+// Each choice that the notices report has been made, and is in the log.
+pub spec fn Cluster.bears_out(self, notices: [Notice]) -> Bool {
+  every notice in notices {
     if notice is :chosen(chosen) {
       @wire.past.announced(notice) and @log.get(chosen.slot) == chosen.command
     }
-  })
-    and every slot, _ in @log {
-      before.log.has(slot)
-        or any notice in notices { notice is :chosen(chosen) and chosen.slot == slot }
-    }
+  }
+}
+
+// These notices account for all that the log has gained since `before`.
+pub spec fn Cluster.reports(self, notices: [Notice], before: Cluster) -> Bool {
+  @bears_out(notices) and every slot, _ in @log {
+    before.log.has(slot)
+      or any notice in notices { notice is :chosen(chosen) and chosen.slot == slot }
+  }
 }
 
 // Nodes have acted since `before`, and the operator has changed nothing.
@@ -98,6 +102,10 @@ pub spec fn Cluster.has_run_on_from(self, before: Cluster) -> Bool {
     and @rosters == before.rosters
     and @nodes.size == before.nodes.size
     and before.disposable.keys().is_prefix_of(@disposable.keys())
+}
+
+pub spec fn Cluster.has_only_lost_packets_since(self, before: Cluster) -> Bool {
+  identical(self, Cluster { ..before, wire: @wire }) and identical(@wire.past, before.wire.past)
 }
 
 pub fn Cluster.new(registrars: Size, leaders: Size) -> Cluster {

@@ -2,9 +2,10 @@
 import ./client { Client }
 import ./cluster { Cluster, Order }
 import ./leader { patience }
-import ./messages { Notice }
 import ./network { Network }
-import ./rounds { NodeId, Proposal, Round, no_round }
+import ./records { Choice }
+import ./rounds { NodeId, Proposal, no_round }
+import ./safety
 import ./script { Goal, Line, Script, Step, Target }
 import ./timeline { Detail, Timeline }
 import ./wire { Ticket }
@@ -14,8 +15,8 @@ const stall_beats = 1000
 
 pub data Machine { name: Text, is_up: Bool = true, disposable_at: Int? = none }
 
-// When a slot was first reported chosen, and in which round.
-pub data Choice { tick: Int, round: Round }
+// What makes a node take a step.
+type Event = order(leader: NodeId, order: Order) | arrival(Ticket)
 
 pub type Ending =
   | settled
@@ -36,12 +37,13 @@ pub type Simulator {
   pub readonly roster_ticks: List<Int> = [],
   // By slot, up to the highest that's been chosen.
   pub readonly choices: List<Choice?> = [],
-  // The first packet that the network hasn't been given.
-  next_ticket: Ticket = 0,
   switched_off_count: Size = 0,
   last_beat: Int = 0,
   beats_without_progress: Int = 0,
 }
+  claim records.has_only_writes_of(@client, @cluster)
+  claim records.are_true(@choices, @client, @cluster)
+  claim every slot, _ in @cluster.log { records.is_noted(@choices, slot) }
 
 pub fn Simulator.new(script: Script, seed: Int, detail: Detail) -> Simulator {
   names = script.registry + script.leaders
@@ -147,11 +149,20 @@ fn Simulator.restart(edit self, id: NodeId) {
 }
 
 fn Simulator.submit(edit self, write: Size) {
+  proved require write < @client.writes.size
+
   for leader in copy @leaders { @order(leader, :submit(:write(write))) }
 }
 
+spec fn Simulator.may_give(self, order: Order) -> Bool {
+  if order is :submit(command) { command is :write(number) and number < @client.writes.size }
+}
+
 fn Simulator.order(edit self, leader: NodeId, order: Order) {
-  if @machines[leader].is_up { @follow_up(@cluster.order(leader, order)) }
+  proved require @may_give(order)
+  claim @client.has_same_writes(old @client)
+
+  if @machines[leader].is_up { @step(:order(leader, order)) }
 }
 
 fn Simulator.run_for(edit self, ticks: Int) {
@@ -182,7 +193,7 @@ fn Simulator.has_reached(self, goal: Goal) -> Bool {
 
 // Whether every write so far is chosen, with no gap, and the latest voters are all that's needed.
 fn Simulator.is_idle(self) -> Bool {
-  not @client.is_waiting()
+  @client.waiting_count() == 0
     and @cluster.log.size == @choices.size
     and @cluster.floor != no_round
     and @cluster.floor.version == @cluster.rosters.size - 1
@@ -217,24 +228,25 @@ fn Simulator.deliver_next(edit self) {
   packet = @cluster.wire.in_flight[arrival.ticket]
   is_heard = @machines[packet.to].is_up and @network.connects(packet.message.sender(), packet.to)
   @timeline.add_message(@now, packet.to, packet.message, is_lost: not is_heard)
-  if is_heard { @follow_up(@cluster.deliver(arrival.ticket)) }
+  if is_heard { @step(:arrival(arrival.ticket)) }
   if arrival.is_last { @cluster.discard(arrival.ticket) }
 }
 
-// Deals with all that one node's step has sent and announced.
-fn Simulator.follow_up(edit self, notices: [Notice]) {
-  for ticket in @next_ticket..@cluster.wire.next_ticket {
-    if @network.carry(ticket, @now) { continue }
-    packet = @cluster.wire.in_flight[ticket]
-    @timeline.add_message(@now, packet.to, packet.message, is_lost: true)
-    @cluster.discard(ticket)
+// Has one node take a step, and deals with all that it sends and announces.
+fn Simulator.step(edit self, event: Event) {
+  proved require if event is :order(_, order) { @may_give(order) }
+  claim @client.has_same_writes(old @client)
+
+  first_ticket = @cluster.wire.next_ticket
+  notices = match event {
+    :order(leader, order) => @cluster.order(leader, order)
+    :arrival(ticket) => @cluster.deliver(ticket)
   }
 
-  @next_ticket = @cluster.wire.next_ticket
-  for notice in notices {
-    @timeline.add_notice(@now, notice)
-    if notice is :chosen(proposal) { @record_choice(proposal) }
-  }
+  dispatch(first_ticket, @now, edit @cluster, edit @network, edit @timeline)
+  waiting_count = @client.waiting_count()
+  records.note_choices(notices, @cluster, @now, edit @choices, edit @client, edit @timeline)
+  if @client.waiting_count() < waiting_count { @beats_without_progress = 0 }
 
   @switch_off_disposable()
   if notices.first_where(notice => notice is :consulted(_)) is some(notice) {
@@ -242,14 +254,21 @@ fn Simulator.follow_up(edit self, notices: [Notice]) {
   }
 }
 
-fn Simulator.record_choice(edit self, proposal: Proposal) {
-  @choices.grow_to(proposal.slot + 1, none)
-  if @choices[proposal.slot] is not none { return }
-  @choices[proposal.slot] = Choice { tick: @now, round: proposal.round }
-  text = if proposal.command is :write(number) { @client.writes[number].text } else { "(no-op)" }
-  @timeline.add(@now, "slot {proposal.slot} is chosen: {text}")
-  if proposal.command is :write(number) and @client.hear_chosen(number, @now) {
-    @beats_without_progress = 0
+// Gives the network every packet from this ticket on.
+fn dispatch(
+  first: Ticket,
+  now: Int,
+  edit cluster: Cluster,
+  edit network: Network,
+  edit timeline: Timeline,
+) {
+  claim cluster.has_only_lost_packets_since(old cluster)
+
+  for ticket in first..cluster.wire.next_ticket {
+    if network.carry(ticket, now) { continue }
+    packet = cluster.wire.in_flight[ticket]
+    timeline.add_message(now, packet.to, packet.message, is_lost: true)
+    cluster.discard(ticket)
   }
 }
 
@@ -263,4 +282,12 @@ fn Simulator.switch_off_disposable(edit self) {
   }
 
   @switched_off_count = @cluster.disposable.size
+}
+
+// Whatever a majority of any group votes for is a no-op, or a write that the client has made.
+pub proof fn only_writes_are_chosen(run: Simulator, chosen: Proposal) {
+  require run.cluster.wire.past.is_chosen(chosen)
+  claim if chosen.command is :write(number) { number < run.client.writes.size }
+
+  safety.only_requests_are_chosen(run.cluster.wire.past, chosen)
 }
