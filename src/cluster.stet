@@ -135,7 +135,7 @@ pub fn Cluster.add_voter(edit self) -> NodeId {
 
 // Every round that's opened from now on has these voters.
 pub fn Cluster.set_voters(edit self, voters: [NodeId]) {
-  require every voter in voters { not @disposable.has(voter) }
+  proved require every voter in voters { not @disposable.has(voter) }
 
   @rosters.push(voters)
   @wire.note_roster(voters)

@@ -1,10 +1,13 @@
-// What the simulator notes about its cluster: when each slot and each write was chosen.
+// What the simulator notes about its cluster: when each slot and each write was chosen, and when
+// each machine became disposable.
 import ./client { Client }
 import ./cluster { Cluster }
 import ./messages { Notice }
-import ./rounds { Command, Proposal, Round }
+import ./rounds { Command, NodeId, Proposal, Round }
 import ./safety
 import ./timeline { Timeline }
+
+pub data Machine { name: Text, is_up: Bool = true, disposable_at: Int? = none }
 
 // When a slot was first reported chosen, and in which round.
 pub data Choice { tick: Int, round: Round }
@@ -24,7 +27,7 @@ pub spec fn has_only_writes_of(client: Client, cluster: Cluster) -> Bool {
 
 // Each noted slot was chosen in the round that's noted. A write has a tick just when such a slot
 // holds it, and that's the tick of one of them.
-pub spec fn are_true(choices: [Choice?], client: Client, cluster: Cluster) -> Bool {
+pub spec fn choices_are_true(choices: [Choice?], client: Client, cluster: Cluster) -> Bool {
   (choices.is_empty() or is_noted(choices, choices.size - 1))
     and (every slot, entry in choices {
       if entry is some(choice) {
@@ -47,7 +50,7 @@ pub spec fn are_true(choices: [Choice?], client: Client, cluster: Cluster) -> Bo
 }
 
 // No note has changed since `before`, and the new ones have this tick.
-pub spec fn are_stamped(choices: [Choice?], before: [Choice?], now: Int) -> Bool {
+pub spec fn choices_are_stamped(choices: [Choice?], before: [Choice?], now: Int) -> Bool {
   before.size <= choices.size and every slot, entry in choices {
     if is_noted(before, slot) { entry == before[slot] } else { entry is none or entry?.tick == now }
   }
@@ -62,16 +65,18 @@ pub fn note_choices(
   edit client: Client,
   edit timeline: Timeline,
 ) {
-  proved require are_true(choices, client, cluster), cluster.bears_out(notices)
+  proved require choices_are_true(choices, client, cluster), cluster.bears_out(notices)
   proved require has_only_writes_of(client, cluster)
-  claim are_true(choices, client, cluster) and are_stamped(choices, old choices, now)
+  claim choices_are_true(choices, client, cluster)
+    and choices_are_stamped(choices, old choices, now)
   claim client.has_same_writes(old client)
   claim every notice in notices {
     if notice is :chosen(chosen) { is_noted(choices, chosen.slot) }
   }
 
   for done, notice in notices {
-    invariant are_true(choices, client, cluster) and are_stamped(choices, old choices, now)
+    invariant choices_are_true(choices, client, cluster)
+      and choices_are_stamped(choices, old choices, now)
     invariant client.has_same_writes(old client)
     invariant every seen in notices[..done] {
       if seen is :chosen(chosen) { is_noted(choices, chosen.slot) }
@@ -94,11 +99,12 @@ fn note_choice(
   edit choices: List<Choice?>,
   edit client: Client,
 ) -> Bool {
-  proved require are_true(choices, client, cluster)
+  proved require choices_are_true(choices, client, cluster)
   proved require cluster.wire.past.announced(:chosen(chosen)),
     cluster.log.get(chosen.slot) == chosen.command
   proved require has_only_writes_of(client, cluster)
-  claim are_true(choices, client, cluster) and are_stamped(choices, old choices, now)
+  claim choices_are_true(choices, client, cluster)
+    and choices_are_stamped(choices, old choices, now)
   claim client.has_same_writes(old client) and is_noted(choices, chosen.slot)
 
   proof safety.only_requests_are_chosen(cluster.wire.past, chosen)
@@ -107,4 +113,43 @@ fn note_choice(
   choices[chosen.slot] = Choice { tick: now, round: chosen.round }
   if chosen.command is :write(number) { client.hear_chosen(number, now) }
   true
+}
+
+// A machine has a tick just when it's one of these, and then it's off.
+pub spec fn are_switched_off(machines: [Machine], disposable: [NodeId]) -> Bool {
+  (every id in disposable { id < machines.size and not machines[id].is_up })
+    and every id, machine in machines { (machine.disposable_at is not none) == disposable.has(id) }
+}
+
+// No name or tick has changed since `before`, and the new ticks are this one.
+pub spec fn machines_are_stamped(machines: [Machine], before: [Machine], now: Int) -> Bool {
+  machines.size == before.size and every id, machine in machines {
+    machine.name == before[id].name
+      and (machine.disposable_at == before[id].disposable_at
+        or (before[id].disposable_at is none and machine.disposable_at == now))
+  }
+}
+
+// Switches off the disposable machines after the first `done`. The simulator takes the operator's
+// word, so a run would stall if such a machine were needed.
+pub fn switch_off(
+  disposable: Set<NodeId>,
+  done: Size,
+  now: Int,
+  edit machines: List<Machine>,
+  edit timeline: Timeline,
+) {
+  proved require done <= disposable.size, are_switched_off(machines, disposable.keys()[..done])
+  claim are_switched_off(machines, disposable.keys())
+  claim machines_are_stamped(machines, old machines, now)
+
+  for index in done..disposable.size {
+    invariant are_switched_off(machines, disposable.keys()[..index])
+    invariant machines_are_stamped(machines, old machines, now)
+
+    edit machine = machines[disposable.key_at(index)]
+    machine.is_up = false
+    machine.disposable_at = now
+    timeline.add(now, "{machine.name} is disposable, and is switched off")
+  }
 }

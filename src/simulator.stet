@@ -3,7 +3,7 @@ import ./client { Client }
 import ./cluster { Cluster, Order }
 import ./leader { patience }
 import ./network { Network }
-import ./records { Choice }
+import ./records { Choice, Machine }
 import ./rounds { NodeId, Proposal, no_round }
 import ./safety
 import ./script { Goal, Line, Script, Step, Target }
@@ -12,8 +12,6 @@ import ./wire { Ticket }
 
 // A wait is given up after this many beats with no progress, beyond those that an election takes.
 const stall_beats = 1000
-
-pub data Machine { name: Text, is_up: Bool = true, disposable_at: Int? = none }
 
 // What makes a node take a step.
 type Event = order(leader: NodeId, order: Order) | arrival(Ticket)
@@ -37,13 +35,35 @@ pub type Simulator {
   pub readonly roster_ticks: List<Int> = [],
   // By slot, up to the highest that's been chosen.
   pub readonly choices: List<Choice?> = [],
-  switched_off_count: Size = 0,
   last_beat: Int = 0,
   beats_without_progress: Int = 0,
 }
   claim records.has_only_writes_of(@client, @cluster)
-  claim records.are_true(@choices, @client, @cluster)
+  claim records.choices_are_true(@choices, @client, @cluster)
   claim every slot, _ in @cluster.log { records.is_noted(@choices, slot) }
+  claim records.are_switched_off(@machines, @cluster.disposable.keys())
+  claim @machines.size == @cluster.node_count() and @roster_ticks.size == @cluster.rosters.size
+  // A tick that's been noted never changes.
+  claim every method {
+    (old @roster_ticks).is_prefix_of(@roster_ticks)
+      and (every slot, entry in old @choices {
+        entry is none or (slot < @choices.size and @choices[slot] == entry)
+      })
+      and every id, machine in old @machines {
+        id < @machines.size
+          and (machine.disposable_at is none
+            or @machines[id].disposable_at == machine.disposable_at)
+      }
+  }
+
+// Whatever it has noted since `before` has the present tick.
+spec fn Simulator.is_at_tick_of(self, before: Simulator) -> Bool {
+  @now == before.now
+    and @roster_ticks == before.roster_ticks
+    and @client.has_same_writes(before.client)
+    and records.choices_are_stamped(@choices, before.choices, @now)
+    and records.machines_are_stamped(@machines, before.machines, @now)
+}
 
 pub fn Simulator.new(script: Script, seed: Int, detail: Detail) -> Simulator {
   names = script.registry + script.leaders
@@ -89,10 +109,11 @@ fn Simulator.perform(edit self, step: Step) -> Bool {
 }
 
 fn Simulator.change_voters(edit self, names: [Text]) {
+  claim @roster_ticks == old @roster_ticks + [old @now]
+
   var voters = List<NodeId>()
   for name in names { voters.push(@voter_named(name)) }
 
-  // allow(slow-guard): the check is no slower than naming the voters.
   @cluster.set_voters(voters)
   @roster_ticks.push(@now)
   openers = if @roster_ticks.size == 1 { [@leaders[0]] } else { @active_leaders() }
@@ -160,7 +181,7 @@ spec fn Simulator.may_give(self, order: Order) -> Bool {
 
 fn Simulator.order(edit self, leader: NodeId, order: Order) {
   proved require @may_give(order)
-  claim @client.has_same_writes(old @client)
+  claim @is_at_tick_of(old self)
 
   if @machines[leader].is_up { @step(:order(leader, order)) }
 }
@@ -235,9 +256,10 @@ fn Simulator.deliver_next(edit self) {
 // Has one node take a step, and deals with all that it sends and announces.
 fn Simulator.step(edit self, event: Event) {
   proved require if event is :order(_, order) { @may_give(order) }
-  claim @client.has_same_writes(old @client)
+  claim @is_at_tick_of(old self)
 
   first_ticket = @cluster.wire.next_ticket
+  switched_off_count = @cluster.disposable.size
   notices = match event {
     :order(leader, order) => @cluster.order(leader, order)
     :arrival(ticket) => @cluster.deliver(ticket)
@@ -247,8 +269,8 @@ fn Simulator.step(edit self, event: Event) {
   waiting_count = @client.waiting_count()
   records.note_choices(notices, @cluster, @now, edit @choices, edit @client, edit @timeline)
   if @client.waiting_count() < waiting_count { @beats_without_progress = 0 }
+  records.switch_off(@cluster.disposable, switched_off_count, @now, edit @machines, edit @timeline)
 
-  @switch_off_disposable()
   if notices.first_where(notice => notice is :consulted(_)) is some(notice) {
     for write in @client.waiting_writes() { @order(notice.sender(), :submit(:write(write))) }
   }
@@ -270,18 +292,6 @@ fn dispatch(
     timeline.add_message(now, packet.to, packet.message, is_lost: true)
     cluster.discard(ticket)
   }
-}
-
-// The simulator takes the operator's word, so a run would stall if such a machine were needed.
-fn Simulator.switch_off_disposable(edit self) {
-  for index in @switched_off_count..@cluster.disposable.size {
-    edit machine = @machines[@cluster.disposable.key_at(index)]
-    machine.is_up = false
-    machine.disposable_at = @now
-    @timeline.add(@now, "{machine.name} is disposable, and is switched off")
-  }
-
-  @switched_off_count = @cluster.disposable.size
 }
 
 // Whatever a majority of any group votes for is a no-op, or a write that the client has made.
