@@ -16,9 +16,18 @@ pub type Client {
   claim every number in @waiting { number < @writes.size }
   claim every number, write in @writes { @waiting.has(number) == (write.chosen_at is none) }
 
+// The writes that it has made, and those that its streams have yet to make.
+pub spec fn Client.asked_count(self) -> Int {
+  @writes.size + @streams.items().sum(stream => stream.left)
+}
+
 // It has made no write since `before`, though some may have been chosen.
 pub spec fn Client.has_same_writes(self, before: Client) -> Bool {
   @writes.size == before.writes.size
+    and identical(@streams, before.streams)
+    and every number, write in @writes {
+      write.text == before.writes[number].text and write.made_at == before.writes[number].made_at
+    }
 }
 
 pub fn Client.new() -> Client { Client { waiting: Set(), streams: Heap() } }
@@ -32,6 +41,8 @@ pub fn Client.write(edit self, text: Str, now: Int) -> Size {
 }
 
 pub fn Client.start_stream(edit self, count: Count, gap: Count, first_tick: Int) {
+  claim @asked_count() == (old self).asked_count() + count and @writes == old @writes
+
   if count == 0 { return }
   @streams.push(Stream { next_tick: first_tick, gap, left: count }, (a, b) => a < b)
 }
@@ -40,6 +51,11 @@ pub fn Client.next_tick(self) -> Int? { @streams.peek()?.next_tick }
 
 // Makes the write that's due at `next_tick`, and returns its number.
 pub fn Client.write_from_stream(edit self) -> Size {
+  claim @asked_count() == (old self).asked_count() and result == old @writes.size
+  claim @writes.size == result + 1
+    and (old @writes).is_prefix_of(@writes)
+    and @writes[result].chosen_at is none
+
   stream = @streams.pop((a, b) => a < b) else panic("no stream is running")
   @start_stream(stream.left - 1, stream.gap, stream.next_tick + stream.gap)
   @write("w{@writes.size + 1}", stream.next_tick)

@@ -29,6 +29,14 @@ pub type Step =
   | loss(Percent)
   | duplicate(Percent)
 
+pub spec fn Step.write_count(self) -> Int {
+  match self {
+    :write(_) => 1
+    :stream(count, _) => count
+    else => 0
+  }
+}
+
 pub data Line { number: Int, text: Text, step: Step }
 
 pub data Script { registry: List<Text>, leaders: List<Text>, lines: List<Line> }

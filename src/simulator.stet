@@ -43,6 +43,11 @@ pub type Simulator {
   claim every slot, _ in @cluster.log { records.is_noted(@choices, slot) }
   claim records.are_switched_off(@machines, @cluster.disposable.keys())
   claim @machines.size == @cluster.node_count() and @roster_ticks.size == @cluster.rosters.size
+  claim every method {
+    every number, write in old @client.writes {
+      number < @client.writes.size and @client.writes[number].text == write.text
+    }
+  }
   // A tick that's been noted never changes.
   claim every method {
     (old @roster_ticks).is_prefix_of(@roster_ticks)
@@ -78,8 +83,42 @@ pub fn Simulator.new(script: Script, seed: Int, detail: Detail) -> Simulator {
   }
 }
 
+// What "Settled" promises, in the cluster's terms.
+pub spec fn Simulator.is_settled(self) -> Bool {
+  log = @cluster.log
+  rosters = @cluster.rosters
+  (every number in 0..@client.writes.size {
+    any slot in 0..log.size { log.get(slot) == :write(number) }
+  })
+    and (every slot in 0..log.size { log.has(slot) })
+    and every voters in rosters {
+      every id in voters {
+        @cluster.disposable.has(id) or rosters[rosters.size - 1].has(id)
+      }
+    }
+}
+
+// If the step is a write, the client has a write with its text.
+pub spec fn Simulator.has_made(self, step: Step) -> Bool {
+  if step is :write(text) {
+    any write in @client.writes { write.text == text }
+  }
+}
+
 pub fn Simulator.run(edit self, lines: [Line]) -> Ending {
-  for line in lines {
+  spec asked = (old @client).asked_count() + lines.sum(line => line.step.write_count())
+  claim @client.writes.size <= asked
+  claim if result is :settled {
+    every line in lines { @has_made(line.step) }
+  }
+
+  claim if result is :settled { @is_settled() and @client.writes.size == asked }
+
+  for done, line in lines {
+    invariant @client.asked_count()
+      == (old @client).asked_count() + lines[..done].sum(each => each.step.write_count())
+    invariant every past in lines[..done] { @has_made(past.step) }
+
     @timeline.add(@now, "> {line.text}")
     if not @perform(line.step) { return :stalled(line) }
   }
@@ -89,6 +128,9 @@ pub fn Simulator.run(edit self, lines: [Line]) -> Ending {
 
 // Returns false if it gave up waiting.
 fn Simulator.perform(edit self, step: Step) -> Bool {
+  claim @client.asked_count() == (old @client).asked_count() + step.write_count()
+  claim @has_made(step)
+
   match step {
     :voters(names) => @change_voters(names)
     :write(text) => @submit(@client.write(text, @now))
@@ -194,6 +236,11 @@ fn Simulator.run_for(edit self, ticks: Int) {
 
 // Stops at the very event that reaches the goal, so that the next line acts before anything else.
 fn Simulator.run_until(edit self, goal: Goal) -> Bool {
+  claim @client.asked_count() == (old @client).asked_count()
+  claim if result and goal is :settled {
+    @is_settled() and @client.writes.size == @client.asked_count()
+  }
+
   @beats_without_progress = 0
   while not @has_reached(goal) {
     if @beats_without_progress >= stall_beats + patience(@leaders.size) { return false }
@@ -214,6 +261,13 @@ fn Simulator.has_reached(self, goal: Goal) -> Bool {
 
 // Whether every write so far is chosen, with no gap, and the latest voters are all that's needed.
 fn Simulator.is_idle(self) -> Bool {
+  claim if result { @is_settled() }
+
+  prove @cluster.log.size != @choices.size
+      or every slot in 0..@choices.size { @cluster.log.has(slot) } by {
+    pigeonhole_in_range(@cluster.log.keys(), slot => slot, 0, @choices.size)
+  }
+
   @client.waiting_count() == 0
     and @cluster.log.size == @choices.size
     and @cluster.floor != no_round
@@ -231,6 +285,8 @@ fn Simulator.next_tick(self) -> Int {
 
 // Runs the next event. Within a tick, packets come first, then streams' writes, then the beat.
 fn Simulator.advance(edit self) {
+  claim @client.asked_count() == (old @client).asked_count()
+
   @now = @next_tick()
   if @network.next_tick() == @now {
     @deliver_next()
