@@ -1,6 +1,6 @@
 // The report on a finished run: the log, the voting machines, and how it ended.
 import unicode
-import ./rounds { NodeId }
+import ./report
 import ./simulator { Ending, Simulator }
 
 pub fn summarize(run: Simulator, ending: Ending) -> Text {
@@ -9,41 +9,28 @@ pub fn summarize(run: Simulator, ending: Ending) -> Text {
 
 fn log_table(run: Simulator) -> Text {
   var rows: List<List<Text>> = [["slot", "chosen at", "by", "command"]]
-  var first_slots = Map<Size, Size>()
-  for slot, entry in run.choices {
-    choice = entry else {
+  for slot, entry in report.log_rows(run) {
+    row = entry else {
       rows.push(["{slot}", "-", "-", "(not known)"])
       continue
     }
 
-    command = match run.cluster.log[slot] {
-      :no_op => "(no-op)"
-      :write(number) => {
-        text = run.client.writes[number].text
-        first = first_slots.get_or_insert(number, slot)
-        if first == slot { copy text } else { "{text} (repeats slot {first})" }
-      }
-    }
-
-    rows.push(["{slot}", "{choice.tick}", run.machines[choice.round.leader].name, command])
+    text = if row.command is :write(number) { run.client.writes[number].text } else { "(no-op)" }
+    command = if row.repeats is some(first) { "{text} (repeats slot {first})" } else { copy text }
+    rows.push(["{slot}", "{row.tick}", run.machines[row.leader].name, command])
   }
 
   unicode.format_table(rows, [:right, :right])
 }
 
 fn machine_table(run: Simulator) -> Text {
-  var last_versions = Map<NodeId, Size>()
-  for version, voters in run.cluster.rosters {
-    for voter in voters { last_versions[voter] = version }
-  }
-
   var rows: List<List<Text>> = [["machine", "replaced at", "disposable at"]]
-  for id, version in last_versions {
-    machine = run.machines[id]
-    rows.push(match (run.roster_ticks.get(version + 1), machine.disposable_at) {
-      (none, _) => [machine.name, "-", "in use"]
-      (some(replaced), none) => [machine.name, "{replaced}", "not yet"]
-      (some(replaced), some(disposable)) => [machine.name, "{replaced}", "{disposable}"]
+  for row in report.machine_rows(run) {
+    name = run.machines[row.id].name
+    rows.push(match row.fate {
+      :in_use => [name, "-", "in use"]
+      :replaced(tick) => [name, "{tick}", "not yet"]
+      :disposable(replaced_at, tick) => [name, "{replaced_at}", "{tick}"]
     })
   }
 
@@ -66,5 +53,5 @@ fn verdict(run: Simulator, ending: Ending) -> Text {
     ""
   }
 
-  "{how} Writes chosen: {waits.size} of {writes.size}{slowest}.\n"
+  "{how} Writes chosen: {report.chosen_count(run)} of {writes.size}{slowest}.\n"
 }
