@@ -1,0 +1,165 @@
+// Works out what the summary has to say, from the script lines and the messages in a printed
+// timeline. It calls nothing of the simulator's own.
+
+data Machine { name: Text, last_version: Size, disposable_at: Int? = none }
+data Roster { tick: Int, names: List<Text> }
+data Choice { tick: Int, leader: Text }
+pub data Asked { tick: Int, text: Text? }  // A stream's write has no text of its own.
+
+pub type Auditor {
+  registry_size: Int,
+  now: Int = 0,
+  // When the next script line is due, unless it follows an `until`.
+  next_line_at: Int? = 0,
+  last_line: Text = "",
+  line_count: Int = 0,
+  rosters: List<Roster> = [],
+  machines: List<Machine> = [],
+  asked: List<Asked> = [],
+  // The rounds that each leader has started writing in since it last crashed or stood down.
+  terms: Map<Text, List<Text>> = Map(),
+  // Who has answered each round, about a slot or else about retiring groups.
+  answers: Map<(Text, Int?), Set<Text>> = Map(),
+  choices: Map<Int, Choice> = Map(),
+  // The latest list of voters that has retired the groups before it.
+  floor_version: Int = -1,
+  // The tick of the last script line, new choice or new floor.
+  last_news: Int = 0,
+}
+
+fn number(word: Str) -> Int { word.to_int() else panic("not a number") }
+
+// A round is written like 2.3/bob.
+fn version_of(round: Str) -> Int { number(round.cut('.').0) - 1 }
+
+pub fn Auditor.new(registry_size: Int, timeline: Str) -> Auditor {
+  var auditor = Auditor { registry_size }
+  for line in timeline.lines() {
+    words = line.words().list()
+    tick = number(words[0])
+    expect tick >= auditor.now
+    auditor.now = tick
+    auditor.read(words[1..])
+  }
+
+  auditor
+}
+
+fn Auditor.read(edit self, words: [Str]) {
+  match words {
+    [">", ..] => @read_command(words[1..])
+    [from, "->", _, "voted", "for", "slot", slot, "in", round] =>
+      @hear_vote(from, round, number(slot))
+    [from, "->", _, "retired", "before", round] => @hear_retired(from, round)
+    [leader, "crashes"] | [leader, "stands", "down", ..] => @terms[leader] = []
+    else => if words.find("writing") is some(at) {
+      @terms.get_or_insert(words[0], []).push(words[at + 2].trim_suffix(","))
+    }
+  }
+}
+
+fn Auditor.read_command(edit self, words: [Str]) {
+  expect @next_line_at is none or @next_line_at == @now
+  (@next_line_at, @last_news, @last_line) = (@now, @now, words.join(" "))
+  @line_count += 1
+  match words {
+    ["wait", ticks] => @next_line_at = @now + number(ticks)
+    ["until", _] => @next_line_at = none
+    ["write", text] => @asked.push(Asked { tick: @now, text })
+    ["stream", count, "every", gap] => for index in 0..number(count) {
+      @asked.push(Asked { tick: @now + index * number(gap), text: none })
+    }
+    ["voters", ..] => @change_voters(words[1..])
+    else => {}
+  }
+}
+
+fn Auditor.change_voters(edit self, names: [Str]) {
+  for name in names {
+    match @machines.find_where(machine => machine.name == name and machine.disposable_at is none) {
+      some(row) => @machines[row].last_version = @rosters.size
+      none => @machines.push(Machine { name, last_version: @rosters.size })
+    }
+  }
+
+  @rosters.push(Roster { tick: @now, names: names.map(name => "{name}") })
+}
+
+// Returns how many have answered. A leader listens only to its last few terms.
+fn Auditor.count(edit self, from: Str, round: Str, slot: Int?, term_count: Int) -> Int {
+  (_, some(leader)) = round.cut('/') else panic("not a round")
+  if not @terms.get_or_insert(leader, []).last_items(term_count).any(term => term == round) {
+    return 0
+  }
+
+  edit answered = @answers.get_or_insert(("{round}", slot), Set())
+  answered.add(from)
+  answered.size
+}
+
+fn Auditor.hear_vote(edit self, from: Str, round: Str, slot: Int) {
+  votes = @count(from, round, slot, term_count: 2)
+  if votes <= @rosters[version_of(round)].names.size / 2 or @choices.has(slot) { return }
+  @choices[slot] = Choice { tick: @now, leader: round.cut('/').1 else "" }
+  @last_news = @now
+}
+
+fn Auditor.hear_retired(edit self, from: Str, round: Str) {
+  answers = @count(from, round, none, term_count: 1)
+  if answers <= @registry_size / 2 or version_of(round) <= @floor_version { return }
+  (@floor_version, @last_news) = (version_of(round), @now)
+  for edit machine in @machines {
+    if machine.last_version < @floor_version and machine.disposable_at is none {
+      machine.disposable_at = @now
+    }
+  }
+}
+
+// The writes that the script had asked for by this tick.
+pub fn Auditor.writes_due(self, tick: Int) -> List<Asked> {
+  @asked.filter(write => write.tick <= tick)
+}
+
+// The messages don't show commands, so this takes each slot's write number and the client's writes.
+pub fn Auditor.log_lines(self, log: Map<Size, Size?>, texts: [Text]) -> List<Text> {
+  slot_count = (@choices.keys().max() else -1) + 1
+  List.filled_by(slot_count, slot => {
+    choice = @choices.get(slot) else return "{slot} - - (not known)"
+    start = "{slot} {choice.tick} {choice.leader}"
+    write = log[slot] else return "{start} (no-op)"
+    first = log.keys().filter(other => log[other] == write).min() else slot
+    "{start} {texts[write]}" + if first < slot { " (repeats slot {first})" } else { "" }
+  })
+}
+
+pub fn Auditor.machine_lines(self) -> List<Text> {
+  @machines.map(machine => {
+    next = @rosters.get(machine.last_version + 1) else return "{machine.name} - in use"
+    tick = machine.disposable_at else return "{machine.name} {next.tick} not yet"
+    "{machine.name} {next.tick} {tick}"
+  })
+}
+
+// When a leader first learned that the write was chosen.
+pub fn Auditor.chosen_at(self, log: Map<Size, Size?>, write: Size) -> Int? {
+  @choices.filter_map((slot, choice) => if log[slot] == write { choice.tick } else { none }).min()
+}
+
+// The verdict's first sentence. The script has to end with a line that takes no time.
+pub fn Auditor.ending(self, script: [Text], chosen_count: Int, end: Int) -> Text {
+  commands =
+    script.filter(line => not line.starts_with("registry") and not line.starts_with("leaders"))
+  expect @last_line == commands[@line_count - 1] and @now <= end
+  if @line_count < commands.size {
+    expect @last_line.starts_with("until")
+    line_number = @line_count + script.size - commands.size
+    return "Stalled at line {line_number} (`{@last_line}`), and gave up at tick {end}."
+  }
+
+  has_gap = @choices.any((slot, _) => slot >= @choices.size)
+  if chosen_count == @asked.size and not has_gap and @floor_version == @rosters.size - 1 {
+    "Settled at tick {@last_news}."
+  } else {
+    "Stalled, and gave up at tick {end}."
+  }
+}
