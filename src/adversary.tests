@@ -4,7 +4,7 @@
 import random
 import ./cluster { Cluster, Order }
 import ./referee { Referee }
-import ./rounds { NodeId }
+import ./rounds { Command, NodeId }
 import ./wire { Ticket }
 
 type Game {
@@ -19,10 +19,10 @@ type Game {
   next_unseen: Ticket = 0,
 }
 
-fn Game.new(seed: Int) -> Game {
+fn Game.new(seed: Int, max_leaders: Int = 3) -> Game {
   var rng = random.new(seed)
   registrars = 1 + rng.below(4)
-  leaders = List.filled_by(1 + rng.below(3), rank => NodeId(registrars + rank))
+  leaders = List.filled_by(1 + rng.below(max_leaders), rank => NodeId(registrars + rank))
   cluster = Cluster(registrars, leaders.size)
   var game = Game { rng, cluster, referee: Referee(registrars), leaders }
   game.change_voters()
@@ -135,4 +135,38 @@ test "the rules hold against an adversary" (seed: Int) { play(seed) }
 test "the rules hold in a fixed run of games" {
   set_time_limit(120s)
   for seed in 0..300 { play(seed) }
+}
+
+// Delivers the write's proposals and the votes for them, while every other packet is held back.
+fn Game.write_in_one_round_trip(edit self) {
+  write = Command.write(@writes)
+  @writes += 1
+  var ticket = @cluster.wire.next_ticket
+  @order(@leaders[0], :submit(write))
+  for _ in 0..2 {
+    end = @cluster.wire.next_ticket
+    for sent in ticket..end { @deliver(sent) }
+    ticket = end
+  }
+
+  expect @cluster.log.values().has(write)
+}
+
+// This needs no clock, so it covers any delays.
+test "a lone leader's write needs one round trip, wherever its changes have got to" (seed: Int) {
+  var game = Game(seed, max_leaders: 1)
+  game.calm_down()
+  for _ in 0..200 {
+    match game.rng.below(40) {
+      0..=1 => game.change_voters()
+      2 => game.order(game.leaders[0], :beat)
+      else => game.move_packet()
+    }
+
+    var trial = copy game
+    trial.write_in_one_round_trip()
+    if game.rng.below(20) == 0 { game = trial }
+  }
+
+  game.check_rules()
 }

@@ -1,3 +1,4 @@
+import random
 import ./leader { Stage }
 
 type Run { simulator: Simulator, ending: Ending }
@@ -29,6 +30,55 @@ test "with a steady network, every write takes one round trip, whenever the vote
   expect outcome.ending == :settled and outcome.chosen_count() == 60
   for write in outcome.simulator.client.writes {
     expect write.chosen_at == write.made_at + 2 * delay
+  }
+}
+
+type Spread = Int where 0 <= it <= 30
+
+// A script that makes a write at every tick, while it replaces the voters six times.
+fn busy_changes(delay: Str, seed: Int, between: Str) -> Text {
+  var rng = random.new(seed)
+  var source = "delay {delay}\nvoters a b c\nuntil retired\nstream 400 every 1\nwait 5\n"
+  for _ in 0..6 {
+    voters = rng.sample(["a", "b", "c", "d", "e"], 1 + rng.below(4)).join(" ")
+    source.add("voters {voters}\n{between}\n")
+  }
+
+  source
+}
+
+fn check_no_write_is_slowed(low: Int, high: Int, seed: Int) {
+  outcome = run(busy_changes("{low} to {high}", seed, "until retired"), seed)
+  expect outcome.ending == :settled and outcome.chosen_count() == 400
+  for write in outcome.simulator.client.writes {
+    expect write.chosen_at is some(tick) and 2 * low <= tick - write.made_at <= 2 * high
+  }
+}
+
+test "with the default delay, a change costs a write nothing beyond its round trip" (seed: Int) {
+  check_no_write_is_slowed(1, 3, seed)
+}
+
+test "with any delay, a change costs a write nothing beyond its round trip" (
+  spread: Spread,
+  seed: Int,
+) {
+  low = each(1, 4)
+  check_no_write_is_slowed(low, low + spread, seed)
+}
+
+// A voter keeps only one earlier round open, so a slow proposal can be refused after two changes.
+test "when changes overlap, each costs a waiting write at most one more round trip" (
+  spread: Spread,
+  seed: Int,
+) {
+  between = each("until registered", "until consulted", "wait 7")
+  outcome = run(busy_changes("1 to {1 + spread}", seed, between), seed)
+  expect outcome.ending == :settled and outcome.chosen_count() == 400
+  for write in outcome.simulator.client.writes {
+    chosen_at = write.chosen_at else panic("they've all been chosen")
+    changes = outcome.simulator.roster_ticks.count(tick => write.made_at <= tick <= chosen_at)
+    expect chosen_at - write.made_at <= 2 * (1 + spread) * (1 + changes)
   }
 }
 
