@@ -33,6 +33,7 @@ pub fn Campaign.open(group: Group, continuing: Round?, edit wire: Wire) -> Campa
   proved require wire.past.is_issued(group)
   claim result.fits(wire.past) and result.group == group and result.continuing == continuing
   claim wire.past.is_quiet_step_of(group.round.leader, old wire.past)
+  claim wire.past.consults_only(none, old wire.past)
 
   wire.announce(:opened(group))
   wire.send(wire.registry, :register(group))
@@ -47,6 +48,7 @@ pub fn Campaign.hear_history(edit self, history: History, edit wire: Wire) {
   proved require @fits(wire.past), wire.past.sent(:registered(history))
   claim @fits(wire.past) and @group == old @group and @continuing == old @continuing
   claim wire.past.is_quiet_step_of(@group.round.leader, old wire.past)
+  claim wire.past.consults_only(@consultation(), old wire.past)
 
   if history.round != @group.round or @survey is not none { return }
   @histories.push_unique(history)
@@ -89,6 +91,7 @@ fn merge(round: Round, histories: [History]) -> Survey {
 pub fn Campaign.ask(self, edit wire: Wire) {
   proved require @fits(wire.past)
   claim wire.past.is_quiet_step_of(@group.round.leader, old wire.past)
+  claim wire.past.consults_only(@consultation(), old wire.past)
 
   survey = @survey else {
     wire.send(wire.registry, :register(@group))

@@ -22,6 +22,10 @@ spec fn Node.fits(self, id: NodeId, past: Past) -> Bool {
   }
 }
 
+spec fn Node.writing_round(self) -> Round? {
+  if self is :leader(leader) { leader.writing_round() } else { none }
+}
+
 // What a leader can be made to do, apart from receiving a message.
 pub type Order = beat | open_round | submit(Command) | crash
 
@@ -78,6 +82,10 @@ spec fn are_in_step(nodes: [Node], past: Past) -> Bool {
 }
 
 pub spec fn Cluster.node_count(self) -> Int { @nodes.size }
+
+pub spec fn Cluster.writing_round(self, leader: NodeId) -> Round? {
+  if leader < @nodes.size { @nodes[leader].writing_round() } else { none }
+}
 
 // Each choice that the notices report has been made, and is in the log.
 pub spec fn Cluster.bears_out(self, notices: [Notice]) -> Bool {
@@ -150,6 +158,12 @@ pub fn Cluster.order(edit self, id: NodeId, order: Order) -> List<Notice> {
       == ((old @wire.past.requests).has(command) or order == :submit(command))
   }
 
+  // A leader that's writing proposes each write at once, and no order but a crash stops it.
+  claim if (old self).writing_round(id) is some(round) and order is not :crash {
+    @writing_round(id) == round
+      and if order is :submit(command) { @wire.past.has_proposed(round, command) }
+  }
+
   if order is :submit(command) { @note_request(command) }
   spec before = @wire.past
   roster = Roster { version: @rosters.size - 1, voters: @rosters[@rosters.size - 1] }
@@ -171,7 +185,16 @@ pub fn Cluster.deliver(edit self, ticket: Ticket) -> List<Notice> {
   claim @has_run_on_from(old self) and @reports(result, old self)
   claim identical(@wire.past.requests, old @wire.past.requests)
 
+  // A leader's own changes of voters never make a voter refuse its writes.
+  claim if (old @wire.in_flight).get(ticket) is some(sent)
+      and sent.message is :propose(proposal)
+      and (old self).writing_round(proposal.round.leader) == proposal.round
+      and not (old @wire.past).has_rival(proposal.round) {
+    @wire.past.sent(:voted(sent.to, proposal))
+  }
+
   packet = @wire.in_flight[ticket]
+  proof if packet.message is :propose(proposal) { only_rivals_close(self, proposal.round) }
   id = packet.to
   @nodes[id].receive(packet.message, edit @wire, proof_only(id))
   proof step_keeps_all(old @nodes, id, @nodes[id], old @wire.past, @wire.past)
@@ -184,6 +207,10 @@ fn Node.obey(edit self, order: Order, roster: Roster, edit wire: Wire, id: Proof
   proved require @fits(id, wire.past), wire.past.is_latest(roster)
   proved require if order is :submit(command) { wire.past.is_genuine(command) }
   claim @fits(id, wire.past) and wire.past.is_step_of(id, old wire.past)
+  claim if (old self).writing_round() is some(round) and order is not :crash {
+    @writing_round() == round
+      and if order is :submit(command) { wire.past.has_proposed(round, command) }
+  }
 
   :leader(leader) = edit self else panic("the node isn't a leader")
   match order {
@@ -197,6 +224,9 @@ fn Node.obey(edit self, order: Order, roster: Roster, edit wire: Wire, id: Proof
 fn Node.receive(edit self, message: Message, edit wire: Wire, id: ProofOnly<NodeId>) {
   proved require @fits(id, wire.past), wire.past.sent(message)
   claim @fits(id, wire.past) and wire.past.is_step_of(id, old wire.past)
+  claim if message is :propose(proposal) and not (old wire.past).is_closed(proposal.round) {
+    wire.past.sent(:voted(id, proposal))
+  }
 
   match edit self {
     :leader(leader) => leader.receive(message, edit wire)
@@ -215,7 +245,7 @@ fn Node.receive(edit self, message: Message, edit wire: Wire, id: ProofOnly<Node
 }
 
 fn Cluster.read_notices(edit self) -> List<Notice> {
-  claim identical(@wire.past, old @wire.past)
+  claim identical(@wire.past, old @wire.past) and identical(@nodes, old @nodes)
   claim @has_run_on_from(old self) and @reports(result, old self)
 
   notices = @wire.take_notices()
@@ -280,6 +310,12 @@ proof fn step_keeps_all(nodes: [Node], actor: NodeId, changed: Node, before: Pas
 
   prove every id, node in nodes {
     if id != actor { node.fits(id, after) }
+  }
+}
+
+proof fn only_rivals_close(cluster: Cluster, round: Round) {
+  claim if cluster.writing_round(round.leader) == round and cluster.wire.past.is_closed(round) {
+    cluster.wire.past.has_rival(round)
   }
 }
 

@@ -2,7 +2,7 @@
 // one, and moves over when the new one has consulted the earlier groups.
 import ./campaign { Campaign }
 import ./messages { Message }
-import ./protocol { Past }
+import ./protocol { Past, closes }
 import ./rounds { Command, Group, NodeId, Roster, Round, no_round }
 import ./term { Term }
 import ./wire { Wire }
@@ -33,6 +33,7 @@ pub spec fn Leader.fits(self, past: Past) -> Bool {
   })
     and (if @term is some(term) { @has_opened(term.group.round) and term.is_live(past) })
     and (if @previous is some(term) { @has_opened(term.group.round) and term.fits(past) })
+    and @keeps_its_term_open(past)
     and (@stage() is none or @highest.leader == @id)
     and if @campaign is some(campaign) {
       round = campaign.group.round
@@ -44,6 +45,25 @@ pub spec fn Leader.fits(self, past: Past) -> Bool {
     }
 }
 
+// Nothing that it has sent stops a voter from voting in the round that it's writing in.
+spec fn Leader.keeps_its_term_open(self, past: Past) -> Bool {
+  (every round: Round {
+    if round.leader == @id and past.has_used(round) {
+      round.attempt <= @attempt
+        and round.version < past.rosters.size
+        and if @campaign is some(campaign) { round <= campaign.group.round }
+    }
+  })
+    and if @term is some(term) {
+      every message: Message {
+        if past.sent(message) and message.sender() == @id { not closes(message, term.group.round) }
+      }
+    }
+}
+
+// The round that it's writing in.
+pub spec fn Leader.writing_round(self) -> Round? { @term?.group.round }
+
 spec fn Leader.has_opened(self, round: Round) -> Bool {
   round.leader == @id and round.attempt <= @attempt
 }
@@ -52,7 +72,7 @@ pub fn Leader.new(id: NodeId, leaders: [NodeId]) -> Leader {
   claim result.id == id
   claim every past: Past {
     if every round: Round {
-      if round.leader == id { past.is_unused(round) }
+      if round.leader == id { past.is_unused(round) and not past.has_used(round) }
     } {
       result.fits(past)
     }
@@ -79,6 +99,7 @@ pub fn Leader.stage(self) -> Stage? {
 pub fn Leader.open_round(edit self, roster: Roster, edit wire: Wire) {
   proved require @fits(wire.past), wire.past.is_latest(roster)
   claim @fits(wire.past) and wire.past.is_step_of(@id, old wire.past)
+  claim @writing_round() == (old self).writing_round()
 
   @attempt = max(@attempt, @highest.attempt) + 1
   round = Round { version: roster.version, attempt: @attempt, leader: @id }
@@ -91,6 +112,7 @@ pub fn Leader.open_round(edit self, roster: Roster, edit wire: Wire) {
 pub fn Leader.beat(edit self, roster: Roster, edit wire: Wire) {
   proved require @fits(wire.past), wire.past.is_latest(roster)
   claim @fits(wire.past) and wire.past.is_step_of(@id, old wire.past)
+  claim @writing_round() == (old self).writing_round()
 
   if @stage() is none {
     @quiet_beats += 1
@@ -107,6 +129,8 @@ pub fn Leader.beat(edit self, roster: Roster, edit wire: Wire) {
 pub fn Leader.submit(edit self, command: Command, edit wire: Wire) {
   proved require @fits(wire.past), wire.past.is_genuine(command)
   claim @fits(wire.past) and wire.past.is_step_of(@id, old wire.past)
+  claim @writing_round() == (old self).writing_round()
+  claim if @writing_round() is some(round) { wire.past.has_proposed(round, command) }
 
   if edit @term is some(term) { term.submit(command, edit wire) }
 }
@@ -114,6 +138,10 @@ pub fn Leader.submit(edit self, command: Command, edit wire: Wire) {
 pub fn Leader.receive(edit self, message: Message, edit wire: Wire) {
   proved require @fits(wire.past), wire.past.sent(message)
   claim @fits(wire.past) and wire.past.is_step_of(@id, old wire.past)
+  claim if (old self).writing_round() is not none {
+    @writing_round() is not none
+      or (message is (:heartbeat(round) | :refused(_, round)) and round > old @highest)
+  }
 
   match message {
     :registered(history) => {
@@ -145,6 +173,7 @@ pub fn Leader.receive(edit self, message: Message, edit wire: Wire) {
 fn Leader.begin_term_if_won(edit self, edit wire: Wire) {
   proved require @fits(wire.past)
   claim @fits(wire.past) and wire.past.is_step_of(@id, old wire.past)
+  claim @term is not none or old @term is none
 
   campaign = @campaign else return
   if not campaign.is_won() { return }
@@ -158,6 +187,7 @@ fn Leader.begin_term_if_won(edit self, edit wire: Wire) {
 fn Leader.hear_of(edit self, round: Round, edit wire: Wire) {
   proved require @fits(wire.past)
   claim @fits(wire.past) and wire.past.is_step_of(@id, old wire.past)
+  claim identical(self, old self) or round > old @highest
 
   if round <= @highest { return }
   if @stage() is not none { wire.announce(:stood_down(@id, round)) }

@@ -238,6 +238,43 @@ pub spec fn Past.is_step_of(self, node: NodeId, before: Past) -> Bool {
     })
 }
 
+// A voter that hears this message may vote no more in the round.
+pub spec fn closes(message: Message, round: Round) -> Bool {
+  match message {
+    :consult(asked) => asked.round > round and asked.continuing != round
+    :propose(proposal) => proposal.round > round
+    else => false
+  }
+}
+
+pub spec fn Past.is_closed(self, round: Round) -> Bool {
+  any message: Message { @sent(message) and closes(message, round) }
+}
+
+// Another leader has consulted or proposed in a higher round.
+pub spec fn Past.has_rival(self, round: Round) -> Bool {
+  any higher: Round {
+    higher > round and higher.leader != round.leader and @has_used(higher)
+  }
+}
+
+// Every consultation since `before` is this one.
+pub spec fn Past.consults_only(self, allowed: Consultation?, before: Past) -> Bool {
+  every asked: Consultation {
+    if @sent(:consult(asked)) { before.sent(:consult(asked)) or allowed == asked }
+  }
+}
+
+pub spec fn Past.has_proposed(self, round: Round, command: Command) -> Bool {
+  any slot: Size { @sent(:propose(Proposal { round, slot, command })) }
+}
+
+// The leader has consulted or proposed in this round.
+pub spec fn Past.has_used(self, round: Round) -> Bool {
+  (any asked: Consultation { @sent(:consult(asked)) and asked.round == round })
+    or any proposal: Proposal { @sent(:propose(proposal)) and proposal.round == round }
+}
+
 // No mandate has continued from this round, so it may still propose.
 pub spec fn Past.is_open(self, round: Round) -> Bool {
   every mandate: Mandate {
@@ -258,9 +295,9 @@ pub spec fn Past.is_quiet_step_of(self, node: NodeId, before: Past) -> Bool {
   }
 }
 
-// A step of this round's leader, whose new proposals are all in this round.
+// A step of this round's leader, with no consultation, whose new proposals are all in this round.
 pub spec fn Past.is_step_in(self, round: Round, before: Past) -> Bool {
-  @is_step_of(round.leader, before) and every proposal: Proposal {
+  @is_step_of(round.leader, before) and @consults_only(none, before) and every proposal: Proposal {
     if @sent(:propose(proposal)) { before.sent(:propose(proposal)) or proposal.round == round }
   }
 }

@@ -31,6 +31,9 @@ pub spec fn Term.fits(self, past: Past) -> Bool {
     and @mandate.survey.round == round
     and @mandate.log.size == @inherited
     and @first_open <= @entries.size
+    and (every command in @commands {
+      any entry in @entries { entry.command == command }
+    })
     and (not @is_copied or past.announced(:copied(round)))
     and (every registrar in @retired_by { past.sent(:retired(registrar, round)) })
     and every slot, entry in @entries {
@@ -61,6 +64,7 @@ pub spec fn Term.is_live(self, past: Past) -> Bool {
 pub spec fn Term.follows_quietly(self, was: Term, past: Past, before: Past) -> Bool {
   @fits(past)
     and past.is_quiet_step_of(@group.round.leader, before)
+    and past.consults_only(none, before)
     and @group == was.group
     and @inherited == was.inherited
     and @entries.size == was.entries.size
@@ -131,7 +135,7 @@ pub fn Term.proposals(self) -> List<Proposal> {
 fn Term.append(edit self, command: Command, edit wire: Wire) {
   proved require @fits(wire.past), @may_append(wire.past), wire.past.is_genuine(command)
   proved require @entries.size >= @inherited or command == @mandate.log[@entries.size]
-  claim @fits(wire.past) and @may_append(wire.past)
+  claim @fits(wire.past) and @may_append(wire.past) and @commands.has(command)
   claim @group == old @group and @mandate == old @mandate and @entries.size == old @entries.size + 1
   claim wire.past.is_step_in(@group.round, old wire.past)
     and wire.past.adds_no_mandate(old wire.past)
@@ -145,6 +149,7 @@ fn Term.append(edit self, command: Command, edit wire: Wire) {
 pub fn Term.submit(edit self, command: Command, edit wire: Wire) {
   proved require @is_live(wire.past), wire.past.is_genuine(command)
   claim @is_live(wire.past) and @group == old @group
+  claim wire.past.has_proposed(@group.round, command)
   claim wire.past.is_step_in(@group.round, old wire.past)
     and wire.past.adds_no_mandate(old wire.past)
 

@@ -19,6 +19,7 @@ pub spec fn Voter.fits(self, past: Past) -> Bool {
   (every slot, vote in @votes {
     vote.slot == slot and vote.round <= @promised and past.sent(:propose(vote))
   })
+    and (every round: Round { @may_vote_in(round) or past.is_closed(round) })
     and (every vote: Proposal {
       if past.sent(:voted(@id, vote)) {
         @votes.get(vote.slot) is some(kept) and kept.round >= vote.round
@@ -39,7 +40,7 @@ pub fn Voter.new(id: NodeId) -> Voter { Voter { id, votes: Map() } }
 fn Voter.may_vote_in(self, round: Round) -> Bool { round >= @promised or @excepted == round }
 
 pub fn Voter.consult(edit self, asked: Consultation, edit wire: Wire) {
-  proved require @fits(wire.past)
+  proved require @fits(wire.past), wire.past.sent(:consult(asked))
   claim @fits(wire.past) and wire.past.is_step_of(@id, old wire.past)
 
   if asked.round < @promised {
@@ -57,6 +58,7 @@ pub fn Voter.consult(edit self, asked: Consultation, edit wire: Wire) {
 pub fn Voter.vote(edit self, proposal: Proposal, edit wire: Wire) {
   proved require @fits(wire.past), wire.past.sent(:propose(proposal))
   claim @fits(wire.past) and wire.past.is_step_of(@id, old wire.past)
+  claim wire.past.sent(:voted(@id, proposal)) or (old wire.past).is_closed(proposal.round)
 
   round = proposal.round
   if not @may_vote_in(round) {
