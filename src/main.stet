@@ -24,6 +24,11 @@ fn report_error(exit_code: u8, message: Str) -> u8 {
 }
 
 fn main() -> u8 {
+  // The script and the seed alone decide the report.
+  claim never uses Clock
+  claim never uses Random
+  claim never uses tasks
+
   options = cli.read<Options>("matchmakers") catch e { return cli.report(e) }
   bytes = read_source(options.script) catch e { return report_error(2, "{e}") }
   source = bytes.utf8() else return report_error(2, "the script isn't UTF-8")
