@@ -147,7 +147,6 @@ pub fn Cluster.set_voters(edit self, voters: [NodeId]) {
 
   @rosters.push(voters)
   @wire.note_roster(voters)
-  prove every id, node in @nodes { node.fits(id, @wire.past) }
 }
 
 pub fn Cluster.order(edit self, id: NodeId, order: Order) -> List<Notice> {

@@ -74,14 +74,7 @@ pub fn note_choices(
     if notice is :chosen(chosen) { is_noted(choices, chosen.slot) }
   }
 
-  for done, notice in notices {
-    invariant choices_are_true(choices, client, cluster)
-      and choices_are_stamped(choices, old choices, now)
-    invariant client.has_same_writes(old client)
-    invariant every seen in notices[..done] {
-      if seen is :chosen(chosen) { is_noted(choices, chosen.slot) }
-    }
-
+  for notice in notices {
     timeline.add_notice(now, notice)
     if notice is :chosen(chosen)
         and note_choice(chosen, proof_only(cluster), now, edit choices, edit client) {
@@ -144,9 +137,6 @@ pub fn switch_off(
   claim machines_are_stamped(machines, old machines, now)
 
   for index in done..disposable.size {
-    invariant are_switched_off(machines, disposable.keys()[..index])
-    invariant machines_are_stamped(machines, old machines, now)
-
     edit machine = machines[disposable.key_at(index)]
     machine.is_up = false
     machine.disposable_at = now

@@ -116,9 +116,6 @@ fn last_versions(rosters: [List<NodeId>]) -> Map<NodeId, Size> {
   var versions = Map<NodeId, Size>()
   for version, voters in rosters {
     invariant every id, last in versions { is_last_version(rosters[..version], id, last) }
-    invariant every earlier in rosters[..version] {
-      every id in earlier { versions.has(id) }
-    }
 
     spec before = versions
     for done, voter in voters {

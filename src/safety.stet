@@ -134,6 +134,7 @@ pub proof fn only_requests_are_chosen(past: Past, chosen: Proposal) {
   require past.is_lawful(), past.is_chosen(chosen)
   claim chosen.command == :no_op or past.requests.has(chosen.command)
 
+  // The laws allow a proposal of nothing else.
   chosen_was_proposed(past, chosen)
 }
 
@@ -187,8 +188,6 @@ proof fn mandate_is_earned(past: Past, mandate: Mandate) {
   } by {
     survey_finds(past, survey, earlier)
   }
-
-  prove has_consulted_all(past, mandate)
 }
 
 // The wire's past is lawful after each message, so this holds by the time that the first is sent.

@@ -355,5 +355,6 @@ pub proof fn only_writes_are_chosen(run: Simulator, chosen: Proposal) {
   require run.cluster.wire.past.is_chosen(chosen)
   claim if chosen.command is :write(number) { number < run.client.writes.size }
 
+  // The cluster chooses only what it's given, and it's given only the client's writes.
   safety.only_requests_are_chosen(run.cluster.wire.past, chosen)
 }

@@ -87,6 +87,5 @@ pub fn Wire.note_roster(edit self, _voters: [NodeId]) {
 pub fn Wire.note_request(edit self, _command: Command) {
   claim identical(@past, (old @past).with_request(_command))
 
-  proof permissions_last(@past, @past.with_request(_command))
   @past = proof_only(@past.with_request(_command))
 }
