@@ -128,6 +128,24 @@ test "a slow stream isn't taken for a stall" {
   expect run("voters a\nstream 2 every 20000").ending == :settled
 }
 
+test "a busy stream isn't taken for a stall, though some write is always waiting" {
+  outcome = run("delay 1\nvoters a\nstream 4000 every 1")
+  expect outcome.ending == :settled and outcome.simulator.now > 3 * stall_beats
+}
+
+test "when two think that they lead, `leader` is the one with the higher round" {
+  outcome = run("voters a\nuntil retired\nisolate ann\nwait 200\ncrash leader\nheal")
+  expect outcome.simulator.machines[3..5].map(machine => machine.is_up) == [true, false]
+}
+
+test "a duplicated packet arrives twice, and is then forgotten" {
+  parsed = script.parse("delay 1\nduplicate 100%\nvoters a\nuntil retired\ncrash all\nwait 5")
+  var simulator = Simulator(parsed, 1, :messages)
+  expect simulator.run(parsed.lines) == :settled
+  expect simulator.timeline.text.count("ann -> r1: register") == 2
+  expect simulator.cluster.wire.in_flight.is_empty()
+}
+
 type Fault =
   | voters(u8)
   | write
