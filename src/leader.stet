@@ -35,9 +35,11 @@ pub spec fn Leader.fits(self, past: Past) -> Bool {
     and (if @previous is some(term) { @has_opened(term.group.round) and term.fits(past) })
     and @keeps_its_term_open(past)
     and (@stage() is none or @highest.leader == @id)
+    and (if @term is some(term) { term.group.round <= @highest })
     and if @campaign is some(campaign) {
       round = campaign.group.round
       @has_opened(round)
+        and round == @highest
         and campaign.fits(past)
         and past.is_unused(round)
         and campaign.continuing == @term?.group.round

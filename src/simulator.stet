@@ -71,6 +71,8 @@ spec fn Simulator.is_at_tick_of(self, before: Simulator) -> Bool {
 }
 
 pub fn Simulator.new(script: Script, seed: Int, detail: Detail) -> Simulator {
+  claim result.client.asked_count() == 0
+
   names = script.registry + script.leaders
   Simulator {
     cluster: Cluster(script.registry.size, script.leaders.size),
