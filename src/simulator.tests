@@ -138,6 +138,16 @@ test "when two think that they lead, `leader` is the one with the higher round" 
   expect outcome.simulator.machines[3..5].map(machine => machine.is_up) == [true, false]
 }
 
+test "`until` follows the leader that takes over a change from one that's cut off" {
+  outcome = run("voters a b c\nuntil retired\nisolate leader\nvoters d e f\nuntil retired")
+  expect outcome.ending == :settled and outcome.disposed() == "a b c"
+}
+
+test "`crash leader` stops the one that's writing, and not a standby that's cut off" {
+  outcome = run("voters a\nuntil retired\nisolate bob\nwait 100\ncrash leader\nheal")
+  expect outcome.simulator.machines[3..5].map(machine => machine.is_up) == [false, true]
+}
+
 test "a duplicated packet arrives twice, and is then forgotten" {
   parsed = script.parse("delay 1\nduplicate 100%\nvoters a\nuntil retired\ncrash all\nwait 5")
   var simulator = Simulator(parsed, 1, :messages)
