@@ -196,12 +196,15 @@ fn Fault.lines(self) -> Text {
   }
 }
 
+fn script_of(faults: [Fault]) -> Text {
+  "voters a b c\n" + faults.map(fault => fault.lines()).join("\nwait 3\n")
+}
+
 test "once the faults stop, every write is chosen and every old machine can go" (
   faults: Faults,
   seed: Int,
 ) {
-  middle = faults.map(fault => fault.lines()).join("\nwait 3\n")
-  outcome = run("voters a b c\n{middle}\nheal\nrestart all\nloss 0%\nvoters y z", seed)
+  outcome = run("{script_of(faults)}\nheal\nrestart all\nloss 0%\nvoters y z", seed)
   simulator = outcome.simulator
   expect outcome.ending == :settled
   writes = faults.count(fault => fault is :write) + 5 * faults.count(fault => fault is :stream)
@@ -209,4 +212,26 @@ test "once the faults stop, every write is chosen and every old machine can go" 
   for machine in simulator.machines[5..] {
     expect (machine.disposable_at is none) == (machine.name[..] is "y" | "z")
   }
+}
+
+// After the faults, only a minority is cut off, so the rest can do all that the script asks.
+fn script_with_minority(faults: [Fault], minority: Str) -> Text {
+  "{script_of(faults)}\nheal\nrestart all\nloss 0%\nisolate {minority}"
+}
+
+test "whichever leader is cut off, a change gets to every stage" (faults: Faults, seed: Int) {
+  start = script_with_minority(faults, each("ann", "bob", "ann r1"))
+  stages = Stage.all.map(stage => "until {stage}").join("\n")
+  outcome = run("{start}\nwait {each(0, 300)}\nvoters y z\n{stages}", seed)
+  expect outcome.ending == :settled
+}
+
+test "whichever leader is cut off, `leader` comes to name the one that gets writes chosen" (
+  faults: Faults,
+  seed: Int,
+) {
+  start = script_with_minority(faults, each("ann", "bob", "ann r1"))
+  simulator = run("{start}\nwait 500\nwrite last", seed).simulator
+  expect simulator.choices.last() is some(some(choice))
+    and simulator.current_leader() == choice.round.leader
 }
