@@ -4,7 +4,7 @@ import ./cluster { Cluster, Order }
 import ./leader { patience }
 import ./network { Network }
 import ./records { Choice, Machine }
-import ./rounds { NodeId, Proposal, no_round }
+import ./rounds { NodeId, Proposal, is_majority, no_round }
 import ./safety
 import ./script { Goal, Line, Script, Step, Target }
 import ./timeline { Detail, Timeline }
@@ -178,10 +178,18 @@ fn Simulator.active_leaders(self) -> List<NodeId> {
   @leaders.filter(id => @cluster.leader(id).stage() is not none)
 }
 
-// Of those that think they lead, the one with the highest round.
+// Of those that think they lead, the one with the highest round. One that's stranded comes last,
+// since the others can go on without outbidding it.
 fn Simulator.current_leader(self) -> NodeId? {
   active = @active_leaders()
-  active.max_by(id => @cluster.leader(id).highest)
+  active.max_by(id => (not @is_stranded(id), @cluster.leader(id).highest))
+}
+
+// It has yet to register its round, and is cut off from the majority that would record it.
+fn Simulator.is_stranded(self, leader: NodeId) -> Bool {
+  registry = @cluster.wire.registry
+  @cluster.leader(leader).stage() == :opened
+    and not is_majority(registry.filter(id => @network.connects(leader, id)), registry)
 }
 
 fn Simulator.resolve(edit self, targets: [Target]) -> List<NodeId> {

@@ -148,6 +148,16 @@ test "`crash leader` stops the one that's writing, and not a standby that's cut 
   expect outcome.simulator.machines[3..5].map(machine => machine.is_up) == [false, true]
 }
 
+test "a leader that's cut off is still `leader` while nobody else leads" {
+  outcome = run("voters a\nuntil retired\nisolate leader\nvoters b\ncrash leader")
+  expect outcome.simulator.machines[3..5].map(machine => machine.is_up) == [false, true]
+}
+
+test "a leader that's cut off after registering still outranks the one that it overtook" {
+  outcome = run("voters a\nwait 20\ncampaign bob\nuntil registered\nisolate bob\ncrash leader")
+  expect outcome.simulator.machines[3..5].map(machine => machine.is_up) == [true, false]
+}
+
 test "a duplicated packet arrives twice, and is then forgotten" {
   parsed = script.parse("delay 1\nduplicate 100%\nvoters a\nuntil retired\ncrash all\nwait 5")
   var simulator = Simulator(parsed, 1, :messages)
