@@ -158,6 +158,19 @@ test "a leader that's cut off after registering still outranks the one that it o
   expect outcome.simulator.machines[3..5].map(machine => machine.is_up) == [true, false]
 }
 
+// The packets that are sent up to the script's last line.
+fn traffic(source: Str, seed: Int = 1) -> Int {
+  parsed = script.parse(source)
+  var simulator = Simulator(parsed, seed, :nothing)
+  for line in parsed.lines { expect simulator.perform(line.step) }
+  simulator.cluster.wire.next_ticket
+}
+
+test "a leader that's cut off doesn't repeat its whole backlog at every beat" {
+  source = "voters a b c\nuntil retired\nisolate leader\nstream 4000 every 1\nuntil settled"
+  expect traffic(source) < 50 * 4000
+}
+
 test "a duplicated packet arrives twice, and is then forgotten" {
   parsed = script.parse("delay 1\nduplicate 100%\nvoters a\nuntil retired\ncrash all\nwait 5")
   var simulator = Simulator(parsed, 1, :messages)
