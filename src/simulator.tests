@@ -258,3 +258,15 @@ test "whichever leader is cut off, `leader` comes to name the one that gets writ
   expect simulator.choices.last() is some(some(choice))
     and simulator.current_leader() == choice.round.leader
 }
+
+// Loss is turned off, since it causes new rounds, and each of those copies the log.
+test "whatever is down or cut off, traffic grows no faster than the writes and the time" (
+  faults: Faults,
+  seed: Int,
+) {
+  outage = each("isolate leader", "crash a b c", "isolate a b c", "voters y z\ncrash z")
+  start = "{script_of(faults)}\nloss 0%\nwait 300\n{outage}\nwait 300"
+  short = traffic("{start}\nstream 500 every 1\nwait 500", seed)
+  long = traffic("{start}\nstream 2000 every 1\nwait 2000", seed)
+  expect long <= 5 * short
+}
