@@ -26,5 +26,6 @@
 - A stream's writes are called w1, w2 and so on, by their place among all writes.
 - The client and the operator reach every running leader at once, even in a partition. Only the nodes' own messages cross the network.
 - Leaders send heartbeats and repeat unanswered requests once a beat, which is twice the longest delay plus one tick. The first leader takes over after 4 quiet beats, and each later one waits 2 more.
+- After 10 beats in which its round chose nothing, a leader repeats its proposals for only the 64 slots from the oldest open one, until one is chosen. So after an outage, the rest of a longer backlog waits one more beat.
 - `leader` in a script is the running leader with the highest round, and `until STAGE` follows the same one. A leader whose round is unregistered, and who is cut off from the registry's majority, ranks below all others. If nobody is leading, the timeline says so and the script goes on.
 - An `until`, or the end of the script, gives up when about 1,000 beats pass with no write chosen, unless it's only waiting for a stream's next write. The rest of the script is skipped. Very heavy loss can end a run that way, though it might have finished in time.

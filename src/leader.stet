@@ -124,7 +124,7 @@ pub fn Leader.beat(edit self, roster: Roster, edit wire: Wire) {
 
   wire.send(@peers + wire.registry, :heartbeat(@highest))
   if @campaign is some(campaign) { campaign.ask(edit wire) }
-  if @term is some(term) { term.resend(edit wire) }
+  if edit @term is some(term) { term.resend(edit wire) }
 }
 
 // Without a term it drops the command, so the client has to submit it again when a term begins.

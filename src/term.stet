@@ -5,6 +5,12 @@ import ./protocol { Past }
 import ./rounds { Command, Group, NodeId, Proposal, is_majority, is_quorum }
 import ./wire { Wire }
 
+// After `hopeful_beats` with nothing chosen, only `probe_slots` are proposed again. Repeating them
+// all would make the cost of an outage grow with the square of its length, and cutting back at once
+// would slow a round that's only losing packets.
+const hopeful_beats = 10
+const probe_slots = 64
+
 data Entry { command: Command, votes: List<NodeId> = [] }
 
 pub type Term {
@@ -16,6 +22,7 @@ pub type Term {
   inherited: Size,
   // Every slot before this one has been chosen in this round.
   first_open: Size = 0,
+  beats_since_choice: Size = 0,
   pub readonly is_copied: Bool = false,
   // The registry nodes that have dropped the earlier groups.
   retired_by: List<NodeId> = [],
@@ -168,6 +175,7 @@ pub fn Term.hear_vote(edit self, from: NodeId, proposal: Proposal, edit wire: Wi
   if not @is_chosen(slot) { return }
 
   wire.announce(:chosen(proposal))
+  @beats_since_choice = 0
   while @first_open < @entries.size and @is_chosen(@first_open) { @first_open += 1 }
   @retire_if_copied(edit wire)
 }
@@ -192,13 +200,16 @@ pub fn Term.hear_retired(edit self, from: NodeId, edit wire: Wire) {
   wire.announce(:retired(@group.round))
 }
 
-// Asks again for whatever hasn't been answered.
-pub fn Term.resend(self, edit wire: Wire) {
+// Once a beat, asks again for whatever hasn't been answered, or in an outage for the oldest of it.
+pub fn Term.resend(edit self, edit wire: Wire) {
   proved require @fits(wire.past)
-  claim @follows_quietly(self, wire.past, old wire.past)
+  claim @follows_quietly(old self, wire.past, old wire.past)
 
-  for slot in @first_open..@entries.size {
-    invariant @follows_quietly(self, wire.past, old wire.past)
+  @beats_since_choice += 1
+  is_probing = @beats_since_choice > hopeful_beats
+  end = if is_probing { min(@first_open + probe_slots, @entries.size) } else { @entries.size }
+  for slot in @first_open..end {
+    invariant @follows_quietly(old self, wire.past, old wire.past)
 
     if @is_chosen(slot) { continue }
     silent = @group.voters.filter(voter => not @entries[slot].votes.has(voter))

@@ -58,3 +58,22 @@ test "only unanswered proposals are sent again" {
   expect wire.in_flight.values()
     == [11, 12].map(to => Packet { to, message: :propose(proposal(5, 0, 0)) })
 }
+
+fn Trial.resent_slots(edit self) -> List<Size> {
+  var wire = Wire([0, 1, 2])
+  @term.resend(edit wire)
+  wire.in_flight.filter_map((_, packet) => {
+    if packet.to == 12 and packet.message is :propose(sent) { sent.slot } else { none }
+  })
+}
+
+test "after ten beats with nothing chosen, only the oldest slots are proposed again" {
+  var trial = Trial()
+  for write in 2..100 { trial.term.submit(:write(write), edit trial.wire) }
+  for _ in 0..10 { expect trial.resent_slots().size == 100 }
+  expect trial.resent_slots() == List.filled_by(64, slot => Size(slot))
+  trial.hear_votes([10], 0)
+  expect trial.resent_slots().size == 64
+  trial.hear_votes([11], 0)
+  expect trial.resent_slots() == List.filled_by(99, slot => Size(slot + 1))
+}

@@ -1,5 +1,6 @@
 #!/bin/sh
-# Runs a long log through voter changes and crashes on a lossy network, and then many changes.
+# Runs a long log through voter changes and crashes on a lossy network, then many changes, and then
+# long outages.
 set -eu
 
 cat > long <<'END'
@@ -26,3 +27,16 @@ done > many
 "$PROGRAM" many > out
 grep -qF 'Writes chosen: 500 of 500' out
 [ "$(grep -c 'is disposable' out)" = 1497 ]
+
+cat > outages <<'END'
+voters a b c
+until retired
+isolate leader
+stream 100000 every 1
+wait 20000
+crash a b
+wait 60000
+restart all
+END
+"$PROGRAM" outages > out
+grep -qF 'Writes chosen: 100000 of 100000' out
