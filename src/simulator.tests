@@ -120,6 +120,16 @@ test "a disposed machine stays off, and its name can go to a new one" {
   expect outcome.simulator.machines[5..].map(machine => machine.is_up) == [false, false, true]
 }
 
+test "a disposed machine doesn't answer a leader that still writes to it" {
+  source = "voters a\nuntil retired\nisolate ann\nwait 100\nvoters b\nuntil settled\n"
+  parsed = script.parse(source + "isolate ann a\nwrite x\nwait 20")
+  var simulator = Simulator(parsed, 1, :messages)
+  expect simulator.run(parsed.lines) == :settled
+  (_, some(afterward)) = simulator.timeline.text.cut_text("a is disposable") else panic("a stayed")
+  expect afterward.contains("ann -> a: propose slot 0 in 1.1/ann (lost)")
+  expect not afterward.contains(" a -> ")
+}
+
 test "a wait for a leader is given up when they've all crashed" {
   expect run("voters a\nuntil settled\ncrash all\nuntil opened").ending is :stalled(some(_))
 }
