@@ -76,14 +76,14 @@ Each line is one command, and a word that starts with `#` begins a comment. Time
 | `stream COUNT every TICKS` | Makes writes in the background. |
 | `wait TICKS` | Lets time pass. |
 | `until STAGE` | Runs until the leader's round has reached that stage, and stops at that very moment. |
-| `until settled` | Runs until every write is chosen and every old group is retired. |
+| `until settled` | Runs until the streams have ended, every write is chosen and the latest voters have retired all earlier ones. |
 | `crash NAME...`, `restart NAME...` | Stop and start nodes. `all` is every node, and `crash leader` stops whichever one is leading. |
 | `isolate NAME...`, `heal` | Cut these nodes (or `leader`) off from the rest, and join them all again. |
 | `campaign NAME` | Has that leader open a round now, even against another. |
 | `delay TICKS`, `delay LOW to HIGH` | Set how long a message takes. The default is 1 to 3. |
 | `loss N%`, `duplicate N%` | Set the share of messages that are lost, or arrive twice. |
 
-Numbers go up to a billion. Each new round copies the whole log, so a run's work grows with its writes times its rounds.
+Numbers go up to a billion. Each new round copies the whole log, so a run's work grows with its writes times its rounds. It also grows with the ticks, even idle ones: with the default delay, a billion take about a minute.
 
 ## What's proved
 
@@ -91,10 +91,10 @@ Numbers go up to a billion. Each new round copies the whole log, so a run's work
 
 These hold for any number of nodes, however messages are delayed, lost, repeated or reordered, and whenever leaders crash or compete. They assume that registry nodes and voters keep their disks, and that a leader keeps its count of attempts.
 
-- **Each log position keeps one chosen command forever.** No two majorities, of the same group or of different ones, vote for different commands in one slot. The cluster's log holds only commands that were chosen, and never changes a slot.
+- **Each log position keeps one chosen command forever.** No two majorities, of the same group or of different ones, vote for different commands in one slot. The cluster's log holds only commands that were chosen, and never changes a slot. It gains one when a leader learns of the choice, so a stalled run's log may lack a command that a majority has voted for.
 - **A leader consults first.** A round proposes nothing and retires nothing until a majority of the registry has recorded it, and it has promises from a majority of every earlier group that a registry majority recorded. It may skip a group only if a registry node has told it that the group was dropped for a round between the two, which had copied the log. No round proposes a different command for a slot that an earlier round chooses.
 - **No future leader needs a disposable machine.** Whatever was chosen before the latest round that retired groups has been chosen by that round's own voters too. No higher round has a group with that machine to consult, or asks it to vote, even if it was opened before the machine was declared disposable. New voters never include one.
-- **A leader's own changes of voters don't stop it writing.** Once it's writing, it proposes each write at once, until it crashes or hears of a round higher than its own. No voter refuses a proposal of the round that it's writing in, unless another leader has consulted or proposed in a higher one. How long a write then takes is only tested.
+- **A leader's own changes of voters don't stop it writing.** Once it's writing, it proposes each write that it's given at once, until it crashes or hears of a round higher than its own. No voter refuses a proposal of the round that it's writing in, unless another leader has consulted or proposed in a higher one. That the write reaches the leader, that the proposal goes to the voters, and how long they take are only tested.
 
 The protocol's laws are in src/protocol.stet, and each node is proved to keep them whenever it sends. src/safety.stet and src/cluster.stet derive the rules above from them.
 
@@ -104,18 +104,20 @@ These hold for any parsed script and any seed. They're in src/simulator.stet, sr
 
 - **Only the client's writes and no-ops are chosen,** and the client makes no more writes than the script asks for.
 - **The log's rows are the cluster's log,** with nothing added or left out. Each has the leader of a round that chose it. A write is marked as a repeat just when an earlier slot has it, and the mark names the first.
-- **The machines' rows are the cluster's.** Each machine that has been named as a voter has one row. It's "in use" just when it's one of the latest voters, and has a "disposable at" just when the cluster has declared it so. Such a machine stays switched off.
+- **The machines' rows are the cluster's.** Each machine that has been named as a voter has one row. It's "in use" just when it's one of the latest voters, and has a "disposable at" just when the cluster has declared it so. Such a machine is marked as off, and never restarts.
 - **A tick in a row is what the clock read at the time:** when the slot entered the log, when the list of voters after the machine's last was asked for, or when the machine was declared disposable. It never changes afterward.
 - **The count of chosen writes** is the number of different writes in the log.
 - **"Settled" is true.** The client has made as many writes as the script asks for, with the text of every `write` line among them, and each is in the log. The log has no gap, and every machine but the latest voters is disposable.
 
-These proofs start after the script is parsed, and stop before the rows are put into words. The compiler also checks that the program uses no real clock, real chance or tasks.
+These proofs start after the script is parsed, and stop before the rows are put into words. Of the script's commands, they cover only the writes. So "the latest voters" are the last that the cluster was given, and that they're the ones the script named is only tested. The compiler also checks that the program uses no real clock, real chance or tasks.
 
 ## What's only tested
 
 - That anything is ever chosen or becomes disposable: once faults stop, every write is chosen and every old machine can go.
 - How long a write takes during a change. With no faults and one change at a time, it takes one round trip, whether the delay is fixed or varies. When changes overlap, each one that's asked for while a write waits may add another.
-- The simulated clock and network, and the names and times of a stream's writes.
+- That each command other than a write does what it says, including which node `leader` names and where an `until` stops.
+- The simulated clock and network, that a machine that's off answers nobody, and the names and times of a stream's writes.
+- That an outage's traffic grows no faster than the writes and the ticks.
 - The rest of the report: the timeline, the wording and names in the summary, "Stalled", the verdict's ticks and the exit code. For random scripts, a separate auditor works out the whole summary from the timeline's messages, taking just each slot's command and a stall's last tick from the run.
 - Reading scripts.
 - That the program doesn't panic. The proofs say nothing of a run that does.
