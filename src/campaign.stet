@@ -2,7 +2,7 @@
 // that the registry names. It proposes nothing.
 import ./messages { Consultation, History, Mandate, Promise, Survey }
 import ./protocol { Past }
-import ./rounds { Command, Group, Proposal, Round, is_majority, is_quorum, no_round }
+import ./rounds { Command, Group, Proposal, RegistryId, Round, is_majority, is_quorum, no_round }
 import ./wire { Wire }
 
 pub type Campaign {
@@ -36,7 +36,7 @@ pub fn Campaign.open(group: Group, continuing: Round?, edit wire: Wire) -> Campa
   claim wire.past.consults_only(none, old wire.past)
 
   wire.announce(:opened(group))
-  wire.send(wire.registry, :register(group))
+  wire.send(wire.registry(), :register(wire.installed, group))
   Campaign { group, continuing }
 }
 
@@ -50,18 +50,22 @@ pub fn Campaign.hear_history(edit self, history: History, edit wire: Wire) {
   claim wire.past.is_quiet_step_of(@group.round.leader, old wire.past)
   claim wire.past.consults_only(@consultation(), old wire.past)
 
-  if history.round != @group.round or @survey is not none { return }
-  @histories.push_unique(history)
-  if not is_majority(@histories.map(heard => heard.from), wire.registry) { return }
+  if history.round != @group.round or history.registry != wire.installed or @survey is not none {
+    return
+  }
 
-  survey = merge(@group.round, @histories)
+  @histories.retain(heard => heard.registry == history.registry)
+  @histories.push_unique(history)
+  if not is_majority(@histories.map(heard => heard.from), wire.registry()) { return }
+
+  survey = merge(history.registry, @group.round, @histories)
   wire.announce(:registered(survey))
   @survey = survey
   @ask(edit wire)
 }
 
-fn merge(round: Round, histories: [History]) -> Survey {
-  claim result.round == round and result.histories == histories
+fn merge(registry: RegistryId, round: Round, histories: [History]) -> Survey {
+  claim result.registry == registry and result.round == round and result.histories == histories
   claim result.floor == no_round or any history in histories { history.floor == result.floor }
   claim every history in histories {
     history.floor <= result.floor
@@ -84,7 +88,7 @@ fn merge(round: Round, histories: [History]) -> Survey {
     }
   }
 
-  Survey { round, histories, floor, groups }
+  Survey { registry, round, histories, floor, groups }
 }
 
 // Asks the registry, or else each voter of the earlier groups that hasn't answered yet.
@@ -94,7 +98,7 @@ pub fn Campaign.ask(self, edit wire: Wire) {
   claim wire.past.consults_only(@consultation(), old wire.past)
 
   survey = @survey else {
-    wire.send(wire.registry, :register(@group))
+    wire.send(wire.registry(), :register(wire.installed, @group))
     return
   }
 

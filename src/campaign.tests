@@ -13,8 +13,14 @@ fn Trial.new() -> Trial {
   Trial { campaign, wire }
 }
 
-fn Trial.hear_history(edit self, from: NodeId, floor: Round, groups: [Group]) {
-  @campaign.hear_history(History { from, round: round(5), floor, groups }, edit @wire)
+fn Trial.hear_history(
+  edit self,
+  from: NodeId,
+  floor: Round,
+  groups: [Group],
+  registry: RegistryId = 0,
+) {
+  @campaign.hear_history(History { from, registry, round: round(5), floor, groups }, edit @wire)
 }
 
 fn Trial.hear_promise(edit self, from: NodeId, attempt: Size = 5) {
@@ -31,6 +37,18 @@ test "the first round needs only a majority of the registry" {
   trial.hear_history(0, no_round, [])
   expect not trial.campaign.is_won()
   trial.hear_history(2, no_round, [])
+  expect trial.campaign.is_won()
+}
+
+test "answers for different registries don't add up to register a round" {
+  var trial = Trial()
+  trial.hear_history(0, no_round, [])
+  trial.wire.add_registry([0, 1, 2])
+  trial.wire.install(1)
+  trial.hear_history(1, no_round, [], registry: 1)
+  trial.hear_history(2, no_round, [])
+  expect not trial.campaign.is_won()
+  trial.hear_history(0, no_round, [], registry: 1)
   expect trial.campaign.is_won()
 }
 

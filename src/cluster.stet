@@ -124,7 +124,7 @@ pub fn Cluster.new(registrars: Size, leaders: Size) -> Cluster {
   registry = List.filled_by(registrars, id => NodeId(id))
   leader_ids = List.filled_by(leaders, rank => NodeId(registrars + rank))
   var nodes = List<Node>()
-  for id in registry { nodes.push(:registrar(Registrar(id))) }
+  for id in registry { nodes.push(:registrar(Registrar.founder(id))) }
   for id in leader_ids { nodes.push(:leader(Leader(id, leader_ids))) }
   Cluster { nodes, wire: Wire(registry), log: Map(), disposable: Set() }
 }
@@ -230,9 +230,9 @@ fn Node.receive(edit self, message: Message, edit wire: Wire, id: ProofOnly<Node
   match edit self {
     :leader(leader) => leader.receive(message, edit wire)
     :registrar(registrar) => match message {
-      :register(group) => registrar.register(group, edit wire)
-      :retire(round) => registrar.retire(round, edit wire)
-      :heartbeat(round) => registrar.hear_heartbeat(round, edit wire)
+      :register(registry, group) => registrar.register(registry, group, edit wire)
+      :retire(registry, round) => registrar.retire(registry, round, edit wire)
+      :heartbeat(registry, round) => registrar.hear_heartbeat(registry, round, edit wire)
       else => panic("a registry node was sent a message for another role")
     }
     :voter(voter) => match message {

@@ -122,7 +122,7 @@ pub fn Leader.beat(edit self, roster: Roster, edit wire: Wire) {
     return
   }
 
-  wire.send(@peers + wire.registry, :heartbeat(@highest))
+  wire.send(@peers + wire.registry(), :heartbeat(wire.installed, @highest))
   if @campaign is some(campaign) { campaign.ask(edit wire) }
   if edit @term is some(term) { term.resend(edit wire) }
 }
@@ -142,7 +142,7 @@ pub fn Leader.receive(edit self, message: Message, edit wire: Wire) {
   claim @fits(wire.past) and wire.past.is_step_of(@id, old wire.past)
   claim if (old self).writing_round() is not none {
     @writing_round() is not none
-      or (message is (:heartbeat(round) | :refused(_, round)) and round > old @highest)
+      or (message is (:heartbeat(_, round) | :refused(_, round)) and round > old @highest)
   }
 
   match message {
@@ -158,15 +158,15 @@ pub fn Leader.receive(edit self, message: Message, edit wire: Wire) {
       if edit @term is some(term) { term.hear_vote(from, proposal, edit wire) }
       if edit @previous is some(term) { term.hear_vote(from, proposal, edit wire) }
     }
-    :retired(from, round) => if edit @term is some(term) and term.group.round == round {
-      term.hear_retired(from, edit wire)
+    :retired(from, registry, round) => if edit @term is some(term) and term.group.round == round {
+      term.hear_retired(from, registry, edit wire)
     }
-    :heartbeat(round) => {
+    :heartbeat(_, round) => {
       @hear_of(round, edit wire)
       if round == @highest { @quiet_beats = 0 }
     }
     :refused(_, higher) => @hear_of(higher, edit wire)
-    :register(_) | :retire(_) | :consult(_) | :propose(_) => {
+    :register(_, _) | :retire(_, _) | :consult(_) | :propose(_) => {
       panic("a leader was sent a message for another role")
     }
   }

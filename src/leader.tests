@@ -8,7 +8,7 @@ type Trial { leader: Leader = Leader(9, [8, 9]), wire: Wire = Wire([0]) }
 fn Trial.register(edit self, version: Size, voter: NodeId, earlier: [Group]) -> Group {
   @leader.open_round(Roster { version, voters: [voter] }, edit @wire)
   round = @leader.highest
-  history = History { from: 0, round, floor: no_round, groups: earlier }
+  history = History { from: 0, registry: 0, round, floor: no_round, groups: earlier }
   @leader.receive(:registered(history), edit @wire)
   Group { round, voters: [voter] }
 }
@@ -61,12 +61,12 @@ test "it takes over when the highest round's heartbeats stop" {
   var trial = Trial {}
   current = Round { version: 0, attempt: 2, leader: 8 }
   for _ in 0..3 {
-    trial.leader.receive(:heartbeat(current), edit trial.wire)
+    trial.leader.receive(:heartbeat(0, current), edit trial.wire)
     trial.beat(5)
   }
 
   expect trial.leader.stage() is none
-  trial.leader.receive(:heartbeat(Round { ..current, attempt: 1 }), edit trial.wire)
+  trial.leader.receive(:heartbeat(0, Round { ..current, attempt: 1 }), edit trial.wire)
   trial.beat(1)
   expect trial.leader.stage() == :opened and trial.leader.highest > current
 }
@@ -77,7 +77,7 @@ test "each beat repeats a request that's unanswered" {
   request = last_sent(trial.wire)
   trial.wire = Wire([0])
   trial.beat(1)
-  heartbeat = Message.heartbeat(trial.leader.highest)
+  heartbeat = Message.heartbeat(0, trial.leader.highest)
   expect trial.wire.in_flight.values().map(packet => (packet.to, packet.message))
     == [(8, heartbeat), (0, heartbeat), (0, request)]
 }

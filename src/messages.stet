@@ -1,13 +1,13 @@
 // What nodes say to each other.
-import ./rounds { Command, Group, NodeId, Proposal, Round }
+import ./rounds { Command, Group, NodeId, Proposal, RegistryId, Round }
 
 pub type Message =
   // From a leader to the registry.
-  | register(Group)
-  | retire(Round)  // Drop every group before this round.
+  | register(RegistryId, Group)
+  | retire(RegistryId, Round)  // Drop every group before this round.
   // From the registry to a leader.
   | registered(History)
-  | retired(from: NodeId, round: Round)
+  | retired(from: NodeId, registry: RegistryId, round: Round)
   // From a leader to voters.
   | consult(Consultation)
   | propose(Proposal)
@@ -15,13 +15,19 @@ pub type Message =
   | promised(Promise)
   | voted(from: NodeId, proposal: Proposal)
   // From a leader to the other leaders and the registry.
-  | heartbeat(Round)
+  | heartbeat(RegistryId, Round)
   // From any node that has moved on to a higher round.
   | refused(from: NodeId, higher: Round)
 
 // A registry node's answer to a round: the earlier groups that it knows, from `floor` up. Those
 // before `floor` have been retired.
-pub data History { from: NodeId, round: Round, floor: Round, groups: List<Group> }
+pub data History {
+  from: NodeId,
+  registry: RegistryId,
+  round: Round,
+  floor: Round,
+  groups: List<Group>,
+}
 
 // Asks a voter for its votes, and to cast no more in rounds before `round`. It may still vote in
 // `continuing`, where the same leader is writing meanwhile, since that leader knows what it has
@@ -41,9 +47,15 @@ pub type Notice =
   | retired(Round)  // A majority of the registry has dropped every group before this round.
   | stood_down(leader: NodeId, higher: Round)
 
-// What a round learned from the registry: its answers, their highest floor, and all of their groups
+// What a round learned from one registry: its answers, their highest floor, and all of their groups
 // from that floor up.
-pub data Survey { round: Round, histories: List<History>, floor: Round, groups: List<Group> }
+pub data Survey {
+  registry: RegistryId,
+  round: Round,
+  histories: List<History>,
+  floor: Round,
+  groups: List<Group>,
+}
 
 // What entitles a round to propose, and the log that it has to start from.
 pub data Mandate {
@@ -57,13 +69,13 @@ pub data Mandate {
 
 pub fn Message.sender(self) -> NodeId {
   match self {
-    :register(group) => group.round.leader
-    :retire(round) | :heartbeat(round) => round.leader
+    :register(_, group) => group.round.leader
+    :retire(_, round) | :heartbeat(_, round) => round.leader
     :consult(asked) => asked.round.leader
     :propose(proposal) => proposal.round.leader
     :registered(history) => history.from
     :promised(promise) => promise.from
-    :retired(from, _) | :voted(from, _) | :refused(from, _) => from
+    :retired(from, _, _) | :voted(from, _) | :refused(from, _) => from
   }
 }
 

@@ -1,10 +1,11 @@
 // The protocol as laws about all that's ever been said. None of this runs. The wire holds the nodes
 // to these laws, and safety.stet derives the spec's rules from them.
 import ./messages { Consultation, History, Mandate, Message, Notice, Promise, Survey }
-import ./rounds { Command, Group, NodeId, Proposal, Roster, Round, is_quorum, no_round }
+import ./rounds { Command, Group, NodeId, Proposal, RegistryId, Roster, Round, is_quorum, no_round }
 
 pub spec data Past {
-  registry: List<NodeId>,
+  // The members of each registry, by id.
+  registries: List<List<NodeId>>,
   // The voters of each roster, by version.
   rosters: List<List<NodeId>>,
   // The commands that the client has submitted to some leader.
@@ -39,6 +40,18 @@ pub spec fn Past.is_chosen(self, proposal: Proposal) -> Bool {
   }
 }
 
+pub spec fn Past.is_quorum_of(self, registry: RegistryId, heard: [NodeId]) -> Bool {
+  registry < @registries.size and is_quorum(heard, @registries[registry])
+}
+
+// A majority of this one registry has dropped the groups before the round.
+pub spec fn Past.has_retired(self, registry: RegistryId, round: Round) -> Bool {
+  any registrars: List<NodeId> {
+    @is_quorum_of(registry, registrars)
+      and every registrar in registrars { @sent(:retired(registrar, registry, round)) }
+  }
+}
+
 // Only a round that has copied the log may be the floor of a later one.
 pub spec fn Past.is_floor(self, floor: Round, round: Round) -> Bool {
   floor == no_round or (floor < round and @announced(:copied(floor)))
@@ -47,11 +60,12 @@ pub spec fn Past.is_floor(self, floor: Round, round: Round) -> Bool {
 // What has to have happened before a message is sent.
 pub spec fn Past.allows(self, message: Message) -> Bool {
   match message {
-    :register(group) => @is_issued(group)
+    :register(_, group) => @is_issued(group)
     :registered(history) => @is_floor(history.floor, history.round)
-      and (history.floor == no_round or @sent(:retired(history.from, history.floor)))
+      and (history.floor == no_round
+        or @sent(:retired(history.from, history.registry, history.floor)))
       and every group in history.groups { @is_issued(group) }
-    :retire(round) | :retired(_, round) => @announced(:copied(round))
+    :retire(_, round) | :retired(_, _, round) => @announced(:copied(round))
     :promised(promise) => every vote in promise.votes {
       @sent(:propose(vote)) and vote.round <= promise.asked.round
     }
@@ -59,7 +73,7 @@ pub spec fn Past.allows(self, message: Message) -> Bool {
       @announced(:consulted(mandate)) and follows(proposal, mandate)
     }
     :voted(_, proposal) => @sent(:propose(proposal))
-    :consult(_) | :heartbeat(_) | :refused(_, _) => true
+    :consult(_) | :heartbeat(_, _) | :refused(_, _) => true
   }
 }
 
@@ -76,21 +90,20 @@ pub spec fn Past.warrants(self, notice: Notice) -> Bool {
     :chosen(proposal) => @is_chosen(proposal)
     :copied(round) => round.version < @rosters.size
       and any mandate: Mandate { mandate.survey.round == round and @has_copied(mandate) }
-    :retired(round) => @announced(:copied(round)) and any registrars: List<NodeId> {
-      is_quorum(registrars, @registry)
-        and every registrar in registrars { @sent(:retired(registrar, round)) }
-    }
+    :retired(round) => @announced(:copied(round))
+      and any registry: RegistryId { @has_retired(registry, round) }
     :opened(_) | :stood_down(_, _) => true
   }
 }
 
 pub spec fn Past.supports_survey(self, survey: Survey) -> Bool {
-  is_quorum(survey.histories.map(history => history.from), @registry)
+  @is_quorum_of(survey.registry, survey.histories.map(history => history.from))
     and (survey.floor == no_round
       or any history in survey.histories { history.floor == survey.floor })
     and (every group in survey.groups { @is_issued(group) and group.round >= survey.floor })
     and every history in survey.histories {
       @sent(:registered(history))
+        and history.registry == survey.registry
         and history.round == survey.round
         and history.floor <= survey.floor
         and every group in history.groups { group.round < survey.floor or survey.groups.has(group) }
@@ -141,14 +154,15 @@ pub spec fn Past.is_consistent(self) -> Bool {
   // A registry node tells each round of the earlier ones that it has recorded, or of a floor above.
   (every first: History, second: History {
     if @sent(:registered(first)) and @sent(:registered(second)) and first.from == second.from {
-      first.round >= second.round
+      first.registry != second.registry
+        or first.round >= second.round
         or first.round < second.floor
         or any group in second.groups { group.round == first.round }
     }
   })
     // If it retires groups for a round, it hides them from every higher round.
     and (every round: Round, history: History {
-      if @sent(:retired(history.from, round)) and @sent(:registered(history)) {
+      if @sent(:retired(history.from, history.registry, round)) and @sent(:registered(history)) {
         round >= history.round or round <= history.floor
       }
     })
@@ -211,7 +225,8 @@ pub spec fn Past.with_notice(self, notice: Notice) -> Past {
 }
 
 pub spec fn Past.extends(self, before: Past) -> Bool {
-  @registry == before.registry
+  before.registries.size <= @registries.size
+    and (every id in 0..before.registries.size { @registries[id] == before.registries[id] })
     and before.rosters.size <= @rosters.size
     and (every version in 0..before.rosters.size { @rosters[version] == before.rosters[version] })
     and (every command: Command {
@@ -228,6 +243,7 @@ pub spec fn Past.extends(self, before: Past) -> Bool {
 // Only this node has said anything since `before`.
 pub spec fn Past.is_step_of(self, node: NodeId, before: Past) -> Bool {
   @extends(before)
+    and @registries == before.registries
     and @rosters == before.rosters
     and identical(@requests, before.requests)
     and (every message: Message {

@@ -37,10 +37,10 @@ fn Referee.is_quorum(self, round: Round, heard: Set<NodeId>) -> Bool {
 
 pub fn Referee.see_sent(edit self, packet: Packet) {
   match packet.message {
-    :register(group) => expect @voters.get_or_insert(group.round, group.voters) == group.voters
+    :register(_, group) => expect @voters.get_or_insert(group.round, group.voters) == group.voters
     :registered(history) => @registered_by.get_or_insert(history.round, Set()).add(history.from)
-    :retire(round) => @acted.add(round)
-    :retired(from, round) => @retired_by.get_or_insert(round, Set()).add(from)
+    :retire(_, round) => @acted.add(round)
+    :retired(from, _, round) => @retired_by.get_or_insert(round, Set()).add(from)
     :consult(asked) => @note_need(packet.to, asked.round)
     :propose(proposal) => {
       @note_need(packet.to, proposal.round)
@@ -114,8 +114,8 @@ fn Referee.pass(edit self, message: Message) {
 
 fn Referee.register(edit self, attempt: Size, floor: Round = no_round) {
   round = helpers.round(attempt)
-  @pass(:register(Group { round, voters: [10 + attempt] }))
-  @pass(:registered(History { from: 0, round, floor, groups: [] }))
+  @pass(:register(0, Group { round, voters: [10 + attempt] }))
+  @pass(:registered(History { from: 0, registry: 0, round, floor, groups: [] }))
 }
 
 fn Referee.consult(edit self, attempt: Size, earlier: Size) {
@@ -126,8 +126,8 @@ fn Referee.consult(edit self, attempt: Size, earlier: Size) {
 fn Referee.propose(edit self, attempt: Size) { @pass(:propose(helpers.proposal(attempt, 0, 0))) }
 
 fn Referee.retire(edit self, attempt: Size) {
-  @pass(:retire(helpers.round(attempt)))
-  @pass(:retired(0, helpers.round(attempt)))
+  @pass(:retire(0, helpers.round(attempt)))
+  @pass(:retired(0, 0, helpers.round(attempt)))
 }
 
 fn Referee.hasty_attempts(self) -> List<Size> { @hasty_rounds().map(round => round.attempt) }

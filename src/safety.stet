@@ -1,14 +1,20 @@
 // The spec's rules, proved of any past that keeps the protocol's laws.
 import ./messages { History, Mandate, Promise, Survey }
 import ./protocol { Past, follows, heard_from, inherited }
-import ./rounds { NodeId, Proposal, Round, is_quorum, quorums_meet }
+import ./rounds { NodeId, Proposal, RegistryId, Round, is_quorum, quorums_meet }
 
-// A majority of the registry has recorded the round's group.
-pub spec fn is_registered(past: Past, round: Round) -> Bool {
+// A majority of this one registry has recorded the round's group.
+pub spec fn is_registered_in(past: Past, registry: RegistryId, round: Round) -> Bool {
   any histories: List<History> {
-    is_quorum(histories.map(history => history.from), past.registry)
-      and every history in histories { past.sent(:registered(history)) and history.round == round }
+    past.is_quorum_of(registry, histories.map(history => history.from))
+      and every history in histories {
+        past.sent(:registered(history)) and history.registry == registry and history.round == round
+      }
   }
+}
+
+pub spec fn is_registered(past: Past, round: Round) -> Bool {
+  any registry: RegistryId { is_registered_in(past, registry, round) }
 }
 
 proof fn survey_finds(past: Past, survey: Survey, earlier: Round) {
@@ -17,7 +23,7 @@ proof fn survey_finds(past: Past, survey: Survey, earlier: Round) {
   claim any group in survey.groups { group.round == earlier }
 
   prove every histories: List<History> {
-    if is_quorum(histories.map(history => history.from), past.registry)
+    if is_quorum(histories.map(history => history.from), past.registries[survey.registry])
         and every history in histories {
           past.sent(:registered(history)) and history.round == earlier
         } {
@@ -27,7 +33,7 @@ proof fn survey_finds(past: Past, survey: Survey, earlier: Round) {
     quorums_meet(
       histories.map(history => history.from),
       survey.histories.map(history => history.from),
-      past.registry,
+      past.registries[survey.registry],
     )
   }
 }
@@ -146,7 +152,7 @@ pub spec fn is_retired(past: Past, earlier: Round, survey: Survey) -> Bool {
     past.sent(:registered(history))
       and history.round == survey.round
       and earlier < history.floor < survey.round
-      and past.sent(:retired(history.from, history.floor))
+      and past.sent(:retired(history.from, history.registry, history.floor))
       and past.announced(:copied(history.floor))
   }
 }
@@ -236,11 +242,16 @@ pub proof fn retired_groups_stay_hidden(past: Past, round: Round, survey: Survey
   claim every group in survey.groups { group.round >= round and past.is_issued(group) }
 
   prove every registrars: List<NodeId> {
-    if is_quorum(registrars, past.registry)
-        and every registrar in registrars { past.sent(:retired(registrar, round)) } {
+    if is_quorum(registrars, past.registries[survey.registry]) and every registrar in registrars {
+      past.sent(:retired(registrar, survey.registry, round))
+    } {
       round <= survey.floor
     }
   } by {
-    quorums_meet(survey.histories.map(history => history.from), registrars, past.registry)
+    quorums_meet(
+      survey.histories.map(history => history.from),
+      registrars,
+      past.registries[survey.registry],
+    )
   }
 }

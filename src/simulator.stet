@@ -187,7 +187,7 @@ fn Simulator.current_leader(self) -> NodeId? {
 
 // It has yet to register its round, and is cut off from the majority that would record it.
 fn Simulator.is_stranded(self, leader: NodeId) -> Bool {
-  registry = @cluster.wire.registry
+  registry = @cluster.wire.registry()
   @cluster.leader(leader).stage() == :opened
     and not is_majority(registry.filter(id => @network.connects(leader, id)), registry)
 }

@@ -2,7 +2,7 @@
 // alongside any new writes, and then retires the earlier groups.
 import ./messages { Mandate }
 import ./protocol { Past }
-import ./rounds { Command, Group, NodeId, Proposal, is_majority, is_quorum }
+import ./rounds { Command, Group, NodeId, Proposal, RegistryId, is_majority, is_quorum }
 import ./wire { Wire }
 
 // After `hopeful_beats` with nothing chosen, only `probe_slots` are proposed again. Repeating them
@@ -24,8 +24,9 @@ pub type Term {
   first_open: Size = 0,
   beats_since_choice: Size = 0,
   pub readonly is_copied: Bool = false,
-  // The registry nodes that have dropped the earlier groups.
+  // The members of `retired_in` that have dropped the earlier groups.
   retired_by: List<NodeId> = [],
+  retired_in: RegistryId = 0,
   pub readonly is_retired: Bool = false,
   mandate: ProofOnly<Mandate>,
 }
@@ -42,7 +43,7 @@ pub spec fn Term.fits(self, past: Past) -> Bool {
       any entry in @entries { entry.command == command }
     })
     and (not @is_copied or past.announced(:copied(round)))
-    and (every registrar in @retired_by { past.sent(:retired(registrar, round)) })
+    and (every registrar in @retired_by { past.sent(:retired(registrar, @retired_in, round)) })
     and every slot, entry in @entries {
       proposal = Proposal { round, slot, command: entry.command }
       past.sent(:propose(proposal))
@@ -187,15 +188,17 @@ fn Term.retire_if_copied(edit self, edit wire: Wire) {
   if @is_copied or @first_open < @inherited { return }
   @is_copied = true
   wire.announce(:copied(@group.round))
-  wire.send(wire.registry, :retire(@group.round))
+  wire.send(wire.registry(), :retire(wire.installed, @group.round))
 }
 
-pub fn Term.hear_retired(edit self, from: NodeId, edit wire: Wire) {
-  proved require @fits(wire.past), wire.past.sent(:retired(from, @group.round))
+pub fn Term.hear_retired(edit self, from: NodeId, registry: RegistryId, edit wire: Wire) {
+  proved require @fits(wire.past), wire.past.sent(:retired(from, registry, @group.round))
   claim @follows_quietly(old self, wire.past, old wire.past)
 
+  if registry != wire.installed { return }
+  if registry != @retired_in { (@retired_in, @retired_by) = (registry, []) }
   @retired_by.push_unique(from)
-  if @is_retired or not is_majority(@retired_by, wire.registry) { return }
+  if @is_retired or not is_majority(@retired_by, wire.registry()) { return }
   @is_retired = true
   wire.announce(:retired(@group.round))
 }
@@ -216,5 +219,7 @@ pub fn Term.resend(edit self, edit wire: Wire) {
     wire.send(silent, :propose(@proposal(slot)))
   }
 
-  if @is_copied and not @is_retired { wire.send(wire.registry, :retire(@group.round)) }
+  if @is_copied and not @is_retired {
+    wire.send(wire.registry(), :retire(wire.installed, @group.round))
+  }
 }

@@ -7,7 +7,7 @@ import ./wire { Packet }
 type Trial { term: Term, wire: Wire }
 
 fn Trial.new() -> Trial {
-  survey = Survey { round: round(5), histories: [], floor: no_round, groups: [] }
+  survey = Survey { registry: 0, round: round(5), histories: [], floor: no_round, groups: [] }
   log: List<Command> = [:write(0), :write(1)]
   mandate = Mandate { survey, continuing: none, promises: [], own_proposals: [], log }
   var wire = Wire([0, 1, 2])
@@ -43,11 +43,24 @@ test "earlier groups are retired after every inherited slot is chosen, by a regi
   trial.hear_votes([10, 11], 1)
   expect not trial.term.is_copied
   trial.hear_votes([11, 12], 0)
-  expect last_sent(trial.wire) == :retire(round(5))
-  for _ in 0..2 { trial.term.hear_retired(0, edit trial.wire) }
+  expect last_sent(trial.wire) == :retire(0, round(5))
+  for _ in 0..2 { trial.term.hear_retired(0, 0, edit trial.wire) }
   expect not trial.term.is_retired
-  trial.term.hear_retired(1, edit trial.wire)
+  trial.term.hear_retired(1, 0, edit trial.wire)
   expect trial.wire.take_notices().last() == :retired(round(5))
+}
+
+test "answers for different registries don't add up to retire the groups" {
+  var trial = Trial()
+  for slot in 0..2 { trial.hear_votes([10, 11], slot) }
+  trial.term.hear_retired(0, registry: 0, edit trial.wire)
+  trial.wire.add_registry([0, 1, 2])
+  trial.wire.install(1)
+  trial.term.hear_retired(1, registry: 1, edit trial.wire)
+  trial.term.hear_retired(2, registry: 0, edit trial.wire)
+  expect not trial.term.is_retired
+  trial.term.hear_retired(0, registry: 1, edit trial.wire)
+  expect trial.term.is_retired
 }
 
 test "only unanswered proposals are sent again" {

@@ -1,6 +1,6 @@
 // The story of a run, with a line for each event.
 import ./messages { Message, Notice }
-import ./rounds { Group, NodeId, Round }
+import ./rounds { Group, NodeId, RegistryId, Round }
 
 pub type Detail = nothing | events | messages
 
@@ -47,24 +47,30 @@ pub fn Timeline.add_notice(edit self, tick: Int, notice: Notice) {
 pub fn Timeline.add_message(edit self, tick: Int, to: NodeId, message: Message, is_lost: Bool) {
   if @detail != :messages { return }
   content = match message {
-    :register(group) => "register {@group(group)}"
+    :register(registry, group) => "register {@group(group)}{in_registry(registry)}"
     :registered(history) => {
-      "registered {@round(history.round)}, after {history.groups.size.with_noun("group", "groups")}"
+      groups = history.groups.size.with_noun("group", "groups")
+      "registered {@round(history.round)}{in_registry(history.registry)}, after {groups}"
     }
-    :retire(round) => "retire before {@round(round)}"
-    :retired(_, round) => "retired before {@round(round)}"
+    :retire(registry, round) => "retire before {@round(round)}{in_registry(registry)}"
+    :retired(_, registry, round) => "retired before {@round(round)}{in_registry(registry)}"
     :consult(asked) => "consult {@round(asked.round)}"
     :promised(promise) => {
       "promised {@round(promise.asked.round)}, with {promise.votes.size.with_noun("vote", "votes")}"
     }
     :propose(proposal) => "propose slot {proposal.slot} in {@round(proposal.round)}"
     :voted(_, proposal) => "voted for slot {proposal.slot} in {@round(proposal.round)}"
-    :heartbeat(round) => "heartbeat {@round(round)}"
+    :heartbeat(registry, round) => "heartbeat {@round(round)}{in_registry(registry)}"
     :refused(_, higher) => "refused, having seen {@round(higher)}"
   }
 
   fate = if is_lost { " (lost)" } else { "" }
   @add(tick, "  {@names[message.sender()]} -> {@names[to]}: {content}{fate}")
+}
+
+// Registries are counted from 1 here. The first goes without saying, since most runs have no other.
+fn in_registry(registry: RegistryId) -> Text {
+  if registry == 0 { "" } else { " in registry {registry + 1}" }
 }
 
 // Such as 2.3/ann. Rosters are counted from 1 here.

@@ -2,7 +2,7 @@
 // how often. A node has to prove that the protocol allows whatever it sends or announces.
 import ./messages { Message, Notice }
 import ./protocol { Past, permissions_last }
-import ./rounds { Command, NodeId }
+import ./rounds { Command, NodeId, RegistryId }
 
 // Packets are numbered in the order that they were sent.
 pub type Ticket = Size
@@ -10,15 +10,17 @@ pub type Ticket = Size
 pub data Packet { to: NodeId, message: Message }
 
 pub type Wire {
-  // The registry's addresses, which every node knows and which never change.
-  pub readonly registry: List<NodeId>,
+  // The members of each registry, by id, which every node can look up.
+  pub readonly registries: List<List<NodeId>>,
+  // The registry that the operator has told the leaders to use.
+  pub readonly installed: RegistryId = 0,
   pub readonly in_flight: Map<Ticket, Packet>,
   pub readonly next_ticket: Ticket,
   // Those that the operator hasn't read yet.
   pub readonly notices: List<Notice>,
   pub readonly past: ProofOnly<Past>,
 }
-  claim @past.is_lawful() and @past.registry == @registry
+  claim @past.is_lawful() and @past.registries == @registries and @installed < @registries.size
   claim every _, packet in @in_flight {
     @past.sent(packet.message) and @past.may_address(packet.to, packet.message)
   }
@@ -31,15 +33,24 @@ pub fn Wire.new(registry: [NodeId]) -> Wire {
   claim every notice: Notice { not result.past.announced(notice) }
 
   spec start = Past {
-    registry,
+    registries: [registry],
     rosters: [],
     requests: SpecSet<Command>(),
     messages: SpecSet<Message>(),
     notices: SpecSet<Notice>(),
   }
 
-  Wire { registry, in_flight: Map(), next_ticket: 0, notices: [], past: proof_only(start) }
+  Wire {
+    registries: [registry],
+    in_flight: Map(),
+    next_ticket: 0,
+    notices: [],
+    past: proof_only(start),
+  }
 }
+
+// The members of the installed registry.
+pub fn Wire.registry(self) -> List<NodeId> { @registries[@installed] }
 
 pub fn Wire.send(edit self, recipients: [NodeId], message: Message) {
   proved require @past.allows(message), @past.with_message(message).is_consistent()
@@ -74,6 +85,20 @@ pub fn Wire.take_notices(edit self) -> List<Notice> {
   claim every notice in result { @past.announced(notice) }
 
   replace(edit @notices, [])
+}
+
+pub fn Wire.add_registry(edit self, members: [NodeId]) {
+  claim identical(@past, Past { ..old @past, registries: old @past.registries + [members] })
+
+  @past = proof_only(Past { ..@past, registries: @past.registries + [members] })
+  @registries.push(members)
+}
+
+pub fn Wire.install(edit self, registry: RegistryId) {
+  proved require registry < @registries.size
+  claim identical(self, Wire { ..old self, installed: registry })
+
+  @installed = registry
 }
 
 // Only proofs see this.
