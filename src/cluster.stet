@@ -233,6 +233,10 @@ fn Node.receive(edit self, message: Message, edit wire: Wire, id: ProofOnly<Node
       :register(registry, group) => registrar.register(registry, group, edit wire)
       :retire(registry, round) => registrar.retire(registry, round, edit wire)
       :heartbeat(registry, round) => registrar.hear_heartbeat(registry, round, edit wire)
+      :freeze(leader, registry) => registrar.freeze(leader, registry, edit wire)
+      :install(handover) => registrar.install(handover, edit wire)
+      :fetch(member, registry) => registrar.share(member, registry, edit wire)
+      :fetched(handover) => registrar.adopt(handover)
       else => panic("a registry node was sent a message for another role")
     }
     :voter(voter) => match message {

@@ -166,9 +166,7 @@ pub fn Leader.receive(edit self, message: Message, edit wire: Wire) {
       if round == @highest { @quiet_beats = 0 }
     }
     :refused(_, higher) => @hear_of(higher, edit wire)
-    :register(_, _) | :retire(_, _) | :consult(_) | :propose(_) => {
-      panic("a leader was sent a message for another role")
-    }
+    else => panic("a leader was sent a message for another role")
   }
 }
 

@@ -1,13 +1,21 @@
 // What nodes say to each other.
+import ./ledger { Ledger }
 import ./rounds { Command, Group, NodeId, Proposal, RegistryId, Round }
 
 pub type Message =
   // From a leader to the registry.
   | register(RegistryId, Group)
   | retire(RegistryId, Round)  // Drop every group before this round.
+  | freeze(leader: NodeId, registry: RegistryId)
+  | install(Handover)
   // From the registry to a leader.
   | registered(History)
   | retired(from: NodeId, registry: RegistryId, round: Round)
+  | frozen(Handover)
+  | installed(from: NodeId, registry: RegistryId)
+  // Between the members of a registry, when one has missed its installation.
+  | fetch(from: NodeId, registry: RegistryId)
+  | fetched(Handover)
   // From a leader to voters.
   | consult(Consultation)
   | propose(Proposal)
@@ -28,6 +36,9 @@ pub data History {
   floor: Round,
   groups: List<Group>,
 }
+
+// A registry's records: those that a member froze it with, or those that it starts from.
+pub data Handover { from: NodeId, registry: RegistryId, ledger: Ledger }
 
 // Asks a voter for its votes, and to cast no more in rounds before `round`. It may still vote in
 // `continuing`, where the same leader is writing meanwhile, since that leader knows what it has
@@ -75,6 +86,8 @@ pub fn Message.sender(self) -> NodeId {
     :propose(proposal) => proposal.round.leader
     :registered(history) => history.from
     :promised(promise) => promise.from
+    :frozen(handover) | :install(handover) | :fetched(handover) => handover.from
+    :freeze(from, _) | :installed(from, _) | :fetch(from, _) => from
     :retired(from, _, _) | :voted(from, _) | :refused(from, _) => from
   }
 }

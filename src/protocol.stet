@@ -73,7 +73,8 @@ pub spec fn Past.allows(self, message: Message) -> Bool {
       @announced(:consulted(mandate)) and follows(proposal, mandate)
     }
     :voted(_, proposal) => @sent(:propose(proposal))
-    :consult(_) | :heartbeat(_, _) | :refused(_, _) => true
+    :frozen(_) | :install(_) | :installed(_, _) | :fetched(_) => true
+    :freeze(_, _) | :fetch(_, _) | :consult(_) | :heartbeat(_, _) | :refused(_, _) => true
   }
 }
 

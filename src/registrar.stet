@@ -1,17 +1,23 @@
 // A registry node, which the paper calls a matchmaker. It may be a member of several registries,
 // and keeps their records apart. All of its state survives a crash.
 import ./ledger { Ledger }
-import ./messages { History }
+import ./messages { Handover, History }
 import ./protocol { Past }
 import ./rounds { Group, NodeId, RegistryId, Round, no_round }
 import ./wire { Wire }
 
 // Its part in one registry.
-data Seat { ledger: Ledger }
+data Seat {
+  // The records that it started from, for any member that missed them.
+  inherited: Ledger,
+  ledger: Ledger,
+  is_frozen: Bool = false,
+}
 
 pub type Registrar {
   pub readonly id: NodeId,
-  // One for each registry whose records it has.
+  // One for each registry whose records it has. A frozen one stays, for a leader that redoes the
+  // change.
   seats: Map<RegistryId, Seat>,
 }
 
@@ -35,21 +41,43 @@ pub spec fn Registrar.fits(self, past: Past) -> Bool {
     }
 }
 
+pub fn Registrar.new(id: NodeId) -> Registrar { Registrar { id, seats: Map() } }
+
 // A member of the first registry, which has nothing to inherit.
 pub fn Registrar.founder(id: NodeId) -> Registrar {
-  var registrar = Registrar { id, seats: Map() }
-  registrar.seats[0] = Seat { ledger: Ledger {} }
+  var registrar = Registrar(id)
+  registrar.seats[0] = Seat { inherited: Ledger {}, ledger: Ledger {} }
   registrar
+}
+
+// Whether it may act for this round. It refuses one that's been overtaken.
+fn Registrar.admit(self, registry: RegistryId, round: Round, edit wire: Wire) -> Bool {
+  proved require @fits(wire.past)
+  claim @fits(wire.past) and wire.past.is_step_of(@id, old wire.past)
+  claim result
+    == (@seats.get(registry) is some(seat) and not seat.is_frozen and round >= seat.ledger.latest)
+
+  seat = @seats.get(registry) else {
+    @fetch(registry, edit wire)
+    return false
+  }
+
+  if round < seat.ledger.latest {
+    wire.send([round.leader], :refused(@id, seat.ledger.latest))
+    return false
+  }
+
+  not seat.is_frozen
 }
 
 pub fn Registrar.register(edit self, registry: RegistryId, group: Group, edit wire: Wire) {
   proved require @fits(wire.past), wire.past.sent(:register(registry, group))
   claim @fits(wire.past) and wire.past.is_step_of(@id, old wire.past)
 
-  edit seat = @seats.get(registry) else return
-  edit ledger = seat.ledger
   round = group.round
-  if round < ledger.latest or round <= ledger.floor {
+  if not @admit(registry, round, edit wire) { return }
+  edit ledger = @seats[registry].ledger
+  if round <= ledger.floor {
     wire.send([round.leader], :refused(@id, ledger.latest))
     return
   }
@@ -61,30 +89,69 @@ pub fn Registrar.register(edit self, registry: RegistryId, group: Group, edit wi
   wire.send([round.leader], :registered(history))
 }
 
-// A leader that's been overtaken may have nobody else left to tell it so.
+// A leader that's been overtaken may have nobody else left to tell it so, and a member that missed
+// the handover may be sent nothing else.
 pub fn Registrar.hear_heartbeat(self, registry: RegistryId, round: Round, edit wire: Wire) {
   proved require @fits(wire.past)
   claim @fits(wire.past) and wire.past.is_step_of(@id, old wire.past)
 
-  seat = @seats.get(registry) else return
-  if round < seat.ledger.latest { wire.send([round.leader], :refused(@id, seat.ledger.latest)) }
+  _ = @admit(registry, round, edit wire)
 }
 
 pub fn Registrar.retire(edit self, registry: RegistryId, round: Round, edit wire: Wire) {
   proved require @fits(wire.past), wire.past.sent(:retire(registry, round))
   claim @fits(wire.past) and wire.past.is_step_of(@id, old wire.past)
 
-  edit seat = @seats.get(registry) else return
-  edit ledger = seat.ledger
-
   // A higher round may have been told of the old groups, and be waiting for their answers.
-  if round < ledger.latest {
-    wire.send([round.leader], :refused(@id, ledger.latest))
-    return
-  }
+  if not @admit(registry, round, edit wire) { return }
 
+  edit ledger = @seats[registry].ledger
   ledger.groups.retain(known => known.round >= round)
   ledger.latest = round
   ledger.floor = round
   wire.send([round.leader], :retired(@id, registry, round))
+}
+
+pub fn Registrar.freeze(edit self, leader: NodeId, registry: RegistryId, edit wire: Wire) {
+  proved require @fits(wire.past)
+  claim @fits(wire.past) and wire.past.is_step_of(@id, old wire.past)
+
+  edit seat = @seats.get(registry) else {
+    @fetch(registry, edit wire)
+    return
+  }
+
+  seat.is_frozen = true
+  wire.send([leader], :frozen(Handover { from: @id, registry, ledger: seat.ledger }))
+}
+
+pub fn Registrar.install(edit self, handover: Handover, edit wire: Wire) {
+  proved require @fits(wire.past), wire.past.sent(:install(handover))
+  claim @fits(wire.past) and wire.past.is_step_of(@id, old wire.past)
+
+  @adopt(handover)
+  wire.send([handover.from], :installed(@id, handover.registry))
+}
+
+// Any leader's handover will do. It keeps the first, since it may have added to that or frozen it.
+pub fn Registrar.adopt(edit self, handover: Handover) {
+  if @seats.has(handover.registry) { return }
+  @seats[handover.registry] = Seat { inherited: handover.ledger, ledger: handover.ledger }
+}
+
+// Asks the other members for the records, since the old registry may be gone.
+fn Registrar.fetch(self, registry: RegistryId, edit wire: Wire) {
+  proved require @fits(wire.past)
+  claim @fits(wire.past) and wire.past.is_step_of(@id, old wire.past)
+
+  others = wire.registries[registry].filter(member => member != @id)
+  wire.send(others, :fetch(@id, registry))
+}
+
+pub fn Registrar.share(self, member: NodeId, registry: RegistryId, edit wire: Wire) {
+  proved require @fits(wire.past)
+  claim @fits(wire.past) and wire.past.is_step_of(@id, old wire.past)
+
+  seat = @seats.get(registry) else return
+  wire.send([member], :fetched(Handover { from: @id, registry, ledger: seat.inherited }))
 }

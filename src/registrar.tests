@@ -62,3 +62,67 @@ test "only an overtaken leader's heartbeat is answered" {
   registrar.hear_heartbeat(0, round(1), edit wire)
   expect last_sent(wire) == :refused(0, round(2))
 }
+
+// Node 0, which is in both of two registries, with the wire that it uses.
+type Trial { registrar: Registrar = Registrar.founder(0), wire: Wire }
+
+fn Trial.new() -> Trial {
+  var wire = Wire([0])
+  wire.add_registry([0, 1, 2])
+  Trial { wire }
+}
+
+// What it has sent since the last call.
+fn Trial.take_sent(edit self) -> List<(NodeId, Message)> {
+  used = replace(edit @wire, Trial().wire)
+  used.in_flight.values().map(packet => (packet.to, copy packet.message))
+}
+
+fn handover(from: NodeId, registry: RegistryId, attempt: Size) -> Handover {
+  Handover { from, registry, ledger: Ledger { latest: round(attempt), groups: [group(attempt)] } }
+}
+
+test "once frozen, it registers and retires nothing, and hands every leader the same records" {
+  var trial = Trial()
+  _ = trial.registrar.answer_register(2)
+  trial.registrar.freeze(9, 0, edit trial.wire)
+  trial.registrar.register(0, group(3), edit trial.wire)
+  trial.registrar.retire(0, round(2), edit trial.wire)
+  trial.registrar.freeze(8, 0, edit trial.wire)
+  expect trial.take_sent() == [(9, :frozen(handover(0, 0, 2))), (8, :frozen(handover(0, 0, 2)))]
+  expect trial.registrar.answer_register(1) == :refused(0, round(2))
+}
+
+test "without a registry's records, it answers no leader and asks the other members" {
+  var trial = Trial()
+  match each(0..4) {
+    0 => trial.registrar.register(1, group(1), edit trial.wire)
+    1 => trial.registrar.retire(1, round(1), edit trial.wire)
+    2 => trial.registrar.hear_heartbeat(1, round(1), edit trial.wire)
+    else => trial.registrar.freeze(9, 1, edit trial.wire)
+  }
+
+  trial.registrar.share(2, 1, edit trial.wire)
+  expect trial.take_sent() == [(1, :fetch(0, 1)), (2, :fetch(0, 1))]
+}
+
+test "it serves the new registry from the handover, though it has frozen the old one" {
+  var trial = Trial()
+  trial.registrar.freeze(9, 0, edit trial.wire)
+  trial.registrar.install(handover(9, 1, 2), edit trial.wire)
+  for attempt in [1, 3] { trial.registrar.register(1, group(attempt), edit trial.wire) }
+  told = History { from: 0, registry: 1, round: round(3), floor: no_round, groups: [group(2)] }
+  expect trial.take_sent()[1..]
+    == [(9, :installed(0, 1)), (9, :refused(0, round(2))), (9, :registered(told))]
+}
+
+test "a second installation neither replaces the records nor thaws them" {
+  var trial = Trial()
+  trial.registrar.adopt(handover(1, 1, 2))
+  trial.registrar.freeze(9, 1, edit trial.wire)
+  _ = trial.take_sent()
+  trial.registrar.install(handover(8, 1, 1), edit trial.wire)
+  trial.registrar.register(1, group(3), edit trial.wire)
+  trial.registrar.share(2, 1, edit trial.wire)
+  expect trial.take_sent() == [(8, :installed(0, 1)), (2, :fetched(handover(0, 1, 2)))]
+}

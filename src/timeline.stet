@@ -1,5 +1,5 @@
 // The story of a run, with a line for each event.
-import ./messages { Message, Notice }
+import ./messages { Handover, Message, Notice }
 import ./rounds { Group, NodeId, RegistryId, Round }
 
 pub type Detail = nothing | events | messages
@@ -54,6 +54,12 @@ pub fn Timeline.add_message(edit self, tick: Int, to: NodeId, message: Message, 
     }
     :retire(registry, round) => "retire before {@round(round)}{in_registry(registry)}"
     :retired(_, registry, round) => "retired before {@round(round)}{in_registry(registry)}"
+    :freeze(_, registry) => "freeze registry {registry + 1}"
+    :frozen(handover) => "frozen {describe(handover)}"
+    :install(handover) => "install {describe(handover)}"
+    :installed(_, registry) => "installed registry {registry + 1}"
+    :fetch(_, registry) => "fetch registry {registry + 1}"
+    :fetched(handover) => "fetched {describe(handover)}"
     :consult(asked) => "consult {@round(asked.round)}"
     :promised(promise) => {
       "promised {@round(promise.asked.round)}, with {promise.votes.size.with_noun("vote", "votes")}"
@@ -71,6 +77,11 @@ pub fn Timeline.add_message(edit self, tick: Int, to: NodeId, message: Message, 
 // Registries are counted from 1 here. The first goes without saying, since most runs have no other.
 fn in_registry(registry: RegistryId) -> Text {
   if registry == 0 { "" } else { " in registry {registry + 1}" }
+}
+
+fn describe(handover: Handover) -> Text {
+  groups = handover.ledger.groups.size.with_noun("group", "groups")
+  "registry {handover.registry + 1}, with {groups}"
 }
 
 // Such as 2.3/ann. Rosters are counted from 1 here.
