@@ -1,11 +1,11 @@
-// All the nodes, the wire between them, and what the operator knows: the rosters, the chosen log
-// and which machines can go. Its driver decides what happens next, so there's no time or chance
-// here.
+// All the nodes, the wire between them, and what the operator knows: the rosters, the registries,
+// the chosen log and which machines can go. Its driver decides what happens next, so there's no
+// time or chance here.
 import ./leader { Leader }
 import ./messages { Message, Notice, Survey }
 import ./protocol { Past }
 import ./registrar { Registrar }
-import ./rounds { Command, NodeId, Proposal, Roster, Round, no_round }
+import ./rounds { Command, NodeId, Proposal, RegistryId, Roster, Round, no_round }
 import ./safety
 import ./voter { Voter }
 import ./wire { Ticket, Wire }
@@ -27,10 +27,10 @@ spec fn Node.writing_round(self) -> Round? {
 }
 
 // What a leader can be made to do, apart from receiving a message.
-pub type Order = beat | open_round | submit(Command) | crash
+pub type Order = beat | open_round | change_registry | follow_registry | submit(Command) | crash
 
 pub type Cluster {
-  // By id. The registry comes first, then the leaders, then the voters.
+  // By id. The first registry comes first, then the leaders, then the rest as they're added.
   nodes: List<Node>,
   pub readonly wire: Wire,
   // The voters of each roster, by version.
@@ -38,6 +38,8 @@ pub type Cluster {
   pub readonly log: Map<Size, Command>,
   // The highest round that has retired the groups before it.
   pub readonly floor: Round = no_round,
+  // How many of the registries some leader has frozen.
+  pub readonly frozen_count: Size = 0,
   // In the order that they became so.
   pub readonly disposable: Set<NodeId>,
 }
@@ -134,11 +136,25 @@ pub fn Cluster.leader(self, id: NodeId) -> read Leader {
   leader
 }
 
-// Adds a machine with an empty disk.
+// Adds a voting machine with an empty disk.
 pub fn Cluster.add_voter(edit self) -> NodeId {
   id = @nodes.size
   @nodes.push(:voter(Voter(id)))
   id
+}
+
+// Adds a registry machine with an empty disk.
+pub fn Cluster.add_registrar(edit self) -> NodeId {
+  id = @nodes.size
+  @nodes.push(:registrar(Registrar(id)))
+  id
+}
+
+// Asks for a registry to follow the last that was asked for.
+pub fn Cluster.add_registry(edit self, members: [NodeId]) {
+  proved require every member in members { not @disposable.has(member) }
+
+  @wire.add_registry(members)
 }
 
 // Every round that's opened from now on has these voters.
@@ -215,6 +231,8 @@ fn Node.obey(edit self, order: Order, roster: Roster, edit wire: Wire, id: Proof
   match order {
     :beat => leader.beat(roster, edit wire)
     :open_round => leader.open_round(roster, edit wire)
+    :change_registry => leader.change_registry(edit wire)
+    :follow_registry => leader.follow_registry(edit wire)
     :submit(command) => leader.submit(command, edit wire)
     :crash => leader.crash()
   }
@@ -257,6 +275,8 @@ fn Cluster.read_notices(edit self) -> List<Notice> {
 
     if notice is :chosen(proposal) { @record(proposal) }
     if notice is :retired(round) and round > @floor { @raise_floor(round) }
+    if notice is :frozen(legacy) { @frozen_count = max(@frozen_count, legacy.registry + 1) }
+    if notice is :installed(_, registry) and registry > @wire.installed { @install(registry) }
   }
 
   notices
@@ -287,6 +307,16 @@ fn Cluster.raise_floor(edit self, round: Round) {
 
   release(@rosters[@floor.version..round.version], @rosters[round.version..], edit @disposable)
   @floor = round
+}
+
+// A machine can go once no registry from the installed one onward has it.
+fn Cluster.install(edit self, registry: RegistryId) {
+  release(
+    @wire.registries[@wire.installed..registry],
+    @wire.registries[registry..],
+    edit @disposable,
+  )
+  @wire.install(registry)
 }
 
 fn release(retired: [List<NodeId>], live: [List<NodeId>], edit disposable: Set<NodeId>) {

@@ -1,10 +1,11 @@
-// Nodes 0 to 2 are the registry, 3 and 4 lead, and 5 to 10 vote.
+// Nodes 0 to 2 are the registry, 3 and 4 lead, 5 to 10 vote, and 11 to 13 are spare registry nodes.
 const ann = 3
 const bob = 4
 
 fn started() -> Cluster {
   var cluster = Cluster(3, 2)
   for _ in 0..6 { _ = cluster.add_voter() }
+  for _ in 0..3 { _ = cluster.add_registrar() }
   cluster.change(ann, [5, 6, 7])
   cluster.drain()
   cluster.write(ann, 0)
@@ -88,4 +89,53 @@ test "a delayed registration of the old voters doesn't make them needed again" {
   _ = cluster.order(bob, :open_round)
   cluster.drain(absent: [5, 6, 7])
   expect cluster.leader(bob).stage() == :retired
+}
+
+fn Cluster.change_registry(edit self, leader: NodeId, members: [NodeId]) {
+  @add_registry(members)
+  _ = @order(leader, :change_registry)
+}
+
+test "the records outlive the registry that kept them" {
+  var cluster = started()
+  cluster.change_registry(ann, [2, 11, 12])
+  cluster.drain()
+  expect cluster.wire.installed == 1 and cluster.disposable.keys() == [0, 1]
+
+  cluster.change(bob, [8, 9, 10])
+  cluster.drain(absent: [0, 1, 2])
+  cluster.write(bob, 1)
+  cluster.drain(absent: [0, 1, 2])
+  expect cluster.log.values() == [:write(0), :write(1)]
+}
+
+test "no registry machine is disposable until a majority of both lists has answered" {
+  (absent, frozen_count) = each(([0, 1], 0), ([11, 12], 1))
+  var cluster = started()
+  cluster.change_registry(ann, [11, 12, 13])
+  cluster.drain(absent.map(id => NodeId(id)))
+  expect cluster.frozen_count == frozen_count and cluster.disposable.is_empty()
+  _ = cluster.order(ann, :beat)
+  cluster.drain()
+  expect cluster.disposable.keys() == [0, 1, 2]
+}
+
+test "a standby leaves a change of registry alone until it opens a round" {
+  var cluster = started()
+  cluster.change_registry(bob, [11])
+  expect cluster.wire.in_flight.is_empty()
+  _ = cluster.order(bob, :open_round)
+  cluster.drain()
+  expect cluster.wire.installed == 1
+}
+
+test "registries are installed one at a time, and a machine that a later one names stays" {
+  var cluster = started()
+  cluster.change_registry(ann, [11])
+  cluster.change_registry(ann, [0, 12])
+  cluster.drain()
+  expect cluster.wire.installed == 1 and cluster.disposable.keys() == [1, 2]
+  _ = cluster.order(ann, :follow_registry)
+  cluster.drain()
+  expect cluster.wire.installed == 2 and cluster.disposable.keys() == [1, 2, 11]
 }

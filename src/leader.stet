@@ -1,10 +1,12 @@
 // A node that can lead. To change voters, it opens a new round while it goes on writing in the old
-// one, and moves over when the new one has consulted the earlier groups.
+// one, and moves over when the new one has consulted the earlier groups. A change of registry runs
+// beside its rounds.
 import ./campaign { Campaign }
 import ./messages { Message }
 import ./protocol { Past, closes }
 import ./rounds { Command, Group, NodeId, Roster, Round, no_round }
 import ./term { Term }
+import ./transfer { Transfer }
 import ./wire { Wire }
 
 // How far a round has got.
@@ -22,6 +24,7 @@ pub type Leader {
   term: Term? = none,
   // The term that it last moved on from, whose votes may still be arriving.
   previous: Term? = none,
+  transfer: Transfer? = none,
   // While it stands by, the beats since it heard from the leader of `highest`.
   quiet_beats: Size = 0,
 }
@@ -108,6 +111,30 @@ pub fn Leader.open_round(edit self, roster: Roster, edit wire: Wire) {
   @highest = round
   group = Group { round, voters: roster.voters }
   @campaign = Campaign.open(group, @term?.group.round, edit wire)
+  @change_registry(edit wire)
+}
+
+// If it's leading, it starts on the first unfinished change of registry, unless it has already.
+pub fn Leader.change_registry(edit self, edit wire: Wire) {
+  proved require @fits(wire.past)
+  claim @fits(wire.past) and wire.past.is_step_of(@id, old wire.past)
+  claim identical(self, Leader { ..old self, transfer: @transfer })
+
+  is_busy = @transfer is some(transfer) and not transfer.is_over(wire)
+  if is_busy or @stage() is none or not wire.is_changing_registry() { return }
+  @transfer = Transfer.begin(@id, edit wire)
+}
+
+// Takes its unfinished requests to a registry that's just been installed, and starts the next
+// change.
+pub fn Leader.follow_registry(edit self, edit wire: Wire) {
+  proved require @fits(wire.past)
+  claim @fits(wire.past) and wire.past.is_step_of(@id, old wire.past)
+  claim @writing_round() == (old self).writing_round()
+
+  if @campaign is some(campaign) and campaign.survey is none { campaign.ask(edit wire) }
+  if @term is some(term) { term.ask_to_retire(edit wire) }
+  @change_registry(edit wire)
 }
 
 // Its timer, which should run a little slower than a round trip.
@@ -125,6 +152,7 @@ pub fn Leader.beat(edit self, roster: Roster, edit wire: Wire) {
   wire.send(@peers + wire.registry(), :heartbeat(wire.installed, @highest))
   if @campaign is some(campaign) { campaign.ask(edit wire) }
   if edit @term is some(term) { term.resend(edit wire) }
+  if @transfer is some(transfer) { transfer.ask(edit wire) }
 }
 
 // Without a term it drops the command, so the client has to submit it again when a term begins.
@@ -161,6 +189,12 @@ pub fn Leader.receive(edit self, message: Message, edit wire: Wire) {
     :retired(from, registry, round) => if edit @term is some(term) and term.group.round == round {
       term.hear_retired(from, registry, edit wire)
     }
+    :frozen(handover) => if edit @transfer is some(transfer) {
+      transfer.hear_frozen(handover, edit wire)
+    }
+    :installed(from, registry) => if edit @transfer is some(transfer) {
+      transfer.hear_installed(from, registry, edit wire)
+    }
     :heartbeat(_, round) => {
       @hear_of(round, edit wire)
       if round == @highest { @quiet_beats = 0 }
@@ -193,7 +227,7 @@ fn Leader.hear_of(edit self, round: Round, edit wire: Wire) {
   if @stage() is not none { wire.announce(:stood_down(@id, round)) }
   @highest = round
   @quiet_beats = 0
-  (@campaign, @term, @previous) = (none, none, none)
+  (@campaign, @term, @previous, @transfer) = (none, none, none, none)
 }
 
 pub fn Leader.crash(edit self) {

@@ -13,3 +13,20 @@ pub data Ledger {
 pub spec fn Ledger.knows(self, round: Round) -> Bool {
   round <= @latest and (round < @floor or any group in @groups { group.round == round })
 }
+
+// It has forgotten nothing of the other but retired groups.
+pub spec fn Ledger.covers(self, other: Ledger) -> Bool {
+  other.latest <= @latest
+    and other.floor <= @floor
+    and every group in other.groups { group.round < @floor or @groups.has(group) }
+}
+
+pub fn Ledger.absorb(edit self, other: Ledger) {
+  claim @covers(old self) and @covers(other)
+
+  if other.latest > @latest { @latest = other.latest }
+  if other.floor > @floor { @floor = other.floor }
+  for group in other.groups { @groups.push_unique(group) }
+  floor = @floor
+  @groups.retain(group => group.round >= floor)
+}

@@ -56,6 +56,8 @@ pub type Notice =
   | chosen(Proposal)
   | copied(Round)   // This round has chosen all of the log that it started from.
   | retired(Round)  // A majority of the registry has dropped every group before this round.
+  | frozen(Legacy)
+  | installed(leader: NodeId, registry: RegistryId)
   | stood_down(leader: NodeId, higher: Round)
 
 // What a round learned from one registry: its answers, their highest floor, and all of their groups
@@ -67,6 +69,9 @@ pub data Survey {
   floor: Round,
   groups: List<Group>,
 }
+
+// What a majority of a registry froze it with, and the records that those add up to.
+pub data Legacy { leader: NodeId, registry: RegistryId, handovers: List<Handover>, ledger: Ledger }
 
 // What entitles a round to propose, and the log that it has to start from.
 pub data Mandate {
@@ -99,6 +104,7 @@ pub fn Notice.sender(self) -> NodeId {
     :consulted(mandate) => mandate.survey.round.leader
     :chosen(proposal) => proposal.round.leader
     :copied(round) | :retired(round) => round.leader
-    :stood_down(leader, _) => leader
+    :frozen(legacy) => legacy.leader
+    :installed(leader, _) | :stood_down(leader, _) => leader
   }
 }

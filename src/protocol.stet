@@ -93,6 +93,7 @@ pub spec fn Past.warrants(self, notice: Notice) -> Bool {
       and any mandate: Mandate { mandate.survey.round == round and @has_copied(mandate) }
     :retired(round) => @announced(:copied(round))
       and any registry: RegistryId { @has_retired(registry, round) }
+    :frozen(_) | :installed(_, _) => true
     :opened(_) | :stood_down(_, _) => true
   }
 }

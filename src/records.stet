@@ -75,7 +75,7 @@ pub fn note_choices(
   }
 
   for notice in notices {
-    timeline.add_notice(now, notice)
+    timeline.add_notice(now, notice, cluster.wire.registries)
     if notice is :chosen(chosen)
         and note_choice(chosen, proof_only(cluster), now, edit choices, edit client) {
       text = if chosen.command is :write(number) { client.writes[number].text } else { "(no-op)" }

@@ -188,7 +188,7 @@ fn Term.retire_if_copied(edit self, edit wire: Wire) {
   if @is_copied or @first_open < @inherited { return }
   @is_copied = true
   wire.announce(:copied(@group.round))
-  wire.send(wire.registry(), :retire(wire.installed, @group.round))
+  @ask_to_retire(edit wire)
 }
 
 pub fn Term.hear_retired(edit self, from: NodeId, registry: RegistryId, edit wire: Wire) {
@@ -218,6 +218,14 @@ pub fn Term.resend(edit self, edit wire: Wire) {
     silent = @group.voters.filter(voter => not @entries[slot].votes.has(voter))
     wire.send(silent, :propose(@proposal(slot)))
   }
+
+  @ask_to_retire(edit wire)
+}
+
+// Asks the installed registry, if the log is copied and the earlier groups aren't retired yet.
+pub fn Term.ask_to_retire(self, edit wire: Wire) {
+  proved require @fits(wire.past)
+  claim @follows_quietly(self, wire.past, old wire.past)
 
   if @is_copied and not @is_retired {
     wire.send(wire.registry(), :retire(wire.installed, @group.round))

@@ -19,7 +19,7 @@ pub fn Timeline.add(edit self, tick: Int, line: Str) {
   if @detail != :nothing { @text.add("{"{tick}".pad_start(6)}  {line}\n") }
 }
 
-pub fn Timeline.add_notice(edit self, tick: Int, notice: Notice) {
+pub fn Timeline.add_notice(edit self, tick: Int, notice: Notice, registries: [List<NodeId>]) {
   deed = match notice {
     :opened(group) => "opens round {@group(group)}"
     :registered(survey) => {
@@ -38,6 +38,8 @@ pub fn Timeline.add_notice(edit self, tick: Int, notice: Notice) {
     :chosen(_) => return
     :copied(round) => "has copied the log into {@round(round)}"
     :retired(round) => "has retired every group before {@round(round)}"
+    :frozen(legacy) => "has frozen {@registry(legacy.registry, registries)}"
+    :installed(_, registry) => "has installed {@registry(registry, registries)}"
     :stood_down(_, higher) => "stands down for {@round(higher)}"
   }
 
@@ -90,5 +92,9 @@ fn Timeline.round(self, round: Round) -> Text {
 }
 
 fn Timeline.group(self, group: Group) -> Text { "{@round(group.round)} ({@nodes(group.voters)})" }
+
+fn Timeline.registry(self, id: RegistryId, registries: [List<NodeId>]) -> Text {
+  "registry {id + 1} ({@nodes(registries[id])})"
+}
 
 fn Timeline.nodes(self, ids: [NodeId]) -> Text { ids.sorted().map(id => copy @names[id]).join(" ") }

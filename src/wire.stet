@@ -52,6 +52,9 @@ pub fn Wire.new(registry: [NodeId]) -> Wire {
 // The members of the installed registry.
 pub fn Wire.registry(self) -> List<NodeId> { @registries[@installed] }
 
+// Whether the operator has asked for a registry that isn't installed yet.
+pub fn Wire.is_changing_registry(self) -> Bool { @installed + 1 < @registries.size }
+
 pub fn Wire.send(edit self, recipients: [NodeId], message: Message) {
   proved require @past.allows(message), @past.with_message(message).is_consistent()
   proved require every to in recipients { @past.may_address(to, message) }
