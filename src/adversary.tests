@@ -54,7 +54,7 @@ fn Game.any_leader(edit self) -> NodeId { @leaders[@rng.below(@leaders.size)] }
 
 fn Game.change_voters(edit self) {
   @machines.retain(machine => not @cluster.disposable.has(machine))
-  while @machines.size < 6 { @machines.push(@cluster.add_voter()) }
+  while @machines.size < 6 { @machines.push(@cluster.add_machine(:voter)) }
   size = 1 + @rng.below(4)
   @cluster.set_voters(@rng.sample(@machines, size))
   @order(@any_leader(), :open_round)

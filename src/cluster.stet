@@ -26,6 +26,9 @@ spec fn Node.writing_round(self) -> Round? {
   if self is :leader(leader) { leader.writing_round() } else { none }
 }
 
+// The kinds of machine that can be replaced.
+pub type Role = voter | registrar
+
 // What a leader can be made to do, apart from receiving a message.
 pub type Order = beat | open_round | change_registry | follow_registry | submit(Command) | crash
 
@@ -136,17 +139,14 @@ pub fn Cluster.leader(self, id: NodeId) -> read Leader {
   leader
 }
 
-// Adds a voting machine with an empty disk.
-pub fn Cluster.add_voter(edit self) -> NodeId {
+// Adds a machine with an empty disk.
+pub fn Cluster.add_machine(edit self, role: Role) -> NodeId {
   id = @nodes.size
-  @nodes.push(:voter(Voter(id)))
-  id
-}
+  @nodes.push(match role {
+    :voter => :voter(Voter(id))
+    :registrar => :registrar(Registrar(id))
+  })
 
-// Adds a registry machine with an empty disk.
-pub fn Cluster.add_registrar(edit self) -> NodeId {
-  id = @nodes.size
-  @nodes.push(:registrar(Registrar(id)))
   id
 }
 

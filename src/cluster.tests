@@ -4,8 +4,8 @@ const bob = 4
 
 fn started() -> Cluster {
   var cluster = Cluster(3, 2)
-  for _ in 0..6 { _ = cluster.add_voter() }
-  for _ in 0..3 { _ = cluster.add_registrar() }
+  for _ in 0..6 { _ = cluster.add_machine(:voter) }
+  for _ in 0..3 { _ = cluster.add_machine(:registrar) }
   cluster.change(ann, [5, 6, 7])
   cluster.drain()
   cluster.write(ann, 0)

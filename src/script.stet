@@ -12,10 +12,11 @@ pub type Target =
   | leader  // whichever one is leading at the time
   | all
 
-pub type Goal = stage(Stage) | settled
+pub type Goal = stage(Stage) | frozen | installed | settled
 
 pub type Step =
   | voters(List<Text>)
+  | registry(List<Text>)
   | write(Text)
   | stream(count: Count, gap: Count)
   | wait(Count)
@@ -45,11 +46,16 @@ pub data Mistake { line_number: Int, message: Text }
 
 type Problem { message: Text }
 
-type Parser { script: Script, voters: Set<Text> }
+type Parser {
+  script: Script,
+  voters: Set<Text>,
+  // Those that a change of registry has named.
+  later_registrars: Set<Text>,
+}
 
 pub fn parse(source: Str) -> Script {
   script = Script { registry: ["r1", "r2", "r3"], leaders: ["ann", "bob"], lines: [] }
-  var parser = Parser { script, voters: Set() }
+  var parser = Parser { script, voters: Set(), later_registrars: Set() }
   lines = source.lines()
   for index, line in lines {
     parser.read_line(index + 1, line) catch problem {
@@ -75,14 +81,15 @@ fn Parser.read_line(edit self, number: Int, line: Str) {
 
   has_started = not @voters.is_empty()
   match words[0] {
-    "registry" | "leaders" if has_started => {
-      fail Problem { message: "`{words[0]}` has to come before the first `voters`" }
+    "leaders" if has_started => {
+      fail Problem { message: "`leaders` has to come before the first `voters`" }
     }
-    "registry" => @script.registry = parse_names(words[1..])
+    "registry" if not has_started => @script.registry = parse_names(words[1..])
     "leaders" => @script.leaders = parse_names(words[1..])
     else => {
       step = @parse_step(words[0], words[1..])
       if step is :voters(names) { @add_voters(names) }
+      if step is :registry(names) { @add_registrars(names) }
       if @voters.is_empty() and step is not (:delay(_) | :loss(_) | :duplicate(_)) {
         fail Problem { message: "`{words[0]}` has to come after the first `voters`" }
       }
@@ -95,22 +102,34 @@ fn Parser.read_line(edit self, number: Int, line: Str) {
 fn Parser.add_voters(edit self, names: [Text]) {
   if @voters.is_empty() { check_distinct(@script.registry + @script.leaders) }
   for name in names {
-    if @script.registry.has(name) or @script.leaders.has(name) {
-      fail Problem { message: "`{name}` already has another role" }
-    }
-
+    if @is_registrar(name) or @script.leaders.has(name) { fail second_role(name) }
     @voters.add(name)
   }
+}
+
+fn Parser.add_registrars(edit self, names: [Text]) {
+  for name in names {
+    if @voters.has(name) or @script.leaders.has(name) { fail second_role(name) }
+    @later_registrars.add(name)
+  }
+}
+
+fn second_role(name: Str) -> Problem { Problem { message: "`{name}` already has another role" } }
+
+fn Parser.is_registrar(self, name: Text) -> Bool {
+  @script.registry.has(name) or @later_registrars.has(name)
 }
 
 fn Parser.parse_step(self, verb: Str, words: [Str]) -> Step {
   match (verb, words) {
     ("voters", _) => :voters(parse_names(words))
+    ("registry", _) => :registry(parse_names(words))
     ("write", [_, ..]) => :write(words.join(" "))
     ("stream", [count, "every", gap]) => :stream(parse_count(count), parse_count(gap))
     ("wait", [ticks]) => :wait(parse_count(ticks))
     ("until", ["settled"]) => :until(:settled)
     ("until", [name]) if Stage.from_name(name) is some(stage) => :until(:stage(stage))
+    ("until", _) if not @later_registrars.is_empty() => :until(parse_registry_goal(words))
     ("crash", [_, ..]) => :crash(@parse_targets(words))
     ("restart", [_, ..]) if not words.has("leader") => :restart(@parse_targets(words))
     ("isolate", [_, ..]) => :isolate(@parse_targets(words))
@@ -143,6 +162,17 @@ table usage(verb: Str) -> Str? {
   else        => none
 }
 
+fn parse_registry_goal(words: [Str]) -> Goal {
+  match words {
+    ["frozen"] => :frozen
+    ["installed"] => :installed
+    else => {
+      goals = "opened, registered, consulted, copied, retired, frozen, installed or settled"
+      fail Problem { message: "expected `until` and one of {goals}" }
+    }
+  }
+}
+
 fn parse_names(words: [Str]) -> List<Text> {
   if words.is_empty() { fail Problem { message: "expected at least one name" } }
   if words.first_where(word => word is "leader" | "all") is some(word) {
@@ -169,7 +199,7 @@ fn Parser.parse_target(self, word: Str) -> Target {
   if word == "leader" { return :leader }
   if word == "all" { return :all }
   name = "{word}"
-  if not (@voters.has(name) or @script.registry.has(name) or @script.leaders.has(name)) {
+  if not (@voters.has(name) or @is_registrar(name) or @script.leaders.has(name)) {
     fail Problem { message: "no node is named `{name}` yet" }
   }
 

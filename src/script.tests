@@ -3,6 +3,7 @@ fn step_of(line: Str) -> Step { parse("voters a b\n{line}").lines[1].step }
 test step_of {
   "voters b c"              => :voters(["b", "c"])
   "  write  x=#1  y # note" => :write("x=#1 y")
+  "registry r2 r4"          => :registry(["r2", "r4"])
   "stream 20 every 0"       => :stream(20, 0)
   "wait 1000000000"         => :wait(1_000_000_000)
   "until copied"            => :until(:stage(:copied))
@@ -50,4 +51,24 @@ test mistake_in {
   "loss 5"                    => "1: `5` isn't a percentage from 0% to 100%"
   "delay 0"                   => "1: a delay is at least 1 tick"
   "delay 5 to 2"              => "1: the lower delay has to come first"
+}
+
+test "a name keeps its role through changes of registry" {
+  (lines, name) =
+    each(("registry a", "a"), ("registry ann", "ann"), ("voters r4", "r4"), ("voters r1", "r1"))
+  expect mistake_in("voters a\nvoters b\nregistry r4\nregistry r5\n{lines}")
+    == "5: `{name}` already has another role"
+}
+
+test "a registry machine can be a target once it's named" {
+  expect mistake_in("voters a\ncrash r4\nregistry r4") == "2: no node is named `r4` yet"
+  expect mistake_in("voters a\nregistry r4\ncrash r4 r1") == "none"
+}
+
+test "`until frozen` and `until installed` need a change of registry" {
+  (name, goal) = each(("frozen", Goal.frozen), ("installed", Goal.installed))
+  expect parse("voters a\nregistry r1\nuntil {name}").lines[2].step == :until(goal)
+  start = "3: expected `until` and one of opened, registered, consulted, copied, retired"
+  expect mistake_in("registry r4\nvoters a\nuntil {name}") == "{start} or settled"
+  expect mistake_in("voters a\nregistry r4\nuntil") == "{start}, frozen, installed or settled"
 }

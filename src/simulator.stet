@@ -1,6 +1,6 @@
 // Runs a script on a cluster, with a clock, a network and a client.
 import ./client { Client }
-import ./cluster { Cluster, Order }
+import ./cluster { Cluster, Order, Role }
 import ./leader { patience }
 import ./network { Network }
 import ./records { Choice, Machine }
@@ -33,6 +33,8 @@ pub type Simulator {
   pub readonly now: Int = 0,
   // When each roster was asked for, by version.
   pub readonly roster_ticks: List<Int> = [],
+  // When each registry was asked for, by id.
+  pub readonly registry_ticks: List<Int> = [0],
   // By slot, up to the highest that's been chosen.
   pub readonly choices: List<Choice?> = [],
   last_beat: Int = 0,
@@ -43,6 +45,7 @@ pub type Simulator {
   claim every slot, _ in @cluster.log { records.is_noted(@choices, slot) }
   claim records.are_switched_off(@machines, @cluster.disposable.keys())
   claim @machines.size == @cluster.node_count() and @roster_ticks.size == @cluster.rosters.size
+  claim @registry_ticks.size == @cluster.wire.registries.size
   claim every method {
     every number, write in old @client.writes {
       number < @client.writes.size and @client.writes[number].text == write.text
@@ -51,6 +54,7 @@ pub type Simulator {
   // A tick that's been noted never changes.
   claim every method {
     (old @roster_ticks).is_prefix_of(@roster_ticks)
+      and (old @registry_ticks).is_prefix_of(@registry_ticks)
       and (every slot, entry in old @choices {
         entry is none or (slot < @choices.size and @choices[slot] == entry)
       })
@@ -65,6 +69,7 @@ pub type Simulator {
 spec fn Simulator.is_at_tick_of(self, before: Simulator) -> Bool {
   @now == before.now
     and @roster_ticks == before.roster_ticks
+    and @registry_ticks == before.registry_ticks
     and @client.has_same_writes(before.client)
     and records.choices_are_stamped(@choices, before.choices, @now)
     and records.machines_are_stamped(@machines, before.machines, @now)
@@ -135,6 +140,7 @@ fn Simulator.perform(edit self, step: Step) -> Bool {
 
   match step {
     :voters(names) => @change_voters(names)
+    :registry(names) => @change_registry(names)
     :write(text) => @submit(@client.write(text, @now))
     :stream(count, gap) => @client.start_stream(count, gap, @now)
     :wait(ticks) => @run_for(ticks)
@@ -156,7 +162,7 @@ fn Simulator.change_voters(edit self, names: [Text]) {
   claim @roster_ticks == old @roster_ticks + [old @now]
 
   var voters = List<NodeId>()
-  for name in names { voters.push(@voter_named(name)) }
+  for name in names { voters.push(@machine_named(name, :voter)) }
 
   @cluster.set_voters(voters)
   @roster_ticks.push(@now)
@@ -164,10 +170,21 @@ fn Simulator.change_voters(edit self, names: [Text]) {
   for leader in openers { @order(leader, :open_round) }
 }
 
+fn Simulator.change_registry(edit self, names: [Text]) {
+  claim @registry_ticks == old @registry_ticks + [old @now]
+
+  var members = List<NodeId>()
+  for name in names { members.push(@machine_named(name, :registrar)) }
+
+  @cluster.add_registry(members)
+  @registry_ticks.push(@now)
+  for leader in copy @leaders { @order(leader, :change_registry) }
+}
+
 // A machine that's been disposed of is gone for good, so its name goes to a new one.
-fn Simulator.voter_named(edit self, name: Str) -> NodeId {
+fn Simulator.machine_named(edit self, name: Str, role: Role) -> NodeId {
   if @ids.get(name) is some(id) and not @cluster.disposable.has(id) { return id }
-  id = @cluster.add_voter()
+  id = @cluster.add_machine(role)
   @machines.push(Machine { name })
   @timeline.add_node(name)
   @ids[name] = id
@@ -265,11 +282,14 @@ fn Simulator.has_reached(self, goal: Goal) -> Bool {
     :stage(wanted) => @current_leader() is some(id)
       and @cluster.leader(id).stage() is some(stage)
       and Int(stage) >= Int(wanted)
+    :frozen => @cluster.frozen_count == @cluster.wire.registries.size - 1
+    :installed => not @cluster.wire.is_changing_registry()
     :settled => @is_idle() and @client.next_tick() is none
   }
 }
 
-// Whether every write so far is chosen, with no gap, and the latest voters are all that's needed.
+// Whether every write so far is chosen, with no gap, and the latest voters and registry are all
+// that's needed.
 fn Simulator.is_idle(self) -> Bool {
   claim if result { @is_settled() }
 
@@ -282,6 +302,7 @@ fn Simulator.is_idle(self) -> Bool {
     and @cluster.log.size == @choices.size
     and @cluster.floor != no_round
     and @cluster.floor.version == @cluster.rosters.size - 1
+    and not @cluster.wire.is_changing_registry()
 }
 
 fn Simulator.next_beat(self) -> Int { max(@last_beat + 2 * @network.delay.high + 1, @now) }
@@ -339,6 +360,11 @@ fn Simulator.step(edit self, event: Event) {
 
   if notices.first_where(notice => notice is :consulted(_)) is some(notice) {
     for write in @client.waiting_writes() { @order(notice.sender(), :submit(:write(write))) }
+  }
+
+  if notices.any(notice => notice is :installed(_, _)) {
+    @beats_without_progress = 0
+    for leader in copy @leaders { @order(leader, :follow_registry) }
   }
 }
 

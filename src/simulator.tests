@@ -168,6 +168,68 @@ test "a leader that's cut off after registering still outranks the one that it o
   expect outcome.simulator.machines[3..5].map(machine => machine.is_up) == [true, false]
 }
 
+test "every write takes one round trip through changes of registry" (spread: Spread, seed: Int) {
+  outcome = run(
+    "delay 1 to {1 + spread}\nvoters a b c\nuntil retired\nstream 300 every 1\nwait 5\n"
+      + "registry r3 r4 r5\nvoters d e f\nregistry r6\nuntil installed\nregistry r1 r6",
+    seed,
+  )
+  expect outcome.ending == :settled and outcome.chosen_count() == 300
+  for write in outcome.simulator.client.writes {
+    expect write.chosen_at is some(tick) and tick - write.made_at <= 2 * (1 + spread)
+  }
+}
+
+test "another leader redoes a change of registry, wherever the first one stops" (seed: Int) {
+  moment = each("wait 0", "wait 2", "until frozen", "until frozen\nwait 2", "until installed")
+  fault = each("crash leader", "isolate leader", "campaign bob")
+  start = "voters a b c\nstream 30 every 2\nwait 30\nvoters d e f\nregistry r4 r5 r6"
+  outcome = run("{start}\n{moment}\n{fault}", seed)
+  expect outcome.ending == :settled and outcome.chosen_count() == 30
+  expect outcome.disposed() == "r1 r2 r3 a b c"
+}
+
+test "`until frozen` and `until installed` stop at that step of the latest change" {
+  start = "delay 1\nvoters a\nwait 10\nregistry r4\nregistry r5"
+  goals = ["frozen", "frozen", "installed", "frozen", "installed"]
+  outcome = run(start + goals.map(goal => "\nuntil {goal}\nwrite x").join(""))
+  expect outcome.simulator.client.writes.map(write => write.made_at) == [16, 16, 18, 18, 18]
+}
+
+test "an unfinished request to retire goes to the new registry at once" {
+  outcome = run("delay 1\nvoters a\nwait 11\nvoters b\nuntil registered\nregistry r4")
+  expect outcome.simulator.machines[0].disposable_at == 17
+  expect outcome.simulator.machines[5].disposable_at == 19
+}
+
+const r6_misses_handover =
+  "voters a\nuntil retired\nregistry r4 r5 r6\ncrash r6\nuntil installed\nwait 9"
+
+test "a member that missed the handover gets the records within ten beats" (seed: Int) {
+  leader = each("", "crash ann\ncampaign bob")
+  parsed = script.parse("{r6_misses_handover}\ncrash r4\n{leader}\nrestart r6\nwait 70\ncrash all")
+  var simulator = Simulator(parsed, seed, :messages)
+  _ = simulator.run(parsed.lines)
+  expect simulator.timeline.text.contains("r5 -> r6: fetched registry 2, with 1 group\n")
+}
+
+test "a member that missed the handover can help to freeze its registry" (seed: Int) {
+  outcome = run("{r6_misses_handover}\ncrash r4\nregistry r7\nwait 50\nrestart r6\nvoters b", seed)
+  expect outcome.ending == :settled and outcome.disposed() == "r1 r2 r3 a r4 r5 r6"
+}
+
+test "a run isn't settled while a change of registry lacks a majority, though writes go on" {
+  outcome =
+    run("voters a\nuntil retired\nregistry r4 r5\ncrash {each("r1 r2", "r5")}\nwait 50\nwrite x")
+  expect outcome.ending == :stalled(none) and outcome.chosen_count() == 1
+  expect outcome.disposed() == ""
+}
+
+test "a long queue of registries isn't taken for a stall" {
+  outcome = run("delay 1\nvoters a\n" + "registry r1\n".repeat(stall_beats))
+  expect outcome.ending == :settled and outcome.simulator.now == 4 * stall_beats
+}
+
 // The packets that are sent up to the script's last line.
 fn traffic(source: Str, seed: Int = 1) -> Int {
   parsed = script.parse(source)
