@@ -139,6 +139,14 @@ pub fn Cluster.leader(self, id: NodeId) -> read Leader {
   leader
 }
 
+// The rosters or the registries, in the order that they were asked for.
+pub fn Cluster.lists(self, role: Role) -> [List<NodeId>] {
+  match role {
+    :voter => @rosters
+    :registrar => @wire.registries
+  }
+}
+
 // Adds a machine with an empty disk.
 pub fn Cluster.add_machine(edit self, role: Role) -> NodeId {
   id = @nodes.size

@@ -1,4 +1,5 @@
 // What the summary says of a run, before it's put into words.
+import ./cluster { Role }
 import ./rounds { Command, NodeId }
 import ./simulator { Simulator }
 
@@ -65,76 +66,77 @@ pub fn log_rows(run: Simulator) -> List<LogRow?> {
   rows
 }
 
-// The tick is that of the roster after the last one that has the machine.
-spec fn was_replaced_at(run: Simulator, id: NodeId, tick: Int) -> Bool {
-  rosters = run.cluster.rosters
-  any version in 1..rosters.size {
-    run.roster_ticks.get(version) == tick
-      and rosters[version - 1].has(id)
-      and every later in version..rosters.size { not rosters[later].has(id) }
+// The tick is that of the list after the last one that has the machine.
+spec fn was_replaced_at(run: Simulator, role: Role, id: NodeId, tick: Int) -> Bool {
+  lists = run.cluster.lists(role)
+  any version in 1..lists.size {
+    run.list_ticks(role).get(version) == tick
+      and lists[version - 1].has(id)
+      and every later in version..lists.size { not lists[later].has(id) }
   }
 }
 
-spec fn MachineRow.describes(self, run: Simulator) -> Bool {
+spec fn MachineRow.describes(self, run: Simulator, role: Role) -> Bool {
   is_disposable = run.cluster.disposable.has(@id)
   match @fate {
-    :in_use => not is_disposable and run.cluster.rosters.last() is some(latest) and latest.has(@id)
-    :replaced(tick) => not is_disposable and was_replaced_at(run, @id, tick)
+    :in_use =>
+      not is_disposable and run.cluster.lists(role).last() is some(latest) and latest.has(@id)
+    :replaced(tick) => not is_disposable and was_replaced_at(run, role, @id, tick)
     :disposable(replaced_at, tick) => is_disposable
-      and was_replaced_at(run, @id, replaced_at)
+      and was_replaced_at(run, role, @id, replaced_at)
       and run.machines.get(@id)?.disposable_at == tick
   }
 }
 
-// One for each machine that a roster has named.
-pub fn machine_rows(run: Simulator) -> List<MachineRow> {
-  claim every row in result { row.describes(run) }
+// One for each machine that's been named in this role.
+pub fn machine_rows(run: Simulator, role: Role) -> List<MachineRow> {
+  claim every row in result { row.describes(run, role) }
   claim result.all_distinct(row => row.id)
-  claim every voters in run.cluster.rosters {
-    every id in voters {
+  claim every members in run.cluster.lists(role) {
+    every id in members {
       any row in result { row.id == id }
     }
   }
 
-  last_versions(run.cluster.rosters)
+  last_versions(run.cluster.lists(role))
     .entry_list()
-    .map(entry => machine_row(run, entry.key, entry.value))
+    .map(entry => machine_row(run, role, entry.key, entry.value))
 }
 
-spec fn is_last_version(rosters: [List<NodeId>], id: NodeId, version: Size) -> Bool {
-  version < rosters.size
-    and rosters[version].has(id)
-    and every later in version + 1..rosters.size { not rosters[later].has(id) }
+spec fn is_last_version(lists: [List<NodeId>], id: NodeId, version: Size) -> Bool {
+  version < lists.size
+    and lists[version].has(id)
+    and every later in version + 1..lists.size { not lists[later].has(id) }
 }
 
-fn last_versions(rosters: [List<NodeId>]) -> Map<NodeId, Size> {
-  claim every id, version in result { is_last_version(rosters, id, version) }
-  claim every voters in rosters {
-    every id in voters { result.has(id) }
+fn last_versions(lists: [List<NodeId>]) -> Map<NodeId, Size> {
+  claim every id, version in result { is_last_version(lists, id, version) }
+  claim every members in lists {
+    every id in members { result.has(id) }
   }
 
   var versions = Map<NodeId, Size>()
-  for version, voters in rosters {
-    invariant every id, last in versions { is_last_version(rosters[..version], id, last) }
+  for version, members in lists {
+    invariant every id, last in versions { is_last_version(lists[..version], id, last) }
 
     spec before = versions
-    for done, voter in voters {
+    for done, member in members {
       invariant every id: NodeId {
-        versions.get(id) == if voters[..done].has(id) { version } else { before.get(id) }
+        versions.get(id) == if members[..done].has(id) { version } else { before.get(id) }
       }
 
-      versions[voter] = version
+      versions[member] = version
     }
   }
 
   versions
 }
 
-fn machine_row(run: Simulator, id: NodeId, last_version: Size) -> MachineRow {
-  proved require is_last_version(run.cluster.rosters, id, last_version)
-  claim result.id == id and result.describes(run)
+fn machine_row(run: Simulator, role: Role, id: NodeId, last_version: Size) -> MachineRow {
+  proved require is_last_version(run.cluster.lists(role), id, last_version)
+  claim result.id == id and result.describes(run, role)
 
-  fate: Fate = match (run.roster_ticks.get(last_version + 1), run.machines[id].disposable_at) {
+  fate: Fate = match (run.list_ticks(role).get(last_version + 1), run.machines[id].disposable_at) {
     (none, _) => :in_use
     (some(replaced), none) => :replaced(replaced)
     (some(replaced), some(disposable)) => :disposable(replaced, disposable)

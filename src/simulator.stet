@@ -90,6 +90,14 @@ pub fn Simulator.new(script: Script, seed: Int, detail: Detail) -> Simulator {
   }
 }
 
+// When each of the cluster's lists was asked for.
+pub fn Simulator.list_ticks(self, role: Role) -> [Int] {
+  match role {
+    :voter => @roster_ticks
+    :registrar => @registry_ticks
+  }
+}
+
 // What "Settled" promises, in the cluster's terms.
 pub spec fn Simulator.is_settled(self) -> Bool {
   log = @cluster.log

@@ -1,10 +1,15 @@
-// The report on a finished run: the log, the voting machines, and how it ended.
+// The report on a finished run: the log, the machines, and how it ended.
 import unicode
+import ./cluster { Role }
 import ./report
 import ./simulator { Ending, Simulator }
 
 pub fn summarize(run: Simulator, ending: Ending) -> Text {
-  "{log_table(run)}\n{machine_table(run)}\n{verdict(run, ending)}"
+  var parts: List<Text> = [log_table(run), machine_table(run, "machine", :voter)]
+  if run.cluster.wire.registries.size > 1 { parts.push(machine_table(run, "registry", :registrar)) }
+
+  parts.push(verdict(run, ending))
+  parts.join("\n")
 }
 
 fn log_table(run: Simulator) -> Text {
@@ -23,9 +28,9 @@ fn log_table(run: Simulator) -> Text {
   unicode.format_table(rows, [:right, :right])
 }
 
-fn machine_table(run: Simulator) -> Text {
-  var rows: List<List<Text>> = [["machine", "replaced at", "disposable at"]]
-  for row in report.machine_rows(run) {
+fn machine_table(run: Simulator, heading: Str, role: Role) -> Text {
+  var rows: List<List<Text>> = [[heading, "replaced at", "disposable at"]]
+  for row in report.machine_rows(run, role) {
     name = run.machines[row.id].name
     rows.push(match row.fate {
       :in_use => [name, "-", "in use"]
