@@ -1,6 +1,6 @@
-// An adversary drives a cluster: it reorders, loses and repeats packets, changes voters, crashes
-// leaders and sets them against each other. A referee watches. Then the faults stop, and everything
-// has to finish without the machines that were declared disposable.
+// An adversary drives a cluster: it reorders, loses and repeats packets, changes voters and the
+// registry, crashes leaders and sets them against each other. A referee watches. Then the faults
+// stop, and everything has to finish without the machines that were declared disposable.
 import random
 import ./cluster { Cluster, Order }
 import ./referee { Referee }
@@ -13,6 +13,7 @@ type Game {
   referee: Referee,
   leaders: List<NodeId>,
   machines: List<NodeId> = [],
+  registrars: List<NodeId>,
   // The nodes whose packets are being held back.
   slow: Set<NodeId> = Set(),
   writes: Size = 0,
@@ -24,14 +25,29 @@ fn Game.new(seed: Int, max_leaders: Int = 3) -> Game {
   registrars = 1 + rng.below(4)
   leaders = List.filled_by(1 + rng.below(max_leaders), rank => NodeId(registrars + rank))
   cluster = Cluster(registrars, leaders.size)
-  var game = Game { rng, cluster, referee: Referee(registrars), leaders }
+  var game = Game {
+    rng,
+    registrars: cluster.wire.registry(),
+    cluster,
+    referee: Referee(registrars),
+    leaders,
+  }
+
   game.change_voters()
   game
 }
 
 fn Game.watch(edit self) {
   for ticket in @next_unseen..@cluster.wire.next_ticket {
-    @referee.see_sent(@cluster.wire.in_flight[ticket])
+    packet = @cluster.wire.in_flight[ticket]
+    @referee.see_sent(packet)
+    if packet.message is :register(_, _)
+        | :retire(_, _)
+        | :freeze(_, _)
+        | :install(_)
+        | :heartbeat(_, _) {
+      expect not @cluster.disposable.has(packet.to)
+    }
   }
 
   @next_unseen = @cluster.wire.next_ticket
@@ -45,9 +61,12 @@ fn Game.order(edit self, leader: NodeId, order: Order) {
 fn Game.deliver(edit self, ticket: Ticket) {
   packet = @cluster.wire.in_flight[ticket]
   if @cluster.disposable.has(packet.to) { return }
-  @referee.see_delivered(packet.message)
-  _ = @cluster.deliver(ticket)
+  @referee.see_delivered(packet)
+  notices = @cluster.deliver(ticket)
   @watch()
+  if notices.any(notice => notice is :installed(_, _)) {
+    for leader in copy @leaders { @order(leader, :follow_registry) }
+  }
 }
 
 fn Game.any_leader(edit self) -> NodeId { @leaders[@rng.below(@leaders.size)] }
@@ -58,6 +77,15 @@ fn Game.change_voters(edit self) {
   size = 1 + @rng.below(4)
   @cluster.set_voters(@rng.sample(@machines, size))
   @order(@any_leader(), :open_round)
+}
+
+fn Game.change_registry(edit self) {
+  @registrars.retain(machine => not @cluster.disposable.has(machine))
+  while @registrars.size < 6 { @registrars.push(@cluster.add_machine(:registrar)) }
+  size = 1 + @rng.below(5)
+  @cluster.add_registry(@rng.sample(@registrars, size))
+  @referee.registries = @cluster.wire.registries
+  for leader in copy @leaders { @order(leader, :change_registry) }
 }
 
 fn Game.move_packet(edit self) {
@@ -92,6 +120,14 @@ fn Game.move(edit self) {
   }
 }
 
+fn Game.disturb_registry(edit self) {
+  match @rng.below(100) {
+    0 => @change_registry()
+    1 => @slow = Set.of(@rng.sample(@registrars + @leaders, 2))
+    else => {}
+  }
+}
+
 // One leader is left, and every packet arrives.
 fn Game.calm_down(edit self) {
   for leader in copy @leaders { @order(leader, :crash) }
@@ -113,10 +149,14 @@ fn Game.check_rules(self) {
   for _, command in @referee.log { expect not (command is :write(write) and write >= @writes) }
 }
 
-fn play(seed: Int) {
+fn play(seed: Int, changes_registry: Bool) {
   var game = Game(seed)
   for _ in 0..20 {
-    for _ in 0..40 { game.move() }
+    for _ in 0..40 {
+      game.move()
+      if changes_registry { game.disturb_registry() }
+    }
+
     game.check_rules()
   }
 
@@ -125,16 +165,24 @@ fn play(seed: Int) {
   log = game.cluster.log
   for slot in 0..log.size { expect log.has(slot) }
   expect Set.of(log.values().filter(command => command != :no_op)).size == game.writes
-  rosters = game.cluster.rosters
   expect game.cluster.disposable
-    == Set.of(rosters.flat_map(voters => voters)).difference(Set.of(rosters[rosters.size - 1]))
+    == replaced(game.cluster.rosters).union(replaced(game.cluster.wire.registries))
 }
 
-test "the rules hold against an adversary" (seed: Int) { play(seed) }
+fn replaced(lists: [List<NodeId>]) -> Set<NodeId> {
+  Set.of(lists.flat_map(members => members)).difference(Set.of(lists[lists.size - 1]))
+}
+
+test "the rules hold against an adversary" (seed: Int) { play(seed, changes_registry: false) }
+
+test "the rules hold against an adversary that changes the registry" (seed: Int) {
+  play(seed, changes_registry: true)
+}
 
 test "the rules hold in a fixed run of games" {
   set_time_limit(120s)
-  for seed in 0..300 { play(seed) }
+  changes_registry = each(false, true)
+  for seed in 0..300 { play(seed, changes_registry) }
 }
 
 // Delivers the write's proposals and the votes for them, while every other packet is held back.
@@ -154,12 +202,14 @@ fn Game.write_in_one_round_trip(edit self) {
 
 // This needs no clock, so it covers any delays.
 test "a lone leader's write needs one round trip, wherever its changes have got to" (seed: Int) {
+  changes_registry = each(false, true)
   var game = Game(seed, max_leaders: 1)
   game.calm_down()
   for _ in 0..200 {
     match game.rng.below(40) {
       0..=1 => game.change_voters()
       2 => game.order(game.leaders[0], :beat)
+      3 if changes_registry => game.change_registry()
       else => game.move_packet()
     }
 

@@ -1,23 +1,29 @@
 // Judges a run by the spec's rules, from the traffic alone. It calls nothing of the nodes' own.
 import ./helpers
 import ./messages { Consultation, History, Message, Promise }
-import ./rounds { Command, Group, NodeId, Proposal, Round, no_round }
+import ./rounds { Command, Group, NodeId, Proposal, RegistryId, Round, no_round }
 import ./wire { Packet }
+
+// A node, and the registry that it acted for.
+type Member = (NodeId, RegistryId)
 
 // What had reached a round's leader before the round acted.
 data Hearing {
-  registrars: Set<NodeId> = Set(),
-  // The highest earlier round that one of them had dropped groups for, and said so.
+  registrars: Set<Member> = Set(),
+  // The highest earlier round that one of them said the groups were dropped for, if they were.
   floor: Round = no_round,
   voters: Set<NodeId> = Set(),
 }
 
 pub type Referee {
-  registry_size: Int,
+  pub registries: List<List<NodeId>>,
+  // Those that have been handed a registry's records, and those that have handed them over.
+  heirs: Set<Member> = Set(),
+  frozen: Set<Member> = Set(),
   voters: Map<Round, List<NodeId>> = Map(),
-  registered_by: Map<Round, Set<NodeId>> = Map(),
+  registered_by: Map<Round, Set<Member>> = Map(),
   // The registry nodes that have dropped the groups before each round.
-  retired_by: Map<Round, Set<NodeId>> = Map(),
+  retired_by: Map<Round, Set<Member>> = Map(),
   hearings: Map<Round, Hearing> = Map(),
   // The rounds that have proposed, or asked to retire groups.
   acted: Set<Round> = Set(),
@@ -28,7 +34,34 @@ pub type Referee {
   last_needed: Map<NodeId, Round> = Map(),
 }
 
-pub fn Referee.new(registry_size: Int) -> Referee { Referee { registry_size } }
+pub fn Referee.new(registry_size: Int) -> Referee {
+  Referee { registries: [List.filled_by(registry_size, id => NodeId(id))] }
+}
+
+fn Referee.is_majority_of(self, registry: RegistryId, heard: Set<Member>) -> Bool {
+  members = @registries[registry]
+  members.count(id => heard.has((id, registry))) > members.size / 2
+}
+
+fn Referee.is_majority(self, heard: Set<Member>) -> Bool {
+  heard.any(member => @is_majority_of(member.1, heard))
+}
+
+// A member answers only once it has the records, and registers and retires only until it's frozen.
+fn Referee.check_member(edit self, message: Message) {
+  (registry, is_serving) = match message {
+    :registered(history) => (history.registry, true)
+    :retired(_, registry, _) => (registry, true)
+    :frozen(handover) => (handover.registry, false)
+    :installed(_, registry) => (registry, false)
+    else => return
+  }
+
+  member = (message.sender(), registry)
+  expect registry == 0 or @heirs.has(member)
+  expect not (is_serving and @frozen.has(member))
+  if message is :frozen(_) { @frozen.add(member) }
+}
 
 fn Referee.is_quorum(self, round: Round, heard: Set<NodeId>) -> Bool {
   group = @voters[round]
@@ -36,11 +69,13 @@ fn Referee.is_quorum(self, round: Round, heard: Set<NodeId>) -> Bool {
 }
 
 pub fn Referee.see_sent(edit self, packet: Packet) {
+  @check_member(packet.message)
   match packet.message {
     :register(_, group) => expect @voters.get_or_insert(group.round, group.voters) == group.voters
-    :registered(history) => @registered_by.get_or_insert(history.round, Set()).add(history.from)
+    :registered(history) =>
+      @registered_by.get_or_insert(history.round, Set()).add((history.from, history.registry))
     :retire(_, round) => @acted.add(round)
-    :retired(from, _, round) => @retired_by.get_or_insert(round, Set()).add(from)
+    :retired(from, registry, round) => @retired_by.get_or_insert(round, Set()).add((from, registry))
     :consult(asked) => @note_need(packet.to, asked.round)
     :propose(proposal) => {
       @note_need(packet.to, proposal.round)
@@ -51,15 +86,23 @@ pub fn Referee.see_sent(edit self, packet: Packet) {
   }
 }
 
-pub fn Referee.see_delivered(edit self, message: Message) {
+pub fn Referee.see_delivered(edit self, packet: Packet) {
+  message = packet.message
+  if message is :install(handover) | :fetched(handover) {
+    @heirs.add((packet.to, handover.registry))
+  }
+
   if message is :promised(promise) and not @acted.has(promise.asked.round) {
     @hearings.get_or_insert(promise.asked.round, Hearing {}).voters.add(promise.from)
   }
 
   if message is :registered(history) and not @acted.has(history.round) {
-    has_dropped = @retired_by.get(history.floor) is some(nodes) and nodes.has(history.from)
+    has_dropped = @retired_by.get(history.floor) is some(nodes)
+      and nodes.any(
+        member => member == (history.from, history.registry) or member.1 < history.registry
+      )
     edit hearing = @hearings.get_or_insert(history.round, Hearing {})
-    hearing.registrars.add(history.from)
+    hearing.registrars.add((history.from, history.registry))
     if has_dropped and hearing.floor < history.floor < history.round {
       hearing.floor = history.floor
     }
@@ -87,13 +130,14 @@ pub fn Referee.hasty_rounds(self) -> List<Round> {
 
 fn Referee.has_consulted(self, round: Round) -> Bool {
   hearing = @hearings.get(round) else return false
-  hearing.registrars.size > @registry_size / 2 and @registered_by.all((earlier, registrars) => {
-    is_owed = hearing.floor <= earlier < round and registrars.size > @registry_size / 2
+  @is_majority(hearing.registrars) and @registered_by.all((earlier, registrars) => {
+    is_owed = hearing.floor <= earlier < round and @is_majority(registrars)
     not is_owed or @is_quorum(earlier, hearing.voters)
   })
 }
 
 // The round `floor` has chosen all that earlier ones did, and no later one has needed the machines.
+// Each registry that had one of them has passed its records to a majority of the next.
 pub fn Referee.check_disposal(self, floor: Round, machines: Set<NodeId>) {
   for proposal in @chosen {
     if proposal.round < floor { expect @chosen.has(Proposal { ..proposal, round: floor }) }
@@ -101,6 +145,11 @@ pub fn Referee.check_disposal(self, floor: Round, machines: Set<NodeId>) {
 
   for machine in machines {
     expect not (@last_needed.get(machine) is some(round) and round > floor)
+    for registry, members in @registries {
+      if members.has(machine) {
+        expect @is_majority_of(registry, @frozen) and @is_majority_of(registry + 1, @heirs)
+      }
+    }
   }
 }
 
@@ -109,7 +158,7 @@ pub fn Referee.check_disposal(self, floor: Round, machines: Set<NodeId>) {
 
 fn Referee.pass(edit self, message: Message) {
   @see_sent(Packet { to: 0, message })
-  @see_delivered(message)
+  @see_delivered(Packet { to: 0, message })
 }
 
 fn Referee.register(edit self, attempt: Size, floor: Round = no_round) {
@@ -174,4 +223,22 @@ test "a group may be skipped only once a round in between has retired it" {
   referee.consult(3, earlier: 2)
   referee.propose(3)
   expect referee.hasty_attempts() == if is_retired { [] } else { [3] }
+}
+
+test "a round isn't registered by answers for different registries" {
+  var referee = Referee(2)
+  referee.registries.push([0, 1])
+  referee.heirs.add((1, 1))
+  referee.register(1)
+  registry = RegistryId(each(0, 1))
+  referee.pass(:registered(History {
+    from: 1,
+    registry,
+    round: helpers.round(1),
+    floor: no_round,
+    groups: [],
+  }))
+
+  referee.propose(1)
+  expect referee.hasty_attempts() == if registry == 0 { [] } else { [1] }
 }
