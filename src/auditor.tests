@@ -3,27 +3,36 @@
 
 data Machine { name: Text, last_version: Size, disposable_at: Int? = none }
 data Roster { tick: Int, names: List<Text> }
+
+// The voters or the registry machines, and each list of them that the script has asked for.
+data Fleet { lists: List<Roster> = [], machines: List<Machine> = [] }
+
 data Choice { tick: Int, leader: Text }
 pub data Asked { tick: Int, text: Text? }  // A stream's write has no text of its own.
 
+type Topic = slot(Int) | retiring(registry: Int)
+
 pub type Auditor {
-  registry_size: Int,
   now: Int = 0,
   // When the next script line is due, unless it follows an `until`.
   next_line_at: Int? = 0,
   last_line: Text = "",
   line_count: Int = 0,
-  rosters: List<Roster> = [],
-  machines: List<Machine> = [],
+  voters: Fleet = Fleet {},
+  registries: Fleet = Fleet {},
+  // The latest registry that's been installed, counting from 0.
+  installed: Int = 0,
+  // For each leader that has frozen that one and still leads, who has installed the next for it.
+  heirs: Map<Text, Set<Text>> = Map(),
   asked: List<Asked> = [],
   // The rounds that each leader has started writing in since it last crashed or stood down.
   terms: Map<Text, List<Text>> = Map(),
-  // Who has answered each round, about a slot or else about retiring groups.
-  answers: Map<(Text, Int?), Set<Text>> = Map(),
+  // Who has answered each round, about a slot or about retiring groups.
+  answers: Map<(Text, Topic), Set<Text>> = Map(),
   choices: Map<Int, Choice> = Map(),
   // The latest list of voters that has retired the groups before it.
   floor_version: Int = -1,
-  // The tick of the last script line, new choice or new floor.
+  // The tick of the last script line, new choice, new floor or new registry.
   last_news: Int = 0,
 }
 
@@ -33,7 +42,8 @@ fn number(word: Str) -> Int { word.to_int() else panic("not a number") }
 fn version_of(round: Str) -> Int { number(round.cut('.').0) - 1 }
 
 pub fn Auditor.new(registry_size: Int, timeline: Str) -> Auditor {
-  var auditor = Auditor { registry_size }
+  var auditor = Auditor {}
+  auditor.registries.change(["r1", "r2", "r3", "r4"][..registry_size], 0)
   for line in timeline.lines() {
     words = line.words().list()
     tick = number(words[0])
@@ -50,8 +60,19 @@ fn Auditor.read(edit self, words: [Str]) {
     [">", ..] => @read_command(words[1..])
     [from, "->", _, "voted", "for", "slot", slot, "in", round] =>
       @hear_vote(from, round, number(slot))
-    [from, "->", _, "retired", "before", round] => @hear_retired(from, round)
-    [leader, "crashes"] | [leader, "stands", "down", ..] => @terms[leader] = []
+    [from, "->", _, "retired", "before", round] => @hear_retired(from, round, 0)
+    [from, "->", _, "retired", "before", round, "in", "registry", registry] =>
+      @hear_retired(from, round, number(registry) - 1)
+    [leader, "has", "frozen", "registry", registry, ..] => {
+      expect number(registry) - 1 == @installed
+      @heirs[leader] = Set()
+    }
+    [from, "->", leader, "installed", "registry", registry] =>
+      @hear_installed(from, leader.trim_suffix(":"), number(registry) - 1)
+    [leader, "crashes"] | [leader, "stands", "down", ..] => {
+      @terms[leader] = []
+      _ = @heirs.swap_remove(leader)
+    }
     else => if words.find("writing") is some(at) {
       @terms.get_or_insert(words[0], []).push(words[at + 2].trim_suffix(","))
     }
@@ -69,48 +90,67 @@ fn Auditor.read_command(edit self, words: [Str]) {
     ["stream", count, "every", gap] => for index in 0..number(count) {
       @asked.push(Asked { tick: @now + index * number(gap), text: none })
     }
-    ["voters", ..] => @change_voters(words[1..])
+    ["voters", ..] => @voters.change(words[1..], @now)
+    ["registry", ..] => @registries.change(words[1..], @now)
     else => {}
   }
 }
 
-fn Auditor.change_voters(edit self, names: [Str]) {
+fn Fleet.change(edit self, names: [Str], now: Int) {
   for name in names {
     match @machines.find_where(machine => machine.name == name and machine.disposable_at is none) {
-      some(row) => @machines[row].last_version = @rosters.size
-      none => @machines.push(Machine { name, last_version: @rosters.size })
+      some(row) => @machines[row].last_version = @lists.size
+      none => @machines.push(Machine { name, last_version: @lists.size })
     }
   }
 
-  @rosters.push(Roster { tick: @now, names: names.map(name => "{name}") })
+  @lists.push(Roster { tick: now, names: names.map(name => "{name}") })
 }
 
 // Returns how many have answered. A leader listens only to its last few terms.
-fn Auditor.count(edit self, from: Str, round: Str, slot: Int?, term_count: Int) -> Int {
+fn Auditor.count(edit self, from: Str, round: Str, topic: Topic, term_count: Int) -> Int {
   (_, some(leader)) = round.cut('/') else panic("not a round")
   if not @terms.get_or_insert(leader, []).last_items(term_count).any(term => term == round) {
     return 0
   }
 
-  edit answered = @answers.get_or_insert(("{round}", slot), Set())
+  edit answered = @answers.get_or_insert(("{round}", topic), Set())
   answered.add(from)
   answered.size
 }
 
 fn Auditor.hear_vote(edit self, from: Str, round: Str, slot: Int) {
-  votes = @count(from, round, slot, term_count: 2)
-  if votes <= @rosters[version_of(round)].names.size / 2 or @choices.has(slot) { return }
+  votes = @count(from, round, :slot(slot), term_count: 2)
+  if votes <= @voters.lists[version_of(round)].names.size / 2 or @choices.has(slot) { return }
   @choices[slot] = Choice { tick: @now, leader: round.cut('/').1 else "" }
   @last_news = @now
 }
 
-fn Auditor.hear_retired(edit self, from: Str, round: Str) {
-  answers = @count(from, round, none, term_count: 1)
-  if answers <= @registry_size / 2 or version_of(round) <= @floor_version { return }
+fn Auditor.hear_retired(edit self, from: Str, round: Str, registry: Int) {
+  if registry != @installed { return }
+  answers = @count(from, round, :retiring(registry), term_count: 1)
+  if answers <= @registries.lists[registry].names.size / 2 or version_of(round) <= @floor_version {
+    return
+  }
+
   (@floor_version, @last_news) = (version_of(round), @now)
+  @voters.dispose_before(@floor_version, @now)
+}
+
+fn Auditor.hear_installed(edit self, from: Str, leader: Str, registry: Int) {
+  if registry != @installed + 1 { return }
+  edit heirs = @heirs.get(leader) else return
+  heirs.add(from)
+  if heirs.size <= @registries.lists[registry].names.size / 2 { return }
+  (@installed, @last_news) = (registry, @now)
+  @heirs.clear()
+  @registries.dispose_before(registry, @now)
+}
+
+fn Fleet.dispose_before(edit self, version: Int, now: Int) {
   for edit machine in @machines {
-    if machine.last_version < @floor_version and machine.disposable_at is none {
-      machine.disposable_at = @now
+    if machine.last_version < version and machine.disposable_at is none {
+      machine.disposable_at = now
     }
   }
 }
@@ -132,9 +172,15 @@ pub fn Auditor.log_lines(self, log: Map<Size, Size?>, texts: [Text]) -> List<Tex
   })
 }
 
-pub fn Auditor.machine_lines(self) -> List<Text> {
+pub fn Auditor.machine_lines(self) -> List<Text> { @voters.lines() }
+
+pub fn Auditor.registry_lines(self) -> List<Text>? {
+  if @registries.lists.size > 1 { @registries.lines() } else { none }
+}
+
+fn Fleet.lines(self) -> List<Text> {
   @machines.map(machine => {
-    next = @rosters.get(machine.last_version + 1) else return "{machine.name} - in use"
+    next = @lists.get(machine.last_version + 1) else return "{machine.name} - in use"
     tick = machine.disposable_at else return "{machine.name} {next.tick} not yet"
     "{machine.name} {next.tick} {tick}"
   })
@@ -145,10 +191,10 @@ pub fn Auditor.chosen_at(self, log: Map<Size, Size?>, write: Size) -> Int? {
   @choices.filter_map((slot, choice) => if log[slot] == write { choice.tick } else { none }).min()
 }
 
-// The verdict's first sentence. The script has to end with a line that takes no time.
+// The verdict's first sentence. The script has to begin with its two lines of names, and end with a
+// line that takes no time.
 pub fn Auditor.ending(self, script: [Text], chosen_count: Int, end: Int) -> Text {
-  commands =
-    script.filter(line => not line.starts_with("registry") and not line.starts_with("leaders"))
+  commands = script[2..]
   expect @last_line == commands[@line_count - 1] and @now <= end
   if @line_count < commands.size {
     expect @last_line.starts_with("until")
@@ -157,7 +203,10 @@ pub fn Auditor.ending(self, script: [Text], chosen_count: Int, end: Int) -> Text
   }
 
   has_gap = @choices.any((slot, _) => slot >= @choices.size)
-  if chosen_count == @asked.size and not has_gap and @floor_version == @rosters.size - 1 {
+  if chosen_count == @asked.size
+      and not has_gap
+      and @floor_version == @voters.lists.size - 1
+      and @installed == @registries.lists.size - 1 {
     "Settled at tick {@last_news}."
   } else {
     "Stalled, and gave up at tick {end}."

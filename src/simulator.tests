@@ -253,6 +253,7 @@ test "a duplicated packet arrives twice, and is then forgotten" {
 
 type Fault =
   | voters(u8)
+  | registry(u8)
   | write
   | stream
   | wait(u8)
@@ -273,13 +274,15 @@ table Victim | names: Str {
 
 type Faults = List<Fault> where it.size <= 30
 
+fn some_of(names: [Str], bits: u8) -> Text {
+  mask = Int(bits) % 31 + 1
+  [0, 1, 2, 3, 4].filter(at => (mask >> at) % 2 == 1).map(at => names[at]).join(" ")
+}
+
 fn Fault.lines(self) -> Text {
   match self {
-    :voters(bits) => {
-      names = ["a", "b", "c", "d", "e"]
-      mask = Int(bits) % 31 + 1
-      "voters " + [0, 1, 2, 3, 4].filter(at => (mask >> at) % 2 == 1).map(at => names[at]).join(" ")
-    }
+    :voters(bits) => "voters " + some_of(["a", "b", "c", "d", "e"], bits)
+    :registry(bits) => "registry " + some_of(["r1", "r2", "r3", "r4", "r5"], bits)
     :write => "write x"
     :stream => "stream 5 every 4"
     :wait(ticks) => "wait {ticks % 64}"
@@ -304,14 +307,18 @@ test "once the faults stop, every write is chosen and every old machine can go" 
   expect outcome.ending == :settled
   writes = faults.count(fault => fault is :write) + 5 * faults.count(fault => fault is :stream)
   for number in 0..writes { expect simulator.cluster.log.values().has(:write(number)) }
-  for machine in simulator.machines[5..] {
-    expect (machine.disposable_at is none) == (machine.name[..] is "y" | "z")
-  }
+  last_change = faults.last_where(fault => fault is :registry(_))?.lines() else "registry r1 r2 r3"
+  kept = simulator.machines.filter(machine => machine.disposable_at is none)
+  expect kept.map(machine => copy machine.name).sorted().join(" ")
+    == "ann bob {last_change.trim_prefix("registry ")} y z"
 }
 
 // After the faults, only a minority is cut off, so the rest can do all that the script asks.
 fn script_with_minority(faults: [Fault], minority: Str) -> Text {
-  "{script_of(faults)}\nheal\nrestart all\nloss 0%\nisolate {minority}"
+  // The faults may have left a registry in which r1 isn't a minority.
+  needs_three = minority.contains("r1") and faults.any(fault => fault is :registry(_))
+  registry = if needs_three { "registry r1 r2 r3\nuntil installed\n" } else { "" }
+  "{script_of(faults)}\nheal\nrestart all\nloss 0%\n{registry}isolate {minority}"
 }
 
 test "whichever leader is cut off, a change gets to every stage" (faults: Faults, seed: Int) {

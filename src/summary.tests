@@ -35,12 +35,27 @@ fn random_lines(edit rng: random.Rng, index: Int) -> Text {
   }
 }
 
+fn random_registry_change(edit rng: random.Rng) -> Text {
+  names = rng.sample(["r1", "r2", "r3", "r4", "r5", "r6"], 1 + rng.below(4)).join(" ")
+  "registry {names}" + match rng.below(4) {
+    0 => "\nheal\nrestart all\nuntil frozen"
+    1 => "\nheal\nrestart all\nuntil installed"
+    else => ""
+  }
+}
+
 // Most scripts end with a repair, and the others with a crash that may leave the run unfinished.
-fn random_script(seed: Int, registry_size: Int) -> Text {
+fn random_script(seed: Int, registry_size: Int, changes_registry: Bool) -> Text {
   var rng = random.new(seed)
   registry = ["r1", "r2", "r3", "r4"][..registry_size].join(" ")
   var source = "registry {registry}\nleaders ann bob cy\nvoters a b c\n"
-  for index in 0..rng.below(40) { source.add(random_lines(edit rng, index) + "\n") }
+  for index in 0..rng.below(40) {
+    source.add(random_lines(edit rng, index) + "\n")
+    if changes_registry and rng.below(5) == 0 {
+      source.add(random_registry_change(edit rng) + "\n")
+    }
+  }
+
   source + match rng.below(8) {
     0 => "{burst}\ncrash all"
     1 => "crash all\nuntil settled\nheal"
@@ -51,9 +66,9 @@ fn random_script(seed: Int, registry_size: Int) -> Text {
 fn without_padding(line: Str) -> Text { line.words().list().join(" ") }
 
 // Returns the summary.
-fn audit(seed: Int) -> Text {
+fn audit(seed: Int, changes_registry: Bool) -> Text {
   registry_size = 2 + seed.floor_mod(3)
-  source = random_script(seed, registry_size)
+  source = random_script(seed, registry_size, changes_registry)
   parsed = script.parse(source)
   var run = Simulator(parsed, seed, :messages)
   ending = run.run(parsed.lines)
@@ -95,6 +110,11 @@ fn audit(seed: Int) -> Text {
   expected.append(auditor.log_lines(log, writes.map(write => copy write.text)))
   expected.append(["", "machine replaced at disposable at"])
   expected.append(auditor.machine_lines())
+  if auditor.registry_lines() is some(lines) {
+    expected.append(["", "registry replaced at disposable at"])
+    expected.append(lines)
+  }
+
   expected.append(["", "{how} Writes chosen: {waits.size} of {due.size}{slowest}."])
 
   summary = summarize(run, ending)
@@ -102,11 +122,14 @@ fn audit(seed: Int) -> Text {
   summary
 }
 
-test "the summary is what the timeline's messages bear out" (seed: Int) { _ = audit(seed) }
+test "the summary is what the timeline's messages bear out" (seed: Int) {
+  _ = audit(seed, changes_registry: each(false, true))
+}
 
 test "a fixed run of audits meets every kind of row and ending" {
   set_time_limit(120s)
-  summaries = List.filled_by(400, seed => audit(seed))
+  changes_registry = each(false, true)
+  summaries = List.filled_by(400, seed => audit(seed, changes_registry))
   for part in [
     "(no-op)", "(repeats", "(not known)", "not yet", "Settled", "Stalled,", "Stalled at",
   ] {

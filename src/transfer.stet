@@ -41,7 +41,7 @@ pub fn Transfer.ask(self, edit wire: Wire) {
 }
 
 pub fn Transfer.hear_frozen(edit self, handover: Handover, edit wire: Wire) {
-  if handover.registry != @registry or @ledger is not none { return }
+  if handover.registry != @registry or @ledger is not none or @is_over(wire) { return }
   @handovers.push_unique(handover)
   if not is_majority(@handovers.map(heard => heard.from), wire.registries[@registry]) { return }
 
