@@ -2,10 +2,11 @@
 // the chosen log and which machines can go. Its driver decides what happens next, so there's no
 // time or chance here.
 import ./leader { Leader }
+import ./ledger { Ledger }
 import ./messages { Message, Notice, Survey }
-import ./protocol { Past }
+import ./protocol { Past, asked_registry }
 import ./registrar { Registrar }
-import ./rounds { Command, NodeId, Proposal, RegistryId, Roster, Round, no_round }
+import ./rounds { Command, NodeId, Proposal, RegistryId, Roster, Round, is_quorum, no_round }
 import ./safety
 import ./voter { Voter }
 import ./wire { Ticket, Wire }
@@ -28,6 +29,14 @@ spec fn Node.writing_round(self) -> Round? {
 
 // The kinds of machine that can be replaced.
 pub type Role = voter | registrar
+
+fn Node.role(self) -> Role? {
+  match self {
+    :registrar(_) => :registrar
+    :leader(_) => none
+    :voter(_) => :voter
+  }
+}
 
 // What a leader can be made to do, apart from receiving a message.
 pub type Order = beat | open_round | change_registry | follow_registry | submit(Command) | crash
@@ -71,7 +80,29 @@ pub type Cluster {
         or any later in @floor.version..@rosters.size { @rosters[later].has(machine) }
     }
   }
+  // The same goes for the registries, from the installed one onward.
+  claim every method { @wire.installed >= old @wire.installed }
+  claim @wire.installed == 0
+    or any leader: NodeId { @wire.past.announced(:installed(leader, @wire.installed)) }
+  claim every machine in @disposable {
+    every id in @wire.installed..@wire.registries.size { not @wire.registries[id].has(machine) }
+  }
+  claim every id in 0..@wire.installed {
+    every machine in @wire.registries[id] {
+      @disposable.has(machine) or any later in @wire.installed..@wire.registries.size {
+        @wire.registries[later].has(machine)
+      }
+    }
+  }
+  claim all_have_role(@rosters, :voter, @nodes)
+    and all_have_role(@wire.registries, :registrar, @nodes)
   claim @wire.past.rosters == @rosters and are_in_step(@nodes, @wire.past)
+
+spec fn all_have_role(lists: [List<NodeId>], role: Role, nodes: [Node]) -> Bool {
+  every members in lists {
+    every id in members { id < nodes.size and nodes[id].role() == role }
+  }
+}
 
 // Each node's state accounts for what it has said, and nobody else has said anything.
 spec fn are_in_step(nodes: [Node], past: Past) -> Bool {
@@ -109,10 +140,12 @@ pub spec fn Cluster.reports(self, notices: [Notice], before: Cluster) -> Bool {
   }
 }
 
-// Nodes have acted since `before`, and the operator has changed nothing.
+// Nodes have acted since `before`, and the operator has asked for no change.
 pub spec fn Cluster.has_run_on_from(self, before: Cluster) -> Bool {
   @wire.past.extends(before.wire.past)
+    and @wire.past.asks_no_replaced_registry(before.wire.past)
     and @rosters == before.rosters
+    and @wire.registries == before.wire.registries
     and @nodes.size == before.nodes.size
     and before.disposable.keys().is_prefix_of(@disposable.keys())
 }
@@ -160,13 +193,16 @@ pub fn Cluster.add_machine(edit self, role: Role) -> NodeId {
 
 // Asks for a registry to follow the last that was asked for.
 pub fn Cluster.add_registry(edit self, members: [NodeId]) {
+  require members.all(member => member < @nodes.size and @nodes[member].role() == :registrar)
   proved require every member in members { not @disposable.has(member) }
 
   @wire.add_registry(members)
+  prove every id, node in @nodes { node.fits(id, @wire.past) }
 }
 
 // Every round that's opened from now on has these voters.
 pub fn Cluster.set_voters(edit self, voters: [NodeId]) {
+  require voters.all(voter => voter < @nodes.size and @nodes[voter].role() == :voter)
   proved require every voter in voters { not @disposable.has(voter) }
 
   @rosters.push(voters)
@@ -230,6 +266,7 @@ fn Node.obey(edit self, order: Order, roster: Roster, edit wire: Wire, id: Proof
   proved require @fits(id, wire.past), wire.past.is_latest(roster)
   proved require if order is :submit(command) { wire.past.is_genuine(command) }
   claim @fits(id, wire.past) and wire.past.is_step_of(id, old wire.past)
+  claim @role() == (old self).role()
   claim if (old self).writing_round() is some(round) and order is not :crash {
     @writing_round() == round
       and if order is :submit(command) { wire.past.has_proposed(round, command) }
@@ -249,6 +286,7 @@ fn Node.obey(edit self, order: Order, roster: Roster, edit wire: Wire, id: Proof
 fn Node.receive(edit self, message: Message, edit wire: Wire, id: ProofOnly<NodeId>) {
   proved require @fits(id, wire.past), wire.past.sent(message)
   claim @fits(id, wire.past) and wire.past.is_step_of(id, old wire.past)
+  claim @role() == (old self).role()
   claim if message is :propose(proposal) and not (old wire.past).is_closed(proposal.round) {
     wire.past.sent(:voted(id, proposal))
   }
@@ -274,7 +312,8 @@ fn Node.receive(edit self, message: Message, edit wire: Wire, id: ProofOnly<Node
 }
 
 fn Cluster.read_notices(edit self) -> List<Notice> {
-  claim identical(@wire.past, old @wire.past) and identical(@nodes, old @nodes)
+  claim identical(@wire.past, Past { ..old @wire.past, installed: @wire.installed })
+  claim identical(@nodes, old @nodes)
   claim @has_run_on_from(old self) and @reports(result, old self)
 
   notices = @wire.take_notices()
@@ -319,12 +358,19 @@ fn Cluster.raise_floor(edit self, round: Round) {
 
 // A machine can go once no registry from the installed one onward has it.
 fn Cluster.install(edit self, registry: RegistryId) {
+  proved require any leader: NodeId { @wire.past.announced(:installed(leader, registry)) }
+  proved require registry > @wire.installed
+  claim identical(self, Cluster { ..old self, wire: @wire, disposable: @disposable })
+  claim identical(@wire.past, Past { ..old @wire.past, installed: registry })
+  claim (old @disposable).keys().is_prefix_of(@disposable.keys())
+
   release(
     @wire.registries[@wire.installed..registry],
     @wire.registries[registry..],
     edit @disposable,
   )
   @wire.install(registry)
+  prove every id, node in @nodes { node.fits(id, @wire.past) }
 }
 
 fn release(retired: [List<NodeId>], live: [List<NodeId>], edit disposable: Set<NodeId>) {
@@ -332,13 +378,13 @@ fn release(retired: [List<NodeId>], live: [List<NodeId>], edit disposable: Set<N
   claim every machine: NodeId {
     disposable.has(machine)
       == ((old disposable).has(machine)
-        or (retired.any(voters => voters.has(machine))
-          and not live.any(voters => voters.has(machine))))
+        or (retired.any(members => members.has(machine))
+          and not live.any(members => members.has(machine))))
   }
 
-  for voters in retired {
-    for voter in voters {
-      if not live.any(needed => needed.has(voter)) { disposable.add(voter) }
+  for members in retired {
+    for member in members {
+      if not live.any(needed => needed.has(member)) { disposable.add(member) }
     }
   }
 }
@@ -394,13 +440,13 @@ pub proof fn disposable_is_in_no_later_survey(cluster: Cluster, machine: NodeId,
 }
 
 // Only a round that's been overtaken asks a disposable machine for a vote, and no round after the
-// floor consults one.
+// floor consults one. Any other request that it's sent is for a registry that's been replaced.
 pub proof fn disposable_is_left_alone(cluster: Cluster, ticket: Ticket) {
   require cluster.wire.in_flight.get(ticket) is some(packet) and cluster.disposable.has(packet.to)
   claim match cluster.wire.in_flight[ticket].message {
     :propose(proposal) => proposal.round < cluster.floor
     :consult(asked) => asked.round <= cluster.floor
-    else => true
+    request => if asked_registry(request) is some(registry) { registry < cluster.wire.installed }
   }
 
   machine = cluster.wire.in_flight[ticket].to
@@ -410,5 +456,53 @@ pub proof fn disposable_is_left_alone(cluster: Cluster, ticket: Ticket) {
     }
   } by {
     disposable_is_in_no_later_survey(cluster, machine, survey)
+  }
+}
+
+// The machine has the installed registry's records, with all that earlier registries completed.
+spec fn Cluster.is_up_to_date(self, machine: NodeId) -> Bool {
+  machine < @nodes.size
+    and @nodes[machine] is :registrar(registrar)
+    and registrar.ledger(@wire.installed) is some(ledger)
+    and every earlier: RegistryId, round: Round {
+      if earlier < @wire.installed { safety.remembers(@wire.past, ledger, earlier, round) }
+    }
+}
+
+proof fn installed_member_is_up_to_date(cluster: Cluster, member: NodeId) {
+  require cluster.wire.registries[cluster.wire.installed].has(member)
+  require cluster.wire.past.sent(:installed(member, cluster.wire.installed))
+  claim cluster.is_up_to_date(member)
+
+  (past, installed) = (cluster.wire.past, cluster.wire.installed)
+  prove cluster.nodes[member].fits(member, past)
+  prove every start: Ledger, earlier: RegistryId, round: Round {
+    if past.may_start(installed, start) and earlier < installed {
+      safety.remembers(past, start, earlier, round)
+    }
+  } by {
+    safety.changes_forget_nothing(past, installed, start, earlier, round)
+  }
+}
+
+// A majority of the installed registry can answer for every earlier one, and isn't disposable.
+pub proof fn replaced_registries_are_not_needed(cluster: Cluster) {
+  require cluster.wire.installed > 0
+
+  spec members = cluster.wire.registries[cluster.wire.installed]
+  claim any majority: List<NodeId> {
+    is_quorum(majority, members) and every member in members {
+      if majority.has(member) {
+        cluster.is_up_to_date(member) and not cluster.disposable.has(member)
+      }
+    }
+  }
+
+  prove every member in members {
+    if cluster.wire.past.sent(:installed(member, cluster.wire.installed)) {
+      cluster.is_up_to_date(member)
+    }
+  } by {
+    installed_member_is_up_to_date(cluster, member)
   }
 }

@@ -36,6 +36,7 @@ pub spec fn Leader.fits(self, past: Past) -> Bool {
   })
     and (if @term is some(term) { @has_opened(term.group.round) and term.is_live(past) })
     and (if @previous is some(term) { @has_opened(term.group.round) and term.fits(past) })
+    and (if @transfer is some(transfer) { transfer.leader == @id and transfer.fits(past) })
     and @keeps_its_term_open(past)
     and (@stage() is none or @highest.leader == @id)
     and (if @term is some(term) { term.group.round <= @highest })

@@ -23,6 +23,8 @@ pub spec fn Ledger.covers(self, other: Ledger) -> Bool {
 
 pub fn Ledger.absorb(edit self, other: Ledger) {
   claim @covers(old self) and @covers(other)
+  claim @floor == old @floor or @floor == other.floor
+  claim every group in @groups { (old @groups).has(group) or other.groups.has(group) }
 
   if other.latest > @latest { @latest = other.latest }
   if other.floor > @floor { @floor = other.floor }

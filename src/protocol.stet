@@ -1,11 +1,16 @@
 // The protocol as laws about all that's ever been said. None of this runs. The wire holds the nodes
 // to these laws, and safety.stet derives the spec's rules from them.
-import ./messages { Consultation, History, Mandate, Message, Notice, Promise, Survey }
+import ./ledger { Ledger }
+import ./messages {
+  Consultation, Handover, History, Legacy, Mandate, Message, Notice, Promise, Survey,
+}
 import ./rounds { Command, Group, NodeId, Proposal, RegistryId, Roster, Round, is_quorum, no_round }
 
 pub spec data Past {
   // The members of each registry, by id.
   registries: List<List<NodeId>>,
+  // The registry that the operator has told the leaders to use.
+  installed: RegistryId,
   // The voters of each roster, by version.
   rosters: List<List<NodeId>>,
   // The commands that the client has submitted to some leader.
@@ -57,15 +62,49 @@ pub spec fn Past.is_floor(self, floor: Round, round: Round) -> Bool {
   floor == no_round or (floor < round and @announced(:copied(floor)))
 }
 
+// A node of an earlier registry has dropped the groups before the floor, if there are any.
+pub spec fn Past.is_inherited_floor(self, registry: Int, floor: Round) -> Bool {
+  floor == no_round or any node: NodeId, earlier: RegistryId {
+    earlier < registry and @sent(:retired(node, earlier, floor))
+  }
+}
+
+// The node has dropped the groups before the floor, or was handed records without them.
+pub spec fn Past.has_dropped(self, node: NodeId, registry: RegistryId, floor: Round) -> Bool {
+  @sent(:retired(node, registry, floor)) or @is_inherited_floor(registry, floor)
+}
+
+pub spec fn Past.is_sound(self, ledger: Ledger) -> Bool {
+  ledger.floor <= ledger.latest and every group in ledger.groups { @is_issued(group) }
+}
+
+// The first registry starts empty, and each later one from what some leader froze the last with.
+pub spec fn Past.may_start(self, registry: RegistryId, ledger: Ledger) -> Bool {
+  (registry == 0 and ledger == Ledger {}) or any legacy: Legacy {
+    @announced(:frozen(legacy)) and legacy.registry + 1 == registry and legacy.ledger == ledger
+  }
+}
+
+// A node that started from this ledger has forgotten none of it in its answer.
+pub spec fn respects(history: History, start: Ledger) -> Bool {
+  start.latest <= history.round and start.floor <= history.floor and every group in start.groups {
+    if history.floor <= group.round < history.round { history.groups.has(group) }
+  }
+}
+
 // What has to have happened before a message is sent.
 pub spec fn Past.allows(self, message: Message) -> Bool {
   match message {
     :register(_, group) => @is_issued(group)
     :registered(history) => @is_floor(history.floor, history.round)
-      and (history.floor == no_round
-        or @sent(:retired(history.from, history.registry, history.floor)))
-      and every group in history.groups { @is_issued(group) }
-    :retire(_, round) | :retired(_, _, round) => @announced(:copied(round))
+      and @has_dropped(history.from, history.registry, history.floor)
+      and (every group in history.groups { @is_issued(group) })
+      and any start: Ledger {
+        @may_start(history.registry, start) and respects(history, start)
+      }
+    :retire(_, round) => @announced(:copied(round))
+    :retired(_, registry, round) => @announced(:copied(round))
+      and any start: Ledger { @may_start(registry, start) and start.latest <= round }
     :promised(promise) => every vote in promise.votes {
       @sent(:propose(vote)) and vote.round <= promise.asked.round
     }
@@ -73,7 +112,13 @@ pub spec fn Past.allows(self, message: Message) -> Bool {
       @announced(:consulted(mandate)) and follows(proposal, mandate)
     }
     :voted(_, proposal) => @sent(:propose(proposal))
-    :frozen(_) | :install(_) | :installed(_, _) | :fetched(_) => true
+    :frozen(handover) => @is_sound(handover.ledger)
+      and @has_dropped(handover.from, handover.registry, handover.ledger.floor)
+      and any start: Ledger {
+        @may_start(handover.registry, start) and handover.ledger.covers(start)
+      }
+    :install(handover) | :fetched(handover) => @may_start(handover.registry, handover.ledger)
+    :installed(_, registry) => any start: Ledger { @may_start(registry, start) }
     :freeze(_, _) | :fetch(_, _) | :consult(_) | :heartbeat(_, _) | :refused(_, _) => true
   }
 }
@@ -93,7 +138,11 @@ pub spec fn Past.warrants(self, notice: Notice) -> Bool {
       and any mandate: Mandate { mandate.survey.round == round and @has_copied(mandate) }
     :retired(round) => @announced(:copied(round))
       and any registry: RegistryId { @has_retired(registry, round) }
-    :frozen(_) | :installed(_, _) => true
+    :frozen(legacy) => @supports_legacy(legacy)
+    :installed(_, registry) => any members: List<NodeId> {
+      @is_quorum_of(registry, members)
+        and every member in members { @sent(:installed(member, registry)) }
+    }
     :opened(_) | :stood_down(_, _) => true
   }
 }
@@ -109,6 +158,17 @@ pub spec fn Past.supports_survey(self, survey: Survey) -> Bool {
         and history.round == survey.round
         and history.floor <= survey.floor
         and every group in history.groups { group.round < survey.floor or survey.groups.has(group) }
+    }
+}
+
+pub spec fn Past.supports_legacy(self, legacy: Legacy) -> Bool {
+  @is_quorum_of(legacy.registry, legacy.handovers.map(handover => handover.from))
+    and @is_sound(legacy.ledger)
+    and @is_inherited_floor(legacy.registry + 1, legacy.ledger.floor)
+    and every handover in legacy.handovers {
+      @sent(:frozen(handover))
+        and handover.registry == legacy.registry
+        and legacy.ledger.covers(handover.ledger)
     }
 }
 
@@ -168,6 +228,19 @@ pub spec fn Past.is_consistent(self) -> Bool {
         round >= history.round or round <= history.floor
       }
     })
+    // What it hands over has all that it ever registers or retires for that registry.
+    and (every handover: Handover, history: History {
+      if @sent(:frozen(handover))
+          and @sent(:registered(history))
+          and handover.from == history.from {
+        handover.registry != history.registry or handover.ledger.knows(history.round)
+      }
+    })
+    and (every handover: Handover, round: Round {
+      if @sent(:frozen(handover)) and @sent(:retired(handover.from, handover.registry, round)) {
+        round <= handover.ledger.floor
+      }
+    })
     // A promise reports every vote in an earlier round, or a higher one for the same slot.
     and (every promise: Promise, vote: Proposal {
       if @sent(:promised(promise)) and @sent(:voted(promise.from, vote)) {
@@ -200,7 +273,8 @@ pub spec fn Past.is_lawful(self) -> Bool {
     and @is_consistent()
 }
 
-// A round writes only to its own voters, and consults only the groups that the registry named.
+// A round writes only to its own voters, and consults only the groups that the registry named. A
+// request to a registry goes only to its members.
 pub spec fn Past.may_address(self, to: NodeId, message: Message) -> Bool {
   match message {
     :propose(proposal) =>
@@ -210,7 +284,18 @@ pub spec fn Past.may_address(self, to: NodeId, message: Message) -> Bool {
         and survey.round == asked.round
         and any group in survey.groups { group.voters.has(to) }
     }
-    else => true
+    else => if asked_registry(message) is some(registry) {
+      registry < @registries.size and @registries[registry].has(to)
+    }
+  }
+}
+
+// The registry that a leader needs an answer from.
+pub spec fn asked_registry(message: Message) -> RegistryId? {
+  match message {
+    :register(registry, _) | :retire(registry, _) | :freeze(_, registry) => registry
+    :install(handover) => handover.registry
+    else => none
   }
 }
 
@@ -242,10 +327,21 @@ pub spec fn Past.extends(self, before: Past) -> Bool {
     })
 }
 
+// No request since `before` is for a registry that had been replaced by then.
+pub spec fn Past.asks_no_replaced_registry(self, before: Past) -> Bool {
+  every message: Message {
+    if @sent(message) and asked_registry(message) is some(registry) {
+      before.sent(message) or registry >= before.installed
+    }
+  }
+}
+
 // Only this node has said anything since `before`.
 pub spec fn Past.is_step_of(self, node: NodeId, before: Past) -> Bool {
   @extends(before)
     and @registries == before.registries
+    and @installed == before.installed
+    and @asks_no_replaced_registry(before)
     and @rosters == before.rosters
     and identical(@requests, before.requests)
     and (every message: Message {

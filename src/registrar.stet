@@ -2,7 +2,7 @@
 // and keeps their records apart. All of its state survives a crash.
 import ./ledger { Ledger }
 import ./messages { Handover, History }
-import ./protocol { Past }
+import ./protocol { Past, respects }
 import ./rounds { Group, NodeId, RegistryId, Round, no_round }
 import ./wire { Wire }
 
@@ -24,11 +24,21 @@ pub type Registrar {
 // Its state accounts for all that it has said.
 pub spec fn Registrar.fits(self, past: Past) -> Bool {
   (every registry, seat in @seats {
-    ledger = seat.ledger
-    ledger.floor <= ledger.latest
-      and (ledger.floor == no_round or past.sent(:retired(@id, registry, ledger.floor)))
-      and every group in ledger.groups { past.is_issued(group) }
+    past.may_start(registry, seat.inherited)
+      and seat.ledger.covers(seat.inherited)
+      and past.is_sound(seat.ledger)
+      and past.has_dropped(@id, registry, seat.ledger.floor)
   })
+    and (every registry: RegistryId {
+      if past.sent(:installed(@id, registry)) { @seats.has(registry) }
+    })
+    and (every handover: Handover {
+      if past.sent(:frozen(handover)) and handover.from == @id {
+        @seats.get(handover.registry) is some(seat)
+          and seat.is_frozen
+          and seat.ledger == handover.ledger
+      }
+    })
     and (every registry: RegistryId, round: Round {
       if past.sent(:retired(@id, registry, round)) {
         @seats.get(registry) is some(seat) and round <= seat.ledger.floor
@@ -40,6 +50,8 @@ pub spec fn Registrar.fits(self, past: Past) -> Bool {
       }
     }
 }
+
+pub spec fn Registrar.ledger(self, registry: RegistryId) -> Ledger? { @seats.get(registry)?.ledger }
 
 pub fn Registrar.new(id: NodeId) -> Registrar { Registrar { id, seats: Map() } }
 
@@ -86,6 +98,10 @@ pub fn Registrar.register(edit self, registry: RegistryId, group: Group, edit wi
   ledger.groups.push_unique(group)
   ledger.latest = round
   history = History { from: @id, registry, round, floor: ledger.floor, groups: earlier }
+  prove wire.past.is_floor(history.floor, round)
+  prove wire.past.has_dropped(@id, registry, history.floor)
+  prove wire.past.may_start(registry, @seats[registry].inherited)
+  prove respects(history, @seats[registry].inherited)
   wire.send([round.leader], :registered(history))
 }
 
@@ -135,6 +151,15 @@ pub fn Registrar.install(edit self, handover: Handover, edit wire: Wire) {
 
 // Any leader's handover will do. It keeps the first, since it may have added to that or frozen it.
 pub fn Registrar.adopt(edit self, handover: Handover) {
+  claim @id == old @id and @seats.has(handover.registry)
+  claim every past: Past {
+    if (old self).fits(past)
+        and past.is_lawful()
+        and past.may_start(handover.registry, handover.ledger) {
+      @fits(past)
+    }
+  }
+
   if @seats.has(handover.registry) { return }
   @seats[handover.registry] = Seat { inherited: handover.ledger, ledger: handover.ledger }
 }

@@ -1,20 +1,118 @@
 // The spec's rules, proved of any past that keeps the protocol's laws.
-import ./messages { History, Mandate, Promise, Survey }
+import ./ledger { Ledger }
+import ./messages { History, Legacy, Mandate, Promise, Survey }
 import ./protocol { Past, follows, heard_from, inherited }
 import ./rounds { NodeId, Proposal, RegistryId, Round, is_quorum, quorums_meet }
 
-// A majority of this one registry has recorded the round's group.
+// These answers show that a majority of this one registry has recorded the round's group.
+pub spec fn registers(
+  past: Past,
+  histories: [History],
+  registry: RegistryId,
+  round: Round,
+) -> Bool {
+  past.is_quorum_of(registry, histories.map(history => history.from))
+    and every history in histories {
+      past.sent(:registered(history)) and history.registry == registry and history.round == round
+    }
+}
+
 pub spec fn is_registered_in(past: Past, registry: RegistryId, round: Round) -> Bool {
-  any histories: List<History> {
-    past.is_quorum_of(registry, histories.map(history => history.from))
-      and every history in histories {
-        past.sent(:registered(history)) and history.registry == registry and history.round == round
-      }
-  }
+  any histories: List<History> { registers(past, histories, registry, round) }
 }
 
 pub spec fn is_registered(past: Past, round: Round) -> Bool {
   any registry: RegistryId { is_registered_in(past, registry, round) }
+}
+
+// The ledger has all that a majority of this registry has done for the round, or ever will.
+pub spec fn remembers(past: Past, ledger: Ledger, registry: RegistryId, round: Round) -> Bool {
+  (if is_registered_in(past, registry, round) { ledger.knows(round) })
+    and if past.has_retired(registry, round) { round <= ledger.floor }
+}
+
+// One of the members that answered the round has handed over its records.
+proof fn freezing_forgets_nothing(past: Past, legacy: Legacy, round: Round) {
+  require past.is_lawful(), past.announced(:frozen(legacy))
+  claim remembers(past, legacy.ledger, legacy.registry, round)
+
+  frozen = legacy.handovers.map(handover => handover.from)
+  members = past.registries[legacy.registry]
+  prove every histories: List<History> {
+    if registers(past, histories, legacy.registry, round) { legacy.ledger.knows(round) }
+  } by {
+    quorums_meet(histories.map(history => history.from), frozen, members)
+    prove any handover in legacy.handovers { handover.ledger.knows(round) }
+  }
+
+  prove every registrars: List<NodeId> {
+    if is_quorum(registrars, members) and every registrar in registrars {
+      past.sent(:retired(registrar, legacy.registry, round))
+    } {
+      round <= legacy.ledger.floor
+    }
+  } by {
+    quorums_meet(frozen, registrars, members)
+  }
+}
+
+// By induction on the later registry.
+pub proof fn changes_forget_nothing(
+  past: Past,
+  later: RegistryId,
+  start: Ledger,
+  earlier: RegistryId,
+  round: Round,
+) {
+  require past.is_lawful(), past.may_start(later, start), earlier < later
+  claim remembers(past, start, earlier, round)
+  decreases later
+
+  prove every legacy: Legacy {
+    if past.announced(:frozen(legacy)) and legacy.registry + 1 == later {
+      remembers(past, legacy.ledger, earlier, round)
+    }
+  } by {
+    if legacy.registry == earlier {
+      freezing_forgets_nothing(past, legacy, round)
+    } else {
+      handover = legacy.handovers[0]
+      prove past.sent(:frozen(handover)) and legacy.ledger.covers(handover.ledger)
+      prove every previous: Ledger {
+        if past.may_start(legacy.registry, previous) { remembers(past, previous, earlier, round) }
+      } by {
+        changes_forget_nothing(past, legacy.registry, previous, earlier, round)
+      }
+
+      prove remembers(past, handover.ledger, earlier, round)
+    }
+  }
+}
+
+// Each answer of a later registry takes account of what an earlier one did for the round.
+proof fn answer_remembers(past: Past, history: History, earlier: RegistryId, round: Round) {
+  require past.is_lawful(), past.sent(:registered(history)), earlier < history.registry
+  claim if is_registered_in(past, earlier, round) {
+    round <= history.round
+      and if history.floor <= round < history.round {
+        any group in history.groups { group.round == round }
+      }
+  }
+
+  claim if past.has_retired(earlier, round) { round <= history.floor }
+
+  prove every start: Ledger {
+    if past.may_start(history.registry, start) { remembers(past, start, earlier, round) }
+  } by {
+    changes_forget_nothing(past, history.registry, start, earlier, round)
+  }
+}
+
+proof fn survey_is_registered(past: Past, survey: Survey) {
+  require past.is_lawful(), past.announced(:registered(survey))
+  claim is_registered_in(past, survey.registry, survey.round)
+
+  prove registers(past, survey.histories, survey.registry, survey.round)
 }
 
 proof fn survey_finds(past: Past, survey: Survey, earlier: Round) {
@@ -22,19 +120,24 @@ proof fn survey_finds(past: Past, survey: Survey, earlier: Round) {
   require survey.floor <= earlier < survey.round
   claim any group in survey.groups { group.round == earlier }
 
-  prove every histories: List<History> {
-    if is_quorum(histories.map(history => history.from), past.registries[survey.registry])
-        and every history in histories {
-          past.sent(:registered(history)) and history.round == earlier
-        } {
+  prove every registry: RegistryId, histories: List<History> {
+    if registers(past, histories, registry, earlier) {
       any group in survey.groups { group.round == earlier }
     }
   } by {
-    quorums_meet(
-      histories.map(history => history.from),
-      survey.histories.map(history => history.from),
-      past.registries[survey.registry],
-    )
+    if registry == survey.registry {
+      quorums_meet(
+        histories.map(history => history.from),
+        survey.histories.map(history => history.from),
+        past.registries[registry],
+      )
+    } else if registry < survey.registry {
+      answer_remembers(past, survey.histories[0], registry, earlier)
+    } else {
+      // A later registry would have refused the lower round.
+      survey_is_registered(past, survey)
+      answer_remembers(past, histories[0], survey.registry, survey.round)
+    }
   }
 }
 
@@ -144,7 +247,7 @@ pub proof fn only_requests_are_chosen(past: Past, chosen: Proposal) {
   chosen_was_proposed(past, chosen)
 }
 
-// A registry node has told the survey's round that it dropped the earlier group, for a round
+// A registry node has told the survey's round that the earlier group was dropped, for a round
 // between the two that had copied the log. So no round can excuse itself, or be excused by a higher
 // one.
 pub spec fn is_retired(past: Past, earlier: Round, survey: Survey) -> Bool {
@@ -152,7 +255,7 @@ pub spec fn is_retired(past: Past, earlier: Round, survey: Survey) -> Bool {
     past.sent(:registered(history))
       and history.round == survey.round
       and earlier < history.floor < survey.round
-      and past.sent(:retired(history.from, history.registry, history.floor))
+      and past.has_dropped(history.from, history.registry, history.floor)
       and past.announced(:copied(history.floor))
   }
 }
@@ -241,17 +344,29 @@ pub proof fn retired_groups_stay_hidden(past: Past, round: Round, survey: Survey
   require round < survey.round
   claim every group in survey.groups { group.round >= round and past.is_issued(group) }
 
-  prove every registrars: List<NodeId> {
-    if is_quorum(registrars, past.registries[survey.registry]) and every registrar in registrars {
-      past.sent(:retired(registrar, survey.registry, round))
-    } {
+  prove every registry: RegistryId, registrars: List<NodeId> {
+    if past.is_quorum_of(registry, registrars)
+        and every registrar in registrars { past.sent(:retired(registrar, registry, round)) } {
       round <= survey.floor
     }
   } by {
-    quorums_meet(
-      survey.histories.map(history => history.from),
-      registrars,
-      past.registries[survey.registry],
-    )
+    if registry == survey.registry {
+      quorums_meet(
+        survey.histories.map(history => history.from),
+        registrars,
+        past.registries[registry],
+      )
+    } else if registry < survey.registry {
+      answer_remembers(past, survey.histories[0], registry, round)
+    } else {
+      // A later registry would have refused the lower round.
+      survey_is_registered(past, survey)
+      prove past.sent(:retired(registrars[0], registry, round))
+      prove every start: Ledger {
+        if past.may_start(registry, start) { survey.round <= start.latest }
+      } by {
+        changes_forget_nothing(past, registry, start, survey.registry, survey.round)
+      }
+    }
   }
 }

@@ -101,16 +101,19 @@ pub fn Simulator.list_ticks(self, role: Role) -> [Int] {
 // What "Settled" promises, in the cluster's terms.
 pub spec fn Simulator.is_settled(self) -> Bool {
   log = @cluster.log
-  rosters = @cluster.rosters
   (every number in 0..@client.writes.size {
     any slot in 0..log.size { log.get(slot) == :write(number) }
   })
     and (every slot in 0..log.size { log.has(slot) })
-    and every voters in rosters {
-      every id in voters {
-        @cluster.disposable.has(id) or rosters[rosters.size - 1].has(id)
-      }
-    }
+    and @cluster.wire.installed == @cluster.wire.registries.size - 1
+    and @needs_only_last(@cluster.rosters)
+    and @needs_only_last(@cluster.wire.registries)
+}
+
+spec fn Simulator.needs_only_last(self, lists: [List<NodeId>]) -> Bool {
+  every members in lists {
+    every id in members { @cluster.disposable.has(id) or lists[lists.size - 1].has(id) }
+  }
 }
 
 // If the step is a write, the client has a write with its text.

@@ -3,21 +3,37 @@
 // that the old registry has completed, or ever will.
 import ./ledger { Ledger }
 import ./messages { Handover, Legacy }
+import ./protocol { Past }
 import ./rounds { NodeId, RegistryId, is_majority }
 import ./wire { Wire }
 
 pub type Transfer {
   pub readonly leader: NodeId,
-  // The registry that's being replaced.
+  // The registry that's being replaced, and the one after it.
   registry: RegistryId,
+  next: RegistryId,
   handovers: List<Handover> = [],
   // This is fixed once a majority has handed over.
   ledger: Ledger? = none,
   installed_by: List<NodeId> = [],
 }
 
+// All that it remembers has happened.
+pub spec fn Transfer.fits(self, past: Past) -> Bool {
+  (every handover in @handovers {
+    past.sent(:frozen(handover)) and handover.registry == @registry
+  })
+    and (if @ledger is some(ledger) { past.may_start(@next, ledger) })
+    and @next == @registry + 1
+    and every member in @installed_by { past.sent(:installed(member, @next)) }
+}
+
 pub fn Transfer.begin(leader: NodeId, edit wire: Wire) -> Transfer {
-  transfer = Transfer { leader, registry: wire.installed }
+  claim result.fits(wire.past) and result.leader == leader
+  claim wire.past.is_quiet_step_of(leader, old wire.past)
+  claim wire.past.consults_only(none, old wire.past)
+
+  transfer = Transfer { leader, registry: wire.installed, next: wire.installed + 1 }
   transfer.ask(edit wire)
   transfer
 }
@@ -27,6 +43,10 @@ pub fn Transfer.is_over(self, wire: Wire) -> Bool { @registry < wire.installed }
 
 // Asks each member that hasn't answered the present step.
 pub fn Transfer.ask(self, edit wire: Wire) {
+  proved require @fits(wire.past)
+  claim wire.past.is_quiet_step_of(@leader, old wire.past)
+  claim wire.past.consults_only(none, old wire.past)
+
   if @is_over(wire) { return }
   ledger = @ledger else {
     heard = @handovers.map(handover => handover.from)
@@ -35,18 +55,28 @@ pub fn Transfer.ask(self, edit wire: Wire) {
     return
   }
 
-  next = @registry + 1
-  silent = wire.registries[next].filter(member => not @installed_by.has(member))
-  wire.send(silent, :install(Handover { from: @leader, registry: next, ledger }))
+  silent = wire.registries[@next].filter(member => not @installed_by.has(member))
+  wire.send(silent, :install(Handover { from: @leader, registry: @next, ledger }))
 }
 
 pub fn Transfer.hear_frozen(edit self, handover: Handover, edit wire: Wire) {
+  proved require @fits(wire.past), wire.past.sent(:frozen(handover))
+  claim @fits(wire.past) and @leader == old @leader
+  claim wire.past.is_quiet_step_of(@leader, old wire.past)
+  claim wire.past.consults_only(none, old wire.past)
+
   if handover.registry != @registry or @ledger is not none or @is_over(wire) { return }
   @handovers.push_unique(handover)
   if not is_majority(@handovers.map(heard => heard.from), wire.registries[@registry]) { return }
 
   var ledger = Ledger {}
-  for heard in @handovers { ledger.absorb(heard.ledger) }
+  for done, heard in @handovers {
+    invariant wire.past.is_sound(ledger) and wire.past.is_inherited_floor(@next, ledger.floor)
+    invariant every earlier in @handovers[..done] { ledger.covers(earlier.ledger) }
+
+    ledger.absorb(heard.ledger)
+  }
+
   wire.announce(:frozen(Legacy {
     leader: @leader,
     registry: @registry,
@@ -59,7 +89,12 @@ pub fn Transfer.hear_frozen(edit self, handover: Handover, edit wire: Wire) {
 }
 
 pub fn Transfer.hear_installed(edit self, from: NodeId, registry: RegistryId, edit wire: Wire) {
-  if registry != @registry + 1 or @ledger is none or @is_over(wire) { return }
+  proved require @fits(wire.past), wire.past.sent(:installed(from, registry))
+  claim @fits(wire.past) and @leader == old @leader
+  claim wire.past.is_quiet_step_of(@leader, old wire.past)
+  claim wire.past.consults_only(none, old wire.past)
+
+  if registry != @next or @ledger is none or @is_over(wire) { return }
   @installed_by.push_unique(from)
   if is_majority(@installed_by, wire.registries[registry]) {
     wire.announce(:installed(@leader, registry))

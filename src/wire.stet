@@ -20,7 +20,8 @@ pub type Wire {
   pub readonly notices: List<Notice>,
   pub readonly past: ProofOnly<Past>,
 }
-  claim @past.is_lawful() and @past.registries == @registries and @installed < @registries.size
+  claim @past.is_lawful() and @past.registries == @registries
+  claim @past.installed == @installed and @installed < @registries.size
   claim every _, packet in @in_flight {
     @past.sent(packet.message) and @past.may_address(packet.to, packet.message)
   }
@@ -34,6 +35,7 @@ pub fn Wire.new(registry: [NodeId]) -> Wire {
 
   spec start = Past {
     registries: [registry],
+    installed: 0,
     rosters: [],
     requests: SpecSet<Command>(),
     messages: SpecSet<Message>(),
@@ -93,14 +95,17 @@ pub fn Wire.take_notices(edit self) -> List<Notice> {
 pub fn Wire.add_registry(edit self, members: [NodeId]) {
   claim identical(@past, Past { ..old @past, registries: old @past.registries + [members] })
 
+  proof permissions_last(@past, Past { ..@past, registries: @past.registries + [members] })
   @past = proof_only(Past { ..@past, registries: @past.registries + [members] })
   @registries.push(members)
 }
 
 pub fn Wire.install(edit self, registry: RegistryId) {
   proved require registry < @registries.size
-  claim identical(self, Wire { ..old self, installed: registry })
+  claim identical(@past, Past { ..old @past, installed: registry })
 
+  proof permissions_last(@past, Past { ..@past, installed: registry })
+  @past = proof_only(Past { ..@past, installed: registry })
   @installed = registry
 }
 
