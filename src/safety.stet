@@ -42,7 +42,6 @@ proof fn freezing_forgets_nothing(past: Past, legacy: Legacy, round: Round) {
     if registers(past, histories, legacy.registry, round) { legacy.ledger.knows(round) }
   } by {
     quorums_meet(histories.map(history => history.from), frozen, members)
-    prove any handover in legacy.handovers { handover.ledger.knows(round) }
   }
 
   prove every registrars: List<NodeId> {
@@ -111,8 +110,6 @@ proof fn answer_remembers(past: Past, history: History, earlier: RegistryId, rou
 proof fn survey_is_registered(past: Past, survey: Survey) {
   require past.is_lawful(), past.announced(:registered(survey))
   claim is_registered_in(past, survey.registry, survey.round)
-
-  prove registers(past, survey.histories, survey.registry, survey.round)
 }
 
 proof fn survey_finds(past: Past, survey: Survey, earlier: Round) {
@@ -361,7 +358,6 @@ pub proof fn retired_groups_stay_hidden(past: Past, round: Round, survey: Survey
     } else {
       // A later registry would have refused the lower round.
       survey_is_registered(past, survey)
-      prove past.sent(:retired(registrars[0], registry, round))
       prove every start: Ledger {
         if past.may_start(registry, start) { survey.round <= start.latest }
       } by {

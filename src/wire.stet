@@ -95,7 +95,6 @@ pub fn Wire.take_notices(edit self) -> List<Notice> {
 pub fn Wire.add_registry(edit self, members: [NodeId]) {
   claim identical(@past, Past { ..old @past, registries: old @past.registries + [members] })
 
-  proof permissions_last(@past, Past { ..@past, registries: @past.registries + [members] })
   @past = proof_only(Past { ..@past, registries: @past.registries + [members] })
   @registries.push(members)
 }
@@ -104,7 +103,6 @@ pub fn Wire.install(edit self, registry: RegistryId) {
   proved require registry < @registries.size
   claim identical(@past, Past { ..old @past, installed: registry })
 
-  proof permissions_last(@past, Past { ..@past, installed: registry })
   @past = proof_only(Past { ..@past, installed: registry })
   @installed = registry
 }
