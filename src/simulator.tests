@@ -202,6 +202,17 @@ test "an unfinished request to retire goes to the new registry at once" {
   expect outcome.simulator.machines[5].disposable_at == 19
 }
 
+test "a rival's unfinished request to register goes to the new registry at once" {
+  start = "delay 1\nvoters a\nwait 12\nregistry r4\nuntil frozen\ncampaign bob"
+  parsed = script.parse("{start}\nuntil registered")
+  var simulator = Simulator(parsed, 1, :events)
+  expect simulator.run(parsed.lines) == :settled
+  expect simulator.timeline.text.contains("16  ann has installed registry 2 (r4)")
+  expect simulator.timeline.text.contains(
+    "18  bob has registered 1.2/bob with r4, and must consult 1.1/ann"
+  )
+}
+
 const r6_misses_handover =
   "voters a\nuntil retired\nregistry r4 r5 r6\ncrash r6\nuntil installed\nwait 9"
 

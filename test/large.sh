@@ -1,6 +1,6 @@
 #!/bin/sh
-# Runs a long log through voter changes and crashes on a lossy network, then many changes, and then
-# long outages.
+# Runs a long log through voter changes and crashes on a lossy network, then many changes, then
+# long outages, and then many changes of registry.
 set -eu
 
 cat > long <<'END'
@@ -40,3 +40,15 @@ restart all
 END
 "$PROGRAM" outages > out
 grep -qF 'Writes chosen: 100000 of 100000' out
+
+{
+  printf 'loss 5%%\nvoters a b c\nstream 100000 every 1\n'
+  for n in $(seq 5000); do
+    printf 'registry r1 p%s q%s\n' "$n" "$n"
+  done
+  printf 'wait 20000\nvoters d e f\ncrash leader\n'
+} > registries
+"$PROGRAM" registries > out
+grep -qF 'Writes chosen: 100000 of 100000' out
+[ "$(grep -c 'has installed' out)" = 5000 ]
+[ "$(grep -c 'is disposable' out)" = 10003 ]
