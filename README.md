@@ -1,6 +1,6 @@
 # Matchmakers for changing voters
 
-A simulator of Matchmaker Paxos, in which each round may use different voters. A script changes the voters and crashes leaders, and the report says which commands were chosen and when each old machine became disposable.
+A simulator of Matchmaker Paxos, in which each round may use different voters. A script changes the voters and the registry and crashes leaders, and the report says which commands were chosen and when each old machine became disposable.
 
 A leader takes each round through five stages:
 
@@ -64,6 +64,35 @@ Its report ends like this. A round such as `2.3/bob` is for the second list of v
 
     Settled at tick 70. Writes chosen: 3 of 3, the slowest in 50 ticks.
 
+## Replacing the registry
+
+After the first `voters`, `registry NAME...` asks for a new registry, which may be of any size and share machines with the old. Registries are numbered from 1, and are installed one at a time, in the order asked. Whoever is leading starts at once, opens no round for it and goes on writing. There are two steps, each a round trip that's repeated every beat until it's answered:
+
+| Step | What has happened |
+|-|-|
+| frozen | A majority of the old registry has handed over its records, and will never again register or retire anything for that registry. |
+| installed | A majority of the new registry holds those records. The operator tells every leader, and their unfinished requests go to the new registry. Old members that neither it nor a later list names are disposable. |
+
+A leader that takes over redoes an unfinished change. A new member that missed the handover counts toward no majority until it has fetched the records from another member, which it tries whenever it hears from a leader.
+
+In examples/replace-registry.txt, ann crashes while replacing r1 with r4. Its timeline includes:
+
+        12  ann has frozen registry 1 (r1 r2 r3)
+        12  ann crashes
+        49  bob opens round 1.2/bob (a b c)
+        54  bob has frozen registry 1 (r1 r2 r3)
+        57  bob has installed registry 2 (r2 r3 r4)
+        57  r1 is disposable, and is switched off
+        62  bob has registered 1.2/bob with r3 r4, and must consult 1.1/ann (a b c)
+
+A run that changes the registry gets a third table:
+
+    registry  replaced at  disposable at
+    r1                  9             57
+    r2                  -         in use
+    r3                  -         in use
+    r4                  -         in use
+
 ## Scripts
 
 Each line is one command, and a word that starts with `#` begins a comment. Time is in ticks, and passes only in `wait` and `until`. After the last line, the run goes on until it has settled.
@@ -72,29 +101,38 @@ Each line is one command, and a word that starts with `#` begins a comment. Time
 |-|-|
 | `registry NAME...`, `leaders NAME...` | Name those nodes, before the first `voters`. The defaults are `r1 r2 r3` and `ann bob`. |
 | `voters NAME...` | Asks for these voters. The first one starts the cluster, so only names and network settings can come before it. |
+| `registry NAME...`, after the first `voters` | Asks for a new registry. No name can have two roles. |
 | `write TEXT` | Makes a write, which is retried until it's chosen. |
 | `stream COUNT every TICKS` | Makes writes in the background. |
 | `wait TICKS` | Lets time pass. |
 | `until STAGE` | Runs until the leader's round has reached that stage, and stops at that very moment. |
-| `until settled` | Runs until the streams have ended, every write is chosen and the latest voters have retired all earlier ones. |
+| `until frozen`, `until installed` | Run until any leader has completed that step for the latest change of registry. There has to be one. |
+| `until settled` | Runs until the streams have ended, every write is chosen, the latest registry is installed and the latest voters have retired all earlier ones. |
 | `crash NAME...`, `restart NAME...` | Stop and start nodes. `all` is every node, and `crash leader` stops whichever one is leading. |
 | `isolate NAME...`, `heal` | Cut these nodes (or `leader`) off from the rest, and join them all again. |
 | `campaign NAME` | Has that leader open a round now, even against another. |
 | `delay TICKS`, `delay LOW to HIGH` | Set how long a message takes. The default is 1 to 3. |
 | `loss N%`, `duplicate N%` | Set the share of messages that are lost, or arrive twice. |
 
-Numbers go up to a billion. Each new round copies the whole log, so a run's work grows with its writes times its rounds. It also grows with the ticks, even idle ones: with the default delay, a billion take about a minute.
+## Limits
+
+- A change of voters or registry needs a majority of both lists running, and writes may stop until it has them.
+- A retried write can fill two slots.
+- Very heavy loss can end in "Stalled".
+- Numbers go up to a billion. Each new round copies the whole log, so a run's work grows with its writes times its rounds. It also grows with the ticks, even idle ones: with the default delay, a billion take about a minute.
 
 ## What's proved
 
 ### The nodes
 
-These hold for any number of nodes, however messages are delayed, lost, repeated or reordered, and whenever leaders crash or compete. They assume that registry nodes and voters keep their disks, and that a leader keeps its count of attempts.
+These hold for any number of nodes, however messages are delayed, lost, repeated or reordered, whenever leaders crash or compete, and through any changes of registry. They assume that registry nodes and voters keep their disks, that a leader keeps its count of attempts, and that every running leader knows which registry is installed. That no machine gets two roles is checked at each change.
 
 - **Each log position keeps one chosen command forever.** No two majorities, of the same group or of different ones, vote for different commands in one slot. The cluster's log holds only commands that were chosen, and never changes a slot. It gains one when a leader learns of the choice, so a stalled run's log may lack a command that a majority has voted for.
-- **A leader consults first.** A round proposes nothing and retires nothing until a majority of the registry has recorded it, and it has promises from a majority of every earlier group that a registry majority recorded. It may skip a group only if a registry node has told it that the group was dropped for a round between the two, which had copied the log. No round proposes a different command for a slot that an earlier round chooses.
-- **No future leader needs a disposable machine.** Whatever was chosen before the latest round that retired groups has been chosen by that round's own voters too. No higher round has a group with that machine to consult, or asks it to vote, even if it was opened before the machine was declared disposable. New voters never include one.
-- **A leader's own changes of voters don't stop it writing.** Once it's writing, it proposes each write that it's given at once, until it crashes or hears of a round higher than its own. No voter refuses a proposal of the round that it's writing in, unless another leader has consulted or proposed in a higher one. That the write reaches the leader, that the proposal goes to the voters, and how long they take are only tested.
+- **A leader consults first.** A round proposes nothing and retires nothing until a majority of one registry has recorded it, and it has promises from a majority of every earlier group that a majority of any registry recorded. It may skip a group only if a registry node has told it that the group was dropped for a round between the two, which had copied the log. No round proposes a different command for a slot that an earlier round chooses.
+- **Changing the registry forgets nothing.** What a member hands over includes all that it ever registers or retires for that registry. A new member answers only once it has records, and those include all that a majority of any earlier registry registers or retires, less the groups that have been retired.
+- **No future leader needs a disposable registry machine.** It's in neither the installed registry nor a later one, and a majority of the installed one holds those records. From then on, no leader asks an earlier registry to register, retire, freeze or install, and such requests go only to a registry's members.
+- **No future leader needs a disposable voter.** Whatever was chosen before the latest round that retired groups has been chosen by that round's own voters too. No higher round has a group with that machine to consult, or asks it to vote, even if it was opened before the machine was declared disposable. New voters never include one.
+- **A leader's own changes of voters or registry don't stop it writing.** Once it's writing, it proposes each write that it's given at once, until it crashes or hears of a round higher than its own. No voter refuses a proposal of the round that it's writing in, unless another leader has consulted or proposed in a higher one. That the write reaches the leader, that the proposal goes to the voters, and how long they take are only tested.
 
 The protocol's laws are in src/protocol.stet, and each node is proved to keep them whenever it sends. src/safety.stet and src/cluster.stet derive the rules above from them.
 
@@ -104,22 +142,23 @@ These hold for any parsed script and any seed. They're in src/simulator.stet, sr
 
 - **Only the client's writes and no-ops are chosen,** and the client makes no more writes than the script asks for.
 - **The log's rows are the cluster's log,** with nothing added or left out. Each has the leader of a round that chose it. A write is marked as a repeat just when an earlier slot has it, and the mark names the first.
-- **The machines' rows are the cluster's.** Each machine that has been named as a voter has one row. It's "in use" just when it's one of the latest voters, and has a "disposable at" just when the cluster has declared it so. Such a machine is marked as off, and never restarts.
-- **A tick in a row is what the clock read at the time:** when the slot entered the log, when the list of voters after the machine's last was asked for, or when the machine was declared disposable. It never changes afterward.
+- **The machines' rows are the cluster's.** Each machine that has been named as a voter has one row among the voters', and each registry machine has one among the registry's. It's "in use" just when it's in the latest list, and has a "disposable at" just when the cluster has declared it so. Such a machine is marked as off, and never restarts.
+- **A tick in a row is what the clock read at the time:** when the slot entered the log, when the list after the machine's last was asked for, or when the machine was declared disposable. It never changes afterward.
 - **The count of chosen writes** is the number of different writes in the log.
-- **"Settled" is true.** The client has made as many writes as the script asks for, with the text of every `write` line among them, and each is in the log. The log has no gap, and every machine but the latest voters is disposable.
+- **"Settled" is true.** The client has made as many writes as the script asks for, with the text of every `write` line among them, and each is in the log. The log has no gap, the latest registry is installed, and every voter or registry machine outside the latest lists is disposable.
 
-These proofs start after the script is parsed, and stop before the rows are put into words. Of the script's commands, they cover only the writes. So "the latest voters" are the last that the cluster was given, and that they're the ones the script named is only tested. The compiler also checks that the program uses no real clock, real chance or tasks.
+These proofs start after the script is parsed, and stop before the rows are put into words. Of the script's commands, they cover only the writes. So the latest voters and registry are the last that the cluster was given, and that they're the ones the script named is only tested. The compiler also checks that the program uses no real clock, real chance or tasks.
 
 ## What's only tested
 
-- That anything is ever chosen or becomes disposable: once faults stop, every write is chosen and every old machine can go.
-- How long a write takes during a change. With no faults and one change at a time, it takes one round trip, whether the delay is fixed or varies. When changes overlap, each one that's asked for while a write waits may add another.
+- That anything is ever chosen or becomes disposable: once faults stop, every write is chosen, every change finishes and every old machine can go.
+- When a change of registry starts, that none is skipped, how long its steps take, and that a member that missed the handover catches up within 10 beats.
+- How long a write takes during a change. With no faults and one change at a time, it takes one round trip, whether the delay is fixed or varies. When changes of voters overlap, each one that's asked for while a write waits may add another.
 - That each command other than a write does what it says, including which node `leader` names and where an `until` stops.
 - The simulated clock and network, that a machine that's off answers nobody, and the names and times of a stream's writes.
 - That an outage's traffic grows no faster than the writes and the ticks.
-- The rest of the report: the timeline, the wording and names in the summary, "Stalled", the verdict's ticks and the exit code. For random scripts, a separate auditor works out the whole summary from the timeline's messages, taking just each slot's command and a stall's last tick from the run.
+- The rest of the report: the timeline, the wording and names in the summary, whether it has a third table, "Stalled", the verdict's ticks and the exit code. For random scripts, a separate auditor works out the whole summary from the timeline's messages, taking just each slot's command, when a leader froze a registry and a stall's last tick from the run.
 - Reading scripts.
 - That the program doesn't panic. The proofs say nothing of a run that does.
 
-The tests also set a random adversary on the cluster, while a separate referee checks the first three rules from the traffic. The referee's check of consulting is itself tried on forged traffic.
+The tests also set a random adversary on the cluster, while a separate referee checks the rules on choosing, consulting, freezing and disposal from the traffic. The referee's check of consulting is itself tried on forged traffic.

@@ -7,7 +7,7 @@ import ./simulator { Simulator }
 import ./summary
 import ./timeline { Detail }
 
-// Simulates Matchmaker Paxos under a script, and reports what was chosen and when each old voting
+// Simulates Matchmaker Paxos under a script, and reports what was chosen and when each old
 // machine became disposable. Without SCRIPT, it reads standard input.
 data Options {
   script: cli.File?,

@@ -369,6 +369,18 @@ test "a change waits for a majority of the old registry" with scenarios {
   })
 }
 
+const registry_script: [u8] = embed "../examples/replace-registry.txt"
+
+test "the example replaces a dead registry machine, and then survives losing another"
+    with scenarios {
+  with_tool(() => {
+    write_file("example", registry_script)
+    report = run_command("example").stdout
+    expect report.contains("57  bob has installed registry 2 (r2 r3 r4)\n")
+    expect report.contains("Settled at tick 68. Writes chosen: 3 of 3")
+  })
+}
+
 fn refusal(message: Str) -> CommandResult {
   CommandResult { exit_code: 2, stderr: "matchmakers: {message}\n" }
 }
