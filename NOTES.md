@@ -1,7 +1,8 @@
 # Notes
 
 ## Open questions about the spec
-None.
+- Is it right that a wiped machine sometimes can't go straight back to work? The ticket says that it does, but an empty answer from one that had voted, promised or registered would break rules 1, 2, 3, 9 and 10. The rules win: it's held back until what it may have lost is accounted for. If that's gone for good the run stalls, which is a new exception to rule 6.
+- Should a leader copy its log to a wiped voter unasked? Today it doesn't, since a wipe opens no round. So wiping every voter in turn, however slowly, leaves the log with the leader alone until a `voters` line copies it back.
 
 ## Rules that must always hold
 1. Each log position keeps one chosen command forever.
@@ -9,11 +10,13 @@ None.
 3. A machine is declared disposable only when no future leader can need it. For a voter, all that it helped to choose has been chosen by a later group, and no later round consults it or asks it to vote. For a registry machine, a majority of a later registry holds the records, and no leader asks it anything again.
 4. Only commands that the script wrote are chosen, apart from the no-ops that fill gaps.
 5. Changing voters or the registry doesn't pause writes, as long as the leader stays up and messages arrive.
-6. Once the faults stop, every write is chosen, every change finishes and every old machine becomes disposable.
+6. Once the faults stop, every write is chosen, every change finishes and every old machine becomes disposable. If wipes have left a list without a majority that has its votes or records, the run may stall instead.
 7. The same script and seed always give the same report.
 8. The summary's rows, ticks and count of writes are the cluster's. It says "Settled" only if every write that the script asks for is chosen, the log has no gap, the latest registry is installed and every old machine is disposable.
 9. A machine that has handed over a registry's records never again registers or retires anything for that registry.
 10. Answers given for different registries never add up to a majority, and a member that lacks a registry's records counts toward none.
+11. A wiped machine keeps nothing from its old disk.
+12. In a healthy cluster of three voters and three registry machines, wiping any one of them doesn't pause writes.
 
 ## Other rules
 - A quorum is a majority, in each registry and in each group.
@@ -41,3 +44,12 @@ None.
 - A member that missed the handover asks the other members for it whenever a leader's request or heartbeat reaches it. It answers that request when it's next repeated.
 - A `registry` line that names the same machines is a change like any other.
 - A run that stalls before it gets to any change of registry has no third table.
+- The operator tells a wiped machine how far the leaders have got: which rounds they've closed, how many slots the newest writing round has, and which rounds the registry was asked about. That's no command and no group, and doesn't come from the old disk.
+- A wiped voter votes at once, but refuses any round that a leader had closed before the wipe, whether or not it had promised to.
+- A leader that consults a wiped voter about a group from before the wipe goes on only if half of that group has its votes, or it has found a vote or a proposal of its own that's as new for every slot that may have been lost.
+- A wiped registry member asks the others for their records at once, and again at each heartbeat. It answers for that registry only when those have every round that it was asked to register or retire before the wipe. A round that reached none of them keeps it out until a later round retires, or the registry changes.
+- If a leader had asked to freeze the registry before the wipe, the member comes back frozen.
+- What a machine sent before a wipe still counts, except its word that it has installed a registry. It's asked for that again.
+- Wiping a machine that has never stored anything is just a restart.
+- `until settled` doesn't wait for a wiped machine to get anything back.
+- A name that's twice in one `wipe` gets two lines.
