@@ -24,6 +24,11 @@ pub type Command = no_op | write(Size)
 
 pub data Proposal { round: Round, slot: Size, command: Command }
 
+// The first slots of a round's log.
+pub data Extent { round: Round, slots: Size }
+
+pub Extent is Ordered
+
 pub spec fn is_quorum(heard: [NodeId], members: [NodeId]) -> Bool {
   opaque
 

@@ -1,6 +1,7 @@
 // The messages that are on their way. Whoever drives the nodes decides when each one arrives, and
 // how often. A node has to prove that the protocol allows whatever it sends or announces.
 import ./messages { Message, Notice }
+import ./progress { Progress }
 import ./protocol { Past, permissions_last }
 import ./rounds { Command, NodeId, RegistryId }
 
@@ -14,6 +15,7 @@ pub type Wire {
   pub readonly registries: List<List<NodeId>>,
   // The registry that the operator has told the leaders to use.
   pub readonly installed: RegistryId = 0,
+  pub readonly progress: Progress = Progress {},
   pub readonly in_flight: Map<Ticket, Packet>,
   pub readonly next_ticket: Ticket,
   // Those that the operator hasn't read yet.
@@ -64,6 +66,7 @@ pub fn Wire.send(edit self, recipients: [NodeId], message: Message) {
 
   proof permissions_last(@past, @past.with_message(message))
   @past = proof_only(@past.with_message(message))
+  @progress.note_message(message)
   for to in recipients {
     @in_flight[@next_ticket] = Packet { to, message }
     @next_ticket += 1
@@ -82,6 +85,7 @@ pub fn Wire.announce(edit self, take notice: Notice) {
 
   proof permissions_last(@past, @past.with_notice(notice))
   @past = proof_only(@past.with_notice(notice))
+  @progress.note_notice(notice)
   @notices.push(notice)
 }
 

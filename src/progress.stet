@@ -1,0 +1,73 @@
+// How far the leaders have got, which they tell the operator. It outlasts any disk, so it bounds
+// what a wiped machine can have promised or recorded. It has no commands or groups to refill one
+// with.
+import ./messages { Message, Notice }
+import ./rounds { Extent, RegistryId, Round, no_round }
+
+// What leaders have asked of the latest registry that they've asked anything of.
+pub data Requests {
+  registry: RegistryId = 0,
+  // The highest round that has asked to retire groups.
+  floor: Round = no_round,
+  // The rounds that have asked to register, less some that are below the floor.
+  rounds: List<Round> = [],
+  is_freezing: Bool = false,
+}
+
+pub data Progress {
+  // Leaders have closed every round before this one, apart from `excepted`.
+  promised: Round = no_round,
+  excepted: Round? = none,
+  // The highest round that has started writing.
+  written: Extent? = none,
+  requests: Requests = Requests {},
+}
+
+pub fn Progress.note_message(edit self, message: Message) {
+  match message {
+    :consult(asked) => @close_before(asked.round, asked.continuing)
+    :propose(proposal) => {
+      @close_before(proposal.round, none)
+      @reach(Extent { round: proposal.round, slots: proposal.slot + 1 })
+    }
+    :register(registry, group) => {
+      @turn_to(registry)
+      @requests.rounds.push_unique(group.round)
+    }
+    :retire(registry, round) => {
+      @turn_to(registry)
+      if round > @requests.floor { @requests.floor = round }
+      @requests.rounds.retain(asked => asked >= round)
+    }
+    :freeze(_, registry) => {
+      @turn_to(registry)
+      @requests.is_freezing = true
+    }
+    else => {}
+  }
+}
+
+pub fn Progress.note_notice(edit self, notice: Notice) {
+  if notice is :consulted(mandate) {
+    @reach(Extent { round: mandate.survey.round, slots: mandate.log.size })
+  }
+}
+
+fn Progress.is_open(self, round: Round) -> Bool { round >= @promised or @excepted == round }
+
+fn Progress.close_before(edit self, round: Round, continuing: Round?) {
+  if round > @promised {
+    @excepted = if continuing is some(own) and @is_open(own) { continuing } else { none }
+    @promised = round
+  } else if @excepted is some(open) and open < round and continuing != open {
+    @excepted = none
+  }
+}
+
+fn Progress.reach(edit self, extent: Extent) {
+  if not (@written is some(known) and known >= extent) { @written = extent }
+}
+
+fn Progress.turn_to(edit self, registry: RegistryId) {
+  if registry > @requests.registry { @requests = Requests { registry } }
+}
