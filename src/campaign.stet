@@ -2,7 +2,9 @@
 // that the registry names. It proposes nothing.
 import ./messages { Consultation, History, Mandate, Promise, Survey }
 import ./protocol { Past }
-import ./rounds { Command, Group, Proposal, RegistryId, Round, is_majority, is_quorum, no_round }
+import ./rounds {
+  Command, Extent, Group, Proposal, RegistryId, Round, is_half, is_majority, is_quorum, no_round,
+}
 import ./wire { Wire }
 
 pub type Campaign {
@@ -146,7 +148,16 @@ pub fn Campaign.mandate(self, own_proposals: [Proposal]) -> Mandate {
   survey = @survey else panic("a campaign that's won has a survey")
   votes = @promises.flat_map(promise => promise.votes) + own_proposals
   log = recover(votes)
-  mandate = Mandate { survey, continuing: @continuing, promises: @promises, own_proposals, log }
+  losses = @promises.filter_map(promise => promise.lost)
+  found = losses.filter(lost => lost.round < @group.round and fills(votes, lost))
+  mandate = Mandate {
+    survey,
+    continuing: @continuing,
+    promises: @promises,
+    own_proposals,
+    log,
+    found,
+  }
 
   prove every past: Past {
     if past.is_lawful()
@@ -161,6 +172,21 @@ pub fn Campaign.mandate(self, own_proposals: [Proposal]) -> Mandate {
   }
 
   mandate
+}
+
+// Whether each slot of the extent has a vote from its round or a later one.
+fn fills(votes: [Proposal], extent: Extent) -> Bool {
+  filled = Set.of(votes.filter(vote => vote.round >= extent.round).map(vote => vote.slot))
+  for slot in 0..extent.slots {
+    if not filled.has(slot) { return false }
+  }
+
+  true
+}
+
+// Whether any majority that chose something has a witness, though some voters may have been wiped.
+pub fn is_complete(mandate: Mandate) -> Bool {
+  mandate.survey.groups.all(group => is_half(mandate.witnesses(group.round), group.voters))
 }
 
 // Gives each slot the command of its highest vote. A gap gets a no-op.

@@ -77,3 +77,42 @@ test "the highest vote wins each slot, in any order, and gaps become no-ops" {
   expect recover(votes.reversed()) == recover(votes)
   expect recover([]).is_empty()
 }
+
+// It has to consult one group, and has heard from voter 10, which lost two slots of that attempt.
+fn Trial.after_wipe(group: Group, lost_attempt: Size) -> Trial {
+  var trial = Trial()
+  for registrar in [0, 1] { trial.hear_history(NodeId(registrar), no_round, [group]) }
+  trial.hear_votes(10, [], Extent { round: round(lost_attempt), slots: 2 })
+  trial
+}
+
+fn Trial.hear_votes(edit self, from: NodeId, votes: [Proposal], lost: Extent? = none) {
+  @campaign.hear_promise(Promise { from, asked: Consultation { round: round(5) }, votes, lost })
+}
+
+test "a wiped voter's answer isn't enough while a slot that it may have lost is missing" {
+  var trial = Trial.after_wipe(first, lost_attempt: 2)
+  trial.hear_votes(11, [proposal(2, 0, 20), proposal(1, 1, 11), proposal(2, 2, 22)])
+  expect not is_complete(trial.campaign.mandate([]))
+  trial.hear_votes(12, [])
+  expect is_complete(trial.campaign.mandate([]))
+}
+
+test "other voters and the leader's own proposals can make up for a wiped voter" {
+  var trial = Trial.after_wipe(first, lost_attempt: 1)
+  trial.hear_votes(11, [proposal(1, 0, 10)])
+  expect not is_complete(trial.campaign.mandate([]))
+  expect is_complete(trial.campaign.mandate([proposal(1, 1, 11)]))
+}
+
+test "a wiped voter has lost nothing of a round that started writing later" {
+  var trial = Trial.after_wipe(Group { ..first, round: round(2) }, lost_attempt: 1)
+  trial.hear_votes(11, [])
+  expect is_complete(trial.campaign.mandate([]))
+}
+
+test "in a group of two, either voter has all that was chosen" {
+  var trial = Trial.after_wipe(Group { ..first, voters: [10, 11] }, lost_attempt: 1)
+  trial.hear_votes(11, [])
+  expect is_complete(trial.campaign.mandate([]))
+}

@@ -1,7 +1,7 @@
 // A node that can lead. To change voters, it opens a new round while it goes on writing in the old
 // one, and moves over when the new one has consulted the earlier groups. A change of registry runs
 // beside its rounds.
-import ./campaign { Campaign }
+import ./campaign { Campaign, is_complete }
 import ./messages { Message }
 import ./protocol { Past, closes }
 import ./rounds { Command, Group, NodeId, Roster, Round, no_round }
@@ -214,6 +214,8 @@ fn Leader.begin_term_if_won(edit self, edit wire: Wire) {
   if not campaign.is_won() { return }
 
   mandate = campaign.mandate(if @term is some(term) { term.proposals() } else { [] })
+  if not is_complete(mandate) { return }
+
   next = Term.begin(campaign.group, mandate, edit wire)
   @previous = replace(edit @term, next)
   @campaign = none

@@ -1,6 +1,6 @@
 // What nodes say to each other.
 import ./ledger { Ledger }
-import ./rounds { Command, Group, NodeId, Proposal, RegistryId, Round }
+import ./rounds { Command, Extent, Group, NodeId, Proposal, RegistryId, Round }
 
 pub type Message =
   // From a leader to the registry.
@@ -45,8 +45,9 @@ pub data Handover { from: NodeId, registry: RegistryId, ledger: Ledger }
 // proposed there.
 pub data Consultation { round: Round, continuing: Round? = none }
 
-// A voter's answer, with its highest vote for each slot.
-pub data Promise { from: NodeId, asked: Consultation, votes: List<Proposal> }
+// A voter's answer, with its highest vote for each slot. If it has been wiped, it may lack its
+// votes in the extent `lost` and in all earlier rounds.
+pub data Promise { from: NodeId, asked: Consultation, votes: List<Proposal>, lost: Extent? = none }
 
 // A leader's account of its progress, which goes to the operator and not over the network.
 pub type Notice =
@@ -81,6 +82,16 @@ pub data Mandate {
   // All that its leader proposed in `continuing`.
   own_proposals: List<Proposal>,
   log: List<Command>,
+  // The extents that voters have lost, and whose every slot it has found elsewhere.
+  found: List<Extent> = [],
+}
+
+// The voters whose answers leave out nothing that this round of theirs may have chosen.
+pub fn Mandate.witnesses(self, round: Round) -> List<NodeId> {
+  @promises.filter_map(promise => {
+    is_lacking = promise.lost is some(lost) and lost.round >= round and not @found.has(lost)
+    if is_lacking { none } else { promise.from }
+  })
 }
 
 pub fn Message.sender(self) -> NodeId {

@@ -51,6 +51,18 @@ pub fn is_majority(heard: [NodeId], members: [NodeId]) -> Bool {
   members.count(member => heard.has(member)) * 2 > members.size
 }
 
+// Half is enough to meet every majority.
+pub fn is_half(heard: [NodeId], members: [NodeId]) -> Bool {
+  members.count(member => heard.has(member)) * 2 >= members.size
+}
+
+test is_half {
+  [1], [1, 2]       => true
+  [1, 1], [1, 2, 3] => false
+  [1, 3], [1, 2, 3] => true
+  [8], [1]          => false
+}
+
 test is_majority {
   [1, 2], [1, 2, 3]    => true
   [1], [1, 2, 3]       => false

@@ -1,8 +1,9 @@
 // A voting machine, which the paper calls an acceptor. It doesn't know which groups it's in. All of
-// its state survives a crash.
+// its state survives a crash, and none survives a wipe.
 import ./messages { Consultation, Promise }
+import ./progress { Progress }
 import ./protocol { Past }
-import ./rounds { NodeId, Proposal, Round, no_round }
+import ./rounds { Extent, NodeId, Proposal, Round, no_round }
 import ./wire { Wire }
 
 pub type Voter {
@@ -12,6 +13,8 @@ pub type Voter {
   excepted: Round? = none,
   // Its highest vote for each slot.
   votes: Map<Size, Proposal>,
+  // What had been proposed when it was last wiped.
+  lost: Extent? = none,
 }
 
 // Its state accounts for all that it has said.
@@ -37,6 +40,17 @@ pub spec fn Voter.fits(self, past: Past) -> Bool {
 
 pub fn Voter.new(id: NodeId) -> Voter { Voter { id, votes: Map() } }
 
+// It can't know what it has promised, so it keeps every promise that a leader has asked for.
+pub fn Voter.wiped(id: NodeId, progress: Progress) -> Voter {
+  Voter {
+    id,
+    promised: progress.promised,
+    excepted: progress.excepted,
+    votes: Map(),
+    lost: progress.written,
+  }
+}
+
 fn Voter.may_vote_in(self, round: Round) -> Bool { round >= @promised or @excepted == round }
 
 pub fn Voter.consult(edit self, asked: Consultation, edit wire: Wire) {
@@ -52,7 +66,8 @@ pub fn Voter.consult(edit self, asked: Consultation, edit wire: Wire) {
   is_open = asked.continuing is some(round) and @may_vote_in(round)
   @excepted = if is_open { asked.continuing } else { none }
   @promised = asked.round
-  wire.send([asked.round.leader], :promised(Promise { from: @id, asked, votes: @votes.values() }))
+  promise = Promise { from: @id, asked, votes: @votes.values(), lost: @lost }
+  wire.send([asked.round.leader], :promised(promise))
 }
 
 pub fn Voter.vote(edit self, proposal: Proposal, edit wire: Wire) {

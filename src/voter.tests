@@ -43,3 +43,16 @@ test "a late vote in the old round doesn't hide one in the new round" {
   expect voter.accepts(2, 0, 20) and voter.accepts(1, 0, 10)
   expect voter.reports(3) == [proposal(2, 0, 20)]
 }
+
+test "a wiped voter has no votes, says what it may have lost, and reopens no round" {
+  var wire = Wire([])
+  wire.send([], :propose(proposal(1, 4, 10)))
+  wire.send([], :consult(Consultation { round: round(3), continuing: round(1) }))
+  var voter = Voter.wiped(0, wire.progress)
+  expect voter.reports(2) is none and not voter.accepts(2, 0, 20)
+  expect voter.accepts(1, 5, 11)
+  voter.consult(Consultation { round: round(4) }, edit wire)
+  expect last_sent(wire) is :promised(promise)
+    and promise.votes == [proposal(1, 5, 11)]
+    and promise.lost == Extent { round: round(1), slots: 5 }
+}
