@@ -301,6 +301,8 @@ fn Node.receive(edit self, message: Message, edit wire: Wire, id: ProofOnly<Node
       :install(handover) => registrar.install(handover, edit wire)
       :fetch(member, registry) => registrar.share(member, registry, edit wire)
       :fetched(handover) => registrar.adopt(handover)
+      :recover(member, registry) => registrar.back_up(member, registry, edit wire)
+      :recovered(handover, inherited) => registrar.restore(handover, inherited)
       else => panic("a registry node was sent a message for another role")
     }
     :voter(voter) => match message {

@@ -16,6 +16,9 @@ pub type Message =
   // Between the members of a registry, when one has missed its installation.
   | fetch(from: NodeId, registry: RegistryId)
   | fetched(Handover)
+  // The same, when one has been wiped, and needs what they've recorded since then too.
+  | recover(from: NodeId, registry: RegistryId)
+  | recovered(Handover, inherited: Ledger)
   // From a leader to voters.
   | consult(Consultation)
   | propose(Proposal)
@@ -37,7 +40,7 @@ pub data History {
   groups: List<Group>,
 }
 
-// A registry's records: those that a member froze it with, or those that it starts from.
+// A registry's records: those that a member has or froze it with, or those that it starts from.
 pub data Handover { from: NodeId, registry: RegistryId, ledger: Ledger }
 
 // Asks a voter for its votes, and to cast no more in rounds before `round`. It may still vote in
@@ -103,7 +106,8 @@ pub fn Message.sender(self) -> NodeId {
     :registered(history) => history.from
     :promised(promise) => promise.from
     :frozen(handover) | :install(handover) | :fetched(handover) => handover.from
-    :freeze(from, _) | :installed(from, _) | :fetch(from, _) => from
+    :recovered(handover, _) => handover.from
+    :freeze(from, _) | :installed(from, _) | :fetch(from, _) | :recover(from, _) => from
     :retired(from, _, _) | :voted(from, _) | :refused(from, _) => from
   }
 }

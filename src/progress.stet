@@ -1,6 +1,7 @@
 // How far the leaders have got, which they tell the operator. It outlasts any disk, so it bounds
 // what a wiped machine can have promised or recorded. It has no commands or groups to refill one
 // with.
+import ./ledger { Ledger }
 import ./messages { Message, Notice }
 import ./rounds { Extent, RegistryId, Round, no_round }
 
@@ -12,6 +13,14 @@ pub data Requests {
   // The rounds that have asked to register, less some that are below the floor.
   rounds: List<Round> = [],
   is_freezing: Bool = false,
+}
+
+// Whether the ledger has all that a member could have recorded in answer.
+pub fn Requests.are_met_by(self, ledger: Ledger) -> Bool {
+  @floor <= ledger.floor and @rounds.all(round => {
+    round < ledger.floor
+      or (round <= ledger.latest and ledger.groups.any(group => group.round == round))
+  })
 }
 
 pub data Progress {

@@ -119,7 +119,13 @@ pub spec fn Past.allows(self, message: Message) -> Bool {
       }
     :install(handover) | :fetched(handover) => @may_start(handover.registry, handover.ledger)
     :installed(_, registry) => any start: Ledger { @may_start(registry, start) }
-    :freeze(_, _) | :fetch(_, _) | :consult(_) | :heartbeat(_, _) | :refused(_, _) => true
+    :recovered(_, _)
+      | :recover(_, _)
+      | :freeze(_, _)
+      | :fetch(_, _)
+      | :consult(_)
+      | :heartbeat(_, _)
+      | :refused(_, _) => true
   }
 }
 

@@ -1,7 +1,8 @@
 // A registry node, which the paper calls a matchmaker. It may be a member of several registries,
-// and keeps their records apart. All of its state survives a crash.
+// and keeps their records apart. All of its state survives a crash, and none survives a wipe.
 import ./ledger { Ledger }
 import ./messages { Handover, History }
+import ./progress { Requests }
 import ./protocol { Past, respects }
 import ./rounds { Group, NodeId, RegistryId, Round, no_round }
 import ./wire { Wire }
@@ -14,11 +15,16 @@ data Seat {
   is_frozen: Bool = false,
 }
 
+// What it may have answered before it was wiped, and the records that other members have sent
+// since.
+data Recovery { asked: Requests, gathered: Ledger = Ledger {} }
+
 pub type Registrar {
   pub readonly id: NodeId,
   // One for each registry whose records it has. A frozen one stays, for a leader that redoes the
   // change.
   seats: Map<RegistryId, Seat>,
+  recovery: Recovery? = none,
 }
 
 // Its state accounts for all that it has said.
@@ -60,6 +66,15 @@ pub fn Registrar.founder(id: NodeId) -> Registrar {
   var registrar = Registrar(id)
   registrar.seats[0] = Seat { inherited: Ledger {}, ledger: Ledger {} }
   registrar
+}
+
+pub fn Registrar.wiped(id: NodeId, asked: Requests) -> Registrar {
+  Registrar { id, seats: Map(), recovery: Recovery { asked } }
+}
+
+// It may have added to this registry's records before it was wiped, so a handover isn't enough.
+fn Registrar.has_lost(self, registry: RegistryId) -> Bool {
+  @recovery is some(recovery) and registry <= recovery.asked.registry and not @seats.has(registry)
 }
 
 // Whether it may act for this round. It refuses one that's been overtaken.
@@ -106,12 +121,13 @@ pub fn Registrar.register(edit self, registry: RegistryId, group: Group, edit wi
 }
 
 // A leader that's been overtaken may have nobody else left to tell it so, and a member that missed
-// the handover may be sent nothing else.
+// the handover or was wiped may be sent nothing else.
 pub fn Registrar.hear_heartbeat(self, registry: RegistryId, round: Round, edit wire: Wire) {
   proved require @fits(wire.past)
   claim @fits(wire.past) and wire.past.is_step_of(@id, old wire.past)
 
   _ = @admit(registry, round, edit wire)
+  @recover(edit wire)
 }
 
 pub fn Registrar.retire(edit self, registry: RegistryId, round: Round, edit wire: Wire) {
@@ -145,13 +161,14 @@ pub fn Registrar.install(edit self, handover: Handover, edit wire: Wire) {
   proved require @fits(wire.past), wire.past.sent(:install(handover))
   claim @fits(wire.past) and wire.past.is_step_of(@id, old wire.past)
 
+  if @has_lost(handover.registry) { return }
   @adopt(handover)
   wire.send([handover.from], :installed(@id, handover.registry))
 }
 
 // Any leader's handover will do. It keeps the first, since it may have added to that or frozen it.
 pub fn Registrar.adopt(edit self, handover: Handover) {
-  claim @id == old @id and @seats.has(handover.registry)
+  claim @id == old @id and @seats.has(handover.registry) != (old self).has_lost(handover.registry)
   claim every past: Past {
     if (old self).fits(past)
         and past.is_lawful()
@@ -160,7 +177,7 @@ pub fn Registrar.adopt(edit self, handover: Handover) {
     }
   }
 
-  if @seats.has(handover.registry) { return }
+  if @seats.has(handover.registry) or @has_lost(handover.registry) { return }
   @seats[handover.registry] = Seat { inherited: handover.ledger, ledger: handover.ledger }
 }
 
@@ -169,8 +186,11 @@ fn Registrar.fetch(self, registry: RegistryId, edit wire: Wire) {
   proved require @fits(wire.past)
   claim @fits(wire.past) and wire.past.is_step_of(@id, old wire.past)
 
-  others = wire.registries[registry].filter(member => member != @id)
-  wire.send(others, :fetch(@id, registry))
+  if not @has_lost(registry) { wire.send(@others(registry, wire), :fetch(@id, registry)) }
+}
+
+fn Registrar.others(self, registry: RegistryId, wire: Wire) -> List<NodeId> {
+  wire.registries[registry].filter(member => member != @id)
 }
 
 pub fn Registrar.share(self, member: NodeId, registry: RegistryId, edit wire: Wire) {
@@ -179,4 +199,44 @@ pub fn Registrar.share(self, member: NodeId, registry: RegistryId, edit wire: Wi
 
   seat = @seats.get(registry) else return
   wire.send([member], :fetched(Handover { from: @id, registry, ledger: seat.inherited }))
+}
+
+// If it has lost its records of the installed registry, it asks the other members for theirs.
+pub fn Registrar.recover(self, edit wire: Wire) {
+  proved require @fits(wire.past)
+  claim @fits(wire.past) and wire.past.is_step_of(@id, old wire.past)
+
+  registry = wire.installed
+  if @has_lost(registry) and wire.registries[registry].has(@id) {
+    wire.send(@others(registry, wire), :recover(@id, registry))
+  }
+}
+
+pub fn Registrar.back_up(self, member: NodeId, registry: RegistryId, edit wire: Wire) {
+  proved require @fits(wire.past)
+  claim @fits(wire.past) and wire.past.is_step_of(@id, old wire.past)
+
+  seat = @seats.get(registry) else return
+  handover = Handover { from: @id, registry, ledger: seat.ledger }
+  wire.send([member], :recovered(handover, seat.inherited))
+}
+
+// It takes its seat again once it has all that it can have recorded. Hearing from every other
+// member wouldn't be enough, since a round that only it had answered may still be on its way to
+// them.
+pub fn Registrar.restore(edit self, handover: Handover, inherited: Ledger) {
+  claim @id == old @id
+  claim every past: Past {
+    if (old self).fits(past) and past.is_lawful() and past.sent(:recovered(handover, inherited)) {
+      @fits(past)
+    }
+  }
+
+  edit recovery = @recovery else return
+  if handover.registry != recovery.asked.registry or @seats.has(handover.registry) { return }
+  recovery.gathered.absorb(handover.ledger)
+  if not recovery.asked.are_met_by(recovery.gathered) { return }
+
+  is_frozen = recovery.asked.is_freezing
+  @seats[handover.registry] = Seat { inherited, ledger: recovery.gathered, is_frozen }
 }

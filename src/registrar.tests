@@ -126,3 +126,60 @@ test "a second installation neither replaces the records nor thaws them" {
   trial.registrar.share(2, 1, edit trial.wire)
   expect trial.take_sent() == [(8, :installed(0, 1)), (2, :fetched(handover(0, 1, 2)))]
 }
+
+// Leaders had asked the installed registry to record attempts 2 and 3, and to retire for 2.
+fn Trial.after_wipe(is_freezing: Bool = false) -> Trial {
+  asked = Requests { registry: 1, floor: round(2), rounds: [round(2), round(3)], is_freezing }
+  var trial = Trial { ..Trial(), registrar: Registrar.wiped(0, asked) }
+  trial.wire.install(1)
+  trial
+}
+
+fn Trial.restore(edit self, floor: Size, attempts: [Size]) {
+  latest = round(attempts.max() else floor)
+  ledger = Ledger { latest, floor: round(floor), groups: attempts.map(group) }
+  @registrar.restore(Handover { from: 1, registry: 1, ledger }, inherited: Ledger {})
+}
+
+test "once wiped, it answers nobody from a handover, and asks the others at each heartbeat" {
+  var trial = Trial.after_wipe()
+  for registry in [RegistryId(0), 1] {
+    trial.registrar.install(handover(9, registry, 1), edit trial.wire)
+    trial.registrar.register(registry, group(4), edit trial.wire)
+    trial.registrar.retire(registry, round(4), edit trial.wire)
+    trial.registrar.freeze(9, registry, edit trial.wire)
+    trial.registrar.share(2, registry, edit trial.wire)
+    trial.registrar.back_up(2, registry, edit trial.wire)
+  }
+
+  trial.registrar.hear_heartbeat(1, round(4), edit trial.wire)
+  expect trial.take_sent() == [(1, :recover(0, 1)), (2, :recover(0, 1))]
+}
+
+test "once wiped, it serves when the others' records add up to all that it was asked" {
+  var trial = Trial.after_wipe()
+  if each(false, true) { trial.restore(floor: 1, [1, 2, 3]) } else { trial.restore(floor: 2, [3]) }
+  trial.registrar.register(1, group(4), edit trial.wire)
+  expect trial.wire.in_flight.is_empty()
+
+  trial.restore(floor: 2, [2])
+  for attempt in [2, 4] { trial.registrar.register(1, group(attempt), edit trial.wire) }
+  expect trial.take_sent() is [(9, :refused(0, latest)), (9, :registered(told))]
+    and latest == round(3)
+    and told.floor == round(2)
+    and Set.of(told.groups) == Set.of([group(2), group(3)])
+}
+
+test "if it may have been frozen before a wipe, it comes back frozen" {
+  var trial = Trial.after_wipe(is_freezing: true)
+  trial.restore(floor: 2, [2, 3])
+  trial.registrar.register(1, group(4), edit trial.wire)
+  trial.registrar.freeze(9, 1, edit trial.wire)
+  expect trial.take_sent() is [(9, :frozen(_))]
+}
+
+test "once wiped, it joins a later registry like any new member" {
+  var trial = Trial.after_wipe()
+  trial.registrar.install(handover(9, 2, 3), edit trial.wire)
+  expect trial.take_sent() == [(9, :installed(0, 2))]
+}

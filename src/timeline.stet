@@ -62,6 +62,8 @@ pub fn Timeline.add_message(edit self, tick: Int, to: NodeId, message: Message, 
     :installed(_, registry) => "installed registry {registry + 1}"
     :fetch(_, registry) => "fetch registry {registry + 1}"
     :fetched(handover) => "fetched {describe(handover)}"
+    :recover(_, registry) => "recover registry {registry + 1}"
+    :recovered(handover, _) => "recovered {describe(handover)}"
     :consult(asked) => "consult {@round(asked.round)}"
     :promised(promise) => {
       "promised {@round(promise.asked.round)}, with {promise.votes.size.with_noun("vote", "votes")}"
