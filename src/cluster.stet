@@ -473,7 +473,9 @@ spec fn Cluster.is_up_to_date(self, machine: NodeId) -> Bool {
 
 proof fn installed_member_is_up_to_date(cluster: Cluster, member: NodeId) {
   require cluster.wire.registries[cluster.wire.installed].has(member)
-  require cluster.wire.past.sent(:installed(member, cluster.wire.installed))
+  require cluster.wire.past.sent(
+    :installed(member, cluster.wire.installed, cluster.wire.past.disk(member))
+  )
   claim cluster.is_up_to_date(member)
 
   (past, installed) = (cluster.wire.past, cluster.wire.installed)
@@ -501,7 +503,9 @@ pub proof fn replaced_registries_are_not_needed(cluster: Cluster) {
   }
 
   prove every member in members {
-    if cluster.wire.past.sent(:installed(member, cluster.wire.installed)) {
+    if cluster.wire.past.sent(
+      :installed(member, cluster.wire.installed, cluster.wire.past.disk(member))
+    ) {
       cluster.is_up_to_date(member)
     }
   } by {

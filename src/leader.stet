@@ -193,8 +193,8 @@ pub fn Leader.receive(edit self, message: Message, edit wire: Wire) {
     :frozen(handover) => if edit @transfer is some(transfer) {
       transfer.hear_frozen(handover, edit wire)
     }
-    :installed(from, registry) => if edit @transfer is some(transfer) {
-      transfer.hear_installed(from, registry, edit wire)
+    :installed(from, registry, disk) => if edit @transfer is some(transfer) {
+      transfer.hear_installed(from, registry, disk, edit wire)
     }
     :heartbeat(_, round) => {
       @hear_of(round, edit wire)

@@ -1,6 +1,6 @@
 // What nodes say to each other.
 import ./ledger { Ledger }
-import ./rounds { Command, Extent, Group, NodeId, Proposal, RegistryId, Round }
+import ./rounds { Command, DiskId, Extent, Group, NodeId, Proposal, RegistryId, Round }
 
 pub type Message =
   // From a leader to the registry.
@@ -12,7 +12,7 @@ pub type Message =
   | registered(History)
   | retired(from: NodeId, registry: RegistryId, round: Round)
   | frozen(Handover)
-  | installed(from: NodeId, registry: RegistryId)
+  | installed(from: NodeId, registry: RegistryId, disk: DiskId)
   // Between the members of a registry, when one has missed its installation.
   | fetch(from: NodeId, registry: RegistryId)
   | fetched(Handover)
@@ -107,7 +107,7 @@ pub fn Message.sender(self) -> NodeId {
     :promised(promise) => promise.from
     :frozen(handover) | :install(handover) | :fetched(handover) => handover.from
     :recovered(handover, _) => handover.from
-    :freeze(from, _) | :installed(from, _) | :fetch(from, _) | :recover(from, _) => from
+    :freeze(from, _) | :installed(from, _, _) | :fetch(from, _) | :recover(from, _) => from
     :retired(from, _, _) | :voted(from, _) | :refused(from, _) => from
   }
 }

@@ -4,7 +4,9 @@ import ./ledger { Ledger }
 import ./messages {
   Consultation, Handover, History, Legacy, Mandate, Message, Notice, Promise, Survey,
 }
-import ./rounds { Command, Group, NodeId, Proposal, RegistryId, Roster, Round, is_quorum, no_round }
+import ./rounds {
+  Command, DiskId, Group, NodeId, Proposal, RegistryId, Roster, Round, is_quorum, no_round,
+}
 
 pub spec data Past {
   // The members of each registry, by id.
@@ -13,6 +15,8 @@ pub spec data Past {
   installed: RegistryId,
   // The voters of each roster, by version.
   rosters: List<List<NodeId>>,
+  // The present disk of each machine that has been wiped.
+  disks: Map<NodeId, DiskId>,
   // The commands that the client has submitted to some leader.
   requests: SpecSet<Command>,
   messages: SpecSet<Message>,
@@ -22,6 +26,8 @@ pub spec data Past {
 pub spec fn Past.sent(self, message: Message) -> Bool { @messages.has(message) }
 
 pub spec fn Past.announced(self, notice: Notice) -> Bool { @notices.has(notice) }
+
+pub spec fn Past.disk(self, machine: NodeId) -> DiskId { @disks.get(machine) else 0 }
 
 // A leader makes up no command but the no-op.
 pub spec fn Past.is_genuine(self, command: Command) -> Bool {
@@ -118,7 +124,7 @@ pub spec fn Past.allows(self, message: Message) -> Bool {
         @may_start(handover.registry, start) and handover.ledger.covers(start)
       }
     :install(handover) | :fetched(handover) => @may_start(handover.registry, handover.ledger)
-    :installed(_, registry) => any start: Ledger { @may_start(registry, start) }
+    :installed(_, registry, _) => any start: Ledger { @may_start(registry, start) }
     :recovered(_, _)
       | :recover(_, _)
       | :freeze(_, _)
@@ -146,8 +152,9 @@ pub spec fn Past.warrants(self, notice: Notice) -> Bool {
       and any registry: RegistryId { @has_retired(registry, round) }
     :frozen(legacy) => @supports_legacy(legacy)
     :installed(_, registry) => any members: List<NodeId> {
-      @is_quorum_of(registry, members)
-        and every member in members { @sent(:installed(member, registry)) }
+      @is_quorum_of(registry, members) and every member in members {
+        any disk: DiskId { @sent(:installed(member, registry, disk)) }
+      }
     }
     :opened(_) | :stood_down(_, _) => true
   }

@@ -53,7 +53,7 @@ fn Referee.check_member(edit self, message: Message) {
     :registered(history) => (history.registry, true)
     :retired(_, registry, _) => (registry, true)
     :frozen(handover) => (handover.registry, false)
-    :installed(_, registry) => (registry, false)
+    :installed(_, registry, _) => (registry, false)
     else => return
   }
 

@@ -4,7 +4,7 @@ import ./ledger { Ledger }
 import ./messages { Handover, History }
 import ./progress { Requests }
 import ./protocol { Past, respects }
-import ./rounds { Group, NodeId, RegistryId, Round, no_round }
+import ./rounds { DiskId, Group, NodeId, RegistryId, Round, no_round }
 import ./wire { Wire }
 
 // Its part in one registry.
@@ -35,8 +35,10 @@ pub spec fn Registrar.fits(self, past: Past) -> Bool {
       and past.is_sound(seat.ledger)
       and past.has_dropped(@id, registry, seat.ledger.floor)
   })
-    and (every registry: RegistryId {
-      if past.sent(:installed(@id, registry)) { @seats.has(registry) }
+    and (every registry: RegistryId, disk: DiskId {
+      if past.sent(:installed(@id, registry, disk)) {
+        disk < past.disk(@id) or (disk == past.disk(@id) and @seats.has(registry))
+      }
     })
     and (every handover: Handover {
       if past.sent(:frozen(handover)) and handover.from == @id {
@@ -163,7 +165,7 @@ pub fn Registrar.install(edit self, handover: Handover, edit wire: Wire) {
 
   if @has_lost(handover.registry) { return }
   @adopt(handover)
-  wire.send([handover.from], :installed(@id, handover.registry))
+  wire.send([handover.from], :installed(@id, handover.registry, wire.disk(@id)))
 }
 
 // Any leader's handover will do. It keeps the first, since it may have added to that or frozen it.

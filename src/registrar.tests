@@ -113,7 +113,7 @@ test "it serves the new registry from the handover, though it has frozen the old
   for attempt in [1, 3] { trial.registrar.register(1, group(attempt), edit trial.wire) }
   told = History { from: 0, registry: 1, round: round(3), floor: no_round, groups: [group(2)] }
   expect trial.take_sent()[1..]
-    == [(9, :installed(0, 1)), (9, :refused(0, round(2))), (9, :registered(told))]
+    == [(9, :installed(0, 1, 0)), (9, :refused(0, round(2))), (9, :registered(told))]
 }
 
 test "a second installation neither replaces the records nor thaws them" {
@@ -124,7 +124,7 @@ test "a second installation neither replaces the records nor thaws them" {
   trial.registrar.install(handover(8, 1, 1), edit trial.wire)
   trial.registrar.register(1, group(3), edit trial.wire)
   trial.registrar.share(2, 1, edit trial.wire)
-  expect trial.take_sent() == [(8, :installed(0, 1)), (2, :fetched(handover(0, 1, 2)))]
+  expect trial.take_sent() == [(8, :installed(0, 1, 0)), (2, :fetched(handover(0, 1, 2)))]
 }
 
 // Leaders had asked the installed registry to record attempts 2 and 3, and to retire for 2.
@@ -181,5 +181,5 @@ test "if it may have been frozen before a wipe, it comes back frozen" {
 test "once wiped, it joins a later registry like any new member" {
   var trial = Trial.after_wipe()
   trial.registrar.install(handover(9, 2, 3), edit trial.wire)
-  expect trial.take_sent() == [(9, :installed(0, 2))]
+  expect trial.take_sent() == [(9, :installed(0, 2, 0))]
 }

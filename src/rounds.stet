@@ -5,6 +5,9 @@ pub type NodeId = Size
 // Registries are counted from 0, in the order that the operator asked for them.
 pub type RegistryId = Size
 
+// A machine's disks are counted from 0, and each wipe gives it the next.
+pub type DiskId = Size
+
 // One list of voters that the operator asked for. Each new list has the next version.
 pub data Roster { version: Size, voters: List<NodeId> }
 

@@ -4,7 +4,7 @@
 import ./ledger { Ledger }
 import ./messages { Handover, Legacy }
 import ./protocol { Past }
-import ./rounds { NodeId, RegistryId, is_majority }
+import ./rounds { DiskId, NodeId, RegistryId, is_majority }
 import ./wire { Wire }
 
 pub type Transfer {
@@ -15,7 +15,7 @@ pub type Transfer {
   handovers: List<Handover> = [],
   // This is fixed once a majority has handed over.
   ledger: Ledger? = none,
-  installed_by: List<NodeId> = [],
+  installed_by: List<(NodeId, DiskId)> = [],
 }
 
 // All that it remembers has happened.
@@ -25,7 +25,7 @@ pub spec fn Transfer.fits(self, past: Past) -> Bool {
   })
     and (if @ledger is some(ledger) { past.may_start(@next, ledger) })
     and @next == @registry + 1
-    and every member in @installed_by { past.sent(:installed(member, @next)) }
+    and every answer in @installed_by { past.sent(:installed(answer.0, @next, answer.1)) }
 }
 
 pub fn Transfer.begin(leader: NodeId, edit wire: Wire) -> Transfer {
@@ -41,6 +41,11 @@ pub fn Transfer.begin(leader: NodeId, edit wire: Wire) -> Transfer {
 // Whether this leader or another has installed the next registry.
 pub fn Transfer.is_over(self, wire: Wire) -> Bool { @registry < wire.installed }
 
+// The members that have installed the records, and haven't been wiped since.
+fn Transfer.holders(self, wire: Wire) -> List<NodeId> {
+  @installed_by.filter(answer => answer.1 == wire.disk(answer.0)).map(answer => answer.0)
+}
+
 // Asks each member that hasn't answered the present step.
 pub fn Transfer.ask(self, edit wire: Wire) {
   proved require @fits(wire.past)
@@ -55,7 +60,8 @@ pub fn Transfer.ask(self, edit wire: Wire) {
     return
   }
 
-  silent = wire.registries[@next].filter(member => not @installed_by.has(member))
+  holders = @holders(wire)
+  silent = wire.registries[@next].filter(member => not holders.has(member))
   wire.send(silent, :install(Handover { from: @leader, registry: @next, ledger }))
 }
 
@@ -88,15 +94,21 @@ pub fn Transfer.hear_frozen(edit self, handover: Handover, edit wire: Wire) {
   @ask(edit wire)
 }
 
-pub fn Transfer.hear_installed(edit self, from: NodeId, registry: RegistryId, edit wire: Wire) {
-  proved require @fits(wire.past), wire.past.sent(:installed(from, registry))
+pub fn Transfer.hear_installed(
+  edit self,
+  from: NodeId,
+  registry: RegistryId,
+  disk: DiskId,
+  edit wire: Wire,
+) {
+  proved require @fits(wire.past), wire.past.sent(:installed(from, registry, disk))
   claim @fits(wire.past) and @leader == old @leader
   claim wire.past.is_quiet_step_of(@leader, old wire.past)
   claim wire.past.consults_only(none, old wire.past)
 
   if registry != @next or @ledger is none or @is_over(wire) { return }
-  @installed_by.push_unique(from)
-  if is_majority(@installed_by, wire.registries[registry]) {
+  @installed_by.push_unique((from, disk))
+  if is_majority(@holders(wire), wire.registries[registry]) {
     wire.announce(:installed(@leader, registry))
   }
 }

@@ -21,12 +21,12 @@ test "each step needs a majority of its own registry" {
   expect trial.wire.take_notices() is [:frozen(_)]
 
   for _ in 0..2 {
-    trial.transfer.hear_installed(3, registry: 1, edit trial.wire)
+    trial.transfer.hear_installed(3, registry: 1, disk: 0, edit trial.wire)
   }
 
-  trial.transfer.hear_installed(2, registry: 2, edit trial.wire)
+  trial.transfer.hear_installed(2, registry: 2, disk: 0, edit trial.wire)
   expect trial.wire.take_notices().is_empty()
-  trial.transfer.hear_installed(2, registry: 1, edit trial.wire)
+  trial.transfer.hear_installed(2, registry: 1, disk: 0, edit trial.wire)
   expect trial.wire.take_notices() == [:installed(9, 1)]
 }
 
@@ -37,4 +37,21 @@ test "a change that another leader has finished goes no further" {
   trial.hear_frozen(1)
   trial.transfer.ask(edit trial.wire)
   expect trial.wire.take_notices().is_empty() and trial.wire.next_ticket == 3
+}
+
+test "a member that's wiped after it has answered is asked again, and counts only then" {
+  var trial = Trial()
+  for member in [0, 1] { trial.hear_frozen(NodeId(member)) }
+  _ = trial.wire.take_notices()
+  trial.transfer.hear_installed(3, registry: 1, disk: 0, edit trial.wire)
+  trial.wire.swap_disk(3)
+  for member in [3, 4] {
+    trial.transfer.hear_installed(NodeId(member), registry: 1, disk: 0, edit trial.wire)
+  }
+
+  expect trial.wire.take_notices().is_empty()
+  trial.transfer.ask(edit trial.wire)
+  expect trial.wire.in_flight.values().last_items(2).map(packet => packet.to) == [2, 3]
+  trial.transfer.hear_installed(3, registry: 1, disk: 1, edit trial.wire)
+  expect trial.wire.take_notices() == [:installed(9, 1)]
 }

@@ -3,7 +3,7 @@
 import ./messages { Message, Notice }
 import ./progress { Progress }
 import ./protocol { Past, permissions_last }
-import ./rounds { Command, NodeId, RegistryId }
+import ./rounds { Command, DiskId, NodeId, RegistryId }
 
 // Packets are numbered in the order that they were sent.
 pub type Ticket = Size
@@ -15,6 +15,8 @@ pub type Wire {
   pub readonly registries: List<List<NodeId>>,
   // The registry that the operator has told the leaders to use.
   pub readonly installed: RegistryId = 0,
+  // The present disk of each machine that has been wiped, which the operator tells the leaders.
+  disks: Map<NodeId, DiskId>,
   pub readonly progress: Progress = Progress {},
   pub readonly in_flight: Map<Ticket, Packet>,
   pub readonly next_ticket: Ticket,
@@ -39,6 +41,7 @@ pub fn Wire.new(registry: [NodeId]) -> Wire {
     registries: [registry],
     installed: 0,
     rosters: [],
+    disks: Map(),
     requests: SpecSet<Command>(),
     messages: SpecSet<Message>(),
     notices: SpecSet<Notice>(),
@@ -46,6 +49,7 @@ pub fn Wire.new(registry: [NodeId]) -> Wire {
 
   Wire {
     registries: [registry],
+    disks: Map(),
     in_flight: Map(),
     next_ticket: 0,
     notices: [],
@@ -58,6 +62,12 @@ pub fn Wire.registry(self) -> List<NodeId> { @registries[@installed] }
 
 // Whether the operator has asked for a registry that isn't installed yet.
 pub fn Wire.is_changing_registry(self) -> Bool { @installed + 1 < @registries.size }
+
+pub fn Wire.disk(self, machine: NodeId) -> DiskId {
+  claim result == @past.disk(machine)
+
+  @disks.get(machine) else 0
+}
 
 pub fn Wire.send(edit self, recipients: [NodeId], message: Message) {
   proved require @past.allows(message), @past.with_message(message).is_consistent()
@@ -109,6 +119,11 @@ pub fn Wire.install(edit self, registry: RegistryId) {
 
   @past = proof_only(Past { ..@past, installed: registry })
   @installed = registry
+}
+
+pub fn Wire.swap_disk(edit self, machine: NodeId) {
+  @disks[machine] = @disk(machine) + 1
+  @past = proof_only(Past { ..@past, disks: @disks })
 }
 
 // Only proofs see this.
