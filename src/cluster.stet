@@ -4,6 +4,7 @@
 import ./leader { Leader }
 import ./ledger { Ledger }
 import ./messages { Message, Notice, Survey }
+import ./progress { Progress }
 import ./protocol { Past, asked_registry }
 import ./registrar { Registrar }
 import ./rounds { Command, NodeId, Proposal, RegistryId, Roster, Round, is_quorum, no_round }
@@ -35,6 +36,23 @@ fn Node.role(self) -> Role? {
     :registrar(_) => :registrar
     :leader(_) => none
     :voter(_) => :voter
+  }
+}
+
+// A voter or a registry node that has stored nothing.
+fn Node.is_blank(self) -> Bool {
+  match self {
+    :registrar(registrar) =>
+      registrar == Registrar(registrar.id) or registrar == Registrar.founder(registrar.id)
+    :leader(_) => false
+    :voter(voter) => voter == Voter(voter.id)
+  }
+}
+
+fn Node.wiped(id: NodeId, role: Role, progress: Progress) -> Node {
+  match role {
+    :voter => :voter(Voter.wiped(id, progress))
+    :registrar => :registrar(Registrar.wiped(id, progress.requests))
   }
 }
 
@@ -189,6 +207,16 @@ pub fn Cluster.add_machine(edit self, role: Role) -> NodeId {
   })
 
   id
+}
+
+// Swaps a machine's disk for an empty one, unless it's empty already.
+pub fn Cluster.wipe(edit self, id: NodeId) {
+  role = @nodes[id].role() else panic("a leader can't be wiped")
+  if @nodes[id].is_blank() { return }
+
+  @wire.swap_disk(id)
+  @nodes[id] = Node.wiped(id, role, @wire.progress)
+  if @nodes[id] is :registrar(registrar) { registrar.recover(edit @wire) }
 }
 
 // Asks for a registry to follow the last that was asked for.

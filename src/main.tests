@@ -381,6 +381,289 @@ test "the example replaces a dead registry machine, and then survives losing ano
   })
 }
 
+test "writes go on while a voter and a registry machine are wiped" with scenarios {
+  script = """
+    delay 1
+    voters a b c
+    wait 10
+    stream 4 every 2
+    wait 3
+    wipe r3 a
+    """
+  expected = """
+         0  > delay 1
+         0  > voters a b c
+         0  ann opens round 1.1/ann (a b c)
+         0  > wait 10
+         2  ann has registered 1.1/ann with r1 r2, and has no group to consult
+         2  ann starts writing in 1.1/ann, with 0 slots to copy
+         2  ann has copied the log into 1.1/ann
+         4  ann has retired every group before 1.1/ann
+        10  > stream 4 every 2
+        10  > wait 3
+        12  slot 0 is chosen: w1
+        13  > wipe r3 a
+        13  r3 restarts with an empty disk
+        13  a restarts with an empty disk
+        14  slot 1 is chosen: w2
+        16  slot 2 is chosen: w3
+        18  slot 3 is chosen: w4
+
+    slot  chosen at  by   command
+       0         12  ann  w1
+       1         14  ann  w2
+       2         16  ann  w3
+       3         18  ann  w4
+
+    machine  replaced at  disposable at
+    a                  -         in use
+    b                  -         in use
+    c                  -         in use
+
+    Settled at tick 18. Writes chosen: 4 of 4, the slowest in 2 ticks.
+
+    """
+  with_tool(() => {
+    expect run_command("", input: script) == CommandResult { stdout: expected }
+  })
+}
+
+test "a crashed voter comes back wiped, and votes in the round that it missed" with scenarios {
+  script = """
+    delay 1
+    voters a b c
+    wait 10
+    write x=1
+    wait 10
+    voters d e f
+    crash d e
+    wait 10
+    write y=2
+    wait 10
+    wipe d
+    """
+  expected = """
+         0  > delay 1
+         0  > voters a b c
+         0  ann opens round 1.1/ann (a b c)
+         0  > wait 10
+         2  ann has registered 1.1/ann with r1 r2, and has no group to consult
+         2  ann starts writing in 1.1/ann, with 0 slots to copy
+         2  ann has copied the log into 1.1/ann
+         4  ann has retired every group before 1.1/ann
+        10  > write x=1
+        10  > wait 10
+        12  slot 0 is chosen: x=1
+        20  > voters d e f
+        20  ann opens round 2.2/ann (d e f)
+        20  > crash d e
+        20  d crashes
+        20  e crashes
+        20  > wait 10
+        22  ann has registered 2.2/ann with r1 r2, and must consult 1.1/ann (a b c)
+        24  ann has heard from a b, and starts writing in 2.2/ann, with 1 slot to copy
+        30  > write y=2
+        30  > wait 10
+        40  > wipe d
+        40  d restarts with an empty disk
+        44  ann has copied the log into 2.2/ann
+        44  slot 1 is chosen: y=2
+        46  ann has retired every group before 2.2/ann
+        46  a is disposable, and is switched off
+        46  b is disposable, and is switched off
+        46  c is disposable, and is switched off
+
+    slot  chosen at  by   command
+       0         12  ann  x=1
+       1         44  ann  y=2
+
+    machine  replaced at  disposable at
+    a                 20             46
+    b                 20             46
+    c                 20             46
+    d                  -         in use
+    e                  -         in use
+    f                  -         in use
+
+    Settled at tick 46. Writes chosen: 2 of 2, the slowest in 14 ticks.
+
+    """
+  with_tool(() => {
+    expect run_command("", input: script) == CommandResult { stdout: expected }
+  })
+}
+
+test "a wiped voter can be replaced" with scenarios {
+  script = """
+    delay 1
+    voters a b c
+    wait 10
+    write x=1
+    wait 10
+    wipe a
+    voters b c d
+    write y=2
+    """
+  expected = """
+    slot  chosen at  by   command
+       0         12  ann  x=1
+       1         22  ann  y=2
+
+    machine  replaced at  disposable at
+    a                 20             28
+    b                  -         in use
+    c                  -         in use
+    d                  -         in use
+
+    Settled at tick 28. Writes chosen: 2 of 2, the slowest in 2 ticks.
+
+    """
+  with_tool(() => {
+    expect run_command("--show nothing", input: script) == CommandResult { stdout: expected }
+  })
+}
+
+test "a wiped voter that's named again can stand in for another" with scenarios {
+  script = """
+    delay 1
+    voters a b c
+    wait 10
+    write x=1
+    wait 10
+    wipe a
+    voters a b c
+    until settled
+    crash b
+    write y=2
+    """
+  expected = """
+    slot  chosen at  by   command
+       0         12  ann  x=1
+       1         30  ann  y=2
+
+    machine  replaced at  disposable at
+    a                  -         in use
+    b                  -         in use
+    c                  -         in use
+
+    Settled at tick 30. Writes chosen: 2 of 2, the slowest in 2 ticks.
+
+    """
+  with_tool(() => {
+    expect run_command("--show nothing", input: script) == CommandResult { stdout: expected }
+  })
+}
+
+test "a wiped registry machine that's named again can stand in for another" with scenarios {
+  script = """
+    delay 1
+    voters a b c
+    wait 10
+    write x=1
+    wait 10
+    wipe r1
+    registry r1 r2 r3
+    until installed
+    crash r2 ann
+    write y=2
+    """
+  expected = """
+    slot  chosen at  by   command
+       0         12  ann  x=1
+       1         45  bob  y=2
+
+    machine  replaced at  disposable at
+    a                  -         in use
+    b                  -         in use
+    c                  -         in use
+
+    registry  replaced at  disposable at
+    r1                  -         in use
+    r2                  -         in use
+    r3                  -         in use
+
+    Settled at tick 45. Writes chosen: 2 of 2, the slowest in 21 ticks.
+
+    """
+  with_tool(() => {
+    expect run_command("--show nothing", input: script) == CommandResult { stdout: expected }
+  })
+}
+
+test "a wiped machine stays on its side of a partition" with scenarios {
+  script = """
+    delay 1
+    voters a b c
+    isolate a
+    crash b
+    wipe a
+    write x=1
+    wait 20
+    heal
+    """
+  expected = """
+    slot  chosen at  by   command
+       0         23  ann  x=1
+
+    machine  replaced at  disposable at
+    a                  -         in use
+    b                  -         in use
+    c                  -         in use
+
+    Settled at tick 23. Writes chosen: 1 of 1, the slowest in 23 ticks.
+
+    """
+  with_tool(() => {
+    expect run_command("--show nothing", input: script) == CommandResult { stdout: expected }
+  })
+}
+
+test "wiping a disposable machine does nothing" with scenarios {
+  script = """
+    delay 1
+    voters a
+    wait 10
+    voters b
+    until settled
+    wipe a
+    write x=1
+    """
+  expected = """
+         0  > delay 1
+         0  > voters a
+         0  ann opens round 1.1/ann (a)
+         0  > wait 10
+         2  ann has registered 1.1/ann with r1 r2, and has no group to consult
+         2  ann starts writing in 1.1/ann, with 0 slots to copy
+         2  ann has copied the log into 1.1/ann
+         4  ann has retired every group before 1.1/ann
+        10  > voters b
+        10  ann opens round 2.2/ann (b)
+        10  > until settled
+        12  ann has registered 2.2/ann with r1 r2, and must consult 1.1/ann (a)
+        14  ann has heard from a, and starts writing in 2.2/ann, with 0 slots to copy
+        14  ann has copied the log into 2.2/ann
+        16  ann has retired every group before 2.2/ann
+        16  a is disposable, and is switched off
+        16  > wipe a
+        16  > write x=1
+        18  slot 0 is chosen: x=1
+
+    slot  chosen at  by   command
+       0         18  ann  x=1
+
+    machine  replaced at  disposable at
+    a                 10             16
+    b                  -         in use
+
+    Settled at tick 18. Writes chosen: 1 of 1, the slowest in 2 ticks.
+
+    """
+  with_tool(() => {
+    expect run_command("", input: script) == CommandResult { stdout: expected }
+  })
+}
+
 fn refusal(message: Str) -> CommandResult {
   CommandResult { exit_code: 2, stderr: "matchmakers: {message}\n" }
 }
@@ -400,6 +683,13 @@ test "a name can't take a second role, even after its machine has gone" with sce
       == refusal("line 3: `r1` already has another role")
     expect run_command("", input: "voters a b c\nvoters d e f\nuntil settled\nregistry r1 r2 a\n")
       == refusal("line 4: `a` already has another role")
+  })
+}
+
+test "a leader can't be wiped" with scenarios {
+  with_tool(() => {
+    expect run_command("", input: "voters a b c\nwrite x=1\nwipe a ann\n")
+      == refusal("line 3: expected `wipe` and the names of voters or registry machines")
   })
 }
 

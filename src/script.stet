@@ -23,6 +23,7 @@ pub type Step =
   | until(Goal)
   | crash(List<Target>)
   | restart(List<Target>)
+  | wipe(List<Text>)
   | isolate(List<Target>)
   | heal
   | campaign(Text)
@@ -132,6 +133,8 @@ fn Parser.parse_step(self, verb: Str, words: [Str]) -> Step {
     ("until", _) if not @later_registrars.is_empty() => :until(parse_registry_goal(words))
     ("crash", [_, ..]) => :crash(@parse_targets(words))
     ("restart", [_, ..]) if not words.has("leader") => :restart(@parse_targets(words))
+    ("wipe", [_, ..]) if not words.any(word => @may_be_leader(word)) =>
+      :wipe(words.map(word => @parse_node(word)))
     ("isolate", [_, ..]) => :isolate(@parse_targets(words))
     ("heal", []) => :heal
     ("campaign", [name]) if @script.leaders.any(leader => leader == name) => :campaign(name)
@@ -153,6 +156,7 @@ table usage(verb: Str) -> Str? {
   "until"     => "`until` and one of opened, registered, consulted, copied, retired or settled"
   "crash"     => "`crash` and nodes' names, `leader` or `all`"
   "restart"   => "`restart` and nodes' names or `all`"
+  "wipe"      => "`wipe` and the names of voters or registry machines"
   "isolate"   => "`isolate` and nodes' names or `leader`"
   "heal"      => "`heal` alone"
   "campaign"  => "`campaign` and a leader's name"
@@ -198,12 +202,20 @@ fn Parser.parse_targets(self, words: [Str]) -> List<Target> {
 fn Parser.parse_target(self, word: Str) -> Target {
   if word == "leader" { return :leader }
   if word == "all" { return :all }
+  :node(@parse_node(word))
+}
+
+fn Parser.may_be_leader(self, word: Str) -> Bool {
+  word is "leader" | "all" or @script.leaders.any(leader => leader == word)
+}
+
+fn Parser.parse_node(self, word: Str) -> Text {
   name = "{word}"
   if not (@voters.has(name) or @is_registrar(name) or @script.leaders.has(name)) {
     fail Problem { message: "no node is named `{name}` yet" }
   }
 
-  :node(name)
+  name
 }
 
 fn parse_count(word: Str) -> Count {

@@ -10,6 +10,7 @@ test step_of {
   "until settled"           => :until(:settled)
   "crash leader r1"         => :crash([:leader, :node("r1")])
   "restart all"             => :restart([:all])
+  "wipe r2 a"               => :wipe(["r2", "a"])
   "isolate a bob"           => :isolate([:node("a"), :node("bob")])
   "heal"                    => :heal
   "campaign bob"            => :campaign("bob")
@@ -71,4 +72,12 @@ test "`until frozen` and `until installed` need a change of registry" {
   start = "3: expected `until` and one of opened, registered, consulted, copied, retired"
   expect mistake_in("registry r4\nvoters a\nuntil {name}") == "{start} or settled"
   expect mistake_in("voters a\nregistry r4\nuntil") == "{start}, frozen, installed or settled"
+}
+
+test "`wipe` takes only the names of voters and registry machines, once there are any" {
+  expect mistake_in("voters a\nwipe {each("", "a ann", "leader", "a all")}")
+    == "2: expected `wipe` and the names of voters or registry machines"
+  expect mistake_in("wipe r1\nvoters a") == "1: `wipe` has to come after the first `voters`"
+  expect mistake_in("voters a\nwipe a b\nvoters b") == "2: no node is named `b` yet"
+  expect mistake_in("voters a\nregistry r4\nwipe r4 r1 a") == "none"
 }

@@ -14,7 +14,7 @@ import ./wire { Ticket }
 const stall_beats = 1000
 
 // What makes a node take a step.
-type Event = order(leader: NodeId, order: Order) | arrival(Ticket)
+type Event = order(leader: NodeId, order: Order) | arrival(Ticket) | wipe(NodeId)
 
 pub type Ending =
   | settled
@@ -158,6 +158,7 @@ fn Simulator.perform(edit self, step: Step) -> Bool {
     :until(goal) => return @run_until(goal)
     :crash(targets) => for id in @resolve(targets) { @crash(id) }
     :restart(targets) => for id in @resolve(targets) { @restart(id) }
+    :wipe(names) => for name in names { @wipe(@ids[name]) }
     :isolate(targets) => @network.isolate(@resolve(targets))
     :heal => @network.heal()
     :campaign(name) => @order(@ids[name], :open_round)
@@ -247,6 +248,13 @@ fn Simulator.restart(edit self, id: NodeId) {
   if @machines[id].is_up or @cluster.disposable.has(id) { return }
   @machines[id].is_up = true
   @timeline.add(@now, "{@machines[id].name} restarts")
+}
+
+fn Simulator.wipe(edit self, id: NodeId) {
+  if @cluster.disposable.has(id) { return }
+  @machines[id].is_up = true
+  @timeline.add(@now, "{@machines[id].name} restarts with an empty disk")
+  @step(:wipe(id))
 }
 
 fn Simulator.submit(edit self, write: Size) {
@@ -361,6 +369,10 @@ fn Simulator.step(edit self, event: Event) {
   notices = match event {
     :order(leader, order) => @cluster.order(leader, order)
     :arrival(ticket) => @cluster.deliver(ticket)
+    :wipe(id) => {
+      @cluster.wipe(id)
+      []
+    }
   }
 
   dispatch(first_ticket, @now, edit @cluster, edit @network, edit @timeline)
