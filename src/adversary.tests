@@ -1,8 +1,9 @@
 // An adversary drives a cluster: it reorders, loses and repeats packets, changes voters and the
-// registry, crashes leaders and sets them against each other. A referee watches. Then the faults
-// stop, and everything has to finish without the machines that were declared disposable.
+// registry, wipes machines, crashes leaders and sets them against each other. A referee watches.
+// Then the faults stop, and everything has to finish without the machines that were declared
+// disposable.
 import random
-import ./cluster { Cluster, Order }
+import ./cluster { Cluster, Order, Role }
 import ./referee { Referee }
 import ./rounds { Command, NodeId }
 import ./wire { Ticket }
@@ -16,6 +17,8 @@ type Game {
   registrars: List<NodeId>,
   // The nodes whose packets are being held back.
   slow: Set<NodeId> = Set(),
+  // The machines that have been wiped since each list was asked for.
+  wiped: Map<(Role, Size), Set<NodeId>> = Map(),
   writes: Size = 0,
   next_unseen: Ticket = 0,
 }
@@ -65,6 +68,7 @@ fn Game.deliver(edit self, ticket: Ticket) {
   notices = @cluster.deliver(ticket)
   @watch()
   if notices.any(notice => notice is :installed(_, _)) {
+    @referee.see_installed(@cluster.wire.installed)
     for leader in copy @leaders { @order(leader, :follow_registry) }
   }
 }
@@ -128,6 +132,29 @@ fn Game.disturb_registry(edit self) {
   }
 }
 
+// Which machines the adversary may wipe. Only a minority of each list is sure to be survived.
+type Wipes = nobody | minority | anybody
+
+fn Game.disturb_disks(edit self, wipes: Wipes) {
+  if wipes == :nobody or @rng.below(20) != 0 { return }
+  role: Role = if @rng.below(2) == 0 { :voter } else { :registrar }
+  lists = copy @cluster.lists(role)
+  machine = @rng.choice(lists.last_items(2).flat_map(members => members)) else return
+  if @cluster.disposable.has(machine) { return }
+
+  var wiped = copy @wiped
+  for index, members in lists {
+    edit lost = wiped.get_or_insert((role, index), Set())
+    if members.has(machine) { lost.add(machine) }
+    if wipes == :minority and lost.size * 2 >= members.size { return }
+  }
+
+  @wiped = wiped
+  @referee.see_wipe(machine)
+  @cluster.wipe(machine)
+  @watch()
+}
+
 // One leader is left, and every packet arrives.
 fn Game.calm_down(edit self) {
   for leader in copy @leaders { @order(leader, :crash) }
@@ -149,12 +176,13 @@ fn Game.check_rules(self) {
   for _, command in @referee.log { expect not (command is :write(write) and write >= @writes) }
 }
 
-fn play(seed: Int, changes_registry: Bool) {
+fn play(seed: Int, changes_registry: Bool, wipes: Wipes = :nobody) {
   var game = Game(seed)
   for _ in 0..20 {
     for _ in 0..40 {
       game.move()
       if changes_registry { game.disturb_registry() }
+      game.disturb_disks(wipes)
     }
 
     game.check_rules()
@@ -162,6 +190,8 @@ fn play(seed: Int, changes_registry: Bool) {
 
   game.calm_down()
   game.check_rules()
+  if wipes == :anybody { return }
+
   log = game.cluster.log
   for slot in 0..log.size { expect log.has(slot) }
   expect Set.of(log.values().filter(command => command != :no_op)).size == game.writes
@@ -183,6 +213,16 @@ test "the rules hold in a fixed run of games" {
   set_time_limit(120s)
   changes_registry = each(false, true)
   for seed in 0..300 { play(seed, changes_registry) }
+}
+
+test "the rules hold against an adversary that wipes machines" (seed: Int) {
+  play(seed, changes_registry: each(false, true), wipes: each(:minority, :anybody))
+}
+
+test "the rules hold in a fixed run of games with wipes" {
+  set_time_limit(120s)
+  (changes_registry, wipes) = (each(false, true), each(Wipes.minority, Wipes.anybody))
+  for seed in 0..300 { play(seed, changes_registry, wipes) }
 }
 
 // Delivers the write's proposals and the votes for them, while every other packet is held back.

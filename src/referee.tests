@@ -20,6 +20,10 @@ pub type Referee {
   // Those that have been handed a registry's records, and those that have handed them over.
   heirs: Set<Member> = Set(),
   frozen: Set<Member> = Set(),
+  // The heirs that haven't been wiped since, and those that have been sent another member's
+  // records.
+  holders: Set<Member> = Set(),
+  restored: Set<Member> = Set(),
   voters: Map<Round, List<NodeId>> = Map(),
   registered_by: Map<Round, Set<Member>> = Map(),
   // The registry nodes that have dropped the groups before each round.
@@ -90,6 +94,13 @@ pub fn Referee.see_delivered(edit self, packet: Packet) {
   message = packet.message
   if message is :install(handover) | :fetched(handover) {
     @heirs.add((packet.to, handover.registry))
+    @holders.add((packet.to, handover.registry))
+  }
+
+  if message is :recovered(handover, _) {
+    @heirs.add((packet.to, handover.registry))
+    @holders.add((packet.to, handover.registry))
+    @restored.add((packet.to, handover.registry))
   }
 
   if message is :promised(promise) and not @acted.has(promise.asked.round) {
@@ -97,9 +108,12 @@ pub fn Referee.see_delivered(edit self, packet: Packet) {
   }
 
   if message is :registered(history) and not @acted.has(history.round) {
+    is_restored = @restored.has((history.from, history.registry))
     has_dropped = @retired_by.get(history.floor) is some(nodes)
       and nodes.any(
-        member => member == (history.from, history.registry) or member.1 < history.registry
+        member => member == (history.from, history.registry)
+          or member.1 < history.registry
+          or (is_restored and member.1 == history.registry)
       )
     edit hearing = @hearings.get_or_insert(history.round, Hearing {})
     hearing.registrars.add((history.from, history.registry))
@@ -107,6 +121,14 @@ pub fn Referee.see_delivered(edit self, packet: Packet) {
       hearing.floor = history.floor
     }
   }
+}
+
+pub fn Referee.see_wipe(edit self, machine: NodeId) {
+  @holders.retain(member => member.0 != machine)
+}
+
+pub fn Referee.see_installed(self, registry: RegistryId) {
+  expect @is_majority_of(registry, @holders)
 }
 
 fn Referee.note_need(edit self, machine: NodeId, round: Round) {
