@@ -24,6 +24,8 @@ pub type Auditor {
   installed: Int = 0,
   // For each leader that has frozen that one and still leads, who has installed the next for it.
   heirs: Map<Text, Set<Text>> = Map(),
+  // How often each machine has been wiped.
+  wipes: Map<Text, Int> = Map(),
   asked: List<Asked> = [],
   // The rounds that each leader has started writing in since it last crashed or stood down.
   terms: Map<Text, List<Text>> = Map(),
@@ -68,7 +70,11 @@ fn Auditor.read(edit self, words: [Str]) {
       @heirs[leader] = Set()
     }
     [from, "->", leader, "installed", "registry", registry] =>
-      @hear_installed(from, leader.trim_suffix(":"), number(registry) - 1)
+      @hear_installed(from, leader.trim_suffix(":"), number(registry) - 1, disk: 1)
+    [from, "->", leader, "installed", "registry", registry, "on", "disk", disk] =>
+      @hear_installed(from, leader.trim_suffix(":"), number(registry) - 1, number(disk))
+    [machine, "is", "disposable,", ..] => @wipes[machine] = 0
+    [machine, "restarts", "with", "an", "empty", "disk"] => @hear_wipe(machine)
     [leader, "crashes"] | [leader, "stands", "down", ..] => {
       @terms[leader] = []
       _ = @heirs.swap_remove(leader)
@@ -137,14 +143,19 @@ fn Auditor.hear_retired(edit self, from: Str, round: Str, registry: Int) {
   @voters.dispose_before(@floor_version, @now)
 }
 
-fn Auditor.hear_installed(edit self, from: Str, leader: Str, registry: Int) {
-  if registry != @installed + 1 { return }
+fn Auditor.hear_installed(edit self, from: Str, leader: Str, registry: Int, disk: Int) {
+  if registry != @installed + 1 or disk <= (@wipes.get(from) else 0) { return }
   edit heirs = @heirs.get(leader) else return
   heirs.add(from)
   if heirs.size <= @registries.lists[registry].names.size / 2 { return }
   (@installed, @last_news) = (registry, @now)
   @heirs.clear()
   @registries.dispose_before(registry, @now)
+}
+
+fn Auditor.hear_wipe(edit self, machine: Str) {
+  @wipes.increment(machine)
+  for _, edit heirs in @heirs { _ = heirs.swap_remove(machine) }
 }
 
 fn Fleet.dispose_before(edit self, version: Int, now: Int) {

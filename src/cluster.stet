@@ -209,12 +209,12 @@ pub fn Cluster.add_machine(edit self, role: Role) -> NodeId {
   id
 }
 
-// Swaps a machine's disk for an empty one, unless it's empty already.
+// Swaps a machine's disk for an empty one. If the old one was empty too, it has lost nothing.
 pub fn Cluster.wipe(edit self, id: NodeId) {
   role = @nodes[id].role() else panic("a leader can't be wiped")
+  @wire.swap_disk(id)
   if @nodes[id].is_blank() { return }
 
-  @wire.swap_disk(id)
   @nodes[id] = Node.wiped(id, role, @wire.progress)
   if @nodes[id] is :registrar(registrar) { registrar.recover(edit @wire) }
 }

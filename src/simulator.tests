@@ -241,6 +241,85 @@ test "a long queue of registries isn't taken for a stall" {
   expect outcome.ending == :settled and outcome.simulator.now == 4 * stall_beats
 }
 
+test "wiping any one machine of a healthy cluster slows no write" (spread: Spread, seed: Int) {
+  name = each("a", "b", "c", "r1", "r2", "r3")
+  change = each("", "voters a b d", "voters a b c\nuntil registered", "registry r1 r2 r4")
+  outcome = run(
+    "delay 1 to {1 + spread}\nvoters a b c\nuntil retired\nstream 100 every 1\nwait 40\n"
+      + "{change}\nwipe {name}",
+    seed,
+  )
+  expect outcome.ending == :settled and outcome.chosen_count() == 100
+  for write in outcome.simulator.client.writes {
+    expect write.chosen_at is some(tick) and tick - write.made_at <= 2 * (1 + spread)
+  }
+}
+
+// Runs the lines once x has been chosen, and then writes y.
+fn after_x(start: Str, lines: Str) -> Run {
+  run("delay 1\nvoters a b c\nwait 10\n{start}\nwrite x\nwait 10\n{lines}\nwrite y")
+}
+
+fn Run.has_x_then_y(self) -> Bool {
+  @ending == :settled and @simulator.cluster.log.values() == [:write(0), :write(1)]
+}
+
+test "a wiped voter isn't taken to say that nothing was chosen" {
+  lines = "wipe a\ncrash b ann\nrestart c"
+  expect after_x("crash c", lines).ending == :stalled(none)
+  expect after_x("crash c", "{lines}\nwait 200\nrestart b").has_x_then_y()
+}
+
+test "the log survives while one voter or the leader has it" {
+  lines = each("wipe a\ncrash b ann", "wipe a b\ncrash ann", "wipe a b c\nvoters a b c")
+  expect after_x("", lines).has_x_then_y()
+}
+
+test "a wiped voter goes back to voting" { expect after_x("", "wipe a\ncrash b").has_x_then_y() }
+
+test "a wiped voter doesn't vote for a leader that it had left" {
+  // Ann is cut off while a and b move on to Bob's round, and then reaches a and c.
+  source =
+    "delay 1\nvoters a b c\nwait 10\nisolate ann c\ndelay 20\nwrite x\ndelay 1\ncampaign bob\n"
+  parsed = script.parse(source + "until retired\nwipe a\nisolate ann a c\nwait 20\nheal")
+  var simulator = Simulator(parsed, 1, :messages)
+  expect simulator.run(parsed.lines) == :settled
+  (_, some(afterward)) = simulator.timeline.text.cut_text("empty disk") else panic("no wipe")
+  expect afterward.contains("ann -> a: propose slot 0 in 1.1/ann\n")
+  expect not afterward.contains("a -> ann: voted for slot 0 in 1.1/ann")
+}
+
+test "with every copy wiped, a run stalls and no slot changes" {
+  outcome = after_x("", "wipe {each("a b c", "r1 r2 r3")}\nwait 100\ncrash ann")
+  expect outcome.ending == :stalled(none) and outcome.simulator.cluster.log.values() == [:write(0)]
+}
+
+test "a wiped registry machine isn't taken to say that there was no earlier group" {
+  registry = each("", "registry r1 r2 r3\nuntil installed\n")
+  start = "{registry}crash r3\nvoters d e f\nuntil retired"
+  lines = "crash r2 ann\nwipe r1\nrestart r3"
+  expect after_x(start, lines).ending == :stalled(none)
+  expect after_x(start, "{lines}\nwait 200\nrestart r2").has_x_then_y()
+}
+
+test "the registry's records survive while one member has them" {
+  registry = each("", "registry r1 r2 r3\nuntil installed")
+  lines = each("wipe r1\ncrash r2", "wipe r1 r2", "wipe r1\nwait 2\nwipe r2 r3")
+  expect after_x(registry, "{lines}\ncrash ann").has_x_then_y()
+}
+
+test "the old registry isn't disposable on the word of a disk that's gone" {
+  parsed = script.parse("delay 1\nvoters a\nwait 10\nregistry r4\nuntil frozen\nwait 1\nwipe r4")
+  var simulator = Simulator(parsed, 1, :messages)
+  expect simulator.run(parsed.lines) == :settled and simulator.machines[0].disposable_at == 17
+  expect simulator.timeline.text.contains("14    r4 -> ann: installed registry 2\n")
+  expect simulator.timeline.text.contains("17    r4 -> ann: installed registry 2 on disk 2\n")
+}
+
+test "wiping machines that have stored nothing loses nothing" {
+  expect run("voters a b c\nwipe a b c r1 r2 r3\nwrite x").ending == :settled
+}
+
 // The packets that are sent up to the script's last line.
 fn traffic(source: Str, seed: Int = 1) -> Int {
   parsed = script.parse(source)

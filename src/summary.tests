@@ -44,8 +44,10 @@ fn random_registry_change(edit rng: random.Rng) -> Text {
   }
 }
 
+const wipes: List<Text> = ["wipe a", "wipe b c", "wipe r1", "wipe r2 a"]
+
 // Most scripts end with a repair, and the others with a crash that may leave the run unfinished.
-fn random_script(seed: Int, registry_size: Int, changes_registry: Bool) -> Text {
+fn random_script(seed: Int, registry_size: Int, changes_registry: Bool, has_wipes: Bool) -> Text {
   var rng = random.new(seed)
   registry = ["r1", "r2", "r3", "r4"][..registry_size].join(" ")
   var source = "registry {registry}\nleaders ann bob cy\nvoters a b c\n"
@@ -54,6 +56,8 @@ fn random_script(seed: Int, registry_size: Int, changes_registry: Bool) -> Text 
     if changes_registry and rng.below(5) == 0 {
       source.add(random_registry_change(edit rng) + "\n")
     }
+
+    if has_wipes and rng.below(6) == 0 { source.add(wipes[rng.below(wipes.size)] + "\n") }
   }
 
   source + match rng.below(8) {
@@ -66,9 +70,9 @@ fn random_script(seed: Int, registry_size: Int, changes_registry: Bool) -> Text 
 fn without_padding(line: Str) -> Text { line.words().list().join(" ") }
 
 // Returns the summary.
-fn audit(seed: Int, changes_registry: Bool) -> Text {
+fn audit(seed: Int, changes_registry: Bool, has_wipes: Bool = false) -> Text {
   registry_size = 2 + seed.floor_mod(3)
-  source = random_script(seed, registry_size, changes_registry)
+  source = random_script(seed, registry_size, changes_registry, has_wipes)
   parsed = script.parse(source)
   var run = Simulator(parsed, seed, :messages)
   ending = run.run(parsed.lines)
@@ -123,7 +127,7 @@ fn audit(seed: Int, changes_registry: Bool) -> Text {
 }
 
 test "the summary is what the timeline's messages bear out" (seed: Int) {
-  _ = audit(seed, changes_registry: each(false, true))
+  _ = audit(seed, changes_registry: each(false, true), has_wipes: each(false, true))
 }
 
 test "a fixed run of audits meets every kind of row and ending" {
@@ -135,4 +139,9 @@ test "a fixed run of audits meets every kind of row and ending" {
   ] {
     expect summaries.any(summary => summary.contains(part))
   }
+}
+
+test "a fixed run of audits with wipes" {
+  set_time_limit(120s)
+  for seed in 0..400 { _ = audit(seed, changes_registry: true, has_wipes: true) }
 }

@@ -59,7 +59,8 @@ pub fn Timeline.add_message(edit self, tick: Int, to: NodeId, message: Message, 
     :freeze(_, registry) => "freeze registry {registry + 1}"
     :frozen(handover) => "frozen {describe(handover)}"
     :install(handover) => "install {describe(handover)}"
-    :installed(_, registry, _) => "installed registry {registry + 1}"
+    :installed(_, registry, 0) => "installed registry {registry + 1}"
+    :installed(_, registry, disk) => "installed registry {registry + 1} on disk {disk + 1}"
     :fetch(_, registry) => "fetch registry {registry + 1}"
     :fetched(handover) => "fetched {describe(handover)}"
     :recover(_, registry) => "recover registry {registry + 1}"
