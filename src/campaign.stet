@@ -1,9 +1,10 @@
 // A round that its leader is opening. It registers its voters, and then consults the earlier groups
 // that the registry names. It proposes nothing.
 import ./messages { Consultation, History, Mandate, Promise, Survey }
-import ./protocol { Past }
+import ./protocol { Past, witnesses }
 import ./rounds {
-  Command, Extent, Group, Proposal, RegistryId, Round, is_half, is_majority, is_quorum, no_round,
+  Command, Extent, Group, NodeId, Proposal, RegistryId, Round, has_half, is_half, is_majority,
+  is_quorum, no_round,
 }
 import ./wire { Wire }
 
@@ -141,7 +142,8 @@ pub fn Campaign.mandate(self, own_proposals: [Proposal]) -> Mandate {
         and past.is_unused(@group.round)
         and not (@continuing is some(own) and own.leader != @group.round.leader)
         and every own in own_proposals { past.sent(:propose(own)) and own.round < @group.round } {
-      result.survey.round == @group.round and past.supports_mandate(result)
+      result.survey.round == @group.round
+        and if is_witnessed(result) { past.supports_mandate(result) }
     }
   }
 
@@ -176,6 +178,12 @@ pub fn Campaign.mandate(self, own_proposals: [Proposal]) -> Mandate {
 
 // Whether each slot of the extent has a vote from its round or a later one.
 fn fills(votes: [Proposal], extent: Extent) -> Bool {
+  claim if result {
+    every slot in 0..extent.slots {
+      any vote in votes { vote.slot == slot and vote.round >= extent.round }
+    }
+  }
+
   filled = Set.of(votes.filter(vote => vote.round >= extent.round).map(vote => vote.slot))
   for slot in 0..extent.slots {
     if not filled.has(slot) { return false }
@@ -184,9 +192,25 @@ fn fills(votes: [Proposal], extent: Extent) -> Bool {
   true
 }
 
+pub spec fn is_witnessed(mandate: Mandate) -> Bool {
+  every group in mandate.survey.groups { has_half(witnesses(mandate, group.round), group.voters) }
+}
+
 // Whether any majority that chose something has a witness, though some voters may have been wiped.
 pub fn is_complete(mandate: Mandate) -> Bool {
-  mandate.survey.groups.all(group => is_half(mandate.witnesses(group.round), group.voters))
+  claim result == is_witnessed(mandate)
+
+  mandate.survey.groups.all(group => is_half(find_witnesses(mandate, group.round), group.voters))
+}
+
+// The voters whose answers leave out nothing that this round of theirs may have chosen.
+fn find_witnesses(mandate: Mandate, round: Round) -> List<NodeId> {
+  claim every voter: NodeId { result.has(voter) == witnesses(mandate, round).has(voter) }
+
+  mandate.promises.filter_map(promise => {
+    is_lacking = promise.lost is some(lost) and lost.round >= round and not mandate.found.has(lost)
+    if is_lacking { none } else { promise.from }
+  })
 }
 
 // Gives each slot the command of its highest vote. A gap gets a no-op.

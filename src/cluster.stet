@@ -7,7 +7,9 @@ import ./messages { Message, Notice, Survey }
 import ./progress { Progress }
 import ./protocol { Past, asked_registry }
 import ./registrar { Registrar }
-import ./rounds { Command, NodeId, Proposal, RegistryId, Roster, Round, is_quorum, no_round }
+import ./rounds {
+  Command, DiskId, NodeId, Proposal, RegistryId, Roster, Round, is_quorum, no_round,
+}
 import ./safety
 import ./voter { Voter }
 import ./wire { Ticket, Wire }
@@ -39,6 +41,14 @@ fn Node.role(self) -> Role? {
   }
 }
 
+spec fn Node.is_empty(self) -> Bool {
+  match self {
+    :registrar(registrar) => registrar.has_no_records()
+    :leader(_) => false
+    :voter(voter) => voter.has_no_votes()
+  }
+}
+
 // A voter or a registry node that has stored nothing.
 fn Node.is_blank(self) -> Bool {
   match self {
@@ -50,6 +60,13 @@ fn Node.is_blank(self) -> Bool {
 }
 
 fn Node.wiped(id: NodeId, role: Role, progress: Progress) -> Node {
+  claim result.role() == role and result.is_empty()
+  claim every past: Past {
+    if past.is_lawful() and progress.fits(past) and (role == :voter or past.has_new_disk(id)) {
+      result.fits(id, past)
+    }
+  }
+
   match role {
     :voter => :voter(Voter.wiped(id, progress))
     :registrar => :registrar(Registrar.wiped(id, progress.requests))
@@ -165,6 +182,7 @@ pub spec fn Cluster.has_run_on_from(self, before: Cluster) -> Bool {
     and @rosters == before.rosters
     and @wire.registries == before.wire.registries
     and @nodes.size == before.nodes.size
+    and (@wire.installed == before.wire.installed or @wire.past.is_held(@wire.installed))
     and before.disposable.keys().is_prefix_of(@disposable.keys())
 }
 
@@ -211,12 +229,24 @@ pub fn Cluster.add_machine(edit self, role: Role) -> NodeId {
 
 // Swaps a machine's disk for an empty one. If the old one was empty too, it has lost nothing.
 pub fn Cluster.wipe(edit self, id: NodeId) {
+  claim @has_run_on_from(old self) and identical(@log, old @log)
+  claim identical(@wire.past.requests, old @wire.past.requests)
+
+  // It's as good as new, or else made from nothing but its role and the leaders' progress.
+  claim @nodes[id].is_empty()
+  claim @nodes[id].is_blank()
+    or ((old @nodes[id]).role() is some(role)
+      and identical(@nodes[id], Node.wiped(id, role, old @wire.progress)))
+
   role = @nodes[id].role() else panic("a leader can't be wiped")
   @wire.swap_disk(id)
+  prove every other, node in @nodes { node.fits(other, @wire.past) }
   if @nodes[id].is_blank() { return }
 
   @nodes[id] = Node.wiped(id, role, @wire.progress)
+  spec (nodes, before) = (@nodes, @wire.past)
   if @nodes[id] is :registrar(registrar) { registrar.recover(edit @wire) }
+  proof step_keeps_all(nodes, id, @nodes[id], before, @wire.past)
 }
 
 // Asks for a registry to follow the last that was asked for.
@@ -389,7 +419,7 @@ fn Cluster.raise_floor(edit self, round: Round) {
 // A machine can go once no registry from the installed one onward has it.
 fn Cluster.install(edit self, registry: RegistryId) {
   proved require any leader: NodeId { @wire.past.announced(:installed(leader, registry)) }
-  proved require registry > @wire.installed
+  proved require registry > @wire.installed, @wire.past.is_held(registry)
   claim identical(self, Cluster { ..old self, wire: @wire, disposable: @disposable })
   claim identical(@wire.past, Past { ..old @wire.past, installed: registry })
   claim (old @disposable).keys().is_prefix_of(@disposable.keys())
@@ -517,7 +547,14 @@ proof fn installed_member_is_up_to_date(cluster: Cluster, member: NodeId) {
   }
 }
 
-// A majority of the installed registry can answer for every earlier one, and isn't disposable.
+spec fn Cluster.was_wiped_after_installing(self, member: NodeId) -> Bool {
+  any disk: DiskId {
+    disk < @wire.past.disk(member) and @wire.past.sent(:installed(member, @wire.installed, disk))
+  }
+}
+
+// A majority of the installed registry isn't disposable, and can answer for every earlier one,
+// apart from members that have been wiped since. There are none at the step that installs it.
 pub proof fn replaced_registries_are_not_needed(cluster: Cluster) {
   require cluster.wire.installed > 0
 
@@ -525,17 +562,24 @@ pub proof fn replaced_registries_are_not_needed(cluster: Cluster) {
   claim any majority: List<NodeId> {
     is_quorum(majority, members) and every member in members {
       if majority.has(member) {
-        cluster.is_up_to_date(member) and not cluster.disposable.has(member)
+        (cluster.is_up_to_date(member) or cluster.was_wiped_after_installing(member))
+          and not cluster.disposable.has(member)
       }
     }
   }
 
-  prove every member in members {
-    if cluster.wire.past.sent(
-      :installed(member, cluster.wire.installed, cluster.wire.past.disk(member))
-    ) {
-      cluster.is_up_to_date(member)
+  claim if cluster.wire.past.is_held(cluster.wire.installed) {
+    any majority: List<NodeId> {
+      is_quorum(majority, members) and every member in members {
+        if majority.has(member) { cluster.is_up_to_date(member) }
+      }
     }
+  }
+
+  (past, installed) = (cluster.wire.past, cluster.wire.installed)
+  prove every member in members { cluster.nodes[member].fits(member, past) }
+  prove every member in members {
+    if past.sent(:installed(member, installed, past.disk(member))) { cluster.is_up_to_date(member) }
   } by {
     installed_member_is_up_to_date(cluster, member)
   }

@@ -89,14 +89,6 @@ pub data Mandate {
   found: List<Extent> = [],
 }
 
-// The voters whose answers leave out nothing that this round of theirs may have chosen.
-pub fn Mandate.witnesses(self, round: Round) -> List<NodeId> {
-  @promises.filter_map(promise => {
-    is_lacking = promise.lost is some(lost) and lost.round >= round and not @found.has(lost)
-    if is_lacking { none } else { promise.from }
-  })
-}
-
 pub fn Message.sender(self) -> NodeId {
   match self {
     :register(_, group) => group.round.leader

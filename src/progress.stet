@@ -2,8 +2,9 @@
 // what a wiped machine can have promised or recorded. It has no commands or groups to refill one
 // with.
 import ./ledger { Ledger }
-import ./messages { Message, Notice }
-import ./rounds { Extent, RegistryId, Round, no_round }
+import ./messages { Consultation, Mandate, Message, Notice }
+import ./protocol { Past }
+import ./rounds { Extent, Group, NodeId, Proposal, RegistryId, Round, no_round }
 
 // What leaders have asked of the latest registry that they've asked anything of.
 pub data Requests {
@@ -13,6 +14,32 @@ pub data Requests {
   // The rounds that have asked to register, less some that are below the floor.
   rounds: List<Round> = [],
   is_freezing: Bool = false,
+}
+
+// Each of these is true of every request to an earlier registry.
+pub spec fn Requests.may_register(self, registry: RegistryId, round: Round) -> Bool {
+  registry < @registry or (registry == @registry and (round < @floor or @rounds.has(round)))
+}
+
+pub spec fn Requests.may_retire(self, registry: RegistryId, round: Round) -> Bool {
+  registry < @registry or (registry == @registry and round <= @floor)
+}
+
+pub spec fn Requests.may_freeze(self, registry: RegistryId) -> Bool {
+  registry < @registry or (registry == @registry and @is_freezing)
+}
+
+// It leaves out no request.
+pub spec fn Requests.fits(self, past: Past) -> Bool {
+  (every registry: RegistryId, group: Group {
+    if past.sent(:register(registry, group)) { @may_register(registry, group.round) }
+  })
+    and (every registry: RegistryId, round: Round {
+      if past.sent(:retire(registry, round)) { @may_retire(registry, round) }
+    })
+    and every leader: NodeId, registry: RegistryId {
+      if past.sent(:freeze(leader, registry)) { @may_freeze(registry) }
+    }
 }
 
 // Whether the ledger has all that a member could have recorded in answer.
@@ -32,7 +59,32 @@ pub data Progress {
   requests: Requests = Requests {},
 }
 
+// It accounts for all that leaders have said, and closes no round that they haven't.
+pub spec fn Progress.fits(self, past: Past) -> Bool {
+  @requests.fits(past)
+    and (every round: Round { @is_open(round) or past.is_closed(round) })
+    and (every asked: Consultation {
+      if past.sent(:consult(asked)) {
+        asked.round <= @promised
+          and if @excepted is some(round) { round >= asked.round or asked.continuing == round }
+      }
+    })
+    and (if @written is some(extent) { past.has_written(extent) })
+    and (every proposal: Proposal {
+      if past.sent(:propose(proposal)) { @written is some(extent) and extent.reaches(proposal) }
+    })
+    and every mandate: Mandate {
+      if past.announced(:consulted(mandate)) {
+        @written is some(extent) and extent.round >= mandate.survey.round
+      }
+    }
+}
+
 pub fn Progress.note_message(edit self, message: Message) {
+  claim every past: Past {
+    if (old self).fits(past) and past.allows(message) { @fits(past.with_message(message)) }
+  }
+
   match message {
     :consult(asked) => @close_before(asked.round, asked.continuing)
     :propose(proposal) => {
@@ -57,6 +109,10 @@ pub fn Progress.note_message(edit self, message: Message) {
 }
 
 pub fn Progress.note_notice(edit self, notice: Notice) {
+  claim every past: Past {
+    if (old self).fits(past) { @fits(past.with_notice(notice)) }
+  }
+
   if notice is :consulted(mandate) {
     @reach(Extent { round: mandate.survey.round, slots: mandate.log.size })
   }

@@ -5,7 +5,8 @@ import ./messages {
   Consultation, Handover, History, Legacy, Mandate, Message, Notice, Promise, Survey,
 }
 import ./rounds {
-  Command, DiskId, Group, NodeId, Proposal, RegistryId, Roster, Round, is_quorum, no_round,
+  Command, DiskId, Extent, Group, NodeId, Proposal, RegistryId, Roster, Round, has_half, is_quorum,
+  no_round,
 }
 
 pub spec data Past {
@@ -28,6 +29,13 @@ pub spec fn Past.sent(self, message: Message) -> Bool { @messages.has(message) }
 pub spec fn Past.announced(self, notice: Notice) -> Bool { @notices.has(notice) }
 
 pub spec fn Past.disk(self, machine: NodeId) -> DiskId { @disks.get(machine) else 0 }
+
+// The machine has been wiped, and has installed nothing since.
+pub spec fn Past.has_new_disk(self, machine: NodeId) -> Bool {
+  @disk(machine) > 0 and every registry: RegistryId, disk: DiskId {
+    if @sent(:installed(machine, registry, disk)) { disk < @disk(machine) }
+  }
+}
 
 // A leader makes up no command but the no-op.
 pub spec fn Past.is_genuine(self, command: Command) -> Bool {
@@ -75,9 +83,12 @@ pub spec fn Past.is_inherited_floor(self, registry: Int, floor: Round) -> Bool {
   }
 }
 
-// The node has dropped the groups before the floor, or was handed records without them.
+// The node has dropped the groups before the floor, or was handed records without them. If it has
+// been wiped, those may be from its own registry.
 pub spec fn Past.has_dropped(self, node: NodeId, registry: RegistryId, floor: Round) -> Bool {
-  @sent(:retired(node, registry, floor)) or @is_inherited_floor(registry, floor)
+  @sent(:retired(node, registry, floor))
+    or @is_inherited_floor(registry, floor)
+    or (@disk(node) > 0 and @is_inherited_floor(registry + 1, floor))
 }
 
 pub spec fn Past.is_sound(self, ledger: Ledger) -> Bool {
@@ -98,11 +109,33 @@ pub spec fn respects(history: History, start: Ledger) -> Bool {
   }
 }
 
+// The extent's round has started writing, from a log that's no longer.
+pub spec fn Past.has_written(self, extent: Extent) -> Bool {
+  any mandate: Mandate {
+    @announced(:consulted(mandate))
+      and mandate.survey.round == extent.round
+      and mandate.log.size <= extent.slots
+  }
+}
+
+pub spec fn Past.has_asked_to_register(self, registry: RegistryId, round: Round) -> Bool {
+  any group: Group { @sent(:register(registry, group)) and group.round == round }
+}
+
+// A majority of the registry has installed its records, on the disks that they have now.
+pub spec fn Past.is_held(self, registry: RegistryId) -> Bool {
+  any members: List<NodeId> {
+    @is_quorum_of(registry, members)
+      and every member in members { @sent(:installed(member, registry, @disk(member))) }
+  }
+}
+
 // What has to have happened before a message is sent.
 pub spec fn Past.allows(self, message: Message) -> Bool {
   match message {
     :register(_, group) => @is_issued(group)
     :registered(history) => @is_floor(history.floor, history.round)
+      and @has_asked_to_register(history.registry, history.round)
       and @has_dropped(history.from, history.registry, history.floor)
       and (every group in history.groups { @is_issued(group) })
       and any start: Ledger {
@@ -110,23 +143,30 @@ pub spec fn Past.allows(self, message: Message) -> Bool {
       }
     :retire(_, round) => @announced(:copied(round))
     :retired(_, registry, round) => @announced(:copied(round))
+      and @sent(:retire(registry, round))
       and any start: Ledger { @may_start(registry, start) and start.latest <= round }
-    :promised(promise) => every vote in promise.votes {
-      @sent(:propose(vote)) and vote.round <= promise.asked.round
-    }
+    :promised(promise) => @sent(:consult(promise.asked))
+      and (if promise.lost is some(lost) { @has_written(lost) })
+      and every vote in promise.votes {
+        @sent(:propose(vote)) and vote.round <= promise.asked.round
+      }
     :propose(proposal) => @is_genuine(proposal.command) and any mandate: Mandate {
       @announced(:consulted(mandate)) and follows(proposal, mandate)
     }
     :voted(_, proposal) => @sent(:propose(proposal))
     :frozen(handover) => @is_sound(handover.ledger)
+      and (any leader: NodeId { @sent(:freeze(leader, handover.registry)) })
       and @has_dropped(handover.from, handover.registry, handover.ledger.floor)
       and any start: Ledger {
         @may_start(handover.registry, start) and handover.ledger.covers(start)
       }
     :install(handover) | :fetched(handover) => @may_start(handover.registry, handover.ledger)
     :installed(_, registry, _) => any start: Ledger { @may_start(registry, start) }
-    :recovered(_, _)
-      | :recover(_, _)
+    :recovered(handover, inherited) => @is_sound(handover.ledger)
+      and @has_dropped(handover.from, handover.registry, handover.ledger.floor)
+      and @may_start(handover.registry, inherited)
+      and handover.ledger.covers(inherited)
+    :recover(_, _)
       | :freeze(_, _)
       | :fetch(_, _)
       | :consult(_)
@@ -160,6 +200,11 @@ pub spec fn Past.warrants(self, notice: Notice) -> Bool {
   }
 }
 
+// What has to be so when the operator reads a notice, though a wipe may undo it later.
+pub spec fn Past.is_timely(self, notice: Notice) -> Bool {
+  if notice is :installed(_, registry) { @is_held(registry) }
+}
+
 pub spec fn Past.supports_survey(self, survey: Survey) -> Bool {
   @is_quorum_of(survey.registry, survey.histories.map(history => history.from))
     and (survey.floor == no_round
@@ -190,6 +235,10 @@ pub spec fn Past.supports_mandate(self, mandate: Mandate) -> Bool {
   @announced(:registered(mandate.survey))
     and not (mandate.continuing is some(own) and own.leader != round.leader)
     and (every group in mandate.survey.groups { is_quorum(heard_from(mandate), group.voters) })
+    and (every group in mandate.survey.groups {
+      has_half(witnesses(mandate, group.round), group.voters)
+    })
+    and (every lost in mandate.found { @has_found(mandate, lost) })
     and (every command in mandate.log { @is_genuine(command) })
     and (every own in mandate.own_proposals { @accounts_for(mandate, own) })
     and every promise in mandate.promises {
@@ -201,6 +250,24 @@ pub spec fn Past.supports_mandate(self, mandate: Mandate) -> Bool {
 
 pub spec fn heard_from(mandate: Mandate) -> [NodeId] {
   mandate.promises.map(promise => promise.from)
+}
+
+// The voters that weren't wiped after the round started writing, or whose losses were found.
+pub spec fn witnesses(mandate: Mandate, round: Round) -> [NodeId] {
+  mandate.promises
+    .filter(promise => if promise.lost is some(lost) {
+      lost.round < round or mandate.found.has(lost)
+    })
+    .map(promise => promise.from)
+}
+
+// Each slot of the extent is in the mandate's log, from a proposal of that round or a later one.
+pub spec fn Past.has_found(self, mandate: Mandate, lost: Extent) -> Bool {
+  lost.round < mandate.survey.round and every slot in 0..lost.slots {
+    any vote: Proposal {
+      vote.slot == slot and vote.round >= lost.round and @accounts_for(mandate, vote)
+    }
+  }
 }
 
 // The mandate's log has this vote's command, or that of a proposal that outranks it.
@@ -254,11 +321,13 @@ pub spec fn Past.is_consistent(self) -> Bool {
         round <= handover.ledger.floor
       }
     })
-    // A promise reports every vote in an earlier round, or a higher one for the same slot.
+    // A promise reports every vote in an earlier round, or a higher one for the same slot, or
+    // says that it may have lost it.
     and (every promise: Promise, vote: Proposal {
       if @sent(:promised(promise)) and @sent(:voted(promise.from, vote)) {
         vote.round >= promise.asked.round
           or promise.asked.continuing == vote.round
+          or (promise.lost is some(lost) and lost.reaches(vote))
           or any told in promise.votes { told.slot == vote.slot and told.round >= vote.round }
       }
     })
@@ -329,6 +398,7 @@ pub spec fn Past.extends(self, before: Past) -> Bool {
     and (every id in 0..before.registries.size { @registries[id] == before.registries[id] })
     and before.rosters.size <= @rosters.size
     and (every version in 0..before.rosters.size { @rosters[version] == before.rosters[version] })
+    and (every machine: NodeId { before.disk(machine) <= @disk(machine) })
     and (every command: Command {
       if before.requests.has(command) { @requests.has(command) }
     })
@@ -356,6 +426,7 @@ pub spec fn Past.is_step_of(self, node: NodeId, before: Past) -> Bool {
     and @installed == before.installed
     and @asks_no_replaced_registry(before)
     and @rosters == before.rosters
+    and identical(@disks, before.disks)
     and identical(@requests, before.requests)
     and (every message: Message {
       if @sent(message) { before.sent(message) or message.sender() == node }

@@ -35,6 +35,11 @@ pub spec fn Registrar.fits(self, past: Past) -> Bool {
       and past.is_sound(seat.ledger)
       and past.has_dropped(@id, registry, seat.ledger.floor)
   })
+    and (if @recovery is some(recovery) {
+      past.disk(@id) > 0
+        and past.is_sound(recovery.gathered)
+        and past.is_inherited_floor(recovery.asked.registry + 1, recovery.gathered.floor)
+    })
     and (every registry: RegistryId, disk: DiskId {
       if past.sent(:installed(@id, registry, disk)) {
         disk < past.disk(@id) or (disk == past.disk(@id) and @seats.has(registry))
@@ -42,24 +47,37 @@ pub spec fn Registrar.fits(self, past: Past) -> Bool {
     })
     and (every handover: Handover {
       if past.sent(:frozen(handover)) and handover.from == @id {
-        @seats.get(handover.registry) is some(seat)
-          and seat.is_frozen
-          and seat.ledger == handover.ledger
+        match @seats.get(handover.registry) {
+          some(seat) => seat.is_frozen and (seat.ledger == handover.ledger or @recovery is not none)
+          none => @recovery is some(recovery) and recovery.asked.may_freeze(handover.registry)
+        }
       }
     })
     and (every registry: RegistryId, round: Round {
       if past.sent(:retired(@id, registry, round)) {
-        @seats.get(registry) is some(seat) and round <= seat.ledger.floor
+        match @seats.get(registry) {
+          some(seat) => round <= seat.ledger.floor
+          none => @recovery is some(recovery) and recovery.asked.may_retire(registry, round)
+        }
       }
     })
     and every history: History {
       if past.sent(:registered(history)) and history.from == @id {
-        @seats.get(history.registry) is some(seat) and seat.ledger.knows(history.round)
+        match @seats.get(history.registry) {
+          some(seat) => seat.ledger.knows(history.round)
+          none => @recovery is some(recovery)
+            and recovery.asked.may_register(history.registry, history.round)
+        }
       }
     }
 }
 
 pub spec fn Registrar.ledger(self, registry: RegistryId) -> Ledger? { @seats.get(registry)?.ledger }
+
+pub spec fn Registrar.has_no_records(self) -> Bool {
+  (every _, seat in @seats { seat == Seat { inherited: Ledger {}, ledger: Ledger {} } })
+    and if @recovery is some(recovery) { recovery.gathered == Ledger {} }
+}
 
 pub fn Registrar.new(id: NodeId) -> Registrar { Registrar { id, seats: Map() } }
 
@@ -71,6 +89,11 @@ pub fn Registrar.founder(id: NodeId) -> Registrar {
 }
 
 pub fn Registrar.wiped(id: NodeId, asked: Requests) -> Registrar {
+  claim result.id == id and result.has_no_records()
+  claim every past: Past {
+    if past.is_lawful() and asked.fits(past) and past.has_new_disk(id) { result.fits(past) }
+  }
+
   Registrar { id, seats: Map(), recovery: Recovery { asked } }
 }
 
@@ -115,6 +138,7 @@ pub fn Registrar.register(edit self, registry: RegistryId, group: Group, edit wi
   ledger.groups.push_unique(group)
   ledger.latest = round
   history = History { from: @id, registry, round, floor: ledger.floor, groups: earlier }
+  prove @fits(wire.past)
   prove wire.past.is_floor(history.floor, round)
   prove wire.past.has_dropped(@id, registry, history.floor)
   prove wire.past.may_start(registry, @seats[registry].inherited)
@@ -147,7 +171,7 @@ pub fn Registrar.retire(edit self, registry: RegistryId, round: Round, edit wire
 }
 
 pub fn Registrar.freeze(edit self, leader: NodeId, registry: RegistryId, edit wire: Wire) {
-  proved require @fits(wire.past)
+  proved require @fits(wire.past), wire.past.sent(:freeze(leader, registry))
   claim @fits(wire.past) and wire.past.is_step_of(@id, old wire.past)
 
   edit seat = @seats.get(registry) else {
@@ -165,6 +189,7 @@ pub fn Registrar.install(edit self, handover: Handover, edit wire: Wire) {
 
   if @has_lost(handover.registry) { return }
   @adopt(handover)
+  prove @fits(wire.past)
   wire.send([handover.from], :installed(@id, handover.registry, wire.disk(@id)))
 }
 

@@ -32,6 +32,11 @@ pub data Extent { round: Round, slots: Size }
 
 pub Extent is Ordered
 
+// The proposal is in these slots, or is from an earlier round.
+pub spec fn Extent.reaches(self, proposal: Proposal) -> Bool {
+  proposal.round < @round or (proposal.round == @round and proposal.slot < @slots)
+}
+
 pub spec fn is_quorum(heard: [NodeId], members: [NodeId]) -> Bool {
   opaque
 
@@ -54,8 +59,22 @@ pub fn is_majority(heard: [NodeId], members: [NodeId]) -> Bool {
   members.count(member => heard.has(member)) * 2 > members.size
 }
 
-// Half is enough to meet every majority.
+pub spec fn has_half(heard: [NodeId], members: [NodeId]) -> Bool {
+  opaque
+
+  members.count(member => heard.has(member)) >= members.size - members.size / 2
+}
+
+pub proof fn half_meets_quorum(half: [NodeId], quorum: [NodeId], members: [NodeId]) {
+  require has_half(half, members), is_quorum(quorum, members)
+  claim any node in half { quorum.has(node) }
+
+  counts_overlap(members, member => half.has(member), member => quorum.has(member))
+}
+
 pub fn is_half(heard: [NodeId], members: [NodeId]) -> Bool {
+  claim result == has_half(heard, members)
+
   members.count(member => heard.has(member)) * 2 >= members.size
 }
 

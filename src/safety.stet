@@ -1,8 +1,10 @@
 // The spec's rules, proved of any past that keeps the protocol's laws.
 import ./ledger { Ledger }
 import ./messages { History, Legacy, Mandate, Promise, Survey }
-import ./protocol { Past, follows, heard_from, inherited }
-import ./rounds { NodeId, Proposal, RegistryId, Round, is_quorum, quorums_meet }
+import ./protocol { Past, follows, heard_from, inherited, witnesses }
+import ./rounds {
+  Extent, NodeId, Proposal, RegistryId, Round, half_meets_quorum, is_quorum, quorums_meet,
+}
 
 // These answers show that a majority of this one registry has recorded the round's group.
 pub spec fn registers(
@@ -144,10 +146,14 @@ proof fn chosen_was_proposed(past: Past, chosen: Proposal) {
   claim is_registered(past, chosen.round)
 }
 
-// One of the voters that chose it has been consulted.
+// One of the voters that chose it has been consulted, and has its vote or else it's been found.
 proof fn mandate_sees(past: Past, mandate: Mandate, chosen: Proposal) {
   require past.is_lawful(), past.announced(:consulted(mandate)), past.is_chosen(chosen)
   require mandate.survey.floor <= chosen.round < mandate.survey.round
+  require every lost in mandate.found {
+    if past.has_written(lost) and chosen.round < lost.round { chosen.slot < lost.slots }
+  }
+
   claim past.accounts_for(mandate, chosen)
 
   members = past.rosters[chosen.round.version]
@@ -155,10 +161,10 @@ proof fn mandate_sees(past: Past, mandate: Mandate, chosen: Proposal) {
   survey_finds(past, mandate.survey, chosen.round)
   prove every voters: List<NodeId> {
     if is_quorum(voters, members) and every voter in voters { past.sent(:voted(voter, chosen)) } {
-      any promise in mandate.promises { past.sent(:voted(promise.from, chosen)) }
+      any witness in witnesses(mandate, chosen.round) { past.sent(:voted(witness, chosen)) }
     }
   } by {
-    quorums_meet(heard_from(mandate), voters, members)
+    half_meets_quorum(witnesses(mandate, chosen.round), voters, members)
   }
 }
 
@@ -183,6 +189,18 @@ proof fn mandate_inherits(past: Past, mandate: Mandate, chosen: Proposal) {
     } by {
       mandate_inherits(past, copier, chosen)
     }
+  }
+
+  // If a voter lost the slots of a later round, this slot is one that that round inherited.
+  prove every lost: Extent, writer: Mandate {
+    if mandate.found.has(lost)
+        and past.announced(:consulted(writer))
+        and writer.survey.round == lost.round
+        and visible.round < lost.round {
+      chosen.slot < writer.log.size
+    }
+  } by {
+    mandate_inherits(past, writer, visible)
   }
 
   mandate_sees(past, mandate, visible)

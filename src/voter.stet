@@ -25,9 +25,11 @@ pub spec fn Voter.fits(self, past: Past) -> Bool {
     and (every round: Round { @may_vote_in(round) or past.is_closed(round) })
     and (every vote: Proposal {
       if past.sent(:voted(@id, vote)) {
-        @votes.get(vote.slot) is some(kept) and kept.round >= vote.round
+        (@votes.get(vote.slot) is some(kept) and kept.round >= vote.round)
+          or (@lost is some(lost) and lost.reaches(vote))
       }
     })
+    and (if @lost is some(lost) { past.has_written(lost) })
     and every promise: Promise {
       if past.sent(:promised(promise)) and promise.from == @id {
         promise.asked.round <= @promised
@@ -38,10 +40,17 @@ pub spec fn Voter.fits(self, past: Past) -> Bool {
     }
 }
 
+pub spec fn Voter.has_no_votes(self) -> Bool { @votes.is_empty() }
+
 pub fn Voter.new(id: NodeId) -> Voter { Voter { id, votes: Map() } }
 
 // It can't know what it has promised, so it keeps every promise that a leader has asked for.
 pub fn Voter.wiped(id: NodeId, progress: Progress) -> Voter {
+  claim result.id == id and result.has_no_votes()
+  claim every past: Past {
+    if past.is_lawful() and progress.fits(past) { result.fits(past) }
+  }
+
   Voter {
     id,
     promised: progress.promised,

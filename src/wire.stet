@@ -29,7 +29,8 @@ pub type Wire {
   claim every _, packet in @in_flight {
     @past.sent(packet.message) and @past.may_address(packet.to, packet.message)
   }
-  claim every notice in @notices { @past.announced(notice) }
+  claim every notice in @notices { @past.announced(notice) and @past.is_timely(notice) }
+  claim identical(@past.disks, @disks) and @progress.fits(@past)
 
 pub fn Wire.new(registry: [NodeId]) -> Wire {
   claim result.past.rosters.is_empty()
@@ -90,6 +91,7 @@ pub fn Wire.discard(edit self, ticket: Ticket) {
 }
 
 pub fn Wire.announce(edit self, take notice: Notice) {
+  proved require @past.is_timely(notice)
   proved require @past.warrants(notice), @past.with_notice(notice).is_consistent()
   claim identical(@past, (old @past).with_notice(old notice))
 
@@ -101,7 +103,7 @@ pub fn Wire.announce(edit self, take notice: Notice) {
 
 pub fn Wire.take_notices(edit self) -> List<Notice> {
   claim identical(@past, old @past)
-  claim every notice in result { @past.announced(notice) }
+  claim every notice in result { @past.announced(notice) and @past.is_timely(notice) }
 
   replace(edit @notices, [])
 }
@@ -122,6 +124,12 @@ pub fn Wire.install(edit self, registry: RegistryId) {
 }
 
 pub fn Wire.swap_disk(edit self, machine: NodeId) {
+  require @notices.is_empty()
+  claim identical(@past, Past { ..old @past, disks: @past.disks })
+  claim every id: NodeId {
+    @past.disk(id) == (old @past).disk(id) + if id == machine { 1 } else { 0 }
+  }
+
   @disks[machine] = @disk(machine) + 1
   @past = proof_only(Past { ..@past, disks: @disks })
 }
