@@ -150,7 +150,7 @@ pub fn Campaign.mandate(self, own_proposals: [Proposal]) -> Mandate {
   survey = @survey else panic("a campaign that's won has a survey")
   votes = @promises.flat_map(promise => promise.votes) + own_proposals
   log = recover(votes)
-  losses = @promises.filter_map(promise => promise.lost)
+  losses = Set.of(@promises.filter_map(promise => promise.lost?.value)).keys()
   found = losses.filter(lost => lost.round < @group.round and fills(votes, lost))
   mandate = Mandate {
     survey,
@@ -166,11 +166,13 @@ pub fn Campaign.mandate(self, own_proposals: [Proposal]) -> Mandate {
         and @fits(past)
         and past.is_unused(@group.round)
         and every own in own_proposals { past.sent(:propose(own)) and own.round < @group.round } {
-      every vote in votes { past.accounts_for(mandate, vote) }
+      (every vote in votes { past.accounts_for(mandate, vote) })
+        and every lost in mandate.found { past.has_found(mandate, lost) }
     }
   } by {
     // This round hasn't proposed yet, so each vote is from an earlier one.
     prove every vote in votes { past.sent(:propose(vote)) and vote.round < @group.round }
+    prove every vote in votes { past.accounts_for(mandate, vote) }
   }
 
   mandate

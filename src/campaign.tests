@@ -87,7 +87,8 @@ fn Trial.after_wipe(group: Group, lost_attempt: Size) -> Trial {
 }
 
 fn Trial.hear_votes(edit self, from: NodeId, votes: [Proposal], lost: Extent? = none) {
-  @campaign.hear_promise(Promise { from, asked: Consultation { round: round(5) }, votes, lost })
+  asked = Consultation { round: round(5) }
+  @campaign.hear_promise(Promise { from, asked, votes, lost: lost.map(each => Frozen.of(each)) })
 }
 
 test "a wiped voter's answer isn't enough while a slot that it may have lost is missing" {

@@ -2,6 +2,7 @@
 import ./ledger { Ledger }
 import ./rounds { Command, DiskId, Extent, Group, NodeId, Proposal, RegistryId, Round }
 
+// The parts that only a wipe needs are Frozen, to keep every packet small.
 pub type Message =
   // From a leader to the registry.
   | register(RegistryId, Group)
@@ -18,7 +19,7 @@ pub type Message =
   | fetched(Handover)
   // The same, when one has been wiped, and needs what they've recorded since then too.
   | recover(from: NodeId, registry: RegistryId)
-  | recovered(Handover, inherited: Ledger)
+  | recovered(Handover, inherited: Frozen<Ledger>)
   // From a leader to voters.
   | consult(Consultation)
   | propose(Proposal)
@@ -50,7 +51,12 @@ pub data Consultation { round: Round, continuing: Round? = none }
 
 // A voter's answer, with its highest vote for each slot. If it has been wiped, it may lack its
 // votes in the extent `lost` and in all earlier rounds.
-pub data Promise { from: NodeId, asked: Consultation, votes: List<Proposal>, lost: Extent? = none }
+pub data Promise {
+  from: NodeId,
+  asked: Consultation,
+  votes: List<Proposal>,
+  lost: Frozen<Extent>? = none,
+}
 
 // A leader's account of its progress, which goes to the operator and not over the network.
 pub type Notice =

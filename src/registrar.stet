@@ -152,8 +152,7 @@ pub fn Registrar.hear_heartbeat(self, registry: RegistryId, round: Round, edit w
   proved require @fits(wire.past)
   claim @fits(wire.past) and wire.past.is_step_of(@id, old wire.past)
 
-  _ = @admit(registry, round, edit wire)
-  @recover(edit wire)
+  if not @admit(registry, round, edit wire) { @recover(edit wire) }
 }
 
 pub fn Registrar.retire(edit self, registry: RegistryId, round: Round, edit wire: Wire) {
@@ -245,13 +244,13 @@ pub fn Registrar.back_up(self, member: NodeId, registry: RegistryId, edit wire: 
 
   seat = @seats.get(registry) else return
   handover = Handover { from: @id, registry, ledger: seat.ledger }
-  wire.send([member], :recovered(handover, seat.inherited))
+  wire.send([member], :recovered(handover, Frozen.of(seat.inherited)))
 }
 
 // It takes its seat again once it has all that it can have recorded. Hearing from every other
 // member wouldn't be enough, since a round that only it had answered may still be on its way to
 // them.
-pub fn Registrar.restore(edit self, handover: Handover, inherited: Ledger) {
+pub fn Registrar.restore(edit self, handover: Handover, inherited: Frozen<Ledger>) {
   claim @id == old @id
   claim every past: Past {
     if (old self).fits(past) and past.is_lawful() and past.sent(:recovered(handover, inherited)) {

@@ -138,7 +138,7 @@ fn Trial.after_wipe(is_freezing: Bool = false) -> Trial {
 fn Trial.restore(edit self, floor: Size, attempts: [Size]) {
   latest = round(attempts.max() else floor)
   ledger = Ledger { latest, floor: round(floor), groups: attempts.map(group) }
-  @registrar.restore(Handover { from: 1, registry: 1, ledger }, inherited: Ledger {})
+  @registrar.restore(Handover { from: 1, registry: 1, ledger }, inherited: Frozen.of(Ledger {}))
 }
 
 test "once wiped, it answers nobody from a handover, and asks the others at each heartbeat" {

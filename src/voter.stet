@@ -75,7 +75,13 @@ pub fn Voter.consult(edit self, asked: Consultation, edit wire: Wire) {
   is_open = asked.continuing is some(round) and @may_vote_in(round)
   @excepted = if is_open { asked.continuing } else { none }
   @promised = asked.round
-  promise = Promise { from: @id, asked, votes: @votes.values(), lost: @lost }
+  promise = Promise {
+    from: @id,
+    asked,
+    votes: @votes.values(),
+    lost: @lost.map(lost => Frozen.of(lost)),
+  }
+
   wire.send([asked.round.leader], :promised(promise))
 }
 

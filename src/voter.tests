@@ -54,5 +54,5 @@ test "a wiped voter has no votes, says what it may have lost, and reopens no rou
   voter.consult(Consultation { round: round(4) }, edit wire)
   expect last_sent(wire) is :promised(promise)
     and promise.votes == [proposal(1, 5, 11)]
-    and promise.lost == Extent { round: round(1), slots: 5 }
+    and promise.lost?.value == Extent { round: round(1), slots: 5 }
 }

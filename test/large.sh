@@ -1,6 +1,6 @@
 #!/bin/sh
 # Runs a long log through voter changes and crashes on a lossy network, then many changes, then
-# long outages, and then many changes of registry.
+# long outages, then many changes of registry, and then many wipes.
 set -eu
 
 cat > long <<'END'
@@ -52,3 +52,14 @@ grep -qF 'Writes chosen: 100000 of 100000' out
 grep -qF 'Writes chosen: 100000 of 100000' out
 [ "$(grep -c 'has installed' out)" = 5000 ]
 [ "$(grep -c 'is disposable' out)" = 10003 ]
+
+{
+  printf 'loss 5%%\nvoters a b c\nstream 100000 every 1\n'
+  for _ in $(seq 10000); do
+    printf 'wait 10\nwipe a r1\n'
+  done
+  printf 'crash leader\n'
+} > wipes
+"$PROGRAM" wipes > out
+grep -qF 'Writes chosen: 100000 of 100000' out
+[ "$(grep -c 'with an empty disk' out)" = 20000 ]
