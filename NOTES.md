@@ -47,9 +47,9 @@
 - The operator tells a wiped machine how far the leaders have got: which rounds they've closed, how many slots the newest writing round has, and which rounds the registry was asked about. That's no command and no group, and doesn't come from the old disk.
 - A wiped voter votes at once, but refuses any round that a leader had closed before the wipe, whether or not it had promised to.
 - A leader that consults a wiped voter about a group from before the wipe goes on only if half of that group has its votes, or it has found a vote or a proposal of its own that's as new for every slot that may have been lost.
-- A wiped registry member asks the others for their records at once, and again at each heartbeat. It answers for that registry only when those have every round that it was asked to register or retire before the wipe. A round that reached none of them keeps it out until a later round retires, or the registry changes.
+- A wiped registry member asks the others for their records at once, and again at each heartbeat. It answers for that registry only when those have every round that it was asked to register or retire before the wipe. A request that has reached none of them keeps it out until it does, a later round retires or the registry changes.
 - If a leader had asked to freeze the registry before the wipe, the member comes back frozen.
-- What a machine sent before a wipe still counts, except its word that it has installed a registry. It's asked for that again.
+- What a machine sent before a wipe still counts, except its word that it has installed a registry. It's asked for that again, and `--show messages` gives its new answer as "installed registry 2 on disk 2".
 - Wiping a machine that has never stored anything is just a restart.
 - `until settled` doesn't wait for a wiped machine to get anything back.
 - A name that's twice in one `wipe` gets two lines.

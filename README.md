@@ -1,6 +1,6 @@
 # Matchmakers for changing voters
 
-A simulator of Matchmaker Paxos, in which each round may use different voters. A script changes the voters and the registry and crashes leaders, and the report says which commands were chosen and when each old machine became disposable.
+A simulator of Matchmaker Paxos, in which each round may use different voters. A script changes the voters and the registry, crashes leaders and wipes disks, and the report says which commands were chosen and when each old machine became disposable.
 
 A leader takes each round through five stages:
 
@@ -93,6 +93,28 @@ A run that changes the registry gets a third table:
     r3                  -         in use
     r4                  -         in use
 
+## Wiping a disk
+
+`wipe NAME...` brings voters or registry machines back at once with empty disks, whether they were running or crashed. Each keeps its name, its row in the report and its side of any partition, and what it had sent still arrives. A wipe opens no round, and does nothing to a disposable machine.
+
+An empty disk mustn't be taken to mean that nothing happened, or a chosen command could be overwritten. So the operator tells the machine how far the leaders have got, in rounds and counts of slots, and it goes back to work as far as that's safe:
+
+| Machine | After a wipe |
+|-|-|
+| A voter | It votes at once, except in a round that some leader has closed. When it's consulted, it says which slots it may have lost. The leader goes on once it has found those with other voters or in its own proposals, or has heard from half of the group who lost nothing. |
+| A registry machine | It asks the other members for their records, at once and at each heartbeat. It counts toward no majority of that registry until it has all that it could have recorded, which usually takes one round trip. |
+
+A machine that had stored nothing just restarts, and any wiped machine is a full member of later lists. Only a new round copies the log to a wiped voter, so name the same `voters` again, and wait `until settled`, before wiping the next.
+
+In examples/wipe.txt, only a and b have x=1 when a is wiped. Then b and ann crash. Bob hears from a and c, which are a majority, but waits for b:
+
+        10  a restarts with an empty disk
+        10  r1 restarts with an empty disk
+        52  bob has registered 1.2/bob with r1 r3, and must consult 1.1/ann (a b c)
+       110  b restarts
+       114  bob has heard from a b c, and starts writing in 1.2/bob, with 1 slot to copy
+       118  slot 1 is chosen: y=2
+
 ## Scripts
 
 Each line is one command, and a word that starts with `#` begins a comment. Time is in ticks, and passes only in `wait` and `until`. After the last line, the run goes on until it has settled.
@@ -109,6 +131,7 @@ Each line is one command, and a word that starts with `#` begins a comment. Time
 | `until frozen`, `until installed` | Run until any leader has completed that step for the latest change of registry. There has to be one. |
 | `until settled` | Runs until the streams have ended, every write is chosen, the latest registry is installed and the latest voters have retired all earlier ones. |
 | `crash NAME...`, `restart NAME...` | Stop and start nodes. `all` is every node, and `crash leader` stops whichever one is leading. |
+| `wipe NAME...` | Brings these voters or registry machines back with empty disks. It doesn't take a leader's name, `leader` or `all`. |
 | `isolate NAME...`, `heal` | Cut these nodes (or `leader`) off from the rest, and join them all again. |
 | `campaign NAME` | Has that leader open a round now, even against another. |
 | `delay TICKS`, `delay LOW to HIGH` | Set how long a message takes. The default is 1 to 3. |
@@ -117,6 +140,7 @@ Each line is one command, and a word that starts with `#` begins a comment. Time
 ## Limits
 
 - A change of voters or registry needs a majority of both lists running, and writes may stop until it has them.
+- Wiping half or more of a list, before the machines have got their votes or records back, can stall a run for good. That's so even if nothing was really lost, when the others can't show it. The log never changes to get around that. "Settled" says that the writes were chosen, and not that any disk still has them.
 - A retried write can fill two slots.
 - Very heavy loss can end in "Stalled".
 - Numbers go up to a billion. Each new round copies the whole log, so a run's work grows with its writes times its rounds. It also grows with the ticks, even idle ones: with the default delay, a billion take about a minute.
@@ -125,13 +149,14 @@ Each line is one command, and a word that starts with `#` begins a comment. Time
 
 ### The nodes
 
-These hold for any number of nodes, however messages are delayed, lost, repeated or reordered, whenever leaders crash or compete, and through any changes of registry. They assume that registry nodes and voters keep their disks, that a leader keeps its count of attempts, and that every running leader knows which registry is installed. That no machine gets two roles is checked at each change.
+These hold for any number of nodes, however messages are delayed, lost, repeated or reordered, whenever leaders crash or compete, and through any changes of registry and any wipes. They assume that a leader keeps its count of attempts, that every running leader knows which registry is installed and which machines have been wiped, and that a wiped machine is told how far the leaders have got. That no machine gets two roles is checked at each change.
 
 - **Each log position keeps one chosen command forever.** No two majorities, of the same group or of different ones, vote for different commands in one slot. The cluster's log holds only commands that were chosen, and never changes a slot. It gains one when a leader learns of the choice, so a stalled run's log may lack a command that a majority has voted for.
 - **A leader consults first.** A round proposes nothing and retires nothing until a majority of one registry has recorded it, and it has promises from a majority of every earlier group that a majority of any registry recorded. It may skip a group only if a registry node has told it that the group was dropped for a round between the two, which had copied the log. No round proposes a different command for a slot that an earlier round chooses.
 - **Changing the registry forgets nothing.** What a member hands over includes all that it ever registers or retires for that registry. A new member answers only once it has records, and those include all that a majority of any earlier registry registers or retires, less the groups that have been retired.
-- **No future leader needs a disposable registry machine.** It's in neither the installed registry nor a later one, and a majority of the installed one holds those records. From then on, no leader asks an earlier registry to register, retire, freeze or install, and such requests go only to a registry's members.
+- **No future leader needs a disposable registry machine.** It's in neither the installed registry nor a later one, and when it's declared disposable, a majority of the installed one holds those records. Only a wipe takes them away. From then on, no leader asks an earlier registry to register, retire, freeze or install, and such requests go only to a registry's members.
 - **No future leader needs a disposable voter.** Whatever was chosen before the latest round that retired groups has been chosen by that round's own voters too. No higher round has a group with that machine to consult, or asks it to vote, even if it was opened before the machine was declared disposable. New voters never include one.
+- **A wiped machine keeps nothing.** It has no votes and no records. It's either as good as new, or made from just its role and the leaders' progress.
 - **A leader's own changes of voters or registry don't stop it writing.** Once it's writing, it proposes each write that it's given at once, until it crashes or hears of a round higher than its own. No voter refuses a proposal of the round that it's writing in, unless another leader has consulted or proposed in a higher one. That the write reaches the leader, that the proposal goes to the voters, and how long they take are only tested.
 
 The protocol's laws are in src/protocol.stet, and each node is proved to keep them whenever it sends. src/safety.stet and src/cluster.stet derive the rules above from them.
@@ -153,6 +178,7 @@ These proofs start after the script is parsed, and stop before the rows are put 
 
 - That anything is ever chosen or becomes disposable: once faults stop, every write is chosen, every change finishes and every old machine can go.
 - When a change of registry starts, that none is skipped, how long its steps take, and that a member that missed the handover catches up within 10 beats.
+- That a wiped machine gets back to work, that a run finishes when only a minority of each list has been wiped, and that wiping one machine of a healthy cluster of three and three slows no write.
 - How long a write takes during a change. With no faults and one change at a time, it takes one round trip, whether the delay is fixed or varies. When changes of voters overlap, each one that's asked for while a write waits may add another.
 - That each command other than a write does what it says, including which node `leader` names and where an `until` stops.
 - The simulated clock and network, that a machine that's off answers nobody, and the names and times of a stream's writes.
@@ -161,4 +187,4 @@ These proofs start after the script is parsed, and stop before the rows are put 
 - Reading scripts.
 - That the program doesn't panic. The proofs say nothing of a run that does.
 
-The tests also set a random adversary on the cluster, while a separate referee checks the rules on choosing, consulting, freezing and disposal from the traffic. The referee's check of consulting is itself tried on forged traffic.
+The tests also set a random adversary on the cluster, with and without wipes, while a separate referee checks the rules on choosing, consulting, freezing and disposal from the traffic. The referee's check of consulting is itself tried on forged traffic.

@@ -664,6 +664,17 @@ test "wiping a disposable machine does nothing" with scenarios {
   })
 }
 
+const wipe_script: [u8] = embed "../examples/wipe.txt"
+
+test "the example waits for the one voter that still has the write" with scenarios {
+  with_tool(() => {
+    write_file("example", wipe_script)
+    report = run_command("example").stdout
+    expect report.contains("114  bob has heard from a b c, and starts writing in 1.2/bob")
+    expect report.contains("   0         10  ann  x=1\n   1        118  bob  y=2\n")
+  })
+}
+
 fn refusal(message: Str) -> CommandResult {
   CommandResult { exit_code: 2, stderr: "matchmakers: {message}\n" }
 }
