@@ -69,6 +69,7 @@ pub proof fn half_meets_quorum(half: [NodeId], quorum: [NodeId], members: [NodeI
   require has_half(half, members), is_quorum(quorum, members)
   claim any node in half { quorum.has(node) }
 
+  // A half and a majority also count more than all the members.
   counts_overlap(members, member => half.has(member), member => quorum.has(member))
 }
 

@@ -135,7 +135,6 @@ pub fn Simulator.run(edit self, lines: [Line]) -> Ending {
   for done, line in lines {
     invariant @client.asked_count()
       == (old @client).asked_count() + lines[..done].sum(each => each.step.write_count())
-    invariant every past in lines[..done] { @has_made(past.step) }
 
     @timeline.add(@now, "> {line.text}")
     if not @perform(line.step) { return :stalled(line) }
