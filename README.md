@@ -149,15 +149,17 @@ Each line is one command, and a word that starts with `#` begins a comment. Time
 
 ### The nodes
 
-These hold for any number of nodes, however messages are delayed, lost, repeated or reordered, whenever leaders crash or compete, and through any changes of registry and any wipes. They assume that a leader keeps its count of attempts, that every running leader knows which registry is installed and which machines have been wiped, and that a wiped machine is told how far the leaders have got. That no machine gets two roles is checked at each change.
+These hold for any number of nodes, however messages are delayed, lost, repeated or reordered, whenever leaders crash or compete, and through any changes of registry and any wipes. They assume that a leader keeps its count of attempts through a crash, and that a wiped machine is told how far the leaders have got. They also assume that every running leader knows the latest voters, the installed registry and which machines have been wiped. That no machine gets two roles is checked at each change.
 
-- **Each log position keeps one chosen command forever.** No two majorities, of the same group or of different ones, vote for different commands in one slot. The cluster's log holds only commands that were chosen, and never changes a slot. It gains one when a leader learns of the choice, so a stalled run's log may lack a command that a majority has voted for.
-- **A leader consults first.** A round proposes nothing and retires nothing until a majority of one registry has recorded it, and it has promises from a majority of every earlier group that a majority of any registry recorded. It may skip a group only if a registry node has told it that the group was dropped for a round between the two, which had copied the log. No round proposes a different command for a slot that an earlier round chooses.
+A command is *chosen* once a majority of a group has voted for it, even if a wipe has since erased those votes. **Nothing here proves that a disk still has a chosen command.** Wipes can lose one, though no other can take its slot.
+
+- **Each log position keeps one chosen command forever.** No two majorities, of the same group or of different ones, vote for different commands in one slot. The cluster's log holds only commands that were chosen, and never changes a slot. A command enters the log only when a leader learns of the choice, so a stalled run's log may lack one that was chosen.
+- **A leader consults first.** A round proposes nothing and retires nothing until it's registered, which means that a majority of one registry has recorded it. It must also have heard from a majority of the voters of every earlier registered round. It may skip one only if a registry node has told it that a round between the two copied the log and retired that group. No round proposes a different command for a slot that an earlier round chooses.
 - **Changing the registry forgets nothing.** What a member hands over includes all that it ever registers or retires for that registry. A new member answers only once it has records, and those include all that a majority of any earlier registry registers or retires, less the groups that have been retired.
-- **No future leader needs a disposable registry machine.** It's in neither the installed registry nor a later one, and when it's declared disposable, a majority of the installed one holds those records. Only a wipe takes them away. From then on, no leader asks an earlier registry to register, retire, freeze or install, and such requests go only to a registry's members.
-- **No future leader needs a disposable voter.** Whatever was chosen before the latest round that retired groups has been chosen by that round's own voters too. No higher round has a group with that machine to consult, or asks it to vote, even if it was opened before the machine was declared disposable. New voters never include one.
-- **A wiped machine keeps nothing.** It has no votes and no records. It's either as good as new, or made from just its role and the leaders' progress.
-- **A leader's own changes of voters or registry don't stop it writing.** Once it's writing, it proposes each write that it's given at once, until it crashes or hears of a round higher than its own. No voter refuses a proposal of the round that it's writing in, unless another leader has consulted or proposed in a higher one. That the write reaches the leader, that the proposal goes to the voters, and how long they take are only tested.
+- **No future leader needs a disposable registry machine.** It's in neither the installed registry nor a later one, and no leader asks it to register, retire, freeze or install again. When it's declared disposable, a majority of the installed registry holds the earlier registries' records. Only a wipe takes them away.
+- **No future leader needs a disposable voter. With wipes, only part of this is proved.** The latest round that retired groups has had its own voters choose all that was chosen before it. No higher round has to consult a disposable machine, or asks it to vote, even one that was opened before the disposal. New voters never include one. But if the new voters are wiped during a change, the old ones can be declared disposable while they hold the only copies of a command (see REVIEWS.md).
+- **A wiped machine keeps nothing.** It comes back with no votes and no records. It knows at most its role, and how far the leaders have got.
+- **A leader's own changes of voters or registry don't stop it proposing.** Once it's writing, it proposes each write that it's given at once, until it crashes or hears of a round higher than its own. No voter refuses a proposal of the round that it's writing in, unless another leader has consulted or proposed in a higher one. That the write reaches the leader, that the proposal goes to the voters, and how soon it's chosen are only tested. Writes do stop if the new voters lack a running majority.
 
 The protocol's laws are in src/protocol.stet, and each node is proved to keep them whenever it sends. src/safety.stet and src/cluster.stet derive the rules above from them.
 
