@@ -664,6 +664,117 @@ test "wiping a disposable machine does nothing" with scenarios {
   })
 }
 
+test "old voters aren't disposable while they hold the only copies of a write" with scenarios {
+  script = """
+    delay 1
+    voters a b c
+    write x=1
+    wait 12
+    voters d e f
+    until consulted
+    wait 1
+    wipe d e f
+    crash d e f
+    """
+  expected = """
+    slot  chosen at  by   command
+       0          4  ann  x=1
+
+    machine  replaced at  disposable at
+    a                 12        not yet
+    b                 12        not yet
+    c                 12        not yet
+    d                  -         in use
+    e                  -         in use
+    f                  -         in use
+
+    Stalled, and gave up at tick 3039. Writes chosen: 1 of 1, the slowest in 4 ticks.
+
+    """
+  with_tool(() => {
+    expect run_command("--show nothing", input: script)
+      == CommandResult { exit_code: 1, stdout: expected }
+  })
+}
+
+test "new voters that are wiped long before a disposal get the log again" with scenarios {
+  script = """
+    delay 1
+    voters a b c
+    write x=1
+    wait 12
+    voters d e f
+    until consulted
+    wait 1
+    crash r1 r2
+    wait 20
+    wipe d e f
+    wait 100
+    restart r1 r2
+    until settled
+    crash leader
+    write y=2
+    """
+  expected = """
+    slot  chosen at  by   command
+       0          4  ann  x=1
+       1        162  bob  y=2
+
+    machine  replaced at  disposable at
+    a                 12            140
+    b                 12            140
+    c                 12            140
+    d                  -         in use
+    e                  -         in use
+    f                  -         in use
+
+    Settled at tick 162. Writes chosen: 2 of 2, the slowest in 22 ticks.
+
+    """
+  with_tool(() => {
+    expect run_command("--show nothing", input: script) == CommandResult { stdout: expected }
+  })
+}
+
+test "a vote that a wipe has erased doesn't count toward the copy" with scenarios {
+  script = """
+    delay 1
+    voters a b c
+    write x=1
+    wait 12
+    voters d e f
+    crash e f
+    until consulted
+    wait 5
+    wipe d
+    wait 100
+    restart e
+    until settled
+    restart f
+    crash e ann
+    write y=2
+    """
+  expected = """
+    slot  chosen at  by   command
+       0          4  ann  x=1
+       1        150  bob  y=2
+
+    machine  replaced at  disposable at
+    a                 12            127
+    b                 12            127
+    c                 12            127
+    d                  -         in use
+    e                  -         in use
+    f                  -         in use
+
+    Settled at tick 150. Writes chosen: 2 of 2, the slowest in 23 ticks.
+
+    """
+  with_tool(() => {
+    expect run_command("--show nothing", input: script) == CommandResult { stdout: expected }
+  })
+}
+
 const wipe_script: [u8] = embed "../examples/wipe.txt"
 
 test "the example waits for the one voter that still has the write" with scenarios {
