@@ -4,6 +4,7 @@
 // disposable.
 import random
 import ./cluster { Cluster, Order, Role }
+import ./messages { Notice }
 import ./referee { Referee }
 import ./rounds { Command, NodeId }
 import ./wire { Ticket }
@@ -40,10 +41,12 @@ fn Game.new(seed: Int, max_leaders: Int = 3) -> Game {
   game
 }
 
-fn Game.watch(edit self) {
+fn Game.watch(edit self, notices: [Notice]) {
+  for notice in notices { @referee.see_notice(notice) }
   for ticket in @next_unseen..@cluster.wire.next_ticket {
     packet = @cluster.wire.in_flight[ticket]
     @referee.see_sent(packet)
+    if packet.message is :retire(_, round) { @referee.check_copy(round) }
     if packet.message is :register(_, _)
         | :retire(_, _)
         | :freeze(_, _)
@@ -57,8 +60,8 @@ fn Game.watch(edit self) {
 }
 
 fn Game.order(edit self, leader: NodeId, order: Order) {
-  _ = @cluster.order(leader, order)
-  @watch()
+  notices = @cluster.order(leader, order)
+  @watch(notices)
 }
 
 fn Game.deliver(edit self, ticket: Ticket) {
@@ -66,7 +69,7 @@ fn Game.deliver(edit self, ticket: Ticket) {
   if @cluster.disposable.has(packet.to) { return }
   @referee.see_delivered(packet)
   notices = @cluster.deliver(ticket)
-  @watch()
+  @watch(notices)
   if notices.any(notice => notice is :installed(_, _)) {
     @referee.see_installed(@cluster.wire.installed)
     for leader in copy @leaders { @order(leader, :follow_registry) }
@@ -152,7 +155,7 @@ fn Game.disturb_disks(edit self, wipes: Wipes) {
   @wiped = wiped
   @referee.see_wipe(machine)
   @cluster.wipe(machine)
-  @watch()
+  @watch([])
 }
 
 // One leader is left, and every packet arrives.

@@ -1,6 +1,6 @@
 // Judges a run by the spec's rules, from the traffic alone. It calls nothing of the nodes' own.
 import ./helpers
-import ./messages { Consultation, History, Message, Promise }
+import ./messages { Consultation, History, Message, Notice, Promise }
 import ./rounds { Command, Group, NodeId, Proposal, RegistryId, Round, no_round }
 import ./wire { Packet }
 
@@ -32,6 +32,10 @@ pub type Referee {
   // The rounds that have proposed, or asked to retire groups.
   acted: Set<Round> = Set(),
   votes: Map<Proposal, Set<NodeId>> = Map(),
+  // Those of the votes for each round and slot that no wipe has erased.
+  kept_votes: Map<(Round, Size), Set<NodeId>> = Map(),
+  // The slots that each round has to copy.
+  copy_sizes: Map<Round, Size> = Map(),
   chosen: Set<Proposal> = Set(),
   pub readonly log: Map<Size, Command> = Map(),
   // The highest round that has sent anything to each machine.
@@ -125,6 +129,19 @@ pub fn Referee.see_delivered(edit self, packet: Packet) {
 
 pub fn Referee.see_wipe(edit self, machine: NodeId) {
   @holders.retain(member => member.0 != machine)
+  for _, edit voters in @kept_votes { voters.swap_remove(machine) }
+}
+
+pub fn Referee.see_notice(edit self, notice: Notice) {
+  if notice is :consulted(mandate) { @copy_sizes[mandate.survey.round] = mandate.log.size }
+  if notice is :copied(round) | :retired(round) { @check_copy(round) }
+}
+
+// A majority of the round's voters has each slot that it copied, on the disks that they have now.
+pub fn Referee.check_copy(self, round: Round) {
+  for slot in 0..@copy_sizes[round] {
+    expect @kept_votes.get((round, slot)) is some(voters) and @is_quorum(round, voters)
+  }
 }
 
 pub fn Referee.see_installed(self, registry: RegistryId) {
@@ -139,6 +156,7 @@ fn Referee.note_need(edit self, machine: NodeId, round: Round) {
 // Each position keeps one chosen command, whether or not any leader learns of it.
 fn Referee.count_vote(edit self, from: NodeId, proposal: Proposal) {
   @votes.get_or_insert(proposal, Set()).add(from)
+  @kept_votes.get_or_insert((proposal.round, proposal.slot), Set()).add(from)
   if not @is_quorum(proposal.round, @votes[proposal]) { return }
   @chosen.add(proposal)
   expect @log.get_or_insert(proposal.slot, proposal.command) == proposal.command
