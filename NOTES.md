@@ -7,7 +7,7 @@
 ## Rules that must always hold
 1. Each log position keeps one chosen command forever.
 2. A leader hears from a majority of every unretired earlier group before it proposes or retires anything in a round, whichever registry recorded the group. Only a round between the two can have retired a group.
-3. A machine is declared disposable only when no future leader can need it. For a voter, all that it helped to choose has been chosen by a later group, and no later round consults it or asks it to vote. For a registry machine, a majority of a later registry holds the records, and no leader asks it anything again.
+3. A machine is declared disposable only when no future leader can need it. For a voter, all that it helped to choose has been chosen by a later group, a majority of which has each copied slot on its present disks, and no later round consults it or asks it to vote. For a registry machine, a majority of a later registry holds the records, and no leader asks it anything again.
 4. Only commands that the script wrote are chosen, apart from the no-ops that fill gaps.
 5. Changing voters or the registry doesn't pause writes, as long as the leader stays up and messages arrive.
 6. Once the faults stop, every write is chosen, every change finishes and every old machine becomes disposable. If wipes have left a list without a majority that has its votes or records, the run may stall instead.
@@ -17,6 +17,7 @@
 10. Answers given for different registries never add up to a majority, and a member that lacks a registry's records counts toward none.
 11. A wiped machine keeps nothing from its old disk.
 12. In a healthy cluster of three voters and three registry machines, wiping any one of them doesn't pause writes.
+13. A leader never says that it has copied the log, or asks to retire groups, on votes that a wipe has erased.
 
 ## Other rules
 - A quorum is a majority, in each registry and in each group.
@@ -49,7 +50,8 @@
 - A leader that consults a wiped voter about a group from before the wipe goes on only if half of that group has its votes, or it has found a vote or a proposal of its own that's as new for every slot that may have been lost.
 - A wiped registry member asks the others for their records at once, and again at each heartbeat. It answers for that registry only when those have every round that it was asked to register or retire before the wipe. A request that has reached none of them keeps it out until it does, a later round retires or the registry changes.
 - If a leader had asked to freeze the registry before the wipe, the member comes back frozen.
-- What a machine sent before a wipe still counts, except its word that it has installed a registry. It's asked for that again, and `--show messages` gives its new answer as "installed registry 2 on disk 2".
+- What a machine sent before a wipe still counts, except its word that it has installed a registry, and its vote as a copy of a slot. That vote still helps to choose the slot. It's asked for both again, and `--show messages` ends its new answers with "on disk 2".
+- A leader says that it has copied the log only once, and its round stays at that stage. If a wipe then undoes the copy, the round retires nothing until the copy is made again.
 - Wiping a machine that has never stored anything is just a restart.
 - `until settled` doesn't wait for a wiped machine to get anything back.
 - A name that's twice in one `wipe` gets two lines.

@@ -31,6 +31,9 @@ pub type Auditor {
   terms: Map<Text, List<Text>> = Map(),
   // Who has answered each round, about a slot or about retiring groups.
   answers: Map<(Text, Topic), Set<Text>> = Map(),
+  // The slots that each round has to copy, and who has voted for each on its present disk.
+  copy_sizes: Map<Text, Int> = Map(),
+  holders: Map<(Text, Int), Set<Text>> = Map(),
   choices: Map<Int, Choice> = Map(),
   // The latest list of voters that has retired the groups before it.
   floor_version: Int = -1,
@@ -61,7 +64,9 @@ fn Auditor.read(edit self, words: [Str]) {
   match words {
     [">", ..] => @read_command(words[1..])
     [from, "->", _, "voted", "for", "slot", slot, "in", round] =>
-      @hear_vote(from, round, number(slot))
+      @hear_vote(from, round, number(slot), disk: 1)
+    [from, "->", _, "voted", "for", "slot", slot, "in", round, "on", "disk", disk] =>
+      @hear_vote(from, round, number(slot), number(disk))
     [from, "->", _, "retired", "before", round] => @hear_retired(from, round, 0)
     [from, "->", _, "retired", "before", round, "in", "registry", registry] =>
       @hear_retired(from, round, number(registry) - 1)
@@ -80,7 +85,9 @@ fn Auditor.read(edit self, words: [Str]) {
       _ = @heirs.swap_remove(leader)
     }
     else => if words.find("writing") is some(at) {
-      @terms.get_or_insert(words[0], []).push(words[at + 2].trim_suffix(","))
+      round = words[at + 2].trim_suffix(",")
+      @terms.get_or_insert(words[0], []).push(round)
+      @copy_sizes[round] = number(words[at + 4])
     }
   }
 }
@@ -125,8 +132,11 @@ fn Auditor.count(edit self, from: Str, round: Str, topic: Topic, term_count: Int
   answered.size
 }
 
-fn Auditor.hear_vote(edit self, from: Str, round: Str, slot: Int) {
+fn Auditor.hear_vote(edit self, from: Str, round: Str, slot: Int, disk: Int) {
   votes = @count(from, round, :slot(slot), term_count: 2)
+  if votes == 0 { return }
+  if disk > (@wipes.get(from) else 0) { @holders.get_or_insert(("{round}", slot), Set()).add(from) }
+  @dispose_if_retired(round)
   if votes <= @voters.lists[version_of(round)].names.size / 2 or @choices.has(slot) { return }
   @choices[slot] = Choice { tick: @now, leader: round.cut('/').1 else "" }
   @last_news = @now
@@ -134,9 +144,17 @@ fn Auditor.hear_vote(edit self, from: Str, round: Str, slot: Int) {
 
 fn Auditor.hear_retired(edit self, from: Str, round: Str, registry: Int) {
   if registry != @installed { return }
-  answers = @count(from, round, :retiring(registry), term_count: 1)
-  if answers <= @registries.lists[registry].names.size / 2 or version_of(round) <= @floor_version {
-    return
+  if @count(from, round, :retiring(registry), term_count: 1) > 0 { @dispose_if_retired(round) }
+}
+
+// That takes a majority of the registry, and a majority of the voters for each copied slot.
+fn Auditor.dispose_if_retired(edit self, round: Str) {
+  answers = @answers.get(("{round}", :retiring(@installed)))?.size else 0
+  if answers <= @registries.lists[@installed].names.size / 2 { return }
+  if version_of(round) <= @floor_version { return }
+  for slot in 0..@copy_sizes[round] {
+    holders = @holders.get(("{round}", slot))?.size else 0
+    if holders <= @voters.lists[version_of(round)].names.size / 2 { return }
   }
 
   (@floor_version, @last_news) = (version_of(round), @now)
@@ -156,6 +174,7 @@ fn Auditor.hear_installed(edit self, from: Str, leader: Str, registry: Int, disk
 fn Auditor.hear_wipe(edit self, machine: Str) {
   @wipes.increment(machine)
   for _, edit heirs in @heirs { _ = heirs.swap_remove(machine) }
+  for _, edit holders in @holders { _ = holders.swap_remove(machine) }
 }
 
 fn Fleet.dispose_before(edit self, version: Int, now: Int) {

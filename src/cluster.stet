@@ -307,7 +307,7 @@ pub fn Cluster.deliver(edit self, ticket: Ticket) -> List<Notice> {
       and sent.message is :propose(proposal)
       and (old self).writing_round(proposal.round.leader) == proposal.round
       and not (old @wire.past).has_rival(proposal.round) {
-    @wire.past.sent(:voted(sent.to, proposal))
+    @wire.past.has_voted(sent.to, proposal)
   }
 
   packet = @wire.in_flight[ticket]
@@ -346,7 +346,7 @@ fn Node.receive(edit self, message: Message, edit wire: Wire, id: ProofOnly<Node
   claim @fits(id, wire.past) and wire.past.is_step_of(id, old wire.past)
   claim @role() == (old self).role()
   claim if message is :propose(proposal) and not (old wire.past).is_closed(proposal.round) {
-    wire.past.sent(:voted(id, proposal))
+    wire.past.has_voted(id, proposal)
   }
 
   match edit self {

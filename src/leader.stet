@@ -134,7 +134,7 @@ pub fn Leader.follow_registry(edit self, edit wire: Wire) {
   claim @writing_round() == (old self).writing_round()
 
   if @campaign is some(campaign) and campaign.survey is none { campaign.ask(edit wire) }
-  if @term is some(term) { term.ask_to_retire(edit wire) }
+  if edit @term is some(term) { term.ask_to_retire(edit wire) }
   @change_registry(edit wire)
 }
 
@@ -183,9 +183,9 @@ pub fn Leader.receive(edit self, message: Message, edit wire: Wire) {
       if edit @campaign is some(campaign) { campaign.hear_promise(promise) }
       @begin_term_if_won(edit wire)
     }
-    :voted(from, proposal) => {
-      if edit @term is some(term) { term.hear_vote(from, proposal, edit wire) }
-      if edit @previous is some(term) { term.hear_vote(from, proposal, edit wire) }
+    :voted(from, proposal, disk) => {
+      if edit @term is some(term) { term.hear_vote(from, proposal, disk, edit wire) }
+      if edit @previous is some(term) { term.hear_vote(from, proposal, disk, edit wire) }
     }
     :retired(from, registry, round) => if edit @term is some(term) and term.group.round == round {
       term.hear_retired(from, registry, edit wire)

@@ -28,7 +28,7 @@ test "a write made during a change goes to the old voters, and is carried into t
   expect trial.leader.stage() == :consulted
   expect last_sent(trial.wire) == :propose(Proposal { ..early, round: second.round })
 
-  trial.leader.receive(:voted(10, early), edit trial.wire)
+  trial.leader.receive(:voted(10, early, 0), edit trial.wire)
   expect trial.wire.take_notices().last() == :chosen(early)
 }
 

@@ -25,7 +25,7 @@ pub type Message =
   | propose(Proposal)
   // From a voter to a leader.
   | promised(Promise)
-  | voted(from: NodeId, proposal: Proposal)
+  | voted(from: NodeId, proposal: Proposal, disk: DiskId)
   // From a leader to the other leaders and the registry.
   | heartbeat(RegistryId, Round)
   // From any node that has moved on to a higher round.
@@ -106,7 +106,7 @@ pub fn Message.sender(self) -> NodeId {
     :frozen(handover) | :install(handover) | :fetched(handover) => handover.from
     :recovered(handover, _) => handover.from
     :freeze(from, _) | :installed(from, _, _) | :fetch(from, _) | :recover(from, _) => from
-    :retired(from, _, _) | :voted(from, _) | :refused(from, _) => from
+    :retired(from, _, _) | :voted(from, _, _) | :refused(from, _) => from
   }
 }
 

@@ -37,6 +37,11 @@ pub spec fn Past.has_new_disk(self, machine: NodeId) -> Bool {
   }
 }
 
+// On any of its disks.
+pub spec fn Past.has_voted(self, voter: NodeId, proposal: Proposal) -> Bool {
+  any disk: DiskId { @sent(:voted(voter, proposal, disk)) }
+}
+
 // A leader makes up no command but the no-op.
 pub spec fn Past.is_genuine(self, command: Command) -> Bool {
   command == :no_op or @requests.has(command)
@@ -55,7 +60,7 @@ pub spec fn Past.is_latest(self, roster: Roster) -> Bool {
 pub spec fn Past.is_chosen(self, proposal: Proposal) -> Bool {
   proposal.round.version < @rosters.size and any voters: List<NodeId> {
     is_quorum(voters, @rosters[proposal.round.version])
-      and every voter in voters { @sent(:voted(voter, proposal)) }
+      and every voter in voters { @has_voted(voter, proposal) }
   }
 }
 
@@ -153,7 +158,7 @@ pub spec fn Past.allows(self, message: Message) -> Bool {
     :propose(proposal) => @is_genuine(proposal.command) and any mandate: Mandate {
       @announced(:consulted(mandate)) and follows(proposal, mandate)
     }
-    :voted(_, proposal) => @sent(:propose(proposal))
+    :voted(_, proposal, _) => @sent(:propose(proposal))
     :frozen(handover) => @is_sound(handover.ledger)
       and (any leader: NodeId { @sent(:freeze(leader, handover.registry)) })
       and @has_dropped(handover.from, handover.registry, handover.ledger.floor)
@@ -324,7 +329,7 @@ pub spec fn Past.is_consistent(self) -> Bool {
     // A promise reports every vote in an earlier round, or a higher one for the same slot, or
     // says that it may have lost it.
     and (every promise: Promise, vote: Proposal {
-      if @sent(:promised(promise)) and @sent(:voted(promise.from, vote)) {
+      if @sent(:promised(promise)) and @has_voted(promise.from, vote) {
         vote.round >= promise.asked.round
           or promise.asked.continuing == vote.round
           or (promise.lost is some(lost) and lost.reaches(vote))

@@ -89,7 +89,7 @@ pub fn Referee.see_sent(edit self, packet: Packet) {
       @note_need(packet.to, proposal.round)
       @acted.add(proposal.round)
     }
-    :voted(from, proposal) => @count_vote(from, proposal)
+    :voted(from, proposal, _) => @count_vote(from, proposal)
     else => {}
   }
 }

@@ -160,8 +160,8 @@ proof fn mandate_sees(past: Past, mandate: Mandate, chosen: Proposal) {
   chosen_was_proposed(past, chosen)
   survey_finds(past, mandate.survey, chosen.round)
   prove every voters: List<NodeId> {
-    if is_quorum(voters, members) and every voter in voters { past.sent(:voted(voter, chosen)) } {
-      any witness in witnesses(mandate, chosen.round) { past.sent(:voted(witness, chosen)) }
+    if is_quorum(voters, members) and every voter in voters { past.has_voted(voter, chosen) } {
+      any witness in witnesses(mandate, chosen.round) { past.has_voted(witness, chosen) }
     }
   } by {
     half_meets_quorum(witnesses(mandate, chosen.round), voters, members)

@@ -2,7 +2,8 @@
 // alongside any new writes, and then retires the earlier groups.
 import ./messages { Mandate }
 import ./protocol { Past }
-import ./rounds { Command, Group, NodeId, Proposal, RegistryId, is_majority, is_quorum }
+import ./refill { Refill }
+import ./rounds { Command, DiskId, Group, NodeId, Proposal, RegistryId, is_majority, is_quorum }
 import ./wire { Wire }
 
 // After `hopeful_beats` with nothing chosen, only `probe_slots` are proposed again. Repeating them
@@ -23,6 +24,10 @@ pub type Term {
   // Every slot before this one has been chosen in this round.
   first_open: Size = 0,
   beats_since_choice: Size = 0,
+  // One for each voter that it knows to have been wiped, whose earlier votes are on no disk.
+  refills: Map<NodeId, Refill>,
+  // A majority has each inherited slot before this one, on the disks that it knows of.
+  first_unstored: Size = 0,
   pub readonly is_copied: Bool = false,
   // The members of `retired_in` that have dropped the earlier groups.
   retired_by: List<NodeId> = [],
@@ -48,7 +53,7 @@ pub spec fn Term.fits(self, past: Past) -> Bool {
       proposal = Proposal { round, slot, command: entry.command }
       past.sent(:propose(proposal))
         and (slot >= @inherited or entry.command == @mandate.log[slot])
-        and (every voter in entry.votes { past.sent(:voted(voter, proposal)) })
+        and (every voter in entry.votes { past.has_voted(voter, proposal) })
         and if slot < @first_open or is_quorum(entry.votes, @group.voters) {
           past.announced(:chosen(proposal))
         }
@@ -97,6 +102,7 @@ pub fn Term.begin(group: Group, mandate: Mandate, edit wire: Wire) -> Term {
   var term = Term {
     group,
     commands: Set(),
+    refills: Map(),
     inherited: mandate.log.size,
     mandate: proof_only(mandate),
   }
@@ -164,30 +170,70 @@ pub fn Term.submit(edit self, command: Command, edit wire: Wire) {
   if not @commands.has(command) { @append(command, edit wire) }
 }
 
-fn Term.is_chosen(self, slot: Size) -> Bool { is_majority(@entries[slot].votes, @group.voters) }
+fn Term.is_chosen(self, slot: Size) -> Bool {
+  slot < @first_open or is_majority(@entries[slot].votes, @group.voters)
+}
 
-pub fn Term.hear_vote(edit self, from: NodeId, proposal: Proposal, edit wire: Wire) {
-  proved require @fits(wire.past), wire.past.sent(:voted(from, proposal))
+// The voter's latest disk that it knows of.
+fn Term.disk(self, voter: NodeId) -> DiskId { @refills.get(voter)?.disk else 0 }
+
+// The voters that have the slot on those disks.
+fn Term.holders(self, slot: Size) -> List<NodeId> {
+  @group.voters.filter(voter => match @refills.get(voter) {
+    some(refill) => refill.has(slot)
+    none => @entries[slot].votes.has(voter)
+  })
+}
+
+fn Term.note_wipes(edit self, wire: Wire) {
+  for voter in @group.voters {
+    if wire.disk(voter) == @disk(voter) { continue }
+    @refills[voter] = Refill(wire.disk(voter))
+    @first_unstored = 0
+  }
+}
+
+// Whether each inherited slot is chosen, and a majority has it on the disks that they have now.
+fn Term.check_copy(edit self, wire: Wire) -> Bool {
+  @note_wipes(wire)
+  end = min(@first_open, @inherited)
+  while @first_unstored < end and is_majority(@holders(@first_unstored), @group.voters) {
+    @first_unstored += 1
+  }
+
+  @first_unstored == @inherited
+}
+
+// A vote from an old disk still helps to choose its slot, but not to copy it.
+pub fn Term.hear_vote(edit self, from: NodeId, proposal: Proposal, disk: DiskId, edit wire: Wire) {
+  proved require @fits(wire.past), wire.past.sent(:voted(from, proposal, disk))
   claim @follows_quietly(old self, wire.past, old wire.past)
 
+  if proposal.round != @group.round { return }
   slot = proposal.slot
-  if proposal.round != @group.round or @is_chosen(slot) { return }
+  had_copy = @check_copy(wire)
+  was_chosen = @is_chosen(slot)
   @entries[slot].votes.push_unique(from)
-  if not @is_chosen(slot) { return }
+  if edit @refills.get(from) is some(refill) and refill.disk == disk { refill.hear_vote(slot) }
+  if not was_chosen and @is_chosen(slot) {
+    wire.announce(:chosen(proposal))
+    @beats_since_choice = 0
+    while @first_open < @entries.size and @is_chosen(@first_open) { @first_open += 1 }
+  }
 
-  wire.announce(:chosen(proposal))
-  @beats_since_choice = 0
-  while @first_open < @entries.size and @is_chosen(@first_open) { @first_open += 1 }
-  @retire_if_copied(edit wire)
+  if not had_copy { @retire_if_copied(edit wire) }
 }
 
 fn Term.retire_if_copied(edit self, edit wire: Wire) {
   proved require @fits(wire.past)
   claim @follows_quietly(old self, wire.past, old wire.past)
 
-  if @is_copied or @first_open < @inherited { return }
+  if not @check_copy(wire) { return }
+  if not @is_copied { wire.announce(:copied(@group.round)) }
   @is_copied = true
-  wire.announce(:copied(@group.round))
+
+  // If a wipe had undone the copy, the registry may have answered meanwhile.
+  @finish_retiring(edit wire)
   @ask_to_retire(edit wire)
 }
 
@@ -198,7 +244,16 @@ pub fn Term.hear_retired(edit self, from: NodeId, registry: RegistryId, edit wir
   if registry != wire.installed { return }
   if registry != @retired_in { (@retired_in, @retired_by) = (registry, []) }
   @retired_by.push_unique(from)
-  if @is_retired or not is_majority(@retired_by, wire.registry()) { return }
+  @finish_retiring(edit wire)
+}
+
+// The operator switches the old voters off when it hears of this.
+fn Term.finish_retiring(edit self, edit wire: Wire) {
+  proved require @fits(wire.past)
+  claim @follows_quietly(old self, wire.past, old wire.past)
+
+  is_answered = @retired_in == wire.installed and is_majority(@retired_by, wire.registry())
+  if @is_retired or not is_answered or not @check_copy(wire) { return }
   @is_retired = true
   wire.announce(:retired(@group.round))
 }
@@ -219,15 +274,29 @@ pub fn Term.resend(edit self, edit wire: Wire) {
     wire.send(silent, :propose(@proposal(slot)))
   }
 
+  @refill(edit wire)
   @ask_to_retire(edit wire)
 }
 
-// Asks the installed registry, if the log is copied and the earlier groups aren't retired yet.
-pub fn Term.ask_to_retire(self, edit wire: Wire) {
+// Proposes the inherited slots again to each wiped voter that lacks them.
+fn Term.refill(edit self, edit wire: Wire) {
   proved require @fits(wire.past)
-  claim @follows_quietly(self, wire.past, old wire.past)
+  claim @follows_quietly(old self, wire.past, old wire.past)
 
-  if @is_copied and not @is_retired {
+  @note_wipes(wire)
+  for voter in copy @group.voters {
+    edit refill = @refills.get(voter) else continue
+    due = refill.beat(@inherited)
+    for slot in due { wire.send([voter], :propose(@proposal(slot))) }
+  }
+}
+
+// Asks the installed registry, if its voters have the copy and the earlier groups aren't retired.
+pub fn Term.ask_to_retire(edit self, edit wire: Wire) {
+  proved require @fits(wire.past)
+  claim @follows_quietly(old self, wire.past, old wire.past)
+
+  if @is_copied and not @is_retired and @check_copy(wire) {
     wire.send(wire.registry(), :retire(wire.installed, @group.round))
   }
 }

@@ -16,9 +16,9 @@ fn Trial.new() -> Trial {
   Trial { term, wire }
 }
 
-fn Trial.hear_votes(edit self, voters: [NodeId], slot: Size, attempt: Size = 5) {
+fn Trial.hear_votes(edit self, voters: [NodeId], slot: Size, attempt: Size = 5, disk: DiskId = 0) {
   for voter in voters {
-    @term.hear_vote(voter, proposal(attempt, slot, slot), edit @wire)
+    @term.hear_vote(voter, proposal(attempt, slot, slot), disk, edit @wire)
   }
 }
 
@@ -89,4 +89,34 @@ test "after ten beats with nothing chosen, only the oldest slots are proposed ag
   expect trial.resent_slots().size == 64
   trial.hear_votes([11], 0)
   expect trial.resent_slots() == List.filled_by(99, slot => Size(slot + 1))
+}
+
+test "an erased vote helps to choose a slot, but not to copy it" {
+  var trial = Trial()
+  trial.hear_votes([10, 11], 0)
+  _ = trial.wire.take_notices()
+  trial.wire.swap_disk(10)
+  trial.hear_votes([10, 11], 1)
+  expect trial.wire.take_notices() == [:chosen(proposal(5, 1, 1))]
+  trial.hear_votes([12], 0)
+  expect not trial.term.is_copied
+  trial.hear_votes([10], 1, disk: 1)
+  expect trial.wire.take_notices() == [:copied(round(5))]
+}
+
+test "when a wipe undoes the copy, retiring waits until it's made again" {
+  var trial = Trial()
+  for slot in 0..2 { trial.hear_votes([10, 11], slot) }
+  _ = trial.wire.take_notices()
+  trial.wire.swap_disk(10)
+  first_ticket = trial.wire.next_ticket
+  trial.term.resend(edit trial.wire)
+  expect trial.wire.next_ticket == first_ticket + 2
+  expect last_sent(trial.wire) == :propose(proposal(5, 1, 1))
+
+  for member in [0, 1] { trial.term.hear_retired(NodeId(member), 0, edit trial.wire) }
+  trial.hear_votes([10], 0, disk: 1)
+  expect not trial.term.is_retired
+  trial.hear_votes([10], 1, disk: 1)
+  expect trial.wire.take_notices() == [:retired(round(5))]
 }

@@ -1,6 +1,6 @@
 // The story of a run, with a line for each event.
 import ./messages { Handover, Message, Notice }
-import ./rounds { Group, NodeId, RegistryId, Round }
+import ./rounds { DiskId, Group, NodeId, RegistryId, Round }
 
 pub type Detail = nothing | events | messages
 
@@ -59,8 +59,7 @@ pub fn Timeline.add_message(edit self, tick: Int, to: NodeId, message: Message, 
     :freeze(_, registry) => "freeze registry {registry + 1}"
     :frozen(handover) => "frozen {describe(handover)}"
     :install(handover) => "install {describe(handover)}"
-    :installed(_, registry, 0) => "installed registry {registry + 1}"
-    :installed(_, registry, disk) => "installed registry {registry + 1} on disk {disk + 1}"
+    :installed(_, registry, disk) => "installed registry {registry + 1}{on_disk(disk)}"
     :fetch(_, registry) => "fetch registry {registry + 1}"
     :fetched(handover) => "fetched {describe(handover)}"
     :recover(_, registry) => "recover registry {registry + 1}"
@@ -70,7 +69,8 @@ pub fn Timeline.add_message(edit self, tick: Int, to: NodeId, message: Message, 
       "promised {@round(promise.asked.round)}, with {promise.votes.size.with_noun("vote", "votes")}"
     }
     :propose(proposal) => "propose slot {proposal.slot} in {@round(proposal.round)}"
-    :voted(_, proposal) => "voted for slot {proposal.slot} in {@round(proposal.round)}"
+    :voted(_, proposal, disk) =>
+      "voted for slot {proposal.slot} in {@round(proposal.round)}{on_disk(disk)}"
     :heartbeat(registry, round) => "heartbeat {@round(round)}{in_registry(registry)}"
     :refused(_, higher) => "refused, having seen {@round(higher)}"
   }
@@ -82,6 +82,11 @@ pub fn Timeline.add_message(edit self, tick: Int, to: NodeId, message: Message, 
 // Registries are counted from 1 here. The first goes without saying, since most runs have no other.
 fn in_registry(registry: RegistryId) -> Text {
   if registry == 0 { "" } else { " in registry {registry + 1}" }
+}
+
+// The same goes for a machine's disks.
+fn on_disk(disk: DiskId) -> Text {
+  if disk == 0 { "" } else { " on disk {disk + 1}" }
 }
 
 fn describe(handover: Handover) -> Text {

@@ -24,7 +24,7 @@ pub spec fn Voter.fits(self, past: Past) -> Bool {
   })
     and (every round: Round { @may_vote_in(round) or past.is_closed(round) })
     and (every vote: Proposal {
-      if past.sent(:voted(@id, vote)) {
+      if past.has_voted(@id, vote) {
         (@votes.get(vote.slot) is some(kept) and kept.round >= vote.round)
           or (@lost is some(lost) and lost.reaches(vote))
       }
@@ -88,7 +88,7 @@ pub fn Voter.consult(edit self, asked: Consultation, edit wire: Wire) {
 pub fn Voter.vote(edit self, proposal: Proposal, edit wire: Wire) {
   proved require @fits(wire.past), wire.past.sent(:propose(proposal))
   claim @fits(wire.past) and wire.past.is_step_of(@id, old wire.past)
-  claim wire.past.sent(:voted(@id, proposal)) or (old wire.past).is_closed(proposal.round)
+  claim wire.past.has_voted(@id, proposal) or (old wire.past).is_closed(proposal.round)
 
   round = proposal.round
   if not @may_vote_in(round) {
@@ -99,5 +99,5 @@ pub fn Voter.vote(edit self, proposal: Proposal, edit wire: Wire) {
   if round > @promised { @promised = round }
   has_higher_vote = @votes.get(proposal.slot) is some(vote) and vote.round > round
   if not has_higher_vote { @votes[proposal.slot] = proposal }
-  wire.send([round.leader], :voted(@id, proposal))
+  wire.send([round.leader], :voted(@id, proposal, wire.disk(@id)))
 }

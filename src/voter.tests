@@ -10,7 +10,7 @@ fn Voter.reports(edit self, attempt: Size, continuing: Size? = none) -> List<Pro
 fn Voter.accepts(edit self, attempt: Size, slot: Size, write: Size) -> Bool {
   var wire = Wire([])
   @vote(proposal(attempt, slot, write), edit wire)
-  last_sent(wire) == :voted(@id, proposal(attempt, slot, write))
+  last_sent(wire) == :voted(@id, proposal(attempt, slot, write), 0)
 }
 
 test "a promise reports the highest vote for each slot, and closes earlier rounds" {
