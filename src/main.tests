@@ -775,6 +775,39 @@ test "a vote that a wipe has erased doesn't count toward the copy" with scenario
   })
 }
 
+test "the log survives wiping each voter in turn" with scenarios {
+  script = """
+    delay 1
+    voters a b c
+    write x=1
+    wait 20
+    wipe a
+    wait 100
+    wipe b
+    wait 100
+    wipe c
+    wait 100
+    crash leader
+    write y=2
+    """
+  expected = """
+    slot  chosen at  by   command
+       0          4  ann  x=1
+       1        342  bob  y=2
+
+    machine  replaced at  disposable at
+    a                  -         in use
+    b                  -         in use
+    c                  -         in use
+
+    Settled at tick 342. Writes chosen: 2 of 2, the slowest in 22 ticks.
+
+    """
+  with_tool(() => {
+    expect run_command("--show nothing", input: script) == CommandResult { stdout: expected }
+  })
+}
+
 const wipe_script: [u8] = embed "../examples/wipe.txt"
 
 test "the example waits for the one voter that still has the write" with scenarios {
