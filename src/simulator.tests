@@ -255,6 +255,59 @@ test "wiping any one machine of a healthy cluster slows no write" (spread: Sprea
   }
 }
 
+test "wiping machines ten beats apart loses nothing, slows no write and opens no round" (
+  spread: Spread,
+  seed: Int,
+) {
+  var rng = random.new(seed)
+  (round_trip, ten_beats) = (2 * (1 + spread), 10 * (2 * (1 + spread) + 1))
+  change = each("", "voters a b c\nuntil settled\n")
+  var source = "delay 1 to {1 + spread}\nvoters a b c\nuntil retired\nstream 100 every 0\n"
+  source.add("until settled\n{change}stream 100 every {ten_beats / 10}\n")
+  for name in rng.sample(["a", "b", "c", "r1", "r2", "r3"].flat_map(name => [name, name]), 9) {
+    source.add("wipe {name}\nwait {ten_beats}\n")
+  }
+
+  healthy = run(source, seed).simulator
+  leader = healthy.cluster.leader(3)
+  expect leader.stage() == :retired and leader.highest.attempt == healthy.cluster.rosters.size
+  for write in healthy.client.writes {
+    expect write.chosen_at is some(tick) and tick - write.made_at <= round_trip
+  }
+
+  outcome = run("{source}until settled\ncrash leader\nwrite last", seed)
+  expect outcome.ending == :settled and outcome.chosen_count() == 201
+}
+
+type LogSize = Int where 0 <= it <= 1000
+
+// In the end the wiped voter has the only copy, so the last write needs it to have every slot.
+test "a wiped voter has the whole log ten beats after a leader can reach it" (
+  size: LogSize,
+  seed: Int,
+) {
+  meanwhile = each(
+    "wait 0",
+    "wait 9\nwipe a",
+    "crash a\nwrite x\nwait 300",
+    "isolate a\nvoters a b c\nuntil settled",
+    "crash a leader\nwrite x\nuntil settled",
+    "crash b c\nstream 100 every 0\nwait 300\nwipe a",
+    "loss 30%\nwait 30\nloss 0%\nuntil retired",
+  )
+  outcome = run(
+    "leaders ann bob cy\nvoters a b c\nstream {size} every 0\nuntil settled\nwipe a\n{meanwhile}\n"
+      + "heal\nrestart a\nwait 70\ncrash leader\nwipe b c\nwrite last",
+    seed,
+  )
+  expect outcome.ending == :settled
+}
+
+test "a wiped voter that's down isn't sent the whole log at every beat" {
+  start = "voters a b c\nstream 2000 every 0\nuntil settled\n"
+  expect traffic("{start}wipe a\ncrash a\nwait 7000") <= traffic("{start}wait 7000") + 2000 + 1000
+}
+
 // Runs the lines once x has been chosen, and then writes y.
 fn after_x(start: Str, lines: Str) -> Run {
   run("delay 1\nvoters a b c\nwait 10\n{start}\nwrite x\nwait 10\n{lines}\nwrite y")
