@@ -1,8 +1,7 @@
 # Notes
 
 ## Open questions about the spec
-- Is it right that a wiped machine sometimes can't go straight back to work? The ticket says that it does, but an empty answer from one that had voted, promised or registered would break rules 1, 2, 3, 9 and 10. The rules win: it's held back until what it may have lost is accounted for. If that's gone for good the run stalls, which is a new exception to rule 6.
-- Should a leader copy its log to a wiped voter unasked? Today it doesn't, since a wipe opens no round. So wiping every voter in turn, however slowly, leaves the log with the leader alone until a `voters` line copies it back.
+None.
 
 ## Rules that must always hold
 1. Each log position keeps one chosen command forever.
@@ -15,8 +14,8 @@
 8. The summary's rows, ticks and count of writes are the cluster's. It says "Settled" only if every write that the script asks for is chosen, the log has no gap, the latest registry is installed and every old machine is disposable.
 9. A machine that has handed over a registry's records never again registers or retires anything for that registry.
 10. Answers given for different registries never add up to a majority, and a member that lacks a registry's records counts toward none.
-11. A wiped machine keeps nothing from its old disk.
-12. In a healthy cluster of three voters and three registry machines, wiping any one of them doesn't pause writes.
+11. A wiped machine keeps nothing from its old disk, and is held back wherever going straight to work would break a rule.
+12. In a healthy cluster of three voters and three registry machines, wiping them one at a time, 10 beats apart, loses nothing and doesn't pause writes.
 13. A leader never says that it has copied the log, or asks to retire groups, on votes that a wipe has erased.
 
 ## Other rules
@@ -47,11 +46,12 @@
 - A run that stalls before it gets to any change of registry has no third table.
 - The operator tells a wiped machine how far the leaders have got: which rounds they've closed, how many slots the newest writing round has, and which rounds the registry was asked about. That's no command and no group, and doesn't come from the old disk.
 - A wiped voter votes at once, but refuses any round that a leader had closed before the wipe, whether or not it had promised to.
+- At each beat, a leader that's writing proposes again every slot that a wiped voter of its round lacks, even if the wipe was before that round. While the voter is silent, it's sent only the first. A wiped voter that's only in an earlier list gets nothing.
 - A leader that consults a wiped voter about a group from before the wipe goes on only if half of that group has its votes, or it has found a vote or a proposal of its own that's as new for every slot that may have been lost.
 - A wiped registry member asks the others for their records at once, and again at each heartbeat. It answers for that registry only when those have every round that it was asked to register or retire before the wipe. A request that has reached none of them keeps it out until it does, a later round retires or the registry changes.
 - If a leader had asked to freeze the registry before the wipe, the member comes back frozen.
 - What a machine sent before a wipe still counts, except its word that it has installed a registry, and its vote as a copy of a slot. That vote still helps to choose the slot. It's asked for both again, and `--show messages` ends its new answers with "on disk 2".
 - A leader says that it has copied the log only once, and its round stays at that stage. If a wipe then undoes the copy, the round retires nothing until the copy is made again.
 - Wiping a machine that has never stored anything is just a restart.
-- `until settled` doesn't wait for a wiped machine to get anything back.
+- `until settled` doesn't wait for a wiped machine to get anything back, unless a disposal needs it.
 - A name that's twice in one `wipe` gets two lines.

@@ -324,7 +324,12 @@ test "a wiped voter isn't taken to say that nothing was chosen" {
 }
 
 test "the log survives while one voter or the leader has it" {
-  lines = each("wipe a\ncrash b ann", "wipe a b\ncrash ann", "wipe a b c\nvoters a b c")
+  lines = each(
+    "wipe a\ncrash b ann",
+    "wipe a b\ncrash ann",
+    "wipe a b c\nvoters a b c",
+    "wipe a b c\nwait 100\ncrash ann",
+  )
   expect after_x("", lines).has_x_then_y()
 }
 
@@ -343,7 +348,7 @@ test "a wiped voter doesn't vote for a leader that it had left" {
 }
 
 test "with every copy wiped, a run stalls and no slot changes" {
-  outcome = after_x("", "wipe {each("a b c", "r1 r2 r3")}\nwait 100\ncrash ann")
+  outcome = after_x("", each("wipe a b c\ncrash ann", "wipe r1 r2 r3\nwait 100\ncrash ann"))
   expect outcome.ending == :stalled(none) and outcome.simulator.cluster.log.values() == [:write(0)]
 }
 

@@ -278,7 +278,7 @@ pub fn Term.resend(edit self, edit wire: Wire) {
   @ask_to_retire(edit wire)
 }
 
-// Proposes the inherited slots again to each wiped voter that lacks them.
+// Proposes each slot again to the wiped voters that lack it, even if it has been chosen.
 fn Term.refill(edit self, edit wire: Wire) {
   proved require @fits(wire.past)
   claim @follows_quietly(old self, wire.past, old wire.past)
@@ -286,7 +286,7 @@ fn Term.refill(edit self, edit wire: Wire) {
   @note_wipes(wire)
   for voter in copy @group.voters {
     edit refill = @refills.get(voter) else continue
-    due = refill.beat(@inherited)
+    due = refill.beat(@entries.size)
     for slot in due { wire.send([voter], :propose(@proposal(slot))) }
   }
 }

@@ -55,11 +55,28 @@ grep -qF 'Writes chosen: 100000 of 100000' out
 
 {
   printf 'loss 5%%\nvoters a b c\nstream 100000 every 1\n'
+  for n in $(seq 10000); do
+    printf 'wait 10\nwipe r1\n'
+    # Each of these costs a copy of the log.
+    case $((n % 600)) in
+      0) echo 'wipe a' ;;
+      200) echo 'wipe b' ;;
+      400) echo 'wipe c' ;;
+    esac
+  done
+  printf 'wait 500\ncrash leader\nwrite last\n'
+} > wipes
+"$PROGRAM" wipes > out
+grep -qF 'Writes chosen: 100001 of 100001' out
+[ "$(grep -c 'with an empty disk' out)" = 10050 ]
+
+{
+  printf 'loss 5%%\nvoters a b c\nstream 100 every 1000\n'
   for _ in $(seq 10000); do
     printf 'wait 10\nwipe a r1\n'
   done
   printf 'crash leader\n'
 } > wipes
 "$PROGRAM" wipes > out
-grep -qF 'Writes chosen: 100000 of 100000' out
+grep -qF 'Writes chosen: 100 of 100' out
 [ "$(grep -c 'with an empty disk' out)" = 20000 ]
