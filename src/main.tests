@@ -808,6 +808,49 @@ test "the log survives wiping each voter in turn" with scenarios {
   })
 }
 
+test "a new registry's records survive wiping each member in turn, with no leader" with scenarios {
+  script = """
+    delay 1
+    voters a b c
+    write x=1
+    wait 20
+    registry r4 r5 r6
+    until settled
+    wait 100
+    crash leader
+    wipe r4
+    wait 4
+    wipe r5
+    wait 4
+    wipe r6
+    write y=2
+    """
+  expected = """
+    slot  chosen at  by   command
+       0          4  ann  x=1
+       1        147  bob  y=2
+
+    machine  replaced at  disposable at
+    a                  -         in use
+    b                  -         in use
+    c                  -         in use
+
+    registry  replaced at  disposable at
+    r1                 20             24
+    r2                 20             24
+    r3                 20             24
+    r4                  -         in use
+    r5                  -         in use
+    r6                  -         in use
+
+    Settled at tick 147. Writes chosen: 2 of 2, the slowest in 15 ticks.
+
+    """
+  with_tool(() => {
+    expect run_command("--show nothing", input: script) == CommandResult { stdout: expected }
+  })
+}
+
 const wipe_script: [u8] = embed "../examples/wipe.txt"
 
 test "the example waits for the one voter that still has the write" with scenarios {
