@@ -366,6 +366,34 @@ test "the registry's records survive while one member has them" {
   expect after_x(registry, "{lines}\ncrash ann").has_x_then_y()
 }
 
+// In the end the wiped member has the only copy of the records.
+test "a wiped member has its records after one round trip, whatever its registry has been asked" (
+  spread: Spread,
+  seed: Int,
+) {
+  history = each(
+    "wait 0",
+    "registry r1 r2 r3",
+    "registry r1 r2 r3\nuntil settled\nvoters b",
+    "registry r4\nuntil settled\nregistry r1 r2 r3",
+    "registry r4\nuntil settled\nregistry r1 r2 r3\ncrash r1",
+  )
+  leaders = each("crash ann bob", "isolate ann bob", "wait 0")
+  round_trip = 2 * (1 + spread)
+  outcome = run(
+    "delay 1 to {1 + spread}\nvoters a\nwrite x\nuntil settled\n{history}\nuntil settled\n"
+      + "wait {round_trip}\n{leaders}\nwipe r1\nwait {round_trip}\nwipe r2 r3\n"
+      + "crash ann\nheal\nrestart all\nwrite y",
+    seed,
+  )
+  expect outcome.has_x_then_y()
+}
+
+test "a member that's wiped while its registry is being installed asks at once too" {
+  lines = "registry r4 r5 r6\nuntil frozen\nwait 1\nwipe r4\nuntil installed\ncrash ann\nwait 1"
+  expect after_x("", "{lines}\nwipe r5 r6").has_x_then_y()
+}
+
 test "the old registry isn't disposable on the word of a disk that's gone" {
   parsed = script.parse("delay 1\nvoters a\nwait 10\nregistry r4\nuntil frozen\nwait 1\nwipe r4")
   var simulator = Simulator(parsed, 1, :messages)
