@@ -48,10 +48,10 @@ None.
 - A wiped voter votes at once, but refuses any round that a leader had closed before the wipe, whether or not it had promised to.
 - At each beat, a leader that's writing proposes again every slot that a wiped voter of its round lacks, even if the wipe was before that round. While the voter is silent, it's sent only the first. A wiped voter that's only in an earlier list gets nothing.
 - A leader that consults a wiped voter about a group from before the wipe goes on only if half of that group has its votes, or it has found a vote or a proposal of its own that's as new for every slot that may have been lost.
-- A wiped registry member asks the others for their records at once, and again at each heartbeat. It answers for that registry only when those have every round that it was asked to register or retire before the wipe. A request that has reached none of them keeps it out until it does, a later round retires or the registry changes.
+- A wiped registry member asks the others for their records at once, in the installed registry and the next, whether or not anyone is leading. It asks again at each heartbeat. It answers for that registry only when those have every round that it was asked to register or retire before the wipe. A request that has reached none of them keeps it out until it does, a later round retires or the registry changes.
 - If a leader had asked to freeze the registry before the wipe, the member comes back frozen.
 - What a machine sent before a wipe still counts, except its word that it has installed a registry, and its vote as a copy of a slot. That vote still helps to choose the slot. It's asked for both again, and `--show messages` ends its new answers with "on disk 2".
 - A leader says that it has copied the log only once, and its round stays at that stage. If a wipe then undoes the copy, the round retires nothing until the copy is made again.
-- Wiping a machine that has never stored anything is just a restart.
+- Wiping a machine that has never stored anything loses nothing, but it gets the log or the records like any other.
 - `until settled` doesn't wait for a wiped machine to get anything back, unless a disposal needs it.
 - A name that's twice in one `wipe` gets two lines.

@@ -241,11 +241,9 @@ pub fn Cluster.wipe(edit self, id: NodeId) {
   role = @nodes[id].role() else panic("a leader can't be wiped")
   @wire.swap_disk(id)
   prove every other, node in @nodes { node.fits(other, @wire.past) }
-  if @nodes[id].is_blank() { return }
-
-  @nodes[id] = Node.wiped(id, role, @wire.progress)
+  if not @nodes[id].is_blank() { @nodes[id] = Node.wiped(id, role, @wire.progress) }
   spec (nodes, before) = (@nodes, @wire.past)
-  if @nodes[id] is :registrar(registrar) { registrar.recover(edit @wire) }
+  if @nodes[id] is :registrar(registrar) { registrar.ask_for_records(edit @wire) }
   proof step_keeps_all(nodes, id, @nodes[id], before, @wire.past)
 }
 

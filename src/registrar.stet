@@ -227,8 +227,21 @@ pub fn Registrar.share(self, member: NodeId, registry: RegistryId, edit wire: Wi
   wire.send([member], :fetched(Handover { from: @id, registry, ledger: seat.inherited }))
 }
 
+// After a wipe, asks for whatever it lacks of the installed registry and the next. The handover is
+// all that it can have lost of one that no leader had asked anything of.
+pub fn Registrar.ask_for_records(self, edit wire: Wire) {
+  proved require @fits(wire.past)
+  claim @fits(wire.past) and wire.past.is_step_of(@id, old wire.past)
+
+  @recover(edit wire)
+  for registry in wire.installed..min(wire.installed + 2, wire.registries.size) {
+    is_lacking = wire.registries[registry].has(@id) and not @seats.has(registry)
+    if is_lacking { @fetch(registry, edit wire) }
+  }
+}
+
 // If it has lost its records of the installed registry, it asks the other members for theirs.
-pub fn Registrar.recover(self, edit wire: Wire) {
+fn Registrar.recover(self, edit wire: Wire) {
   proved require @fits(wire.past)
   claim @fits(wire.past) and wire.past.is_step_of(@id, old wire.past)
 
