@@ -851,6 +851,45 @@ test "a new registry's records survive wiping each member in turn, with no leade
   })
 }
 
+test "an abandoned round doesn't keep a wiped registry member out" with scenarios {
+  script = """
+    delay 1
+    voters a b c
+    write x=1
+    wait 20
+    isolate bob
+    wait 50
+    crash bob
+    heal
+    restart bob
+    wait 100
+    wipe r1
+    wait 100
+    crash r2
+    voters d e f
+    write y=2
+    """
+  expected = """
+    slot  chosen at  by   command
+       0          4  ann  x=1
+       1        272  ann  y=2
+
+    machine  replaced at  disposable at
+    a                270            278
+    b                270            278
+    c                270            278
+    d                  -         in use
+    e                  -         in use
+    f                  -         in use
+
+    Settled at tick 278. Writes chosen: 2 of 2, the slowest in 4 ticks.
+
+    """
+  with_tool(() => {
+    expect run_command("--show nothing", input: script) == CommandResult { stdout: expected }
+  })
+}
+
 const wipe_script: [u8] = embed "../examples/wipe.txt"
 
 test "the example waits for the one voter that still has the write" with scenarios {
