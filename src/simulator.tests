@@ -525,3 +525,47 @@ test "whatever is down or cut off, traffic grows no faster than the writes and t
   long = traffic("{start}\nstream 2000 every 1\nwait 2000", seed)
   expect long <= 5 * short
 }
+
+// Each of these leaves a request to register or to retire that few members or none have had.
+const lost_requests: List<Text> = [
+  "wait 0",
+  "isolate bob\ncampaign bob\nwait 9",
+  "isolate bob r1\ncampaign bob\nwait 9",
+  "isolate ann\ncampaign ann\nwait 9",
+  "voters a b c\nuntil copied\nisolate leader\nwait 9",
+]
+
+// In the end the wiped member has the only copy of the records.
+test "whatever was abandoned, a wiped member has its records ten beats after the faults stop" (
+  faults: Faults,
+  seed: Int,
+) {
+  start = script_of(faults.filter(fault => fault is not :registry(_)))
+  repair = "heal\nloss 0%\ndelay 1 to 3"
+  outcome = run(
+    "{start}\n{repair}\nrestart all\n{each(lost_requests)}\nwipe r1\nwait {each(0, 9)}\n"
+      + "crash ann bob\n{repair}\nwait 70\nwipe r2 r3\nrestart all\nvoters y z",
+    seed,
+  )
+  expect outcome.ending == :settled
+}
+
+test "a wiped member counts again beside an abandoned round, and no write is slowed" (seed: Int) {
+  rival = each("isolate bob", "isolate bob r1")
+  ending = each("crash bob\nwipe r1\nheal", "wipe r1\nwait 20\ncrash bob\nheal")
+  outcome = run(
+    "voters a b c\nuntil retired\nstream 300 every 1\n{rival}\nwait 100\n{ending}\nwait 70\n"
+      + "crash r2\n{each("voters d e f", "campaign ann\nuntil retired", "registry r4")}",
+    seed,
+  )
+  expect outcome.ending == :settled
+  for write in outcome.simulator.client.writes {
+    expect write.chosen_at is some(tick) and tick - write.made_at <= 6
+  }
+}
+
+test "a rival that stays cut off keeps no wiped member out, and can use it later" (seed: Int) {
+  lines = "isolate bob\nwait 100\nwipe r1\nwait 70\ncrash r2"
+  rest = each("voters d e f", "crash ann\nheal")
+  expect run("voters a b c\nwrite x\nuntil settled\n{lines}\n{rest}\nwrite y", seed).has_x_then_y()
+}
