@@ -9,7 +9,7 @@ None.
 3. A machine is declared disposable only when no future leader can need it. For a voter, all that it helped to choose has been chosen by a later group, a majority of which has each copied slot on its present disks, and no later round consults it or asks it to vote. For a registry machine, a majority of a later registry holds the records, and no leader asks it anything again.
 4. Only commands that the script wrote are chosen, apart from the no-ops that fill gaps.
 5. Changing voters or the registry doesn't pause writes, as long as the leader stays up and messages arrive.
-6. Once the faults stop, every write is chosen, every change finishes and every old machine becomes disposable. If wipes have left a list without a majority that has its votes or records, the run may stall instead.
+6. Once the faults stop, every write is chosen, every change finishes and every old machine becomes disposable. A wiped registry member counts again within 10 beats if a majority of its registry is running and has the records, whatever rounds were abandoned. The run may stall only if wipes have left half or more of a list without its votes or records at the same time.
 7. The same script and seed always give the same report.
 8. The summary's rows, ticks and count of writes are the cluster's. It says "Settled" only if every write that the script asks for is chosen, the log has no gap, the latest registry is installed and every old machine is disposable.
 9. A machine that has handed over a registry's records never again registers or retires anything for that registry.
@@ -44,14 +44,15 @@ None.
 - A member that missed the handover asks the other members for it whenever a leader's request or heartbeat reaches it. It answers that request when it's next repeated.
 - A `registry` line that names the same machines is a change like any other.
 - A run that stalls before it gets to any change of registry has no third table.
-- The operator tells a wiped machine how far the leaders have got: which rounds they've closed, how many slots the newest writing round has, and which rounds the registry was asked about. That's no command and no group, and doesn't come from the old disk.
+- The operator tells a wiped machine how far the leaders have got: which rounds they've closed, how many slots the newest writing round has, which rounds the registry was asked about, and which are registered. That's no command and no group, and doesn't come from the old disk.
 - A wiped voter votes at once, but refuses any round that a leader had closed before the wipe, whether or not it had promised to.
 - At each beat, a leader that's writing proposes again every slot that a wiped voter of its round lacks, even if the wipe was before that round. While the voter is silent, it's sent only the first. A wiped voter that's only in an earlier list gets nothing.
 - A leader that consults a wiped voter about a group from before the wipe goes on only if half of that group has its votes, or it has found a vote or a proposal of its own that's as new for every slot that may have been lost.
-- A wiped registry member asks the others for their records at once, in the installed registry and the next, whether or not anyone is leading. It asks again at each heartbeat. It answers for that registry only when those have every round that it was asked to register or retire before the wipe. A request that has reached none of them keeps it out until it does, a later round retires or the registry changes.
+- A wiped registry member asks the others for their records at once, in the installed registry and the next, whether or not anyone is leading. It asks again at each heartbeat, or at each beat while nobody is leading. It answers for that registry once it has every registered round that it was asked about before the wipe.
+- It takes back any answer that it gave to an unregistered round that it hasn't found. The operator tells the leaders, and a round that's still open has to ask it again. It also drops the groups that a leader had asked to retire, even if that request reached nobody.
 - If a leader had asked to freeze the registry before the wipe, the member comes back frozen.
-- What a machine sent before a wipe still counts, except its word that it has installed a registry, and its vote as a copy of a slot. That vote still helps to choose the slot. It's asked for both again, and `--show messages` ends its new answers with "on disk 2".
+- What a machine sent before a wipe still counts, except its word that it has installed a registry, its vote as a copy of a slot, and an answer that it takes back. That vote still helps to choose the slot. It's asked for the first two again, and `--show messages` ends its new answers with "on disk 2".
 - A leader says that it has copied the log only once, and its round stays at that stage. If a wipe then undoes the copy, the round retires nothing until the copy is made again.
-- Wiping a machine that has never stored anything loses nothing, but it gets the log or the records like any other.
+- Wiping a machine that has never stored anything loses nothing, and it isn't held back. It's still given the log, or asks for a handover that it missed.
 - `until settled` doesn't wait for a wiped machine to get anything back, unless a disposal needs it.
 - A name that's twice in one `wipe` gets two lines.

@@ -57,8 +57,9 @@ pub fn Campaign.hear_history(edit self, history: History, edit wire: Wire) {
     return
   }
 
-  @histories.retain(heard => heard.registry == history.registry)
-  @histories.push_unique(history)
+  @histories.retain(heard => heard.registry == history.registry and not wire.is_withdrawn(heard))
+  if wire.is_withdrawn(history) or @histories.any(heard => heard.from == history.from) { return }
+  @histories.push(history)
   if not is_majority(@histories.map(heard => heard.from), wire.registry()) { return }
 
   survey = merge(history.registry, @group.round, @histories)

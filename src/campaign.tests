@@ -1,4 +1,5 @@
 import ./helpers { proposal, round }
+import ./messages { Registration }
 import ./rounds { NodeId }
 
 const first = Group { round: round(1), voters: [10, 11, 12] }
@@ -49,6 +50,17 @@ test "answers for different registries don't add up to register a round" {
   trial.hear_history(2, no_round, [])
   expect not trial.campaign.is_won()
   trial.hear_history(0, no_round, [], registry: 1)
+  expect trial.campaign.is_won()
+}
+
+test "an answer that's taken back doesn't count, whenever it arrives" {
+  var trial = Trial()
+  trial.hear_history(0, no_round, [])
+  trial.wire.announce(:withdrawn(Registration { member: 0, registry: 0, round: round(5) }, 1))
+  for member in [1, 0] { trial.hear_history(NodeId(member), no_round, []) }
+  expect not trial.campaign.is_won()
+  again = History { from: 0, registry: 0, round: round(5), floor: no_round, groups: [], disk: 1 }
+  trial.campaign.hear_history(again, edit trial.wire)
   expect trial.campaign.is_won()
 }
 

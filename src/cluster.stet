@@ -242,9 +242,16 @@ pub fn Cluster.wipe(edit self, id: NodeId) {
   @wire.swap_disk(id)
   prove every other, node in @nodes { node.fits(other, @wire.past) }
   if not @nodes[id].is_blank() { @nodes[id] = Node.wiped(id, role, @wire.progress) }
-  spec (nodes, before) = (@nodes, @wire.past)
+  @prompt(id)
+}
+
+// Has a wiped registry node ask for the records that it lacks.
+pub fn Cluster.prompt(edit self, id: NodeId) {
+  claim @has_run_on_from(old self) and identical(self, Cluster { ..old self, wire: @wire })
+  claim identical(@wire.past.requests, old @wire.past.requests)
+
   if @nodes[id] is :registrar(registrar) { registrar.ask_for_records(edit @wire) }
-  proof step_keeps_all(nodes, id, @nodes[id], before, @wire.past)
+  proof step_keeps_all(@nodes, id, @nodes[id], old @wire.past, @wire.past)
 }
 
 // Asks for a registry to follow the last that was asked for.
@@ -358,7 +365,7 @@ fn Node.receive(edit self, message: Message, edit wire: Wire, id: ProofOnly<Node
       :fetch(member, registry) => registrar.share(member, registry, edit wire)
       :fetched(handover) => registrar.adopt(handover)
       :recover(member, registry) => registrar.back_up(member, registry, edit wire)
-      :recovered(handover, inherited) => registrar.restore(handover, inherited)
+      :recovered(handover, inherited) => registrar.restore(handover, inherited, edit wire)
       else => panic("a registry node was sent a message for another role")
     }
     :voter(voter) => match message {

@@ -39,6 +39,14 @@ pub data History {
   round: Round,
   floor: Round,
   groups: List<Group>,
+  disk: DiskId = 0,
+}
+
+// One member's part in registering one round.
+pub data Registration { member: NodeId, registry: RegistryId, round: Round }
+
+pub fn History.registration(self) -> Registration {
+  Registration { member: @from, registry: @registry, round: @round }
 }
 
 // A registry's records: those that a member has or froze it with, or those that it starts from.
@@ -58,7 +66,7 @@ pub data Promise {
   lost: Frozen<Extent>? = none,
 }
 
-// A leader's account of its progress, which goes to the operator and not over the network.
+// A node's account of its progress, which goes to the operator and not over the network.
 pub type Notice =
   | opened(Group)
   | registered(Survey)
@@ -69,6 +77,8 @@ pub type Notice =
   | frozen(Legacy)
   | installed(leader: NodeId, registry: RegistryId)
   | stood_down(leader: NodeId, higher: Round)
+  // A wiped member takes back whatever its disks before this one answered.
+  | withdrawn(Registration, disk: DiskId)
 
 // What a round learned from one registry: its answers, their highest floor, and all of their groups
 // from that floor up.
@@ -118,6 +128,7 @@ pub fn Notice.sender(self) -> NodeId {
     :chosen(proposal) => proposal.round.leader
     :copied(round) | :retired(round) => round.leader
     :frozen(legacy) => legacy.leader
+    :withdrawn(registration, _) => registration.member
     :installed(leader, _) | :stood_down(leader, _) => leader
   }
 }

@@ -42,11 +42,15 @@ pub spec fn Requests.fits(self, past: Past) -> Bool {
     }
 }
 
-// Whether the ledger has all that a member could have recorded in answer.
-pub fn Requests.are_met_by(self, ledger: Ledger) -> Bool {
-  @floor <= ledger.floor and @rounds.all(round => {
-    round < ledger.floor
-      or (round <= ledger.latest and ledger.groups.any(group => group.round == round))
+// The rounds that a member could have recorded in answer, and that the ledger lacks.
+pub fn Requests.missing_from(self, ledger: Ledger) -> List<Round> {
+  claim every round in @rounds {
+    result.has(round) or round < ledger.floor or ledger.knows(round)
+  }
+
+  recorded = Set.of(ledger.groups.map(group => group.round))
+  @rounds.filter(round => {
+    round >= ledger.floor and not (round <= ledger.latest and recorded.has(round))
   })
 }
 
@@ -57,6 +61,8 @@ pub data Progress {
   // The highest round that has started writing.
   written: Extent? = none,
   requests: Requests = Requests {},
+  // The rounds whose leaders have heard from a majority of a registry.
+  registered: Set<Round> = Set(),
 }
 
 // It accounts for all that leaders have said, and closes no round that they haven't.
@@ -113,6 +119,7 @@ pub fn Progress.note_notice(edit self, notice: Notice) {
     if (old self).fits(past) { @fits(past.with_notice(notice)) }
   }
 
+  if notice is :registered(survey) { @registered.add(survey.round) }
   if notice is :consulted(mandate) {
     @reach(Extent { round: mandate.survey.round, slots: mandate.log.size })
   }

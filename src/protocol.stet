@@ -201,7 +201,7 @@ pub spec fn Past.warrants(self, notice: Notice) -> Bool {
         any disk: DiskId { @sent(:installed(member, registry, disk)) }
       }
     }
-    :opened(_) | :stood_down(_, _) => true
+    :opened(_) | :stood_down(_, _) | :withdrawn(_, _) => true
   }
 }
 

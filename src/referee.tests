@@ -26,8 +26,12 @@ pub type Referee {
   restored: Set<Member> = Set(),
   voters: Map<Round, List<NodeId>> = Map(),
   registered_by: Map<Round, Set<Member>> = Map(),
+  // The rounds whose leaders have said that they're registered.
+  surveyed: Set<Round> = Set(),
   // The registry nodes that have dropped the groups before each round.
   retired_by: Map<Round, Set<Member>> = Map(),
+  // The first registry that each round has asked to do that.
+  asked_to_retire: Map<Round, RegistryId> = Map(),
   hearings: Map<Round, Hearing> = Map(),
   // The rounds that have proposed, or asked to retire groups.
   acted: Set<Round> = Set(),
@@ -82,7 +86,10 @@ pub fn Referee.see_sent(edit self, packet: Packet) {
     :register(_, group) => expect @voters.get_or_insert(group.round, group.voters) == group.voters
     :registered(history) =>
       @registered_by.get_or_insert(history.round, Set()).add((history.from, history.registry))
-    :retire(_, round) => @acted.add(round)
+    :retire(registry, round) => {
+      @acted.add(round)
+      _ = @asked_to_retire.get_or_insert(round, registry)
+    }
     :retired(from, registry, round) => @retired_by.get_or_insert(round, Set()).add((from, registry))
     :consult(asked) => @note_need(packet.to, asked.round)
     :propose(proposal) => {
@@ -112,13 +119,7 @@ pub fn Referee.see_delivered(edit self, packet: Packet) {
   }
 
   if message is :registered(history) and not @acted.has(history.round) {
-    is_restored = @restored.has((history.from, history.registry))
-    has_dropped = @retired_by.get(history.floor) is some(nodes)
-      and nodes.any(
-        member => member == (history.from, history.registry)
-          or member.1 < history.registry
-          or (is_restored and member.1 == history.registry)
-      )
+    has_dropped = @has_dropped((history.from, history.registry), history.floor)
     edit hearing = @hearings.get_or_insert(history.round, Hearing {})
     hearing.registrars.add((history.from, history.registry))
     if has_dropped and hearing.floor < history.floor < history.round {
@@ -127,14 +128,35 @@ pub fn Referee.see_delivered(edit self, packet: Packet) {
   }
 }
 
+// The member has retired the groups before the floor, or was handed records without them. One
+// that's been wiped may act on a request that it was never sent again.
+fn Referee.has_dropped(self, member: Member, floor: Round) -> Bool {
+  nodes = @retired_by.get(floor) else Set()
+  nodes.any(node => node == member or node.1 < member.1)
+    or (@asked_to_retire.get(floor) is some(registry)
+      and @restored.any(node => registry <= node.1 and (node == member or node.1 < member.1)))
+}
+
 pub fn Referee.see_wipe(edit self, machine: NodeId) {
   @holders.retain(member => member.0 != machine)
   for _, edit voters in @kept_votes { voters.swap_remove(machine) }
 }
 
 pub fn Referee.see_notice(edit self, notice: Notice) {
-  if notice is :consulted(mandate) { @copy_sizes[mandate.survey.round] = mandate.log.size }
-  if notice is :copied(round) | :retired(round) { @check_copy(round) }
+  match notice {
+    :registered(survey) => {
+      expect @is_majority(@registered_by[survey.round])
+      @surveyed.add(survey.round)
+    }
+    :withdrawn(registration, _) => {
+      expect not @surveyed.has(registration.round)
+      edit members = @registered_by.get(registration.round) else return
+      members.swap_remove((registration.member, registration.registry))
+    }
+    :consulted(mandate) => @copy_sizes[mandate.survey.round] = mandate.log.size
+    :copied(round) | :retired(round) => @check_copy(round)
+    else => {}
+  }
 }
 
 // A majority of the round's voters has each slot that it copied, on the disks that they have now.

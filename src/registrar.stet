@@ -1,7 +1,7 @@
 // A registry node, which the paper calls a matchmaker. It may be a member of several registries,
 // and keeps their records apart. All of its state survives a crash, and none survives a wipe.
 import ./ledger { Ledger }
-import ./messages { Handover, History }
+import ./messages { Handover, History, Registration }
 import ./progress { Requests }
 import ./protocol { Past, respects }
 import ./rounds { DiskId, Group, NodeId, RegistryId, Round, no_round }
@@ -137,7 +137,15 @@ pub fn Registrar.register(edit self, registry: RegistryId, group: Group, edit wi
   earlier = ledger.groups.filter(known => known.round < round)
   ledger.groups.push_unique(group)
   ledger.latest = round
-  history = History { from: @id, registry, round, floor: ledger.floor, groups: earlier }
+  history = History {
+    from: @id,
+    registry,
+    round,
+    floor: ledger.floor,
+    groups: earlier,
+    disk: wire.disk(@id),
+  }
+
   prove @fits(wire.past)
   prove wire.past.is_floor(history.floor, round)
   prove wire.past.has_dropped(@id, registry, history.floor)
@@ -260,22 +268,33 @@ pub fn Registrar.back_up(self, member: NodeId, registry: RegistryId, edit wire: 
   wire.send([member], :recovered(handover, Frozen.of(seat.inherited)))
 }
 
-// It takes its seat again once it has all that it can have recorded. Hearing from every other
-// member wouldn't be enough, since a round that only it had answered may still be on its way to
-// them.
-pub fn Registrar.restore(edit self, handover: Handover, inherited: Frozen<Ledger>) {
-  claim @id == old @id
-  claim every past: Past {
-    if (old self).fits(past) and past.is_lawful() and past.sent(:recovered(handover, inherited)) {
-      @fits(past)
-    }
+// It takes its seat again once it has every round that's registered and that it may have recorded.
+// Any other round may have reached nobody else, so it can't wait for that. But its old answer may
+// still be on its way to the round's leader, so it takes that back.
+pub fn Registrar.restore(
+  edit self,
+  handover: Handover,
+  inherited: Frozen<Ledger>,
+  edit wire: Wire,
+) {
+  proved require @fits(wire.past), wire.past.sent(:recovered(handover, inherited))
+  claim @fits(wire.past) and wire.past.is_step_of(@id, old wire.past)
+
+  registry = handover.registry
+  edit recovery = @recovery else return
+  if registry != recovery.asked.registry or @seats.has(registry) { return }
+  recovery.gathered.absorb(handover.ledger)
+
+  // A request to retire may have reached nobody else either, but it's safe to act on.
+  floor = recovery.asked.floor
+  recovery.gathered.absorb(Ledger { latest: floor, floor })
+  missing = recovery.asked.missing_from(recovery.gathered)
+  if missing.any(round => wire.progress.registered.has(round)) { return }
+
+  for round in missing {
+    wire.announce(:withdrawn(Registration { member: @id, registry, round }, wire.disk(@id)))
   }
 
-  edit recovery = @recovery else return
-  if handover.registry != recovery.asked.registry or @seats.has(handover.registry) { return }
-  recovery.gathered.absorb(handover.ledger)
-  if not recovery.asked.are_met_by(recovery.gathered) { return }
-
   is_frozen = recovery.asked.is_freezing
-  @seats[handover.registry] = Seat { inherited, ledger: recovery.gathered, is_frozen }
+  @seats[registry] = Seat { inherited, ledger: recovery.gathered, is_frozen }
 }

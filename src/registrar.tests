@@ -1,5 +1,5 @@
 import ./helpers { last_sent, round }
-import ./messages { Message }
+import ./messages { Message, Survey }
 
 fn group(attempt: Size) -> Group { Group { round: round(attempt), voters: [attempt] } }
 
@@ -128,17 +128,30 @@ test "a second installation neither replaces the records nor thaws them" {
 }
 
 // Leaders had asked the installed registry to record attempts 2 and 3, and to retire for 2.
-fn Trial.after_wipe(is_freezing: Bool = false) -> Trial {
+fn Trial.after_wipe(is_freezing: Bool = false, registered: [Size] = [2, 3]) -> Trial {
   asked = Requests { registry: 1, floor: round(2), rounds: [round(2), round(3)], is_freezing }
   var trial = Trial { ..Trial(), registrar: Registrar.wiped(0, asked) }
   trial.wire.install(1)
+  for attempt in registered {
+    survey = Survey {
+      registry: 1,
+      round: round(attempt),
+      histories: [],
+      floor: no_round,
+      groups: [],
+    }
+
+    trial.wire.announce(:registered(survey))
+  }
+
+  _ = trial.wire.take_notices()
   trial
 }
 
 fn Trial.restore(edit self, floor: Size, attempts: [Size]) {
   latest = round(attempts.max() else floor)
   ledger = Ledger { latest, floor: round(floor), groups: attempts.map(group) }
-  @registrar.restore(Handover { from: 1, registry: 1, ledger }, inherited: Frozen.of(Ledger {}))
+  @registrar.restore(Handover { from: 1, registry: 1, ledger }, Frozen.of(Ledger {}), edit @wire)
 }
 
 test "once wiped, it answers nobody from a handover, and asks the others at each heartbeat" {
@@ -156,9 +169,9 @@ test "once wiped, it answers nobody from a handover, and asks the others at each
   expect trial.take_sent() == [(1, :recover(0, 1)), (2, :recover(0, 1))]
 }
 
-test "once wiped, it serves when the others' records add up to all that it was asked" {
+test "once wiped, it serves when the others' records add up to every registered round" {
   var trial = Trial.after_wipe()
-  if each(false, true) { trial.restore(floor: 1, [1, 2, 3]) } else { trial.restore(floor: 2, [3]) }
+  trial.restore(floor: each(1, 2), [3])
   trial.registrar.register(1, group(4), edit trial.wire)
   expect trial.wire.in_flight.is_empty()
 
@@ -168,6 +181,26 @@ test "once wiped, it serves when the others' records add up to all that it was a
     and latest == round(3)
     and told.floor == round(2)
     and Set.of(told.groups) == Set.of([group(2), group(3)])
+}
+
+test "once wiped, it acts on a request to retire that no other member has had" {
+  var trial = Trial.after_wipe()
+  trial.restore(floor: 1, [1, 2, 3])
+  trial.registrar.register(1, group(4), edit trial.wire)
+  expect trial.take_sent() is [(9, :registered(told))]
+    and told.floor == round(2)
+    and told.groups == [group(2), group(3)]
+}
+
+test "once wiped, it takes back its answer to a round that's unregistered and unknown" {
+  var trial = Trial.after_wipe(registered: [2])
+  trial.wire.swap_disk(0)
+  trial.restore(floor: 2, [2])
+  registration = Registration { member: 0, registry: 1, round: round(3) }
+  expect trial.wire.take_notices() == [:withdrawn(registration, 1)]
+  trial.registrar.hear_heartbeat(1, round(2), edit trial.wire)
+  trial.registrar.register(1, group(3), edit trial.wire)
+  expect trial.take_sent() is [(9, :registered(told))] and told.disk == 1
 }
 
 test "if it may have been frozen before a wipe, it comes back frozen" {

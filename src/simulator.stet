@@ -14,7 +14,7 @@ import ./wire { Ticket }
 const stall_beats = 1000
 
 // What makes a node take a step.
-type Event = order(leader: NodeId, order: Order) | arrival(Ticket) | wipe(NodeId)
+type Event = order(leader: NodeId, order: Order) | arrival(Ticket) | wipe(NodeId) | prompt(NodeId)
 
 pub type Ending =
   | settled
@@ -345,7 +345,18 @@ fn Simulator.advance(edit self) {
     @last_beat = @now
     is_between_writes = @is_idle() and @client.next_tick() is not none
     @beats_without_progress = if is_between_writes { 0 } else { @beats_without_progress + 1 }
+    @prompt_wiped_members()
     for leader in copy @leaders { @order(leader, :beat) }
+  }
+}
+
+// While nobody is leading, there's no heartbeat to make them ask for their records again.
+fn Simulator.prompt_wiped_members(edit self) {
+  claim @is_at_tick_of(old self)
+
+  if @leaders.any(id => @cluster.leader(id).stage() is not none) { return }
+  for id in @cluster.wire.registry() {
+    if @machines[id].is_up and @cluster.wire.disk(id) > 0 { @step(:prompt(id)) }
   }
 }
 
@@ -370,6 +381,10 @@ fn Simulator.step(edit self, event: Event) {
     :arrival(ticket) => @cluster.deliver(ticket)
     :wipe(id) => {
       @cluster.wipe(id)
+      []
+    }
+    :prompt(id) => {
+      @cluster.prompt(id)
       []
     }
   }

@@ -535,24 +535,28 @@ const lost_requests: List<Text> = [
   "voters a b c\nuntil copied\nisolate leader\nwait 9",
 ]
 
-// In the end the wiped member has the only copy of the records.
-test "whatever was abandoned, a wiped member has its records ten beats after the faults stop" (
+// It has to answer the last round while the others are down, and then make a majority with one.
+test "whatever was abandoned, a wiped member counts ten beats after the faults stop" (
   faults: Faults,
   seed: Int,
 ) {
   start = script_of(faults.filter(fault => fault is not :registry(_)))
   repair = "heal\nloss 0%\ndelay 1 to 3"
-  outcome = run(
+  parsed = script.parse(
     "{start}\n{repair}\nrestart all\n{each(lost_requests)}\nwipe r1\nwait {each(0, 9)}\n"
-      + "crash ann bob\n{repair}\nwait 70\nwipe r2 r3\nrestart all\nvoters y z",
-    seed,
+      + "crash ann bob\n{repair}\nwait 70\ncrash r2 r3\nrestart ann\nvoters y z\nwait 200\nrestart r3"
   )
-  expect outcome.ending == :settled
+  var simulator = Simulator(parsed, seed, :messages)
+  expect simulator.run(parsed.lines) == :settled
+  (_, some(ending)) = simulator.timeline.text.cut_text("> voters y z") else panic("no change")
+  expect ending.cut_text("> restart r3").0.contains("r1 -> ann: registered")
 }
 
 test "a wiped member counts again beside an abandoned round, and no write is slowed" (seed: Int) {
   rival = each("isolate bob", "isolate bob r1")
-  ending = each("crash bob\nwipe r1\nheal", "wipe r1\nwait 20\ncrash bob\nheal")
+
+  // Bob's last requests are lost before the network heals, or Ann would rightly stand down.
+  ending = each("crash bob\nwipe r1", "wipe r1\nwait 20\ncrash bob") + "\nwait 3\nheal"
   outcome = run(
     "voters a b c\nuntil retired\nstream 300 every 1\n{rival}\nwait 100\n{ending}\nwait 70\n"
       + "crash r2\n{each("voters d e f", "campaign ann\nuntil retired", "registry r4")}",

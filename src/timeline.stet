@@ -36,6 +36,7 @@ pub fn Timeline.add_notice(edit self, tick: Int, notice: Notice, registries: [Li
     }
     // A slot is chosen again in each later round, so the simulator adds just the first time.
     :chosen(_) => return
+    :withdrawn(_, _) => return
     :copied(round) => "has copied the log into {@round(round)}"
     :retired(round) => "has retired every group before {@round(round)}"
     :frozen(legacy) => "has frozen {@registry(legacy.registry, registries)}"

@@ -1,6 +1,6 @@
 // The messages that are on their way. Whoever drives the nodes decides when each one arrives, and
 // how often. A node has to prove that the protocol allows whatever it sends or announces.
-import ./messages { Message, Notice }
+import ./messages { History, Message, Notice, Registration }
 import ./progress { Progress }
 import ./protocol { Past, permissions_last }
 import ./rounds { Command, DiskId, NodeId, RegistryId }
@@ -17,6 +17,9 @@ pub type Wire {
   pub readonly installed: RegistryId = 0,
   // The present disk of each machine that has been wiped, which the operator tells the leaders.
   disks: Map<NodeId, DiskId>,
+  // For each answer that a wiped member has taken back, the first disk that counts. The operator
+  // tells the leaders this too.
+  withdrawals: Map<Registration, DiskId>,
   pub readonly progress: Progress = Progress {},
   pub readonly in_flight: Map<Ticket, Packet>,
   pub readonly next_ticket: Ticket,
@@ -51,6 +54,7 @@ pub fn Wire.new(registry: [NodeId]) -> Wire {
   Wire {
     registries: [registry],
     disks: Map(),
+    withdrawals: Map(),
     in_flight: Map(),
     next_ticket: 0,
     notices: [],
@@ -68,6 +72,10 @@ pub fn Wire.disk(self, machine: NodeId) -> DiskId {
   claim result == @past.disk(machine)
 
   @disks.get(machine) else 0
+}
+
+pub fn Wire.is_withdrawn(self, history: History) -> Bool {
+  @withdrawals.get(history.registration()) is some(disk) and history.disk < disk
 }
 
 pub fn Wire.send(edit self, recipients: [NodeId], message: Message) {
@@ -98,6 +106,7 @@ pub fn Wire.announce(edit self, take notice: Notice) {
   proof permissions_last(@past, @past.with_notice(notice))
   @past = proof_only(@past.with_notice(notice))
   @progress.note_notice(notice)
+  if notice is :withdrawn(registration, disk) { @withdrawals[registration] = disk }
   @notices.push(notice)
 }
 
