@@ -901,6 +901,25 @@ test "the example waits for the one voter that still has the write" with scenari
   })
 }
 
+test "a bare carriage return ends a line" with scenarios {
+  expected = """
+    slot  chosen at  by   command
+       0          9  ann  x=1
+
+    machine  replaced at  disposable at
+    a                  -         in use
+    b                  -         in use
+    c                  -         in use
+
+    Settled at tick 9. Writes chosen: 1 of 1, the slowest in 9 ticks.
+
+    """
+  with_tool(() => {
+    expect run_command("--show nothing", input: "voters a b c\rwrite x=1\r")
+      == CommandResult { stdout: expected }
+  })
+}
+
 fn refusal(message: Str) -> CommandResult {
   CommandResult { exit_code: 2, stderr: "matchmakers: {message}\n" }
 }
