@@ -26,6 +26,13 @@ test "a script can name its own registry and leaders" {
   expect script.lines.map(line => line.number) == [4, 6]
 }
 
+test "any mix of line endings gives the same lines, with the same numbers" {
+  endings = ["\n", "\r\n", "\r"]
+  (first, second, third) = (each(endings), each(endings), each(endings))
+  expect parse("voters a # note{first} {second}write x{third}heal{each("", "\r", "\r\r\n")}")
+    == parse("voters a\n\nwrite x\nheal")
+}
+
 fn mistake_in(source: Str) -> Text {
   _ = parse(source) catch mistake { return "{mistake.line_number}: {mistake.message}" }
   "none"
