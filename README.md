@@ -117,7 +117,7 @@ In examples/wipe.txt, only a and b have x=1 when a is wiped. Then b and ann cras
 
 ## Scripts
 
-Each line is one command, and a word that starts with `#` begins a comment. Time is in ticks, and passes only in `wait` and `until`. After the last line, the run goes on until it has settled.
+Each line is one command, and ends in LF, CRLF or a bare carriage return. A word that starts with `#` begins a comment. Time is in ticks, and passes only in `wait` and `until`. After the last line, the run goes on until it has settled.
 
 | Command | What it does |
 |-|-|

@@ -57,7 +57,8 @@ type Parser {
 pub fn parse(source: Str) -> Script {
   script = Script { registry: ["r1", "r2", "r3"], leaders: ["ann", "bob"], lines: [] }
   var parser = Parser { script, voters: Set(), later_registrars: Set() }
-  lines = source.lines()
+  text = source.replace("\r\n", "\n").replace("\r", "\n")
+  lines = text.lines()
   for index, line in lines {
     parser.read_line(index + 1, line) catch problem {
       fail Mistake { line_number: index + 1, message: problem.message }
