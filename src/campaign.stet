@@ -3,8 +3,8 @@
 import ./messages { Consultation, History, Mandate, Promise, Survey }
 import ./protocol { Past, witnesses }
 import ./rounds {
-  Command, Extent, Group, NodeId, Proposal, RegistryId, Round, has_half, is_half, is_majority,
-  is_quorum, no_round,
+  Command, Extent, Group, NodeId, Proposal, RegistryId, Round, has_half, includes_majority, is_half,
+  is_majority, is_quorum, no_round,
 }
 import ./wire { Wire }
 
@@ -16,6 +16,12 @@ pub type Campaign {
   // This is fixed once a majority of the registry has answered.
   pub readonly survey: Survey? = none,
   promises: List<Promise> = [],
+  // A survey may name thousands of groups, so these save going through them at each beat or answer.
+  // They're the voters of those groups, those that have promised, and how many of the groups, from
+  // the first, it has heard a majority of.
+  voters: Set<NodeId> = Set(),
+  heard: Set<NodeId> = Set(),
+  groups_heard: Size = 0,
 }
 
 // All that it remembers has happened.
@@ -64,6 +70,7 @@ pub fn Campaign.hear_history(edit self, history: History, edit wire: Wire) {
 
   survey = merge(history.registry, @group.round, @histories)
   wire.announce(:registered(survey))
+  for group in survey.groups { @voters.extend(group.voters) }
   @survey = survey
   @ask(edit wire)
 }
@@ -85,14 +92,14 @@ fn merge(registry: RegistryId, round: Round, histories: [History]) -> Survey {
     if history.floor > floor { floor = history.floor }
   }
 
-  var groups = List<Group>()
+  var groups = Set<Group>()
   for history in histories {
     for group in history.groups {
-      if group.round >= floor { groups.push_unique(group) }
+      if group.round >= floor { groups.add(group) }
     }
   }
 
-  Survey { registry, round, histories, floor, groups }
+  Survey { registry, round, histories, floor, groups: groups.into_list() }
 }
 
 // Asks the registry, or else each voter of the earlier groups that hasn't answered yet.
@@ -101,14 +108,13 @@ pub fn Campaign.ask(self, edit wire: Wire) {
   claim wire.past.is_quiet_step_of(@group.round.leader, old wire.past)
   claim wire.past.consults_only(@consultation(), old wire.past)
 
-  survey = @survey else {
+  if @survey is none {
     wire.send(wire.registry(), :register(wire.installed, @group))
     return
   }
 
-  var silent = Set.of(survey.groups.flat_map(group => group.voters))
-  silent.remove_all(Set.of(@promises.map(promise => promise.from)))
-  wire.send(silent.keys(), :consult(@consultation()))
+  silent = @voters.keys().filter(voter => not @heard.has(voter))
+  wire.send(silent, :consult(@consultation()))
 }
 
 pub fn Campaign.hear_promise(edit self, promise: Promise) {
@@ -117,20 +123,18 @@ pub fn Campaign.hear_promise(edit self, promise: Promise) {
     if (old self).fits(past) and past.sent(:promised(promise)) { @fits(past) }
   }
 
-  is_repeat = @promises.any(heard => heard.from == promise.from)
-  if promise.asked == @consultation() and not is_repeat { @promises.push(promise) }
+  if promise.asked != @consultation() or not @heard.add(promise.from) { return }
+  @promises.push(promise)
+  survey = @survey else return
+  while survey.groups.get(@groups_heard) is some(group)
+      and includes_majority(@heard, group.voters) {
+    @groups_heard += 1
+  }
 }
 
 // Whether it has heard from a majority of every unretired earlier group.
 pub fn Campaign.is_won(self) -> Bool {
-  claim result
-    == (@survey is some(survey) and every group in survey.groups {
-      is_quorum(@promises.map(promise => promise.from), group.voters)
-    })
-
-  survey = @survey else return false
-  heard = @promises.map(promise => promise.from)
-  survey.groups.all(group => is_majority(heard, group.voters))
+  @survey is some(survey) and @groups_heard == survey.groups.size
 }
 
 // The leader's own proposals count as votes, since voters may accept them after they've promised.
@@ -203,17 +207,26 @@ pub spec fn is_witnessed(mandate: Mandate) -> Bool {
 pub fn is_complete(mandate: Mandate) -> Bool {
   claim result == is_witnessed(mandate)
 
-  mandate.survey.groups.all(group => is_half(find_witnesses(mandate, group.round), group.voters))
+  whole = Set.of(mandate.promises.filter_map(promise => {
+    if is_lacking(promise, mandate) { none } else { promise.from }
+  }))
+
+  partial = mandate.promises.filter_map(promise => {
+    if promise.lost is some(lost) { (promise.from, lost.round) } else { none }
+  })
+
+  mandate.survey.groups.all(group => {
+    // These answers leave out nothing that the group may have chosen.
+    heard = group.voters.filter(voter => {
+      whole.has(voter) or partial.any(loss => loss.0 == voter and loss.1 < group.round)
+    })
+
+    is_half(heard, group.voters)
+  })
 }
 
-// The voters whose answers leave out nothing that this round of theirs may have chosen.
-fn find_witnesses(mandate: Mandate, round: Round) -> List<NodeId> {
-  claim every voter: NodeId { result.has(voter) == witnesses(mandate, round).has(voter) }
-
-  mandate.promises.filter_map(promise => {
-    is_lacking = promise.lost is some(lost) and lost.round >= round and not mandate.found.has(lost)
-    if is_lacking { none } else { promise.from }
-  })
+fn is_lacking(promise: Promise, mandate: Mandate) -> Bool {
+  promise.lost is some(lost) and not mandate.found.has(lost)
 }
 
 // Gives each slot the command of its highest vote. A gap gets a no-op.

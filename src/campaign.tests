@@ -2,15 +2,15 @@ import ./helpers { proposal, round }
 import ./messages { Registration }
 import ./rounds { NodeId }
 
-const first = Group { round: round(1), voters: [10, 11, 12] }
-const second = Group { round: round(2), voters: [12, 13, 14] }
+fn first() -> Group { Group(round(1), [10, 11, 12]) }
+fn second() -> Group { Group(round(2), [12, 13, 14]) }
 
 // A campaign for round 5, with the wire that it uses.
 type Trial { campaign: Campaign, wire: Wire }
 
 fn Trial.new() -> Trial {
   var wire = Wire([0, 1, 2])
-  campaign = Campaign.open(Group { round: round(5), voters: [20] }, none, edit wire)
+  campaign = Campaign.open(Group(round(5), [20]), none, edit wire)
   Trial { campaign, wire }
 }
 
@@ -66,8 +66,8 @@ test "an answer that's taken back doesn't count, whenever it arrives" {
 
 test "it needs a majority of each group that any registry node names" {
   var trial = Trial()
-  trial.hear_history(0, no_round, [first])
-  trial.hear_history(1, no_round, [second])
+  trial.hear_history(0, no_round, [first()])
+  trial.hear_history(1, no_round, [second()])
   expect trial.consulted() == [10, 11, 12, 13, 14]
   for voter in [10, 11, 12] { trial.hear_promise(voter) }
   trial.hear_promise(13, attempt: 4)
@@ -78,8 +78,8 @@ test "it needs a majority of each group that any registry node names" {
 
 test "it skips a group that one registry node has retired" {
   var trial = Trial()
-  trial.hear_history(0, no_round, [first, second])
-  trial.hear_history(1, round(2), [second])
+  trial.hear_history(0, no_round, [first(), second()])
+  trial.hear_history(1, round(2), [second()])
   expect trial.consulted() == [12, 13, 14]
 }
 
@@ -104,7 +104,7 @@ fn Trial.hear_votes(edit self, from: NodeId, votes: [Proposal], lost: Extent? = 
 }
 
 test "a wiped voter's answer isn't enough while a slot that it may have lost is missing" {
-  var trial = Trial.after_wipe(first, lost_attempt: 2)
+  var trial = Trial.after_wipe(first(), lost_attempt: 2)
   trial.hear_votes(11, [proposal(2, 0, 20), proposal(1, 1, 11), proposal(2, 2, 22)])
   expect not is_complete(trial.campaign.mandate([]))
   trial.hear_votes(12, [])
@@ -112,20 +112,20 @@ test "a wiped voter's answer isn't enough while a slot that it may have lost is 
 }
 
 test "other voters and the leader's own proposals can make up for a wiped voter" {
-  var trial = Trial.after_wipe(first, lost_attempt: 1)
+  var trial = Trial.after_wipe(first(), lost_attempt: 1)
   trial.hear_votes(11, [proposal(1, 0, 10)])
   expect not is_complete(trial.campaign.mandate([]))
   expect is_complete(trial.campaign.mandate([proposal(1, 1, 11)]))
 }
 
 test "a wiped voter has lost nothing of a round that started writing later" {
-  var trial = Trial.after_wipe(Group { ..first, round: round(2) }, lost_attempt: 1)
+  var trial = Trial.after_wipe(Group { ..first(), round: round(2) }, lost_attempt: 1)
   trial.hear_votes(11, [])
   expect is_complete(trial.campaign.mandate([]))
 }
 
 test "in a group of two, either voter has all that was chosen" {
-  var trial = Trial.after_wipe(Group { ..first, voters: [10, 11] }, lost_attempt: 1)
+  var trial = Trial.after_wipe(Group(round(1), [10, 11]), lost_attempt: 1)
   trial.hear_votes(11, [])
   expect is_complete(trial.campaign.mandate([]))
 }

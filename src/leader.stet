@@ -110,7 +110,7 @@ pub fn Leader.open_round(edit self, roster: Roster, edit wire: Wire) {
   @attempt = max(@attempt, @highest.attempt) + 1
   round = Round { version: roster.version, attempt: @attempt, leader: @id }
   @highest = round
-  group = Group { round, voters: roster.voters }
+  group = Group(round, roster.voters)
   @campaign = Campaign.open(group, @term?.group.round, edit wire)
   @change_registry(edit wire)
 }

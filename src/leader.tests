@@ -10,7 +10,7 @@ fn Trial.register(edit self, version: Size, voter: NodeId, earlier: [Group]) -> 
   round = @leader.highest
   history = History { from: 0, registry: 0, round, floor: no_round, groups: earlier }
   @leader.receive(:registered(history), edit @wire)
-  Group { round, voters: [voter] }
+  Group(round, [voter])
 }
 
 test "a write made during a change goes to the old voters, and is carried into the new round" {

@@ -28,7 +28,6 @@ pub fn Ledger.absorb(edit self, other: Ledger) {
 
   if other.latest > @latest { @latest = other.latest }
   if other.floor > @floor { @floor = other.floor }
-  for group in other.groups { @groups.push_unique(group) }
   floor = @floor
-  @groups.retain(group => group.round >= floor)
+  @groups = Set.of(@groups + other.groups).keys().filter(group => group.round >= floor)
 }

@@ -1,7 +1,7 @@
 import ./helpers { round }
 
 fn ledger(latest: Size, floor: Size, attempts: [Size]) -> Ledger {
-  groups = attempts.map(attempt => Group { round: round(attempt), voters: [attempt] })
+  groups = attempts.map(attempt => Group(round(attempt), [attempt]))
   Ledger { latest: round(latest), floor: round(floor), groups }
 }
 

@@ -34,7 +34,7 @@ test "it counts the slots of the highest round that has written" {
 }
 
 fn register(registry: RegistryId, attempt: Size) -> Message {
-  :register(registry, Group { round: round(attempt), voters: [] })
+  :register(registry, Group(round(attempt), []))
 }
 
 test "it has the requests to the latest registry" {

@@ -83,7 +83,8 @@ fn Referee.is_quorum(self, round: Round, heard: Set<NodeId>) -> Bool {
 pub fn Referee.see_sent(edit self, packet: Packet) {
   @check_member(packet.message)
   match packet.message {
-    :register(_, group) => expect @voters.get_or_insert(group.round, group.voters) == group.voters
+    :register(_, group) =>
+      expect @voters.get_or_insert(group.round, group.voters) == group.voters.value
     :registered(history) =>
       @registered_by.get_or_insert(history.round, Set()).add((history.from, history.registry))
     :retire(registry, round) => {
@@ -225,7 +226,7 @@ fn Referee.pass(edit self, message: Message) {
 
 fn Referee.register(edit self, attempt: Size, floor: Round = no_round) {
   round = helpers.round(attempt)
-  @pass(:register(0, Group { round, voters: [10 + attempt] }))
+  @pass(:register(0, Group(round, [10 + attempt])))
   @pass(:registered(History { from: 0, registry: 0, round, floor, groups: [] }))
 }
 

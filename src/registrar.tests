@@ -1,7 +1,7 @@
 import ./helpers { last_sent, round }
 import ./messages { Message, Survey }
 
-fn group(attempt: Size) -> Group { Group { round: round(attempt), voters: [attempt] } }
+fn group(attempt: Size) -> Group { Group(round(attempt), [attempt]) }
 
 fn Registrar.answer_register(edit self, attempt: Size) -> Message {
   var wire = Wire([0])

@@ -20,7 +20,12 @@ pub Round is Ordered
 // Comes before every round that a leader opens, since attempts count from 1.
 pub const no_round = Round { version: 0, attempt: 0, leader: 0 }
 
-pub data Group { round: Round, voters: List<NodeId> }
+// Each answer of the registry repeats every unretired group, so they share their voters.
+pub data Group { round: Round, voters: Frozen<List<NodeId>> }
+
+pub fn Group.new(round: Round, voters: [NodeId]) -> Group {
+  Group { round, voters: Frozen.of(voters) }
+}
 
 // A write is known by its number. A leader fills a gap in the log with a no-op.
 pub type Command = no_op | write(Size)
@@ -55,6 +60,15 @@ pub proof fn quorums_meet(first: [NodeId], second: [NodeId], members: [NodeId]) 
 
 pub fn is_majority(heard: [NodeId], members: [NodeId]) -> Bool {
   claim result == is_quorum(heard, members)
+
+  members.count(member => heard.has(member)) * 2 > members.size
+}
+
+// The same, for when many more than the members have been heard from.
+pub fn includes_majority(heard: Set<NodeId>, members: [NodeId]) -> Bool {
+  claim every listed: List<NodeId> {
+    if result and every node in heard { listed.has(node) } { is_quorum(listed, members) }
+  }
 
   members.count(member => heard.has(member)) * 2 > members.size
 }

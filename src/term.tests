@@ -11,7 +11,7 @@ fn Trial.new() -> Trial {
   log: List<Command> = [:write(0), :write(1)]
   mandate = Mandate { survey, continuing: none, promises: [], own_proposals: [], log }
   var wire = Wire([0, 1, 2])
-  term = Term.begin(Group { round: round(5), voters: [10, 11, 12] }, mandate, edit wire)
+  term = Term.begin(Group(round(5), [10, 11, 12]), mandate, edit wire)
   _ = wire.take_notices()
   Trial { term, wire }
 }

@@ -20,6 +20,7 @@ pub fn Timeline.add(edit self, tick: Int, line: Str) {
 }
 
 pub fn Timeline.add_notice(edit self, tick: Int, notice: Notice, registries: [List<NodeId>]) {
+  if @detail == :nothing { return }
   deed = match notice {
     :opened(group) => "opens round {@group(group)}"
     :registered(survey) => {
