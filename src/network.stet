@@ -1,11 +1,14 @@
 // Decides when each packet arrives, if it does, and which nodes can reach each other.
 import random
 import ./rounds { NodeId }
-import ./script { Delay, Percent }
+import ./script { Count, Delay, Percent }
 import ./wire { Ticket }
 
+// A delay shorter than this has a queue of its own.
+const queue_count = 64
+
 // A packet that's duplicated arrives twice, and only the second arrival is its last.
-pub data Arrival { tick: Int, ticket: Ticket, is_last: Bool }
+pub data Arrival { tick: Int, ticket: Ticket, is_last: Bool, delay: Count }
 
 Arrival is Ordered
 
@@ -14,32 +17,55 @@ pub type Network {
   pub loss: Percent = 0,
   pub duplicate: Percent = 0,
   rng: random.Rng,
+  // Packets with the same delay arrive in the order sent, so only the first of each queue has to be
+  // among the arrivals. That keeps the heap small when thousands are in flight.
   arrivals: Heap<Arrival>,
+  queues: List<Deque<Arrival>>,
   // The nodes that have been cut off, each with the number of its island.
   islands: Map<NodeId, Int>,
   island_count: Int = 0,
 }
 
 pub fn Network.new(seed: Int) -> Network {
-  Network { rng: random.new(seed), arrivals: Heap(), islands: Map() }
+  queues = List.filled_by(queue_count, _ => Deque<Arrival>())
+  Network { rng: random.new(seed), arrivals: Heap(), queues, islands: Map() }
 }
 
-// Returns false if the packet is lost.
+// Returns false if the packet is lost. Packets have to be given in the order that they were sent.
 pub fn Network.carry(edit self, ticket: Ticket, now: Int) -> Bool {
   if @rng.below(100) < @loss { return false }
-  var ticks: List<Int> = [now + @rng.between(@delay.low, @delay.high)]
-  if @rng.below(100) < @duplicate { ticks.push(now + @rng.between(@delay.low, @delay.high)) }
-  ticks.sort()
-  for index, tick in ticks {
-    @arrivals.push(Arrival { tick, ticket, is_last: index == ticks.size - 1 }, (a, b) => a < b)
+  var delay = @rng.between(@delay.low, @delay.high)
+  if @rng.below(100) < @duplicate {
+    other = @rng.between(@delay.low, @delay.high)
+    @schedule(ticket, now, min(delay, other), is_last: false)
+    delay = max(delay, other)
   }
 
+  @schedule(ticket, now, delay, is_last: true)
   true
+}
+
+inline fn Network.schedule(edit self, ticket: Ticket, now: Int, delay: Count, is_last: Bool) {
+  arrival = Arrival { tick: now + delay, ticket, is_last, delay }
+  if edit @queues.get(delay) is some(queue) {
+    queue.push_back(arrival)
+    if queue.size > 1 { return }
+  }
+
+  @arrivals.push(arrival, (a, b) => a < b)
 }
 
 pub fn Network.next_tick(self) -> Int? { @arrivals.peek()?.tick }
 
-pub fn Network.pop_arrival(edit self) -> Arrival? { @arrivals.pop((a, b) => a < b) }
+pub fn Network.pop_arrival(edit self) -> Arrival? {
+  delay = try @arrivals.peek()?.delay
+  if edit @queues.get(delay) is some(queue) {
+    queue.pop_front()
+    if queue.first() is some(next) { return @arrivals.replace_first(next, (a, b) => a < b) }
+  }
+
+  @arrivals.pop((a, b) => a < b)
+}
 
 // These nodes can then reach only each other.
 pub fn Network.isolate(edit self, nodes: [NodeId]) {

@@ -17,10 +17,27 @@ test "packets arrive in time order, within the delay, and one arrival of each is
   expect waiting.is_empty()
 }
 
+test "short and long delays arrive by tick, and then in the order sent" (seed: Int) {
+  var network = Network(seed), arrived = List<Arrival>()
+  (network.delay, network.duplicate) = (Delay { low: queue_count - 4, high: queue_count + 3 }, 50)
+  for ticket in 0..400 {
+    now = ticket / 4
+    while network.next_tick() is some(tick) and tick <= now {
+      arrived.push(network.pop_arrival() else panic("one is due"))
+    }
+
+    expect network.carry(ticket, now)
+  }
+
+  while network.pop_arrival() is some(arrival) { arrived.push(arrival) }
+  expect arrived.is_sorted() and arrived.count(arrival => arrival.is_last) == 400
+}
+
 test "a share of 100% applies to every packet" {
   var network = Network(1)
   network.duplicate = 100
-  expect network.carry(0, 0) and network.arrivals.size == 2
+  expect network.carry(0, 0)
+  expect [0, 1, 2].map(_ => network.pop_arrival()?.is_last) == [false, true, none]
   network.loss = 100
   for ticket in 1..500 { expect not network.carry(ticket, 0) }
 }

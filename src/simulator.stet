@@ -355,9 +355,9 @@ fn Simulator.prompt_wiped_members(edit self) {
   claim @is_at_tick_of(old self)
 
   if @leaders.any(id => @cluster.leader(id).stage() is not none) { return }
-  for id in @cluster.wire.registry() {
-    if @machines[id].is_up and @cluster.wire.disk(id) > 0 { @step(:prompt(id)) }
-  }
+  members = @cluster.wire.registries[@cluster.wire.installed]
+  wiped = members.filter(id => @machines[id].is_up and @cluster.wire.disk(id) > 0)
+  for id in wiped { @step(:prompt(id)) }
 }
 
 fn Simulator.deliver_next(edit self) {
