@@ -5,9 +5,9 @@
 import random
 import ./cluster { Cluster, Order, Role }
 import ./messages { Notice }
+import ./packets { Ticket }
 import ./referee { Referee }
 import ./rounds { Command, NodeId }
-import ./wire { Ticket }
 
 type Game {
   rng: random.Rng,
@@ -43,8 +43,8 @@ fn Game.new(seed: Int, max_leaders: Int = 3) -> Game {
 
 fn Game.watch(edit self, notices: [Notice]) {
   for notice in notices { @referee.see_notice(notice) }
-  for ticket in @next_unseen..@cluster.wire.next_ticket {
-    packet = @cluster.wire.in_flight[ticket]
+  for ticket in @next_unseen..@cluster.wire.next_ticket() {
+    packet = @cluster.wire.in_flight.at(ticket)
     @referee.see_sent(packet)
     if packet.message is :retire(_, round) { @referee.check_copy(round) }
     if packet.message is :register(_, _)
@@ -56,7 +56,7 @@ fn Game.watch(edit self, notices: [Notice]) {
     }
   }
 
-  @next_unseen = @cluster.wire.next_ticket
+  @next_unseen = @cluster.wire.next_ticket()
 }
 
 fn Game.order(edit self, leader: NodeId, order: Order) {
@@ -65,7 +65,7 @@ fn Game.order(edit self, leader: NodeId, order: Order) {
 }
 
 fn Game.deliver(edit self, ticket: Ticket) {
-  packet = @cluster.wire.in_flight[ticket]
+  packet = @cluster.wire.in_flight.at(ticket)
   if @cluster.disposable.has(packet.to) { return }
   @referee.see_delivered(packet)
   notices = @cluster.deliver(ticket)
@@ -97,11 +97,8 @@ fn Game.change_registry(edit self) {
 
 fn Game.move_packet(edit self) {
   // Mostly a recent packet, so that rounds get far while old packets linger.
-  tickets = @cluster.wire.in_flight
-    .filter_map((ticket, packet) => {
-      if @slow.has(packet.to) { none } else { ticket }
-    })
-    .sorted()
+  tickets = @cluster.wire.in_flight.tickets()
+    .filter(ticket => not @slow.has(@cluster.wire.in_flight.at(ticket).to))
   reach = if @rng.below(4) == 0 { tickets.size } else { 8 }
   ticket = @rng.choice(tickets.last_items(reach)) else {
     @order(@any_leader(), :beat)
@@ -163,7 +160,7 @@ fn Game.calm_down(edit self) {
   for leader in copy @leaders { @order(leader, :crash) }
   for _ in 0..20 {
     @order(@leaders[0], :beat)
-    while @cluster.wire.in_flight.keys().min() is some(ticket) {
+    while @cluster.wire.in_flight.tickets().min() is some(ticket) {
       @deliver(ticket)
       @cluster.discard(ticket)
     }
@@ -232,10 +229,10 @@ test "the rules hold in a fixed run of games with wipes" {
 fn Game.write_in_one_round_trip(edit self) {
   write = Command.write(@writes)
   @writes += 1
-  var ticket = @cluster.wire.next_ticket
+  var ticket = @cluster.wire.next_ticket()
   @order(@leaders[0], :submit(write))
   for _ in 0..2 {
-    end = @cluster.wire.next_ticket
+    end = @cluster.wire.next_ticket()
     for sent in ticket..end { @deliver(sent) }
     ticket = end
   }

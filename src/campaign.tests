@@ -1,4 +1,4 @@
-import ./helpers { proposal, round }
+import ./helpers { in_flight, proposal, round }
 import ./messages { Registration }
 import ./rounds { NodeId }
 
@@ -29,7 +29,7 @@ fn Trial.hear_promise(edit self, from: NodeId, attempt: Size = 5) {
 }
 
 fn Trial.consulted(self) -> List<NodeId> {
-  @wire.in_flight.values().filter(packet => packet.message is :consult(_)).map(packet => packet.to)
+  in_flight(@wire).filter(packet => packet.message is :consult(_)).map(packet => packet.to)
 }
 
 test "the first round needs only a majority of the registry" {

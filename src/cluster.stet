@@ -4,6 +4,7 @@
 import ./leader { Leader }
 import ./ledger { Ledger }
 import ./messages { Message, Notice, Survey }
+import ./packets { Ticket }
 import ./progress { Progress }
 import ./protocol { Past, asked_registry }
 import ./registrar { Registrar }
@@ -12,7 +13,7 @@ import ./rounds {
 }
 import ./safety
 import ./voter { Voter }
-import ./wire { Ticket, Wire }
+import ./wire { Wire }
 
 type Node = registrar(Registrar) | leader(Leader) | voter(Voter)
 
@@ -315,7 +316,7 @@ pub fn Cluster.deliver(edit self, ticket: Ticket) -> List<Notice> {
     @wire.past.has_voted(sent.to, proposal)
   }
 
-  packet = @wire.in_flight[ticket]
+  packet = @wire.in_flight.at(ticket)
   proof if packet.message is :propose(proposal) { only_rivals_close(self, proposal.round) }
   id = packet.to
   @nodes[id].receive(packet.message, edit @wire, proof_only(id))
@@ -508,13 +509,13 @@ pub proof fn disposable_is_in_no_later_survey(cluster: Cluster, machine: NodeId,
 // floor consults one. Any other request that it's sent is for a registry that's been replaced.
 pub proof fn disposable_is_left_alone(cluster: Cluster, ticket: Ticket) {
   require cluster.wire.in_flight.get(ticket) is some(packet) and cluster.disposable.has(packet.to)
-  claim match cluster.wire.in_flight[ticket].message {
+  claim match cluster.wire.in_flight.at(ticket).message {
     :propose(proposal) => proposal.round < cluster.floor
     :consult(asked) => asked.round <= cluster.floor
     request => if asked_registry(request) is some(registry) { registry < cluster.wire.installed }
   }
 
-  machine = cluster.wire.in_flight[ticket].to
+  machine = cluster.wire.in_flight.at(ticket).to
   prove every survey: Survey {
     if cluster.wire.past.announced(:registered(survey)) and survey.round > cluster.floor {
       every group in survey.groups { not group.voters.has(machine) }

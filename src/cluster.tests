@@ -24,8 +24,8 @@ fn Cluster.write(edit self, leader: NodeId, write: Size) {
 
 // Delivers packets in the order that they were sent, apart from those for the absent nodes.
 fn Cluster.drain(edit self, absent: [NodeId] = []) {
-  while @wire.in_flight.keys().min() is some(ticket) {
-    if not absent.has(@wire.in_flight[ticket].to) { _ = @deliver(ticket) }
+  while @wire.in_flight.tickets().min() is some(ticket) {
+    if not absent.has(@wire.in_flight.at(ticket).to) { _ = @deliver(ticket) }
     @discard(ticket)
   }
 }
@@ -76,9 +76,9 @@ test "a delayed registration of the old voters doesn't make them needed again" {
   var cluster = started()
   for _ in 0..3 { _ = cluster.order(bob, :open_round) }
   _ = cluster.order(bob, :crash)
-  first_prompt = cluster.wire.next_ticket
+  first_prompt = cluster.wire.next_ticket()
   cluster.change(ann, [8, 9, 10])
-  while cluster.wire.in_flight.keys().filter(ticket => ticket >= first_prompt).min()
+  while cluster.wire.in_flight.tickets().filter(ticket => ticket >= first_prompt).min()
       is some(ticket) {
     _ = cluster.deliver(ticket)
     cluster.discard(ticket)
@@ -123,7 +123,7 @@ test "no registry machine is disposable until a majority of both lists has answe
 test "a standby leaves a change of registry alone until it opens a round" {
   var cluster = started()
   cluster.change_registry(bob, [11])
-  expect cluster.wire.in_flight.is_empty()
+  expect cluster.wire.in_flight.tickets().is_empty()
   _ = cluster.order(bob, :open_round)
   cluster.drain()
   expect cluster.wire.installed == 1

@@ -1,4 +1,4 @@
-import ./helpers { last_sent }
+import ./helpers { in_flight, last_sent }
 import ./messages { Consultation, History, Promise }
 import ./rounds { Proposal }
 
@@ -78,6 +78,6 @@ test "each beat repeats a request that's unanswered" {
   trial.wire = Wire([0])
   trial.beat(1)
   heartbeat = Message.heartbeat(0, trial.leader.highest)
-  expect trial.wire.in_flight.values().map(packet => (packet.to, packet.message))
+  expect in_flight(trial.wire).map(packet => (packet.to, packet.message))
     == [(8, heartbeat), (0, heartbeat), (0, request)]
 }

@@ -1,8 +1,8 @@
 // Decides when each packet arrives, if it does, and which nodes can reach each other.
 import random
+import ./packets { Ticket }
 import ./rounds { NodeId }
 import ./script { Count, Delay, Percent }
-import ./wire { Ticket }
 
 // A delay shorter than this has a queue of its own.
 const queue_count = 64

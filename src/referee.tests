@@ -1,8 +1,8 @@
 // Judges a run by the spec's rules, from the traffic alone. It calls nothing of the nodes' own.
 import ./helpers
 import ./messages { Consultation, History, Message, Notice, Promise }
+import ./packets { Packet }
 import ./rounds { Command, Group, NodeId, Proposal, RegistryId, Round, no_round }
-import ./wire { Packet }
 
 // A node, and the registry that it acted for.
 type Member = (NodeId, RegistryId)

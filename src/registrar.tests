@@ -1,4 +1,4 @@
-import ./helpers { last_sent, round }
+import ./helpers { in_flight, last_sent, round }
 import ./messages { Message, Survey }
 
 fn group(attempt: Size) -> Group { Group(round(attempt), [attempt]) }
@@ -58,7 +58,7 @@ test "only an overtaken leader's heartbeat is answered" {
   var registrar = Registrar.founder(0), wire = Wire([0])
   _ = registrar.answer_register(2)
   registrar.hear_heartbeat(0, round(2), edit wire)
-  expect wire.in_flight.is_empty()
+  expect wire.in_flight.tickets().is_empty()
   registrar.hear_heartbeat(0, round(1), edit wire)
   expect last_sent(wire) == :refused(0, round(2))
 }
@@ -75,7 +75,7 @@ fn Trial.new() -> Trial {
 // What it has sent since the last call.
 fn Trial.take_sent(edit self) -> List<(NodeId, Message)> {
   used = replace(edit @wire, Trial().wire)
-  used.in_flight.values().map(packet => (packet.to, copy packet.message))
+  in_flight(used).map(packet => (packet.to, copy packet.message))
 }
 
 fn handover(from: NodeId, registry: RegistryId, attempt: Size) -> Handover {
@@ -173,7 +173,7 @@ test "once wiped, it serves when the others' records add up to every registered 
   var trial = Trial.after_wipe()
   trial.restore(floor: each(1, 2), [3])
   trial.registrar.register(1, group(4), edit trial.wire)
-  expect trial.wire.in_flight.is_empty()
+  expect trial.wire.in_flight.tickets().is_empty()
 
   trial.restore(floor: 2, [2])
   for attempt in [2, 4] { trial.registrar.register(1, group(attempt), edit trial.wire) }

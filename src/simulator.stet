@@ -3,12 +3,12 @@ import ./client { Client }
 import ./cluster { Cluster, Order, Role }
 import ./leader { patience }
 import ./network { Network }
+import ./packets { Ticket }
 import ./records { Choice, Machine }
 import ./rounds { NodeId, Proposal, is_majority, no_round }
 import ./safety
 import ./script { Goal, Line, Script, Step, Target }
 import ./timeline { Detail, Timeline }
-import ./wire { Ticket }
 
 // A wait is given up after this many beats with no progress, beyond those that an election takes.
 const stall_beats = 1000
@@ -362,7 +362,7 @@ fn Simulator.prompt_wiped_members(edit self) {
 
 fn Simulator.deliver_next(edit self) {
   arrival = @network.pop_arrival() else panic("no packet is due")
-  packet = @cluster.wire.in_flight[arrival.ticket]
+  packet = @cluster.wire.in_flight.at(arrival.ticket)
   is_heard = @machines[packet.to].is_up and @network.connects(packet.message.sender(), packet.to)
   @timeline.add_message(@now, packet.to, packet.message, is_lost: not is_heard)
   if is_heard { @step(:arrival(arrival.ticket)) }
@@ -374,7 +374,7 @@ fn Simulator.step(edit self, event: Event) {
   proved require if event is :order(_, order) { @may_give(order) }
   claim @is_at_tick_of(old self)
 
-  first_ticket = @cluster.wire.next_ticket
+  first_ticket = @cluster.wire.next_ticket()
   switched_off_count = @cluster.disposable.size
   notices = match event {
     :order(leader, order) => @cluster.order(leader, order)
@@ -415,9 +415,9 @@ fn dispatch(
 ) {
   claim cluster.has_only_lost_packets_since(old cluster)
 
-  for ticket in first..cluster.wire.next_ticket {
+  for ticket in first..cluster.wire.next_ticket() {
     if network.carry(ticket, now) { continue }
-    packet = cluster.wire.in_flight[ticket]
+    packet = cluster.wire.in_flight.at(ticket)
     timeline.add_message(now, packet.to, packet.message, is_lost: true)
     cluster.discard(ticket)
   }

@@ -411,7 +411,7 @@ fn traffic(source: Str, seed: Int = 1) -> Int {
   parsed = script.parse(source)
   var simulator = Simulator(parsed, seed, :nothing)
   for line in parsed.lines { expect simulator.perform(line.step) }
-  simulator.cluster.wire.next_ticket
+  simulator.cluster.wire.next_ticket()
 }
 
 test "a leader that's cut off doesn't repeat its whole backlog at every beat" {
@@ -424,7 +424,7 @@ test "a duplicated packet arrives twice, and is then forgotten" {
   var simulator = Simulator(parsed, 1, :messages)
   expect simulator.run(parsed.lines) == :settled
   expect simulator.timeline.text.count("ann -> r1: register") == 2
-  expect simulator.cluster.wire.in_flight.is_empty()
+  expect simulator.cluster.wire.in_flight.tickets().is_empty()
 }
 
 type Fault =

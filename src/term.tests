@@ -1,7 +1,7 @@
-import ./helpers { last_sent, proposal, round }
+import ./helpers { in_flight, last_sent, proposal, round }
 import ./messages { Survey }
+import ./packets { Packet }
 import ./rounds { no_round }
-import ./wire { Packet }
 
 // A term in round 5 that inherits writes 0 and 1, with the wire that it uses.
 type Trial { term: Term, wire: Wire }
@@ -68,14 +68,13 @@ test "only unanswered proposals are sent again" {
   trial.hear_votes([10], 0)
   trial.hear_votes([10, 11], 1)
   trial.term.resend(edit wire)
-  expect wire.in_flight.values()
-    == [11, 12].map(to => Packet { to, message: :propose(proposal(5, 0, 0)) })
+  expect in_flight(wire) == [11, 12].map(to => Packet { to, message: :propose(proposal(5, 0, 0)) })
 }
 
 fn Trial.resent_slots(edit self) -> List<Size> {
   var wire = Wire([0, 1, 2])
   @term.resend(edit wire)
-  wire.in_flight.filter_map((_, packet) => {
+  in_flight(wire).filter_map(packet => {
     if packet.to == 12 and packet.message is :propose(sent) { sent.slot } else { none }
   })
 }
@@ -109,9 +108,9 @@ test "when a wipe undoes the copy, retiring waits until it's made again" {
   for slot in 0..2 { trial.hear_votes([10, 11], slot) }
   _ = trial.wire.take_notices()
   trial.wire.swap_disk(10)
-  first_ticket = trial.wire.next_ticket
+  first_ticket = trial.wire.next_ticket()
   trial.term.resend(edit trial.wire)
-  expect trial.wire.next_ticket == first_ticket + 2
+  expect trial.wire.next_ticket() == first_ticket + 2
   expect last_sent(trial.wire) == :propose(proposal(5, 1, 1))
 
   for member in [0, 1] { trial.term.hear_retired(NodeId(member), 0, edit trial.wire) }

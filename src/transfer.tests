@@ -1,3 +1,5 @@
+import ./helpers { in_flight }
+
 // Leader 9 is replacing nodes 0 to 2 with 2 to 4.
 type Trial { transfer: Transfer, wire: Wire }
 
@@ -36,7 +38,7 @@ test "a change that another leader has finished goes no further" {
   trial.wire.install(1)
   trial.hear_frozen(1)
   trial.transfer.ask(edit trial.wire)
-  expect trial.wire.take_notices().is_empty() and trial.wire.next_ticket == 3
+  expect trial.wire.take_notices().is_empty() and trial.wire.next_ticket() == 3
 }
 
 test "a member that's wiped after it has answered is asked again, and counts only then" {
@@ -51,7 +53,7 @@ test "a member that's wiped after it has answered is asked again, and counts onl
 
   expect trial.wire.take_notices().is_empty()
   trial.transfer.ask(edit trial.wire)
-  expect trial.wire.in_flight.values().last_items(2).map(packet => packet.to) == [2, 3]
+  expect in_flight(trial.wire).last_items(2).map(packet => packet.to) == [2, 3]
   trial.transfer.hear_installed(3, registry: 1, disk: 1, edit trial.wire)
   expect trial.wire.take_notices() == [:installed(9, 1)]
 }

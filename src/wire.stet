@@ -1,14 +1,10 @@
 // The messages that are on their way. Whoever drives the nodes decides when each one arrives, and
 // how often. A node has to prove that the protocol allows whatever it sends or announces.
 import ./messages { History, Message, Notice, Registration }
+import ./packets { Packet, Packets, Ticket }
 import ./progress { Progress }
 import ./protocol { Past, permissions_last }
 import ./rounds { Command, DiskId, NodeId, RegistryId }
-
-// Packets are numbered in the order that they were sent.
-pub type Ticket = Size
-
-pub data Packet { to: NodeId, message: Message }
 
 pub type Wire {
   // The members of each registry, by id, which every node can look up.
@@ -21,16 +17,17 @@ pub type Wire {
   // tells the leaders this too.
   withdrawals: Map<Registration, DiskId>,
   pub readonly progress: Progress = Progress {},
-  pub readonly in_flight: Map<Ticket, Packet>,
-  pub readonly next_ticket: Ticket,
+  pub readonly in_flight: Packets,
   // Those that the operator hasn't read yet.
   pub readonly notices: List<Notice>,
   pub readonly past: ProofOnly<Past>,
 }
   claim @past.is_lawful() and @past.registries == @registries
   claim @past.installed == @installed and @installed < @registries.size
-  claim every _, packet in @in_flight {
-    @past.sent(packet.message) and @past.may_address(packet.to, packet.message)
+  claim every ticket: Ticket {
+    if @in_flight.get(ticket) is some(packet) {
+      @past.sent(packet.message) and @past.may_address(packet.to, packet.message)
+    }
   }
   claim every notice in @notices { @past.announced(notice) and @past.is_timely(notice) }
   claim identical(@past.disks, @disks) and @progress.fits(@past)
@@ -55,8 +52,7 @@ pub fn Wire.new(registry: [NodeId]) -> Wire {
     registries: [registry],
     disks: Map(),
     withdrawals: Map(),
-    in_flight: Map(),
-    next_ticket: 0,
+    in_flight: Packets(),
     notices: [],
     past: proof_only(start),
   }
@@ -67,6 +63,8 @@ pub fn Wire.registry(self) -> List<NodeId> { @registries[@installed] }
 
 // Whether the operator has asked for a registry that isn't installed yet.
 pub fn Wire.is_changing_registry(self) -> Bool { @installed + 1 < @registries.size }
+
+pub fn Wire.next_ticket(self) -> Ticket { @in_flight.next_ticket() }
 
 pub fn Wire.disk(self, machine: NodeId) -> DiskId {
   claim result == @past.disk(machine)
@@ -86,16 +84,13 @@ pub fn Wire.send(edit self, recipients: [NodeId], message: Message) {
   proof permissions_last(@past, @past.with_message(message))
   @past = proof_only(@past.with_message(message))
   @progress.note_message(message)
-  for to in recipients {
-    @in_flight[@next_ticket] = Packet { to, message }
-    @next_ticket += 1
-  }
+  for to in recipients { @in_flight.add(Packet { to, message }) }
 }
 
 pub fn Wire.discard(edit self, ticket: Ticket) {
   claim identical(@past, old @past)
 
-  _ = @in_flight.swap_remove(ticket)
+  @in_flight.remove(ticket)
 }
 
 pub fn Wire.announce(edit self, take notice: Notice) {
