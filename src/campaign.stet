@@ -75,12 +75,14 @@ pub fn Campaign.hear_history(edit self, history: History, edit wire: Wire) {
   @ask(edit wire)
 }
 
+// A round has only one group, so it takes each from the first answer that has it.
 fn merge(registry: RegistryId, round: Round, histories: [History]) -> Survey {
   claim result.registry == registry and result.round == round and result.histories == histories
   claim result.floor == no_round or any history in histories { history.floor == result.floor }
   claim every history in histories {
-    history.floor <= result.floor
-      and every group in history.groups { group.round < result.floor or result.groups.has(group) }
+    history.floor <= result.floor and every group in history.groups {
+      group.round < result.floor or any kept in result.groups { kept.round == group.round }
+    }
   }
 
   claim every group in result.groups {
@@ -92,14 +94,14 @@ fn merge(registry: RegistryId, round: Round, histories: [History]) -> Survey {
     if history.floor > floor { floor = history.floor }
   }
 
-  var groups = Set<Group>()
+  var groups = List<Group>(), rounds = Set<Round>()
   for history in histories {
     for group in history.groups {
-      if group.round >= floor { groups.add(group) }
+      if group.round >= floor and rounds.add(group.round) { groups.push(group) }
     }
   }
 
-  Survey { registry, round, histories, floor, groups: groups.into_list() }
+  Survey { registry, round, histories, floor, groups }
 }
 
 // Asks the registry, or else each voter of the earlier groups that hasn't answered yet.
