@@ -1,8 +1,8 @@
 // A round in which its leader may propose. It has its own voters choose the log that it inherited,
 // alongside any new writes, and then retires the earlier groups.
+import ./copies { Copies }
 import ./messages { Mandate }
 import ./protocol { Past }
-import ./refill { Refill }
 import ./rounds { Command, DiskId, Group, NodeId, Proposal, RegistryId, is_majority, is_quorum }
 import ./wire { Wire }
 
@@ -24,10 +24,7 @@ pub type Term {
   // Every slot before this one has been chosen in this round.
   first_open: Size = 0,
   beats_since_choice: Size = 0,
-  // One for each voter that it knows to have been wiped, whose earlier votes are on no disk.
-  refills: Map<NodeId, Refill>,
-  // A majority has each inherited slot before this one, on the disks that it knows of.
-  first_unstored: Size = 0,
+  copies: Copies,
   pub readonly is_copied: Bool = false,
   // The members of `retired_in` that have dropped the earlier groups.
   retired_by: List<NodeId> = [],
@@ -102,7 +99,7 @@ pub fn Term.begin(group: Group, mandate: Mandate, edit wire: Wire) -> Term {
   var term = Term {
     group,
     commands: Set(),
-    refills: Map(),
+    copies: Copies(group.voters, mandate.log.size),
     inherited: mandate.log.size,
     mandate: proof_only(mandate),
   }
@@ -170,39 +167,10 @@ pub fn Term.submit(edit self, command: Command, edit wire: Wire) {
   if not @commands.has(command) { @append(command, edit wire) }
 }
 
-fn Term.is_chosen(self, slot: Size) -> Bool {
-  slot < @first_open or is_majority(@entries[slot].votes, @group.voters)
-}
-
-// The voter's latest disk that it knows of.
-fn Term.disk(self, voter: NodeId) -> DiskId { @refills.get(voter)?.disk else 0 }
-
-// The voters that have the slot on those disks.
-fn Term.holders(self, slot: Size) -> List<NodeId> {
-  @group.voters.filter(voter => match @refills.get(voter) {
-    some(refill) => refill.has(slot)
-    none => @entries[slot].votes.has(voter)
-  })
-}
-
-fn Term.note_wipes(edit self, wire: Wire) {
-  for voter in @group.voters {
-    if wire.disk(voter) == @disk(voter) { continue }
-    @refills[voter] = Refill(wire.disk(voter))
-    @first_unstored = 0
-  }
-}
+fn Term.is_chosen(self, slot: Size) -> Bool { is_majority(@entries[slot].votes, @group.voters) }
 
 // Whether each inherited slot is chosen, and a majority has it on the disks that they have now.
-fn Term.check_copy(edit self, wire: Wire) -> Bool {
-  @note_wipes(wire)
-  end = min(@first_open, @inherited)
-  while @first_unstored < end and is_majority(@holders(@first_unstored), @group.voters) {
-    @first_unstored += 1
-  }
-
-  @first_unstored == @inherited
-}
+fn Term.check_copy(edit self, wire: Wire) -> Bool { @copies.check(@first_open, wire) }
 
 // A vote from an old disk still helps to choose its slot, but not to copy it.
 pub fn Term.hear_vote(edit self, from: NodeId, proposal: Proposal, disk: DiskId, edit wire: Wire) {
@@ -210,18 +178,25 @@ pub fn Term.hear_vote(edit self, from: NodeId, proposal: Proposal, disk: DiskId,
   claim @follows_quietly(old self, wire.past, old wire.past)
 
   if proposal.round != @group.round { return }
-  slot = proposal.slot
-  had_copy = @check_copy(wire)
-  was_chosen = @is_chosen(slot)
-  @entries[slot].votes.push_unique(from)
-  if edit @refills.get(from) is some(refill) and refill.disk == disk { refill.hear_vote(slot) }
-  if not was_chosen and @is_chosen(slot) {
-    wire.announce(:chosen(proposal))
-    @beats_since_choice = 0
-    while @first_open < @entries.size and @is_chosen(@first_open) { @first_open += 1 }
-  }
-
+  had_copy = @is_retired or @check_copy(wire)
+  @copies.hear_vote(from, disk, proposal.slot)
+  @count_vote(from, proposal, edit wire)
   if not had_copy { @retire_if_copied(edit wire) }
+}
+
+fn Term.count_vote(edit self, from: NodeId, proposal: Proposal, edit wire: Wire) {
+  proved require @fits(wire.past), wire.past.has_voted(from, proposal)
+  proved require proposal.round == @group.round
+  claim @follows_quietly(old self, wire.past, old wire.past)
+
+  slot = proposal.slot
+  if @is_chosen(slot) { return }
+  @entries[slot].votes.push_unique(from)
+  if not @is_chosen(slot) { return }
+
+  wire.announce(:chosen(proposal))
+  @beats_since_choice = 0
+  while @first_open < @entries.size and @is_chosen(@first_open) { @first_open += 1 }
 }
 
 fn Term.retire_if_copied(edit self, edit wire: Wire) {
@@ -283,12 +258,8 @@ fn Term.refill(edit self, edit wire: Wire) {
   proved require @fits(wire.past)
   claim @follows_quietly(old self, wire.past, old wire.past)
 
-  @note_wipes(wire)
-  for voter in copy @group.voters {
-    edit refill = @refills.get(voter) else continue
-    due = refill.beat(@entries.size)
-    for slot in due { wire.send([voter], :propose(@proposal(slot))) }
-  }
+  due = @copies.beat(@entries.size, wire)
+  for (voter, slot) in due { wire.send([voter], :propose(@proposal(slot))) }
 }
 
 // Asks the installed registry, if its voters have the copy and the earlier groups aren't retired.
