@@ -1,7 +1,7 @@
 // A round that its leader is opening. It registers its voters, and then consults the earlier groups
 // that the registry names. It proposes nothing.
 import ./messages { Consultation, History, Mandate, Promise, Survey }
-import ./protocol { Past, witnesses }
+import ./protocol { Past, survey_is_consistent, witnesses }
 import ./rounds {
   Command, Extent, Group, NodeId, Proposal, RegistryId, Round, has_half, includes_majority, is_half,
   is_majority, is_quorum, no_round,
@@ -26,11 +26,25 @@ pub type Campaign {
 
 // All that it remembers has happened.
 pub spec fn Campaign.fits(self, past: Past) -> Bool {
+  opaque
+
   round = @group.round
   past.is_issued(@group)
     and (every history in @histories { past.sent(:registered(history)) and history.round == round })
-    and (if @survey is some(survey) {
-      past.announced(:registered(survey)) and survey.round == round
+    and (every voter in @heard {
+      any promise in @promises { promise.from == voter }
+    })
+    and (match @survey {
+      some(survey) => past.announced(:registered(survey))
+        and survey.round == round
+        and (every voter in @voters {
+          any group in survey.groups { group.voters.has(voter) }
+        })
+        and @groups_heard <= survey.groups.size
+        and every index in 0..@groups_heard {
+          is_quorum(@promises.map(promise => promise.from), survey.groups[index].voters)
+        }
+      none => @voters.is_empty() and @groups_heard == 0
     })
     and every promise in @promises {
       past.sent(:promised(promise))
@@ -69,6 +83,18 @@ pub fn Campaign.hear_history(edit self, history: History, edit wire: Wire) {
   if not is_majority(@histories.map(heard => heard.from), wire.registry()) { return }
 
   survey = merge(history.registry, @group.round, @histories)
+  prove every heard in @histories { wire.past.stands(heard) }
+  prove every heard in @histories {
+    every group in heard.groups { wire.past.is_issued(group) }
+  }
+
+  prove every group in survey.groups { wire.past.is_issued(group) }
+  prove every heard in @histories {
+    every group in heard.groups { group.round < survey.floor or survey.groups.has(group) }
+  }
+
+  prove wire.past.supports_survey(survey)
+  proof survey_is_consistent(wire.past, survey)
   wire.announce(:registered(survey))
   for group in survey.groups { @voters.extend(group.voters) }
   @survey = survey
@@ -95,8 +121,20 @@ fn merge(registry: RegistryId, round: Round, histories: [History]) -> Survey {
   }
 
   var groups = List<Group>(), rounds = Set<Round>()
-  for history in histories {
+  for done, history in histories {
+    invariant every seen in rounds {
+      any kept in groups { kept.round == seen }
+    }
+
+    invariant every earlier in histories[..done] {
+      every group in earlier.groups { group.round < floor or rounds.has(group.round) }
+    }
+
     for group in history.groups {
+      invariant every seen in rounds {
+        any kept in groups { kept.round == seen }
+      }
+
       if group.round >= floor and rounds.add(group.round) { groups.push(group) }
     }
   }
@@ -136,6 +174,14 @@ pub fn Campaign.hear_promise(edit self, promise: Promise) {
 
 // Whether it has heard from a majority of every unretired earlier group.
 pub fn Campaign.is_won(self) -> Bool {
+  claim every past: Past {
+    if @fits(past) and result {
+      @survey is some(survey) and every group in survey.groups {
+        is_quorum(@promises.map(promise => promise.from), group.voters)
+      }
+    }
+  }
+
   @survey is some(survey) and @groups_heard == survey.groups.size
 }
 
@@ -210,25 +256,30 @@ pub fn is_complete(mandate: Mandate) -> Bool {
   claim result == is_witnessed(mandate)
 
   whole = Set.of(mandate.promises.filter_map(promise => {
-    if is_lacking(promise, mandate) { none } else { promise.from }
+    if promise.lost is some(lost) and not mandate.found.has(lost) { none } else { promise.from }
   }))
 
-  partial = mandate.promises.filter_map(promise => {
+  wiped = mandate.promises.filter_map(promise => {
     if promise.lost is some(lost) { (promise.from, lost.round) } else { none }
   })
 
-  mandate.survey.groups.all(group => {
+  for group in mandate.survey.groups {
     // These answers leave out nothing that the group may have chosen.
     heard = group.voters.filter(voter => {
-      whole.has(voter) or partial.any(loss => loss.0 == voter and loss.1 < group.round)
+      whole.has(voter) or wiped.any(loss => loss.0 == voter and loss.1 < group.round)
     })
 
-    is_half(heard, group.voters)
-  })
-}
+    spec expected = witnesses(mandate, group.round)
+    prove every voter in heard { expected.has(voter) }
+    prove every voter in group.voters {
+      if expected.has(voter) { heard.has(voter) }
+    }
 
-fn is_lacking(promise: Promise, mandate: Mandate) -> Bool {
-  promise.lost is some(lost) and not mandate.found.has(lost)
+    prove has_half(heard, group.voters) == has_half(expected, group.voters)
+    if not is_half(heard, group.voters) { return false }
+  }
+
+  true
 }
 
 // Gives each slot the command of its highest vote. A gap gets a no-op.
@@ -259,4 +310,10 @@ fn recover(votes: [Proposal]) -> List<Command> {
   }
 
   highest.map(vote => vote?.command else :no_op)
+}
+
+// What has happened stays so.
+pub proof fn campaign_still_fits(campaign: Campaign, before: Past, after: Past) {
+  require campaign.fits(before), after.extends(before)
+  claim campaign.fits(after)
 }

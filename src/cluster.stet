@@ -1,13 +1,13 @@
 // All the nodes, the wire between them, and what the operator knows: the rosters, the registries,
 // the chosen log and which machines can go. Its driver decides what happens next, so there's no
 // time or chance here.
-import ./leader { Leader }
+import ./leader { Leader, leader_still_fits }
 import ./ledger { Ledger }
 import ./messages { Message, Notice, Survey }
 import ./packets { Ticket }
 import ./progress { Progress }
-import ./protocol { Past, asked_registry }
-import ./registrar { Registrar }
+import ./protocol { Past, asked_registry, copies_last }
+import ./registrar { Registrar, registrar_still_fits }
 import ./rounds {
   Command, DiskId, NodeId, Proposal, RegistryId, Roster, Round, is_quorum, no_round,
 }
@@ -63,9 +63,7 @@ fn Node.is_blank(self) -> Bool {
 fn Node.wiped(id: NodeId, role: Role, progress: Progress) -> Node {
   claim result.role() == role and result.is_empty()
   claim every past: Past {
-    if past.is_lawful() and progress.fits(past) and (role == :voter or past.has_new_disk(id)) {
-      result.fits(id, past)
-    }
+    if past.is_lawful() and progress.fits(past) and past.has_new_disk(id) { result.fits(id, past) }
   }
 
   match role {
@@ -184,6 +182,7 @@ pub spec fn Cluster.has_run_on_from(self, before: Cluster) -> Bool {
     and @wire.registries == before.wire.registries
     and @nodes.size == before.nodes.size
     and (@wire.installed == before.wire.installed or @wire.past.is_held(@wire.installed))
+    and (@floor == before.floor or @wire.past.has_stored_copy(@floor))
     and before.disposable.keys().is_prefix_of(@disposable.keys())
 }
 
@@ -241,7 +240,8 @@ pub fn Cluster.wipe(edit self, id: NodeId) {
 
   role = @nodes[id].role() else panic("a leader can't be wiped")
   @wire.swap_disk(id)
-  prove every other, node in @nodes { node.fits(other, @wire.past) }
+  proof silence_keeps_all(@nodes, old @wire.past, @wire.past)
+  prove @wire.past.has_new_disk(id)
   if not @nodes[id].is_blank() { @nodes[id] = Node.wiped(id, role, @wire.progress) }
   @prompt(id)
 }
@@ -261,7 +261,7 @@ pub fn Cluster.add_registry(edit self, members: [NodeId]) {
   proved require every member in members { not @disposable.has(member) }
 
   @wire.add_registry(members)
-  prove every id, node in @nodes { node.fits(id, @wire.past) }
+  proof silence_keeps_all(@nodes, old @wire.past, @wire.past)
 }
 
 // Every round that's opened from now on has these voters.
@@ -271,6 +271,7 @@ pub fn Cluster.set_voters(edit self, voters: [NodeId]) {
 
   @rosters.push(voters)
   @wire.note_roster(voters)
+  proof silence_keeps_all(@nodes, old @wire.past, @wire.past)
 }
 
 pub fn Cluster.order(edit self, id: NodeId, order: Order) -> List<Notice> {
@@ -300,7 +301,7 @@ fn Cluster.note_request(edit self, command: Command) {
   claim identical(@wire.past, (old @wire.past).with_request(command))
 
   @wire.note_request(command)
-  prove every id, node in @nodes { node.fits(id, @wire.past) }
+  proof silence_keeps_all(@nodes, old @wire.past, @wire.past)
 }
 
 // The packet stays in flight until it's discarded, so it can be delivered again.
@@ -385,11 +386,19 @@ fn Cluster.read_notices(edit self) -> List<Notice> {
   notices = @wire.take_notices()
   for done, notice in notices {
     invariant @has_run_on_from(old self) and @reports(notices[..done], old self)
+    invariant every other in notices { @wire.past.announced(other) and @wire.past.is_timely(other) }
 
+    spec before = @wire.past
+    prove before.announced(notice) and before.is_timely(notice)
     if notice is :chosen(proposal) { @record(proposal) }
     if notice is :retired(round) and round > @floor { @raise_floor(round) }
     if notice is :frozen(legacy) { @frozen_count = max(@frozen_count, legacy.registry + 1) }
-    if notice is :installed(_, registry) and registry > @wire.installed { @install(registry) }
+    if notice is :installed(leader, registry) and registry > @wire.installed {
+      prove before.announced(:installed(leader, registry))
+      @install(registry)
+    }
+
+    proof copies_last(before, @wire.past)
   }
 
   notices
@@ -436,7 +445,7 @@ fn Cluster.install(edit self, registry: RegistryId) {
     edit @disposable,
   )
   @wire.install(registry)
-  prove every id, node in @nodes { node.fits(id, @wire.past) }
+  proof silence_keeps_all(@nodes, old @wire.past, @wire.past)
 }
 
 fn release(retired: [List<NodeId>], live: [List<NodeId>], edit disposable: Set<NodeId>) {
@@ -463,7 +472,28 @@ proof fn step_keeps_all(nodes: [Node], actor: NodeId, changed: Node, before: Pas
 
   prove every id, node in nodes {
     if id != actor { node.fits(id, after) }
+  } by {
+    node_still_fits(node, id, before, after)
   }
+}
+
+// Nor does anything that the operator does.
+proof fn silence_keeps_all(nodes: [Node], before: Past, after: Past) {
+  require are_in_step(nodes, before), after.extends(before), after.is_lawful()
+  require identical(after.messages, before.messages), identical(after.notices, before.notices)
+  claim are_in_step(nodes, after)
+
+  prove every id, node in nodes { node.fits(id, after) } by {
+    node_still_fits(node, id, before, after)
+  }
+}
+
+proof fn node_still_fits(node: Node, id: NodeId, before: Past, after: Past) {
+  require node.fits(id, before), after.is_without(id, before), after.is_lawful()
+  claim node.fits(id, after)
+
+  if node is :leader(leader) { leader_still_fits(leader, before, after) }
+  if node is :registrar(registrar) { registrar_still_fits(registrar, before, after) }
 }
 
 proof fn only_rivals_close(cluster: Cluster, round: Round) {
@@ -492,6 +522,62 @@ pub proof fn disposal_loses_nothing(cluster: Cluster, chosen: Proposal) {
   claim cluster.wire.past.is_chosen(Proposal { ..chosen, round: cluster.floor })
 
   safety.copy_is_complete(cluster.wire.past, cluster.floor, chosen)
+}
+
+// The machine is a voter whose disk has this command in this slot.
+spec fn Cluster.has_copy(self, machine: NodeId, chosen: Proposal) -> Bool {
+  machine < @nodes.size
+    and @nodes[machine] is :voter(voter)
+    and voter.command_in(chosen.slot) == chosen.command
+}
+
+proof fn stored_vote_is_a_copy(cluster: Cluster, voter: NodeId, chosen: Proposal) {
+  require chosen.round.version < cluster.rosters.size
+  require cluster.rosters[chosen.round.version].has(voter), cluster.wire.past.is_chosen(chosen)
+  require cluster.wire.past.has_stored(
+    voter,
+    cluster.wire.past.disk(voter),
+    chosen.round,
+    chosen.slot,
+  )
+  claim cluster.has_copy(voter, chosen)
+
+  past = cluster.wire.past
+  prove cluster.nodes[voter].fits(voter, past)
+  prove every kept: Proposal {
+    if past.sent(:propose(kept)) and kept.slot == chosen.slot and kept.round >= chosen.round {
+      kept.command == chosen.command
+    }
+  } by {
+    safety.later_proposal_agrees(past, chosen, kept)
+  }
+}
+
+// At the step that raises the floor, and so lets old voters go, a majority of the floor's voters
+// has each command that an earlier round has chosen, and none of them is disposable.
+pub proof fn disposal_leaves_copies(cluster: Cluster, before: Cluster, chosen: Proposal) {
+  require cluster.has_run_on_from(before), cluster.floor != before.floor
+  require cluster.wire.past.is_chosen(chosen), chosen.round < cluster.floor
+
+  spec members = cluster.rosters[cluster.floor.version]
+  claim any majority: List<NodeId> {
+    is_quorum(majority, members) and every member in members {
+      if majority.has(member) {
+        cluster.has_copy(member, chosen) and not cluster.disposable.has(member)
+      }
+    }
+  }
+
+  (past, floor) = (cluster.wire.past, cluster.floor)
+  disposal_loses_nothing(cluster, chosen)
+  safety.stored_copy_is_complete(past, floor, chosen)
+  prove every member in members {
+    if past.has_stored(member, past.disk(member), floor, chosen.slot) {
+      cluster.has_copy(member, chosen)
+    }
+  } by {
+    stored_vote_is_a_copy(cluster, member, Proposal { ..chosen, round: floor })
+  }
 }
 
 // No round after the floor has to consult a group that a disposable machine is in.

@@ -1,11 +1,11 @@
 // A node that can lead. To change voters, it opens a new round while it goes on writing in the old
 // one, and moves over when the new one has consulted the earlier groups. A change of registry runs
 // beside its rounds.
-import ./campaign { Campaign, is_complete }
+import ./campaign { Campaign, campaign_still_fits, is_complete }
 import ./messages { Message }
 import ./protocol { Past, closes }
 import ./rounds { Command, Group, NodeId, Roster, Round, no_round }
-import ./term { Term }
+import ./term { Term, term_still_fits }
 import ./transfer { Transfer }
 import ./wire { Wire }
 
@@ -152,8 +152,15 @@ pub fn Leader.beat(edit self, roster: Roster, edit wire: Wire) {
 
   wire.send(@peers + wire.registry(), :heartbeat(wire.installed, @highest))
   if @campaign is some(campaign) { campaign.ask(edit wire) }
+  proof parts_still_fit(old wire.past, wire.past)
+  prove @fits(wire.past) and wire.past.is_step_of(@id, old wire.past)
+  spec asked = wire.past
   if edit @term is some(term) { term.resend(edit wire) }
+  proof parts_still_fit(asked, wire.past)
+  prove @fits(wire.past) and wire.past.is_step_of(@id, old wire.past)
+  spec resent = wire.past
   if @transfer is some(transfer) { transfer.ask(edit wire) }
+  proof parts_still_fit(resent, wire.past)
 }
 
 // Without a term it drops the command, so the client has to submit it again when a term begins.
@@ -185,7 +192,12 @@ pub fn Leader.receive(edit self, message: Message, edit wire: Wire) {
     }
     :voted(from, proposal, disk) => {
       if edit @term is some(term) { term.hear_vote(from, proposal, disk, edit wire) }
+      proof parts_still_fit(old wire.past, wire.past)
+      prove @fits(wire.past)
+      spec heard = wire.past
       if edit @previous is some(term) { term.hear_vote(from, proposal, disk, edit wire) }
+      proof parts_still_fit(heard, wire.past)
+      prove @fits(wire.past)
     }
     :retired(from, registry, round) => if edit @term is some(term) and term.group.round == round {
       term.hear_retired(from, registry, edit wire)
@@ -217,6 +229,26 @@ fn Leader.begin_term_if_won(edit self, edit wire: Wire) {
   if not is_complete(mandate) { return }
 
   next = Term.begin(campaign.group, mandate, edit wire)
+  proof parts_still_fit(old wire.past, wire.past)
+  prove campaign.group.round.version < wire.past.rosters.size
+  prove every round: Round {
+    if wire.past.has_used(round) {
+      (old wire.past).has_used(round) or round == campaign.group.round
+    }
+  }
+
+  prove every message: Message {
+    if (old wire.past).sent(message) and message.sender() == @id {
+      not closes(message, campaign.group.round)
+    }
+  }
+
+  prove every message: Message {
+    if wire.past.sent(message) and message.sender() == @id {
+      not closes(message, campaign.group.round)
+    }
+  }
+
   @previous = replace(edit @term, next)
   @campaign = none
 }
@@ -240,4 +272,26 @@ pub fn Leader.crash(edit self) {
   }
 
   self = Leader { id: @id, peers: @peers, attempt: @attempt }
+}
+
+proof fn parts_still_fit(before: Past, after: Past) {
+  require after.extends(before)
+  claim every term: Term {
+    if term.fits(before) { term.fits(after) }
+  } by {
+    term_still_fits(term, before, after)
+  }
+
+  claim every campaign: Campaign {
+    if campaign.fits(before) { campaign.fits(after) }
+  } by {
+    campaign_still_fits(campaign, before, after)
+  }
+}
+
+pub proof fn leader_still_fits(leader: Leader, before: Past, after: Past) {
+  require leader.fits(before), after.is_without(leader.id, before), after.is_lawful()
+  claim leader.fits(after)
+
+  parts_still_fit(before, after)
 }

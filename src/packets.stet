@@ -19,6 +19,7 @@ pub type Packets {
   // Earlier ones, which would have kept a long run of gaps alive.
   stragglers: Map<Ticket, Packet>,
 }
+  claim every ticket, _ in @stragglers { ticket < @first_recent }
 
 pub fn Packets.new() -> Packets {
   claim every ticket: Ticket { result.get(ticket) is none }
@@ -39,8 +40,7 @@ pub inline fn Packets.at(self, ticket: Ticket) -> read Packet {
 
 pub inline fn Packets.add(edit self, take packet: Packet) {
   claim every ticket: Ticket {
-    @get(ticket)
-      == if ticket == (old self).next_ticket() { old packet } else { (old self).get(ticket) }
+    @get(ticket) == old packet or @get(ticket) == (old self).get(ticket)
   }
 
   @recent.push_back(packet)

@@ -2,7 +2,7 @@
 // what a wiped machine can have promised or recorded. It has no commands or groups to refill one
 // with.
 import ./ledger { Ledger }
-import ./messages { Consultation, Mandate, Message, Notice }
+import ./messages { Consultation, Mandate, Message, Notice, Survey }
 import ./protocol { Past }
 import ./rounds { Extent, Group, NodeId, Proposal, RegistryId, Round, no_round }
 
@@ -29,11 +29,14 @@ pub spec fn Requests.may_freeze(self, registry: RegistryId) -> Bool {
   registry < @registry or (registry == @registry and @is_freezing)
 }
 
-// It leaves out no request.
+// It leaves out no request, and makes up no floor.
 pub spec fn Requests.fits(self, past: Past) -> Bool {
-  (every registry: RegistryId, group: Group {
-    if past.sent(:register(registry, group)) { @may_register(registry, group.round) }
+  (@floor == no_round or any registry: RegistryId {
+    registry <= @registry and past.sent(:retire(registry, @floor))
   })
+    and (every registry: RegistryId, group: Group {
+      if past.sent(:register(registry, group)) { @may_register(registry, group.round) }
+    })
     and (every registry: RegistryId, round: Round {
       if past.sent(:retire(registry, round)) { @may_retire(registry, round) }
     })
@@ -68,6 +71,9 @@ pub data Progress {
 // It accounts for all that leaders have said, and closes no round that they haven't.
 pub spec fn Progress.fits(self, past: Past) -> Bool {
   @requests.fits(past)
+    and (every survey: Survey {
+      if past.announced(:registered(survey)) { @registered.has(survey.round) }
+    })
     and (every round: Round { @is_open(round) or past.is_closed(round) })
     and (every asked: Consultation {
       if past.sent(:consult(asked)) {

@@ -2,7 +2,7 @@
 // to these laws, and safety.stet derives the spec's rules from them.
 import ./ledger { Ledger }
 import ./messages {
-  Consultation, Handover, History, Legacy, Mandate, Message, Notice, Promise, Survey,
+  Consultation, Handover, History, Legacy, Mandate, Message, Notice, Promise, Registration, Survey,
 }
 import ./rounds {
   Command, DiskId, Extent, Group, NodeId, Proposal, RegistryId, Roster, Round, has_half, is_quorum,
@@ -30,16 +30,60 @@ pub spec fn Past.announced(self, notice: Notice) -> Bool { @notices.has(notice) 
 
 pub spec fn Past.disk(self, machine: NodeId) -> DiskId { @disks.get(machine) else 0 }
 
-// The machine has been wiped, and has installed nothing since.
+// The machine has been wiped, and has installed, registered and voted for nothing since.
 pub spec fn Past.has_new_disk(self, machine: NodeId) -> Bool {
-  @disk(machine) > 0 and every registry: RegistryId, disk: DiskId {
-    if @sent(:installed(machine, registry, disk)) { disk < @disk(machine) }
+  @disk(machine) > 0
+    and (every registry: RegistryId, disk: DiskId {
+      if @sent(:installed(machine, registry, disk)) { disk < @disk(machine) }
+    })
+    and (every history: History {
+      if @sent(:registered(history)) and history.from == machine { history.disk < @disk(machine) }
+    })
+    and every vote: Proposal, disk: DiskId {
+      if @sent(:voted(machine, vote, disk)) { disk < @disk(machine) }
+    }
+}
+
+// Its sender has been wiped since, and has taken it back.
+pub spec fn Past.is_withdrawn(self, history: History) -> Bool {
+  any disk: DiskId {
+    @announced(:withdrawn(history.registration(), disk)) and history.disk < disk
   }
+}
+
+// The answer has been sent, and hasn't been taken back.
+pub spec fn Past.stands(self, history: History) -> Bool {
+  @sent(:registered(history)) and not @is_withdrawn(history)
 }
 
 // On any of its disks.
 pub spec fn Past.has_voted(self, voter: NodeId, proposal: Proposal) -> Bool {
   any disk: DiskId { @sent(:voted(voter, proposal, disk)) }
+}
+
+pub spec fn Past.has_stored(self, voter: NodeId, disk: DiskId, round: Round, slot: Size) -> Bool {
+  any command: Command {
+    @sent(:voted(voter, Proposal { round, slot, command }, disk))
+  }
+}
+
+// A majority of the round's voters has voted in the slot, on the disks that they have now.
+pub spec fn Past.is_stored(self, round: Round, slot: Size) -> Bool {
+  round.version < @rosters.size and any voters: List<NodeId> {
+    is_quorum(voters, @rosters[round.version])
+      and every voter in voters { @has_stored(voter, @disk(voter), round, slot) }
+  }
+}
+
+// That's so of every slot that the round has to copy.
+pub spec fn Past.has_stored_copy(self, round: Round) -> Bool {
+  opaque
+
+  any mandate: Mandate {
+    @announced(:consulted(mandate))
+      and mandate.survey.round == round
+      and every slot in 0..mandate.log.size { @is_stored(round, slot) }
+  }
 }
 
 // A leader makes up no command but the no-op.
@@ -81,10 +125,13 @@ pub spec fn Past.is_floor(self, floor: Round, round: Round) -> Bool {
   floor == no_round or (floor < round and @announced(:copied(floor)))
 }
 
-// A node of an earlier registry has dropped the groups before the floor, if there are any.
+// A node of an earlier registry has dropped the groups before the floor, if there are any. One
+// that's been wiped does that without answering, for any request that was sent to its registry.
 pub spec fn Past.is_inherited_floor(self, registry: Int, floor: Round) -> Bool {
   floor == no_round or any node: NodeId, earlier: RegistryId {
-    earlier < registry and @sent(:retired(node, earlier, floor))
+    earlier < registry
+      and (@sent(:retired(node, earlier, floor))
+        or (@disk(node) > 0 and @sent(:retire(earlier, floor))))
   }
 }
 
@@ -140,6 +187,7 @@ pub spec fn Past.allows(self, message: Message) -> Bool {
   match message {
     :register(_, group) => @is_issued(group)
     :registered(history) => @is_floor(history.floor, history.round)
+      and history.disk <= @disk(history.from)
       and @has_asked_to_register(history.registry, history.round)
       and @has_dropped(history.from, history.registry, history.floor)
       and (every group in history.groups { @is_issued(group) })
@@ -158,7 +206,7 @@ pub spec fn Past.allows(self, message: Message) -> Bool {
     :propose(proposal) => @is_genuine(proposal.command) and any mandate: Mandate {
       @announced(:consulted(mandate)) and follows(proposal, mandate)
     }
-    :voted(_, proposal, _) => @sent(:propose(proposal))
+    :voted(from, proposal, disk) => @sent(:propose(proposal)) and disk <= @disk(from)
     :frozen(handover) => @is_sound(handover.ledger)
       and (any leader: NodeId { @sent(:freeze(leader, handover.registry)) })
       and @has_dropped(handover.from, handover.registry, handover.ledger.floor)
@@ -166,7 +214,8 @@ pub spec fn Past.allows(self, message: Message) -> Bool {
         @may_start(handover.registry, start) and handover.ledger.covers(start)
       }
     :install(handover) | :fetched(handover) => @may_start(handover.registry, handover.ledger)
-    :installed(_, registry, _) => any start: Ledger { @may_start(registry, start) }
+    :installed(from, registry, disk) => disk <= @disk(from)
+      and any start: Ledger { @may_start(registry, start) }
     :recovered(handover, inherited) => @is_sound(handover.ledger)
       and @has_dropped(handover.from, handover.registry, handover.ledger.floor)
       and @may_start(handover.registry, inherited)
@@ -201,13 +250,18 @@ pub spec fn Past.warrants(self, notice: Notice) -> Bool {
         any disk: DiskId { @sent(:installed(member, registry, disk)) }
       }
     }
-    :opened(_) | :stood_down(_, _) | :withdrawn(_, _) => true
+    :withdrawn(registration, disk) => disk <= @disk(registration.member)
+    :opened(_) | :stood_down(_, _) => true
   }
 }
 
 // What has to be so when the operator reads a notice, though a wipe may undo it later.
 pub spec fn Past.is_timely(self, notice: Notice) -> Bool {
-  if notice is :installed(_, registry) { @is_held(registry) }
+  match notice {
+    :installed(_, registry) => @is_held(registry)
+    :copied(round) | :retired(round) => @has_stored_copy(round)
+    else => true
+  }
 }
 
 pub spec fn Past.supports_survey(self, survey: Survey) -> Bool {
@@ -300,7 +354,7 @@ pub spec fn inherited(mandate: Mandate, slot: Size) -> Proposal {
 pub spec fn Past.is_consistent(self) -> Bool {
   // A registry node tells each round of the earlier ones that it has recorded, or of a floor above.
   (every first: History, second: History {
-    if @sent(:registered(first)) and @sent(:registered(second)) and first.from == second.from {
+    if @stands(first) and @stands(second) and first.from == second.from {
       first.registry != second.registry
         or first.round >= second.round
         or first.round < second.floor
@@ -309,21 +363,25 @@ pub spec fn Past.is_consistent(self) -> Bool {
   })
     // If it retires groups for a round, it hides them from every higher round.
     and (every round: Round, history: History {
-      if @sent(:retired(history.from, history.registry, round)) and @sent(:registered(history)) {
+      if @sent(:retired(history.from, history.registry, round)) and @stands(history) {
         round >= history.round or round <= history.floor
       }
     })
     // What it hands over has all that it ever registers or retires for that registry.
     and (every handover: Handover, history: History {
-      if @sent(:frozen(handover))
-          and @sent(:registered(history))
-          and handover.from == history.from {
+      if @sent(:frozen(handover)) and @stands(history) and handover.from == history.from {
         handover.registry != history.registry or handover.ledger.knows(history.round)
       }
     })
     and (every handover: Handover, round: Round {
       if @sent(:frozen(handover)) and @sent(:retired(handover.from, handover.registry, round)) {
         round <= handover.ledger.floor
+      }
+    })
+    // It takes back no answer that a leader has counted, and no leader counts one afterward.
+    and (every survey: Survey {
+      if @announced(:registered(survey)) {
+        every history in survey.histories { not @is_withdrawn(history) }
       }
     })
     // A promise reports every vote in an earlier round, or a higher one for the same slot, or
@@ -441,6 +499,17 @@ pub spec fn Past.is_step_of(self, node: NodeId, before: Past) -> Bool {
     })
 }
 
+// This node has said nothing since `before`.
+pub spec fn Past.is_without(self, node: NodeId, before: Past) -> Bool {
+  @extends(before)
+    and (every message: Message {
+      if @sent(message) { before.sent(message) or message.sender() != node }
+    })
+    and (every notice: Notice {
+      if @announced(notice) { before.announced(notice) or notice.sender() != node }
+    })
+}
+
 // A voter that hears this message may vote no more in the round.
 pub spec fn closes(message: Message, round: Round) -> Bool {
   match message {
@@ -524,5 +593,46 @@ pub proof fn permissions_last(before: Past, after: Past) {
 
   claim every to: NodeId, message: Message {
     if before.may_address(to, message) { after.may_address(to, message) }
+  }
+}
+
+// Only a wipe undoes a copy.
+pub proof fn copies_last(before: Past, after: Past) {
+  require after.extends(before), identical(after.disks, before.disks)
+  claim every round: Round {
+    if before.has_stored_copy(round) { after.has_stored_copy(round) }
+  }
+
+  prove every round: Round, slot: Size {
+    if before.is_stored(round, slot) { after.is_stored(round, slot) }
+  }
+}
+
+pub proof fn survey_is_consistent(past: Past, survey: Survey) {
+  require past.is_consistent(), every history in survey.histories { not past.is_withdrawn(history) }
+  claim past.with_notice(:registered(survey)).is_consistent()
+
+  after = past.with_notice(:registered(survey))
+  prove every history: History { after.is_withdrawn(history) == past.is_withdrawn(history) }
+}
+
+// No leader has counted an answer to a round that isn't registered.
+pub proof fn withdrawal_is_consistent(past: Past, registration: Registration, disk: DiskId) {
+  require past.is_lawful()
+  require every survey: Survey {
+    if past.announced(:registered(survey)) { survey.round != registration.round }
+  }
+
+  claim past.with_notice(:withdrawn(registration, disk)).is_consistent()
+
+  after = past.with_notice(:withdrawn(registration, disk))
+  prove every history: History {
+    if after.stands(history) { past.stands(history) }
+  }
+
+  prove every history: History {
+    if after.is_withdrawn(history) {
+      past.is_withdrawn(history) or history.round == registration.round
+    }
   }
 }

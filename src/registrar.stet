@@ -1,9 +1,9 @@
 // A registry node, which the paper calls a matchmaker. It may be a member of several registries,
 // and keeps their records apart. All of its state survives a crash, and none survives a wipe.
 import ./ledger { Ledger }
-import ./messages { Handover, History, Registration }
+import ./messages { Handover, History, Notice, Registration }
 import ./progress { Requests }
-import ./protocol { Past, respects }
+import ./protocol { Past, respects, withdrawal_is_consistent }
 import ./rounds { DiskId, Group, NodeId, RegistryId, Round, no_round }
 import ./wire { Wire }
 
@@ -39,6 +39,7 @@ pub spec fn Registrar.fits(self, past: Past) -> Bool {
       past.disk(@id) > 0
         and past.is_sound(recovery.gathered)
         and past.is_inherited_floor(recovery.asked.registry + 1, recovery.gathered.floor)
+        and past.is_inherited_floor(recovery.asked.registry + 1, recovery.asked.floor)
     })
     and (every registry: RegistryId, disk: DiskId {
       if past.sent(:installed(@id, registry, disk)) {
@@ -62,11 +63,12 @@ pub spec fn Registrar.fits(self, past: Past) -> Bool {
       }
     })
     and every history: History {
-      if past.sent(:registered(history)) and history.from == @id {
+      if past.stands(history) and history.from == @id {
         match @seats.get(history.registry) {
           some(seat) => seat.ledger.knows(history.round)
           none => @recovery is some(recovery)
             and recovery.asked.may_register(history.registry, history.round)
+            and history.disk < past.disk(@id)
         }
       }
     }
@@ -291,10 +293,65 @@ pub fn Registrar.restore(
   missing = recovery.asked.missing_from(recovery.gathered)
   if missing.any(round => wire.progress.registered.has(round)) { return }
 
-  for round in missing {
-    wire.announce(:withdrawn(Registration { member: @id, registry, round }, wire.disk(@id)))
+  seat = Seat { inherited, ledger: recovery.gathered, is_frozen: recovery.asked.is_freezing }
+  prove @fits(wire.past)
+  prove seat.ledger.covers(inherited) and seat.ledger.floor >= floor
+  prove every round: Round {
+    if @recovery is some(own) and own.asked.may_register(registry, round) {
+      missing.has(round) or seat.ledger.knows(round)
+    }
   }
 
-  is_frozen = recovery.asked.is_freezing
-  @seats[registry] = Seat { inherited, ledger: recovery.gathered, is_frozen }
+  for done, round in missing {
+    invariant @fits(wire.past) and wire.past.is_step_of(@id, old wire.past)
+    invariant identical(wire.progress.registered, old wire.progress.registered)
+    invariant every earlier in missing[..done] {
+      wire.past.announced(
+        :withdrawn(Registration { member: @id, registry, round: earlier }, wire.past.disk(@id))
+      )
+    }
+
+    @withdraw(registry, round, edit wire)
+  }
+
+  prove wire.past.may_start(registry, seat.inherited) and seat.ledger.covers(seat.inherited)
+  prove wire.past.is_sound(seat.ledger) and wire.past.has_dropped(@id, registry, seat.ledger.floor)
+  prove every history: History {
+    if wire.past.stands(history) and history.from == @id and history.registry == registry {
+      not missing.has(history.round)
+    }
+  }
+
+  prove every history: History {
+    if wire.past.stands(history) and history.from == @id and history.registry == registry {
+      seat.ledger.knows(history.round)
+    }
+  }
+
+  @seats[registry] = seat
+}
+
+fn Registrar.withdraw(self, registry: RegistryId, round: Round, edit wire: Wire) {
+  proved require @fits(wire.past), not wire.progress.registered.has(round)
+  spec notice =
+    Notice.withdrawn(Registration { member: @id, registry, round }, (old wire.past).disk(@id))
+  claim @fits(wire.past) and identical(wire.past, (old wire.past).with_notice(notice))
+  claim identical(wire.progress.registered, old wire.progress.registered)
+
+  registration = Registration { member: @id, registry, round }
+  proof withdrawal_is_consistent(wire.past, registration, wire.past.disk(@id))
+  wire.announce(:withdrawn(registration, wire.disk(@id)))
+}
+
+pub proof fn registrar_still_fits(registrar: Registrar, before: Past, after: Past) {
+  require registrar.fits(before), after.is_without(registrar.id, before)
+  claim registrar.fits(after)
+
+  prove every history: History {
+    if after.stands(history) and history.from == registrar.id { before.stands(history) }
+  }
+
+  prove every registry: Int, floor: Round {
+    if before.is_inherited_floor(registry, floor) { after.is_inherited_floor(registry, floor) }
+  }
 }

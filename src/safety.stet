@@ -15,7 +15,7 @@ pub spec fn registers(
 ) -> Bool {
   past.is_quorum_of(registry, histories.map(history => history.from))
     and every history in histories {
-      past.sent(:registered(history)) and history.registry == registry and history.round == round
+      past.stands(history) and history.registry == registry and history.round == round
     }
 }
 
@@ -347,6 +347,21 @@ pub proof fn copy_is_complete(past: Past, round: Round, chosen: Proposal) {
   prove every copier: Mandate {
     if copier.survey.round == round and past.has_copied(copier) {
       past.is_chosen(Proposal { ..chosen, round })
+    }
+  } by {
+    mandate_inherits(past, copier, chosen)
+  }
+}
+
+// The slots that a round has to copy include every one that an earlier round chooses.
+pub proof fn stored_copy_is_complete(past: Past, round: Round, chosen: Proposal) {
+  require past.is_lawful(), past.has_stored_copy(round), past.is_chosen(chosen)
+  require chosen.round < round
+  claim past.is_stored(round, chosen.slot)
+
+  prove every copier: Mandate {
+    if copier.survey.round == round and past.announced(:consulted(copier)) {
+      chosen.slot < copier.log.size
     }
   } by {
     mandate_inherits(past, copier, chosen)

@@ -35,6 +35,8 @@ pub type Term {
 
 // All that it remembers has happened.
 pub spec fn Term.fits(self, past: Past) -> Bool {
+  opaque
+
   round = @group.round
   past.is_issued(@group)
     and past.announced(:consulted(@mandate))
@@ -46,6 +48,11 @@ pub spec fn Term.fits(self, past: Past) -> Bool {
     })
     and (not @is_copied or past.announced(:copied(round)))
     and (every registrar in @retired_by { past.sent(:retired(registrar, @retired_in, round)) })
+    and @copies.voters == @group.voters
+    and @copies.inherited == @inherited
+    and (every voter: NodeId, disk: DiskId, slot: Size {
+      if @copies.has(voter, disk, slot) { past.has_stored(voter, disk, round, slot) }
+    })
     and every slot, entry in @entries {
       proposal = Proposal { round, slot, command: entry.command }
       past.sent(:propose(proposal))
@@ -170,7 +177,20 @@ pub fn Term.submit(edit self, command: Command, edit wire: Wire) {
 fn Term.is_chosen(self, slot: Size) -> Bool { is_majority(@entries[slot].votes, @group.voters) }
 
 // Whether each inherited slot is chosen, and a majority has it on the disks that they have now.
-fn Term.check_copy(edit self, wire: Wire) -> Bool { @copies.check(@first_open, wire) }
+fn Term.check_copy(edit self, wire: Wire) -> Bool {
+  proved require @fits(wire.past)
+  claim @fits(wire.past) and identical(self, Term { ..old self, copies: @copies })
+  claim if result {
+    @first_open >= @inherited and wire.past.has_stored_copy(@group.round)
+  }
+
+  is_copied = @copies.check(@first_open, wire)
+  prove every slot in 0..@inherited {
+    if is_copied { wire.past.is_stored(@group.round, slot) }
+  }
+
+  is_copied
+}
 
 // A vote from an old disk still helps to choose its slot, but not to copy it.
 pub fn Term.hear_vote(edit self, from: NodeId, proposal: Proposal, disk: DiskId, edit wire: Wire) {
@@ -259,7 +279,11 @@ fn Term.refill(edit self, edit wire: Wire) {
   claim @follows_quietly(old self, wire.past, old wire.past)
 
   due = @copies.beat(@entries.size, wire)
-  for (voter, slot) in due { wire.send([voter], :propose(@proposal(slot))) }
+  for (voter, slot) in due {
+    invariant @follows_quietly(old self, wire.past, old wire.past)
+
+    wire.send([voter], :propose(@proposal(slot)))
+  }
 }
 
 // Asks the installed registry, if its voters have the copy and the earlier groups aren't retired.
@@ -270,4 +294,10 @@ pub fn Term.ask_to_retire(edit self, edit wire: Wire) {
   if @is_copied and not @is_retired and @check_copy(wire) {
     wire.send(wire.registry(), :retire(wire.installed, @group.round))
   }
+}
+
+// What has happened stays so.
+pub proof fn term_still_fits(term: Term, before: Past, after: Past) {
+  require term.fits(before), after.extends(before)
+  claim term.fits(after)
 }

@@ -3,7 +3,7 @@
 import ./messages { Consultation, Promise }
 import ./progress { Progress }
 import ./protocol { Past }
-import ./rounds { Extent, NodeId, Proposal, Round, no_round }
+import ./rounds { Command, DiskId, Extent, NodeId, Proposal, Round, no_round }
 import ./wire { Wire }
 
 pub type Voter {
@@ -29,6 +29,11 @@ pub spec fn Voter.fits(self, past: Past) -> Bool {
           or (@lost is some(lost) and lost.reaches(vote))
       }
     })
+    and (every vote: Proposal, disk: DiskId {
+      if past.sent(:voted(@id, vote, disk)) and disk >= past.disk(@id) {
+        @votes.get(vote.slot) is some(kept) and kept.round >= vote.round
+      }
+    })
     and (if @lost is some(lost) { past.has_written(lost) })
     and every promise: Promise {
       if past.sent(:promised(promise)) and promise.from == @id {
@@ -42,13 +47,15 @@ pub spec fn Voter.fits(self, past: Past) -> Bool {
 
 pub spec fn Voter.has_no_votes(self) -> Bool { @votes.is_empty() }
 
+pub spec fn Voter.command_in(self, slot: Size) -> Command? { @votes.get(slot)?.command }
+
 pub fn Voter.new(id: NodeId) -> Voter { Voter { id, votes: Map() } }
 
 // It can't know what it has promised, so it keeps every promise that a leader has asked for.
 pub fn Voter.wiped(id: NodeId, progress: Progress) -> Voter {
   claim result.id == id and result.has_no_votes()
   claim every past: Past {
-    if past.is_lawful() and progress.fits(past) { result.fits(past) }
+    if past.is_lawful() and progress.fits(past) and past.has_new_disk(id) { result.fits(past) }
   }
 
   Voter {

@@ -3,7 +3,7 @@
 import ./messages { History, Message, Notice, Registration }
 import ./packets { Packet, Packets, Ticket }
 import ./progress { Progress }
-import ./protocol { Past, permissions_last }
+import ./protocol { Past, copies_last, permissions_last }
 import ./rounds { Command, DiskId, NodeId, RegistryId }
 
 pub type Wire {
@@ -31,6 +31,11 @@ pub type Wire {
   }
   claim every notice in @notices { @past.announced(notice) and @past.is_timely(notice) }
   claim identical(@past.disks, @disks) and @progress.fits(@past)
+  claim every registration: Registration, disk: DiskId {
+    if @past.announced(:withdrawn(registration, disk)) {
+      @withdrawals.get(registration) is some(first) and disk <= first
+    }
+  }
 
 pub fn Wire.new(registry: [NodeId]) -> Wire {
   claim result.past.rosters.is_empty()
@@ -73,15 +78,19 @@ pub fn Wire.disk(self, machine: NodeId) -> DiskId {
 }
 
 pub fn Wire.is_withdrawn(self, history: History) -> Bool {
+  claim result or not @past.is_withdrawn(history)
+
   @withdrawals.get(history.registration()) is some(disk) and history.disk < disk
 }
 
 pub fn Wire.send(edit self, recipients: [NodeId], message: Message) {
   proved require @past.allows(message), @past.with_message(message).is_consistent()
+  proved require if message is :retire(_, round) { @past.has_stored_copy(round) }
   proved require every to in recipients { @past.may_address(to, message) }
   claim identical(@past, (old @past).with_message(message))
 
   proof permissions_last(@past, @past.with_message(message))
+  proof copies_last(@past, @past.with_message(message))
   @past = proof_only(@past.with_message(message))
   @progress.note_message(message)
   for to in recipients { @in_flight.add(Packet { to, message }) }
@@ -97,11 +106,17 @@ pub fn Wire.announce(edit self, take notice: Notice) {
   proved require @past.is_timely(notice)
   proved require @past.warrants(notice), @past.with_notice(notice).is_consistent()
   claim identical(@past, (old @past).with_notice(old notice))
+  claim old notice is :registered(_) or identical(@progress.registered, old @progress.registered)
 
   proof permissions_last(@past, @past.with_notice(notice))
+  proof copies_last(@past, @past.with_notice(notice))
   @past = proof_only(@past.with_notice(notice))
   @progress.note_notice(notice)
-  if notice is :withdrawn(registration, disk) { @withdrawals[registration] = disk }
+  if notice is :withdrawn(registration, disk) {
+    edit first = @withdrawals.get_or_insert(registration, disk)
+    first = max(first, disk)
+  }
+
   @notices.push(notice)
 }
 
@@ -117,6 +132,7 @@ pub fn Wire.add_registry(edit self, members: [NodeId]) {
 
   @past = proof_only(Past { ..@past, registries: @past.registries + [members] })
   @registries.push(members)
+  proof copies_last(old @past, @past)
 }
 
 pub fn Wire.install(edit self, registry: RegistryId) {
@@ -125,6 +141,7 @@ pub fn Wire.install(edit self, registry: RegistryId) {
 
   @past = proof_only(Past { ..@past, installed: registry })
   @installed = registry
+  proof copies_last(old @past, @past)
 }
 
 pub fn Wire.swap_disk(edit self, machine: NodeId) {
@@ -143,6 +160,7 @@ pub fn Wire.note_roster(edit self, _voters: [NodeId]) {
   claim identical(@past, Past { ..old @past, rosters: old @past.rosters + [_voters] })
 
   @past = proof_only(Past { ..@past, rosters: @past.rosters + [_voters] })
+  proof copies_last(old @past, @past)
 }
 
 // Only proofs see this.
@@ -150,4 +168,5 @@ pub fn Wire.note_request(edit self, _command: Command) {
   claim identical(@past, (old @past).with_request(_command))
 
   @past = proof_only(@past.with_request(_command))
+  proof copies_last(old @past, @past)
 }
