@@ -112,6 +112,7 @@ pub fn Leader.open_round(edit self, roster: Roster, edit wire: Wire) {
   @highest = round
   group = Group(round, roster.voters)
   @campaign = Campaign.open(group, @term?.group.round, edit wire)
+  proof parts_still_fit(old wire.past, wire.past)
   @change_registry(edit wire)
 }
 
