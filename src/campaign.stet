@@ -83,7 +83,6 @@ pub fn Campaign.hear_history(edit self, history: History, edit wire: Wire) {
   if not is_majority(@histories.map(heard => heard.from), wire.registry()) { return }
 
   survey = merge(history.registry, @group.round, @histories)
-  prove every heard in @histories { wire.past.stands(heard) }
   prove every heard in @histories {
     every group in heard.groups { wire.past.is_issued(group) }
   }
@@ -93,7 +92,6 @@ pub fn Campaign.hear_history(edit self, history: History, edit wire: Wire) {
     every group in heard.groups { group.round < survey.floor or survey.groups.has(group) }
   }
 
-  prove wire.past.supports_survey(survey)
   proof survey_is_consistent(wire.past, survey)
   wire.announce(:registered(survey))
   for group in survey.groups { @voters.extend(group.voters) }
@@ -121,20 +119,12 @@ fn merge(registry: RegistryId, round: Round, histories: [History]) -> Survey {
   }
 
   var groups = List<Group>(), rounds = Set<Round>()
-  for done, history in histories {
+  for history in histories {
     invariant every seen in rounds {
       any kept in groups { kept.round == seen }
     }
 
-    invariant every earlier in histories[..done] {
-      every group in earlier.groups { group.round < floor or rounds.has(group.round) }
-    }
-
     for group in history.groups {
-      invariant every seen in rounds {
-        any kept in groups { kept.round == seen }
-      }
-
       if group.round >= floor and rounds.add(group.round) { groups.push(group) }
     }
   }
@@ -310,10 +300,4 @@ fn recover(votes: [Proposal]) -> List<Command> {
   }
 
   highest.map(vote => vote?.command else :no_op)
-}
-
-// What has happened stays so.
-pub proof fn campaign_still_fits(campaign: Campaign, before: Past, after: Past) {
-  require campaign.fits(before), after.extends(before)
-  claim campaign.fits(after)
 }

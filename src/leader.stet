@@ -1,7 +1,7 @@
 // A node that can lead. To change voters, it opens a new round while it goes on writing in the old
 // one, and moves over when the new one has consulted the earlier groups. A change of registry runs
 // beside its rounds.
-import ./campaign { Campaign, campaign_still_fits, is_complete }
+import ./campaign { Campaign, is_complete }
 import ./messages { Message }
 import ./protocol { Past, closes }
 import ./rounds { Command, Group, NodeId, Roster, Round, no_round }
@@ -125,6 +125,7 @@ pub fn Leader.change_registry(edit self, edit wire: Wire) {
   is_busy = @transfer is some(transfer) and not transfer.is_over(wire)
   if is_busy or @stage() is none or not wire.is_changing_registry() { return }
   @transfer = Transfer.begin(@id, edit wire)
+  proof parts_still_fit(old wire.past, wire.past)
 }
 
 // Takes its unfinished requests to a registry that's just been installed, and starts the next
@@ -172,6 +173,7 @@ pub fn Leader.submit(edit self, command: Command, edit wire: Wire) {
   claim if @writing_round() is some(round) { wire.past.has_proposed(round, command) }
 
   if edit @term is some(term) { term.submit(command, edit wire) }
+  proof parts_still_fit(old wire.past, wire.past)
 }
 
 pub fn Leader.receive(edit self, message: Message, edit wire: Wire) {
@@ -239,12 +241,6 @@ fn Leader.begin_term_if_won(edit self, edit wire: Wire) {
   }
 
   prove every message: Message {
-    if (old wire.past).sent(message) and message.sender() == @id {
-      not closes(message, campaign.group.round)
-    }
-  }
-
-  prove every message: Message {
     if wire.past.sent(message) and message.sender() == @id {
       not closes(message, campaign.group.round)
     }
@@ -285,8 +281,6 @@ proof fn parts_still_fit(before: Past, after: Past) {
 
   claim every campaign: Campaign {
     if campaign.fits(before) { campaign.fits(after) }
-  } by {
-    campaign_still_fits(campaign, before, after)
   }
 }
 

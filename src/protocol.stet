@@ -602,18 +602,11 @@ pub proof fn copies_last(before: Past, after: Past) {
   claim every round: Round {
     if before.has_stored_copy(round) { after.has_stored_copy(round) }
   }
-
-  prove every round: Round, slot: Size {
-    if before.is_stored(round, slot) { after.is_stored(round, slot) }
-  }
 }
 
 pub proof fn survey_is_consistent(past: Past, survey: Survey) {
   require past.is_consistent(), every history in survey.histories { not past.is_withdrawn(history) }
   claim past.with_notice(:registered(survey)).is_consistent()
-
-  after = past.with_notice(:registered(survey))
-  prove every history: History { after.is_withdrawn(history) == past.is_withdrawn(history) }
 }
 
 // No leader has counted an answer to a round that isn't registered.
@@ -628,11 +621,5 @@ pub proof fn withdrawal_is_consistent(past: Past, registration: Registration, di
   after = past.with_notice(:withdrawn(registration, disk))
   prove every history: History {
     if after.stands(history) { past.stands(history) }
-  }
-
-  prove every history: History {
-    if after.is_withdrawn(history) {
-      past.is_withdrawn(history) or history.round == registration.round
-    }
   }
 }

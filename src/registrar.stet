@@ -1,7 +1,7 @@
 // A registry node, which the paper calls a matchmaker. It may be a member of several registries,
 // and keeps their records apart. All of its state survives a crash, and none survives a wipe.
 import ./ledger { Ledger }
-import ./messages { Handover, History, Notice, Registration }
+import ./messages { Handover, History, Registration }
 import ./progress { Requests }
 import ./protocol { Past, respects, withdrawal_is_consistent }
 import ./rounds { DiskId, Group, NodeId, RegistryId, Round, no_round }
@@ -176,7 +176,11 @@ pub fn Registrar.retire(edit self, registry: RegistryId, round: Round, edit wire
   ledger.groups.retain(known => known.round >= round)
   ledger.latest = round
   ledger.floor = round
+  spec before = wire.past
   wire.send([round.leader], :retired(@id, registry, round))
+  prove every history: History {
+    if wire.past.stands(history) { before.stands(history) }
+  }
 }
 
 pub fn Registrar.freeze(edit self, leader: NodeId, registry: RegistryId, edit wire: Wire) {
@@ -294,62 +298,41 @@ pub fn Registrar.restore(
   if missing.any(round => wire.progress.registered.has(round)) { return }
 
   seat = Seat { inherited, ledger: recovery.gathered, is_frozen: recovery.asked.is_freezing }
-  prove @fits(wire.past)
-  prove seat.ledger.covers(inherited) and seat.ledger.floor >= floor
-  prove every round: Round {
-    if @recovery is some(own) and own.asked.may_register(registry, round) {
-      missing.has(round) or seat.ledger.knows(round)
-    }
-  }
-
-  for done, round in missing {
-    invariant @fits(wire.past) and wire.past.is_step_of(@id, old wire.past)
-    invariant identical(wire.progress.registered, old wire.progress.registered)
-    invariant every earlier in missing[..done] {
-      wire.past.announced(
-        :withdrawn(Registration { member: @id, registry, round: earlier }, wire.past.disk(@id))
-      )
-    }
-
-    @withdraw(registry, round, edit wire)
-  }
-
-  prove wire.past.may_start(registry, seat.inherited) and seat.ledger.covers(seat.inherited)
-  prove wire.past.is_sound(seat.ledger) and wire.past.has_dropped(@id, registry, seat.ledger.floor)
+  @withdraw(registry, missing, edit wire)
   prove every history: History {
     if wire.past.stands(history) and history.from == @id and history.registry == registry {
-      not missing.has(history.round)
-    }
-  }
-
-  prove every history: History {
-    if wire.past.stands(history) and history.from == @id and history.registry == registry {
-      seat.ledger.knows(history.round)
+      not missing.has(history.round) and seat.ledger.knows(history.round)
     }
   }
 
   @seats[registry] = seat
 }
 
-fn Registrar.withdraw(self, registry: RegistryId, round: Round, edit wire: Wire) {
-  proved require @fits(wire.past), not wire.progress.registered.has(round)
-  spec notice =
-    Notice.withdrawn(Registration { member: @id, registry, round }, (old wire.past).disk(@id))
-  claim @fits(wire.past) and identical(wire.past, (old wire.past).with_notice(notice))
-  claim identical(wire.progress.registered, old wire.progress.registered)
+fn Registrar.withdraw(self, registry: RegistryId, rounds: [Round], edit wire: Wire) {
+  proved require @fits(wire.past), every round in rounds { not wire.progress.registered.has(round) }
+  claim @fits(wire.past) and wire.past.is_step_of(@id, old wire.past)
+  claim @has_withdrawn(registry, rounds, wire.past)
 
-  registration = Registration { member: @id, registry, round }
-  proof withdrawal_is_consistent(wire.past, registration, wire.past.disk(@id))
-  wire.announce(:withdrawn(registration, wire.disk(@id)))
+  for done, round in rounds {
+    invariant @fits(wire.past) and wire.past.is_step_of(@id, old wire.past)
+    invariant identical(wire.progress.registered, old wire.progress.registered)
+    invariant @has_withdrawn(registry, rounds[..done], wire.past)
+
+    registration = Registration { member: @id, registry, round }
+    proof withdrawal_is_consistent(wire.past, registration, wire.past.disk(@id))
+    wire.announce(:withdrawn(registration, wire.disk(@id)))
+  }
+}
+
+spec fn Registrar.has_withdrawn(self, registry: RegistryId, rounds: [Round], past: Past) -> Bool {
+  every round in rounds {
+    past.announced(:withdrawn(Registration { member: @id, registry, round }, past.disk(@id)))
+  }
 }
 
 pub proof fn registrar_still_fits(registrar: Registrar, before: Past, after: Past) {
   require registrar.fits(before), after.is_without(registrar.id, before)
   claim registrar.fits(after)
-
-  prove every history: History {
-    if after.stands(history) and history.from == registrar.id { before.stands(history) }
-  }
 
   prove every registry: Int, floor: Round {
     if before.is_inherited_floor(registry, floor) { after.is_inherited_floor(registry, floor) }
