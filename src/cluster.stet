@@ -15,7 +15,8 @@ import ./safety
 import ./voter { Voter }
 import ./wire { Wire }
 
-type Node = registrar(Registrar) | leader(Leader) | voter(Voter)
+// There may be thousands of voters, and a leader is many times the size of one.
+type Node = registrar(Registrar) | leader(Box<Leader>) | voter(Voter)
 
 spec fn Node.fits(self, id: NodeId, past: Past) -> Bool {
   opaque
@@ -199,7 +200,7 @@ pub fn Cluster.new(registrars: Size, leaders: Size) -> Cluster {
   leader_ids = List.filled_by(leaders, rank => NodeId(registrars + rank))
   var nodes = List<Node>()
   for id in registry { nodes.push(:registrar(Registrar.founder(id))) }
-  for id in leader_ids { nodes.push(:leader(Leader(id, leader_ids))) }
+  for id in leader_ids { nodes.push(:leader(Box.of(Leader(id, leader_ids)))) }
   Cluster { nodes, wire: Wire(registry), log: Map(), disposable: Set() }
 }
 
@@ -323,6 +324,11 @@ pub fn Cluster.deliver(edit self, ticket: Ticket) -> List<Notice> {
   @nodes[id].receive(packet.message, edit @wire, proof_only(id))
   proof step_keeps_all(old @nodes, id, @nodes[id], old @wire.past, @wire.past)
   @read_notices()
+}
+
+// Has the processor start to load the packet's recipient, which changes no result.
+pub fn Cluster.prefetch_recipient(self, ticket: Ticket) {
+  @nodes.prefetch(@wire.in_flight.at(ticket).to)
 }
 
 pub fn Cluster.discard(edit self, ticket: Ticket) { @wire.discard(ticket) }

@@ -57,6 +57,12 @@ inline fn Network.schedule(edit self, ticket: Ticket, now: Int, delay: Count, is
 
 pub fn Network.next_tick(self) -> Int? { @arrivals.peek()?.tick }
 
+// The packet that's this far behind one that has just arrived, among those with the same delay.
+pub fn Network.follower(self, arrival: Arrival, places: Size) -> Ticket? {
+  queue = try @queues.get(arrival.delay)
+  queue.get(places)?.ticket
+}
+
 pub fn Network.pop_arrival(edit self) -> Arrival? {
   delay = try @arrivals.peek()?.delay
   if edit @queues.get(delay) is some(queue) {

@@ -8,12 +8,12 @@ pub type Ticket = Size
 
 pub data Packet { to: NodeId, message: Message }
 
-// `recent` may be this many times as long as the packets that it holds.
-const max_spread = 16
+// `recent` is halved once it has this many places for each packet that it holds.
+const max_spread = 8
 
 pub type Packets {
   // Those from `first_recent` on, with a gap for each that has gone.
-  recent: Deque<Packet?>,
+  recent: List<Packet?>,
   first_recent: Ticket = 0,
   recent_count: Size = 0,
   // Earlier ones, which would have kept a long run of gaps alive.
@@ -24,7 +24,7 @@ pub type Packets {
 pub fn Packets.new() -> Packets {
   claim every ticket: Ticket { result.get(ticket) is none }
 
-  Packets { recent: Deque(), stragglers: Map() }
+  Packets { recent: [], stragglers: Map() }
 }
 
 pub fn Packets.next_ticket(self) -> Ticket { @first_recent + @recent.size }
@@ -43,7 +43,7 @@ pub inline fn Packets.add(edit self, take packet: Packet) {
     @get(ticket) == old packet or @get(ticket) == (old self).get(ticket)
   }
 
-  @recent.push_back(packet)
+  @recent.push(packet)
   @recent_count += 1
 }
 
@@ -57,15 +57,27 @@ pub inline fn Packets.remove(edit self, ticket: Ticket) {
     @recent_count -= 1
   }
 
-  while @recent.first() is some(none) or @recent.size > max_spread * @recent_count {
-    if @recent.pop_front() is some(some(packet)) {
-      @stragglers[@first_recent] = packet
-      @recent_count -= 1
-    }
-
-    @first_recent += 1
-  }
+  if @recent.size > max_spread * (@recent_count + 8) { @drop_older_half() }
 }
+
+fn Packets.drop_older_half(edit self) {
+  claim every ticket: Ticket { @get(ticket) == (old self).get(ticket) }
+
+  half = @recent.size / 2
+  var stragglers = replace(edit @stragglers, Map())
+  for index in 0..half {
+    packet = @recent[index] else continue
+    stragglers[@first_recent + index] = packet
+    @recent_count -= 1
+  }
+
+  @recent.remove_range(0, half)
+  @first_recent += half
+  @stragglers = stragglers
+}
+
+// Has the processor start to load the packet, which changes no result.
+pub inline fn Packets.prefetch(self, ticket: Ticket) { @recent.prefetch(ticket - @first_recent) }
 
 // Oldest first.
 pub fn Packets.tickets(self) -> List<Ticket> {
