@@ -167,12 +167,14 @@ pub spec fn Cluster.bears_out(self, notices: [Notice]) -> Bool {
   }
 }
 
-// These notices account for all that the log has gained since `before`.
+// These notices account for all that the log has gained, and any disposal, since `before`.
 pub spec fn Cluster.reports(self, notices: [Notice], before: Cluster) -> Bool {
-  @bears_out(notices) and every slot, _ in @log {
-    before.log.has(slot)
-      or any notice in notices { notice is :chosen(chosen) and chosen.slot == slot }
-  }
+  (not notices.is_empty() or identical(@disposable, before.disposable))
+    and @bears_out(notices)
+    and every slot, _ in @log {
+      before.log.has(slot)
+        or any notice in notices { notice is :chosen(chosen) and chosen.slot == slot }
+    }
 }
 
 // Nodes have acted since `before`, and the operator has asked for no change.
@@ -318,7 +320,7 @@ pub fn Cluster.deliver(edit self, ticket: Ticket) -> List<Notice> {
     @wire.past.has_voted(sent.to, proposal)
   }
 
-  packet = @wire.in_flight.at(ticket)
+  packet = copy @wire.in_flight.at(ticket)
   proof if packet.message is :propose(proposal) { only_rivals_close(self, proposal.round) }
   id = packet.to
   @nodes[id].receive(packet.message, edit @wire, proof_only(id))
@@ -389,6 +391,7 @@ fn Cluster.read_notices(edit self) -> List<Notice> {
   claim identical(@nodes, old @nodes)
   claim @has_run_on_from(old self) and @reports(result, old self)
 
+  if @wire.notices.is_empty() { return [] }
   notices = @wire.take_notices()
   for done, notice in notices {
     invariant @has_run_on_from(old self) and @reports(notices[..done], old self)

@@ -78,6 +78,6 @@ test "each beat repeats a request that's unanswered" {
   trial.wire = Wire([0])
   trial.beat(1)
   heartbeat = Message.heartbeat(0, trial.leader.highest)
-  expect in_flight(trial.wire).map(packet => (packet.to, packet.message))
+  expect in_flight(trial.wire).map(packet => (packet.to, copy packet.message.value))
     == [(8, heartbeat), (0, heartbeat), (0, request)]
 }

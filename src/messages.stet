@@ -105,7 +105,7 @@ pub data Mandate {
   found: List<Extent> = [],
 }
 
-pub fn Message.sender(self) -> NodeId {
+pub inline fn Message.sender(self) -> NodeId {
   match self {
     :register(_, group) => group.round.leader
     :retire(_, round) | :heartbeat(_, round) => round.leader

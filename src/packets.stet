@@ -6,7 +6,8 @@ import ./rounds { NodeId }
 // Packets are numbered in the order that they were sent.
 pub type Ticket = Size
 
-pub data Packet { to: NodeId, message: Message }
+// All the recipients of a message share it.
+pub data Packet { to: NodeId, message: Frozen<Message> }
 
 // `recent` is halved once it has this many places for each packet that it holds.
 const max_spread = 8

@@ -1,6 +1,6 @@
 import random
 
-fn packet(to: NodeId) -> Packet { Packet { to, message: :fetch(0, 0) } }
+fn packet(to: NodeId) -> Packet { Packet { to, message: Frozen.of(Message.fetch(0, 0)) } }
 
 test "it holds the same as a Map, however long a packet lingers" (seed: Int) {
   var rng = random.new(seed), packets = Packets(), model = Map<Ticket, Packet>()

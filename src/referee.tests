@@ -220,8 +220,9 @@ pub fn Referee.check_disposal(self, floor: Round, machines: Set<NodeId>) {
 // attempt n has voter 10 + n.
 
 fn Referee.pass(edit self, message: Message) {
-  @see_sent(Packet { to: 0, message })
-  @see_delivered(Packet { to: 0, message })
+  packet = Packet { to: 0, message: Frozen.of(message) }
+  @see_sent(packet)
+  @see_delivered(packet)
 }
 
 fn Referee.register(edit self, attempt: Size, floor: Round = no_round) {

@@ -397,6 +397,8 @@ fn Simulator.step(edit self, event: Event) {
   }
 
   dispatch(first_ticket, @now, edit @cluster, edit @network, edit @timeline)
+  if notices.is_empty() { return }
+
   waiting_count = @client.waiting_count()
   records.note_choices(notices, @cluster, @now, edit @choices, edit @client, edit @timeline)
   if @client.waiting_count() < waiting_count { @beats_without_progress = 0 }

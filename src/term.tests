@@ -1,5 +1,5 @@
 import ./helpers { in_flight, last_sent, proposal, round }
-import ./messages { Survey }
+import ./messages { Message, Survey }
 import ./packets { Packet }
 import ./rounds { no_round }
 
@@ -68,7 +68,8 @@ test "only unanswered proposals are sent again" {
   trial.hear_votes([10], 0)
   trial.hear_votes([10, 11], 1)
   trial.term.resend(edit wire)
-  expect in_flight(wire) == [11, 12].map(to => Packet { to, message: :propose(proposal(5, 0, 0)) })
+  expect in_flight(wire)
+    == [11, 12].map(to => Packet { to, message: Frozen.of(Message.propose(proposal(5, 0, 0))) })
 }
 
 fn Trial.resent_slots(edit self) -> List<Size> {

@@ -83,17 +83,18 @@ pub fn Wire.is_withdrawn(self, history: History) -> Bool {
   @withdrawals.get(history.registration()) is some(disk) and history.disk < disk
 }
 
-pub fn Wire.send(edit self, recipients: [NodeId], message: Message) {
+pub fn Wire.send(edit self, recipients: [NodeId], take message: Message) {
   proved require @past.allows(message), @past.with_message(message).is_consistent()
   proved require if message is :retire(_, round) { @past.has_stored_copy(round) }
   proved require every to in recipients { @past.may_address(to, message) }
-  claim identical(@past, (old @past).with_message(message))
+  claim identical(@past, (old @past).with_message(old message))
 
   proof permissions_last(@past, @past.with_message(message))
   proof copies_last(@past, @past.with_message(message))
   @past = proof_only(@past.with_message(message))
   @progress.note_message(message)
-  for to in recipients { @in_flight.add(Packet { to, message }) }
+  sent = Frozen.of(message)
+  for to in recipients { @in_flight.add(Packet { to, message: sent }) }
 }
 
 pub fn Wire.discard(edit self, ticket: Ticket) {
