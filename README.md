@@ -9,7 +9,7 @@ A leader takes each round through five stages:
 | opened | It has sent the round's voters to the registry. |
 | registered | A majority of the registry has recorded them, and named the earlier groups. |
 | consulted | A majority of each of those groups has reported its votes. The round can now propose. Until then, the leader goes on writing in its previous round. |
-| copied | The new voters have chosen the whole log again. |
+| copied | The new voters have chosen the whole log again, and a majority has each slot on disk. |
 | retired | A majority of the registry has dropped the earlier groups. Their machines are disposable, and the simulator switches them off for good. |
 
 ## Running it
@@ -101,10 +101,12 @@ An empty disk mustn't be taken to mean that nothing happened, or a chosen comman
 
 | Machine | After a wipe |
 |-|-|
-| A voter | It votes at once, except in a round that some leader has closed. When it's consulted, it says which slots it may have lost. The leader goes on once it has found those with other voters or in its own proposals, or has heard from half of the group who lost nothing. |
-| A registry machine | It asks the other members for their records, at once and at each heartbeat. It counts toward no majority of that registry until it has all that it could have recorded, which usually takes one round trip. |
+| A voter | It votes at once, except in a round that some leader has closed. The leader that's writing gives it the whole log back, starting at the next beat. When it's consulted, it says which slots it may have lost. The leader goes on once it has found those with other voters or in its own proposals, or has heard from half of the group who lost nothing. |
+| A registry machine | It asks the other members for their records at once, and then once a beat, whether or not anyone is leading. It counts toward no majority of that registry until it has every registered round that it could have recorded, which usually takes one round trip. If it may have answered another round that it can't find, it takes that answer back. |
 
-A machine that had stored nothing just restarts, and any wiped machine is a full member of later lists. Only a new round copies the log to a wiped voter, so name the same `voters` again, and wait `until settled`, before wiping the next.
+A machine that had stored nothing isn't held back, and any wiped machine is a full member of later lists. To replace every disk of a healthy cluster, wipe the machines one at a time, 10 beats apart. A beat is twice the longest delay plus one tick, so with the default delay that's `wait 70`. `until settled` doesn't wait for that.
+
+If new voters are wiped during a change, their erased votes don't count as copies. The old voters stay "not yet" disposable until a majority of the new ones has each copied slot again.
 
 In examples/wipe.txt, only a and b have x=1 when a is wiped. Then b and ann crash. Bob hears from a and c, which are a majority, but waits for b:
 
@@ -143,21 +145,23 @@ Each line is one command, and ends in LF, CRLF or a bare carriage return. A word
 - Wiping half or more of a list, before the machines have got their votes or records back, can stall a run for good. That's so even if nothing was really lost, when the others can't show it. The log never changes to get around that. "Settled" says that the writes were chosen, and not that any disk still has them.
 - A retried write can fill two slots.
 - Very heavy loss can end in "Stalled".
-- Numbers go up to a billion. Each new round copies the whole log, so a run's work grows with its writes times its rounds. It also grows with the ticks, even idle ones: with the default delay, a billion take about a minute.
+- Numbers go up to a billion. Each new round copies the whole log, and so does each wipe of a voter, so a run's work grows with its writes times those. It also grows with the ticks, even idle ones: with the default delay, a billion take about a minute.
+- Each round consults every unretired one, so while none can retire, the work grows with the square of their number. Two million ticks of an outage at 50% loss take about 2 seconds, and 5,000 changes of voters 5 ticks apart take about 7. The timeline lists those groups too, so use `--show nothing`. Each voter's answer also carries its votes, so a long log multiplies that work: 2,000 changes that each stop at `until consulted` and make a write take over 4 minutes.
 
 ## What's proved
 
 ### The nodes
 
-These hold for any number of nodes, however messages are delayed, lost, repeated or reordered, whenever leaders crash or compete, and through any changes of registry and any wipes. They assume that a leader keeps its count of attempts through a crash, and that a wiped machine is told how far the leaders have got. They also assume that every running leader knows the latest voters, the installed registry and which machines have been wiped. That no machine gets two roles is checked at each change.
+These hold for any number of nodes, however messages are delayed, lost, repeated or reordered, whenever leaders crash or compete, and through any changes of registry and any wipes. They assume that a leader keeps its count of attempts through a crash, and that a wiped machine is told how far the leaders have got. They also assume that every running leader knows the latest voters, the installed registry, which machines have been wiped and which answers those have taken back. That no machine gets two roles is checked at each change.
 
-A command is *chosen* once a majority of a group has voted for it, even if a wipe has since erased those votes. **Nothing here proves that a disk still has a chosen command.** Wipes can lose one, though no other can take its slot.
+A command is *chosen* once a majority of a group has voted for it, even if a wipe has since erased those votes. **That a disk still has a chosen command is proved only for the moment when old voters are declared disposable.** Wipes can lose one, though no other can take its slot.
 
 - **Each log position keeps one chosen command forever.** No two majorities, of the same group or of different ones, vote for different commands in one slot. The cluster's log holds only commands that were chosen, and never changes a slot. A command enters the log only when a leader learns of the choice, so a stalled run's log may lack one that was chosen.
-- **A leader consults first.** A round proposes nothing and retires nothing until it's registered, which means that a majority of one registry has recorded it. It must also have heard from a majority of the voters of every earlier registered round. It may skip one only if a registry node has told it that a round between the two copied the log and retired that group. No round proposes a different command for a slot that an earlier round chooses.
-- **Changing the registry forgets nothing.** What a member hands over includes all that it ever registers or retires for that registry. A new member answers only once it has records, and those include all that a majority of any earlier registry registers or retires, less the groups that have been retired.
+- **A leader consults first.** A round proposes nothing and retires nothing until it's registered, which means that a majority of one registry has recorded it, and hasn't taken that back. Only a wiped member takes an answer back, and never one that a leader registers its round with. The round must also have heard from a majority of the voters of every earlier registered round. It may skip one only if a registry node has told it that a round between the two copied the log and retired that group, or, after a wipe, asked to. No round proposes a different command for a slot that an earlier round chooses.
+- **Changing the registry forgets nothing.** What a member hands over includes all that it ever registers or retires for that registry, less any answer that it takes back. A new member answers only once it has records, and those include all that a majority of any earlier registry registers or retires, less the groups that have been retired.
 - **No future leader needs a disposable registry machine.** It's in neither the installed registry nor a later one, and no leader asks it to register, retire, freeze or install again. When it's declared disposable, a majority of the installed registry holds the earlier registries' records. Only a wipe takes them away.
-- **No future leader needs a disposable voter. With wipes, only part of this is proved.** The latest round that retired groups has had its own voters choose all that was chosen before it. No higher round has to consult a disposable machine, or asks it to vote, even one that was opened before the disposal. New voters never include one. But if the new voters are wiped during a change, the old ones can be declared disposable while they hold the only copies of a command (see REVIEWS.md).
+- **No future leader needs a disposable voter.** The latest round that retired groups has had its own voters choose all that was chosen before it. At the moment that it retired them, each of those commands was on the present disks of a majority of its voters, none of them disposable. Only a later wipe takes them away. No higher round has to consult a disposable machine, or asks it to vote, even one that was opened before the disposal. New voters never include one.
+- **An erased vote is no copy.** A leader says that it has copied the log, or asks to retire groups, only while a majority of its voters has voted for each copied slot from their present disks.
 - **A wiped machine keeps nothing.** It comes back with no votes and no records. It knows at most its role, and how far the leaders have got.
 - **A leader's own changes of voters or registry don't stop it proposing.** Once it's writing, it proposes each write that it's given at once, until it crashes or hears of a round higher than its own. No voter refuses a proposal of the round that it's writing in, unless another leader has consulted or proposed in a higher one. That the write reaches the leader, that the proposal goes to the voters, and how soon it's chosen are only tested. Writes do stop if the new voters lack a running majority.
 
@@ -180,13 +184,14 @@ These proofs start after the script is parsed, and stop before the rows are put 
 
 - That anything is ever chosen or becomes disposable: once faults stop, every write is chosen, every change finishes and every old machine can go.
 - When a change of registry starts, that none is skipped, how long its steps take, and that a member that missed the handover catches up within 10 beats.
-- That a wiped machine gets back to work, that a run finishes when only a minority of each list has been wiped, and that wiping one machine of a healthy cluster of three and three slows no write.
+- That a wiped voter gets the log back within 10 beats. That a wiped registry member asks at once, and counts again within 10 beats of the last fault, whatever rounds were abandoned.
+- That a run finishes when only a minority of each list has been wiped, and that wiping a healthy cluster of three and three, one machine every 10 beats, loses nothing and slows no write.
 - How long a write takes during a change. With no faults and one change at a time, it takes one round trip, whether the delay is fixed or varies. When changes of voters overlap, each one that's asked for while a write waits may add another.
 - That each command other than a write does what it says, including which node `leader` names and where an `until` stops.
 - The simulated clock and network, that a machine that's off answers nobody, and the names and times of a stream's writes.
-- That an outage's traffic grows no faster than the writes and the ticks.
+- That an outage's traffic grows no faster than the writes and the ticks, and, with a short log, a run's time no faster than the square of its unretired rounds.
 - The rest of the report: the timeline, the wording and names in the summary, whether it has a third table, "Stalled", the verdict's ticks and the exit code. For random scripts, a separate auditor works out the whole summary from the timeline's messages, taking just each slot's command, when a leader froze a registry and a stall's last tick from the run.
 - Reading scripts.
 - That the program doesn't panic. The proofs say nothing of a run that does.
 
-The tests also set a random adversary on the cluster, with and without wipes, while a separate referee checks the rules on choosing, consulting, freezing and disposal from the traffic. The referee's check of consulting is itself tried on forged traffic.
+The tests also set a random adversary on the cluster, with and without wipes, while a separate referee checks the rules on choosing, consulting, copying, freezing and disposal from the traffic. The referee's check of consulting is itself tried on forged traffic.
