@@ -1,13 +1,32 @@
 // These tests run the real main on a simulated machine.
 import server/scenarios { CommandResult, run_command, start_command, write_file }
 
+with scenarios
+
+// Runs it once, with the script as its standard input.
+pub fn run_tool(script: [u8], options: Str = "") -> CommandResult {
+  var outcome = CommandResult {}
+  scenarios.run(main, autostart: false, () => { outcome = run_command(options, input: script) })
+  outcome
+}
+
+// It prints just this timeline and summary.
+pub fn expect_report(script: [u8], expected: [u8], options: Str = "", exit_code: u8 = 0) {
+  expect run_tool(script, options) == CommandResult { exit_code, stdout: expected.utf8_lossy() }
+}
+
+pub fn expect_summary(script: [u8], expected: [u8], options: Str = "", exit_code: u8 = 0) {
+  expect_report(script, expected, "{options} --show nothing", exit_code)
+}
+
 const change = "delay 1\nvoters a b c\nwrite x=1\nuntil settled\nvoters c d e\nwrite y=2\n"
 
+// The machine has that script in a file named `change`.
 fn with_tool(scene: fn()) {
   scenarios.run(main, autostart: false, files: [("change", change)], scene)
 }
 
-test "it reports the log and the machines" with scenarios {
+test "it reports the log and the machines" {
   expected = """
     slot  chosen at  by   command
        0          4  ann  x=1
@@ -32,14 +51,11 @@ test "it reports the log and the machines" with scenarios {
 const crash_script: [u8] = embed "../examples/crash-mid-change.txt"
 const crash_report: [u8] = embed "../test/crash-mid-change.out"
 
-test "the timeline follows a change through a leader's crash" with scenarios {
-  with_tool(() => {
-    write_file("crash", crash_script)
-    expect run_command("crash") == CommandResult { stdout: crash_report.utf8_lossy() }
-  })
+test "the timeline follows a change through a leader's crash" {
+  expect_report(crash_script, crash_report)
 }
 
-test "the timeline can show each message, and those that are lost" with scenarios {
+test "the timeline can show each message, and those that are lost" {
   script = "delay 1\nvoters a\ncrash r3\nwrite x\nuntil settled\nvoters b"
   expected = [
     "1    ann -> r1: register 1.1/ann (a)",
@@ -48,14 +64,11 @@ test "the timeline can show each message, and those that are lost" with scenario
     "6    r1 -> ann: registered 2.2/ann, after 1 group",
     "8    a -> ann: promised 2.2/ann, with 1 vote",
   ]
-  with_tool(() => {
-    lines =
-      run_command("--show messages", input: script).stdout.lines().map(line => "{line.trim()}")
-    for line in expected { expect lines.has("{line}") }
-  })
+  lines = run_tool(script, "--show messages").stdout.lines().map(line => "{line.trim()}")
+  for line in expected { expect lines.has("{line}") }
 }
 
-test "a run that can't finish says so, and exits with 1" with scenarios {
+test "a run that can't finish says so, and exits with 1" {
   script = "delay 1\nvoters a\nuntil retired\ncrash a\nvoters b\nwrite x\nuntil consulted"
   expected = """
     slot  chosen at  by  command
@@ -67,13 +80,10 @@ test "a run that can't finish says so, and exits with 1" with scenarios {
     Stalled at line 7 (`until consulted`), and gave up at tick 3027. Writes chosen: 0 of 1.
 
     """
-  with_tool(() => {
-    expect run_command("--show nothing", input: script)
-      == CommandResult { exit_code: 1, stdout: expected }
-  })
+  expect_summary(script, expected, exit_code: 1)
 }
 
-test "the log marks no-ops, and a write that was chosen in two slots" with scenarios {
+test "the log marks no-ops, and a write that was chosen in two slots" {
   script = """
     loss 40%
     voters a b c
@@ -98,29 +108,23 @@ test "the log marks no-ops, and a write that was chosen in two slots" with scena
        6        195  ann  w2
 
     """
-  with_tool(() => {
-    expect run_command("--seed 85 --show nothing", input: script).stdout.starts_with(expected)
-  })
+  expect run_tool(script, "--seed 85 --show nothing").stdout.starts_with(expected)
 }
 
-test "a stalled run's log shows its gaps" with scenarios {
+test "a stalled run's log shows its gaps" {
   script = "loss 50%\nvoters a\nstream 3 every 0\nuntil consulted\nwait 7\ncrash all\ncrash leader"
-  with_tool(() => {
-    report = run_command("--seed 2", input: script).stdout
-    expect report.contains("nobody is leading\n")
-    expect report.contains("   0          -  -    (not known)\n   1         34  ann  w2\n")
-  })
+  report = run_tool(script, "--seed 2").stdout
+  expect report.contains("nobody is leading\n")
+  expect report.contains("   0          -  -    (not known)\n   1         34  ann  w2\n")
 }
 
-test "the seed alone decides what the network does" with scenarios {
+test "the seed alone decides what the network does" {
   script = "loss 20%\nduplicate 20%\nvoters a b c\nstream 9 every 3\nwait 20\nvoters d e f"
-  with_tool(() => {
-    expect run_command("--seed 7", input: script) == run_command("--seed 7", input: script)
-    expect run_command("--seed 7", input: script) != run_command("--seed 8", input: script)
-  })
+  expect run_tool(script, "--seed 7") == run_tool(script, "--seed 7")
+  expect run_tool(script, "--seed 7") != run_tool(script, "--seed 8")
 }
 
-test "the timeline follows a change of registry, which gets a table of its own" with scenarios {
+test "the timeline follows a change of registry, which gets a table of its own" {
   script = """
     delay 1
     voters a b c
@@ -163,12 +167,10 @@ test "the timeline follows a change of registry, which gets a table of its own" 
     Settled at tick 14. Writes chosen: 1 of 1, the slowest in 2 ticks.
 
     """
-  with_tool(() => {
-    expect run_command("", input: script) == CommandResult { stdout: expected }
-  })
+  expect_report(script, expected)
 }
 
-test "writes go on while the registry and the voters both change" with scenarios {
+test "writes go on while the registry and the voters both change" {
   script = """
     delay 1
     voters a b c
@@ -209,12 +211,10 @@ test "writes go on while the registry and the voters both change" with scenarios
     Settled at tick 32. Writes chosen: 7 of 7, the slowest in 2 ticks.
 
     """
-  with_tool(() => {
-    expect run_command("--show nothing", input: script) == CommandResult { stdout: expected }
-  })
+  expect_summary(script, expected)
 }
 
-test "a leader that takes over redoes a change that was frozen" with scenarios {
+test "a leader that takes over redoes a change that was frozen" {
   script = """
     delay 1
     voters a b c
@@ -252,12 +252,10 @@ test "a leader that takes over redoes a change that was frozen" with scenarios {
     Settled at tick 51. Writes chosen: 2 of 2, the slowest in 25 ticks.
 
     """
-  with_tool(() => {
-    expect run_command("--show nothing", input: script) == CommandResult { stdout: expected }
-  })
+  expect_summary(script, expected)
 }
 
-test "a member that missed the handover catches up with the old machines gone" with scenarios {
+test "a member that missed the handover catches up with the old machines gone" {
   script = """
     delay 1
     voters a b c
@@ -293,13 +291,10 @@ test "a member that missed the handover catches up with the old machines gone" w
     Settled at tick 216. Writes chosen: 2 of 2, the slowest in 2 ticks.
 
     """
-  with_tool(() => {
-    expect run_command("--show nothing", input: script) == CommandResult { stdout: expected }
-  })
+  expect_summary(script, expected)
 }
 
-test "changes of registry queue up, and a disposed machine's name goes to a new one"
-    with scenarios {
+test "changes of registry queue up, and a disposed machine's name goes to a new one" {
   script = """
     delay 1
     voters a b c
@@ -329,12 +324,10 @@ test "changes of registry queue up, and a disposed machine's name goes to a new 
     Settled at tick 22. Writes chosen: 0 of 0.
 
     """
-  with_tool(() => {
-    expect run_command("--show nothing", input: script) == CommandResult { stdout: expected }
-  })
+  expect_summary(script, expected)
 }
 
-test "a change waits for a majority of the old registry" with scenarios {
+test "a change waits for a majority of the old registry" {
   script = """
     delay 1
     voters a b c
@@ -364,24 +357,18 @@ test "a change waits for a majority of the old registry" with scenarios {
     Settled at tick 115. Writes chosen: 1 of 1, the slowest in 2 ticks.
 
     """
-  with_tool(() => {
-    expect run_command("--show nothing", input: script) == CommandResult { stdout: expected }
-  })
+  expect_summary(script, expected)
 }
 
 const registry_script: [u8] = embed "../examples/replace-registry.txt"
 
-test "the example replaces a dead registry machine, and then survives losing another"
-    with scenarios {
-  with_tool(() => {
-    write_file("example", registry_script)
-    report = run_command("example").stdout
-    expect report.contains("57  bob has installed registry 2 (r2 r3 r4)\n")
-    expect report.contains("Settled at tick 68. Writes chosen: 3 of 3")
-  })
+test "the example replaces a dead registry machine, and then survives losing another" {
+  report = run_tool(registry_script).stdout
+  expect report.contains("57  bob has installed registry 2 (r2 r3 r4)\n")
+  expect report.contains("Settled at tick 68. Writes chosen: 3 of 3")
 }
 
-test "writes go on while a voter and a registry machine are wiped" with scenarios {
+test "writes go on while a voter and a registry machine are wiped" {
   script = """
     delay 1
     voters a b c
@@ -423,12 +410,10 @@ test "writes go on while a voter and a registry machine are wiped" with scenario
     Settled at tick 18. Writes chosen: 4 of 4, the slowest in 2 ticks.
 
     """
-  with_tool(() => {
-    expect run_command("", input: script) == CommandResult { stdout: expected }
-  })
+  expect_report(script, expected)
 }
 
-test "a crashed voter comes back wiped, and votes in the round that it missed" with scenarios {
+test "a crashed voter comes back wiped, and votes in the round that it missed" {
   script = """
     delay 1
     voters a b c
@@ -488,12 +473,10 @@ test "a crashed voter comes back wiped, and votes in the round that it missed" w
     Settled at tick 46. Writes chosen: 2 of 2, the slowest in 14 ticks.
 
     """
-  with_tool(() => {
-    expect run_command("", input: script) == CommandResult { stdout: expected }
-  })
+  expect_report(script, expected)
 }
 
-test "a wiped voter can be replaced" with scenarios {
+test "a wiped voter can be replaced" {
   script = """
     delay 1
     voters a b c
@@ -518,12 +501,10 @@ test "a wiped voter can be replaced" with scenarios {
     Settled at tick 28. Writes chosen: 2 of 2, the slowest in 2 ticks.
 
     """
-  with_tool(() => {
-    expect run_command("--show nothing", input: script) == CommandResult { stdout: expected }
-  })
+  expect_summary(script, expected)
 }
 
-test "a wiped voter that's named again can stand in for another" with scenarios {
+test "a wiped voter that's named again can stand in for another" {
   script = """
     delay 1
     voters a b c
@@ -549,12 +530,10 @@ test "a wiped voter that's named again can stand in for another" with scenarios 
     Settled at tick 30. Writes chosen: 2 of 2, the slowest in 2 ticks.
 
     """
-  with_tool(() => {
-    expect run_command("--show nothing", input: script) == CommandResult { stdout: expected }
-  })
+  expect_summary(script, expected)
 }
 
-test "a wiped registry machine that's named again can stand in for another" with scenarios {
+test "a wiped registry machine that's named again can stand in for another" {
   script = """
     delay 1
     voters a b c
@@ -585,12 +564,10 @@ test "a wiped registry machine that's named again can stand in for another" with
     Settled at tick 45. Writes chosen: 2 of 2, the slowest in 21 ticks.
 
     """
-  with_tool(() => {
-    expect run_command("--show nothing", input: script) == CommandResult { stdout: expected }
-  })
+  expect_summary(script, expected)
 }
 
-test "a wiped machine stays on its side of a partition" with scenarios {
+test "a wiped machine stays on its side of a partition" {
   script = """
     delay 1
     voters a b c
@@ -613,12 +590,10 @@ test "a wiped machine stays on its side of a partition" with scenarios {
     Settled at tick 23. Writes chosen: 1 of 1, the slowest in 23 ticks.
 
     """
-  with_tool(() => {
-    expect run_command("--show nothing", input: script) == CommandResult { stdout: expected }
-  })
+  expect_summary(script, expected)
 }
 
-test "wiping a disposable machine does nothing" with scenarios {
+test "wiping a disposable machine does nothing" {
   script = """
     delay 1
     voters a
@@ -659,12 +634,10 @@ test "wiping a disposable machine does nothing" with scenarios {
     Settled at tick 18. Writes chosen: 1 of 1, the slowest in 2 ticks.
 
     """
-  with_tool(() => {
-    expect run_command("", input: script) == CommandResult { stdout: expected }
-  })
+  expect_report(script, expected)
 }
 
-test "old voters aren't disposable while they hold the only copies of a write" with scenarios {
+test "old voters aren't disposable while they hold the only copies of a write" {
   script = """
     delay 1
     voters a b c
@@ -691,13 +664,10 @@ test "old voters aren't disposable while they hold the only copies of a write" w
     Stalled, and gave up at tick 3039. Writes chosen: 1 of 1, the slowest in 4 ticks.
 
     """
-  with_tool(() => {
-    expect run_command("--show nothing", input: script)
-      == CommandResult { exit_code: 1, stdout: expected }
-  })
+  expect_summary(script, expected, exit_code: 1)
 }
 
-test "new voters that are wiped long before a disposal get the log again" with scenarios {
+test "new voters that are wiped long before a disposal get the log again" {
   script = """
     delay 1
     voters a b c
@@ -731,12 +701,10 @@ test "new voters that are wiped long before a disposal get the log again" with s
     Settled at tick 162. Writes chosen: 2 of 2, the slowest in 22 ticks.
 
     """
-  with_tool(() => {
-    expect run_command("--show nothing", input: script) == CommandResult { stdout: expected }
-  })
+  expect_summary(script, expected)
 }
 
-test "a vote that a wipe has erased doesn't count toward the copy" with scenarios {
+test "a vote that a wipe has erased doesn't count toward the copy" {
   script = """
     delay 1
     voters a b c
@@ -770,12 +738,10 @@ test "a vote that a wipe has erased doesn't count toward the copy" with scenario
     Settled at tick 150. Writes chosen: 2 of 2, the slowest in 23 ticks.
 
     """
-  with_tool(() => {
-    expect run_command("--show nothing", input: script) == CommandResult { stdout: expected }
-  })
+  expect_summary(script, expected)
 }
 
-test "the log survives wiping each voter in turn" with scenarios {
+test "the log survives wiping each voter in turn" {
   script = """
     delay 1
     voters a b c
@@ -803,12 +769,10 @@ test "the log survives wiping each voter in turn" with scenarios {
     Settled at tick 342. Writes chosen: 2 of 2, the slowest in 22 ticks.
 
     """
-  with_tool(() => {
-    expect run_command("--show nothing", input: script) == CommandResult { stdout: expected }
-  })
+  expect_summary(script, expected)
 }
 
-test "a new registry's records survive wiping each member in turn, with no leader" with scenarios {
+test "a new registry's records survive wiping each member in turn, with no leader" {
   script = """
     delay 1
     voters a b c
@@ -846,12 +810,10 @@ test "a new registry's records survive wiping each member in turn, with no leade
     Settled at tick 147. Writes chosen: 2 of 2, the slowest in 15 ticks.
 
     """
-  with_tool(() => {
-    expect run_command("--show nothing", input: script) == CommandResult { stdout: expected }
-  })
+  expect_summary(script, expected)
 }
 
-test "an abandoned round doesn't keep a wiped registry member out" with scenarios {
+test "an abandoned round doesn't keep a wiped registry member out" {
   script = """
     delay 1
     voters a b c
@@ -885,23 +847,18 @@ test "an abandoned round doesn't keep a wiped registry member out" with scenario
     Settled at tick 278. Writes chosen: 2 of 2, the slowest in 4 ticks.
 
     """
-  with_tool(() => {
-    expect run_command("--show nothing", input: script) == CommandResult { stdout: expected }
-  })
+  expect_summary(script, expected)
 }
 
 const wipe_script: [u8] = embed "../examples/wipe.txt"
 
-test "the example waits for the one voter that still has the write" with scenarios {
-  with_tool(() => {
-    write_file("example", wipe_script)
-    report = run_command("example").stdout
-    expect report.contains("114  bob has heard from a b c, and starts writing in 1.2/bob")
-    expect report.contains("   0         10  ann  x=1\n   1        118  bob  y=2\n")
-  })
+test "the example waits for the one voter that still has the write" {
+  report = run_tool(wipe_script).stdout
+  expect report.contains("114  bob has heard from a b c, and starts writing in 1.2/bob")
+  expect report.contains("   0         10  ann  x=1\n   1        118  bob  y=2\n")
 }
 
-test "a bare carriage return ends a line" with scenarios {
+test "a bare carriage return ends a line" {
   expected = """
     slot  chosen at  by   command
        0          9  ann  x=1
@@ -914,17 +871,14 @@ test "a bare carriage return ends a line" with scenarios {
     Settled at tick 9. Writes chosen: 1 of 1, the slowest in 9 ticks.
 
     """
-  with_tool(() => {
-    expect run_command("--show nothing", input: "voters a b c\rwrite x=1\r")
-      == CommandResult { stdout: expected }
-  })
+  expect_summary("voters a b c\rwrite x=1\r", expected)
 }
 
 fn refusal(message: Str) -> CommandResult {
   CommandResult { exit_code: 2, stderr: "matchmakers: {message}\n" }
 }
 
-test "a script that can't be read or has a mistake exits with 2" with scenarios {
+test "a script that can't be read or has a mistake exits with 2" {
   with_tool(() => {
     write_file("binary", [u8(255)])
     expect run_command("missing") == refusal("\"missing\": no such file or folder")
@@ -933,23 +887,19 @@ test "a script that can't be read or has a mistake exits with 2" with scenarios 
   })
 }
 
-test "a name can't take a second role, even after its machine has gone" with scenarios {
-  with_tool(() => {
-    expect run_command("", input: "voters a b c\nregistry r2 r3 r4\nvoters a b r1\n")
-      == refusal("line 3: `r1` already has another role")
-    expect run_command("", input: "voters a b c\nvoters d e f\nuntil settled\nregistry r1 r2 a\n")
-      == refusal("line 4: `a` already has another role")
-  })
+test "a name can't take a second role, even after its machine has gone" {
+  expect run_tool("voters a b c\nregistry r2 r3 r4\nvoters a b r1\n")
+    == refusal("line 3: `r1` already has another role")
+  expect run_tool("voters a b c\nvoters d e f\nuntil settled\nregistry r1 r2 a\n")
+    == refusal("line 4: `a` already has another role")
 }
 
-test "a leader can't be wiped" with scenarios {
-  with_tool(() => {
-    expect run_command("", input: "voters a b c\nwrite x=1\nwipe a ann\n")
-      == refusal("line 3: expected `wipe` and the names of voters or registry machines")
-  })
+test "a leader can't be wiped" {
+  expect run_tool("voters a b c\nwrite x=1\nwipe a ann\n")
+    == refusal("line 3: expected `wipe` and the names of voters or registry machines")
 }
 
-test "a reader that goes away ends the tool with 141" with scenarios {
+test "a reader that goes away ends the tool with 141" {
   with_tool(() => {
     process = start_command("change")
     process.close_output()
