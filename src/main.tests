@@ -97,3 +97,9 @@ test "a leader can't be wiped" {
   expect run_tool("voters a b c\nwrite x=1\nwipe a ann\n")
     == refusal("line 3: expected `wipe` and the names of voters or registry machines")
 }
+
+test "naming the first registry isn't a change that `until frozen` can wait for" {
+  goals = "opened, registered, consulted, copied, retired or settled"
+  expect run_tool("registry r4 r5 r6\nvoters a b c\nuntil frozen\n")
+    == refusal("line 3: expected `until` and one of {goals}")
+}

@@ -1,6 +1,6 @@
 // What the program prints as voters change, leaders crash and messages are lost.
 import server/scenarios
-import ../main { expect_summary, run_tool }
+import ../main { expect_report, expect_summary, run_tool }
 
 with scenarios
 
@@ -71,4 +71,132 @@ test "a stalled run's log shows its gaps" {
   report = run_tool(script, "--seed 2").stdout
   expect report.contains("nobody is leading\n")
   expect report.contains("   0          -  -    (not known)\n   1         34  ann  w2\n")
+}
+
+test "voters change on a slow network that loses and repeats messages" {
+  script = """
+    delay 60 to 68
+    duplicate 50%
+    loss 10%
+    voters a b c
+    stream 6 every 30
+    until retired
+    voters c d e  # a and b go
+    until settled
+    voters a d e
+    write  two   words
+    """
+  expected = """
+    slot  chosen at  by   command
+       0        252  ann  w1
+       1        254  ann  w2
+       2        254  ann  w3
+       3        255  ann  w4
+       4        255  ann  w5
+       5        281  ann  w6
+       6        894  ann  two words
+
+    machine  replaced at  disposable at
+    a                252            766
+    b                252            766
+    c                766           1348
+    d                  -         in use
+    e                  -         in use
+    a                  -         in use
+
+    Settled at tick 1348. Writes chosen: 7 of 7, the slowest in 252 ticks.
+
+    """
+  expect_summary(script, expected, "--seed 3")
+}
+
+test "a log that passes between leaders can gain a no-op and a repeat" {
+  script = """
+    loss 40%
+    voters a b c
+    stream 5 every 0
+    until consulted
+    wait 3
+    crash leader
+    until consulted
+    wait 5
+    voters b c d
+    restart all
+    crash leader
+    """
+  expected = """
+    slot  chosen at  by   command
+       0        200  ann  (no-op)
+       1        207  ann  w2
+       2         68  bob  w3
+       3        196  ann  w4
+       4        195  ann  w5
+       5        202  ann  w1
+       6        198  ann  w4 (repeats slot 3)
+
+    machine  replaced at  disposable at
+    a                 69            228
+    b                  -         in use
+    c                  -         in use
+    d                  -         in use
+
+    Settled at tick 228. Writes chosen: 5 of 5, the slowest in 207 ticks.
+
+    """
+  expect_summary(script, expected, "--seed 993")
+}
+
+test "an `until` that stalls skips the rest of the script" {
+  script = """
+    delay 1
+    voters a b c
+    write x=1
+    until settled
+    crash leader
+    crash leader
+    crash a b
+    voters d e f
+    write y=2
+    until consulted
+    write z=3
+    """
+  expected = """
+         0  > delay 1
+         0  > voters a b c
+         0  ann opens round 1.1/ann (a b c)
+         0  > write x=1
+         0  > until settled
+         2  ann has registered 1.1/ann with r1 r2, and has no group to consult
+         2  ann starts writing in 1.1/ann, with 0 slots to copy
+         2  ann has copied the log into 1.1/ann
+         4  ann has retired every group before 1.1/ann
+         4  slot 0 is chosen: x=1
+         4  > crash leader
+         4  ann crashes
+         4  > crash leader
+         4  nobody is leading
+         4  > crash a b
+         4  a crashes
+         4  b crashes
+         4  > voters d e f
+         4  > write y=2
+         4  > until consulted
+        21  bob opens round 2.2/bob (d e f)
+        23  bob has registered 2.2/bob with r1 r2, and must consult 1.1/ann (a b c)
+
+    slot  chosen at  by   command
+       0          4  ann  x=1
+
+    machine  replaced at  disposable at
+    a                  4        not yet
+    b                  4        not yet
+    c                  4        not yet
+    d                  -         in use
+    e                  -         in use
+    f                  -         in use
+
+    Stalled at line 10 (`until consulted`), and gave up at tick 3027. Writes chosen: 1 of 2, the slowest in 4 ticks.
+
+    """
+  expect_report(script, expected, exit_code: 1)
 }

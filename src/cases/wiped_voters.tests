@@ -373,3 +373,95 @@ test "a vote that a wipe has erased doesn't count toward the copy" {
     """
   expect_summary(script, expected)
 }
+
+test "a wiped voter is sent the log at each beat, and just one slot while it's silent" {
+  script = """
+    registry r1
+    leaders ann
+    delay 1
+    voters a b c
+    write x=1
+    write y=2
+    until settled
+    wipe a
+    crash a
+    wait 6
+    restart a
+    wait 7
+    """
+  expected = """
+         0  > delay 1
+         0  > voters a b c
+         0  ann opens round 1.1/ann (a b c)
+         0  > write x=1
+         0  > write y=2
+         0  > until settled
+         1    ann -> r1: register 1.1/ann (a b c)
+         2    r1 -> ann: registered 1.1/ann, after 0 groups
+         2  ann has registered 1.1/ann with r1, and has no group to consult
+         2  ann starts writing in 1.1/ann, with 0 slots to copy
+         2  ann has copied the log into 1.1/ann
+         3    ann -> r1: retire before 1.1/ann
+         3    ann -> a: propose slot 0 in 1.1/ann
+         3    ann -> b: propose slot 0 in 1.1/ann
+         3    ann -> c: propose slot 0 in 1.1/ann
+         3    ann -> a: propose slot 1 in 1.1/ann
+         3    ann -> b: propose slot 1 in 1.1/ann
+         3    ann -> c: propose slot 1 in 1.1/ann
+         4    r1 -> ann: retired before 1.1/ann
+         4  ann has retired every group before 1.1/ann
+         4    a -> ann: voted for slot 0 in 1.1/ann
+         4    b -> ann: voted for slot 0 in 1.1/ann
+         4  slot 0 is chosen: x=1
+         4    c -> ann: voted for slot 0 in 1.1/ann
+         4    a -> ann: voted for slot 1 in 1.1/ann
+         4    b -> ann: voted for slot 1 in 1.1/ann
+         4  slot 1 is chosen: y=2
+         4  > wipe a
+         4  a restarts with an empty disk
+         4  > crash a
+         4  a crashes
+         4  > wait 6
+         4    c -> ann: voted for slot 1 in 1.1/ann
+         4    ann -> r1: heartbeat 1.1/ann
+         4    ann -> a: propose slot 0 in 1.1/ann (lost)
+         4    ann -> b: propose slot 0 in 1.1/ann
+         4    ann -> c: propose slot 0 in 1.1/ann
+         4    ann -> a: propose slot 1 in 1.1/ann (lost)
+         4    ann -> b: propose slot 1 in 1.1/ann
+         4    ann -> c: propose slot 1 in 1.1/ann
+         4    ann -> r1: retire before 1.1/ann
+         5    b -> ann: voted for slot 0 in 1.1/ann
+         5    c -> ann: voted for slot 0 in 1.1/ann
+         5    b -> ann: voted for slot 1 in 1.1/ann
+         5    c -> ann: voted for slot 1 in 1.1/ann
+         5    r1 -> ann: retired before 1.1/ann
+         7    ann -> r1: heartbeat 1.1/ann
+         7    ann -> a: propose slot 0 in 1.1/ann (lost)
+         7    ann -> a: propose slot 1 in 1.1/ann (lost)
+        10    ann -> r1: heartbeat 1.1/ann
+        10    ann -> a: propose slot 0 in 1.1/ann (lost)
+        10  > restart a
+        10  a restarts
+        10  > wait 7
+        13    ann -> r1: heartbeat 1.1/ann
+        13    ann -> a: propose slot 0 in 1.1/ann
+        14    a -> ann: voted for slot 0 in 1.1/ann on disk 2
+        16    ann -> r1: heartbeat 1.1/ann
+        16    ann -> a: propose slot 1 in 1.1/ann
+        17    a -> ann: voted for slot 1 in 1.1/ann on disk 2
+
+    slot  chosen at  by   command
+       0          4  ann  x=1
+       1          4  ann  y=2
+
+    machine  replaced at  disposable at
+    a                  -         in use
+    b                  -         in use
+    c                  -         in use
+
+    Settled at tick 17. Writes chosen: 2 of 2, the slowest in 4 ticks.
+
+    """
+  expect_report(script, expected, "--show messages")
+}
