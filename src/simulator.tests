@@ -1,22 +1,45 @@
 import random
 import ./leader { Stage }
 
-type Run { simulator: Simulator, ending: Ending }
+pub data Run { simulator: Simulator, ending: Ending }
 
-fn run(source: Str, seed: Int = 1) -> Run {
+pub fn run(source: Str, seed: Int = 1, show: Detail = :nothing) -> Run {
   parsed = script.parse(source)
-  var simulator = Simulator(parsed, seed, :nothing)
+  var simulator = Simulator(parsed, seed, show)
   ending = simulator.run(parsed.lines)
   Run { simulator, ending }
 }
 
-fn Run.disposed(self) -> Text {
+pub fn Run.disposed(self) -> Text {
   gone = @simulator.machines.filter(machine => machine.disposable_at is not none)
   gone.map(machine => copy machine.name).join(" ")
 }
 
-fn Run.chosen_count(self) -> Int {
+pub fn Run.chosen_count(self) -> Int {
   @simulator.client.writes.count(write => write.chosen_at is not none)
+}
+
+// The newest node of that name.
+pub fn Run.id(self, name: Str) -> NodeId { @simulator.ids[name] }
+
+pub fn Run.machine(self, name: Str) -> read Machine { @simulator.machines[@id(name)] }
+
+pub fn Run.running_leaders(self) -> Text {
+  leaders = @simulator.leaders.map(id => copy @simulator.machines[id])
+  leaders.filter(leader => leader.is_up).map(leader => copy leader.name).join(" ")
+}
+
+pub fn Run.timeline(self) -> Str { @simulator.timeline.text }
+
+pub fn Run.timeline_after(self, text: Str) -> Str {
+  @timeline().cut_text(text).1 else panic("the timeline doesn't have that text")
+}
+
+// Every write was chosen, and waited for this many ticks.
+pub fn Run.expect_waits(self, at_most: Int, at_least: Int = 0) {
+  for write in @simulator.client.writes {
+    expect write.chosen_at is some(tick) and at_least <= tick - write.made_at <= at_most
+  }
 }
 
 test "with a steady network, every write takes one round trip, whenever the voters change" {
@@ -28,9 +51,7 @@ test "with a steady network, every write takes one round trip, whenever the vote
       + "voters {next}\nwait {pause}\nvoters g h i"
   )
   expect outcome.ending == :settled and outcome.chosen_count() == 60
-  for write in outcome.simulator.client.writes {
-    expect write.chosen_at == write.made_at + 2 * delay
-  }
+  outcome.expect_waits(at_most: 2 * delay, at_least: 2 * delay)
 }
 
 type Spread = Int where 0 <= it <= 30
@@ -50,9 +71,7 @@ fn busy_changes(delay: Str, seed: Int, between: Str) -> Text {
 fn check_no_write_is_slowed(low: Int, high: Int, seed: Int) {
   outcome = run(busy_changes("{low} to {high}", seed, "until retired"), seed)
   expect outcome.ending == :settled and outcome.chosen_count() == 400
-  for write in outcome.simulator.client.writes {
-    expect write.chosen_at is some(tick) and 2 * low <= tick - write.made_at <= 2 * high
-  }
+  outcome.expect_waits(at_most: 2 * high, at_least: 2 * low)
 }
 
 test "with the default delay, a change costs a write nothing beyond its round trip" (seed: Int) {
@@ -110,22 +129,22 @@ test "a leader that's cut off is replaced, and only one leads when it's back" (s
     seed,
   )
   expect outcome.ending == :settled and outcome.disposed() == "a b c"
-  expect outcome.simulator.choices[0]?.round.leader == 4
+  expect outcome.simulator.choices[0]?.round.leader == outcome.id("bob")
   expect outcome.simulator.active_leaders().size == 1
 }
 
 test "a disposed machine stays off, and its name can go to a new one" {
   outcome = run("voters a\nwrite x\nuntil settled\nvoters b\nuntil settled\nrestart a\nvoters a")
   expect outcome.ending == :settled and outcome.disposed() == "a b"
-  expect outcome.simulator.machines[5..].map(machine => machine.is_up) == [false, false, true]
+  voters = outcome.simulator.machines.filter(machine => machine.name is "a" | "b")
+  expect voters.map(machine => machine.is_up) == [false, false, true]
 }
 
 test "a disposed machine doesn't answer a leader that still writes to it" {
   source = "voters a\nuntil retired\nisolate ann\nwait 100\nvoters b\nuntil settled\n"
-  parsed = script.parse(source + "isolate ann a\nwrite x\nwait 20")
-  var simulator = Simulator(parsed, 1, :messages)
-  expect simulator.run(parsed.lines) == :settled
-  (_, some(afterward)) = simulator.timeline.text.cut_text("a is disposable") else panic("a stayed")
+  outcome = run(source + "isolate ann a\nwrite x\nwait 20", show: :messages)
+  expect outcome.ending == :settled
+  afterward = outcome.timeline_after("a is disposable")
   expect afterward.contains("ann -> a: propose slot 0 in 1.1/ann (lost)")
   expect not afterward.contains(" a -> ")
 }
@@ -145,7 +164,7 @@ test "a busy stream isn't taken for a stall, though some write is always waiting
 
 test "when two think that they lead, `leader` is the one with the higher round" {
   outcome = run("voters a\nuntil retired\nisolate ann\nwait 200\ncrash leader\nheal")
-  expect outcome.simulator.machines[3..5].map(machine => machine.is_up) == [true, false]
+  expect outcome.running_leaders() == "ann"
 }
 
 test "`until` follows the leader that takes over a change from one that's cut off" {
@@ -155,17 +174,17 @@ test "`until` follows the leader that takes over a change from one that's cut of
 
 test "`crash leader` stops the one that's writing, and not a standby that's cut off" {
   outcome = run("voters a\nuntil retired\nisolate bob\nwait 100\ncrash leader\nheal")
-  expect outcome.simulator.machines[3..5].map(machine => machine.is_up) == [false, true]
+  expect outcome.running_leaders() == "bob"
 }
 
 test "a leader that's cut off is still `leader` while nobody else leads" {
   outcome = run("voters a\nuntil retired\nisolate leader\nvoters b\ncrash leader")
-  expect outcome.simulator.machines[3..5].map(machine => machine.is_up) == [false, true]
+  expect outcome.running_leaders() == "bob"
 }
 
 test "a leader that's cut off after registering still outranks the one that it overtook" {
   outcome = run("voters a\nwait 20\ncampaign bob\nuntil registered\nisolate bob\ncrash leader")
-  expect outcome.simulator.machines[3..5].map(machine => machine.is_up) == [true, false]
+  expect outcome.running_leaders() == "ann"
 }
 
 test "every write takes one round trip through changes of registry" (spread: Spread, seed: Int) {
@@ -175,9 +194,7 @@ test "every write takes one round trip through changes of registry" (spread: Spr
     seed,
   )
   expect outcome.ending == :settled and outcome.chosen_count() == 300
-  for write in outcome.simulator.client.writes {
-    expect write.chosen_at is some(tick) and tick - write.made_at <= 2 * (1 + spread)
-  }
+  outcome.expect_waits(at_most: 2 * (1 + spread))
 }
 
 test "another leader redoes a change of registry, wherever the first one stops" (seed: Int) {
@@ -198,19 +215,17 @@ test "`until frozen` and `until installed` stop at that step of the latest chang
 
 test "an unfinished request to retire goes to the new registry at once" {
   outcome = run("delay 1\nvoters a\nwait 11\nvoters b\nuntil registered\nregistry r4")
-  expect outcome.simulator.machines[0].disposable_at == 17
-  expect outcome.simulator.machines[5].disposable_at == 19
+  expect outcome.machine("r1").disposable_at == 17
+  expect outcome.machine("a").disposable_at == 19
 }
 
 test "a rival's unfinished request to register goes to the new registry at once" {
   start = "delay 1\nvoters a\nwait 12\nregistry r4\nuntil frozen\ncampaign bob"
-  parsed = script.parse("{start}\nuntil registered")
-  var simulator = Simulator(parsed, 1, :events)
-  expect simulator.run(parsed.lines) == :settled
-  expect simulator.timeline.text.contains("16  ann has installed registry 2 (r4)")
-  expect simulator.timeline.text.contains(
-    "18  bob has registered 1.2/bob with r4, and must consult 1.1/ann"
-  )
+  outcome = run("{start}\nuntil registered", show: :events)
+  expect outcome.ending == :settled
+  expect outcome.timeline().contains("16  ann has installed registry 2 (r4)")
+  expect outcome.timeline()
+    .contains("18  bob has registered 1.2/bob with r4, and must consult 1.1/ann")
 }
 
 const r6_misses_handover =
@@ -218,10 +233,9 @@ const r6_misses_handover =
 
 test "a member that missed the handover gets the records within ten beats" (seed: Int) {
   leader = each("", "crash ann\ncampaign bob")
-  parsed = script.parse("{r6_misses_handover}\ncrash r4\n{leader}\nrestart r6\nwait 70\ncrash all")
-  var simulator = Simulator(parsed, seed, :messages)
-  _ = simulator.run(parsed.lines)
-  expect simulator.timeline.text.contains("r5 -> r6: fetched registry 2, with 1 group\n")
+  source = "{r6_misses_handover}\ncrash r4\n{leader}\nrestart r6\nwait 70\ncrash all"
+  outcome = run(source, seed, show: :messages)
+  expect outcome.timeline().contains("r5 -> r6: fetched registry 2, with 1 group\n")
 }
 
 test "a member that missed the handover can help to freeze its registry" (seed: Int) {
@@ -250,9 +264,7 @@ test "wiping any one machine of a healthy cluster slows no write" (spread: Sprea
     seed,
   )
   expect outcome.ending == :settled and outcome.chosen_count() == 100
-  for write in outcome.simulator.client.writes {
-    expect write.chosen_at is some(tick) and tick - write.made_at <= 2 * (1 + spread)
-  }
+  outcome.expect_waits(at_most: 2 * (1 + spread))
 }
 
 test "wiping machines ten beats apart loses nothing, slows no write and opens no round" (
@@ -268,12 +280,10 @@ test "wiping machines ten beats apart loses nothing, slows no write and opens no
     source.add("wipe {name}\nwait {ten_beats}\n")
   }
 
-  healthy = run(source, seed).simulator
-  leader = healthy.cluster.leader(3)
-  expect leader.stage() == :retired and leader.highest.attempt == healthy.cluster.rosters.size
-  for write in healthy.client.writes {
-    expect write.chosen_at is some(tick) and tick - write.made_at <= round_trip
-  }
+  healthy = run(source, seed)
+  ann = healthy.simulator.cluster.leader(healthy.id("ann"))
+  expect ann.stage() == :retired and ann.highest.attempt == healthy.simulator.cluster.rosters.size
+  healthy.expect_waits(at_most: round_trip)
 
   outcome = run("{source}until settled\ncrash leader\nwrite last", seed)
   expect outcome.ending == :settled and outcome.chosen_count() == 201
@@ -339,10 +349,9 @@ test "a wiped voter doesn't vote for a leader that it had left" {
   // Ann is cut off while a and b move on to Bob's round, and then reaches a and c.
   source =
     "delay 1\nvoters a b c\nwait 10\nisolate ann c\ndelay 20\nwrite x\ndelay 1\ncampaign bob\n"
-  parsed = script.parse(source + "until retired\nwipe a\nisolate ann a c\nwait 20\nheal")
-  var simulator = Simulator(parsed, 1, :messages)
-  expect simulator.run(parsed.lines) == :settled
-  (_, some(afterward)) = simulator.timeline.text.cut_text("empty disk") else panic("no wipe")
+  outcome = run(source + "until retired\nwipe a\nisolate ann a c\nwait 20\nheal", show: :messages)
+  expect outcome.ending == :settled
+  afterward = outcome.timeline_after("empty disk")
   expect afterward.contains("ann -> a: propose slot 0 in 1.1/ann\n")
   expect not afterward.contains("a -> ann: voted for slot 0 in 1.1/ann")
 }
@@ -395,11 +404,11 @@ test "a member that's wiped while its registry is being installed asks at once t
 }
 
 test "the old registry isn't disposable on the word of a disk that's gone" {
-  parsed = script.parse("delay 1\nvoters a\nwait 10\nregistry r4\nuntil frozen\nwait 1\nwipe r4")
-  var simulator = Simulator(parsed, 1, :messages)
-  expect simulator.run(parsed.lines) == :settled and simulator.machines[0].disposable_at == 17
-  expect simulator.timeline.text.contains("14    r4 -> ann: installed registry 2\n")
-  expect simulator.timeline.text.contains("17    r4 -> ann: installed registry 2 on disk 2\n")
+  source = "delay 1\nvoters a\nwait 10\nregistry r4\nuntil frozen\nwait 1\nwipe r4"
+  outcome = run(source, show: :messages)
+  expect outcome.ending == :settled and outcome.machine("r1").disposable_at == 17
+  expect outcome.timeline().contains("14    r4 -> ann: installed registry 2\n")
+  expect outcome.timeline().contains("17    r4 -> ann: installed registry 2 on disk 2\n")
 }
 
 test "wiping machines that have stored nothing loses nothing" {
@@ -420,11 +429,11 @@ test "a leader that's cut off doesn't repeat its whole backlog at every beat" {
 }
 
 test "a duplicated packet arrives twice, and is then forgotten" {
-  parsed = script.parse("delay 1\nduplicate 100%\nvoters a\nuntil retired\ncrash all\nwait 5")
-  var simulator = Simulator(parsed, 1, :messages)
-  expect simulator.run(parsed.lines) == :settled
-  expect simulator.timeline.text.count("ann -> r1: register") == 2
-  expect simulator.cluster.wire.in_flight.tickets().is_empty()
+  source = "delay 1\nduplicate 100%\nvoters a\nuntil retired\ncrash all\nwait 5"
+  outcome = run(source, show: :messages)
+  expect outcome.ending == :settled
+  expect outcome.timeline().count("ann -> r1: register") == 2
+  expect outcome.simulator.cluster.wire.in_flight.tickets().is_empty()
 }
 
 type Fault =
@@ -542,15 +551,18 @@ test "whatever was abandoned, a wiped member counts ten beats after the faults s
 ) {
   start = script_of(faults.filter(fault => fault is not :registry(_)))
   repair = "heal\nloss 0%\ndelay 1 to 3"
-  parsed = script.parse(
+  outcome = run(
     "{start}\n{repair}\nrestart all\n{each(lost_requests)}\nwipe r1\nwait {each(0, 9)}\n"
-      + "crash ann bob\n{repair}\nwait 70\ncrash r2 r3\nrestart ann\nvoters y z\nwait 200\nrestart r3"
+      + "crash ann bob\n{repair}\nwait 70\ncrash r2 r3\nrestart ann\nvoters y z\nwait 200\nrestart r3",
+    seed,
+    show: :messages,
   )
-  var simulator = Simulator(parsed, seed, :messages)
-  expect simulator.run(parsed.lines) == :settled
-  (_, some(ending)) = simulator.timeline.text.cut_text("> voters y z") else panic("no change")
+  expect outcome.ending == :settled
+  ending = outcome.timeline_after("> voters y z")
   expect ending.cut_text("> restart r3").0.contains("r1 -> ann: registered")
 }
+
+const default_round_trip = 6
 
 test "a wiped member counts again beside an abandoned round, and no write is slowed" (seed: Int) {
   rival = each("isolate bob", "isolate bob r1")
@@ -563,9 +575,7 @@ test "a wiped member counts again beside an abandoned round, and no write is slo
     seed,
   )
   expect outcome.ending == :settled
-  for write in outcome.simulator.client.writes {
-    expect write.chosen_at is some(tick) and tick - write.made_at <= 6
-  }
+  outcome.expect_waits(at_most: default_round_trip)
 }
 
 test "a rival that stays cut off keeps no wiped member out, and can use it later" (seed: Int) {
