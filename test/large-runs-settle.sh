@@ -1,8 +1,8 @@
 #!/bin/sh
-# Runs a long log through voter changes and crashes on a lossy network, then many changes, then
-# long outages, then many changes of registry, and then many wipes.
+# Checks that the largest runs settle with the right counts. It doesn't time them.
 set -eu
 
+# A long log, through changes of voters and crashes on a lossy network.
 cat > long <<'END'
 loss 5%
 voters a b c
@@ -21,6 +21,7 @@ END
 grep -qF 'Writes chosen: 100000 of 100000' out
 [ "$(grep -c 'is disposable' out)" = 6 ]
 
+# Many changes of voters.
 for n in $(seq 500); do
   printf 'voters a%s b%s c%s\nwrite x\nuntil retired\n' "$n" "$n" "$n"
 done > many
@@ -28,6 +29,7 @@ done > many
 grep -qF 'Writes chosen: 500 of 500' out
 [ "$(grep -c 'is disposable' out)" = 1497 ]
 
+# Long outages.
 cat > outages <<'END'
 voters a b c
 until retired
@@ -41,6 +43,7 @@ END
 "$PROGRAM" outages > out
 grep -qF 'Writes chosen: 100000 of 100000' out
 
+# Many changes of registry.
 {
   printf 'loss 5%%\nvoters a b c\nstream 100000 every 1\n'
   for n in $(seq 5000); do
@@ -53,6 +56,7 @@ grep -qF 'Writes chosen: 100000 of 100000' out
 [ "$(grep -c 'has installed' out)" = 5000 ]
 [ "$(grep -c 'is disposable' out)" = 10003 ]
 
+# Many wipes under a long log.
 {
   printf 'loss 5%%\nvoters a b c\nstream 100000 every 1\n'
   for n in $(seq 10000); do
@@ -70,6 +74,7 @@ grep -qF 'Writes chosen: 100000 of 100000' out
 grep -qF 'Writes chosen: 100001 of 100001' out
 [ "$(grep -c 'with an empty disk' out)" = 10050 ]
 
+# Many more wipes of a voter, under a short log.
 {
   printf 'loss 5%%\nvoters a b c\nstream 100 every 1000\n'
   for _ in $(seq 10000); do
