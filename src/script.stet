@@ -14,6 +14,15 @@ pub type Target =
 
 pub type Goal = stage(Stage) | frozen | installed | settled
 
+fn Goal.word(self) -> Str {
+  match self {
+    :stage(stage) => stage.name
+    :frozen => "frozen"
+    :installed => "installed"
+    :settled => "settled"
+  }
+}
+
 pub type Step =
   | voters(List<Text>)
   | registry(List<Text>)
@@ -129,9 +138,7 @@ fn Parser.parse_step(self, verb: Str, words: [Str]) -> Step {
     ("write", [_, ..]) => :write(words.join(" "))
     ("stream", [count, "every", gap]) => :stream(parse_count(count), parse_count(gap))
     ("wait", [ticks]) => :wait(parse_count(ticks))
-    ("until", ["settled"]) => :until(:settled)
-    ("until", [name]) if Stage.from_name(name) is some(stage) => :until(:stage(stage))
-    ("until", _) if not @later_registrars.is_empty() => :until(parse_registry_goal(words))
+    ("until", _) => :until(@parse_goal(words))
     ("crash", [_, ..]) => :crash(@parse_targets(words))
     ("restart", [_, ..]) if not words.has("leader") => :restart(@parse_targets(words))
     ("wipe", [_, ..]) if not words.any(word => @may_be_leader(word)) =>
@@ -154,7 +161,6 @@ table usage(verb: Str) -> Str? {
   "write"     => "`write TEXT`"
   "stream"    => "`stream COUNT every TICKS`"
   "wait"      => "`wait TICKS`"
-  "until"     => "`until` and one of opened, registered, consulted, copied, retired or settled"
   "crash"     => "`crash` and nodes' names, `leader` or `all`"
   "restart"   => "`restart` and nodes' names or `all`"
   "wipe"      => "`wipe` and the names of voters or registry machines"
@@ -167,15 +173,23 @@ table usage(verb: Str) -> Str? {
   else        => none
 }
 
-fn parse_registry_goal(words: [Str]) -> Goal {
-  match words {
-    ["frozen"] => :frozen
-    ["installed"] => :installed
-    else => {
-      goals = "opened, registered, consulted, copied, retired, frozen, installed or settled"
-      fail Problem { message: "expected `until` and one of {goals}" }
-    }
+// The steps of a change of registry are goals only once the script has asked for one.
+fn Parser.goals(self) -> List<Goal> {
+  var goals = Stage.all.map(stage => Goal.stage(stage))
+  if not @later_registrars.is_empty() { goals.append([:frozen, :installed]) }
+  goals.push(:settled)
+  goals
+}
+
+fn Parser.parse_goal(self, words: [Str]) -> Goal {
+  goals = @goals()
+  if words is [word] and goals.first_where(goal => goal.word() == word) is some(goal) {
+    return goal
   }
+
+  var choices = goals.map(goal => "{goal.word()}")
+  last = choices.pop() else panic("there's always a goal")
+  fail Problem { message: "expected `until` and one of {choices.join(", ")} or {last}" }
 }
 
 fn parse_names(words: [Str]) -> List<Text> {
