@@ -60,6 +60,7 @@ pub spec fn choices_are_stamped(choices: [Choice?], before: [Choice?], now: Int)
 pub fn note_choices(
   notices: [Notice],
   cluster: Cluster,
+  machines: [Machine],
   now: Int,
   edit choices: List<Choice?>,
   edit client: Client,
@@ -75,7 +76,7 @@ pub fn note_choices(
   }
 
   for notice in notices {
-    timeline.add_notice(now, notice, cluster.wire.registries)
+    timeline.add_notice(now, notice, machines, cluster.wire.registries)
     if notice is :chosen(chosen)
         and note_choice(chosen, proof_only(cluster), now, edit choices, edit client) {
       text = if chosen.command is :write(number) { client.writes[number].text } else { "(no-op)" }

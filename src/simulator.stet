@@ -82,7 +82,7 @@ pub fn Simulator.new(script: Script, seed: Int, detail: Detail) -> Simulator {
   Simulator {
     cluster: Cluster(script.registry.size, script.leaders.size),
     client: Client(),
-    timeline: Timeline(detail, names),
+    timeline: Timeline(detail),
     network: Network(seed),
     machines: names.map(name => Machine { name }),
     ids: Map.of_pairs(List.filled_by(names.size, id => (copy names[id], NodeId(id)))),
@@ -197,7 +197,6 @@ fn Simulator.machine_named(edit self, name: Str, role: Role) -> NodeId {
   if @ids.get(name) is some(id) and not @cluster.disposable.has(id) { return id }
   id = @cluster.add_machine(role)
   @machines.push(Machine { name })
-  @timeline.add_node(name)
   @ids[name] = id
   id
 }
@@ -365,7 +364,7 @@ fn Simulator.deliver_next(edit self) {
   @prefetch_after(arrival)
   packet = @cluster.wire.in_flight.at(arrival.ticket)
   is_heard = @machines[packet.to].is_up and @network.connects(packet.message.sender(), packet.to)
-  @timeline.add_message(@now, packet.to, packet.message, is_lost: not is_heard)
+  @timeline.add_message(@now, packet.to, packet.message, @machines, is_lost: not is_heard)
   if is_heard { @step(:arrival(arrival.ticket)) }
   if arrival.is_last { @cluster.discard(arrival.ticket) }
 }
@@ -396,11 +395,19 @@ fn Simulator.step(edit self, event: Event) {
     }
   }
 
-  dispatch(first_ticket, @now, edit @cluster, edit @network, edit @timeline)
+  dispatch(first_ticket, @now, @machines, edit @cluster, edit @network, edit @timeline)
   if notices.is_empty() { return }
 
   waiting_count = @client.waiting_count()
-  records.note_choices(notices, @cluster, @now, edit @choices, edit @client, edit @timeline)
+  records.note_choices(
+    notices,
+    @cluster,
+    @machines,
+    @now,
+    edit @choices,
+    edit @client,
+    edit @timeline,
+  )
   if @client.waiting_count() < waiting_count { @beats_without_progress = 0 }
   records.switch_off(@cluster.disposable, switched_off_count, @now, edit @machines, edit @timeline)
 
@@ -418,6 +425,7 @@ fn Simulator.step(edit self, event: Event) {
 fn dispatch(
   first: Ticket,
   now: Int,
+  machines: [Machine],
   edit cluster: Cluster,
   edit network: Network,
   edit timeline: Timeline,
@@ -427,7 +435,7 @@ fn dispatch(
   for ticket in first..cluster.wire.next_ticket() {
     if network.carry(ticket, now) { continue }
     packet = cluster.wire.in_flight.at(ticket)
-    timeline.add_message(now, packet.to, packet.message, is_lost: true)
+    timeline.add_message(now, packet.to, packet.message, machines, is_lost: true)
     cluster.discard(ticket)
   }
 }

@@ -1,63 +1,73 @@
 // The story of a run, with a line for each event.
 import ./messages { Handover, Message, Notice }
+import ./records { Machine }
 import ./rounds { DiskId, Group, NodeId, RegistryId, Round }
 
 pub type Detail = nothing | events | messages
 
-pub type Timeline {
-  detail: Detail,
-  // Every node's, by id.
-  names: List<Text>,
-  pub readonly text: Text = "",
-}
+pub type Timeline { detail: Detail, pub readonly text: Text = "" }
 
-pub fn Timeline.new(detail: Detail, names: [Text]) -> Timeline { Timeline { detail, names } }
-
-pub fn Timeline.add_node(edit self, name: Str) { @names.push(name) }
+pub fn Timeline.new(detail: Detail) -> Timeline { Timeline { detail } }
 
 pub fn Timeline.add(edit self, tick: Int, line: Str) {
   if @detail != :nothing { @text.add("{"{tick}".pad_start(6)}  {line}\n") }
 }
 
-pub fn Timeline.add_notice(edit self, tick: Int, notice: Notice, registries: [List<NodeId>]) {
+pub fn Timeline.add_notice(
+  edit self,
+  tick: Int,
+  notice: Notice,
+  machines: [Machine],
+  registries: [List<NodeId>],
+) {
   if @detail == :nothing { return }
+  names = Names { machines }
   deed = match notice {
-    :opened(group) => "opens round {@group(group)}"
+    :opened(group) => "opens round {names.group(group)}"
     :registered(survey) => {
-      registrars = @nodes(survey.histories.map(history => history.from))
-      groups = survey.groups.sorted_by(group => group.round).map(group => @group(group)).join(", ")
+      registrars = names.nodes(survey.histories.map(history => history.from))
+      groups =
+        survey.groups.sorted_by(group => group.round).map(group => names.group(group)).join(", ")
       duty = if groups.is_empty() { "has no group to consult" } else { "must consult {groups}" }
-      "has registered {@round(survey.round)} with {registrars}, and {duty}"
+      "has registered {names.round(survey.round)} with {registrars}, and {duty}"
     }
     :consulted(mandate) => {
-      voters = @nodes(mandate.promises.map(promise => promise.from))
+      voters = names.nodes(mandate.promises.map(promise => promise.from))
       heard = if voters.is_empty() { "" } else { "has heard from {voters}, and " }
       slots = mandate.log.size.with_noun("slot", "slots")
-      "{heard}starts writing in {@round(mandate.survey.round)}, with {slots} to copy"
+      "{heard}starts writing in {names.round(mandate.survey.round)}, with {slots} to copy"
     }
     // A slot is chosen again in each later round, so the simulator adds just the first time.
     :chosen(_) => return
     :withdrawn(_, _) => return
-    :copied(round) => "has copied the log into {@round(round)}"
-    :retired(round) => "has retired every group before {@round(round)}"
-    :frozen(legacy) => "has frozen {@registry(legacy.registry, registries)}"
-    :installed(_, registry) => "has installed {@registry(registry, registries)}"
-    :stood_down(_, higher) => "stands down for {@round(higher)}"
+    :copied(round) => "has copied the log into {names.round(round)}"
+    :retired(round) => "has retired every group before {names.round(round)}"
+    :frozen(legacy) => "has frozen {names.registry(legacy.registry, registries)}"
+    :installed(_, registry) => "has installed {names.registry(registry, registries)}"
+    :stood_down(_, higher) => "stands down for {names.round(higher)}"
   }
 
-  @add(tick, "{@names[notice.sender()]} {deed}")
+  @add(tick, "{names.node(notice.sender())} {deed}")
 }
 
-pub fn Timeline.add_message(edit self, tick: Int, to: NodeId, message: Message, is_lost: Bool) {
+pub fn Timeline.add_message(
+  edit self,
+  tick: Int,
+  to: NodeId,
+  message: Message,
+  machines: [Machine],
+  is_lost: Bool,
+) {
   if @detail != :messages { return }
+  names = Names { machines }
   content = match message {
-    :register(registry, group) => "register {@group(group)}{in_registry(registry)}"
+    :register(registry, group) => "register {names.group(group)}{in_registry(registry)}"
     :registered(history) => {
       groups = history.groups.size.with_noun("group", "groups")
-      "registered {@round(history.round)}{in_registry(history.registry)}, after {groups}"
+      "registered {names.round(history.round)}{in_registry(history.registry)}, after {groups}"
     }
-    :retire(registry, round) => "retire before {@round(round)}{in_registry(registry)}"
-    :retired(_, registry, round) => "retired before {@round(round)}{in_registry(registry)}"
+    :retire(registry, round) => "retire before {names.round(round)}{in_registry(registry)}"
+    :retired(_, registry, round) => "retired before {names.round(round)}{in_registry(registry)}"
     :freeze(_, registry) => "freeze registry {registry + 1}"
     :frozen(handover) => "frozen {describe(handover)}"
     :install(handover) => "install {describe(handover)}"
@@ -66,19 +76,19 @@ pub fn Timeline.add_message(edit self, tick: Int, to: NodeId, message: Message, 
     :fetched(handover) => "fetched {describe(handover)}"
     :recover(_, registry) => "recover registry {registry + 1}"
     :recovered(handover, _) => "recovered {describe(handover)}"
-    :consult(asked) => "consult {@round(asked.round)}"
+    :consult(asked) => "consult {names.round(asked.round)}"
     :promised(promise) => {
-      "promised {@round(promise.asked.round)}, with {promise.votes.size.with_noun("vote", "votes")}"
+      "promised {names.round(promise.asked.round)}, with {promise.votes.size.with_noun("vote", "votes")}"
     }
-    :propose(proposal) => "propose slot {proposal.slot} in {@round(proposal.round)}"
+    :propose(proposal) => "propose slot {proposal.slot} in {names.round(proposal.round)}"
     :voted(_, proposal, disk) =>
-      "voted for slot {proposal.slot} in {@round(proposal.round)}{on_disk(disk)}"
-    :heartbeat(registry, round) => "heartbeat {@round(round)}{in_registry(registry)}"
-    :refused(_, higher) => "refused, having seen {@round(higher)}"
+      "voted for slot {proposal.slot} in {names.round(proposal.round)}{on_disk(disk)}"
+    :heartbeat(registry, round) => "heartbeat {names.round(round)}{in_registry(registry)}"
+    :refused(_, higher) => "refused, having seen {names.round(higher)}"
   }
 
   fate = if is_lost { " (lost)" } else { "" }
-  @add(tick, "  {@names[message.sender()]} -> {@names[to]}: {content}{fate}")
+  @add(tick, "  {names.node(message.sender())} -> {names.node(to)}: {content}{fate}")
 }
 
 // Registries are counted from 1 here. The first goes without saying, since most runs have no other.
@@ -96,15 +106,20 @@ fn describe(handover: Handover) -> Text {
   "registry {handover.registry + 1}, with {groups}"
 }
 
+// Puts nodes, and whatever mentions them, into words.
+type Names { machines: [Machine] }
+
+fn Names.node(self, id: NodeId) -> Str { @machines[id].name }
+
 // Such as 2.3/ann. Rosters are counted from 1 here.
-fn Timeline.round(self, round: Round) -> Text {
-  "{round.version + 1}.{round.attempt}/{@names[round.leader]}"
+fn Names.round(self, round: Round) -> Text {
+  "{round.version + 1}.{round.attempt}/{@node(round.leader)}"
 }
 
-fn Timeline.group(self, group: Group) -> Text { "{@round(group.round)} ({@nodes(group.voters)})" }
+fn Names.group(self, group: Group) -> Text { "{@round(group.round)} ({@nodes(group.voters)})" }
 
-fn Timeline.registry(self, id: RegistryId, registries: [List<NodeId>]) -> Text {
+fn Names.registry(self, id: RegistryId, registries: [List<NodeId>]) -> Text {
   "registry {id + 1} ({@nodes(registries[id])})"
 }
 
-fn Timeline.nodes(self, ids: [NodeId]) -> Text { ids.sorted().map(id => copy @names[id]).join(" ") }
+fn Names.nodes(self, ids: [NodeId]) -> Text { ids.sorted().map(id => @node(id)).join(" ") }
