@@ -1,4 +1,5 @@
 // The client's writes: those that streams have yet to make, those that wait, and those chosen.
+import ./rounds { Command }
 import ./script { Count }
 
 pub data Write { text: Text, made_at: Int, chosen_at: Int? = none }
@@ -64,6 +65,14 @@ pub fn Client.write_from_stream(edit self) -> Size {
 // A write keeps the tick at which it was first chosen.
 pub fn Client.hear_chosen(edit self, number: Size, now: Int) {
   if @waiting.swap_remove(number) { @writes[number].chosen_at = now }
+}
+
+// How the timeline and the summary show a command.
+pub fn Client.describe(self, command: Command) -> Str {
+  match command {
+    :write(number) => @writes[number].text
+    :no_op => "(no-op)"
+  }
 }
 
 // Oldest first.

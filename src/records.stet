@@ -79,8 +79,7 @@ pub fn note_choices(
     timeline.add_notice(now, notice, machines, cluster.wire.registries)
     if notice is :chosen(chosen)
         and note_choice(chosen, proof_only(cluster), now, edit choices, edit client) {
-      text = if chosen.command is :write(number) { client.writes[number].text } else { "(no-op)" }
-      timeline.add(now, "slot {chosen.slot} is chosen: {text}")
+      timeline.add(now, "slot {chosen.slot} is chosen: {client.describe(chosen.command)}")
     }
   }
 }

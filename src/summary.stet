@@ -20,7 +20,7 @@ fn log_table(run: Simulator) -> Text {
       continue
     }
 
-    text = if row.command is :write(number) { run.client.writes[number].text } else { "(no-op)" }
+    text = run.client.describe(row.command)
     command = if row.repeats is some(first) { "{text} (repeats slot {first})" } else { copy text }
     rows.push(["{slot}", "{row.tick}", run.machines[row.leader].name, command])
   }
