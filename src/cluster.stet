@@ -259,6 +259,7 @@ pub fn Cluster.prompt(edit self, id: NodeId) {
 }
 
 // Asks for a registry to follow the last that was asked for.
+// allow(slow-guard): it copies the members anyway, so checking their role costs no more than that
 pub fn Cluster.add_registry(edit self, members: [NodeId]) {
   require members.all(member => member < @nodes.size and @nodes[member].role() == :registrar)
   proved require every member in members { not @disposable.has(member) }
@@ -268,6 +269,7 @@ pub fn Cluster.add_registry(edit self, members: [NodeId]) {
 }
 
 // Every round that's opened from now on has these voters.
+// allow(slow-guard): it copies the voters anyway, so checking their role costs no more than that
 pub fn Cluster.set_voters(edit self, voters: [NodeId]) {
   require voters.all(voter => voter < @nodes.size and @nodes[voter].role() == :voter)
   proved require every voter in voters { not @disposable.has(voter) }
