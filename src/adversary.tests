@@ -3,8 +3,9 @@
 // Then the faults stop, and everything has to finish without the machines that were declared
 // disposable.
 import random
-import ./cluster { Cluster, Order, Role }
+import ./cluster { Cluster }
 import ./messages { Notice }
+import ./node { Order, Role }
 import ./packets { Ticket }
 import ./referee { Referee }
 import ./rounds { Command, NodeId }

@@ -1,5 +1,5 @@
 // What the summary says of a run, before it's put into words.
-import ./cluster { Role }
+import ./node { Role }
 import ./rounds { Command, NodeId }
 import ./simulator { Simulator }
 

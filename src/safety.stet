@@ -1,7 +1,7 @@
 // The spec's rules, proved of any past that keeps the protocol's laws.
 import ./ledger { Ledger }
-import ./messages { History, Legacy, Mandate, Promise, Survey }
-import ./protocol { Past, follows, heard_from, inherited, witnesses }
+import ./messages { History, Legacy, Mandate, Survey }
+import ./protocol { Past, follows, heard_from, witnesses }
 import ./rounds {
   Extent, NodeId, Proposal, RegistryId, Round, half_meets_quorum, is_quorum, quorums_meet,
 }

@@ -1,8 +1,9 @@
 // Runs a script on a cluster, with a clock, a network and a client.
 import ./client { Client }
-import ./cluster { Cluster, Order, Role }
+import ./cluster { Cluster }
 import ./leader { patience }
 import ./network { Arrival, Network }
+import ./node { Order, Role }
 import ./packets { Ticket }
 import ./records { Choice, Machine }
 import ./rounds { NodeId, Proposal, is_majority, no_round }

@@ -1,6 +1,6 @@
 // The report on a finished run: the log, the machines, and how it ended.
 import unicode
-import ./cluster { Role }
+import ./node { Role }
 import ./report
 import ./simulator { Ending, Simulator }
 
