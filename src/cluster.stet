@@ -2,22 +2,19 @@
 // the chosen log and which machines can go. Its driver decides what happens next, so there's no
 // time or chance here.
 import ./leader { Leader }
-import ./ledger { Ledger }
-import ./messages { Notice, Survey }
+import ./messages { Notice }
 import ./node { Node, Order, Role, are_in_step, silence_keeps_all, step_keeps_all }
 import ./packets { Ticket }
-import ./protocol { Past, asked_registry, copies_last }
+import ./protocol { Past, copies_last }
 import ./registrar { Registrar }
-import ./rounds {
-  Command, DiskId, NodeId, Proposal, RegistryId, Roster, Round, is_quorum, no_round,
-}
+import ./rounds { Command, NodeId, Proposal, RegistryId, Roster, Round, no_round }
 import ./safety
 import ./voter { Voter }
 import ./wire { Wire }
 
 pub type Cluster {
   // By id. The first registry comes first, then the leaders, then the rest as they're added.
-  nodes: List<Node>,
+  pub readonly nodes: List<Node>,
   pub readonly wire: Wire,
   // The voters of each roster, by version.
   pub readonly rosters: List<List<NodeId>> = [],
@@ -353,180 +350,5 @@ fn release(retired: [List<NodeId>], live: [List<NodeId>], edit disposable: Set<N
 proof fn only_rivals_close(cluster: Cluster, round: Round) {
   claim if cluster.writing_round(round.leader) == round and cluster.wire.past.is_closed(round) {
     cluster.wire.past.has_rival(round)
-  }
-}
-
-// No majority of any group votes for a command other than the one that the log has.
-pub proof fn log_is_the_only_choice(cluster: Cluster, chosen: Proposal) {
-  require cluster.wire.past.is_chosen(chosen), cluster.log.has(chosen.slot)
-  claim cluster.log[chosen.slot] == chosen.command
-
-  prove every logged: Proposal {
-    if cluster.wire.past.announced(:chosen(logged)) and logged.slot == chosen.slot {
-      logged.command == chosen.command
-    }
-  } by {
-    safety.one_command_per_slot(cluster.wire.past, logged, chosen)
-  }
-}
-
-// Whatever a round before the floor has chosen, the floor's own voters have chosen too.
-pub proof fn disposal_loses_nothing(cluster: Cluster, chosen: Proposal) {
-  require cluster.wire.past.is_chosen(chosen), chosen.round < cluster.floor
-  claim cluster.wire.past.is_chosen(Proposal { ..chosen, round: cluster.floor })
-
-  safety.copy_is_complete(cluster.wire.past, cluster.floor, chosen)
-}
-
-// The machine is a voter whose disk has this command in this slot.
-spec fn Cluster.has_copy(self, machine: NodeId, chosen: Proposal) -> Bool {
-  machine < @nodes.size
-    and @nodes[machine] is :voter(voter)
-    and voter.command_in(chosen.slot) == chosen.command
-}
-
-proof fn stored_vote_is_a_copy(cluster: Cluster, voter: NodeId, chosen: Proposal) {
-  require chosen.round.version < cluster.rosters.size
-  require cluster.rosters[chosen.round.version].has(voter), cluster.wire.past.is_chosen(chosen)
-  require cluster.wire.past.has_stored(
-    voter,
-    cluster.wire.past.disk(voter),
-    chosen.round,
-    chosen.slot,
-  )
-  claim cluster.has_copy(voter, chosen)
-
-  past = cluster.wire.past
-  prove cluster.nodes[voter].fits(voter, past)
-  prove every kept: Proposal {
-    if past.sent(:propose(kept)) and kept.slot == chosen.slot and kept.round >= chosen.round {
-      kept.command == chosen.command
-    }
-  } by {
-    safety.later_proposal_agrees(past, chosen, kept)
-  }
-}
-
-// At the step that raises the floor, and so lets old voters go, a majority of the floor's voters
-// has each command that an earlier round has chosen, and none of them is disposable.
-pub proof fn disposal_leaves_copies(cluster: Cluster, before: Cluster, chosen: Proposal) {
-  require cluster.has_run_on_from(before), cluster.floor != before.floor
-  require cluster.wire.past.is_chosen(chosen), chosen.round < cluster.floor
-
-  spec members = cluster.rosters[cluster.floor.version]
-  claim any majority: List<NodeId> {
-    is_quorum(majority, members) and every member in members {
-      if majority.has(member) {
-        cluster.has_copy(member, chosen) and not cluster.disposable.has(member)
-      }
-    }
-  }
-
-  (past, floor) = (cluster.wire.past, cluster.floor)
-  disposal_loses_nothing(cluster, chosen)
-  safety.stored_copy_is_complete(past, floor, chosen)
-  prove every member in members {
-    if past.has_stored(member, past.disk(member), floor, chosen.slot) {
-      cluster.has_copy(member, chosen)
-    }
-  } by {
-    stored_vote_is_a_copy(cluster, member, Proposal { ..chosen, round: floor })
-  }
-}
-
-// No round after the floor has to consult a group that a disposable machine is in.
-pub proof fn disposable_is_in_no_later_survey(cluster: Cluster, machine: NodeId, survey: Survey) {
-  require cluster.disposable.has(machine)
-  require cluster.wire.past.announced(:registered(survey)), survey.round > cluster.floor
-  claim every group in survey.groups { not group.voters.has(machine) }
-
-  if cluster.floor != no_round {
-    safety.retired_groups_stay_hidden(cluster.wire.past, cluster.floor, survey)
-  }
-}
-
-// Only a round that's been overtaken asks a disposable machine for a vote, and no round after the
-// floor consults one. Any other request that it's sent is for a registry that's been replaced.
-pub proof fn disposable_is_left_alone(cluster: Cluster, ticket: Ticket) {
-  require cluster.wire.in_flight.get(ticket) is some(packet) and cluster.disposable.has(packet.to)
-  claim match cluster.wire.in_flight.at(ticket).message {
-    :propose(proposal) => proposal.round < cluster.floor
-    :consult(asked) => asked.round <= cluster.floor
-    request => if asked_registry(request) is some(registry) { registry < cluster.wire.installed }
-  }
-
-  machine = cluster.wire.in_flight.at(ticket).to
-  prove every survey: Survey {
-    if cluster.wire.past.announced(:registered(survey)) and survey.round > cluster.floor {
-      every group in survey.groups { not group.voters.has(machine) }
-    }
-  } by {
-    disposable_is_in_no_later_survey(cluster, machine, survey)
-  }
-}
-
-// The machine has the installed registry's records, with all that earlier registries completed.
-spec fn Cluster.is_up_to_date(self, machine: NodeId) -> Bool {
-  machine < @nodes.size
-    and @nodes[machine] is :registrar(registrar)
-    and registrar.ledger(@wire.installed) is some(ledger)
-    and every earlier: RegistryId, round: Round {
-      if earlier < @wire.installed { safety.remembers(@wire.past, ledger, earlier, round) }
-    }
-}
-
-proof fn installed_member_is_up_to_date(cluster: Cluster, member: NodeId) {
-  require cluster.wire.registries[cluster.wire.installed].has(member)
-  require cluster.wire.past.sent(
-    :installed(member, cluster.wire.installed, cluster.wire.past.disk(member))
-  )
-  claim cluster.is_up_to_date(member)
-
-  (past, installed) = (cluster.wire.past, cluster.wire.installed)
-  prove cluster.nodes[member].fits(member, past)
-  prove every start: Ledger, earlier: RegistryId, round: Round {
-    if past.may_start(installed, start) and earlier < installed {
-      safety.remembers(past, start, earlier, round)
-    }
-  } by {
-    safety.changes_forget_nothing(past, installed, start, earlier, round)
-  }
-}
-
-spec fn Cluster.was_wiped_after_installing(self, member: NodeId) -> Bool {
-  any disk: DiskId {
-    disk < @wire.past.disk(member) and @wire.past.sent(:installed(member, @wire.installed, disk))
-  }
-}
-
-// A majority of the installed registry isn't disposable, and can answer for every earlier one,
-// apart from members that have been wiped since. There are none at the step that installs it.
-pub proof fn replaced_registries_are_not_needed(cluster: Cluster) {
-  require cluster.wire.installed > 0
-
-  spec members = cluster.wire.registries[cluster.wire.installed]
-  claim any majority: List<NodeId> {
-    is_quorum(majority, members) and every member in members {
-      if majority.has(member) {
-        (cluster.is_up_to_date(member) or cluster.was_wiped_after_installing(member))
-          and not cluster.disposable.has(member)
-      }
-    }
-  }
-
-  claim if cluster.wire.past.is_held(cluster.wire.installed) {
-    any majority: List<NodeId> {
-      is_quorum(majority, members) and every member in members {
-        if majority.has(member) { cluster.is_up_to_date(member) }
-      }
-    }
-  }
-
-  (past, installed) = (cluster.wire.past, cluster.wire.installed)
-  prove every member in members { cluster.nodes[member].fits(member, past) }
-  prove every member in members {
-    if past.sent(:installed(member, installed, past.disk(member))) { cluster.is_up_to_date(member) }
-  } by {
-    installed_member_is_up_to_date(cluster, member)
   }
 }

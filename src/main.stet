@@ -2,6 +2,7 @@
 import cli
 import io
 import system
+import ./guarantees  // Nothing calls it, but this has a release prove it.
 import ./script
 import ./simulator { Simulator }
 import ./summary
