@@ -32,7 +32,7 @@ fn Game.new(seed: Int, max_leaders: Int = 3) -> Game {
   cluster = Cluster(registrars, leaders.size)
   var game = Game {
     rng,
-    registrars: cluster.wire.registry(),
+    registrars: cluster.wire.bulletin.registry(),
     cluster,
     referee: Referee(registrars),
     leaders,
@@ -72,7 +72,7 @@ fn Game.deliver(edit self, ticket: Ticket) {
   notices = @cluster.deliver(ticket)
   @watch(notices)
   if notices.any(notice => notice is :installed(_, _)) {
-    @referee.see_installed(@cluster.wire.installed)
+    @referee.see_installed(@cluster.wire.bulletin.installed)
     for leader in copy @leaders { @order(leader, :follow_registry) }
   }
 }
@@ -92,7 +92,7 @@ fn Game.change_registry(edit self) {
   while @registrars.size < 6 { @registrars.push(@cluster.add_machine(:registrar)) }
   size = 1 + @rng.below(5)
   @cluster.add_registry(@rng.sample(@registrars, size))
-  @referee.registries = @cluster.wire.registries
+  @referee.registries = @cluster.wire.bulletin.registries
   for leader in copy @leaders { @order(leader, :change_registry) }
 }
 
@@ -197,7 +197,7 @@ fn play(seed: Int, changes_registry: Bool, wipes: Wipes = :nobody) {
   for slot in 0..log.size { expect log.has(slot) }
   expect Set.of(log.values().filter(command => command != :no_op)).size == game.writes
   expect game.cluster.disposable
-    == replaced(game.cluster.rosters).union(replaced(game.cluster.wire.registries))
+    == replaced(game.cluster.rosters).union(replaced(game.cluster.wire.bulletin.registries))
 }
 
 fn replaced(lists: [List<NodeId>]) -> Set<NodeId> {

@@ -59,7 +59,7 @@ pub fn Campaign.open(group: Group, continuing: Round?, edit wire: Wire) -> Campa
   claim wire.past.consults_only(none, old wire.past)
 
   wire.announce(:opened(group))
-  wire.send(wire.registry(), :register(wire.installed, group))
+  wire.send(wire.bulletin.registry(), :register(wire.bulletin.installed, group))
   Campaign { group, continuing }
 }
 
@@ -73,14 +73,21 @@ pub fn Campaign.hear_history(edit self, history: History, edit wire: Wire) {
   claim wire.past.is_quiet_step_of(@group.round.leader, old wire.past)
   claim wire.past.consults_only(@consultation(), old wire.past)
 
-  if history.round != @group.round or history.registry != wire.installed or @survey is not none {
+  if history.round != @group.round
+      or history.registry != wire.bulletin.installed
+      or @survey is not none {
     return
   }
 
-  @histories.retain(heard => heard.registry == history.registry and not wire.is_withdrawn(heard))
-  if wire.is_withdrawn(history) or @histories.any(heard => heard.from == history.from) { return }
+  @histories.retain(
+    heard => heard.registry == history.registry and not wire.bulletin.is_withdrawn(heard)
+  )
+  if wire.bulletin.is_withdrawn(history) or @histories.any(heard => heard.from == history.from) {
+    return
+  }
+
   @histories.push(history)
-  if not is_majority(@histories.map(heard => heard.from), wire.registry()) { return }
+  if not is_majority(@histories.map(heard => heard.from), wire.bulletin.registry()) { return }
 
   survey = merge(history.registry, @group.round, @histories)
   prove every heard in @histories {
@@ -139,7 +146,7 @@ pub fn Campaign.ask(self, edit wire: Wire) {
   claim wire.past.consults_only(@consultation(), old wire.past)
 
   if @survey is none {
-    wire.send(wire.registry(), :register(wire.installed, @group))
+    wire.send(wire.bulletin.registry(), :register(wire.bulletin.installed, @group))
     return
   }
 

@@ -1,6 +1,7 @@
-// All the nodes, the wire between them, and what the operator knows: the rosters, the registries,
-// the chosen log and which machines can go. Its driver decides what happens next, so there's no
-// time or chance here.
+// All the nodes, the wire between them, and the records that the operator keeps from their notices:
+// the chosen log and which machines can go. No node reads those. What the operator tells the nodes
+// is in bulletin.stet. The cluster's driver decides what happens next, so there's no time or chance
+// here.
 import ./leader { Leader }
 import ./messages { Notice }
 import ./node { Node, Order, Role, are_in_step, silence_keeps_all, step_keeps_all }
@@ -52,21 +53,25 @@ pub type Cluster {
     }
   }
   // The same goes for the registries, from the installed one onward.
-  claim every method { @wire.installed >= old @wire.installed }
-  claim @wire.installed == 0
-    or any leader: NodeId { @wire.past.announced(:installed(leader, @wire.installed)) }
-  claim every machine in @disposable {
-    every id in @wire.installed..@wire.registries.size { not @wire.registries[id].has(machine) }
+  claim every method { @wire.bulletin.installed >= old @wire.bulletin.installed }
+  claim @wire.bulletin.installed == 0 or any leader: NodeId {
+    @wire.past.announced(:installed(leader, @wire.bulletin.installed))
   }
-  claim every id in 0..@wire.installed {
-    every machine in @wire.registries[id] {
-      @disposable.has(machine) or any later in @wire.installed..@wire.registries.size {
-        @wire.registries[later].has(machine)
-      }
+  claim every machine in @disposable {
+    every id in @wire.bulletin.installed..@wire.bulletin.registries.size {
+      not @wire.bulletin.registries[id].has(machine)
+    }
+  }
+  claim every id in 0..@wire.bulletin.installed {
+    every machine in @wire.bulletin.registries[id] {
+      @disposable.has(machine)
+        or any later in @wire.bulletin.installed..@wire.bulletin.registries.size {
+          @wire.bulletin.registries[later].has(machine)
+        }
     }
   }
   claim all_have_role(@rosters, :voter, @nodes)
-    and all_have_role(@wire.registries, :registrar, @nodes)
+    and all_have_role(@wire.bulletin.registries, :registrar, @nodes)
   claim @wire.past.rosters == @rosters and are_in_step(@nodes, @wire.past)
 
 spec fn all_have_role(lists: [List<NodeId>], role: Role, nodes: [Node]) -> Bool {
@@ -105,9 +110,10 @@ pub spec fn Cluster.has_run_on_from(self, before: Cluster) -> Bool {
   @wire.past.extends(before.wire.past)
     and @wire.past.asks_no_replaced_registry(before.wire.past)
     and @rosters == before.rosters
-    and @wire.registries == before.wire.registries
+    and @wire.bulletin.registries == before.wire.bulletin.registries
     and @nodes.size == before.nodes.size
-    and (@wire.installed == before.wire.installed or @wire.past.is_held(@wire.installed))
+    and (@wire.bulletin.installed == before.wire.bulletin.installed
+      or @wire.past.is_held(@wire.bulletin.installed))
     and (@floor == before.floor or @wire.past.has_stored_copy(@floor))
     and before.disposable.keys().is_prefix_of(@disposable.keys())
 }
@@ -138,7 +144,7 @@ pub fn Cluster.leader(self, id: NodeId) -> read Leader {
 pub fn Cluster.lists(self, role: Role) -> [List<NodeId>] {
   match role {
     :voter => @rosters
-    :registrar => @wire.registries
+    :registrar => @wire.bulletin.registries
   }
 }
 
@@ -162,13 +168,13 @@ pub fn Cluster.wipe(edit self, id: NodeId) {
   claim @nodes[id].is_empty()
   claim @nodes[id].is_blank()
     or ((old @nodes[id]).role() is some(role)
-      and identical(@nodes[id], Node.wiped(id, role, old @wire.progress)))
+      and identical(@nodes[id], Node.wiped(id, role, old @wire.bulletin.progress)))
 
   role = @nodes[id].role() else panic("a leader can't be wiped")
   @wire.swap_disk(id)
   proof silence_keeps_all(@nodes, old @wire.past, @wire.past)
   prove @wire.past.has_new_disk(id)
-  if not @nodes[id].is_blank() { @nodes[id] = Node.wiped(id, role, @wire.progress) }
+  if not @nodes[id].is_blank() { @nodes[id] = Node.wiped(id, role, @wire.bulletin.progress) }
   @prompt(id)
 }
 
@@ -261,7 +267,7 @@ pub fn Cluster.prefetch_recipient(self, ticket: Ticket) {
 pub fn Cluster.discard(edit self, ticket: Ticket) { @wire.discard(ticket) }
 
 fn Cluster.read_notices(edit self) -> List<Notice> {
-  claim identical(@wire.past, Past { ..old @wire.past, installed: @wire.installed })
+  claim identical(@wire.past, Past { ..old @wire.past, installed: @wire.bulletin.installed })
   claim identical(@nodes, old @nodes)
   claim @has_run_on_from(old self) and @reports(result, old self)
 
@@ -276,7 +282,7 @@ fn Cluster.read_notices(edit self) -> List<Notice> {
     if notice is :chosen(proposal) { @record(proposal) }
     if notice is :retired(round) and round > @floor { @raise_floor(round) }
     if notice is :frozen(legacy) { @frozen_count = max(@frozen_count, legacy.registry + 1) }
-    if notice is :installed(leader, registry) and registry > @wire.installed {
+    if notice is :installed(leader, registry) and registry > @wire.bulletin.installed {
       prove before.announced(:installed(leader, registry))
       @install(registry)
     }
@@ -317,14 +323,14 @@ fn Cluster.raise_floor(edit self, round: Round) {
 // A machine can go once no registry from the installed one onward has it.
 fn Cluster.install(edit self, registry: RegistryId) {
   proved require any leader: NodeId { @wire.past.announced(:installed(leader, registry)) }
-  proved require registry > @wire.installed, @wire.past.is_held(registry)
+  proved require registry > @wire.bulletin.installed, @wire.past.is_held(registry)
   claim identical(self, Cluster { ..old self, wire: @wire, disposable: @disposable })
   claim identical(@wire.past, Past { ..old @wire.past, installed: registry })
   claim (old @disposable).keys().is_prefix_of(@disposable.keys())
 
   release(
-    @wire.registries[@wire.installed..registry],
-    @wire.registries[registry..],
+    @wire.bulletin.registries[@wire.bulletin.installed..registry],
+    @wire.bulletin.registries[registry..],
     edit @disposable,
   )
   @wire.install(registry)

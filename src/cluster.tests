@@ -100,7 +100,7 @@ test "the records outlive the registry that kept them" {
   var cluster = started()
   cluster.change_registry(ann, [2, 11, 12])
   cluster.drain()
-  expect cluster.wire.installed == 1 and cluster.disposable.keys() == [0, 1]
+  expect cluster.wire.bulletin.installed == 1 and cluster.disposable.keys() == [0, 1]
 
   cluster.change(bob, [8, 9, 10])
   cluster.drain(absent: [0, 1, 2])
@@ -126,7 +126,7 @@ test "a standby leaves a change of registry alone until it opens a round" {
   expect cluster.wire.in_flight.tickets().is_empty()
   _ = cluster.order(bob, :open_round)
   cluster.drain()
-  expect cluster.wire.installed == 1
+  expect cluster.wire.bulletin.installed == 1
 }
 
 test "registries are installed one at a time, and a machine that a later one names stays" {
@@ -134,8 +134,8 @@ test "registries are installed one at a time, and a machine that a later one nam
   cluster.change_registry(ann, [11])
   cluster.change_registry(ann, [0, 12])
   cluster.drain()
-  expect cluster.wire.installed == 1 and cluster.disposable.keys() == [1, 2]
+  expect cluster.wire.bulletin.installed == 1 and cluster.disposable.keys() == [1, 2]
   _ = cluster.order(ann, :follow_registry)
   cluster.drain()
-  expect cluster.wire.installed == 2 and cluster.disposable.keys() == [1, 2, 11]
+  expect cluster.wire.bulletin.installed == 2 and cluster.disposable.keys() == [1, 2, 11]
 }

@@ -82,8 +82,8 @@ fn Copies.note_wipes(edit self, wire: Wire) {
   claim every voter in @voters { @holdings.get(voter)?.disk == wire.past.disk(voter) }
 
   for voter in @voters {
-    if @holdings.get(voter)?.disk == wire.disk(voter) { continue }
-    @holdings[voter] = Holding { disk: wire.disk(voter) }
+    if @holdings.get(voter)?.disk == wire.bulletin.disk(voter) { continue }
+    @holdings[voter] = Holding { disk: wire.bulletin.disk(voter) }
     @first_uncopied = 0
   }
 }

@@ -2,13 +2,13 @@
 part of guarantees
 
 proof fn installed_member_is_up_to_date(cluster: Cluster, member: NodeId) {
-  require cluster.wire.registries[cluster.wire.installed].has(member)
+  require cluster.wire.bulletin.registries[cluster.wire.bulletin.installed].has(member)
   require cluster.wire.past.sent(
-    :installed(member, cluster.wire.installed, cluster.wire.past.disk(member))
+    :installed(member, cluster.wire.bulletin.installed, cluster.wire.past.disk(member))
   )
   claim is_up_to_date(cluster, member)
 
-  (past, installed) = (cluster.wire.past, cluster.wire.installed)
+  (past, installed) = (cluster.wire.past, cluster.wire.bulletin.installed)
   prove cluster.nodes[member].fits(member, past)
   prove every start: Ledger, earlier: RegistryId, round: Round {
     if past.may_start(installed, start) and earlier < installed {

@@ -43,9 +43,9 @@ pub proof fn log_is_the_only_choice(cluster: Cluster, chosen: Proposal) {
 // A majority of the installed registry isn't disposable, and can answer for every earlier one,
 // apart from members that have been wiped since. There are none at the step that installs it.
 pub proof fn replaced_registries_are_not_needed(cluster: Cluster) {
-  require cluster.wire.installed > 0
+  require cluster.wire.bulletin.installed > 0
 
-  spec members = cluster.wire.registries[cluster.wire.installed]
+  spec members = cluster.wire.bulletin.registries[cluster.wire.bulletin.installed]
   claim any majority: List<NodeId> {
     is_quorum(majority, members) and every member in members {
       if majority.has(member) {
@@ -55,7 +55,7 @@ pub proof fn replaced_registries_are_not_needed(cluster: Cluster) {
     }
   }
 
-  claim if cluster.wire.past.is_held(cluster.wire.installed) {
+  claim if cluster.wire.past.is_held(cluster.wire.bulletin.installed) {
     any majority: List<NodeId> {
       is_quorum(majority, members) and every member in members {
         if majority.has(member) { is_up_to_date(cluster, member) }
@@ -63,7 +63,7 @@ pub proof fn replaced_registries_are_not_needed(cluster: Cluster) {
     }
   }
 
-  (past, installed) = (cluster.wire.past, cluster.wire.installed)
+  (past, installed) = (cluster.wire.past, cluster.wire.bulletin.installed)
   prove every member in members { cluster.nodes[member].fits(member, past) }
   prove every member in members {
     if past.sent(:installed(member, installed, past.disk(member))) {
@@ -78,9 +78,9 @@ pub proof fn replaced_registries_are_not_needed(cluster: Cluster) {
 spec fn is_up_to_date(cluster: Cluster, machine: NodeId) -> Bool {
   machine < cluster.nodes.size
     and cluster.nodes[machine] is :registrar(registrar)
-    and registrar.ledger(cluster.wire.installed) is some(ledger)
+    and registrar.ledger(cluster.wire.bulletin.installed) is some(ledger)
     and every earlier: RegistryId, round: Round {
-      if earlier < cluster.wire.installed {
+      if earlier < cluster.wire.bulletin.installed {
         safety.remembers(cluster.wire.past, ledger, earlier, round)
       }
     }
@@ -89,7 +89,7 @@ spec fn is_up_to_date(cluster: Cluster, machine: NodeId) -> Bool {
 spec fn was_wiped_after_installing(cluster: Cluster, member: NodeId) -> Bool {
   any disk: DiskId {
     disk < cluster.wire.past.disk(member)
-      and cluster.wire.past.sent(:installed(member, cluster.wire.installed, disk))
+      and cluster.wire.past.sent(:installed(member, cluster.wire.bulletin.installed, disk))
   }
 }
 
@@ -157,7 +157,9 @@ pub proof fn disposable_is_left_alone(cluster: Cluster, ticket: Ticket) {
   claim match cluster.wire.in_flight.at(ticket).message {
     :propose(proposal) => proposal.round < cluster.floor
     :consult(asked) => asked.round <= cluster.floor
-    request => if asked_registry(request) is some(registry) { registry < cluster.wire.installed }
+    request => if asked_registry(request) is some(registry) {
+      registry < cluster.wire.bulletin.installed
+    }
   }
 
   machine = cluster.wire.in_flight.at(ticket).to

@@ -123,7 +123,7 @@ pub fn Leader.change_registry(edit self, edit wire: Wire) {
   claim identical(self, Leader { ..old self, transfer: @transfer })
 
   is_busy = @transfer is some(transfer) and not transfer.is_over(wire)
-  if is_busy or @stage() is none or not wire.is_changing_registry() { return }
+  if is_busy or @stage() is none or not wire.bulletin.is_changing_registry() { return }
   @transfer = Transfer.begin(@id, edit wire)
   proof parts_still_fit(old wire.past, wire.past)
 }
@@ -152,7 +152,7 @@ pub fn Leader.beat(edit self, roster: Roster, edit wire: Wire) {
     return
   }
 
-  wire.send(@peers + wire.registry(), :heartbeat(wire.installed, @highest))
+  wire.send(@peers + wire.bulletin.registry(), :heartbeat(wire.bulletin.installed, @highest))
   if @campaign is some(campaign) { campaign.ask(edit wire) }
   proof parts_still_fit(old wire.past, wire.past)
   prove @fits(wire.past) and wire.past.is_step_of(@id, old wire.past)

@@ -2,7 +2,7 @@
 // what a wiped machine can have promised or recorded. It has no commands or groups to refill one
 // with.
 import ./ledger { Ledger }
-import ./messages { Consultation, Mandate, Message, Notice, Survey }
+import ./messages { Consultation, Mandate, Message, Notice }
 import ./protocol { Past }
 import ./rounds { Extent, Group, NodeId, Proposal, RegistryId, Round, no_round }
 
@@ -64,16 +64,11 @@ pub data Progress {
   // The highest round that has started writing.
   written: Extent? = none,
   requests: Requests = Requests {},
-  // The rounds whose leaders have heard from a majority of a registry.
-  registered: Set<Round> = Set(),
 }
 
 // It accounts for all that leaders have said, and closes no round that they haven't.
 pub spec fn Progress.fits(self, past: Past) -> Bool {
   @requests.fits(past)
-    and (every survey: Survey {
-      if past.announced(:registered(survey)) { @registered.has(survey.round) }
-    })
     and (every round: Round { @is_open(round) or past.is_closed(round) })
     and (every asked: Consultation {
       if past.sent(:consult(asked)) {
@@ -125,7 +120,6 @@ pub fn Progress.note_notice(edit self, notice: Notice) {
     if (old self).fits(past) { @fits(past.with_notice(notice)) }
   }
 
-  if notice is :registered(survey) { @registered.add(survey.round) }
   if notice is :consulted(mandate) {
     @reach(Extent { round: mandate.survey.round, slots: mandate.log.size })
   }

@@ -76,7 +76,7 @@ pub fn note_choices(
   }
 
   for notice in notices {
-    timeline.add_notice(now, notice, machines, cluster.wire.registries)
+    timeline.add_notice(now, notice, machines, cluster.wire.bulletin.registries)
     if notice is :chosen(chosen)
         and note_choice(chosen, proof_only(cluster), now, edit choices, edit client) {
       timeline.add(now, "slot {chosen.slot} is chosen: {client.describe(chosen.command)}")

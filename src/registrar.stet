@@ -15,9 +15,13 @@ data Seat {
   is_frozen: Bool = false,
 }
 
-// What it may have answered before it was wiped, and the records that other members have sent
-// since.
-data Recovery { asked: Requests, gathered: Ledger = Ledger {} }
+data Recovery {
+  // What had been asked of the registry when it was wiped. This is a copy from that moment, since
+  // its old disk can't have answered a later request.
+  asked: Requests,
+  // The records that other members have sent since.
+  gathered: Ledger = Ledger {},
+}
 
 pub type Registrar {
   pub readonly id: NodeId,
@@ -145,7 +149,7 @@ pub fn Registrar.register(edit self, registry: RegistryId, group: Group, edit wi
     round,
     floor: ledger.floor,
     groups: earlier,
-    disk: wire.disk(@id),
+    disk: wire.bulletin.disk(@id),
   }
 
   prove @fits(wire.past)
@@ -203,7 +207,7 @@ pub fn Registrar.install(edit self, handover: Handover, edit wire: Wire) {
   if @has_lost(handover.registry) { return }
   @adopt(handover)
   prove @fits(wire.past)
-  wire.send([handover.from], :installed(@id, handover.registry, wire.disk(@id)))
+  wire.send([handover.from], :installed(@id, handover.registry, wire.bulletin.disk(@id)))
 }
 
 // Any leader's handover will do. It keeps the first, since it may have added to that or frozen it.
@@ -230,7 +234,7 @@ fn Registrar.fetch(self, registry: RegistryId, edit wire: Wire) {
 }
 
 fn Registrar.others(self, registry: RegistryId, wire: Wire) -> List<NodeId> {
-  wire.registries[registry].filter(member => member != @id)
+  wire.bulletin.registries[registry].filter(member => member != @id)
 }
 
 pub fn Registrar.share(self, member: NodeId, registry: RegistryId, edit wire: Wire) {
@@ -248,8 +252,11 @@ pub fn Registrar.ask_for_records(self, edit wire: Wire) {
   claim @fits(wire.past) and wire.past.is_step_of(@id, old wire.past)
 
   @recover(edit wire)
-  for registry in wire.installed..min(wire.installed + 2, wire.registries.size) {
-    is_lacking = wire.registries[registry].has(@id) and not @seats.has(registry)
+  for registry in wire.bulletin.installed..min(
+    wire.bulletin.installed + 2,
+    wire.bulletin.registries.size,
+  ) {
+    is_lacking = wire.bulletin.registries[registry].has(@id) and not @seats.has(registry)
     if is_lacking { @fetch(registry, edit wire) }
   }
 }
@@ -259,8 +266,8 @@ fn Registrar.recover(self, edit wire: Wire) {
   proved require @fits(wire.past)
   claim @fits(wire.past) and wire.past.is_step_of(@id, old wire.past)
 
-  registry = wire.installed
-  if @has_lost(registry) and wire.registries[registry].has(@id) {
+  registry = wire.bulletin.installed
+  if @has_lost(registry) and wire.bulletin.registries[registry].has(@id) {
     wire.send(@others(registry, wire), :recover(@id, registry))
   }
 }
@@ -295,7 +302,10 @@ pub fn Registrar.restore(
   floor = recovery.asked.floor
   recovery.gathered.absorb(Ledger { latest: floor, floor })
   missing = recovery.asked.missing_from(recovery.gathered)
-  if missing.any(round => wire.progress.registered.has(round)) { return }
+
+  // This has to be read now, and not copied at the wipe, because an answer of its old disk
+  // may have arrived since then and helped to register a round.
+  if missing.any(round => wire.bulletin.is_registered(round)) { return }
 
   seat = Seat { inherited, ledger: recovery.gathered, is_frozen: recovery.asked.is_freezing }
   @withdraw(registry, missing, edit wire)
@@ -309,18 +319,18 @@ pub fn Registrar.restore(
 }
 
 fn Registrar.withdraw(self, registry: RegistryId, rounds: [Round], edit wire: Wire) {
-  proved require @fits(wire.past), every round in rounds { not wire.progress.registered.has(round) }
+  proved require @fits(wire.past), every round in rounds { not wire.bulletin.is_registered(round) }
   claim @fits(wire.past) and wire.past.is_step_of(@id, old wire.past)
   claim @has_withdrawn(registry, rounds, wire.past)
 
   for done, round in rounds {
     invariant @fits(wire.past) and wire.past.is_step_of(@id, old wire.past)
-    invariant identical(wire.progress.registered, old wire.progress.registered)
+    invariant every other in rounds { not wire.bulletin.is_registered(other) }
     invariant @has_withdrawn(registry, rounds[..done], wire.past)
 
     registration = Registration { member: @id, registry, round }
     proof withdrawal_is_consistent(wire.past, registration, wire.past.disk(@id))
-    wire.announce(:withdrawn(registration, wire.disk(@id)))
+    wire.announce(:withdrawn(registration, wire.bulletin.disk(@id)))
   }
 }
 

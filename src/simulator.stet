@@ -46,7 +46,7 @@ pub type Simulator {
   claim every slot, _ in @cluster.log { records.is_noted(@choices, slot) }
   claim records.are_switched_off(@machines, @cluster.disposable.keys())
   claim @machines.size == @cluster.node_count() and @roster_ticks.size == @cluster.rosters.size
-  claim @registry_ticks.size == @cluster.wire.registries.size
+  claim @registry_ticks.size == @cluster.wire.bulletin.registries.size
   claim every method {
     every number, write in old @client.writes {
       number < @client.writes.size and @client.writes[number].text == write.text
@@ -106,9 +106,9 @@ pub spec fn Simulator.is_settled(self) -> Bool {
     any slot in 0..log.size { log.get(slot) == :write(number) }
   })
     and (every slot in 0..log.size { log.has(slot) })
-    and @cluster.wire.installed == @cluster.wire.registries.size - 1
+    and @cluster.wire.bulletin.installed == @cluster.wire.bulletin.registries.size - 1
     and @needs_only_last(@cluster.rosters)
-    and @needs_only_last(@cluster.wire.registries)
+    and @needs_only_last(@cluster.wire.bulletin.registries)
 }
 
 spec fn Simulator.needs_only_last(self, lists: [List<NodeId>]) -> Bool {
@@ -215,7 +215,7 @@ fn Simulator.current_leader(self) -> NodeId? {
 
 // It has yet to register its round, and is cut off from the majority that would record it.
 fn Simulator.is_stranded(self, leader: NodeId) -> Bool {
-  registry = @cluster.wire.registry()
+  registry = @cluster.wire.bulletin.registry()
   @cluster.leader(leader).stage() == :opened
     and not is_majority(registry.filter(id => @network.connects(leader, id)), registry)
 }
@@ -300,8 +300,8 @@ fn Simulator.has_reached(self, goal: Goal) -> Bool {
     :stage(wanted) => @current_leader() is some(id)
       and @cluster.leader(id).stage() is some(stage)
       and Int(stage) >= Int(wanted)
-    :frozen => @cluster.frozen_count == @cluster.wire.registries.size - 1
-    :installed => not @cluster.wire.is_changing_registry()
+    :frozen => @cluster.frozen_count == @cluster.wire.bulletin.registries.size - 1
+    :installed => not @cluster.wire.bulletin.is_changing_registry()
     :settled => @is_idle() and @client.next_tick() is none
   }
 }
@@ -320,7 +320,7 @@ fn Simulator.is_idle(self) -> Bool {
     and @cluster.log.size == @choices.size
     and @cluster.floor != no_round
     and @cluster.floor.version == @cluster.rosters.size - 1
-    and not @cluster.wire.is_changing_registry()
+    and not @cluster.wire.bulletin.is_changing_registry()
 }
 
 fn Simulator.next_beat(self) -> Int { max(@last_beat + 2 * @network.delay.high + 1, @now) }
@@ -355,8 +355,8 @@ fn Simulator.prompt_wiped_members(edit self) {
   claim @is_at_tick_of(old self)
 
   if @leaders.any(id => @cluster.leader(id).stage() is not none) { return }
-  members = @cluster.wire.registries[@cluster.wire.installed]
-  wiped = members.filter(id => @machines[id].is_up and @cluster.wire.disk(id) > 0)
+  members = @cluster.wire.bulletin.registries[@cluster.wire.bulletin.installed]
+  wiped = members.filter(id => @machines[id].is_up and @cluster.wire.bulletin.disk(id) > 0)
   for id in wiped { @step(:prompt(id)) }
 }
 

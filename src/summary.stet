@@ -6,7 +6,9 @@ import ./simulator { Ending, Simulator }
 
 pub fn summarize(run: Simulator, ending: Ending) -> Text {
   var parts: List<Text> = [log_table(run), machine_table(run, "machine", :voter)]
-  if run.cluster.wire.registries.size > 1 { parts.push(machine_table(run, "registry", :registrar)) }
+  if run.cluster.wire.bulletin.registries.size > 1 {
+    parts.push(machine_table(run, "registry", :registrar))
+  }
 
   parts.push(verdict(run, ending))
   parts.join("\n")

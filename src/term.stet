@@ -236,7 +236,7 @@ pub fn Term.hear_retired(edit self, from: NodeId, registry: RegistryId, edit wir
   proved require @fits(wire.past), wire.past.sent(:retired(from, registry, @group.round))
   claim @follows_quietly(old self, wire.past, old wire.past)
 
-  if registry != wire.installed { return }
+  if registry != wire.bulletin.installed { return }
   if registry != @retired_in { (@retired_in, @retired_by) = (registry, []) }
   @retired_by.push_unique(from)
   @finish_retiring(edit wire)
@@ -247,7 +247,8 @@ fn Term.finish_retiring(edit self, edit wire: Wire) {
   proved require @fits(wire.past)
   claim @follows_quietly(old self, wire.past, old wire.past)
 
-  is_answered = @retired_in == wire.installed and is_majority(@retired_by, wire.registry())
+  is_answered =
+    @retired_in == wire.bulletin.installed and is_majority(@retired_by, wire.bulletin.registry())
   if @is_retired or not is_answered or not @check_copy(wire) { return }
   @is_retired = true
   wire.announce(:retired(@group.round))
@@ -292,7 +293,7 @@ pub fn Term.ask_to_retire(edit self, edit wire: Wire) {
   claim @follows_quietly(old self, wire.past, old wire.past)
 
   if @is_copied and not @is_retired and @check_copy(wire) {
-    wire.send(wire.registry(), :retire(wire.installed, @group.round))
+    wire.send(wire.bulletin.registry(), :retire(wire.bulletin.installed, @group.round))
   }
 }
 

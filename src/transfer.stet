@@ -33,17 +33,22 @@ pub fn Transfer.begin(leader: NodeId, edit wire: Wire) -> Transfer {
   claim wire.past.is_quiet_step_of(leader, old wire.past)
   claim wire.past.consults_only(none, old wire.past)
 
-  transfer = Transfer { leader, registry: wire.installed, next: wire.installed + 1 }
+  transfer = Transfer {
+    leader,
+    registry: wire.bulletin.installed,
+    next: wire.bulletin.installed + 1,
+  }
+
   transfer.ask(edit wire)
   transfer
 }
 
 // Whether this leader or another has installed the next registry.
-pub fn Transfer.is_over(self, wire: Wire) -> Bool { @registry < wire.installed }
+pub fn Transfer.is_over(self, wire: Wire) -> Bool { @registry < wire.bulletin.installed }
 
 // The members that have installed the records, and haven't been wiped since.
 fn Transfer.holders(self, wire: Wire) -> List<NodeId> {
-  @installed_by.filter(answer => answer.1 == wire.disk(answer.0)).map(answer => answer.0)
+  @installed_by.filter(answer => answer.1 == wire.bulletin.disk(answer.0)).map(answer => answer.0)
 }
 
 // Asks each member that hasn't answered the present step.
@@ -55,13 +60,13 @@ pub fn Transfer.ask(self, edit wire: Wire) {
   if @is_over(wire) { return }
   ledger = @ledger else {
     heard = @handovers.map(handover => handover.from)
-    silent = wire.registries[@registry].filter(member => not heard.has(member))
+    silent = wire.bulletin.registries[@registry].filter(member => not heard.has(member))
     wire.send(silent, :freeze(@leader, @registry))
     return
   }
 
   holders = @holders(wire)
-  silent = wire.registries[@next].filter(member => not holders.has(member))
+  silent = wire.bulletin.registries[@next].filter(member => not holders.has(member))
   wire.send(silent, :install(Handover { from: @leader, registry: @next, ledger }))
 }
 
@@ -73,7 +78,9 @@ pub fn Transfer.hear_frozen(edit self, handover: Handover, edit wire: Wire) {
 
   if handover.registry != @registry or @ledger is not none or @is_over(wire) { return }
   @handovers.push_unique(handover)
-  if not is_majority(@handovers.map(heard => heard.from), wire.registries[@registry]) { return }
+  if not is_majority(@handovers.map(heard => heard.from), wire.bulletin.registries[@registry]) {
+    return
+  }
 
   var ledger = Ledger {}
   for done, heard in @handovers {
@@ -108,7 +115,7 @@ pub fn Transfer.hear_installed(
 
   if registry != @next or @ledger is none or @is_over(wire) { return }
   @installed_by.push_unique((from, disk))
-  if is_majority(@holders(wire), wire.registries[registry]) {
+  if is_majority(@holders(wire), wire.bulletin.registries[registry]) {
     wire.announce(:installed(@leader, registry))
   }
 }

@@ -106,5 +106,5 @@ pub fn Voter.vote(edit self, proposal: Proposal, edit wire: Wire) {
   if round > @promised { @promised = round }
   has_higher_vote = @votes.get(proposal.slot) is some(vote) and vote.round > round
   if not has_higher_vote { @votes[proposal.slot] = proposal }
-  wire.send([round.leader], :voted(@id, proposal, wire.disk(@id)))
+  wire.send([round.leader], :voted(@id, proposal, wire.bulletin.disk(@id)))
 }

@@ -48,7 +48,7 @@ test "a wiped voter has no votes, says what it may have lost, and reopens no rou
   var wire = Wire([])
   wire.send([], :propose(proposal(1, 4, 10)))
   wire.send([], :consult(Consultation { round: round(3), continuing: round(1) }))
-  var voter = Voter.wiped(0, wire.progress)
+  var voter = Voter.wiped(0, wire.bulletin.progress)
   expect voter.reports(2) is none and not voter.accepts(2, 0, 20)
   expect voter.accepts(1, 5, 11)
   voter.consult(Consultation { round: round(4) }, edit wire)

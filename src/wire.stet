@@ -1,41 +1,27 @@
-// The messages that are on their way. Whoever drives the nodes decides when each one arrives, and
-// how often. A node has to prove that the protocol allows whatever it sends or announces.
-import ./messages { History, Message, Notice, Registration }
+// A node's only link to the world: the messages that are on their way, the notices that it gives
+// the operator, and the operator's bulletin. Whoever drives the nodes decides when each message
+// arrives, and how often. A node has to prove that the protocol allows whatever it sends or
+// announces.
+import ./bulletin { Bulletin }
+import ./messages { Message, Notice }
 import ./packets { Packet, Packets, Ticket }
-import ./progress { Progress }
 import ./protocol { Past, copies_last, permissions_last }
-import ./rounds { Command, DiskId, NodeId, RegistryId }
+import ./rounds { Command, NodeId, RegistryId, Round }
 
 pub type Wire {
-  // The members of each registry, by id, which every node can look up.
-  pub readonly registries: List<List<NodeId>>,
-  // The registry that the operator has told the leaders to use.
-  pub readonly installed: RegistryId = 0,
-  // The present disk of each machine that has been wiped, which the operator tells the leaders.
-  disks: Map<NodeId, DiskId>,
-  // For each answer that a wiped member has taken back, the first disk that counts. The operator
-  // tells the leaders this too.
-  withdrawals: Map<Registration, DiskId>,
-  pub readonly progress: Progress = Progress {},
+  pub readonly bulletin: Bulletin,
   pub readonly in_flight: Packets,
   // Those that the operator hasn't read yet.
   pub readonly notices: List<Notice>,
   pub readonly past: ProofOnly<Past>,
 }
-  claim @past.is_lawful() and @past.registries == @registries
-  claim @past.installed == @installed and @installed < @registries.size
+  claim @past.is_lawful() and @bulletin.fits(@past)
   claim every ticket: Ticket {
     if @in_flight.get(ticket) is some(packet) {
       @past.sent(packet.message) and @past.may_address(packet.to, packet.message)
     }
   }
   claim every notice in @notices { @past.announced(notice) and @past.is_timely(notice) }
-  claim identical(@past.disks, @disks) and @progress.fits(@past)
-  claim every registration: Registration, disk: DiskId {
-    if @past.announced(:withdrawn(registration, disk)) {
-      @withdrawals.get(registration) is some(first) and disk <= first
-    }
-  }
 
 pub fn Wire.new(registry: [NodeId]) -> Wire {
   claim result.past.rosters.is_empty()
@@ -53,35 +39,10 @@ pub fn Wire.new(registry: [NodeId]) -> Wire {
     notices: SpecSet<Notice>(),
   }
 
-  Wire {
-    registries: [registry],
-    disks: Map(),
-    withdrawals: Map(),
-    in_flight: Packets(),
-    notices: [],
-    past: proof_only(start),
-  }
+  Wire { bulletin: Bulletin(registry), in_flight: Packets(), notices: [], past: proof_only(start) }
 }
-
-// The members of the installed registry.
-pub fn Wire.registry(self) -> List<NodeId> { @registries[@installed] }
-
-// Whether the operator has asked for a registry that isn't installed yet.
-pub fn Wire.is_changing_registry(self) -> Bool { @installed + 1 < @registries.size }
 
 pub fn Wire.next_ticket(self) -> Ticket { @in_flight.next_ticket() }
-
-pub fn Wire.disk(self, machine: NodeId) -> DiskId {
-  claim result == @past.disk(machine)
-
-  @disks.get(machine) else 0
-}
-
-pub fn Wire.is_withdrawn(self, history: History) -> Bool {
-  claim result or not @past.is_withdrawn(history)
-
-  @withdrawals.get(history.registration()) is some(disk) and history.disk < disk
-}
 
 pub fn Wire.send(edit self, recipients: [NodeId], take message: Message) {
   proved require @past.allows(message), @past.with_message(message).is_consistent()
@@ -92,7 +53,7 @@ pub fn Wire.send(edit self, recipients: [NodeId], take message: Message) {
   proof permissions_last(@past, @past.with_message(message))
   proof copies_last(@past, @past.with_message(message))
   @past = proof_only(@past.with_message(message))
-  @progress.note_message(message)
+  @bulletin.note_message(message)
   sent = Frozen.of(message)
   for to in recipients { @in_flight.add(Packet { to, message: sent }) }
 }
@@ -107,17 +68,14 @@ pub fn Wire.announce(edit self, take notice: Notice) {
   proved require @past.is_timely(notice)
   proved require @past.warrants(notice), @past.with_notice(notice).is_consistent()
   claim identical(@past, (old @past).with_notice(old notice))
-  claim old notice is :registered(_) or identical(@progress.registered, old @progress.registered)
+  claim old notice is :registered(_) or every round: Round {
+    @bulletin.is_registered(round) == (old @bulletin).is_registered(round)
+  }
 
   proof permissions_last(@past, @past.with_notice(notice))
   proof copies_last(@past, @past.with_notice(notice))
   @past = proof_only(@past.with_notice(notice))
-  @progress.note_notice(notice)
-  if notice is :withdrawn(registration, disk) {
-    edit first = @withdrawals.get_or_insert(registration, disk)
-    first = max(first, disk)
-  }
-
+  @bulletin.note_notice(notice)
   @notices.push(notice)
 }
 
@@ -132,16 +90,16 @@ pub fn Wire.add_registry(edit self, members: [NodeId]) {
   claim identical(@past, Past { ..old @past, registries: old @past.registries + [members] })
 
   @past = proof_only(Past { ..@past, registries: @past.registries + [members] })
-  @registries.push(members)
+  @bulletin.add_registry(members)
   proof copies_last(old @past, @past)
 }
 
 pub fn Wire.install(edit self, registry: RegistryId) {
-  proved require registry < @registries.size
+  proved require registry < @bulletin.registries.size
   claim identical(@past, Past { ..old @past, installed: registry })
 
   @past = proof_only(Past { ..@past, installed: registry })
-  @installed = registry
+  @bulletin.install(registry)
   proof copies_last(old @past, @past)
 }
 
@@ -152,8 +110,8 @@ pub fn Wire.swap_disk(edit self, machine: NodeId) {
     @past.disk(id) == (old @past).disk(id) + if id == machine { 1 } else { 0 }
   }
 
-  @disks[machine] = @disk(machine) + 1
-  @past = proof_only(Past { ..@past, disks: @disks })
+  @bulletin.swap_disk(machine)
+  @past = proof_only(Past { ..@past, disks: @bulletin.disks })
 }
 
 // Only proofs see this.
