@@ -196,8 +196,8 @@ fn play(seed: Int, changes_registry: Bool, wipes: Wipes = :nobody) {
   log = game.cluster.log
   for slot in 0..log.size { expect log.has(slot) }
   expect Set.of(log.values().filter(command => command != :no_op)).size == game.writes
-  expect game.cluster.disposable
-    == replaced(game.cluster.rosters).union(replaced(game.cluster.wire.bulletin.registries))
+  expect game.cluster.disposable == replaced(game.cluster.wire.bulletin.rosters)
+    .union(replaced(game.cluster.wire.bulletin.registries))
 }
 
 fn replaced(lists: [List<NodeId>]) -> Set<NodeId> {

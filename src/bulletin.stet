@@ -3,9 +3,11 @@
 import ./messages { History, Message, Notice, Registration, Survey }
 import ./progress { Progress }
 import ./protocol { Past }
-import ./rounds { DiskId, NodeId, RegistryId, Round }
+import ./rounds { DiskId, NodeId, RegistryId, Roster, Round }
 
 pub type Bulletin {
+  // Each list of voters that the operator has asked for, by version. Leaders read only the latest.
+  pub readonly rosters: List<List<NodeId>> = [],
   // The members of each registry, by id, and the one that the leaders are to use.
   pub readonly registries: List<List<NodeId>>,
   pub readonly installed: RegistryId = 0,
@@ -22,7 +24,8 @@ pub type Bulletin {
 
 // It's up to date with all that has happened.
 pub spec fn Bulletin.fits(self, past: Past) -> Bool {
-  past.registries == @registries
+  past.rosters == @rosters
+    and past.registries == @registries
     and past.installed == @installed
     and @installed < @registries.size
     and identical(past.disks, @disks)
@@ -39,6 +42,12 @@ pub spec fn Bulletin.fits(self, past: Past) -> Bool {
 
 pub fn Bulletin.new(registry: [NodeId]) -> Bulletin { Bulletin { registries: [registry] } }
 
+// The voters of any round that's opened now.
+pub fn Bulletin.latest_roster(self) -> Roster {
+  version = @rosters.size - 1
+  Roster { version, voters: @rosters[version] }
+}
+
 // The members of the installed registry.
 pub fn Bulletin.registry(self) -> List<NodeId> { @registries[@installed] }
 
@@ -54,6 +63,8 @@ pub fn Bulletin.is_withdrawn(self, history: History) -> Bool {
 pub fn Bulletin.is_registered(self, round: Round) -> Bool { @registered.has(round) }
 
 // The rest is how the operator keeps it up to date. Only the wire calls these.
+
+pub fn Bulletin.add_roster(edit self, voters: [NodeId]) { @rosters.push(voters) }
 
 pub fn Bulletin.add_registry(edit self, members: [NodeId]) { @registries.push(members) }
 

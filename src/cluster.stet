@@ -8,7 +8,7 @@ import ./node { Node, Order, Role, are_in_step, silence_keeps_all, step_keeps_al
 import ./packets { Ticket }
 import ./protocol { Past, copies_last }
 import ./registrar { Registrar }
-import ./rounds { Command, NodeId, Proposal, RegistryId, Roster, Round, no_round }
+import ./rounds { Command, NodeId, Proposal, RegistryId, Round, no_round }
 import ./safety
 import ./voter { Voter }
 import ./wire { Wire }
@@ -17,8 +17,6 @@ pub type Cluster {
   // By id. The first registry comes first, then the leaders, then the rest as they're added.
   pub readonly nodes: List<Node>,
   pub readonly wire: Wire,
-  // The voters of each roster, by version.
-  pub readonly rosters: List<List<NodeId>> = [],
   pub readonly log: Map<Size, Command>,
   // The highest round that has retired the groups before it.
   pub readonly floor: Round = no_round,
@@ -41,38 +39,31 @@ pub type Cluster {
     @floor >= old @floor and every machine in old @disposable { @disposable.has(machine) }
   }
   claim @floor == no_round or @wire.past.announced(:retired(@floor))
-  claim every machine in @disposable {
-    every version in @floor.version..@rosters.size { not @rosters[version].has(machine) }
-  }
-  // Every other machine of those rosters is disposable, so none is overlooked.
-  claim @floor == no_round or @floor.version < @rosters.size
-  claim every version in 0..@floor.version {
-    every machine in @rosters[version] {
-      @disposable.has(machine)
-        or any later in @floor.version..@rosters.size { @rosters[later].has(machine) }
-    }
-  }
+  claim @floor == no_round or @floor.version < @wire.bulletin.rosters.size
+  claim are_released(@wire.bulletin.rosters, @floor.version, @disposable)
   // The same goes for the registries, from the installed one onward.
   claim every method { @wire.bulletin.installed >= old @wire.bulletin.installed }
   claim @wire.bulletin.installed == 0 or any leader: NodeId {
     @wire.past.announced(:installed(leader, @wire.bulletin.installed))
   }
-  claim every machine in @disposable {
-    every id in @wire.bulletin.installed..@wire.bulletin.registries.size {
-      not @wire.bulletin.registries[id].has(machine)
-    }
-  }
-  claim every id in 0..@wire.bulletin.installed {
-    every machine in @wire.bulletin.registries[id] {
-      @disposable.has(machine)
-        or any later in @wire.bulletin.installed..@wire.bulletin.registries.size {
-          @wire.bulletin.registries[later].has(machine)
-        }
-    }
-  }
-  claim all_have_role(@rosters, :voter, @nodes)
+  claim are_released(@wire.bulletin.registries, @wire.bulletin.installed, @disposable)
+  claim all_have_role(@wire.bulletin.rosters, :voter, @nodes)
     and all_have_role(@wire.bulletin.registries, :registrar, @nodes)
-  claim @wire.past.rosters == @rosters and are_in_step(@nodes, @wire.past)
+  claim are_in_step(@nodes, @wire.past)
+
+// No list from `first_live` onward has a disposable machine. Every other machine of the earlier
+// lists is disposable, so none is overlooked.
+spec fn are_released(lists: [List<NodeId>], first_live: Size, disposable: Set<NodeId>) -> Bool {
+  first_live <= lists.size
+    and (every machine in disposable {
+      every live in first_live..lists.size { not lists[live].has(machine) }
+    })
+    and every earlier in 0..first_live {
+      every machine in lists[earlier] {
+        disposable.has(machine) or any live in first_live..lists.size { lists[live].has(machine) }
+      }
+    }
+}
 
 spec fn all_have_role(lists: [List<NodeId>], role: Role, nodes: [Node]) -> Bool {
   every members in lists {
@@ -109,7 +100,7 @@ pub spec fn Cluster.reports(self, notices: [Notice], before: Cluster) -> Bool {
 pub spec fn Cluster.has_run_on_from(self, before: Cluster) -> Bool {
   @wire.past.extends(before.wire.past)
     and @wire.past.asks_no_replaced_registry(before.wire.past)
-    and @rosters == before.rosters
+    and @wire.bulletin.rosters == before.wire.bulletin.rosters
     and @wire.bulletin.registries == before.wire.bulletin.registries
     and @nodes.size == before.nodes.size
     and (@wire.bulletin.installed == before.wire.bulletin.installed
@@ -124,7 +115,9 @@ pub spec fn Cluster.has_only_lost_packets_since(self, before: Cluster) -> Bool {
 
 pub fn Cluster.new(registrars: Size, leaders: Size) -> Cluster {
   claim result.node_count() == registrars + leaders
-  claim result.rosters.is_empty() and result.log.is_empty() and result.disposable.is_empty()
+  claim result.wire.bulletin.rosters.is_empty()
+    and result.log.is_empty()
+    and result.disposable.is_empty()
   claim every command: Command { not result.wire.past.requests.has(command) }
 
   registry = List.filled_by(registrars, id => NodeId(id))
@@ -143,7 +136,7 @@ pub fn Cluster.leader(self, id: NodeId) -> read Leader {
 // The rosters or the registries, in the order that they were asked for.
 pub fn Cluster.lists(self, role: Role) -> [List<NodeId>] {
   match role {
-    :voter => @rosters
+    :voter => @wire.bulletin.rosters
     :registrar => @wire.bulletin.registries
   }
 }
@@ -203,13 +196,12 @@ pub fn Cluster.set_voters(edit self, voters: [NodeId]) {
   require voters.all(voter => voter < @nodes.size and @nodes[voter].role() == :voter)
   proved require every voter in voters { not @disposable.has(voter) }
 
-  @rosters.push(voters)
-  @wire.note_roster(voters)
+  @wire.add_roster(voters)
   proof silence_keeps_all(@nodes, old @wire.past, @wire.past)
 }
 
 pub fn Cluster.order(edit self, id: NodeId, order: Order) -> List<Notice> {
-  require @rosters.size > 0
+  require @wire.bulletin.rosters.size > 0
   claim @has_run_on_from(old self) and @reports(result, old self)
   claim every command: Command {
     @wire.past.requests.has(command)
@@ -224,8 +216,7 @@ pub fn Cluster.order(edit self, id: NodeId, order: Order) -> List<Notice> {
 
   if order is :submit(command) { @note_request(command) }
   spec before = @wire.past
-  roster = Roster { version: @rosters.size - 1, voters: @rosters[@rosters.size - 1] }
-  @nodes[id].obey(order, roster, edit @wire, proof_only(id))
+  @nodes[id].obey(order, edit @wire, proof_only(id))
   proof step_keeps_all(old @nodes, id, @nodes[id], before, @wire.past)
   @read_notices()
 }
@@ -316,7 +307,11 @@ fn Cluster.raise_floor(edit self, round: Round) {
   claim identical(self, Cluster { ..old self, floor: round, disposable: @disposable })
   claim (old @disposable).keys().is_prefix_of(@disposable.keys())
 
-  release(@rosters[@floor.version..round.version], @rosters[round.version..], edit @disposable)
+  release(
+    @wire.bulletin.rosters[@floor.version..round.version],
+    @wire.bulletin.rosters[round.version..],
+    edit @disposable,
+  )
   @floor = round
 }
 

@@ -20,8 +20,9 @@ proof fn installed_member_is_up_to_date(cluster: Cluster, member: NodeId) {
 }
 
 proof fn stored_vote_is_a_copy(cluster: Cluster, voter: NodeId, chosen: Proposal) {
-  require chosen.round.version < cluster.rosters.size
-  require cluster.rosters[chosen.round.version].has(voter), cluster.wire.past.is_chosen(chosen)
+  require chosen.round.version < cluster.wire.bulletin.rosters.size
+  require cluster.wire.bulletin.rosters[chosen.round.version].has(voter),
+    cluster.wire.past.is_chosen(chosen)
   require cluster.wire.past.has_stored(
     voter,
     cluster.wire.past.disk(voter),

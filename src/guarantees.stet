@@ -111,7 +111,7 @@ pub proof fn disposal_leaves_copies(cluster: Cluster, before: Cluster, chosen: P
   require cluster.has_run_on_from(before), cluster.floor != before.floor
   require cluster.wire.past.is_chosen(chosen), chosen.round < cluster.floor
 
-  spec members = cluster.rosters[cluster.floor.version]
+  spec members = cluster.wire.bulletin.rosters[cluster.floor.version]
   claim any majority: List<NodeId> {
     is_quorum(majority, members) and every member in members {
       if majority.has(member) {

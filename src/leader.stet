@@ -4,7 +4,7 @@
 import ./campaign { Campaign, is_complete }
 import ./messages { Message }
 import ./protocol { Past, closes }
-import ./rounds { Command, Group, NodeId, Roster, Round, no_round }
+import ./rounds { Command, Group, NodeId, Round, no_round }
 import ./term { Term, term_still_fits }
 import ./transfer { Transfer }
 import ./wire { Wire }
@@ -101,12 +101,12 @@ pub fn Leader.stage(self) -> Stage? {
   if term.is_retired { :retired } else if term.is_copied { :copied } else { :consulted }
 }
 
-// The roster has to be the operator's latest.
-pub fn Leader.open_round(edit self, roster: Roster, edit wire: Wire) {
-  proved require @fits(wire.past), wire.past.is_latest(roster)
+pub fn Leader.open_round(edit self, edit wire: Wire) {
+  proved require @fits(wire.past)
   claim @fits(wire.past) and wire.past.is_step_of(@id, old wire.past)
   claim @writing_round() == (old self).writing_round()
 
+  roster = wire.bulletin.latest_roster()
   @attempt = max(@attempt, @highest.attempt) + 1
   round = Round { version: roster.version, attempt: @attempt, leader: @id }
   @highest = round
@@ -141,14 +141,14 @@ pub fn Leader.follow_registry(edit self, edit wire: Wire) {
 }
 
 // Its timer, which should run a little slower than a round trip.
-pub fn Leader.beat(edit self, roster: Roster, edit wire: Wire) {
-  proved require @fits(wire.past), wire.past.is_latest(roster)
+pub fn Leader.beat(edit self, edit wire: Wire) {
+  proved require @fits(wire.past)
   claim @fits(wire.past) and wire.past.is_step_of(@id, old wire.past)
   claim @writing_round() == (old self).writing_round()
 
   if @stage() is none {
     @quiet_beats += 1
-    if @quiet_beats >= patience(@peers.count(peer => peer < @id)) { @open_round(roster, edit wire) }
+    if @quiet_beats >= patience(@peers.count(peer => peer < @id)) { @open_round(edit wire) }
     return
   }
 

@@ -2,21 +2,29 @@ import ./helpers { in_flight, last_sent }
 import ./messages { Consultation, History, Promise }
 import ./rounds { Proposal }
 
-// Leader 9, with node 0 as its whole registry, and the wire that it uses.
-type Trial { leader: Leader = Leader(9, [8, 9]), wire: Wire = Wire([0]) }
+// Node 0 is the whole registry, and node 10 is the only voter.
+fn new_wire() -> Wire {
+  var wire = Wire([0])
+  wire.add_roster([10])
+  wire
+}
 
-fn Trial.register(edit self, version: Size, voter: NodeId, earlier: [Group]) -> Group {
-  @leader.open_round(Roster { version, voters: [voter] }, edit @wire)
+// Leader 9, and the wire that it uses.
+type Trial { leader: Leader = Leader(9, [8, 9]), wire: Wire = new_wire() }
+
+fn Trial.register(edit self, earlier: [Group]) -> Group {
+  @leader.open_round(edit @wire)
   round = @leader.highest
   history = History { from: 0, registry: 0, round, floor: no_round, groups: earlier }
   @leader.receive(:registered(history), edit @wire)
-  Group(round, [voter])
+  Group(round, @wire.bulletin.latest_roster().voters)
 }
 
 test "a write made during a change goes to the old voters, and is carried into the new round" {
   var trial = Trial {}
-  first = trial.register(0, 10, [])
-  second = trial.register(1, 20, [first])
+  first = trial.register([])
+  trial.wire.add_roster([20])
+  second = trial.register([first])
   expect trial.leader.stage() == :registered
   trial.leader.submit(:write(7), edit trial.wire)
   early = Proposal { round: first.round, slot: 0, command: :write(7) }
@@ -34,27 +42,25 @@ test "a write made during a change goes to the old voters, and is carried into t
 
 test "it stands down for a higher round, and outbids it next time" {
   var trial = Trial {}
-  first = trial.register(0, 10, [])
+  first = trial.register([])
   trial.leader.receive(:refused(0, first.round), edit trial.wire)
   expect trial.leader.stage() is not none
   higher = Round { version: 0, attempt: 5, leader: 99 }
   trial.leader.receive(:refused(0, higher), edit trial.wire)
   expect trial.leader.stage() is none
-  expect trial.register(0, 10, []).round > higher
+  expect trial.register([]).round > higher
 }
 
 test "it uses no round again after a crash" {
   var trial = Trial {}
-  first = trial.register(0, 10, [])
+  first = trial.register([])
   trial.leader.crash()
   expect trial.leader.stage() is none
-  expect trial.register(0, 10, []).round > first.round
+  expect trial.register([]).round > first.round
 }
 
 fn Trial.beat(edit self, count: Int) {
-  for _ in 0..count {
-    @leader.beat(Roster { version: 0, voters: [10] }, edit @wire)
-  }
+  for _ in 0..count { @leader.beat(edit @wire) }
 }
 
 test "it takes over when the highest round's heartbeats stop" {
@@ -75,7 +81,7 @@ test "each beat repeats a request that's unanswered" {
   var trial = Trial {}
   trial.beat(6)
   request = last_sent(trial.wire)
-  trial.wire = Wire([0])
+  trial.wire = new_wire()
   trial.beat(1)
   heartbeat = Message.heartbeat(0, trial.leader.highest)
   expect in_flight(trial.wire).map(packet => (packet.to, copy packet.message.value))

@@ -4,7 +4,7 @@ import ./messages { Message, Notice }
 import ./progress { Progress }
 import ./protocol { Past }
 import ./registrar { Registrar, registrar_still_fits }
-import ./rounds { Command, NodeId, Roster, Round }
+import ./rounds { Command, NodeId, Round }
 import ./voter { Voter }
 import ./wire { Wire }
 
@@ -69,8 +69,8 @@ pub fn Node.wiped(id: NodeId, role: Role, progress: Progress) -> Node {
 // What a leader can be made to do, apart from receiving a message.
 pub type Order = beat | open_round | change_registry | follow_registry | submit(Command) | crash
 
-pub fn Node.obey(edit self, order: Order, roster: Roster, edit wire: Wire, id: ProofOnly<NodeId>) {
-  proved require @fits(id, wire.past), wire.past.is_latest(roster)
+pub fn Node.obey(edit self, order: Order, edit wire: Wire, id: ProofOnly<NodeId>) {
+  proved require @fits(id, wire.past)
   proved require if order is :submit(command) { wire.past.is_genuine(command) }
   claim @fits(id, wire.past) and wire.past.is_step_of(id, old wire.past)
   claim @role() == (old self).role()
@@ -81,8 +81,8 @@ pub fn Node.obey(edit self, order: Order, roster: Roster, edit wire: Wire, id: P
 
   :leader(leader) = edit self else panic("the node isn't a leader")
   match order {
-    :beat => leader.beat(roster, edit wire)
-    :open_round => leader.open_round(roster, edit wire)
+    :beat => leader.beat(edit wire)
+    :open_round => leader.open_round(edit wire)
     :change_registry => leader.change_registry(edit wire)
     :follow_registry => leader.follow_registry(edit wire)
     :submit(command) => leader.submit(command, edit wire)

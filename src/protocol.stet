@@ -5,7 +5,7 @@ import ./messages {
   Consultation, Handover, History, Legacy, Mandate, Message, Notice, Promise, Registration, Survey,
 }
 import ./rounds {
-  Command, DiskId, Extent, Group, NodeId, Proposal, RegistryId, Roster, Round, has_half, is_quorum,
+  Command, DiskId, Extent, Group, NodeId, Proposal, RegistryId, Round, has_half, is_quorum,
   no_round,
 }
 
@@ -94,10 +94,6 @@ pub spec fn Past.is_genuine(self, command: Command) -> Bool {
 // The group is its round's roster.
 pub spec fn Past.is_issued(self, group: Group) -> Bool {
   group.round.version < @rosters.size and group.voters == @rosters[group.round.version]
-}
-
-pub spec fn Past.is_latest(self, roster: Roster) -> Bool {
-  roster.version == @rosters.size - 1 and roster.voters == @rosters[roster.version]
 }
 
 // A majority of the proposal's group has voted for it, whether or not any leader knows.

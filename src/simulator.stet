@@ -45,7 +45,8 @@ pub type Simulator {
   claim records.choices_are_true(@choices, @client, @cluster)
   claim every slot, _ in @cluster.log { records.is_noted(@choices, slot) }
   claim records.are_switched_off(@machines, @cluster.disposable.keys())
-  claim @machines.size == @cluster.node_count() and @roster_ticks.size == @cluster.rosters.size
+  claim @machines.size == @cluster.node_count()
+    and @roster_ticks.size == @cluster.wire.bulletin.rosters.size
   claim @registry_ticks.size == @cluster.wire.bulletin.registries.size
   claim every method {
     every number, write in old @client.writes {
@@ -107,7 +108,7 @@ pub spec fn Simulator.is_settled(self) -> Bool {
   })
     and (every slot in 0..log.size { log.has(slot) })
     and @cluster.wire.bulletin.installed == @cluster.wire.bulletin.registries.size - 1
-    and @needs_only_last(@cluster.rosters)
+    and @needs_only_last(@cluster.wire.bulletin.rosters)
     and @needs_only_last(@cluster.wire.bulletin.registries)
 }
 
@@ -319,7 +320,7 @@ fn Simulator.is_idle(self) -> Bool {
   @client.waiting_count() == 0
     and @cluster.log.size == @choices.size
     and @cluster.floor != no_round
-    and @cluster.floor.version == @cluster.rosters.size - 1
+    and @cluster.floor.version == @cluster.wire.bulletin.rosters.size - 1
     and not @cluster.wire.bulletin.is_changing_registry()
 }
 

@@ -86,6 +86,14 @@ pub fn Wire.take_notices(edit self) -> List<Notice> {
   replace(edit @notices, [])
 }
 
+pub fn Wire.add_roster(edit self, voters: [NodeId]) {
+  claim identical(@past, Past { ..old @past, rosters: old @past.rosters + [voters] })
+
+  @past = proof_only(Past { ..@past, rosters: @past.rosters + [voters] })
+  @bulletin.add_roster(voters)
+  proof copies_last(old @past, @past)
+}
+
 pub fn Wire.add_registry(edit self, members: [NodeId]) {
   claim identical(@past, Past { ..old @past, registries: old @past.registries + [members] })
 
@@ -112,14 +120,6 @@ pub fn Wire.swap_disk(edit self, machine: NodeId) {
 
   @bulletin.swap_disk(machine)
   @past = proof_only(Past { ..@past, disks: @bulletin.disks })
-}
-
-// Only proofs see this.
-pub fn Wire.note_roster(edit self, _voters: [NodeId]) {
-  claim identical(@past, Past { ..old @past, rosters: old @past.rosters + [_voters] })
-
-  @past = proof_only(Past { ..@past, rosters: @past.rosters + [_voters] })
-  proof copies_last(old @past, @past)
 }
 
 // Only proofs see this.

@@ -40,7 +40,8 @@ test "wiping machines ten beats apart loses nothing, slows no write and opens no
 
   healthy = run(source, seed)
   ann = healthy.simulator.cluster.leader(healthy.id("ann"))
-  expect ann.stage() == :retired and ann.highest.attempt == healthy.simulator.cluster.rosters.size
+  expect ann.stage() == :retired
+    and ann.highest.attempt == healthy.simulator.cluster.wire.bulletin.rosters.size
   healthy.expect_waits(at_most: round_trip)
 
   outcome = run("{source}until settled\ncrash leader\nwrite last", seed)
