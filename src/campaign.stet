@@ -199,7 +199,7 @@ pub fn Campaign.mandate(self, own_proposals: [Proposal]) -> Mandate {
 
   survey = @survey else panic("a campaign that's won has a survey")
   votes = @promises.flat_map(promise => promise.votes) + own_proposals
-  log = recover(votes)
+  log = rebuild_log(votes)
   losses = Set.of(@promises.filter_map(promise => promise.lost?.value)).keys()
   found = losses.filter(lost => lost.round < @group.round and fills(votes, lost))
   mandate = Mandate {
@@ -280,7 +280,7 @@ pub fn is_complete(mandate: Mandate) -> Bool {
 }
 
 // Gives each slot the command of its highest vote. A gap gets a no-op.
-fn recover(votes: [Proposal]) -> List<Command> {
+fn rebuild_log(votes: [Proposal]) -> List<Command> {
   claim every vote in votes {
     vote.slot < result.size and any best in votes {
       best.slot == vote.slot and best.round >= vote.round and best.command == result[vote.slot]

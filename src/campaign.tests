@@ -85,9 +85,9 @@ test "it skips a group that one registry node has retired" {
 
 test "the highest vote wins each slot, in any order, and gaps become no-ops" {
   votes = [proposal(2, 2, 22), proposal(1, 2, 12), proposal(1, 0, 10), proposal(3, 0, 30)]
-  expect recover(votes) == [:write(30), :no_op, :write(22)]
-  expect recover(votes.reversed()) == recover(votes)
-  expect recover([]).is_empty()
+  expect rebuild_log(votes) == [:write(30), :no_op, :write(22)]
+  expect rebuild_log(votes.reversed()) == rebuild_log(votes)
+  expect rebuild_log([]).is_empty()
 }
 
 // It has to consult one group, and has heard from voter 10, which lost two slots of that attempt.

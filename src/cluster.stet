@@ -168,15 +168,15 @@ pub fn Cluster.wipe(edit self, id: NodeId) {
   proof silence_keeps_all(@nodes, old @wire.past, @wire.past)
   prove @wire.past.has_new_disk(id)
   if not @nodes[id].is_blank() { @nodes[id] = Node.wiped(id, role, @wire.bulletin.progress) }
-  @prompt(id)
+  @catch_up_after_wipe(id)
 }
 
 // Has a wiped registry node ask for the records that it lacks.
-pub fn Cluster.prompt(edit self, id: NodeId) {
+pub fn Cluster.catch_up_after_wipe(edit self, id: NodeId) {
   claim @has_run_on_from(old self) and identical(self, Cluster { ..old self, wire: @wire })
   claim identical(@wire.past.requests, old @wire.past.requests)
 
-  if @nodes[id] is :registrar(registrar) { registrar.ask_for_records(edit @wire) }
+  if @nodes[id] is :registrar(registrar) { registrar.catch_up_after_wipe(edit @wire) }
   proof step_keeps_all(@nodes, id, @nodes[id], old @wire.past, @wire.past)
 }
 

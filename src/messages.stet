@@ -14,10 +14,10 @@ pub type Message =
   | retired(from: NodeId, registry: RegistryId, round: Round)
   | frozen(Handover)
   | installed(from: NodeId, registry: RegistryId, disk: DiskId)
-  // Between the members of a registry, when one has missed its installation.
+  // Between the members of a registry: one that missed the handover asks for it, and is answered.
   | fetch(from: NodeId, registry: RegistryId)
   | fetched(Handover)
-  // The same, when one has been wiped, and needs what they've recorded since then too.
+  // The same, for one that's been wiped, and needs what they've recorded since the handover too.
   | recover(from: NodeId, registry: RegistryId)
   | recovered(Handover, inherited: Frozen<Ledger>)
   // From a leader to voters.

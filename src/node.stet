@@ -106,10 +106,11 @@ pub fn Node.receive(edit self, message: Message, edit wire: Wire, id: ProofOnly<
       :heartbeat(registry, round) => registrar.hear_heartbeat(registry, round, edit wire)
       :freeze(leader, registry) => registrar.freeze(leader, registry, edit wire)
       :install(handover) => registrar.install(handover, edit wire)
-      :fetch(member, registry) => registrar.share(member, registry, edit wire)
-      :fetched(handover) => registrar.adopt(handover)
-      :recover(member, registry) => registrar.back_up(member, registry, edit wire)
-      :recovered(handover, inherited) => registrar.restore(handover, inherited, edit wire)
+      :fetch(member, registry) => registrar.send_missed_handover(member, registry, edit wire)
+      :fetched(handover) => registrar.take_handover(handover)
+      :recover(member, registry) => registrar.send_wiped_records(member, registry, edit wire)
+      :recovered(handover, inherited) =>
+        registrar.take_wiped_records(handover, inherited, edit wire)
       else => panic("a registry node was sent a message for another role")
     }
     :voter(voter) => match message {

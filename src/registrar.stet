@@ -116,7 +116,7 @@ fn Registrar.admit(self, registry: RegistryId, round: Round, edit wire: Wire) ->
     == (@seats.get(registry) is some(seat) and not seat.is_frozen and round >= seat.ledger.latest)
 
   seat = @seats.get(registry) else {
-    @fetch(registry, edit wire)
+    @ask_for_missed_handover(registry, edit wire)
     return false
   }
 
@@ -166,7 +166,7 @@ pub fn Registrar.hear_heartbeat(self, registry: RegistryId, round: Round, edit w
   proved require @fits(wire.past)
   claim @fits(wire.past) and wire.past.is_step_of(@id, old wire.past)
 
-  if not @admit(registry, round, edit wire) { @recover(edit wire) }
+  if not @admit(registry, round, edit wire) { @ask_for_wiped_records(edit wire) }
 }
 
 pub fn Registrar.retire(edit self, registry: RegistryId, round: Round, edit wire: Wire) {
@@ -192,7 +192,7 @@ pub fn Registrar.freeze(edit self, leader: NodeId, registry: RegistryId, edit wi
   claim @fits(wire.past) and wire.past.is_step_of(@id, old wire.past)
 
   edit seat = @seats.get(registry) else {
-    @fetch(registry, edit wire)
+    @ask_for_missed_handover(registry, edit wire)
     return
   }
 
@@ -205,13 +205,32 @@ pub fn Registrar.install(edit self, handover: Handover, edit wire: Wire) {
   claim @fits(wire.past) and wire.past.is_step_of(@id, old wire.past)
 
   if @has_lost(handover.registry) { return }
-  @adopt(handover)
+  @take_handover(handover)
   prove @fits(wire.past)
   wire.send([handover.from], :installed(@id, handover.registry, wire.bulletin.disk(@id)))
 }
 
+// A member that missed the handover gets it from another member. `ask_for_missed_handover` sends
+// `fetch`, `send_missed_handover` answers with `fetched`, and `take_handover` hears that.
+
+// Asks the other members for the records, since the old registry may be gone.
+fn Registrar.ask_for_missed_handover(self, registry: RegistryId, edit wire: Wire) {
+  proved require @fits(wire.past)
+  claim @fits(wire.past) and wire.past.is_step_of(@id, old wire.past)
+
+  if not @has_lost(registry) { wire.send(@others(registry, wire), :fetch(@id, registry)) }
+}
+
+pub fn Registrar.send_missed_handover(self, member: NodeId, registry: RegistryId, edit wire: Wire) {
+  proved require @fits(wire.past)
+  claim @fits(wire.past) and wire.past.is_step_of(@id, old wire.past)
+
+  seat = @seats.get(registry) else return
+  wire.send([member], :fetched(Handover { from: @id, registry, ledger: seat.inherited }))
+}
+
 // Any leader's handover will do. It keeps the first, since it may have added to that or frozen it.
-pub fn Registrar.adopt(edit self, handover: Handover) {
+pub fn Registrar.take_handover(edit self, handover: Handover) {
   claim @id == old @id and @seats.has(handover.registry) != (old self).has_lost(handover.registry)
   claim every past: Past {
     if (old self).fits(past)
@@ -225,44 +244,32 @@ pub fn Registrar.adopt(edit self, handover: Handover) {
   @seats[handover.registry] = Seat { inherited: handover.ledger, ledger: handover.ledger }
 }
 
-// Asks the other members for the records, since the old registry may be gone.
-fn Registrar.fetch(self, registry: RegistryId, edit wire: Wire) {
-  proved require @fits(wire.past)
-  claim @fits(wire.past) and wire.past.is_step_of(@id, old wire.past)
-
-  if not @has_lost(registry) { wire.send(@others(registry, wire), :fetch(@id, registry)) }
-}
-
 fn Registrar.others(self, registry: RegistryId, wire: Wire) -> List<NodeId> {
   wire.bulletin.registries[registry].filter(member => member != @id)
 }
 
-pub fn Registrar.share(self, member: NodeId, registry: RegistryId, edit wire: Wire) {
+// A wiped member needs all that has been recorded since the handover too. `ask_for_wiped_records`
+// sends `recover`, `send_wiped_records` answers with `recovered`, and `take_wiped_records` hears
+// that.
+
+// Starts whichever of the two exchanges it needs, for the installed registry and the next. The
+// handover is all that it can have lost of one that no leader had asked anything of.
+pub fn Registrar.catch_up_after_wipe(self, edit wire: Wire) {
   proved require @fits(wire.past)
   claim @fits(wire.past) and wire.past.is_step_of(@id, old wire.past)
 
-  seat = @seats.get(registry) else return
-  wire.send([member], :fetched(Handover { from: @id, registry, ledger: seat.inherited }))
-}
-
-// After a wipe, asks for whatever it lacks of the installed registry and the next. The handover is
-// all that it can have lost of one that no leader had asked anything of.
-pub fn Registrar.ask_for_records(self, edit wire: Wire) {
-  proved require @fits(wire.past)
-  claim @fits(wire.past) and wire.past.is_step_of(@id, old wire.past)
-
-  @recover(edit wire)
+  @ask_for_wiped_records(edit wire)
   for registry in wire.bulletin.installed..min(
     wire.bulletin.installed + 2,
     wire.bulletin.registries.size,
   ) {
     is_lacking = wire.bulletin.registries[registry].has(@id) and not @seats.has(registry)
-    if is_lacking { @fetch(registry, edit wire) }
+    if is_lacking { @ask_for_missed_handover(registry, edit wire) }
   }
 }
 
 // If it has lost its records of the installed registry, it asks the other members for theirs.
-fn Registrar.recover(self, edit wire: Wire) {
+fn Registrar.ask_for_wiped_records(self, edit wire: Wire) {
   proved require @fits(wire.past)
   claim @fits(wire.past) and wire.past.is_step_of(@id, old wire.past)
 
@@ -272,7 +279,7 @@ fn Registrar.recover(self, edit wire: Wire) {
   }
 }
 
-pub fn Registrar.back_up(self, member: NodeId, registry: RegistryId, edit wire: Wire) {
+pub fn Registrar.send_wiped_records(self, member: NodeId, registry: RegistryId, edit wire: Wire) {
   proved require @fits(wire.past)
   claim @fits(wire.past) and wire.past.is_step_of(@id, old wire.past)
 
@@ -284,7 +291,7 @@ pub fn Registrar.back_up(self, member: NodeId, registry: RegistryId, edit wire: 
 // It takes its seat again once it has every round that's registered and that it may have recorded.
 // Any other round may have reached nobody else, so it can't wait for that. But its old answer may
 // still be on its way to the round's leader, so it takes that back.
-pub fn Registrar.restore(
+pub fn Registrar.take_wiped_records(
   edit self,
   handover: Handover,
   inherited: Frozen<Ledger>,

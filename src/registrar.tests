@@ -102,7 +102,7 @@ test "without a registry's records, it answers no leader and asks the other memb
     else => trial.registrar.freeze(9, 1, edit trial.wire)
   }
 
-  trial.registrar.share(2, 1, edit trial.wire)
+  trial.registrar.send_missed_handover(2, 1, edit trial.wire)
   expect trial.take_sent() == [(1, :fetch(0, 1)), (2, :fetch(0, 1))]
 }
 
@@ -118,12 +118,12 @@ test "it serves the new registry from the handover, though it has frozen the old
 
 test "a second installation neither replaces the records nor thaws them" {
   var trial = Trial()
-  trial.registrar.adopt(handover(1, 1, 2))
+  trial.registrar.take_handover(handover(1, 1, 2))
   trial.registrar.freeze(9, 1, edit trial.wire)
   _ = trial.take_sent()
   trial.registrar.install(handover(8, 1, 1), edit trial.wire)
   trial.registrar.register(1, group(3), edit trial.wire)
-  trial.registrar.share(2, 1, edit trial.wire)
+  trial.registrar.send_missed_handover(2, 1, edit trial.wire)
   expect trial.take_sent() == [(8, :installed(0, 1, 0)), (2, :fetched(handover(0, 1, 2)))]
 }
 
@@ -148,10 +148,14 @@ fn Trial.after_wipe(is_freezing: Bool = false, registered: [Size] = [2, 3]) -> T
   trial
 }
 
-fn Trial.restore(edit self, floor: Size, attempts: [Size]) {
+fn Trial.take_wiped_records(edit self, floor: Size, attempts: [Size]) {
   latest = round(attempts.max() else floor)
   ledger = Ledger { latest, floor: round(floor), groups: attempts.map(group) }
-  @registrar.restore(Handover { from: 1, registry: 1, ledger }, Frozen.of(Ledger {}), edit @wire)
+  @registrar.take_wiped_records(
+    Handover { from: 1, registry: 1, ledger },
+    Frozen.of(Ledger {}),
+    edit @wire,
+  )
 }
 
 test "once wiped, it answers nobody from a handover, and asks the others at each heartbeat" {
@@ -161,8 +165,8 @@ test "once wiped, it answers nobody from a handover, and asks the others at each
     trial.registrar.register(registry, group(4), edit trial.wire)
     trial.registrar.retire(registry, round(4), edit trial.wire)
     trial.registrar.freeze(9, registry, edit trial.wire)
-    trial.registrar.share(2, registry, edit trial.wire)
-    trial.registrar.back_up(2, registry, edit trial.wire)
+    trial.registrar.send_missed_handover(2, registry, edit trial.wire)
+    trial.registrar.send_wiped_records(2, registry, edit trial.wire)
   }
 
   trial.registrar.hear_heartbeat(1, round(4), edit trial.wire)
@@ -171,11 +175,11 @@ test "once wiped, it answers nobody from a handover, and asks the others at each
 
 test "once wiped, it serves when the others' records add up to every registered round" {
   var trial = Trial.after_wipe()
-  trial.restore(floor: each(1, 2), [3])
+  trial.take_wiped_records(floor: each(1, 2), [3])
   trial.registrar.register(1, group(4), edit trial.wire)
   expect trial.wire.in_flight.tickets().is_empty()
 
-  trial.restore(floor: 2, [2])
+  trial.take_wiped_records(floor: 2, [2])
   for attempt in [2, 4] { trial.registrar.register(1, group(attempt), edit trial.wire) }
   expect trial.take_sent() is [(9, :refused(0, latest)), (9, :registered(told))]
     and latest == round(3)
@@ -185,7 +189,7 @@ test "once wiped, it serves when the others' records add up to every registered 
 
 test "once wiped, it acts on a request to retire that no other member has had" {
   var trial = Trial.after_wipe()
-  trial.restore(floor: 1, [1, 2, 3])
+  trial.take_wiped_records(floor: 1, [1, 2, 3])
   trial.registrar.register(1, group(4), edit trial.wire)
   expect trial.take_sent() is [(9, :registered(told))]
     and told.floor == round(2)
@@ -195,7 +199,7 @@ test "once wiped, it acts on a request to retire that no other member has had" {
 test "once wiped, it takes back its answer to a round that's unregistered and unknown" {
   var trial = Trial.after_wipe(registered: [2])
   trial.wire.swap_disk(0)
-  trial.restore(floor: 2, [2])
+  trial.take_wiped_records(floor: 2, [2])
   registration = Registration { member: 0, registry: 1, round: round(3) }
   expect trial.wire.take_notices() == [:withdrawn(registration, 1)]
   trial.registrar.hear_heartbeat(1, round(2), edit trial.wire)
@@ -205,7 +209,7 @@ test "once wiped, it takes back its answer to a round that's unregistered and un
 
 test "if it may have been frozen before a wipe, it comes back frozen" {
   var trial = Trial.after_wipe(is_freezing: true)
-  trial.restore(floor: 2, [2, 3])
+  trial.take_wiped_records(floor: 2, [2, 3])
   trial.registrar.register(1, group(4), edit trial.wire)
   trial.registrar.freeze(9, 1, edit trial.wire)
   expect trial.take_sent() is [(9, :frozen(_))]

@@ -15,7 +15,7 @@ import ./timeline { Detail, Timeline }
 const stall_beats = 1000
 
 // What makes a node take a step.
-type Event = order(leader: NodeId, order: Order) | arrival(Ticket) | wipe(NodeId) | prompt(NodeId)
+type Event = order(leader: NodeId, order: Order) | arrival(Ticket) | wipe(NodeId) | catch_up(NodeId)
 
 pub type Ending =
   | settled
@@ -346,19 +346,19 @@ fn Simulator.advance(edit self) {
     @last_beat = @now
     is_between_writes = @is_idle() and @client.next_tick() is not none
     @beats_without_progress = if is_between_writes { 0 } else { @beats_without_progress + 1 }
-    @prompt_wiped_members()
+    @catch_up_wiped_members()
     for leader in copy @leaders { @order(leader, :beat) }
   }
 }
 
 // While nobody is leading, there's no heartbeat to make them ask for their records again.
-fn Simulator.prompt_wiped_members(edit self) {
+fn Simulator.catch_up_wiped_members(edit self) {
   claim @is_at_tick_of(old self)
 
   if @leaders.any(id => @cluster.leader(id).stage() is not none) { return }
   members = @cluster.wire.bulletin.registries[@cluster.wire.bulletin.installed]
   wiped = members.filter(id => @machines[id].is_up and @cluster.wire.bulletin.disk(id) > 0)
-  for id in wiped { @step(:prompt(id)) }
+  for id in wiped { @step(:catch_up(id)) }
 }
 
 fn Simulator.deliver_next(edit self) {
@@ -391,8 +391,8 @@ fn Simulator.step(edit self, event: Event) {
       @cluster.wipe(id)
       []
     }
-    :prompt(id) => {
-      @cluster.prompt(id)
+    :catch_up(id) => {
+      @cluster.catch_up_after_wipe(id)
       []
     }
   }
