@@ -108,24 +108,23 @@ fn Registrar.has_lost(self, registry: RegistryId) -> Bool {
   @recovery is some(recovery) and registry <= recovery.asked.registry and not @seats.has(registry)
 }
 
-// Whether it may act for this round. It refuses one that's been overtaken.
-fn Registrar.admit(self, registry: RegistryId, round: Round, edit wire: Wire) -> Bool {
+// It has the registry's records, hasn't frozen them and has seen no higher round.
+fn Registrar.can_serve(self, registry: RegistryId, round: Round) -> Bool {
+  @seats.get(registry) is some(seat) and not seat.is_frozen and round >= seat.ledger.latest
+}
+
+// What it does for a round that it can't serve. It asks for the handover if it lacks that, and
+// refuses a round that's been overtaken. Otherwise it's frozen, and says nothing.
+fn Registrar.turn_away(self, registry: RegistryId, round: Round, edit wire: Wire) {
   proved require @fits(wire.past)
   claim @fits(wire.past) and wire.past.is_step_of(@id, old wire.past)
-  claim result
-    == (@seats.get(registry) is some(seat) and not seat.is_frozen and round >= seat.ledger.latest)
 
   seat = @seats.get(registry) else {
     @ask_for_missed_handover(registry, edit wire)
-    return false
+    return
   }
 
-  if round < seat.ledger.latest {
-    wire.send([round.leader], :refused(@id, seat.ledger.latest))
-    return false
-  }
-
-  not seat.is_frozen
+  if round < seat.ledger.latest { wire.send([round.leader], :refused(@id, seat.ledger.latest)) }
 }
 
 pub fn Registrar.register(edit self, registry: RegistryId, group: Group, edit wire: Wire) {
@@ -133,7 +132,11 @@ pub fn Registrar.register(edit self, registry: RegistryId, group: Group, edit wi
   claim @fits(wire.past) and wire.past.is_step_of(@id, old wire.past)
 
   round = group.round
-  if not @admit(registry, round, edit wire) { return }
+  if not @can_serve(registry, round) {
+    @turn_away(registry, round, edit wire)
+    return
+  }
+
   edit ledger = @seats[registry].ledger
   if round <= ledger.floor {
     wire.send([round.leader], :refused(@id, ledger.latest))
@@ -166,7 +169,9 @@ pub fn Registrar.hear_heartbeat(self, registry: RegistryId, round: Round, edit w
   proved require @fits(wire.past)
   claim @fits(wire.past) and wire.past.is_step_of(@id, old wire.past)
 
-  if not @admit(registry, round, edit wire) { @ask_for_wiped_records(edit wire) }
+  if @can_serve(registry, round) { return }
+  @turn_away(registry, round, edit wire)
+  @ask_for_wiped_records(edit wire)
 }
 
 pub fn Registrar.retire(edit self, registry: RegistryId, round: Round, edit wire: Wire) {
@@ -174,7 +179,10 @@ pub fn Registrar.retire(edit self, registry: RegistryId, round: Round, edit wire
   claim @fits(wire.past) and wire.past.is_step_of(@id, old wire.past)
 
   // A higher round may have been told of the old groups, and be waiting for their answers.
-  if not @admit(registry, round, edit wire) { return }
+  if not @can_serve(registry, round) {
+    @turn_away(registry, round, edit wire)
+    return
+  }
 
   edit ledger = @seats[registry].ledger
   ledger.groups.retain(known => known.round >= round)
