@@ -98,7 +98,7 @@ pub fn Leader.stage(self) -> Stage? {
   }
 
   term = try @term
-  if term.is_retired { :retired } else if term.is_copied { :copied } else { :consulted }
+  if term.is_retired { :retired } else if term.has_announced_copy { :copied } else { :consulted }
 }
 
 pub fn Leader.open_round(edit self, edit wire: Wire) {
@@ -136,7 +136,7 @@ pub fn Leader.follow_registry(edit self, edit wire: Wire) {
   claim @writing_round() == (old self).writing_round()
 
   if @campaign is some(campaign) and campaign.survey is none { campaign.ask(edit wire) }
-  if edit @term is some(term) { term.ask_to_retire(edit wire) }
+  if edit @term is some(term) { term.ask_again_to_retire(edit wire) }
   @change_registry(edit wire)
 }
 

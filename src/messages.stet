@@ -72,8 +72,11 @@ pub type Notice =
   | registered(Survey)
   | consulted(Mandate)
   | chosen(Proposal)
-  | copied(Round)   // This round has chosen all of the log that it started from.
-  | retired(Round)  // A majority of the registry has dropped every group before this round.
+  // This round has chosen all of the log that it started from, and a majority of its voters has
+  // each of those slots on its present disk. It's said only once, though a wipe may undo it.
+  | copied(Round)
+  // A majority of the registry has dropped every group before this round, and the copy is on disk.
+  | retired(Round)
   | frozen(Legacy)
   | installed(leader: NodeId, registry: RegistryId)
   | stood_down(leader: NodeId, higher: Round)

@@ -25,7 +25,8 @@ pub type Term {
   first_open: Size = 0,
   beats_since_choice: Size = 0,
   copies: Copies,
-  pub readonly is_copied: Bool = false,
+  // It has said that the log is copied. A wipe can undo the copy, but doesn't change this.
+  pub readonly has_announced_copy: Bool = false,
   // The members of `retired_in` that have dropped the earlier groups.
   retired_by: List<NodeId> = [],
   retired_in: RegistryId = 0,
@@ -46,7 +47,7 @@ pub spec fn Term.fits(self, past: Past) -> Bool {
     and (every command in @commands {
       any entry in @entries { entry.command == command }
     })
-    and (not @is_copied or past.announced(:copied(round)))
+    and (not @has_announced_copy or past.announced(:copied(round)))
     and (every registrar in @retired_by { past.sent(:retired(registrar, @retired_in, round)) })
     and @copies.voters == @group.voters
     and @copies.inherited == @inherited
@@ -118,7 +119,7 @@ pub fn Term.begin(group: Group, mandate: Mandate, edit wire: Wire) -> Term {
     term.append(command, edit wire)
   }
 
-  term.retire_if_copied(edit wire)
+  if term.check_disks(wire) { term.act_on_copy(edit wire) }
   term
 }
 
@@ -176,20 +177,23 @@ pub fn Term.submit(edit self, command: Command, edit wire: Wire) {
 
 fn Term.is_chosen(self, slot: Size) -> Bool { is_majority(@entries[slot].votes, @group.voters) }
 
-// Whether each inherited slot is chosen, and a majority has it on the disks that they have now.
-fn Term.check_copy(edit self, wire: Wire) -> Bool {
+// Each inherited slot is chosen, and a majority has it on the disks that they have now.
+spec fn Term.is_on_disk(self, past: Past) -> Bool {
+  @first_open >= @inherited and past.has_stored_copy(@group.round)
+}
+
+// Whether the copy is on disk now. It first takes note of any wipes.
+fn Term.check_disks(edit self, wire: Wire) -> Bool {
   proved require @fits(wire.past)
   claim @fits(wire.past) and identical(self, Term { ..old self, copies: @copies })
-  claim if result {
-    @first_open >= @inherited and wire.past.has_stored_copy(@group.round)
-  }
+  claim if result { @is_on_disk(wire.past) }
 
-  is_copied = @copies.check(@first_open, wire)
+  is_on_disk = @copies.check(@first_open, wire)
   prove every slot in 0..@inherited {
-    if is_copied { wire.past.is_stored(@group.round, slot) }
+    if is_on_disk { wire.past.is_stored(@group.round, slot) }
   }
 
-  is_copied
+  is_on_disk
 }
 
 // A vote from an old disk still helps to choose its slot, but not to copy it.
@@ -198,10 +202,13 @@ pub fn Term.hear_vote(edit self, from: NodeId, proposal: Proposal, disk: DiskId,
   claim @follows_quietly(old self, wire.past, old wire.past)
 
   if proposal.round != @group.round { return }
-  had_copy = @is_retired or @check_copy(wire)
+
+  // Only the vote that completes the copy acts on it, or each later one would ask to retire again.
+  // A wipe can undo the copy, so that can happen more than once, and it has to look at the disks.
+  is_awaiting_copy = not @is_retired and not @check_disks(wire)
   @copies.hear_vote(from, disk, proposal.slot)
   @count_vote(from, proposal, edit wire)
-  if not had_copy { @retire_if_copied(edit wire) }
+  if is_awaiting_copy and @check_disks(wire) { @act_on_copy(edit wire) }
 }
 
 fn Term.count_vote(edit self, from: NodeId, proposal: Proposal, edit wire: Wire) {
@@ -219,17 +226,30 @@ fn Term.count_vote(edit self, from: NodeId, proposal: Proposal, edit wire: Wire)
   while @first_open < @entries.size and @is_chosen(@first_open) { @first_open += 1 }
 }
 
-fn Term.retire_if_copied(edit self, edit wire: Wire) {
+fn Term.act_on_copy(edit self, edit wire: Wire) {
+  proved require @fits(wire.past), @is_on_disk(wire.past)
+  claim @follows_quietly(old self, wire.past, old wire.past)
+
+  if not @has_announced_copy { wire.announce(:copied(@group.round)) }
+  @has_announced_copy = true
+
+  // If a wipe had undone the copy, the registry may have answered meanwhile.
+  if @is_answered(wire) { @finish_retiring(edit wire) } else { @send_retire(edit wire) }
+}
+
+// Asks the installed registry again, if the copy is still on disk and nothing is retired yet.
+pub fn Term.ask_again_to_retire(edit self, edit wire: Wire) {
   proved require @fits(wire.past)
   claim @follows_quietly(old self, wire.past, old wire.past)
 
-  if not @check_copy(wire) { return }
-  if not @is_copied { wire.announce(:copied(@group.round)) }
-  @is_copied = true
+  if @has_announced_copy and not @is_retired and @check_disks(wire) { @send_retire(edit wire) }
+}
 
-  // If a wipe had undone the copy, the registry may have answered meanwhile.
-  @finish_retiring(edit wire)
-  @ask_to_retire(edit wire)
+fn Term.send_retire(self, edit wire: Wire) {
+  proved require @fits(wire.past), @is_on_disk(wire.past), @has_announced_copy
+  claim @follows_quietly(self, wire.past, old wire.past)
+
+  wire.send(wire.bulletin.registry(), :retire(wire.bulletin.installed, @group.round))
 }
 
 pub fn Term.hear_retired(edit self, from: NodeId, registry: RegistryId, edit wire: Wire) {
@@ -239,17 +259,19 @@ pub fn Term.hear_retired(edit self, from: NodeId, registry: RegistryId, edit wir
   if registry != wire.bulletin.installed { return }
   if registry != @retired_in { (@retired_in, @retired_by) = (registry, []) }
   @retired_by.push_unique(from)
-  @finish_retiring(edit wire)
+  if not @is_retired and @is_answered(wire) and @check_disks(wire) { @finish_retiring(edit wire) }
+}
+
+// A majority of the installed registry has dropped the earlier groups.
+fn Term.is_answered(self, wire: Wire) -> Bool {
+  @retired_in == wire.bulletin.installed and is_majority(@retired_by, wire.bulletin.registry())
 }
 
 // The operator switches the old voters off when it hears of this.
 fn Term.finish_retiring(edit self, edit wire: Wire) {
-  proved require @fits(wire.past)
+  proved require @fits(wire.past), @is_on_disk(wire.past), @is_answered(wire)
   claim @follows_quietly(old self, wire.past, old wire.past)
 
-  is_answered =
-    @retired_in == wire.bulletin.installed and is_majority(@retired_by, wire.bulletin.registry())
-  if @is_retired or not is_answered or not @check_copy(wire) { return }
   @is_retired = true
   wire.announce(:retired(@group.round))
 }
@@ -271,7 +293,7 @@ pub fn Term.resend(edit self, edit wire: Wire) {
   }
 
   @refill(edit wire)
-  @ask_to_retire(edit wire)
+  @ask_again_to_retire(edit wire)
 }
 
 // Proposes each slot again to the wiped voters that lack it, even if it has been chosen.
@@ -284,16 +306,6 @@ fn Term.refill(edit self, edit wire: Wire) {
     invariant @follows_quietly(old self, wire.past, old wire.past)
 
     wire.send([voter], :propose(@proposal(slot)))
-  }
-}
-
-// Asks the installed registry, if its voters have the copy and the earlier groups aren't retired.
-pub fn Term.ask_to_retire(edit self, edit wire: Wire) {
-  proved require @fits(wire.past)
-  claim @follows_quietly(old self, wire.past, old wire.past)
-
-  if @is_copied and not @is_retired and @check_copy(wire) {
-    wire.send(wire.bulletin.registry(), :retire(wire.bulletin.installed, @group.round))
   }
 }
 

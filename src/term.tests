@@ -41,7 +41,7 @@ test "earlier groups are retired after every inherited slot is chosen, by a regi
   var trial = Trial()
   trial.term.submit(:write(2), edit trial.wire)
   trial.hear_votes([10, 11], 1)
-  expect not trial.term.is_copied
+  expect not trial.term.has_announced_copy
   trial.hear_votes([11, 12], 0)
   expect last_sent(trial.wire) == :retire(0, round(5))
   for _ in 0..2 { trial.term.hear_retired(0, 0, edit trial.wire) }
@@ -99,7 +99,7 @@ test "an erased vote helps to choose a slot, but not to copy it" {
   trial.hear_votes([10, 11], 1)
   expect trial.wire.take_notices() == [:chosen(proposal(5, 1, 1))]
   trial.hear_votes([12], 0)
-  expect not trial.term.is_copied
+  expect not trial.term.has_announced_copy
   trial.hear_votes([10], 1, disk: 1)
   expect trial.wire.take_notices() == [:copied(round(5))]
 }
