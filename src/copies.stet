@@ -40,13 +40,16 @@ fn Holding.due(self, end: Size) -> List<Size> {
 }
 
 pub type Copies {
-  pub readonly voters: List<NodeId>,
-  // The number of slots that have to be copied.
+  // The number of slots that its term started with, which are those that have to be copied.
   pub readonly inherited: Size,
   holdings: Map<NodeId, Holding> = Map(),
   first_uncopied: Size = 0,
 }
-  claim every slot in 0..@first_uncopied { is_held(@holdings, @voters, slot) }
+
+// A majority of these voters, which are its term's, has each slot before `first_uncopied`.
+pub spec fn Copies.fits(self, voters: [NodeId]) -> Bool {
+  every slot in 0..@first_uncopied { is_held(@holdings, voters, slot) }
+}
 
 spec fn is_held(holdings: Map<NodeId, Holding>, voters: [NodeId], slot: Size) -> Bool {
   any holders: List<NodeId> {
@@ -63,25 +66,24 @@ pub spec fn Copies.has(self, voter: NodeId, disk: DiskId, slot: Size) -> Bool {
 
 // It knows of no vote that `before` didn't.
 pub spec fn Copies.adds_nothing_to(self, before: Copies) -> Bool {
-  @voters == before.voters
-    and @inherited == before.inherited
-    and every voter: NodeId, disk: DiskId, slot: Size {
-      if @has(voter, disk, slot) { before.has(voter, disk, slot) }
-    }
+  @inherited == before.inherited and every voter: NodeId, disk: DiskId, slot: Size {
+    if @has(voter, disk, slot) { before.has(voter, disk, slot) }
+  }
 }
 
-pub fn Copies.new(voters: [NodeId], inherited: Size) -> Copies {
-  claim result.voters == voters and result.inherited == inherited
+pub fn Copies.new(inherited: Size) -> Copies {
+  claim result.inherited == inherited and every voters: List<NodeId> { result.fits(voters) }
   claim every voter: NodeId, disk: DiskId, slot: Size { not result.has(voter, disk, slot) }
 
-  Copies { voters, inherited }
+  Copies { inherited }
 }
 
-fn Copies.note_wipes(edit self, wire: Wire) {
-  claim @adds_nothing_to(old self)
-  claim every voter in @voters { @holdings.get(voter)?.disk == wire.past.disk(voter) }
+fn Copies.note_wipes(edit self, voters: [NodeId], wire: Wire) {
+  proved require @fits(voters)
+  claim @fits(voters) and @adds_nothing_to(old self)
+  claim every voter in voters { @holdings.get(voter)?.disk == wire.past.disk(voter) }
 
-  for voter in @voters {
+  for voter in voters {
     if @holdings.get(voter)?.disk == wire.bulletin.disk(voter) { continue }
     @holdings[voter] = Holding { disk: wire.bulletin.disk(voter) }
     @first_uncopied = 0
@@ -90,7 +92,11 @@ fn Copies.note_wipes(edit self, wire: Wire) {
 
 // A voter that's never been wiped is given nothing back, so only its inherited slots matter.
 pub fn Copies.hear_vote(edit self, from: NodeId, disk: DiskId, slot: Size) {
-  claim @voters == old @voters and @inherited == old @inherited
+  claim @inherited == old @inherited
+  claim every voters: List<NodeId> {
+    if (old self).fits(voters) { @fits(voters) }
+  }
+
   claim every voter: NodeId, on: DiskId, other: Size {
     if @has(voter, on, other) {
       (old self).has(voter, on, other) or (voter == from and on == disk and other == slot)
@@ -103,22 +109,23 @@ pub fn Copies.hear_vote(edit self, from: NodeId, disk: DiskId, slot: Size) {
 
 // Whether a majority has each inherited slot on the disks that they have now. It looks only at
 // those before `end`.
-pub fn Copies.check(edit self, end: Size, wire: Wire) -> Bool {
-  claim @adds_nothing_to(old self)
+pub fn Copies.check(edit self, voters: [NodeId], end: Size, wire: Wire) -> Bool {
+  proved require @fits(voters)
+  claim @fits(voters) and @adds_nothing_to(old self)
   claim if result {
     @inherited <= end and every slot in 0..@inherited {
       any holders: List<NodeId> {
-        is_quorum(holders, @voters)
+        is_quorum(holders, voters)
           and every voter in holders { @has(voter, wire.past.disk(voter), slot) }
       }
     }
   }
 
-  @note_wipes(wire)
+  @note_wipes(voters, wire)
   while @first_uncopied < min(end, @inherited) {
     slot = @first_uncopied
-    holders = @voters.filter(voter => @holdings[voter].has(slot))
-    if not is_majority(holders, @voters) { return false }
+    holders = voters.filter(voter => @holdings[voter].has(slot))
+    if not is_majority(holders, voters) { return false }
     @first_uncopied += 1
   }
 
@@ -126,13 +133,14 @@ pub fn Copies.check(edit self, end: Size, wire: Wire) -> Bool {
 }
 
 // The slots before `end` that each wiped voter should be sent at this beat.
-pub fn Copies.beat(edit self, end: Size, wire: Wire) -> List<(NodeId, Size)> {
-  claim @adds_nothing_to(old self)
-  claim every due in result { @voters.has(due.0) and due.1 < end }
+pub fn Copies.beat(edit self, voters: [NodeId], end: Size, wire: Wire) -> List<(NodeId, Size)> {
+  proved require @fits(voters)
+  claim @fits(voters) and @adds_nothing_to(old self)
+  claim every due in result { voters.has(due.0) and due.1 < end }
 
-  @note_wipes(wire)
+  @note_wipes(voters, wire)
   var due = List<(NodeId, Size)>()
-  for voter in @voters {
+  for voter in voters {
     edit holding = @holdings[voter]
     if holding.disk == 0 { continue }
     for slot in holding.due(end) { due.push((voter, slot)) }
@@ -143,14 +151,15 @@ pub fn Copies.beat(edit self, end: Size, wire: Wire) -> List<(NodeId, Size)> {
 }
 
 test "a wiped voter is sent all that it lacks, or just the first of that while it's silent" {
-  var copies = Copies([7, 8], 0), wire = Wire([])
+  voters: List<NodeId> = [7, 8]
+  var copies = Copies(inherited: 0), wire = Wire([])
   wire.swap_disk(7)
-  expect copies.beat(3, wire) == [(7, 0), (7, 1), (7, 2)]
+  expect copies.beat(voters, 3, wire) == [(7, 0), (7, 1), (7, 2)]
   copies.hear_vote(7, disk: 0, slot: 0)
-  expect copies.beat(3, wire) == [(7, 0)]
+  expect copies.beat(voters, 3, wire) == [(7, 0)]
   for slot in [2, 0, 0] { copies.hear_vote(7, disk: 1, slot: Size(slot)) }
-  expect copies.beat(5, wire) == [(7, 1), (7, 3), (7, 4)]
-  expect copies.beat(5, wire) == [(7, 1)]
+  expect copies.beat(voters, 5, wire) == [(7, 1), (7, 3), (7, 4)]
+  expect copies.beat(voters, 5, wire) == [(7, 1)]
   copies.hear_vote(7, disk: 1, slot: 1)
-  expect copies.beat(3, wire) == [] and copies.beat(2, wire) == []
+  expect copies.beat(voters, 3, wire) == [] and copies.beat(voters, 2, wire) == []
 }

@@ -19,8 +19,6 @@ pub type Term {
   // What it has proposed, by slot.
   entries: List<Entry> = [],
   commands: Set<Command>,
-  // The number of slots that it started with.
-  inherited: Size,
   // Every slot before this one has been chosen in this round.
   first_open: Size = 0,
   beats_since_choice: Size = 0,
@@ -42,22 +40,21 @@ pub spec fn Term.fits(self, past: Past) -> Bool {
   past.is_issued(@group)
     and past.announced(:consulted(@mandate))
     and @mandate.survey.round == round
-    and @mandate.log.size == @inherited
+    and @mandate.log.size == @copies.inherited
     and @first_open <= @entries.size
     and (every command in @commands {
       any entry in @entries { entry.command == command }
     })
     and (not @has_announced_copy or past.announced(:copied(round)))
     and (every registrar in @retired_by { past.sent(:retired(registrar, @retired_in, round)) })
-    and @copies.voters == @group.voters
-    and @copies.inherited == @inherited
+    and @copies.fits(@group.voters)
     and (every voter: NodeId, disk: DiskId, slot: Size {
       if @copies.has(voter, disk, slot) { past.has_stored(voter, disk, round, slot) }
     })
     and every slot, entry in @entries {
       proposal = Proposal { round, slot, command: entry.command }
       past.sent(:propose(proposal))
-        and (slot >= @inherited or entry.command == @mandate.log[slot])
+        and (slot >= @copies.inherited or entry.command == @mandate.log[slot])
         and (every voter in entry.votes { past.has_voted(voter, proposal) })
         and if slot < @first_open or is_quorum(entry.votes, @group.voters) {
           past.announced(:chosen(proposal))
@@ -75,7 +72,7 @@ spec fn Term.may_append(self, past: Past) -> Bool {
 }
 
 pub spec fn Term.is_live(self, past: Past) -> Bool {
-  @fits(past) and @may_append(past) and @inherited <= @entries.size
+  @fits(past) and @may_append(past) and @copies.inherited <= @entries.size
 }
 
 // It's the same term as `was`, after a step that proposed nothing new.
@@ -84,7 +81,7 @@ pub spec fn Term.follows_quietly(self, was: Term, past: Past, before: Past) -> B
     and past.is_quiet_step_of(@group.round.leader, before)
     and past.consults_only(none, before)
     and @group == was.group
-    and @inherited == was.inherited
+    and @copies.inherited == was.copies.inherited
     and @entries.size == was.entries.size
 }
 
@@ -107,8 +104,7 @@ pub fn Term.begin(group: Group, mandate: Mandate, edit wire: Wire) -> Term {
   var term = Term {
     group,
     commands: Set(),
-    copies: Copies(group.voters, mandate.log.size),
-    inherited: mandate.log.size,
+    copies: Copies(inherited: mandate.log.size),
     mandate: proof_only(mandate),
   }
 
@@ -153,7 +149,7 @@ pub fn Term.proposals(self) -> List<Proposal> {
 
 fn Term.append(edit self, command: Command, edit wire: Wire) {
   proved require @fits(wire.past), @may_append(wire.past), wire.past.is_genuine(command)
-  proved require @entries.size >= @inherited or command == @mandate.log[@entries.size]
+  proved require @entries.size >= @copies.inherited or command == @mandate.log[@entries.size]
   claim @fits(wire.past) and @may_append(wire.past) and @commands.has(command)
   claim @group == old @group and @mandate == old @mandate and @entries.size == old @entries.size + 1
   claim wire.past.is_step_in(@group.round, old wire.past)
@@ -179,17 +175,18 @@ fn Term.is_chosen(self, slot: Size) -> Bool { is_majority(@entries[slot].votes, 
 
 // Each inherited slot is chosen, and a majority has it on the disks that they have now.
 spec fn Term.is_on_disk(self, past: Past) -> Bool {
-  @first_open >= @inherited and past.has_stored_copy(@group.round)
+  @first_open >= @copies.inherited and past.has_stored_copy(@group.round)
 }
 
 // Whether the copy is on disk now. It first takes note of any wipes.
 fn Term.check_disks(edit self, wire: Wire) -> Bool {
   proved require @fits(wire.past)
   claim @fits(wire.past) and identical(self, Term { ..old self, copies: @copies })
+  claim @copies.inherited == old @copies.inherited
   claim if result { @is_on_disk(wire.past) }
 
-  is_on_disk = @copies.check(@first_open, wire)
-  prove every slot in 0..@inherited {
+  is_on_disk = @copies.check(@group.voters, @first_open, wire)
+  prove every slot in 0..@copies.inherited {
     if is_on_disk { wire.past.is_stored(@group.round, slot) }
   }
 
@@ -301,7 +298,7 @@ fn Term.refill(edit self, edit wire: Wire) {
   proved require @fits(wire.past)
   claim @follows_quietly(old self, wire.past, old wire.past)
 
-  due = @copies.beat(@entries.size, wire)
+  due = @copies.beat(@group.voters, @entries.size, wire)
   for (voter, slot) in due {
     invariant @follows_quietly(old self, wire.past, old wire.past)
 
