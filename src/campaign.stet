@@ -23,6 +23,30 @@ pub type Campaign {
   heard: Set<NodeId> = Set(),
   groups_heard: Size = 0,
 }
+  claim is_tally(@heard, @groups_heard, @promises, @survey)
+
+// The set and the count say just what going through the promises and the groups would.
+spec fn is_tally(
+  heard: Set<NodeId>,
+  groups_heard: Size,
+  promises: [Promise],
+  survey: Survey?,
+) -> Bool {
+  opaque
+
+  promisers = promises.map(promise => promise.from)
+  (every voter: NodeId { heard.has(voter) == promisers.has(voter) }) and match survey {
+    some(known) => is_first_unheard(groups_heard, known.groups, promisers)
+    none => groups_heard == 0
+  }
+}
+
+// These voters include a majority of every group before this one, but not of this one.
+spec fn is_first_unheard(index: Size, groups: [Group], heard: [NodeId]) -> Bool {
+  index <= groups.size
+    and (every earlier in 0..index { is_quorum(heard, groups[earlier].voters) })
+    and (index == groups.size or not is_quorum(heard, groups[index].voters))
+}
 
 // All that it remembers has happened.
 pub spec fn Campaign.fits(self, past: Past) -> Bool {
@@ -31,20 +55,13 @@ pub spec fn Campaign.fits(self, past: Past) -> Bool {
   round = @group.round
   past.is_issued(@group)
     and (every history in @histories { past.sent(:registered(history)) and history.round == round })
-    and (every voter in @heard {
-      any promise in @promises { promise.from == voter }
-    })
     and (match @survey {
       some(survey) => past.announced(:registered(survey))
         and survey.round == round
-        and (every voter in @voters {
+        and every voter in @voters {
           any group in survey.groups { group.voters.has(voter) }
-        })
-        and @groups_heard <= survey.groups.size
-        and every index in 0..@groups_heard {
-          is_quorum(@promises.map(promise => promise.from), survey.groups[index].voters)
         }
-      none => @voters.is_empty() and @groups_heard == 0
+      none => @voters.is_empty()
     })
     and every promise in @promises {
       past.sent(:promised(promise))
@@ -102,6 +119,7 @@ pub fn Campaign.hear_history(edit self, history: History, edit wire: Wire) {
   proof survey_is_consistent(wire.past, survey)
   wire.announce(:registered(survey))
   for group in survey.groups { @voters.extend(group.voters) }
+  @groups_heard = first_unheard(survey.groups, 0, @heard)
   @survey = survey
   @ask(edit wire)
 }
@@ -162,22 +180,34 @@ pub fn Campaign.hear_promise(edit self, promise: Promise) {
 
   if promise.asked != @consultation() or not @heard.add(promise.from) { return }
   @promises.push(promise)
-  survey = @survey else return
-  while survey.groups.get(@groups_heard) is some(group)
-      and includes_majority(@heard, group.voters) {
-    @groups_heard += 1
+  if @survey is some(survey) {
+    @groups_heard = first_unheard(survey.groups, @groups_heard, @heard)
   }
+}
+
+// The first group from `start` on that it hasn't heard a majority of, or else the end.
+fn first_unheard(groups: [Group], start: Size, heard: Set<NodeId>) -> Size {
+  proved require start <= groups.size
+  claim every listed: List<NodeId> {
+    if (every voter: NodeId { heard.has(voter) == listed.has(voter) })
+        and every earlier in 0..start { is_quorum(listed, groups[earlier].voters) } {
+      is_first_unheard(result, groups, listed)
+    }
+  }
+
+  for index in start..groups.size {
+    if not includes_majority(heard, groups[index].voters) { return index }
+  }
+
+  groups.size
 }
 
 // Whether it has heard from a majority of every unretired earlier group.
 pub fn Campaign.is_won(self) -> Bool {
-  claim every past: Past {
-    if @fits(past) and result {
-      @survey is some(survey) and every group in survey.groups {
-        is_quorum(@promises.map(promise => promise.from), group.voters)
-      }
-    }
-  }
+  claim result
+    == (@survey is some(survey) and every group in survey.groups {
+      is_quorum(@promises.map(promise => promise.from), group.voters)
+    })
 
   @survey is some(survey) and @groups_heard == survey.groups.size
 }

@@ -76,6 +76,14 @@ test "it needs a majority of each group that any registry node names" {
   expect trial.campaign.is_won()
 }
 
+test "it's won once it has both the groups and their promises, in either order" {
+  var trial = Trial()
+  for voter in [10, 11] { trial.hear_promise(voter) }
+  expect not trial.campaign.is_won()
+  for registrar in [0, 1] { trial.hear_history(NodeId(registrar), no_round, [first()]) }
+  expect trial.campaign.is_won()
+}
+
 test "it skips a group that one registry node has retired" {
   var trial = Trial()
   trial.hear_history(0, no_round, [first(), second()])

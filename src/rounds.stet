@@ -70,6 +70,10 @@ pub fn includes_majority(heard: Set<NodeId>, members: [NodeId]) -> Bool {
     if result and every node in heard { listed.has(node) } { is_quorum(listed, members) }
   }
 
+  claim every listed: List<NodeId> {
+    if is_quorum(listed, members) and every node in listed { heard.has(node) } { result }
+  }
+
   members.count(member => heard.has(member)) * 2 > members.size
 }
 
