@@ -250,11 +250,6 @@ pub fn Cluster.deliver(edit self, ticket: Ticket) -> List<Notice> {
   @read_notices()
 }
 
-// Has the processor start to load the packet's recipient, which changes no result.
-pub fn Cluster.prefetch_recipient(self, ticket: Ticket) {
-  @nodes.prefetch(@wire.in_flight.at(ticket).to)
-}
-
 pub fn Cluster.discard(edit self, ticket: Ticket) { @wire.discard(ticket) }
 
 fn Cluster.read_notices(edit self) -> List<Notice> {

@@ -9,8 +9,10 @@ pub type Ticket = Size
 // All the recipients of a message share it.
 pub data Packet { to: NodeId, message: Frozen<Message> }
 
-// `recent` is halved once it has this many places for each packet that it holds.
+// `recent` is halved once it has more than `max_spread` places for each packet that it holds, plus
+// `spare_places`. Without those, a nearly empty list would be halved at almost every removal.
 const max_spread = 8
+const spare_places = 64
 
 pub type Packets {
   // Those from `first_recent` on, with a gap for each that has gone.
@@ -58,7 +60,7 @@ pub inline fn Packets.remove(edit self, ticket: Ticket) {
     @recent_count -= 1
   }
 
-  if @recent.size > max_spread * (@recent_count + 8) { @drop_older_half() }
+  if @recent.size > max_spread * @recent_count + spare_places { @drop_older_half() }
 }
 
 fn Packets.drop_older_half(edit self) {
@@ -77,7 +79,7 @@ fn Packets.drop_older_half(edit self) {
   @stragglers = stragglers
 }
 
-// Has the processor start to load the packet, which changes no result.
+// For prefetch.stet, since only this module knows where a packet is kept.
 pub inline fn Packets.prefetch(self, ticket: Ticket) { @recent.prefetch(ticket - @first_recent) }
 
 // Oldest first.

@@ -5,6 +5,7 @@ import ./leader { patience }
 import ./network { Arrival, Network }
 import ./node { Order, Role }
 import ./packets { Ticket }
+import ./prefetch
 import ./records { Choice, Machine }
 import ./rounds { NodeId, Proposal, is_majority, no_round }
 import ./safety
@@ -363,18 +364,12 @@ fn Simulator.catch_up_wiped_members(edit self) {
 
 fn Simulator.deliver_next(edit self) {
   arrival = @network.pop_arrival() else panic("no packet is due")
-  @prefetch_after(arrival)
+  prefetch.load_ahead(arrival, @network, @cluster)
   packet = @cluster.wire.in_flight.at(arrival.ticket)
   is_heard = @machines[packet.to].is_up and @network.connects(packet.message.sender(), packet.to)
   @timeline.add_message(@now, packet.to, packet.message, @machines, is_lost: not is_heard)
   if is_heard { @step(:arrival(arrival.ticket)) }
   if arrival.is_last { @cluster.discard(arrival.ticket) }
-}
-
-// Thousands of packets and voters outgrow the cache, and waiting for each would double the time.
-fn Simulator.prefetch_after(self, arrival: Arrival) {
-  if @network.follower(arrival, 14) is some(ticket) { @cluster.wire.in_flight.prefetch(ticket) }
-  if @network.follower(arrival, 6) is some(ticket) { @cluster.prefetch_recipient(ticket) }
 }
 
 // Has one node take a step, and deals with all that it sends and announces.
