@@ -323,6 +323,7 @@ pub fn Registrar.take_wiped_records(
   if missing.any(round => wire.bulletin.is_registered(round)) { return }
 
   seat = Seat { inherited, ledger: recovery.gathered, is_frozen: recovery.asked.is_freezing }
+  prove seat.ledger.covers(handover.ledger) and seat.ledger.covers(inherited)
   @withdraw(registry, missing, edit wire)
   prove every history: History {
     if wire.past.stands(history) and history.from == @id and history.registry == registry {
