@@ -14,14 +14,11 @@ pub type Target =
 
 pub type Goal = stage(Stage) | frozen | installed | settled
 
-fn Goal.word(self) -> Str {
-  match self {
-    :stage(stage) => stage.name
-    :frozen => "frozen"
-    :installed => "installed"
-    :settled => "settled"
-  }
-}
+// By the word that follows `until`, in the order that an error lists them.
+const goals: Map<Text, Goal> = Map.of_pairs(
+  Stage.all.map(stage => ("{stage}", Goal.stage(stage)))
+    + [("frozen", :frozen), ("installed", :installed), ("settled", :settled)]
+)
 
 pub type Step =
   | voters(List<Text>)
@@ -174,20 +171,14 @@ table usage(verb: Str) -> Str? {
 }
 
 // The steps of a change of registry are goals only once the script has asked for one.
-fn Parser.goals(self) -> List<Goal> {
-  var goals = Stage.all.map(stage => Goal.stage(stage))
-  if not @later_registrars.is_empty() { goals.append([:frozen, :installed]) }
-  goals.push(:settled)
-  goals
+fn Parser.may_wait_for(self, goal: Goal) -> Bool {
+  goal is not (:frozen | :installed) or not @later_registrars.is_empty()
 }
 
 fn Parser.parse_goal(self, words: [Str]) -> Goal {
-  goals = @goals()
-  if words is [word] and goals.first_where(goal => goal.word() == word) is some(goal) {
-    return goal
-  }
+  if words is [word] and goals.get(word) is some(goal) and @may_wait_for(goal) { return goal }
 
-  var choices = goals.map(goal => "{goal.word()}")
+  var choices = goals.keys().filter(word => @may_wait_for(goals[word]))
   last = choices.pop() else panic("there's always a goal")
   fail Problem { message: "expected `until` and one of {choices.join(", ")} or {last}" }
 }
