@@ -50,7 +50,8 @@ pub fn Timeline.add_notice(
   @add(tick, "{names.node(notice.sender())} {deed}")
 }
 
-pub fn Timeline.add_message(
+// This is called for every packet, so the test is inline and the wording isn't.
+pub inline fn Timeline.add_message(
   edit self,
   tick: Int,
   to: NodeId,
@@ -60,33 +61,7 @@ pub fn Timeline.add_message(
 ) {
   if @detail != :messages { return }
   names = Names { machines }
-  content = match message {
-    :register(registry, group) => "register {names.group(group)}{in_registry(registry)}"
-    :registered(history) => {
-      groups = history.groups.size.with_noun("group", "groups")
-      "registered {names.round(history.round)}{in_registry(history.registry)}, after {groups}"
-    }
-    :retire(registry, round) => "retire before {names.round(round)}{in_registry(registry)}"
-    :retired(_, registry, round) => "retired before {names.round(round)}{in_registry(registry)}"
-    :freeze(_, registry) => "freeze registry {registry + 1}"
-    :frozen(handover) => "frozen {describe(handover)}"
-    :install(handover) => "install {describe(handover)}"
-    :installed(_, registry, disk) => "installed registry {registry + 1}{on_disk(disk)}"
-    :fetch(_, registry) => "fetch registry {registry + 1}"
-    :fetched(handover) => "fetched {describe(handover)}"
-    :recover(_, registry) => "recover registry {registry + 1}"
-    :recovered(handover, _) => "recovered {describe(handover)}"
-    :consult(asked) => "consult {names.round(asked.round)}"
-    :promised(promise) => {
-      "promised {names.round(promise.asked.round)}, with {promise.votes.size.with_noun("vote", "votes")}"
-    }
-    :propose(proposal) => "propose slot {proposal.slot} in {names.round(proposal.round)}"
-    :voted(_, proposal, disk) =>
-      "voted for slot {proposal.slot} in {names.round(proposal.round)}{on_disk(disk)}"
-    :heartbeat(registry, round) => "heartbeat {names.round(round)}{in_registry(registry)}"
-    :refused(_, higher) => "refused, having seen {names.round(higher)}"
-  }
-
+  content = names.message(message)
   fate = if is_lost { " (lost)" } else { "" }
   @add(tick, "  {names.node(message.sender())} -> {names.node(to)}: {content}{fate}")
 }
@@ -123,3 +98,32 @@ fn Names.registry(self, id: RegistryId, registries: [List<NodeId>]) -> Text {
 }
 
 fn Names.nodes(self, ids: [NodeId]) -> Text { ids.sorted().map(id => @node(id)).join(" ") }
+
+fn Names.message(self, message: Message) -> Text {
+  match message {
+    :register(registry, group) => "register {@group(group)}{in_registry(registry)}"
+    :registered(history) => {
+      groups = history.groups.size.with_noun("group", "groups")
+      "registered {@round(history.round)}{in_registry(history.registry)}, after {groups}"
+    }
+    :retire(registry, round) => "retire before {@round(round)}{in_registry(registry)}"
+    :retired(_, registry, round) => "retired before {@round(round)}{in_registry(registry)}"
+    :freeze(_, registry) => "freeze registry {registry + 1}"
+    :frozen(handover) => "frozen {describe(handover)}"
+    :install(handover) => "install {describe(handover)}"
+    :installed(_, registry, disk) => "installed registry {registry + 1}{on_disk(disk)}"
+    :fetch(_, registry) => "fetch registry {registry + 1}"
+    :fetched(handover) => "fetched {describe(handover)}"
+    :recover(_, registry) => "recover registry {registry + 1}"
+    :recovered(handover, _) => "recovered {describe(handover)}"
+    :consult(asked) => "consult {@round(asked.round)}"
+    :promised(promise) => {
+      "promised {@round(promise.asked.round)}, with {promise.votes.size.with_noun("vote", "votes")}"
+    }
+    :propose(proposal) => "propose slot {proposal.slot} in {@round(proposal.round)}"
+    :voted(_, proposal, disk) =>
+      "voted for slot {proposal.slot} in {@round(proposal.round)}{on_disk(disk)}"
+    :heartbeat(registry, round) => "heartbeat {@round(round)}{in_registry(registry)}"
+    :refused(_, higher) => "refused, having seen {@round(higher)}"
+  }
+}
