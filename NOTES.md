@@ -47,5 +47,4 @@ These are the ones that neither SPEC.md nor README.md gives.
 - `leader` in a script is the running leader with the highest round, and `until STAGE` follows the same one. A leader whose round is unregistered, and who is cut off from the installed registry's majority, ranks below all others. If nobody is leading, the timeline says so and the script goes on.
 - An `until`, or the end of the script, gives up when about 1,000 beats pass with no write chosen and no registry installed, unless it's only waiting for a stream's next write. It gives up even if the run might have finished later. The rest of the script is skipped, so the summary has only the writes and the changes that were made by then.
 - A run isn't settled until the registry has retired the groups before a round of the latest voters, even if those are the first and there are none.
-- A stream's writes are called w1, w2 and so on, by their place among all writes.
 - A name that's twice in one `wipe` gets two lines.

@@ -4,6 +4,26 @@ import ../main { expect_report, expect_summary, run_tool }
 
 with scenarios
 
+const readme: [u8] = embed "../../README.md"
+const no_pause_script: [u8] = embed "../../examples/no-pause.txt"
+
+// README.md has these whole lines in an indented block.
+fn is_in_readme(text: Str) -> Bool {
+  block = text.lines().map(line => if line.is_empty() { "" } else { "    {line}" }).join("\n")
+  readme.contains("\n\n{block}\n\n")
+}
+
+test "README.md shows the example with no pause just as it runs" {
+  outcome = run_tool(no_pause_script, "--show nothing")
+  expect outcome.exit_code == 0 and outcome.stdout.ends_with("12 of 12, the slowest in 2 ticks.\n")
+  expect is_in_readme(no_pause_script.utf8_lossy()) and is_in_readme(outcome.stdout)
+
+  lines = run_tool(no_pause_script).stdout.lines().map(line => "{line}")
+  first = lines.find_where(line => line.ends_with("> voters d e f")) else panic("no change")
+  last = lines.find_where(line => line.contains("c is disposable")) else panic("c stayed")
+  expect is_in_readme(lines[first..=last].join("\n"))
+}
+
 const crash_script: [u8] = embed "../../examples/crash-mid-change.txt"
 const crash_report: [u8] = embed "../../test/crash-mid-change.out"
 
