@@ -53,7 +53,7 @@ The first table is the log. Each position in it is called a slot, and its row sa
 
 There are three kinds of node.
 
-- **Voters** store the log. A command is chosen for a slot once a majority of them has voted for it.
+- **Voters** store the log. A write, which the protocol calls a command, is chosen for a slot once a majority of them has voted for it.
 - **Leaders** take the writes and propose them to the voters. One leads, and the others stand by in case it fails. They're called ann and bob unless the script names others.
 - **The registry** is a few machines that remember which voters have been used. The paper calls them matchmakers. They're r1, r2 and r3 unless the script names others.
 
@@ -303,7 +303,7 @@ Nothing here is proved, so a run that no test has tried could go against it.
 - The rest of the report is right: the timeline, the wording and names in the summary, whether it has a third table, "Stalled", the ticks in the last line and the exit code.
 - The program doesn't panic.
 
-Two of the tests' checkers share no code with what they check. A random adversary drives the nodes, with and without wipes, while a *referee* checks the rules on choosing, consulting, copying, freezing and disposal from the traffic. The referee's check of consulting is itself tried on forged traffic. For random scripts, an *auditor* works out the whole summary from the timeline's messages. It takes just each slot's command, when a leader froze a registry and a stall's last tick from the run.
+The tests have two checkers that are kept apart from the code that they check. A random adversary drives the nodes, with and without wipes, while a *referee* checks the rules on choosing, consulting, copying, freezing and disposal from the traffic. The referee's check of consulting is itself tried on forged traffic. For random scripts, an *auditor* works out the whole summary from the timeline's messages. It takes just each slot's command, when a leader froze a registry and a stall's last tick from the run.
 
 To check everything, run `stet prove --thorough` and then `stet test --thorough --scripts`.
 

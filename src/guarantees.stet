@@ -34,7 +34,8 @@ pub proof fn log_is_the_only_choice(cluster: Cluster, chosen: Proposal) {
 // an answer back.
 
 // 3. Changing the registry forgets nothing.
-// See `safety.changes_forget_nothing`, and the laws on handovers in `Past.is_consistent`.
+// See `safety.changes_forget_nothing`, and the laws on handovers in `Past.allows` and
+// `Past.is_consistent`.
 
 // 4. No future leader needs a disposable registry machine.
 // See also Cluster's claims on the registries, `Cluster.has_run_on_from`, which every step claims,
@@ -94,7 +95,7 @@ spec fn was_wiped_after_installing(cluster: Cluster, member: NodeId) -> Bool {
 }
 
 // 5. No future leader needs a disposable voter.
-// See also Cluster's claims on the rosters.
+// See also Cluster's claims on the rosters. The floor is the highest round that has retired groups.
 
 // Whatever a round before the floor has chosen, the floor's own voters have chosen too. That
 // counts votes that a wipe has erased, so it doesn't say that any disk still has the command.
@@ -173,7 +174,8 @@ pub proof fn disposable_is_left_alone(cluster: Cluster, ticket: Ticket) {
 }
 
 // 6. An erased vote is no copy.
-// Every caller of `Wire.send` and `Wire.announce` has to prove `Past.has_stored_copy` first.
+// `Wire.send` requires a proof of `Past.has_stored_copy` for a request to retire, and
+// `Wire.announce` does for the notices `copied` and `retired`.
 
 // 7. A wiped machine keeps nothing.
 // See the claims of `Cluster.wipe`.
