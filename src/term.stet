@@ -100,7 +100,6 @@ pub fn Term.begin(group: Group, mandate: Mandate, edit wire: Wire) -> Term {
   claim wire.past.adds_no_mandate((old wire.past).with_notice(:consulted(mandate)))
 
   wire.announce(:consulted(mandate))
-  spec start = wire.past
   var term = Term {
     group,
     commands: Set(),
@@ -110,7 +109,6 @@ pub fn Term.begin(group: Group, mandate: Mandate, edit wire: Wire) -> Term {
 
   for slot, command in mandate.log {
     invariant term.group == group and term.mandate == mandate and term.entries.size == slot
-    invariant wire.past.is_step_in(group.round, start) and wire.past.adds_no_mandate(start)
 
     term.append(command, edit wire)
   }
