@@ -44,6 +44,12 @@ pub fn Bulletin.new(registry: [NodeId]) -> Bulletin { Bulletin { registries: [re
 
 // The voters of any round that's opened now.
 pub fn Bulletin.latest_roster(self) -> Roster {
+  claim every past: Past {
+    if @fits(past) {
+      result.version == past.rosters.size - 1 and result.voters == past.rosters[result.version]
+    }
+  }
+
   version = @rosters.size - 1
   Roster { version, voters: @rosters[version] }
 }
@@ -54,9 +60,19 @@ pub fn Bulletin.registry(self) -> List<NodeId> { @registries[@installed] }
 // Whether the operator has asked for a registry that isn't installed yet.
 pub fn Bulletin.is_changing_registry(self) -> Bool { @installed + 1 < @registries.size }
 
-pub fn Bulletin.disk(self, machine: NodeId) -> DiskId { @disks.get(machine) else 0 }
+pub fn Bulletin.disk(self, machine: NodeId) -> DiskId {
+  claim every past: Past {
+    if @fits(past) { result == past.disk(machine) }
+  }
+
+  @disks.get(machine) else 0
+}
 
 pub fn Bulletin.is_withdrawn(self, history: History) -> Bool {
+  claim every past: Past {
+    if @fits(past) and past.is_withdrawn(history) { result }
+  }
+
   @withdrawals.get(history.registration()) is some(disk) and history.disk < disk
 }
 
